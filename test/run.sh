@@ -1,0 +1,7 @@
+#!/bin/sh
+# Tests the output and exit codes of the built program, $PROGRAM. It runs in an empty folder.
+set -eu
+
+"$PROGRAM" --help | grep -q usage
+"$PROGRAM" show 7 > out
+grep -q 'start at 128,128' out
