@@ -1,5 +1,6 @@
 // The command line of seedsift.
 import cli
+import ./map
 import ./terrain { Seed }
 import ./world
 
@@ -10,7 +11,11 @@ type Command =
 Command is cli.Cli
 
 fn show(seed: Seed) -> u8 {
-  for landmark in world.generate(seed).landmarks { Console.print(landmark.describe()) }
+  generated = world.generate(seed)
+  Console.print("seed {seed}")
+  for landmark in generated.landmarks { Console.print("  {landmark.describe()}") }
+  Console.print(map.draw(generated, []))
+  Console.print(map.legend)
   0
 }
 
