@@ -1,27 +1,60 @@
 // The command line of seedsift.
 import cli
+import io
+import system
 import ./map
+import ./report
 import ./terrain { Seed }
+import ./wish { Wish }
+import ./wording
 import ./world
 
 // Searches an invented game's world seeds for wished-for landmarks.
+//
+// A wish is one argument, such as 'a ruin with 2 other ruins within 8 and a spring within 12', or
+// 'the start on meadow with no lair within 40'.
 type Command =
-  | show(seed: Seed)  // print a seed's world
+  | show(seed: Seed, wishes: List<Text>)  // print a seed's world, or where it meets some wishes
 
 Command is cli.Cli
 
-fn show(seed: Seed) -> u8 {
+type BadWish { number: Int, mistake: wording.Mistake }
+
+fn parse_wishes(texts: [Text]) -> List<Wish> {
+  var wishes = List<Wish>()
+  for index, text in texts {
+    wishes.push(wording.parse(text) catch mistake { fail BadWish { number: index + 1, mistake } })
+  }
+
+  wishes
+}
+
+fn show(seed: Seed, wishes: [Wish]) -> u8 {
   generated = world.generate(seed)
-  Console.print("seed {seed}")
-  for landmark in generated.landmarks { Console.print("  {landmark.describe()}") }
-  Console.print(map.draw(generated, []))
-  Console.print(map.legend)
-  0
+  text = if wishes.is_empty() {
+    report.whole_world(generated)
+  } else {
+    report.wishes_in(generated, wishes)
+  }
+
+  io.write_stdout("{text}{map.legend}\n")
+  if wishes.all(wish => wish.sighting(generated) is not none) { 0 } else { 1 }
+}
+
+fn run(command: Command) -> u8 {
+  match command {
+    :show(seed, wishes) => show(seed, parse_wishes(wishes))
+  }
 }
 
 fn main() -> u8 {
   command = cli.read<Command>("seedsift") catch e { return cli.report(e) }
-  match command {
-    :show(seed) => show(seed)
+  run(command) catch failure {
+    match failure {
+      BadWish(bad) => {
+        io.report(2, "seedsift: wish {bad.number}: {system.unquoted_line(bad.mistake.describe())}")
+      }
+      io.Error(reason) => io.report(3, "seedsift: output was lost: {reason}")
+    }
   }
 }

@@ -1,0 +1,51 @@
+test "the spec's wish" {
+  text = "a ruin with 2 other ruins within 8 and a spring on hills within 12"
+  ruins = Clause { amount: :at_least(2), thing: Thing { kind: :ruin }, within: 8 }
+  spring = Clause {
+    amount: :at_least(1),
+    thing: Thing { kind: :spring, ground: :hills },
+    within: 12,
+  }
+
+  expect parse(text) == Wish { subject: Thing { kind: :ruin }, clauses: [ruins, spring] }
+  expect write(parse(text)) == text
+}
+
+test "case, commas, plurals and spaces are free" {
+  expect write(parse(" Start  with NO lairs within 40,1 towers within 0, and a ruin within 255"))
+    == "the start with no lair within 40 and a tower within 0 and a ruin within 255"
+}
+
+test "what's written is read back, and needs no escapes in a shell" (wished: Wish) {
+  text = write(wished)
+  expect parse(text) == wished
+  expect text.bytes.all(byte => byte is 'a'..='z' | '0'..='9' | ' ')
+}
+
+fn complaint(text: Str) -> Text {
+  _ = parse(text) catch mistake { return mistake.describe() }
+  "none"
+}
+
+test "a mistake is named" {
+  kinds = "a landmark (start, ruin, spring, village, tower, lair)"
+  expect complaint("") == "expected {kinds}, but the wish ends"
+  expect complaint("a castle") == "expected {kinds}, but found \"castle\""
+  expect complaint("a ruin on ice").ends_with("forest, hills, peaks), but found \"ice\"")
+  expect complaint("a ruin near a lair") == "expected \"with\", but found \"near\""
+  expect complaint("a ruin with a lair") == "expected \"within\", but the wish ends"
+  expect complaint("a ruin with a lair within 3 or") == "expected \"and\", but found \"or\""
+  expect complaint("a ruin with a lair within 3,").ends_with("but the wish ends")
+}
+
+test "a number outside the world's limits is refused" {
+  for count in ["0", "17", "-1", "99999999999999999999"] {
+    expect parse("a ruin with {count} lairs within 3") fails Mistake { .. }
+  }
+
+  for steps in ["256", "-1", "1.5"] {
+    expect parse("a ruin with a lair within {steps}") fails Mistake { .. }
+  }
+}
+
+test "no text makes the parser panic" (text: Text) { _ = complaint(text) }
