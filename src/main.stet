@@ -38,7 +38,7 @@ fn show(seed: Seed, wishes: [Wish]) -> u8 {
   }
 
   io.write_stdout("{text}{map.legend}\n")
-  if wishes.all(wish => wish.sighting(generated) is not none) { 0 } else { 1 }
+  if wish.meets_all(generated, wishes) { 0 } else { 1 }
 }
 
 fn run(command: Command) -> u8 {

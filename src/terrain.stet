@@ -2,8 +2,10 @@
 // nothing about it. It uses only integers, so that it's the same on every machine.
 
 pub const world_side = 256
+pub const seed_count = 1 << 48
 
-pub type Seed = Int where 0 <= it < 1 << 48
+pub type Seed = Int where 0 <= it < seed_count
+pub type Position = Int where 0 <= it <= seed_count  // A seed, or the end of them all.
 pub type Coordinate = Int where 0 <= it < world_side
 
 // x grows to the east, and y to the south.

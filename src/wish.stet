@@ -38,6 +38,12 @@ pub fn Wish.sighting(self, world: World) -> Sighting? {
   none
 }
 
+pub fn meets_all(world: World, wishes: [Wish]) -> Bool {
+  claim result == every wished in wishes { is_met(wished, world) }
+
+  wishes.all(wished => wished.sighting(world) is not none)
+}
+
 fn Clause.holds(self, world: World, anchor: Landmark) -> Bool {
   found = world.landmarks.count(other => @counts(anchor, other))
   match @amount {
