@@ -4,6 +4,7 @@ import io
 import system
 import ./map
 import ./report
+import ./search_command
 import ./terrain { Seed }
 import ./wish { Wish }
 import ./wording
@@ -14,7 +15,10 @@ import ./world
 // A wish is one argument, such as 'a ruin with 2 other ruins within 8 and a spring within 12', or
 // 'the start on meadow with no lair within 40'.
 type Command =
+  | search(wishes: WishTexts, search_command.Options)  // find seeds that meet all of the wishes
   | show(seed: Seed, wishes: List<Text>)  // print a seed's world, or where it meets some wishes
+
+type WishTexts = List<Text> where it.size > 0
 
 Command is cli.Cli
 
@@ -43,6 +47,10 @@ fn show(seed: Seed, wishes: [Wish]) -> u8 {
 
 fn run(command: Command) -> u8 {
   match command {
+    :search(wishes, options) => {
+      search_command.run(parse_wishes(wishes), options)
+      0
+    }
     :show(seed, wishes) => show(seed, parse_wishes(wishes))
   }
 }
@@ -54,6 +62,8 @@ fn main() -> u8 {
       BadWish(bad) => {
         io.report(2, "seedsift: wish {bad.number}: {system.unquoted_line(bad.mistake.describe())}")
       }
+      // The reader has all that it wants, as with `| head`.
+      io.Error { reason: :closed, .. } => 141
       io.Error(reason) => io.report(3, "seedsift: output was lost: {reason}")
     }
   }

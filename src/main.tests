@@ -1,5 +1,6 @@
 // These tests run the real main on a simulated machine.
-import server/scenarios { CommandResult, run_command }
+import server/scenarios { CommandResult, run_command, start_command }
+import ./helpers { plain_search }
 
 fn with_tool(scene: fn()) { scenarios.run(main, autostart: false, scene) }
 
@@ -37,5 +38,74 @@ test "a badly worded wish is refused" with scenarios {
       exit_code: 2,
       stderr: "seedsift: wish 2: expected \"with\", but found \"by\"\n",
     }
+  })
+}
+
+const near_spring = "a ruin with a spring within 4"
+
+fn seed_lines(from: Int, before: Int) -> Text {
+  plain_search([wording.parse(near_spring)], from, before).map(seed => "{seed}\n").join("")
+}
+
+// Returns the arguments of the command that a search said to resume with.
+fn resume_arguments(stderr: Str) -> Text? {
+  (_, command) = stderr.cut_text("\nresume with: seedsift ")
+  (try command).trim()
+}
+
+test "a search prints three matches, each as show does" with scenarios {
+  with_tool(() => {
+    seeds = plain_search([wording.parse(near_spring)], 0, 100)[..3]
+    shown = seeds.map(seed => run_command("show {seed} '{near_spring}'").stdout)
+    result = run_command("search '{near_spring}'")
+    expect result.exit_code == 0
+    expect result.stdout == shown.join("").replace("{map.legend}\n", "") + "{map.legend}\n"
+    expect result.stderr.starts_with("matches: 3, seeds searched: ")
+  })
+}
+
+test "running each printed command in turn gives the seeds of one run" with scenarios {
+  with_tool(() => {
+    var arguments = "search --brief --from 1000 --before 1600 -n {each(1, 7)} '{near_spring}'"
+    var printed = ""
+    loop {
+      result = run_command(arguments)
+      printed += result.stdout
+      arguments = resume_arguments(result.stderr) else {
+        expect result.stderr.ends_with("\nfinished at 1600\n")
+        break
+      }
+    }
+
+    expect printed == seed_lines(1000, 1600)
+    expect run_command("search --brief --all --from 1000 --before 1600 '{near_spring}'").stdout
+      == printed
+  })
+}
+
+test "a search can end at the last seed, or find nothing" with scenarios {
+  with_tool(() => {
+    last = run_command("search --brief --from 281474976710654 'the start'")
+    expect last.stdout == "281474976710654\n281474976710655\n"
+    expect last.stderr.ends_with("\nfinished at 281474976710656\n")
+
+    empty = run_command("search --before 50 'a village on sea'")
+    expect empty.exit_code == 0 and empty.stdout == "" and empty.stderr.starts_with("matches: 0,")
+  })
+}
+
+test "options that make no sense are refused" with scenarios {
+  with_tool(() => {
+    options = each("--from 2 --before 1", "--all -n 2", "-n 0", "--before 281474976710657")
+    expect run_command("search {options} 'a ruin'").exit_code == 2
+    expect run_command("search").exit_code == 2
+  })
+}
+
+test "when its reader goes away, a search ends with 141, and gives no position" with scenarios {
+  with_tool(() => {
+    process = start_command("search --all 'a ruin'")
+    process.close_output()
+    expect process.wait_for_exit(1m) == 141 and process.stderr() == ""
   })
 }

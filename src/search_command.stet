@@ -1,0 +1,64 @@
+// `seedsift search`: prints matches as they're found, and then how to resume.
+import cli
+import io
+import ./map
+import ./report
+import ./search { Search }
+import ./terrain { Position, seed_count }
+import ./wish { Wish }
+import ./wording
+
+const default_matches = 3
+
+type MatchCount = Int where it >= 1
+
+pub data Options {
+  from: Position = 0,             // begin at this seed
+  before: Position = seed_count,  // end just before this seed
+  matches: MatchCount?,           // stop after N matches, and not after 3
+  all: Bool,                      // don't stop for the number of matches
+  brief: Bool,                    // print only the seeds, one on each line
+}
+  where from <= before, "--from is above --before",
+    not all or matches is none, "--all and --matches can't be used together"
+
+pub Options is cli.Cli {
+  from as "--from SEED", before as "--before SEED", matches as "-n --matches N"
+}
+
+pub fn run(wishes: [Wish], options: Options) {
+  began = Clock.monotonic()
+  var search = Search(wishes, options.from, options.before), matches = 0
+  while not search.is_finished() and options.wants_more_than(matches) {
+    found = search.step() else continue
+    io.write_stdout(if options.brief { "{found.seed}\n" } else { report.wishes_in(found, wishes) })
+    matches += 1
+  }
+
+  if matches > 0 and not options.brief { io.write_stdout("{map.legend}\n") }
+  searched = (search.position() - options.from).with_commas()
+  seconds = (Clock.monotonic() - began).float_seconds().to_fixed(2)
+  io.print_error("matches: {matches.with_commas()}, seeds searched: {searched}, time: {seconds}s")
+  io.print_error(
+    if search.is_finished() {
+      "finished at {search.position()}"
+    } else {
+      "resume with: {resume_command(wishes, options, search.position())}"
+    }
+  )
+}
+
+fn Options.wants_more_than(self, matches: Int) -> Bool {
+  @all or matches < (@matches else default_matches)
+}
+
+// Returns the same command, from another position.
+fn resume_command(wishes: [Wish], options: Options, position: Position) -> Text {
+  var command = "seedsift search --from {position}"
+  if options.before != seed_count { command.add(" --before {options.before}") }
+  if options.matches is some(count) { command.add(" --matches {count}") }
+  if options.all { command.add(" --all") }
+  if options.brief { command.add(" --brief") }
+  for wished in wishes { command.add(" '{wording.write(wished)}'") }
+  command
+}
