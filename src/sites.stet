@@ -1,0 +1,132 @@
+// What a seed's low bits say about where landmarks can be.
+//
+// A draw's lowest used bits choose the largest halves of a region. So a prefix, which is a seed's
+// lowest bits, puts each site in a box, and each further bit halves that box.
+import ./sequence { Depth, Jump, low_mask }
+import ./terrain { Tile }
+import ./wish { Steps }
+import ./world { Kind, drawn_kinds, first_used_bit, region_count, region_side }
+
+// A place where a landmark may stand. `jump` leads from the seed straight to its draw.
+pub data Site { kind: Kind, corner: Tile, jump: Jump }
+  where corner.x <= 256 - region_side and corner.y <= 256 - region_side
+
+pub const site_count = 1 + 5 * region_count
+pub type SiteId = Int where 0 <= it < site_count
+
+pub const all: List<Site> = list_sites()
+
+fn list_sites() -> List<Site> {
+  // The start's draw is always 0, which leaves it at its corner.
+  start = Site { kind: :start, corner: world.start_tile, jump: Jump { multiplier: 0 } }
+  var sites: List<Site> = [start], jump = Jump {}
+  for kind in drawn_kinds {
+    for region in 0..region_count {
+      jump = jump.one_further()
+      sites.push(Site { kind, corner: world.region_corner(region), jump })
+    }
+  }
+
+  sites
+}
+
+// A tile, or a distance along each axis, in bytes, so that a vector holds many.
+pub data Point { x: u8, y: u8 }
+
+// Returns the north-west tile of the site's box. `known` masks the bits that are known, and if
+// that's all of them, the box is one tile.
+pub inline fn Site.box_corner(self, prefix: u32, known: u32) -> Point {
+  offset = offset_of(@jump.from(prefix) & known)
+  Point { x: u8(@corner.x) +% offset.x, y: u8(@corner.y) +% offset.y }
+}
+
+// Returns how far east and south of its box's corner the site may turn out to be.
+pub fn Site.slack(self, known: u32) -> Point {
+  // A draw that's always 0, as the start's is, has no unknown bits.
+  if @jump.multiplier == 0 and @jump.increment == 0 {
+    Point { x: 0, y: 0 }
+  } else {
+    offset_of(~known)
+  }
+}
+
+pub inline fn Site.tile(self, seed_bits: u32) -> Tile {
+  claim result == world.site_tile(@corner, @jump.from(seed_bits))
+
+  point = @box_corner(seed_bits, u32.max_value())
+  Tile { x: point.x, y: point.y }
+}
+
+// Does what world.site_tile does, with no loop and no branch.
+inline fn offset_of(draw: u32) -> Point {
+  choices = u16.wrap(draw >> first_used_bit)
+  Point { x: even_bits_reversed(choices), y: even_bits_reversed(choices >> 1) }
+}
+
+inline fn even_bits_reversed(bits: u16) -> u8 {
+  u8.wrap(
+    ((bits & 0x001) << 5)
+      | ((bits & 0x004) << 2)
+      | ((bits & 0x010) >> 1)
+      | ((bits & 0x040) >> 4)
+      | ((bits & 0x100) >> 7)
+      | ((bits & 0x400) >> 10)
+  )
+}
+
+// Along one axis, how far a neighbor's box may begin before or after an anchor's, if the two sites
+// are to have any chance of being near.
+pub data Reach { back: u8, forward: u8 }
+
+pub fn Reach.new(within: Steps, anchor_slack: u8, neighbor_slack: u8) -> Reach {
+  Reach {
+    back: u8(min(within + neighbor_slack, 255)),
+    forward: u8(min(within + anchor_slack, 255)),
+  }
+}
+
+pub inline fn Reach.allows(self, anchor: u8, neighbor: u8) -> Bool {
+  // The window ends at the world's edges. A neighbor before `low` wraps around to beyond it.
+  (low, high) = (anchor.saturating_sub(@back), anchor.saturating_add(@forward))
+  neighbor -% low <= high -% low
+}
+
+// Whatever a seed's higher bits are, each site is in the box that its prefix gives.
+pub proof fn box_holds_site(site: Site, seed_bits: u32, depth: Depth) {
+  spec known = low_mask(depth)
+  spec corner = site.box_corner(seed_bits & known, known)
+  spec tile = world.site_tile(site.corner, site.jump.from(seed_bits))
+  claim corner.x <= tile.x <= Int(corner.x) + site.slack(known).x
+  claim corner.y <= tile.y <= Int(corner.y) + site.slack(known).y
+
+  spec draw = site.jump.from(seed_bits)
+  sequence.low_bits_decide_low_bits(site.jump, seed_bits, depth)
+  offsets_add_up(draw, known)
+  prove tile == site.tile(seed_bits)
+  prove tile.x == site.corner.x + offset_of(draw).x and tile.y == site.corner.y + offset_of(draw).y
+}
+
+// The unknown bits only add to the known bits' offset, and add most when they're all set.
+proof fn offsets_add_up(draw: u32, known: u32) {
+  spec (whole, part, rest) = (offset_of(draw), offset_of(draw & known), offset_of(~known))
+  claim part.x <= whole.x <= Int(part.x) + rest.x and whole.x < region_side by bits
+  claim part.y <= whole.y <= Int(part.y) + rest.y and whole.y < region_side by bits
+}
+
+// If two sites are near each other in a seed's world, no prefix of that seed says that they can't
+// be.
+pub proof fn near_sites_are_allowed(a: Site, b: Site, within: Steps, seed_bits: u32, depth: Depth) {
+  require wish.steps_between(
+    world.site_tile(a.corner, a.jump.from(seed_bits)),
+    world.site_tile(b.corner, b.jump.from(seed_bits)),
+  ) <= within
+
+  spec known = low_mask(depth)
+  spec from = a.box_corner(seed_bits & known, known)
+  spec to = b.box_corner(seed_bits & known, known)
+  claim Reach(within, a.slack(known).x, b.slack(known).x).allows(from.x, to.x)
+  claim Reach(within, a.slack(known).y, b.slack(known).y).allows(from.y, to.y)
+
+  box_holds_site(a, seed_bits, depth)
+  box_holds_site(b, seed_bits, depth)
+}
