@@ -23,7 +23,7 @@ test "show says where a world meets a wish, and exits with 1 if it doesn't" with
     met = run_command("show 7 'the start with a ruin within 20'")
     expect met.exit_code == 0 and met.stdout.count("R") == 1
     expect met.stdout.starts_with(
-      "seed 7\n  start at 128,128 on shore\n    ruin at 148,121 on shore, 20 steps away\n+ 107,93 -"
+      "seed 7\n  start at 128,128 on peaks\n    ruin at 148,121 on hills, 20 steps away\n+ 107,93 -"
     )
 
     unmet = run_command("show 7 'a ruin' 'the start with a ruin within 19'")

@@ -3,60 +3,61 @@
 // The layout test looks only at where sites are, for 64 seeds at once. It supposes that every site
 // has its landmark, and that unknown bits fall the best way, so it passes every seed that matches.
 // The exact test then looks at the terrain, just where the layout test left a chance.
+import arrays
 import masks
-import ./sequence { Depth, low_mask, max_depth }
-import ./sites { Reach, SiteId, site_count }
-import ./terrain { Seed, Tile }
-import ./wish { Clause, Thing, Wish, steps_between }
+import ./block { Block, Grounds, Lanes, lanes }
+import ./sequence { Depth, low_mask }
+import ./sites { Reach, SiteId }
+import ./terrain { Seed, Terrain }
+import ./wish { Amount, Clause, Thing, Wish }
 import ./world
 
-const lanes = 64
-
 pub type Probe {
-  subject: Thing,
   known: u32,  // A mask of the seeds' bits that the layout test may look at.
   anchors: List<Anchor>,
-  layout_sites: List<SiteId>,  // The sites that the layout test has to place.
 }
 
 // A site that could be the wish's anchor, with a need for each clause.
-type Anchor { site: SiteId, needs: List<Need> }
+type Anchor { site: SiteId, grounds: Grounds, needs: List<Need> }
 
-// `neighbors` are the sites whose regions are close enough to the anchor's to count.
-type Need { clause: Clause, neighbors: List<SiteId>, across: Reach, down: Reach }
+// `neighbors` are the sites whose regions are close enough to the anchor's to count. There are at
+// most 16, so a count of them fits in a byte.
+type Need { amount: Amount, neighbors: List<SiteId>, grounds: Grounds, across: Reach, down: Reach }
 
 pub fn Probe.new(wished: Wish, depth: Depth) -> Probe {
   // The tightest clause is the likeliest to fail, and a "no" can't fail until terrain is known.
   clauses = wished.clauses.sorted_by(clause => (clause.amount is :no, clause.within))
-  var anchors = List<Anchor>(), layout_sites = Set<SiteId>()
-  for site in sites_for(wished.subject) {
-    needs = clauses.map(clause => Need(clause, site, depth))
-    if needs.any(need => need.neighbors.size < need.fewest()) { continue }
-    for need in needs {
-      if need.fewest() == 0 { continue }
-      layout_sites.add(site)
-      layout_sites.extend(need.neighbors)
-    }
-
-    anchors.push(Anchor { site, needs })
-  }
+  anchors = sites_for(wished.subject).map(site => Anchor {
+    site,
+    grounds: grounds_for(wished.subject),
+    needs: clauses.map(clause => Need(clause, site, depth)),
+  })
 
   Probe {
-    subject: wished.subject,
     known: low_mask(depth),
-    anchors,
-    layout_sites: layout_sites.keys(),
+    anchors: anchors.filter(anchor => anchor.needs.all(need => need.has_enough_neighbors())),
   }
 }
 
 fn sites_for(thing: Thing) -> List<SiteId> {
   var found = List<SiteId>()
-  if thing.ground is some(ground) and not world.can_stand(thing.kind, ground) { return found }
+  if grounds_for(thing) == 0 { return found }
   for id, site in sites.all {
     if site.kind == thing.kind { found.push(id) }
   }
 
   found
+}
+
+// Returns the terrains on which a site has a landmark that fits.
+fn grounds_for(thing: Thing) -> Grounds {
+  var grounds: Grounds = 0
+  for index, ground in Terrain.all {
+    is_wished = thing.ground is none or thing.ground == ground
+    if is_wished and world.can_stand(thing.kind, ground) { grounds |= 1 << index }
+  }
+
+  grounds
 }
 
 fn Need.new(clause: Clause, anchor: SiteId, depth: Depth) -> Need {
@@ -69,7 +70,7 @@ fn Need.new(clause: Clause, anchor: SiteId, depth: Depth) -> Need {
   })
 
   (across, down) = reaches(clause, anchor, depth)
-  Need { clause, neighbors, across, down }
+  Need { amount: clause.amount, neighbors, grounds: grounds_for(clause.thing), across, down }
 }
 
 fn reaches(clause: Clause, anchor: SiteId, depth: Depth) -> (Reach, Reach) {
@@ -80,115 +81,103 @@ fn reaches(clause: Clause, anchor: SiteId, depth: Depth) -> (Reach, Reach) {
   (Reach(clause.within, ours.x, theirs.x), Reach(clause.within, ours.y, theirs.y))
 }
 
-fn Need.fewest(self) -> u8 {
-  if @clause.amount is :at_least(count) { u8(count) } else { 0 }
+fn Need.has_enough_neighbors(self) -> Bool {
+  if @amount is :at_least(wanted) { @neighbors.size >= wanted } else { true }
+}
+
+// Returns false if the layout test would pass every seed, as it does if all of the clauses say
+// "no".
+pub fn Probe.has_layout_test(self) -> Bool {
+  @anchors.all(anchor => anchor.needs.any(need => need.amount is :at_least(_)))
 }
 
 // Keeps the seeds whose known bits leave the wish a chance.
 pub simd fn Probe.keep_possible(self, edit seeds: List<Seed>) {
-  @keep_where(edit seeds, (_, _) => true)
+  @keep_where(edit seeds, (edit _, _, passing) => passing)
 }
 
 // Keeps just the seeds that meet the wish.
 pub simd fn Probe.keep_matching(self, edit seeds: List<Seed>) {
-  @keep_where(edit seeds, (anchor, seed) => @is_met_at(anchor, seed))
+  require @known == u32.max_value()
+
+  @keep_where(edit seeds, (edit block, anchor, passing) => meeting(edit block, anchor, passing))
 }
 
-// Keeps the seeds that have an anchor which passes the layout test, and then `accepts`.
-inline fn Probe.keep_where(self, edit seeds: List<Seed>, accepts: fn(Anchor, Seed) -> Bool) {
-  var boxes = Boxes {}, kept = 0
+// Keeps the seeds that have an anchor which passes the layout test, and then `refine`.
+inline fn Probe.keep_where(
+  self,
+  edit seeds: List<Seed>,
+  refine: fn(edit Block, Anchor, Lanes) -> Lanes,
+) {
+  var block = Block(@known), kept: Size = 0
   for first in 0..seeds.size by lanes {
-    count = min(lanes, seeds.size - first)
-    var prefixes = [u32(0); lanes]
-    for lane, seed in seeds[first..first + count] { prefixes[lane] = u32.wrap(seed) }
-    for id in @layout_sites { boxes.place(id, prefixes, @known) }
-
-    all_lanes = u64.max_value() >> (lanes - count)
-    var undecided = all_lanes
+    loaded = block.load(seeds[first..min(first + lanes, seeds.size)])
+    var accepted: Lanes = 0
     for anchor in @anchors {
-      each_lane(boxes.passing(anchor, undecided), lane => {
-        if accepts(anchor, seeds[first + lane]) { undecided ^= u64(1) << lane }
-      })
-
-      if undecided == 0 { break }
+      passing = possible(edit block, anchor, loaded & ~accepted)
+      if passing != 0 { accepted |= refine(edit block, anchor, passing) }
+      if accepted == loaded { break }
     }
 
-    each_lane(all_lanes ^ undecided, lane => {
-      seeds[kept] = seeds[first + lane]
+    while accepted != 0 {
+      seeds[kept] = seeds[first + masks.first_set_bit(accepted)]
       kept += 1
-    })
+      accepted = masks.clear_first_set_bit(accepted)
+    }
   }
 
   seeds.truncate(kept)
 }
 
-inline fn each_lane(mask: u64, visit: fn(Int)) {
-  var remaining = mask
-  while remaining != 0 {
-    visit(masks.first_set_bit(remaining))
-    remaining = masks.clear_first_set_bit(remaining)
-  }
-}
-
-// The corner of each site's box, for the seed in each lane.
-type Boxes {
-  x: [[u8; lanes]; site_count] = [[0; lanes]; site_count],
-  y: [[u8; lanes]; site_count] = [[0; lanes]; site_count],
-}
-
-inline fn Boxes.place(edit self, id: SiteId, prefixes: [u32; lanes], known: u32) {
-  site = sites.all[id]
-  for lane in 0..lanes {
-    corner = site.box_corner(prefixes[lane], known)
-    @x[id][lane] = corner.x
-    @y[id][lane] = corner.y
-  }
-}
-
-// Returns those of the lanes in which the anchor may have all the neighbors that it needs.
-inline fn Boxes.passing(self, anchor: Anchor, among: u64) -> u64 {
+// The layout test. Returns those of the lanes in which the anchor may have enough neighbors.
+inline fn possible(edit block: Block, anchor: Anchor, among: Lanes) -> Lanes {
   var passing = among
   for need in anchor.needs {
-    fewest = need.fewest()
-    if fewest == 0 or passing == 0 { break }  // The "no" clauses come last.
+    :at_least(wanted) = need.amount else break  // The "no" clauses come last.
+    if passing == 0 { break }
 
+    block.place(anchor.site)
     var near = [u8(0); lanes]
-    for id in need.neighbors {
+    for site in need.neighbors {
+      block.place(site)
       for lane in 0..lanes {
-        is_allowed = need.across.allows(@x[anchor.site][lane], @x[id][lane])
-          & need.down.allows(@y[anchor.site][lane], @y[id][lane])
-        near[lane] +%= u8(is_allowed)  // There are at most 16 neighbors.
+        near[lane] +%= u8(block.may_be_near(lane, anchor.site, site, need.across, need.down))
       }
     }
 
-    passing &= masks.bitmask_x64(lane => near[lane] >= fewest)
+    passing &= masks.bitmask_x64(lane => near[lane] >= u8(wanted))
   }
 
   passing
 }
 
-fn Probe.is_met_at(self, anchor: Anchor, seed: Seed) -> Bool {
-  tile = sites.all[anchor.site].tile(u32.wrap(seed))
-  stands(@subject, seed, tile) and anchor.needs.all(need => need.is_met(seed, tile))
-}
+// The exact test. Returns those of the lanes in which the wish is met at this anchor.
+inline fn meeting(edit block: Block, anchor: Anchor, among: Lanes) -> Lanes {
+  block.survey(anchor.site)
+  var passing = among & masks.bitmask_x64(lane => block.is_on(lane, anchor.site, anchor.grounds))
+  for need in anchor.needs {
+    var found = [u8(0); lanes]
+    for site in need.neighbors {
+      if passing == 0 { return 0 }
 
-fn Need.is_met(self, seed: Seed, anchor: Tile) -> Bool {
-  var found = 0
-  for id in @neighbors {
-    tile = sites.all[id].tile(u32.wrap(seed))
-    if steps_between(anchor, tile) > @clause.within or not stands(@clause.thing, seed, tile) {
-      continue
+      // Terrain costs the most, so a site is only surveyed if it's near in a lane that matters.
+      block.place(site)
+      is_near: [Bool; lanes] =
+        arrays.filled_by(lane => block.may_be_near(lane, anchor.site, site, need.across, need.down))
+      if passing & masks.bitmask_x64(lane => is_near[lane]) == 0 { continue }
+
+      block.survey(site)
+      for lane in 0..lanes {
+        found[lane] +%= u8(is_near[lane] & block.is_on(lane, site, need.grounds))
+      }
+
+      if need.amount is :no { passing &= masks.bitmask_x64(lane => found[lane] == 0) }
     }
 
-    found += 1
-    :at_least(wanted) = @clause.amount else return false
-    if found == wanted { return true }
+    if need.amount is :at_least(wanted) {
+      passing &= masks.bitmask_x64(lane => found[lane] >= u8(wanted))
+    }
   }
 
-  @clause.amount is :no
-}
-
-fn stands(thing: Thing, seed: Seed, tile: Tile) -> Bool {
-  ground = terrain.at(seed, tile)
-  world.can_stand(thing.kind, ground) and (thing.ground is none or thing.ground == ground)
+  passing
 }

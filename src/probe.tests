@@ -1,4 +1,5 @@
 import ./helpers { any_seed, plain_search, tight_wish }
+import ./sequence { max_depth }
 import ./wish { Steps }
 import ./wording
 

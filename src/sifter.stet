@@ -1,23 +1,66 @@
-// Finds the matching seeds in a range, a batch at a time. For now it generates every world.
+// Finds the matching seeds in a range, a batch at a time. Between batches it deepens its sieve, as
+// far as that pays. How deep the sieve is changes only the speed, and never the seeds.
+import ./probe { Probe }
+import ./sequence { max_depth }
+import ./sieve { Sieve }
 import ./terrain { Position, Seed }
 import ./wish { Wish }
-import ./world
 
-const batch_size = 256
+// Batches start small, so that an easy wish is answered at once, and stay small enough that a
+// request to stop is soon noticed.
+const first_batch = 256
+const largest_batch = 1 << 21
+
+// Extending can double the survivors, so this keeps the sieve within 64 MB.
+const most_to_extend = 1 << 23
 
 // All of the matches before `end`, from where the batch began, in rising order.
 pub data Batch { seeds: List<Seed>, end: Position }
 
-pub type Sifter { wishes: List<Wish> }
+pub type Sifter {
+  wishes: List<Wish>,
+  probes: List<Probe>,
+  pub readonly sieve: Sieve = Sieve {},
+  pub readonly checked: Int = 0,  // How many candidates the sieve has let through.
+}
 
-pub fn Sifter.new(wishes: [Wish]) -> Sifter { Sifter { wishes } }
+pub fn Sifter.new(wishes: [Wish]) -> Sifter {
+  Sifter { wishes, probes: wishes.map(wished => Probe(wished, max_depth)) }
+}
 
-// Searches the first part of from..before.
+// Searches the first part of from..before. That part is empty if the time went on the sieve.
 pub fn Sifter.sift(edit self, from: Position, before: Position) -> Batch {
-  var batch = Batch { seeds: [], end: min(from + batch_size, before) }
-  for seed in from..batch.end {
-    if wish.meets_all(world.generate(seed), @wishes) { batch.seeds.push(seed) }
+  if @should_extend(before - from) {
+    @extend()
+    return Batch { seeds: [], end: from }
   }
 
-  batch
+  (first, last) = (@sieve.rank(from), @sieve.rank(before))
+  end = min(first + @checked.clamp(first_batch, largest_batch), last)
+  pieces = @sieve.filtered(first, end, (edit seeds) => {
+    for probe in @probes { probe.keep_matching(edit seeds) }
+  })
+
+  @checked += end - first
+  Batch {
+    seeds: pieces.flat_map(piece => piece),
+    end: if end == last { before } else { @sieve.candidate(end) },
+  }
+}
+
+// Extending costs about as much as checking each longer prefix once. So it's only done if each
+// will come up again, and once the search has done that much work without being stopped.
+fn Sifter.should_extend(self, seeds_left: Int) -> Bool {
+  @sieve.depth < max_depth
+    and 4 << @sieve.depth <= seeds_left
+    and 0 < @sieve.prefixes.size <= @checked.clamp(first_batch, most_to_extend)
+    and @probes.any(probe => probe.has_layout_test())
+}
+
+fn Sifter.extend(edit self) {
+  probes =
+    @wishes.map(wished => Probe(wished, @sieve.depth + 1)).filter(probe => probe.has_layout_test())
+  @sieve.extend((edit prefixes) => {
+    for probe in probes { probe.keep_possible(edit prefixes) }
+  })
 }

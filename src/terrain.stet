@@ -1,5 +1,6 @@
 // The lie of the land, from smooth noise. It depends on all of a seed's bits, so low bits say
-// nothing about it. It uses only integers, so that it's the same on every machine.
+// nothing about it. It uses only integers, so that it's the same on every machine, and only 16-bit
+// ones with no branch, so that the search can run it in vector lanes.
 
 pub const world_side = 256
 pub const seed_count = 1 << 48
@@ -13,44 +14,62 @@ pub data Tile { x: Coordinate, y: Coordinate }
 
 pub type Terrain = sea | shore | meadow | forest | hills | peaks
 
-type Level = Int where 0 <= it < 256
+// A height or a moisture, or a fraction in 256ths.
+type Level = u16 where it < 256
+
+// The number that a seed's terrain grows from.
+pub data Key { low: u16, high: u16 }
 
 pub fn at(seed: Seed, tile: Tile) -> Terrain {
-  height = (3 * noise(seed, 0, 6, tile) + noise(seed, 1, 4, tile)) / 4
-  match height {
-    0..=84 => :sea
-    85..=96 => :shore
-    97..=159 => if noise(seed, 2, 5, tile) < 136 { :meadow } else { :forest }
-    160..=187 => :hills
-    else => :peaks
+  Terrain.all[index_at(Key(seed), u8(tile.x), u8(tile.y))]
+}
+
+pub inline fn Key.new(seed: Seed) -> Key {
+  var mixed = u64(seed) *% 0x9e37_79b9_7f4a_7c15
+  mixed = (mixed ^ (mixed >> 32)) *% 0xbf58_476d_1ce4_e5b9
+  Key { low: u16.wrap(mixed >> 32), high: u16(mixed >> 48) }
+}
+
+// Returns the position in `Terrain.all` of a tile's terrain.
+pub inline fn index_at(key: Key, x: u8, y: u8) -> u8 {
+  height = (3 * noise(key, 0, 6, x, y) + noise(key, 1, 4, x, y)) / 4
+  is_wet = noise(key, 2, 5, x, y) >= 136
+  if height < 85 {
+    0
+  } else if height < 97 {
+    1
+  } else if height < 160 {
+    2 + u8(is_wet)
+  } else {
+    4 + u8(height >= 188)
   }
 }
 
 // Blends the random levels at the corners of the tile's cell, whose side is 2^cell_bits.
-inline fn noise(seed: Seed, layer: u8, cell_bits: Int, tile: Tile) -> Int {
-  require 0 <= cell_bits <= 8
+inline fn noise(key: Key, layer: u16, cell_bits: Int, x: u8, y: u8) -> Level {
+  require layer < 3, 4 <= cell_bits <= 6
 
-  (column, row) = (tile.x >> cell_bits, tile.y >> cell_bits)
-  (east, south) = (eased(tile.x, cell_bits), eased(tile.y, cell_bits))
-  north_edge =
-    corner(seed, layer, column, row) * (256 - east) + corner(seed, layer, column + 1, row) * east
-  south_edge = corner(seed, layer, column, row + 1) * (256 - east)
-    + corner(seed, layer, column + 1, row + 1) * east
-  (north_edge * (256 - south) + south_edge * south) >> 16
+  cell = (layer << 10) | ((u16(y) >> cell_bits) << 5) | (u16(x) >> cell_bits)
+  (east, south) = (eased(x <<% (8 - cell_bits)), eased(y <<% (8 - cell_bits)))
+  north_edge = blend(corner(key, cell), corner(key, cell + 1), east)
+  south_edge = blend(corner(key, cell + 32), corner(key, cell + 33), east)
+  blend(north_edge, south_edge, south)
 }
 
-// Returns how far across its cell a coordinate is, in 256ths, on a curve that's flat at both ends.
-inline fn eased(coordinate: Coordinate, cell_bits: Int) -> Int {
-  require 0 <= cell_bits <= 8
-
-  part = (coordinate << (8 - cell_bits)) & 255
-  (part * part * (768 - 2 * part)) >> 16
+// A negative difference wraps, and adding it wraps back.
+inline fn blend(from: Level, to: Level, part: Level) -> Level {
+  ((from << 8) +% (to -% from) *% part) >> 8
 }
 
-inline fn corner(seed: Seed, layer: u8, column: Int, row: Int) -> Level {
-  place = (Int(layer) << 10) | (row << 5) | column
-  var mixed = ((u64(place) << 48) | u64(seed)) *% 0x9e37_79b9_7f4a_7c15
-  mixed = (mixed ^ (mixed >> 32)) *% 0xbf58_476d_1ce4_e5b9
-  mixed = (mixed ^ (mixed >> 29)) *% 0x94d0_49bb_1331_11eb
-  Int(mixed >> 56)
+// Bends a fraction onto a curve that's flat at both ends. The product is at most 254 * 258.
+inline fn eased(fraction: u8) -> Level {
+  part = u16(fraction)
+  (((part * part) >> 8) *% (768 - 2 * part)) >> 8
+}
+
+inline fn corner(key: Key, place: u16) -> Level {
+  var mixed = key.low +% place *% 0x9e37
+  mixed = (mixed ^ (mixed >> 8) ^ key.high) *% 0x88b5
+  mixed = (mixed ^ (mixed >> 7)) *% 0xdb2d
+  mixed >> 8
 }

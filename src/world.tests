@@ -1,3 +1,6 @@
+import codec
+import sha256
+
 test "a draw's lowest used bits choose the largest halves" {
   corner = Tile { x: 64, y: 192 }
   expect site_tile(corner, 0x000f_ffff) == corner
@@ -14,4 +17,15 @@ test "a region has at most one of a kind, on ground that suits it" (seed: Seed) 
     expect landmark.ground == terrain.at(seed, landmark.tile)
     expect landmark.kind == :start or landmark.ground != :sea
   }
+}
+
+// People keep seeds, so a change that breaks this test spoils them.
+test "worlds never change" {
+  var text = ""
+  for seed in [0, 7, 1 << 32, 123_456_789_012_345, (1 << 48) - 1] {
+    for landmark in generate(seed).landmarks { text.add("{landmark.describe()}\n") }
+  }
+
+  expect codec.hex(sha256.sha256(text))
+    == "bb5b49d2074d16d0a45bd9c0c16c12edaafe257980821ea845dcafacfb6a3ec1"
 }
