@@ -109,3 +109,14 @@ test "when its reader goes away, a search ends with 141, and gives no position" 
     expect process.wait_for_exit(1m) == 141 and process.stderr() == ""
   })
 }
+
+test "--explain lists the checks in the order that they ran" with scenarios {
+  with_tool(() => {
+    stderr =
+      run_command("search --all --brief --explain --before 200 'a ruin' 'start on peaks'").stderr
+    lines = stderr.lines()
+    expect lines[..2] == ["low bits: 0, prefixes surviving: 1 of 1", "seeds checked: 200"]
+    expect lines[2].starts_with("  wish 2, exact: ")
+    expect lines[3].starts_with("  wish 1, exact: ") and lines[3].ends_with("rejects 0.0%")
+  })
+}

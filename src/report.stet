@@ -1,5 +1,6 @@
-// The text that's printed about a world.
+// The text that's printed about a world, or about a search.
 import ./map
+import ./sifter { Sifter }
 import ./wish { Wish, steps_between }
 import ./wording
 import ./world { Landmark, World }
@@ -31,4 +32,21 @@ pub fn wishes_in(world: World, wishes: [Wish]) -> Text {
   }
 
   text + map.draw(world, marked) + "\n"
+}
+
+// Says how much the low bits rejected, and how the checks were last measured and ordered.
+pub fn explanation(sifter: Sifter) -> Text {
+  (depth, survivors) = (sifter.sieve.depth, sifter.sieve.prefixes.size)
+  var text = "low bits: {depth}, prefixes surviving: {survivors.with_commas()} of {(1 << depth).with_commas()}\n"
+  text.add("seeds checked: {sifter.checked.with_commas()}")
+  for check in sifter.plan {
+    tried = F64(check.trial.tried)
+    nanos = (F64(check.trial.time.micros()) * 1000.0 / tried).to_fixed(1)
+    percent = (F64(check.trial.rejected) * 100.0 / tried).to_fixed(1)
+    text.add(
+      "\n  wish {check.wish_number}, {check.stage.name}: {nanos} ns a seed, rejects {percent}%"
+    )
+  }
+
+  text
 }

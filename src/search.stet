@@ -9,7 +9,7 @@ pub type Search {
   pub readonly wishes: List<Wish>,
   before: Position,
   progress: Progress,
-  sifter: Sifter,
+  pub readonly sifter: Sifter,
 }
 
 pub fn Search.new(wishes: [Wish], from: Position, before: Position) -> Search {

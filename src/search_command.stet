@@ -18,6 +18,7 @@ pub data Options {
   matches: MatchCount?,           // stop after N matches, and not after 3
   all: Bool,                      // don't stop for the number of matches
   brief: Bool,                    // print only the seeds, one on each line
+  explain: Bool,                  // end by saying how the seeds were sifted
 }
   where from <= before, "--from is above --before",
     not all or matches is none, "--all and --matches can't be used together"
@@ -36,6 +37,7 @@ pub fn run(wishes: [Wish], options: Options) {
   }
 
   if matches > 0 and not options.brief { io.write_stdout("{map.legend}\n") }
+  if options.explain { io.print_error(report.explanation(search.sifter)) }
   searched = (search.position() - options.from).with_commas()
   seconds = (Clock.monotonic() - began).float_seconds().to_fixed(2)
   io.print_error("matches: {matches.with_commas()}, seeds searched: {searched}, time: {seconds}s")
@@ -59,6 +61,7 @@ fn resume_command(wishes: [Wish], options: Options, position: Position) -> Text 
   if options.matches is some(count) { command.add(" --matches {count}") }
   if options.all { command.add(" --all") }
   if options.brief { command.add(" --brief") }
+  if options.explain { command.add(" --explain") }
   for wished in wishes { command.add(" '{wording.write(wished)}'") }
   command
 }
