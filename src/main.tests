@@ -1,4 +1,5 @@
 // These tests run the real main on a simulated machine.
+import tasks
 import server/scenarios { CommandResult, run_command, start_command }
 import ./helpers { plain_search }
 
@@ -96,7 +97,8 @@ test "a search can end at the last seed, or find nothing" with scenarios {
 
 test "options that make no sense are refused" with scenarios {
   with_tool(() => {
-    options = each("--from 2 --before 1", "--all -n 2", "-n 0", "--before 281474976710657")
+    options =
+      each("--from 2 --before 1", "--all -n 2", "-n 0", "--for 0s", "--before 281474976710657")
     expect run_command("search {options} 'a ruin'").exit_code == 2
     expect run_command("search").exit_code == 2
   })
@@ -118,5 +120,26 @@ test "--explain lists the checks in the order that they ran" with scenarios {
     expect lines[..2] == ["low bits: 0, prefixes surviving: 1 of 1", "seeds checked: 200"]
     expect lines[2].starts_with("  wish 2, exact: ")
     expect lines[3].starts_with("  wish 1, exact: ") and lines[3].ends_with("rejects 0.0%")
+  })
+}
+
+test "a signal stops a search, and its command resumes it" with scenarios {
+  with_tool(() => {
+    process = start_command("search --all --brief --before 3000 '{near_spring}'")
+    while process.stdout().lines().size < 5 { _ = tasks.yield_now() }
+    process.signal(each(:int, :term, :hup))
+    expect process.wait_for_exit(1m) != 0
+
+    arguments = resume_arguments(process.stderr()) else panic("it wasn't stopped in time")
+    expect process.stdout() + run_command(arguments).stdout == seed_lines(0, 3000)
+  })
+}
+
+test "the command that resumes a search keeps all of its options" with scenarios {
+  with_tool(() => {
+    options = "--before 9 --matches 2 --for 90s --brief --explain"
+    stderr = run_command("search --from 3 {options} 'START' 'ruins with 1 ruin within 255'").stderr
+    expect resume_arguments(stderr)
+      == "search --from 5 {options} 'the start' 'a ruin with 1 other ruin within 255'"
   })
 }

@@ -1,6 +1,8 @@
 // `seedsift search`: prints matches as they're found, and then how to resume.
 import cli
 import io
+import sockets { Signals }
+import unix
 import ./map
 import ./report
 import ./search { Search }
@@ -11,12 +13,14 @@ import ./wording
 const default_matches = 3
 
 type MatchCount = Int where it >= 1
+type TimeLimit = Duration where it > 0s, "has to be above 0s"
 
 pub data Options {
   from: Position = 0,             // begin at this seed
   before: Position = seed_count,  // end just before this seed
   matches: MatchCount?,           // stop after N matches, and not after 3
   all: Bool,                      // don't stop for the number of matches
+  time_limit: TimeLimit?,         // stop after this long, such as 90s or 2h
   brief: Bool,                    // print only the seeds, one on each line
   explain: Bool,                  // end by saying how the seeds were sifted
 }
@@ -24,34 +28,55 @@ pub data Options {
     not all or matches is none, "--all and --matches can't be used together"
 
 pub Options is cli.Cli {
-  from as "--from SEED", before as "--before SEED", matches as "-n --matches N"
+  from as "--from SEED",
+  before as "--before SEED",
+  matches as "-n --matches N",
+  time_limit as "--for TIME"
 }
 
+// A signal stops the search between two steps, so its position is exact. The program then ends by
+// that signal, as shells expect.
 pub fn run(wishes: [Wish], options: Options) {
-  began = Clock.monotonic()
-  var search = Search(wishes, options.from, options.before), matches = 0
-  while not search.is_finished() and options.wants_more_than(matches) {
-    found = search.step() else continue
-    io.write_stdout(if options.brief { "{found.seed}\n" } else { report.wishes_in(found, wishes) })
-    matches += 1
-  }
+  received = sockets.receive_signals([:int, :term, :hup], signals => {
+    began = Clock.monotonic()
+    var search = Search(wishes, options.from, options.before), matches = 0
+    var signal: unix.SignalKind? = none
+    while not search.is_finished() and options.allows_more(matches, Clock.monotonic() - began) {
+      signal = signals.next(wait: 0s)
+      if signal is not none { break }
 
-  if matches > 0 and not options.brief { io.write_stdout("{map.legend}\n") }
+      found = search.step() else continue
+      io.write_stdout(
+        if options.brief { "{found.seed}\n" } else { report.wishes_in(found, wishes) }
+      )
+      matches += 1
+    }
+
+    if matches > 0 and not options.brief { io.write_stdout("{map.legend}\n") }
+    print_summary(search, options, matches, Clock.monotonic() - began)
+    signal
+  })
+
+  if received is some(signal) { Signals.exit_with_signal(signal) }
+}
+
+fn Options.allows_more(self, matches: Int, elapsed: Duration) -> Bool {
+  if @time_limit is some(limit) and elapsed >= limit { return false }
+  @all or matches < (@matches else default_matches)
+}
+
+fn print_summary(search: Search, options: Options, matches: Int, elapsed: Duration) {
   if options.explain { io.print_error(report.explanation(search.sifter)) }
   searched = (search.position() - options.from).with_commas()
-  seconds = (Clock.monotonic() - began).float_seconds().to_fixed(2)
+  seconds = elapsed.float_seconds().to_fixed(2)
   io.print_error("matches: {matches.with_commas()}, seeds searched: {searched}, time: {seconds}s")
   io.print_error(
     if search.is_finished() {
       "finished at {search.position()}"
     } else {
-      "resume with: {resume_command(wishes, options, search.position())}"
+      "resume with: {resume_command(search.wishes, options, search.position())}"
     }
   )
-}
-
-fn Options.wants_more_than(self, matches: Int) -> Bool {
-  @all or matches < (@matches else default_matches)
 }
 
 // Returns the same command, from another position.
@@ -60,6 +85,7 @@ fn resume_command(wishes: [Wish], options: Options, position: Position) -> Text 
   if options.before != seed_count { command.add(" --before {options.before}") }
   if options.matches is some(count) { command.add(" --matches {count}") }
   if options.all { command.add(" --all") }
+  if options.time_limit is some(limit) { command.add(" --for {limit}") }
   if options.brief { command.add(" --brief") }
   if options.explain { command.add(" --explain") }
   for wished in wishes { command.add(" '{wording.write(wished)}'") }

@@ -1,7 +1,63 @@
 #!/bin/sh
-# Tests the output and exit codes of the built program, $PROGRAM. It runs in an empty folder.
+# Runs the built program, $PROGRAM, at its real size and with real signals, in an empty folder.
 set -eu
 
-"$PROGRAM" --help | grep -q usage
-"$PROGRAM" show 7 > out
-grep -q 'start at 128,128' out
+wish='a ruin with 2 other ruins within 8 and a spring within 12'
+seedsift() { "$PROGRAM" "$@"; }
+
+# Runs the command that the file err says to resume with, until the search is finished.
+resume_to_end() {
+  while command=$(sed -n 's/^resume with: //p' err) && [ -n "$command" ]; do
+    eval "$command" >> resumed 2> err
+  done
+  cmp whole resumed
+}
+
+seedsift --help | grep -q usage
+
+# Ten billion seeds take the sieve to its full depth, and past two multiples of 2^32.
+seedsift search --all --brief --explain --before 10000000000 "$wish" > whole 2> err
+grep -q '^low bits: 32,' err
+grep -q '^finished at 10000000000$' err
+sort -c -u -n whole
+seedsift show "$(tail -n 1 whole)" "$wish" > /dev/null
+
+# A range of under 2^22 seeds never gets a sieve that's deep enough to reject any. So short ranges
+# show what the sieve should have left.
+for from in $(seq 0 250000000 9750000000) 4293000000 9996000000; do
+  before=$((from + 4000000))
+  seedsift search --all --brief --explain --from "$from" --before "$before" "$wish" > part 2> err
+  grep -q 'prefixes surviving: \([0-9,]*\) of \1$' err
+  awk -v from="$from" -v before="$before" '$1 >= from && $1 < before' whole | cmp - part
+done
+
+# Stopping for the number of matches, and for time.
+seedsift search --matches 20000 --brief --before 10000000000 "$wish" > resumed 2> err
+resume_to_end
+
+seedsift search --all --brief --for 20ms --before 10000000000 "$wish" > resumed 2> err
+grep -q '^resume with: .* --for 20ms ' err
+sed 's/ --for 20ms//' err > unlimited
+mv unlimited err
+resume_to_end
+
+# Stopping for a signal. The search can't finish first, since its output doesn't fit in the pipe.
+mkfifo pipe
+"$PROGRAM" search --all --brief --before 10000000000 "$wish" > pipe 2> err &
+searching=$!
+{
+  read -r first
+  echo "$first"
+  kill -TERM "$searching"
+  cat
+} < pipe > resumed
+code=0
+wait "$searching" || code=$?
+[ "$code" = 143 ]
+grep -q '^resume with: ' err
+resume_to_end
+
+# All 2^48 seeds, for a wish whose low bits rule out every one.
+seedsift search 'a ruin with 3 ruins within 2 and a spring within 3 and a tower within 5' > out 2> err
+[ ! -s out ]
+grep -q '^finished at 281474976710656$' err
