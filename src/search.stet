@@ -26,6 +26,12 @@ pub fn Search.is_finished(self) -> Bool { @position() == @before }
 // Returns the next match's world, or none if this step was spent on sifting.
 pub fn Search.step(edit self) -> World? {
   require not @is_finished()
+
+  // A match is a normally generated world that meets every wish, and it's now behind the position.
+  claim if result is some(found) {
+    found == world.generate(found.seed) and (old self).position() == found.seed < @position()
+  }
+
   claim if result is some(found) {
     every wished in @wishes { wish.is_met(wished, found) }
   }

@@ -15,6 +15,16 @@ resume_to_end() {
 
 seedsift --help | grep -q usage
 
+# Each checksum is of the seeds that were found by generating all of the first 2^26 worlds normally.
+expect_seeds() {
+  seedsift search --all --brief --before 67108864 "$2" > out 2> err
+  [ "$(cksum < out)" = "$1" ]
+}
+
+expect_seeds '212114075 6673' "$wish"
+expect_seeds '4235456601 251075' 'the start on meadow with 2 villages within 15 and no lair within 60'
+expect_seeds '4223064822 115928' 'a tower on peaks with the start within 6 and 2 lairs on forest within 40'
+
 # Ten billion seeds take the sieve to its full depth, and past two multiples of 2^32.
 seedsift search --all --brief --explain --before 10000000000 "$wish" > whole 2> err
 grep -q '^low bits: 32,' err
