@@ -11,3 +11,14 @@ SPEC.md is a brief, so these are decisions that the owner may want to change.
 3. If I stop a search and resume it, I get exactly the seeds of one unbroken run: none lost, none twice.
 4. The same search gives the same seeds in the same order on any machine, however its checks were timed and ordered.
 5. A seed gives the same world every time.
+
+## Other rules
+- Seeds that share their low 32 bits have the same sites, and differ only in terrain, and so in which landmarks stand.
+- Two landmarks of different kinds may share a tile.
+- A count is 1 to 16 and a distance is 0 to 255, since a world has no more. Anything else is refused. For 0, write `no`.
+- In a wish, case and plurals don't matter, `other` is optional, and a comma may stand for `and`.
+- A wish that no world can meet isn't an error. The search just finds nothing, which may take long if low bits can't rule it out.
+- A match lists the first landmark that meets each wish, with everything that its clauses counted. Its map is the closest of three scales that holds them all. Where two share a character, a wished-for one is shown.
+- The position may be further on than the last match plus one, if the seeds between were already searched.
+- SIGINT, SIGTERM and SIGHUP all stop a search, which prints its position and then ends by that signal. Signals and `--for` are noticed between batches, and not while output is blocked.
+- If output is lost, no position is printed, since seeds before it may not have arrived. A closed pipe ends the program quietly, with 141.
