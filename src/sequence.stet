@@ -39,6 +39,6 @@ proof fn low_bits_of_product(a: u32, b: u32, depth: Depth) {
   spec period = 1 << depth
   prove a & mask == Int(a) % period
   prove Int(a) * b == Int(a & mask) * b + (Int(a) / period * b) * period
-  prove (a *% b) & mask == (Int(a) * b) % period by { cases depth }
-  prove ((a & mask) *% b) & mask == (Int(a & mask) * b) % period by { cases depth }
+  prove (a *% b) & mask == (Int(a) * b) % period
+  prove ((a & mask) *% b) & mask == (Int(a & mask) * b) % period
 }
