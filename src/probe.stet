@@ -3,7 +3,6 @@
 // The layout test looks only at where sites are, for 64 seeds at once. It supposes that every site
 // has its landmark, and that unknown bits fall the best way, so it passes every seed that matches.
 // The exact test then looks at the terrain, just where the layout test left a chance.
-import arrays
 import masks
 import ./block { Block, Grounds, Lanes, lanes }
 import ./sequence { Depth, low_mask }
@@ -162,8 +161,11 @@ inline fn meeting(edit block: Block, anchor: Anchor, among: Lanes) -> Lanes {
 
       // Terrain costs the most, so a site is only surveyed if it's near in a lane that matters.
       block.place(site)
-      is_near: [Bool; lanes] =
-        arrays.filled_by(lane => block.may_be_near(lane, anchor.site, site, need.across, need.down))
+      var is_near = [false; lanes]
+      for lane in 0..lanes {
+        is_near[lane] = block.may_be_near(lane, anchor.site, site, need.across, need.down)
+      }
+
       if passing & masks.bitmask_x64(lane => is_near[lane]) == 0 { continue }
 
       block.survey(site)
