@@ -143,3 +143,14 @@ test "the command that resumes a search keeps all of its options" with scenarios
       == "search --from 5 {options} 'the start' 'a ruin with 1 other ruin within 255'"
   })
 }
+
+test "many matches come out whole and in order" with scenarios {
+  with_tool(() => {
+    expect run_command("search --brief -n 32000 --from 999990000 'the start'").stdout
+      == List.filled_by(32_000, i => "{999_990_000 + i}\n").join("")
+
+    lines = run_command("search -n 200 'the start'").stdout.lines()
+    expect lines.size == 200 * 36 + 2
+    for seed in 0..200 { expect lines[36 * seed] == "seed {seed}" }
+  })
+}

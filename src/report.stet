@@ -1,6 +1,7 @@
 // The text that's printed about a world, or about a search.
 import ./map
 import ./sifter { Sifter }
+import ./terrain { Seed }
 import ./wish { Wish, steps_between }
 import ./wording
 import ./world { Landmark, World }
@@ -10,6 +11,17 @@ pub fn whole_world(world: World) -> Text {
   var text = "seed {world.seed}\n"
   for landmark in world.landmarks { text.add("  {landmark.describe()}\n") }
   text + map.draw(world, []) + "\n"
+}
+
+pub fn seed_lines(seeds: [Seed]) -> List<u8> {
+  var lines = List<u8>()
+  lines.reserve(16 * seeds.size)
+  for seed in seeds {
+    lines.extend_number(seed, 10)
+    lines.push('\n')
+  }
+
+  lines
 }
 
 // Says where the world meets each wish, or that it doesn't, above a map of those places.

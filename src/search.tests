@@ -7,7 +7,7 @@ fn search_for(steps: Int, wishes: [Wish], from: Int, before: Int, edit seeds: Li
   var search = Search(wishes, from, before)
   for _ in 0..steps {
     if search.is_finished() { break }
-    if search.step() is some(found) { seeds.push(found.seed) }
+    seeds.append(search.step(most: 1 + steps % 3))
   }
 
   search.position()

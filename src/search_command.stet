@@ -4,6 +4,7 @@ import io
 import sockets { Signals }
 import unix
 import ./map
+import ./printer { Printer }
 import ./report
 import ./search { Search }
 import ./terrain { Position, seed_count }
@@ -40,16 +41,15 @@ pub fn run(wishes: [Wish], options: Options) {
   received = sockets.receive_signals([:int, :term, :hup], signals => {
     began = Clock.monotonic()
     var search = Search(wishes, options.from, options.before), matches = 0
+    var printer = Printer(options.brief)
     var signal: unix.SignalKind? = none
     while not search.is_finished() and options.allows_more(matches, Clock.monotonic() - began) {
       signal = signals.next(wait: 0s)
       if signal is not none { break }
 
-      found = search.step() else continue
-      io.write_stdout(
-        if options.brief { "{found.seed}\n" } else { report.wishes_in(found, wishes) }
-      )
-      matches += 1
+      seeds = search.step(min(printer.appetite, options.most_matches() - matches))
+      printer.print(seeds, wishes)
+      matches += seeds.size
     }
 
     if matches > 0 and not options.brief { io.write_stdout("{map.legend}\n") }
@@ -62,7 +62,11 @@ pub fn run(wishes: [Wish], options: Options) {
 
 fn Options.allows_more(self, matches: Int, elapsed: Duration) -> Bool {
   if @time_limit is some(limit) and elapsed >= limit { return false }
-  @all or matches < (@matches else default_matches)
+  matches < @most_matches()
+}
+
+fn Options.most_matches(self) -> Int {
+  if @all { seed_count } else { @matches else default_matches }
 }
 
 fn print_summary(search: Search, options: Options, matches: Int, elapsed: Duration) {
