@@ -2,13 +2,14 @@
 import cores
 import io
 import ./report
+import ./survey
 import ./terrain { Seed }
 import ./wish { Wish }
-import ./world
 
 // Each of these is about 64 KB of text.
 const seeds_in_piece = 5000
-const maps_in_piece = 26
+const maps_in_piece = 25
+const usual_map_size = 2600
 
 // A stop is only noticed between calls of `print`, so each should take about this long at most.
 const longest_print = 20ms
@@ -53,10 +54,10 @@ fn text_of(seeds: [Seed], wishes: [Wish], is_brief: Bool) -> List<u8> {
   if is_brief { return report.seed_lines(seeds) }
 
   var text = ""
+  text.reserve(seeds.size * usual_map_size)
   for seed in seeds {
-    found = world.generate(seed)
-    if not wish.meets_all(found, wishes) { panic("the sifter passed a seed that doesn't match") }
-    text.add(report.wishes_in(found, wishes))
+    is_match = report.add_wishes(edit text, survey.generate(seed), wishes)
+    if not is_match { panic("the sifter passed a seed that doesn't match") }
   }
 
   text.into_bytes()

@@ -10,7 +10,8 @@ import ./world { Landmark, World }
 pub fn whole_world(world: World) -> Text {
   var text = "seed {world.seed}\n"
   for landmark in world.landmarks { text.add("  {landmark.describe()}\n") }
-  text + map.draw(world, []) + "\n"
+  map.draw(edit text, world, [])
+  text + "\n"
 }
 
 pub fn seed_lines(seeds: [Seed]) -> List<u8> {
@@ -24,26 +25,31 @@ pub fn seed_lines(seeds: [Seed]) -> List<u8> {
   lines
 }
 
-// Says where the world meets each wish, or that it doesn't, above a map of those places.
-pub fn wishes_in(world: World, wishes: [Wish]) -> Text {
-  var text = "seed {world.seed}\n", marked = List<Landmark>()
+// Says where the world meets each wish, or that it doesn't, above a map of those places. Returns
+// whether it meets them all.
+pub fn add_wishes(edit text: Text, world: World, wishes: [Wish]) -> Bool {
+  var marked = List<Landmark>(), meets_all = true
+  text.add("seed {world.seed}\n")
   for wish in wishes {
     seen = wish.sighting(world) else {
       text.add("  not met: {wording.write(wish)}\n")
+      meets_all = false
       continue
     }
 
     text.add("  {seen.anchor.describe()}\n")
     for other in seen.company {
       steps = steps_between(seen.anchor.tile, other.tile)
-      text.add("    {other.describe()}, {steps.with_noun("step", "steps")} away\n")
+      text.add("    {other.describe()}, {steps} {if steps == 1 { "step" } else { "steps" }} away\n")
     }
 
     marked.push(seen.anchor)
     marked.extend(seen.company)
   }
 
-  text + map.draw(world, marked) + "\n"
+  map.draw(edit text, world, marked)
+  text.add("\n")
+  meets_all
 }
 
 // Says how much the low bits rejected, and how the checks were last measured and ordered.

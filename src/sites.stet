@@ -2,6 +2,7 @@
 //
 // A draw's lowest used bits choose the largest halves of a region. So a prefix, which is a seed's
 // lowest bits, puts each site in a box, and each further bit halves that box.
+import ./rows { Row, look_up, row_of }
 import ./sequence { Depth, Jump, low_mask }
 import ./terrain { Tile }
 import ./wish { Steps }
@@ -72,6 +73,28 @@ inline fn even_bits_reversed(bits: u16) -> u8 {
       | ((bits & 0x100) >> 7)
       | ((bits & 0x400) >> 10)
   )
+}
+
+// Returns a tile as one number, with x in its low byte and y in its high one.
+pub fn packed(tile: Tile) -> u16 { u16(tile.y << 8) | u16(tile.x) }
+
+// Returns a site's packed offset in its region, from the top half of its draw.
+pub inline fn packed_offset(draw_top: u16) -> u16 {
+  tested claim result == packed(world.site_tile(Tile { x: 0, y: 0 }, u32(draw_top) << 16))
+
+  look_up(offsets[0], draw_top >> 4)
+    | look_up(offsets[1], draw_top >> 9)
+    | look_up(offsets[2], draw_top >> 14)
+}
+
+// What each five bits of a draw add to its packed offset.
+const offsets: [Row; 3] = [offsets_from(20), offsets_from(25), offsets_from(30)]
+
+fn offsets_from(bit: Int) -> Row {
+  row_of(bits => {
+    offset = offset_of(u32(bits) <<% bit)
+    packed(Tile { x: offset.x, y: offset.y })
+  })
 }
 
 // Along one axis, how far a neighbor's box may begin before or after an anchor's, if the two sites

@@ -1,0 +1,107 @@
+// The terrain of terrain.stet, worked out in fewer steps. Each function is one lane's work, and
+// looks things up only in tables that fit in a vector.
+import ./rows { Row, look_up, row_of }
+import ./terrain { Key }
+
+// The three layers of noise.
+pub const broad = 0
+pub const fine = 1
+pub const moisture = 2
+
+pub type Layer = Int where 0 <= it < 3
+pub const cell_bits: [Int; 3] = [6, 4, 5]
+
+// A height is in quarters here, which saves a division. These are where terrains begin.
+pub const shore_height: u16 = 4 * 85
+pub const lowland_height: u16 = 4 * 97
+pub const hills_height: u16 = 4 * 160
+pub const peaks_height: u16 = 4 * 188
+pub const wet_level: u16 = 136
+
+// What a corner's layer, row and column add to a key's low half.
+pub const column_step: u16 = 0x9e37
+pub const row_step: u16 = column_step *% 32
+pub const layer_step: u16 = column_step *% 1024
+
+// These are by layer, and then by a coordinate's top four bits.
+const column_places: [Row; 3] = [
+  places(0, 0, column_step),
+  places(1, 1, column_step),
+  places(2, 2, column_step),
+]
+
+const row_places: [Row; 3] = [
+  places(0, 0, row_step),
+  places(1, 0, row_step),
+  places(2, 0, row_step),
+]
+
+fn places(layer: Layer, layer_steps: u16, step: u16) -> Row {
+  row_of(top => layer_steps *% layer_step +% u16(top >> (cell_bits[layer] - 4)) *% step)
+}
+
+// These are by a coordinate's lowest bits.
+const broad_weights: [u16; 64] = weights<64>(broad)
+const fine_weights: Row = weights<32>(fine)
+const moisture_weights: Row = weights<32>(moisture)
+
+fn weights<n>(layer: Layer) -> [u16; n] {
+  var table = [u16(0); n]
+  for coordinate in 0..n {
+    part = (coordinate << (8 - cell_bits[layer])) % 256
+    table[coordinate] = u16(part * part / 256 * (768 - 2 * part) / 256 * 128)
+  }
+
+  table
+}
+
+// Returns how far a coordinate is across its cell, eased, in 32768ths.
+pub inline fn weight(layer: Layer, coordinate: u16) -> u16 {
+  if layer == broad {
+    broad_weights[Int(coordinate & 63)]
+  } else if layer == fine {
+    look_up(fine_weights, coordinate)
+  } else {
+    look_up(moisture_weights, coordinate)
+  }
+}
+
+pub inline fn height_at(key: Key, x: u16, y: u16) -> u16 {
+  height_of(noise(key, broad, x, y), noise(key, fine, x, y))
+}
+
+pub inline fn moisture_at(key: Key, x: u16, y: u16) -> u16 { noise(key, moisture, x, y) }
+
+pub inline fn height_of(broad_level: u16, fine_level: u16) -> u16 { 3 *% broad_level +% fine_level }
+
+// Returns the item of `choices` for a terrain. They're in the order of `Terrain.all`.
+pub inline fn choose<T: Plain>(height: u16, wetness: u16, choices: [T; 6]) -> T {
+  var chosen = if wetness >= wet_level { choices[3] } else { choices[2] }
+  chosen = if height < lowland_height { choices[1] } else { chosen }
+  chosen = if height < shore_height { choices[0] } else { chosen }
+  chosen = if height >= hills_height { choices[4] } else { chosen }
+  if height >= peaks_height { choices[5] } else { chosen }
+}
+
+inline fn noise(key: Key, layer: Layer, x: u16, y: u16) -> u16 {
+  north = key.low +% look_up(column_places[layer], x >> 4) +% look_up(row_places[layer], y >> 4)
+  south = north +% row_step
+  east = weight(layer, x)
+  blend(
+    blend(level(north, key.high), level(north +% column_step, key.high), east),
+    blend(level(south, key.high), level(south +% column_step, key.high), east),
+    weight(layer, y),
+  )
+}
+
+// Multiplies twice the signed difference by the weight, and keeps the product's top half.
+pub inline fn blend(from: u16, to: u16, by_weight: u16) -> u16 {
+  rise = to -% from
+  from +% u16.wrap((i32(i16.wrap(rise +% rise)) * i32(i16.wrap(by_weight))) >> 16)
+}
+
+// Returns a corner's level. `placed` is a key's low half, plus the steps to that corner.
+pub inline fn level(placed: u16, key_high: u16) -> u16 {
+  mixed = (placed ^ (placed >> 8) ^ key_high) *% 0x88b5
+  ((mixed ^ (mixed >> 7)) *% 0xdb2d) >> 8
+}

@@ -1,0 +1,20 @@
+// Rows of 32 numbers, one in each vector lane. In a `simd fn`, each step of the arithmetic that's
+// passed to these becomes one instruction.
+import masks
+
+pub const lanes = 32
+
+pub type Lane = Int where 0 <= it < lanes
+pub type Lanes = u32  // A set of lanes, with a bit for each.
+pub type Row = [u16; lanes]
+
+pub inline fn row_of(value: fn(Lane) -> u16) -> Row {
+  var row = [u16(0); lanes]
+  for lane in 0..lanes { row[lane] = value(lane) }
+  row
+}
+
+pub inline fn lanes_where(is_set: fn(Lane) -> Bool) -> Lanes { masks.bitmask_x32(is_set) }
+
+// Looks a number up in a row, by the index's lowest five bits.
+pub inline fn look_up(table: Row, index: u16) -> u16 { table[Int(index & 31)] }

@@ -1,0 +1,67 @@
+// Generates a world with its sites side by side in vector lanes.
+import cpu/simd512
+import ./relief
+import ./rows { lanes }
+import ./sites { site_count }
+import ./terrain { Key, Seed, Terrain, Tile }
+import ./world { Landmark, World }
+
+const padded_count = (site_count + lanes - 1) / lanes * lanes
+
+// `sites.all`, with an array for each field.
+data Columns {
+  multipliers: [u32; padded_count] = [0; padded_count],
+  increments: [u32; padded_count] = [0; padded_count],
+  corners: [u16; padded_count] = [0; padded_count],
+  grounds: [u16; padded_count] = [0; padded_count],  // A bit for each terrain that it stands on.
+}
+
+const columns = list_columns()
+
+fn list_columns() -> Columns {
+  var listed = Columns {}
+  for id, site in sites.all {
+    listed.multipliers[id] = site.jump.multiplier
+    listed.increments[id] = site.jump.increment
+    listed.corners[id] = sites.packed(site.corner)
+    for index, ground in Terrain.all {
+      if world.can_stand(site.kind, ground) { listed.grounds[id] |= 1 << index }
+    }
+  }
+
+  listed
+}
+
+pub simd fn generate(seed: Seed) -> World {
+  tested claim same as world.generate
+
+  simd512.enable()
+  key = Key(seed)
+  var tiles = [u16(0); padded_count], grounds = [u16(0); padded_count]
+  var draws = columns.multipliers
+  for id in 0..padded_count {
+    draws[id] = draws[id] *% u32.wrap(seed) +% columns.increments[id]
+  }
+
+  for id in 0..padded_count {
+    tiles[id] = sites.packed_offset(u16(draws[id] >> 16)) | columns.corners[id]
+  }
+
+  for id in 0..padded_count {
+    (x, y) = (tiles[id] & 255, tiles[id] >> 8)
+    (height, wetness) = (relief.height_at(key, x, y), relief.moisture_at(key, x, y))
+    grounds[id] = relief.choose<u16>(height, wetness, [0, 1, 2, 3, 4, 5])
+  }
+
+  // Whether a landmark stands is hard to predict, so each is stored, and then kept or overwritten.
+  blank = Landmark { kind: :start, tile: world.start_tile, ground: :sea }
+  var landmarks = List.filled(site_count, blank), kept: Size = 0
+  for id in 0..site_count {
+    tile = Tile { x: tiles[id] & 255, y: tiles[id] >> 8 }
+    landmarks[kept] = Landmark { kind: sites.all[id].kind, tile, ground: Terrain.all[grounds[id]] }
+    kept += (columns.grounds[id] >> grounds[id]) & 1
+  }
+
+  landmarks.truncate(kept)
+  World { seed, landmarks }
+}
