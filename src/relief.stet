@@ -1,6 +1,6 @@
 // The terrain of terrain.stet, worked out in fewer steps. Each function is one lane's work, and
 // looks things up only in tables that fit in a vector.
-import ./rows { Row, look_up, row_of }
+import ./rows { Row, lanes, look_up, row_of }
 import ./terrain { Key }
 
 // The three layers of noise.
@@ -17,6 +17,19 @@ pub const lowland_height: u16 = 4 * 97
 pub const hills_height: u16 = 4 * 160
 pub const peaks_height: u16 = 4 * 188
 pub const wet_level: u16 = 136
+
+// A key begins as its seed times this, so the products of evenly spaced seeds need only adding.
+pub const seed_multiplier: u64 = 0x9e37_79b9_7f4a_7c15
+
+// Returns the low and high halves of the keys that come of these products.
+pub inline fn keys_of(products: [u64; lanes]) -> (Row, Row) {
+  var keys = [u32(0); lanes]
+  for lane in 0..lanes {
+    keys[lane] = u32(((products[lane] ^ (products[lane] >> 32)) *% 0xbf58_476d_1ce4_e5b9) >> 32)
+  }
+
+  (row_of(lane => u16.wrap(keys[lane])), row_of(lane => u16(keys[lane] >> 16)))
+}
 
 // What a corner's layer, row and column add to a key's low half.
 pub const column_step: u16 = 0x9e37
@@ -38,6 +51,11 @@ const row_places: [Row; 3] = [
 
 fn places(layer: Layer, layer_steps: u16, step: u16) -> Row {
   row_of(top => layer_steps *% layer_step +% u16(top >> (cell_bits[layer] - 4)) *% step)
+}
+
+// Returns the steps to the north-west corner of a tile's cell.
+pub inline fn place(layer: Layer, x: u16, y: u16) -> u16 {
+  look_up(column_places[layer], x >> 4) +% look_up(row_places[layer], y >> 4)
 }
 
 // These are by a coordinate's lowest bits.
@@ -84,7 +102,7 @@ pub inline fn choose<T: Plain>(height: u16, wetness: u16, choices: [T; 6]) -> T 
 }
 
 inline fn noise(key: Key, layer: Layer, x: u16, y: u16) -> u16 {
-  north = key.low +% look_up(column_places[layer], x >> 4) +% look_up(row_places[layer], y >> 4)
+  north = key.low +% place(layer, x, y)
   south = north +% row_step
   east = weight(layer, x)
   blend(

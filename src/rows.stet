@@ -16,5 +16,10 @@ pub inline fn row_of(value: fn(Lane) -> u16) -> Row {
 
 pub inline fn lanes_where(is_set: fn(Lane) -> Bool) -> Lanes { masks.bitmask_x32(is_set) }
 
+// Returns the first `count` lanes, or all of them if there aren't that many.
+pub inline fn first_lanes(count: Int) -> Lanes {
+  if count >= lanes { u32.max_value() } else { (u32(1) << count) - 1 }
+}
+
 // Looks a number up in a row, by the index's lowest five bits.
 pub inline fn look_up(table: Row, index: u16) -> u16 { table[Int(index & 31)] }

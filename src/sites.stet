@@ -87,6 +87,40 @@ pub inline fn packed_offset(draw_top: u16) -> u16 {
     | look_up(offsets[2], draw_top >> 14)
 }
 
+// Whether two packed tiles are within this many steps of each other.
+pub inline fn is_near(a: u16, b: u16, within: u16) -> Bool {
+  width = within +% within
+  ((b & 255) -% ((a & 255) -% within) <= width) & ((b >> 8) -% ((a >> 8) -% within) <= width)
+}
+
+// A site with its numbers in 16-bit halves, which is the size of a vector's lanes.
+pub data Placer {
+  multiplier_low: u16,
+  multiplier_high: u16,
+  increment_low: u16,
+  increment_high: u16,
+  corner: u16,
+}
+
+pub fn Placer.new(site: Site) -> Placer {
+  Jump { multiplier, increment } = site.jump
+  Placer {
+    multiplier_low: u16.wrap(multiplier),
+    multiplier_high: u16(multiplier >> 16),
+    increment_low: u16.wrap(increment),
+    increment_high: u16(increment >> 16),
+    corner: packed(site.corner),
+  }
+}
+
+// Returns the site's packed tile, from a seed's lowest 16 bits and the 16 above them.
+pub inline fn Placer.tile(self, low: u16, middle: u16) -> u16 {
+  product_top = u16((u32(low) * u32(@multiplier_low)) >> 16)
+  top = product_top +% low *% @multiplier_high +% middle *% @multiplier_low +% @increment_high
+  has_carry = low *% @multiplier_low > ~@increment_low
+  packed_offset(if has_carry { top +% 1 } else { top }) +% @corner
+}
+
 // What each five bits of a draw add to its packed offset.
 const offsets: [Row; 3] = [offsets_from(20), offsets_from(25), offsets_from(30)]
 

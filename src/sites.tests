@@ -27,3 +27,14 @@ test "each bit past the twentieth halves a box" {
 test "with no slack, a reach allows just what's near" (within: Steps, anchor: u8, neighbor: u8) {
   expect Reach(within, 0, 0).allows(anchor, neighbor) == ((Int(anchor) - neighbor).abs() <= within)
 }
+
+test "a placer finds its site's tile" (id: SiteId, low: u16, middle: u16) {
+  expect Placer(all[id]).tile(low, middle) == packed(all[id].tile((u32(middle) << 16) | u32(low)))
+}
+
+test "packed tiles are near as tiles are" (a: Tile, b: Tile, within: Steps) {
+  steps = wish.steps_between(a, b)
+  for limit in [within, steps, max(steps - 1, 0)] {
+    expect is_near(packed(a), packed(b), u16(limit)) == (steps <= limit)
+  }
+}

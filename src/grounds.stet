@@ -1,0 +1,91 @@
+// The terrains on which a site has a landmark that a wish speaks of, as tests on the noise.
+import ./relief { hills_height, lowland_height, peaks_height, shore_height, wet_level }
+import ./rows { Lanes, Row, lanes_where, row_of }
+import ./terrain { Key, Terrain }
+import ./wish { Thing }
+import ./world
+
+// The numbers from `first`, up to just before `first + size`.
+data Span { first: u16, size: u16 }
+
+inline fn Span.has(self, number: u16) -> Bool { number -% @first < @size }
+
+// Every such set of terrains is a span of heights, less some or all of the lowlands, which are
+// meadow where they're dry and forest where they're wet.
+pub type Grounds { heights: Span, unfit_wetness: Span }
+
+// Where each of `Terrain.all` begins and ends.
+const lowest: [u16; 6] = [
+  0,
+  shore_height,
+  lowland_height,
+  lowland_height,
+  hills_height,
+  peaks_height,
+]
+
+const above: [u16; 6] = [
+  shore_height,
+  lowland_height,
+  hills_height,
+  hills_height,
+  peaks_height,
+  1024,
+]
+
+const lowlands = Span { first: lowland_height, size: hills_height - lowland_height }
+
+// Returns none if the thing can't stand anywhere, as a village on sea can't.
+pub fn Grounds.of(thing: Thing) -> Grounds? {
+  first = lowest[try Terrain.all.find_where(ground => suits(thing, ground))]
+  end = above[try Terrain.all.find_last_where(ground => suits(thing, ground))]
+  unfit_from: u16 = if suits(thing, :meadow) { wet_level } else { 0 }
+  unfit_end: u16 = if suits(thing, :forest) { wet_level } else { 256 }
+  Grounds {
+    heights: Span { first, size: end - first },
+    unfit_wetness: Span { first: unfit_from, size: unfit_end - unfit_from },
+  }
+}
+
+fn suits(thing: Thing, ground: Terrain) -> Bool {
+  (thing.ground is none or thing.ground == ground) and world.can_stand(thing.kind, ground)
+}
+
+// If this is false, any wetness gives the same answer, so a third of the work can be left out.
+pub inline fn Grounds.needs_moisture(self) -> Bool { 0 < @unfit_wetness.size < 256 }
+
+pub inline fn Grounds.has(self, height: u16, wetness: u16) -> Bool {
+  @heights.has(height) & (not (lowlands.has(height) & @unfit_wetness.has(wetness)))
+}
+
+// Returns the lanes whose tiles are on one of these terrains. The tiles are packed.
+pub inline fn Grounds.lanes_on(self, key_lows: Row, key_highs: Row, tiles: Row) -> Lanes {
+  (xs, ys) = (row_of(lane => tiles[lane] & 255), row_of(lane => tiles[lane] >> 8))
+  heights = row_of(lane => {
+    relief.height_at(Key { low: key_lows[lane], high: key_highs[lane] }, xs[lane], ys[lane])
+  })
+
+  if not @needs_moisture() { return lanes_where(lane => @has(heights[lane], 0)) }
+
+  wetness = row_of(lane => {
+    relief.moisture_at(Key { low: key_lows[lane], high: key_highs[lane] }, xs[lane], ys[lane])
+  })
+
+  lanes_where(lane => @has(heights[lane], wetness[lane]))
+}
+
+// The same for the start. It's on a corner in every layer, so there's nothing to blend.
+pub inline fn Grounds.lanes_starting_on(self, key_lows: Row, key_highs: Row) -> Lanes {
+  lanes_where(lane => {
+    key = Key { low: key_lows[lane], high: key_highs[lane] }
+    height = relief.height_of(start_level(key, relief.broad), start_level(key, relief.fine))
+    @has(height, start_level(key, relief.moisture))
+  })
+}
+
+inline fn start_level(key: Key, layer: relief.Layer) -> u16 {
+  relief.level(
+    key.low +% relief.place(layer, u16(world.start_tile.x), u16(world.start_tile.y)),
+    key.high,
+  )
+}
