@@ -2,7 +2,7 @@
 //
 // A draw's lowest used bits choose the largest halves of a region. So a prefix, which is a seed's
 // lowest bits, puts each site in a box, and each further bit halves that box.
-import ./rows { Row, look_up, row_of }
+import ./rows { Row, lanes, look_up, row_of }
 import ./sequence { Depth, Jump, low_mask }
 import ./terrain { Tile }
 import ./wish { Steps }
@@ -29,6 +29,29 @@ fn list_sites() -> List<Site> {
   }
 
   sites
+}
+
+pub type Region = Int where 0 <= it < region_count
+pub type Regions = u16  // A set of them, with a bit for each.
+
+// The start counts as the site of the region whose corner it's on.
+const start_region = 10
+
+pub inline fn regions_with(kind: Kind) -> Regions {
+  if kind is :start { 1 << start_region } else { u16.max_value() }
+}
+
+// Returns a kind's site in a region. There's only one start, whatever the region.
+pub fn at(kind: Kind, region: Region) -> Site {
+  if kind is :start { all[0] } else { all[1 + (Int(kind) - 1) * region_count + region] }
+}
+
+pub inline fn for_each_region(regions: Regions, visit: fn(Region)) {
+  var left = regions
+  while left != 0 {
+    visit(left.trailing_zeros())
+    left &= left - 1
+  }
 }
 
 // A tile, or a distance along each axis, in bytes, so that a vector holds many.
@@ -119,6 +142,38 @@ pub inline fn Placer.tile(self, low: u16, middle: u16) -> u16 {
   top = product_top +% low *% @multiplier_high +% middle *% @multiplier_low +% @increment_high
   has_carry = low *% @multiplier_low > ~@increment_low
   packed_offset(if has_carry { top +% 1 } else { top }) +% @corner
+}
+
+// A kind's placers, with a row for each field, so that each lane can pick its own region.
+pub type Placers {
+  multiplier_lows: Row,
+  multiplier_highs: Row,
+  increment_lows: Row,
+  increment_highs: Row,
+  corners: Row,
+}
+
+pub const placers: List<Placers> = Kind.all.map(kind => Placers(kind))
+
+fn Placers.new(kind: Kind) -> Placers {
+  each_lane = List.filled_by(lanes, lane => Placer(at(kind, lane % region_count)))
+  Placers {
+    multiplier_lows: row_of(lane => each_lane[lane].multiplier_low),
+    multiplier_highs: row_of(lane => each_lane[lane].multiplier_high),
+    increment_lows: row_of(lane => each_lane[lane].increment_low),
+    increment_highs: row_of(lane => each_lane[lane].increment_high),
+    corners: row_of(lane => each_lane[lane].corner),
+  }
+}
+
+pub inline fn Placers.at(self, region: u16) -> Placer {
+  Placer {
+    multiplier_low: look_up(@multiplier_lows, region),
+    multiplier_high: look_up(@multiplier_highs, region),
+    increment_low: look_up(@increment_lows, region),
+    increment_high: look_up(@increment_highs, region),
+    corner: look_up(@corners, region),
+  }
 }
 
 // What each five bits of a draw add to its packed offset.

@@ -38,3 +38,9 @@ test "packed tiles are near as tiles are" (a: Tile, b: Tile, within: Steps) {
     expect is_near(packed(a), packed(b), u16(limit)) == (steps <= limit)
   }
 }
+
+test "a kind's site in a region is there" {
+  (kind, region) = (each(Kind.all), each(0..region_count))
+  if regions_with(kind) & (1 << region) == 0 { return }
+  expect at(kind, region).kind == kind and at(kind, region).corner == world.region_corner(region)
+}

@@ -1,0 +1,46 @@
+import ./helpers { any_seed, plain_search, tight_wish }
+import ./terrain { Seed }
+import ./wish { Steps }
+import ./wording
+
+fn matching(wished: Wish, from: Int, before: Int) -> List<Seed> {
+  probe = Probe.of(wished) else return []
+  var waiting = Box.of(Candidates {})
+  var met = Box.of(Candidates {})
+  var seeds = List<Seed>()
+  var next = from
+  while next < before {
+    top_bits = next & ~0xffff
+    next = waiting.value.fill_with_run(next, min(before, top_bits + 0x1_0000), none)
+    probe.find_anchors(edit waiting.value)
+    probe.move_matching(edit waiting.value, edit met.value)
+    for tag in met.value.tags[..met.value.size] { seeds.push(top_bits + tag) }
+  }
+
+  seeds.sorted()
+}
+
+test "the exact test agrees with the generator around a tight wish" (before: u8, after: u8) {
+  seed = any_seed().clamp(256, terrain.seed_count - 256)
+  wished = tight_wish(seed)
+  (from, end) = (seed - before % 70, seed + 1 + after % 70)
+  expect matching(wished, from, end) == plain_search([wished], from, end)
+}
+
+test "the exact test agrees with the generator on any wish" (wished: Wish, from: u32) {
+  expect matching(wished, from, Int(from) + 20) == plain_search([wished], from, Int(from) + 20)
+}
+
+test "a wish that just misses is rejected" (_run: u64) {
+  seed = any_seed()
+  var wished = tight_wish(seed)
+  edit clause = wished.clauses.last() else return
+  clause.within = Steps.of(clause.within + if clause.amount is :no { 1 } else { -1 }) else return
+  expect matching(wished, seed, seed + 1) == plain_search([wished], seed, seed + 1)
+}
+
+test "a wish that the ground or the regions rule out has no anchors" {
+  text =
+    each("a village on sea", "a ruin with 9 ruins within 64", "the start with the start within 9")
+  expect Probe.of(wording.parse(text)) is none
+}
