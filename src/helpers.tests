@@ -1,7 +1,10 @@
 // The slow and obvious search that the real one is compared with, and wishes to compare them on.
 import sim
+import ./layout { Layout }
+import ./sequence { Depth }
+import ./sites { Reach, Regions, Site, for_each_region }
 import ./terrain { Seed }
-import ./wish { Clause, Thing, Wish, steps_between }
+import ./wish { Clause, Steps, Thing, Wish, steps_between }
 import ./world { Landmark }
 
 pub fn plain_search(wishes: [Wish], from: Int, before: Int) -> List<Seed> {
@@ -47,3 +50,26 @@ fn thing_like(landmark: Landmark) -> Thing {
 
 // Generated numbers lean toward small ones, so this draws from all of the seeds.
 pub fn any_seed() -> Seed { (Sim.below(1 << 24) << 24) | Sim.below(1 << 24) }
+
+// Returns the anchors whose boxes have enough others near, going by a prefix's lowest bits.
+pub fn plain_anchors(wished: Layout, prefix: u32, depth: Depth) -> Regions {
+  var anchors: Regions = 0
+  for_each_region(wished.anchors, region => {
+    anchor = sites.at(wished.kind, region)
+    has_enough = wished.needs.all(need => {
+      others = sites.all.filter(site => site.kind == need.kind and site != anchor)
+      others.count(other => may_be_near(anchor, other, need.within, prefix, depth)) >= need.wanted
+    })
+
+    if has_enough { anchors |= u16(1) << region }
+  })
+
+  anchors
+}
+
+fn may_be_near(a: Site, b: Site, within: Steps, prefix: u32, depth: Depth) -> Bool {
+  known = sequence.low_mask(depth)
+  (from, to) = (a.box_corner(prefix & known, known), b.box_corner(prefix & known, known))
+  Reach(within, a.slack(known).x, b.slack(known).x).allows(from.x, to.x)
+    and Reach(within, a.slack(known).y, b.slack(known).y).allows(from.y, to.y)
+}

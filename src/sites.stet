@@ -42,9 +42,11 @@ pub inline fn regions_with(kind: Kind) -> Regions {
 }
 
 // Returns a kind's site in a region. There's only one start, whatever the region.
-pub fn at(kind: Kind, region: Region) -> Site {
-  if kind is :start { all[0] } else { all[1 + (Int(kind) - 1) * region_count + region] }
+pub inline fn id(kind: Kind, region: Region) -> SiteId {
+  if kind is :start { 0 } else { 1 + (Int(kind) - 1) * region_count + region }
 }
+
+pub fn at(kind: Kind, region: Region) -> Site { all[id(kind, region)] }
 
 pub inline fn for_each_region(regions: Regions, visit: fn(Region)) {
   var left = regions
@@ -82,7 +84,7 @@ pub inline fn Site.tile(self, seed_bits: u32) -> Tile {
 }
 
 // Does what world.site_tile does, with no loop and no branch.
-inline fn offset_of(draw: u32) -> Point {
+pub inline fn offset_of(draw: u32) -> Point {
   choices = u16.wrap(draw >> first_used_bit)
   Point { x: even_bits_reversed(choices), y: even_bits_reversed(choices >> 1) }
 }
