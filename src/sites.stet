@@ -139,11 +139,16 @@ pub fn Placer.new(site: Site) -> Placer {
 }
 
 // Returns the site's packed tile, from a seed's lowest 16 bits and the 16 above them.
-pub inline fn Placer.tile(self, low: u16, middle: u16) -> u16 {
+pub inline fn Placer.tile(self, low: u16, middle: u16) -> u16 { @tile_of(@draw_top(low, middle)) }
+
+pub inline fn Placer.tile_of(self, draw_top: u16) -> u16 { packed_offset(draw_top) +% @corner }
+
+// Returns the top half of the site's draw.
+pub inline fn Placer.draw_top(self, low: u16, middle: u16) -> u16 {
   product_top = u16((u32(low) * u32(@multiplier_low)) >> 16)
   top = product_top +% low *% @multiplier_high +% middle *% @multiplier_low +% @increment_high
   has_carry = low *% @multiplier_low > ~@increment_low
-  packed_offset(if has_carry { top +% 1 } else { top }) +% @corner
+  if has_carry { top +% 1 } else { top }
 }
 
 // A kind's placers, with a row for each field, so that each lane can pick its own region.
