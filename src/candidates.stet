@@ -3,6 +3,7 @@
 // A check reads 32 at a time, and packs those that pass together again. So the next check's lanes
 // are full, however few get that far.
 import cpu/filters
+import cpu/simd
 import cpu/simd512
 import ./grounds { Grounds }
 import ./relief
@@ -103,6 +104,22 @@ pub simd fn Candidates.fill_with_run(edit self, from: Seed, before: Int, start: 
   @seed_lows[..size].copy_from(@tags[..size])
   @seed_middles[..size].fill(u16.wrap(from >> 16))
   min(next, before)
+}
+
+// A member of a family is tagged with its family's number, times this, plus a number of its own.
+pub const family_tags = 64
+
+// Gives each candidate its family's anchors.
+pub simd fn Candidates.copy_anchors(edit self, by_family: [u16]) {
+  simd512.enable()
+  simd.enable_gathers()
+  var wide = [u32(0); (1 << 16) / family_tags]
+  for family in 0..wide.size { wide[family] = by_family[family] }
+  for at in 0..@size by lanes {
+    var families = [u32(0); lanes]
+    for lane in 0..lanes { families[lane] = u32(@tags[at + lane]) / family_tags }
+    for lane in 0..lanes { @anchors[at + lane] = u16.wrap(wide[families[lane]]) }
+  }
 }
 
 // Keeps the seeds that start on these grounds.

@@ -37,7 +37,9 @@ fn regions_for(thing: wish.Thing) -> Regions {
   if Grounds.of(thing) is none { 0 } else { sites.regions_with(thing.kind) }
 }
 
-fn neighbors_of(kind: Kind, region: Region, clause: Clause) -> Regions {
+// Returns the regions whose sites the clause might count, for an anchor of this kind in this
+// region.
+pub fn neighbors_of(kind: Kind, region: Region, clause: Clause) -> Regions {
   var found: Regions = 0
   anchor = sites.at(kind, region)
   for_each_region(regions_for(clause.thing), other => {

@@ -2,7 +2,7 @@
 //
 // A draw's lowest used bits choose the largest halves of a region. So a prefix, which is a seed's
 // lowest bits, puts each site in a box, and each further bit halves that box.
-import ./rows { Row, lanes, look_up, row_of }
+import ./rows { Row, for_each_bit, lanes, look_up, row_of }
 import ./sequence { Depth, Jump, low_mask }
 import ./terrain { Tile }
 import ./wish { Steps }
@@ -35,7 +35,7 @@ pub type Region = Int where 0 <= it < region_count
 pub type Regions = u16  // A set of them, with a bit for each.
 
 // The start counts as the site of the region whose corner it's on.
-const start_region = 10
+pub const start_region = 10
 
 pub inline fn regions_with(kind: Kind) -> Regions {
   if kind is :start { 1 << start_region } else { u16.max_value() }
@@ -49,11 +49,7 @@ pub inline fn id(kind: Kind, region: Region) -> SiteId {
 pub fn at(kind: Kind, region: Region) -> Site { all[id(kind, region)] }
 
 pub inline fn for_each_region(regions: Regions, visit: fn(Region)) {
-  var left = regions
-  while left != 0 {
-    visit(left.trailing_zeros())
-    left &= left - 1
-  }
+  for_each_bit(regions, bit => visit(bit))
 }
 
 // A tile, or a distance along each axis, in bytes, so that a vector holds many.

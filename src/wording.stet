@@ -91,7 +91,7 @@ pub fn write(wish: Wish) -> Text {
   "{subject} with {clauses.join(" and ")}"
 }
 
-fn write_clause(clause: Clause, subject: Kind) -> Text {
+pub fn write_clause(clause: Clause, subject: Kind) -> Text {
   other = if clause.thing.kind == subject { "other " } else { "" }
   things = match clause.amount {
     :at_least(1) if other.is_empty() => write_one(clause.thing)

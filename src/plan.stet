@@ -1,0 +1,143 @@
+// The checks that candidates go through, and the order to run them in.
+//
+// A seed matches if it passes all of them. So timing, which varies from run to run, can change the
+// speed but never the seeds.
+import ./candidates { Candidates }
+import ./exact { Probe }
+import ./fine { Families }
+import ./grounds { Grounds }
+import ./layout
+import ./sites { Site, for_each_region }
+import ./wish { Clause, Steps, Thing, Wish }
+import ./wording
+
+// What a check did to a sample of candidates.
+pub data Trial { tried: Size = 0, rejected: Size = 0, time: Duration = 0s }
+
+pub type Check {
+  pub readonly wish_number: Int,
+  pub readonly name: Text,
+  pub readonly trial: Trial = Trial {},
+  test: Test,
+  sieved_as: Size? = none,  // Which of a family's sets of anchors is for this wish.
+}
+
+type Test = starts_on(Grounds) | clear_of(Site, Steps, Grounds) | meets(Probe)
+
+// Returns none if the ground or the regions rule a wish out in every world.
+pub fn for_wishes(wishes: [Wish]) -> List<Check>? {
+  var checks = List<Check>()
+  for index, wished in wishes {
+    probe = try Probe.of(wished)
+    parts = if wished.subject.kind is :start {
+      parts_of(wished)
+    } else {
+      [("exact", :meets(probe))]
+    }
+
+    is_whole = parts.size == 1
+    for (name, test) in take parts {
+      checks.push(Check {
+        wish_number: index + 1,
+        name: if is_whole { "exact" } else { name },
+        test,
+      })
+    }
+  }
+
+  checks
+}
+
+// There's only one start, so each part of a wish about it can be checked by itself.
+fn parts_of(wished: Wish) -> List<(Text, Test)> {
+  var parts = List<(Text, Test)>()
+  if wished.subject.ground is some(ground) {
+    grounds = Grounds.of(wished.subject) else panic("the start stands on anything")
+    parts.push(("on {ground.name}", :starts_on(grounds)))
+  }
+
+  for clause in wished.clauses {
+    name = wording.write_clause(clause, :start)
+    if clause.amount is :no {
+      grounds = Grounds.of(clause.thing) else continue
+      for_each_region(layout.neighbors_of(:start, sites.start_region, clause), region => {
+        site = sites.at(clause.thing.kind, region)
+        parts.push(("{name}, in region {region}", :clear_of(site, clause.within, grounds)))
+      })
+    } else {
+      probe = Probe.of(Wish { subject: Thing { kind: :start }, clauses: [clause] })
+        else panic("the whole wish is possible")
+      parts.push((name, :meets(probe)))
+    }
+  }
+
+  parts
+}
+
+// Has the checks of these wishes take their anchors from the sieve, which has them in this order.
+pub fn trust_sieve(edit checks: List<Check>, wish_numbers: [Int]) {
+  for edit check in checks { check.sieved_as = wish_numbers.find(check.wish_number) }
+}
+
+// The candidates that one core is checking, and the families that they're from, if they are.
+pub data Bench {
+  found: Box<Candidates> = Box.of(Candidates {}),
+  spare: Box<Candidates> = Box.of(Candidates {}),
+  families: Box<Families> = Box.of(Families {}),
+}
+
+// Keeps the candidates that pass all of the checks, in any order. `fill` adds them, and is given
+// the start's grounds to test as it does so, if that check comes first.
+pub fn Bench.run(edit self, checks: [Check], fill: fn(edit Candidates, Families, Grounds?)) {
+  start = if checks.first()?.test is some(:starts_on(grounds)) { some(grounds) } else { none }
+  fill(edit @found.value, @families.value, start)
+  for check in checks[Int(start is not none)..] {
+    if @found.value.size == 0 { return }
+    @apply(check)
+  }
+}
+
+fn Bench.apply(edit self, check: Check) {
+  match check.test {
+    :starts_on(grounds) => @found.value.keep_starting_on(grounds)
+    :clear_of(site, within, grounds) => @found.value.keep_clear_of(site, within, grounds)
+    :meets(probe) => {
+      if check.sieved_as is some(number) {
+        @found.value.copy_anchors(@families.value.anchors[number])
+      } else {
+        probe.find_anchors(edit @found.value)
+      }
+
+      probe.move_matching(edit @found.value, edit @spare.value)
+      swap(edit @found, edit @spare)
+    }
+  }
+}
+
+// Times each check on the sample that `fill` adds, and puts them in the best order.
+pub fn Bench.measure(edit self, edit checks: List<Check>, fill: fn(edit Candidates, Families)) {
+  for edit check in checks {
+    // The first try warms the caches, and either may be interrupted, so the quicker one counts.
+    for attempt in 0..2 {
+      fill(edit @found.value, @families.value)
+      (tried, began) = (@found.value.size, Clock.monotonic())
+      @apply(check)
+      time = Clock.monotonic() - began
+      if attempt == 0 or time < check.trial.time {
+        check.trial = Trial { tried, rejected: tried - @found.value.size, time }
+      }
+    }
+  }
+
+  order(edit checks)
+}
+
+// For independent checks, the least work comes of sorting by the time spent on each rejection.
+// Those that rejected nothing go last, with the cheapest first.
+fn order(edit checks: List<Check>) {
+  checks.sort_by(check => {
+    Trial { rejected, time, .. } = check.trial
+    micros = F64(time.micros()) + 1.0  // The clock may not have ticked.
+    (rejected == 0, micros / F64(max(rejected, 1)))
+  })
+}

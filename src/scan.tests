@@ -1,0 +1,26 @@
+import sim
+import ./helpers { any_seed, plain_search, tight_wish }
+import ./terrain { seed_count }
+import ./wish { Wish }
+import ./wording
+
+fn scanned(wishes: [Wish], from: Position, before: Position) -> List<Seed> {
+  matches(plan.for_wishes(wishes) else return [], from, before)
+}
+
+test "it finds what the plain search does, across the end of a stretch" (size: u8) {
+  seed = (any_seed().round_down(tag_count) + Sim.below(9) - 4).clamp(0, seed_count - 1)
+  wishes = List.filled_by(1 + Sim.below(3), _ => tight_wish(seed))
+  (from, before) = (max(seed - size % 50, 0), min(seed + 1 + size % 50, seed_count))
+  expect scanned(wishes, from, before) == plain_search(wishes, from, before)
+}
+
+test "a wish about the start means the same in parts" (any_wish: Wish, from: u32) {
+  wishes = [Wish { ..any_wish, subject: wish.Thing { ..any_wish.subject, kind: :start } }]
+  expect scanned(wishes, from, Int(from) + 40) == plain_search(wishes, from, Int(from) + 40)
+}
+
+test "more seeds than there's room for at once" {
+  wishes = [wording.parse("a ruin with a lair within 9 and no tower within 30")]
+  expect scanned(wishes, 60_000, 75_000) == plain_search(wishes, 60_000, 75_000)
+}
