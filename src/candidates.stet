@@ -5,11 +5,13 @@
 import cpu/filters
 import cpu/simd
 import cpu/simd512
+import ./fine { Families }
 import ./grounds { Grounds }
 import ./relief
 import ./rows { Lanes, Row, first_lanes, lanes, lanes_where, row_of }
 import ./sites { Placer, Site }
 import ./terrain { Seed }
+import ./window { Window, lap_size }
 import ./wish { Steps }
 import ./world
 
@@ -108,6 +110,52 @@ pub simd fn Candidates.fill_with_run(edit self, from: Seed, before: Int, start: 
 
 // A member of a family is tagged with its family's number, times this, plus a number of its own.
 pub const family_tags = 64
+
+// Starts again with the members of the families from `first` on, in up to 64 laps from `first_lap`,
+// for as long as there's room. It returns the next family, and treats `start` as above.
+pub simd fn Candidates.fill_with_families(
+  edit self,
+  families: Families,
+  first: Size,
+  searched: Window,
+  first_lap: Int,
+  start: Grounds?,
+) -> Size {
+  simd512.enable()
+  end_lap = min(first_lap + family_tags, searched.lap_count())
+  (partial_lap, last_offset) = (searched.lap_count() - 1, u32.wrap(searched.size() - 1))
+  var next = first, size: Count = 0
+  while next < families.size and size <= capacity - lanes * (end_lap - first_lap) {
+    seed_lows = row_of(lane => families.lows[next + lane])
+    seed_middles = row_of(lane => families.middles[next + lane])
+    var offsets = [u32(0); lanes], products = [u64(0); lanes]
+    for lane in 0..lanes {
+      offsets[lane] = searched.offset_of(seed_lows[lane], seed_middles[lane])
+    }
+
+    lap_start = u64(searched.from + first_lap * lap_size)
+    for lane in 0..lanes {
+      products[lane] = (lap_start +% u64(offsets[lane])) *% relief.seed_multiplier
+    }
+
+    present = first_lanes(families.size - next)
+    in_last_lap = present & lanes_where(lane => offsets[lane] <= last_offset)
+    var tags = row_of(lane => (u16(next) +% u16(lane)) *% family_tags)
+    for lap in first_lap..end_lap {
+      (key_lows, key_highs) = relief.keys_of(products)
+      var chosen = if lap == partial_lap { in_last_lap } else { present }
+      if start is some(grounds) { chosen &= grounds.lanes_starting_on(key_lows, key_highs) }
+      size = @put(size, Block { key_lows, key_highs, seed_lows, seed_middles, tags }, chosen)
+      for lane in 0..lanes { products[lane] +%= relief.seed_multiplier *% lap_size }
+      for lane in 0..lanes { tags[lane] +%= 1 }
+    }
+
+    next += lanes
+  }
+
+  @size = size
+  min(next, families.size)
+}
 
 // Gives each candidate its family's anchors.
 pub simd fn Candidates.copy_anchors(edit self, by_family: [u16]) {

@@ -1,0 +1,109 @@
+// Searches a window family by family. Prefixes are extended depth first, and each family that
+// survives is checked in all of the window's laps at once, so the survivors are never stored.
+import ./candidates { family_tags }
+import ./coarse { Group, Survivors, Test, group_size, most_wishes }
+import ./fine { Brood, brood_size }
+import ./layout { Layout }
+import ./marks { Marks }
+import ./plan { Bench, Check }
+import ./wheel { coarse_bit, fine_bit }
+import ./window { Hit, Window }
+
+// More than this many of a wish's clauses would cost more to test here than they'd reject.
+const most_needs = 4
+
+// The tests on low bits, for the wishes that they help with most.
+pub type Sieve { layouts: List<Layout>, tests: List<Test> }
+
+// Returns the part of a wish's layout that a sieve can test, if there's any.
+pub fn testable_part(wished: Layout) -> Layout? {
+  needs = wished.needs.filter(need => need.within <= fine.furthest).first_items(most_needs).list()
+  if needs.is_empty() { none } else { Layout { ..wished, needs } }
+}
+
+pub fn Sieve.new(layouts: [Layout]) -> Sieve {
+  require layouts.size <= most_wishes
+
+  Sieve { layouts, tests: layouts.map(wished => Test(wished)) }
+}
+
+// The groups of 20-bit prefixes that are numbered first..end, counting from a window's start.
+pub data Groups { first: Int, end: Int }
+
+// Passes on the groups' surviving families, as many at a time as the bench holds.
+pub fn Sieve.each_benchful(
+  self,
+  searched: Window,
+  groups: Groups,
+  edit bench: Bench,
+  visit: fn(edit Bench),
+) {
+  var group = Box.of(Group())
+  var survivors = Box.of(Survivors {})
+  var brood = Box.of(Brood(@layouts.size))
+  coarse_children = wheel.children_below(searched.size(), coarse_bit)
+  fine_children = wheel.children_below(searched.size(), fine_bit)
+  bench.families.value.size = 0
+  for number in groups.first..groups.end {
+    first = u32.wrap(searched.from + number * group_size)
+    group.value.sift(@tests, first, coarse_children, edit survivors.value)
+
+    // Full broods and benches are the cheapest, so what's left over waits for the next group.
+    while survivors.value.size >= if number + 1 == groups.end { 1 } else { brood_size } {
+      brood.value.sift(@layouts, edit survivors.value, fine_children)
+      var next = brood.value.add_families(0, edit bench.families.value)
+      while next < brood.value.size {
+        visit(edit bench)
+        bench.families.value.size = 0
+        next = brood.value.add_families(next, edit bench.families.value)
+      }
+    }
+  }
+
+  if bench.families.value.size > 0 { visit(edit bench) }
+}
+
+// What was found in some of a window's groups.
+pub data Haul { hits: List<Hit> = [], families: Int = 0, checked: Int = 0 }
+
+pub fn Sieve.haul(self, checks: [Check], searched: Window, groups: Groups) -> Haul {
+  var haul = Haul {}, bench = Bench {}, marks = Marks()
+  @each_benchful(
+    searched,
+    groups,
+    edit bench,
+    (edit full) => check_families(checks, searched, edit full, edit marks, edit haul),
+  )
+  haul.hits.shrink_to_fit()
+  haul
+}
+
+pub fn check_families(
+  checks: [Check],
+  searched: Window,
+  edit bench: Bench,
+  edit marks: Marks,
+  edit haul: Haul,
+) {
+  size = bench.families.value.size
+  for first_lap in 0..searched.lap_count() by family_tags {
+    var next: Size = 0
+    while next < size {
+      bench.run(checks, (edit found, families, start) => {
+        next = found.fill_with_families(families, next, searched, first_lap, start)
+      })
+
+      marks.add(bench.found.value)
+    }
+
+    marks.take_words((first_tag, laps) => {
+      families = bench.families.value
+      number = first_tag / family_tags
+      offset = searched.offset_of(families.lows[number], families.middles[number])
+      haul.hits.push(window.hit(first_lap + first_tag % family_tags, offset, laps))
+    })
+  }
+
+  haul.families += size
+  haul.checked += size * searched.lap_count()
+}

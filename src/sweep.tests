@@ -1,0 +1,62 @@
+import sim
+import ./helpers { any_seed, plain_search, tight_wish }
+import ./scan
+import ./terrain { Seed, seed_count }
+import ./window { Harvest, lap_size }
+import ./wish { Wish }
+import ./wording
+
+// Returns the matches whose prefixes are in the window's first group.
+fn swept(wishes: [Wish], searched: Window) -> List<Seed> {
+  var checks = plan.for_wishes(wishes) else panic("they're possible")
+  sieved = List
+    .filled_by(wishes.size, i => i + 1)
+    .filter(number => testable_part(Layout(wishes[number - 1])) is not none)
+  plan.trust_sieve(edit checks, sieved)
+  sieve = Sieve(wishes.filter_map(wished => testable_part(Layout(wished))))
+  var harvest = Harvest(searched, sieve.haul(checks, searched, Groups { first: 0, end: 1 }).hits)
+  harvest.next_matches(1 << 20)
+}
+
+// A plain search of a whole window would be too slow, so these compare single prefixes.
+fn plain_matches(wishes: [Wish], first: Int, before: Int, step: Int) -> List<Seed> {
+  var seeds = List<Seed>()
+  for seed in first..before by step { seeds.append(plain_search(wishes, seed, seed + 1)) }
+  seeds
+}
+
+test "a 20-bit prefix has the plain search's matches, up to the window's last seed" (_run: u64) {
+  seed = any_seed().clamp(1 << 28, seed_count - (1 << 28))
+  wishes = List.filled_by(1 + Sim.below(2), _ => tight_wish(seed))
+  first = seed - (Sim.below(70) << coarse_bit)
+  searched = Window { from: first - 1 - Sim.below(63), before: seed + Sim.below(2) }
+  found = swept(wishes, searched)
+  expect found.filter(each => (each - first) % (1 << coarse_bit) == 0)
+    == plain_matches(wishes, first, searched.before, 1 << coarse_bit)
+  expect found.all(
+    each => each < searched.before and plain_search(wishes, each, each + 1) == [each]
+  )
+}
+
+test "a family has the plain search's matches in every lap" {
+  wishes = [
+    wording.parse("a ruin with 2 other ruins within 8 and a spring within 12"),
+    wording.parse("the start on {each("meadow", "hills")}"),
+  ]
+  family = scan.matches(plan.for_wishes(wishes[..1]) else [], 0, 100_000)[0]
+  (first, before) =
+    each((family, family + 150 * lap_size), (family + (65_536 - 70) * lap_size, seed_count))
+  found = swept(wishes, Window { from: first - 9, before })
+  expect found.filter(each => (each - family) % lap_size == 0)
+    == plain_matches(wishes, first, before, lap_size)
+  expect found.size > 3
+}
+
+test "the more bits are known, the fewer prefixes survive" {
+  wished = Layout(wording.parse("a ruin with 2 other ruins within 16 and a spring within 12"))
+  var group = Box.of(Group()), survivors = Box.of(Survivors {})
+  group.value.sift([Test(wished)], 0, u64.max_value(), edit survivors.value)
+  families = Sieve([wished])
+    .haul([], Window { from: 0, before: lap_size }, Groups { first: 0, end: 1 }).families
+  expect 0 < survivors.value.size < 4096 / 4 and 0 < families < 64 * survivors.value.size / 2
+}
