@@ -50,13 +50,13 @@ fn Rule.of(clause: Clause) -> Rule? {
 }
 
 // Gives each candidate the anchors that its sites allow, and drops those that have none.
-pub simd fn Probe.find_anchors(self, edit found: Candidates) {
+pub simd fn find_anchors(wished: Layout, edit found: Candidates) {
   simd512.enable()
   var ours = Places(), theirs = Places(), kept: Count = 0
   size = found.size
   for at in 0..size by lanes {
     block = found.block_at(at)
-    anchors = @layout.anchors_for(block.seed_lows, block.seed_middles, edit ours, edit theirs)
+    anchors = wished.anchors_for(block.seed_lows, block.seed_middles, edit ours, edit theirs)
     chosen = first_lanes(size - at) & lanes_where(lane => anchors[lane] != 0)
     kept = found.put_anchored(kept, block, anchors, chosen)
   }

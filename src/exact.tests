@@ -12,7 +12,7 @@ fn matching(wished: Wish, from: Int, before: Int) -> List<Seed> {
   while next < before {
     top_bits = next & ~0xffff
     next = waiting.value.fill_with_run(next, min(before, top_bits + 0x1_0000), none)
-    probe.find_anchors(edit waiting.value)
+    find_anchors(probe.layout, edit waiting.value)
     probe.move_matching(edit waiting.value, edit met.value)
     for tag in met.value.tags[..met.value.size] { seeds.push(top_bits + tag) }
   }

@@ -105,7 +105,7 @@ fn Bench.apply(edit self, check: Check) {
       if check.sieved_as is some(number) {
         @found.value.copy_anchors(@families.value.anchors[number])
       } else {
-        probe.find_anchors(edit @found.value)
+        exact.find_anchors(probe.layout, edit @found.value)
       }
 
       probe.move_matching(edit @found.value, edit @spare.value)
@@ -140,4 +140,19 @@ fn order(edit checks: List<Check>) {
     micros = F64(time.micros()) + 1.0  // The clock may not have ticked.
     (rejected == 0, micros / F64(max(rejected, 1)))
   })
+}
+
+// What it takes to add a seed to the candidates, roughly.
+const fill_seconds = 0.4e-9
+
+// Returns the time that the checks are expected to take for each seed, going by their trials.
+pub fn seconds_each(checks: [Check]) -> F64 {
+  var seconds = fill_seconds, share_left = 1.0
+  for Check { trial, .. } in checks {
+    if trial.tried == 0 { continue }
+    seconds += share_left * trial.time.float_seconds() / F64(trial.tried)
+    share_left *= F64(trial.tried - trial.rejected) / F64(trial.tried)
+  }
+
+  seconds
 }

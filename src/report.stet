@@ -1,6 +1,8 @@
 // The text that's printed about a world, or about a search.
 import ./map
+import ./sequence
 import ./sifter { Sifter }
+import ./sweeper { Tally }
 import ./terrain { Seed }
 import ./wish { Wish, steps_between }
 import ./wording
@@ -54,16 +56,16 @@ pub fn add_wishes(edit text: Text, world: World, wishes: [Wish]) -> Bool {
 
 // Says how much the low bits rejected, and how the checks were last measured and ordered.
 pub fn explanation(sifter: Sifter) -> Text {
-  (depth, survivors) = (sifter.sieve.depth, sifter.sieve.prefixes.size)
-  var text = "low bits: {depth}, prefixes surviving: {survivors.with_commas()} of {(1 << depth).with_commas()}\n"
+  tally = sifter.tally else Tally { prefixes: 1, survivors: Int(sifter.is_possible) }
+  depth = if sifter.tally is none { 0 } else { sequence.max_depth }
+  var text = "low bits: {depth}, prefixes surviving: {tally.survivors.with_commas()} of {tally.prefixes.with_commas()}\n"
   text.add("seeds checked: {sifter.checked.with_commas()}")
-  for check in sifter.plan {
+  for check in sifter.checks() {
+    if check.trial.tried == 0 { continue }
     tried = F64(check.trial.tried)
     nanos = (F64(check.trial.time.micros()) * 1000.0 / tried).to_fixed(1)
     percent = (F64(check.trial.rejected) * 100.0 / tried).to_fixed(1)
-    text.add(
-      "\n  wish {check.wish_number}, {check.stage.name}: {nanos} ns a seed, rejects {percent}%"
-    )
+    text.add("\n  wish {check.wish_number}, {check.name}: {nanos} ns a seed, rejects {percent}%")
   }
 
   text

@@ -1,4 +1,8 @@
 // Searches a range by checking every seed in it.
+import parallel
+import ./candidates
+import ./exact
+import ./layout { Layout }
 import ./marks { Marks, tag_count }
 import ./plan { Bench, Check }
 import ./rows { for_each_bit }
@@ -24,9 +28,40 @@ pub fn matches(checks: [Check], from: Position, before: Position) -> List<Seed> 
   seeds
 }
 
-// Times the checks on the first seeds of a range, and puts them in the best order.
-pub fn measure(edit checks: List<Check>, from: Seed, before: Position) {
-  end = min(from.round_down(tag_count) + tag_count, before)
+// A piece has at least this many seeds, to be worth a bench of its own.
+const smallest_piece = 1 << 12
+const pieces_each = 32
+
+pub fn matches_on_all_cores(
+  checks: [Check],
+  from: Position,
+  before: Position,
+  core_count: Int,
+) -> List<Seed> {
+  size = max((before - from).ceil_div(pieces_each * core_count), smallest_piece)
+  if before - from <= size { return matches(checks, from, before) }
+
+  pieces = parallel.filled_by((before - from).ceil_div(size), piece => {
+    first = from + piece * size
+    matches(checks, first, min(first + size, before))
+  })
+
+  pieces.flatten()
+}
+
+// Times the checks on some seeds near this one, and puts them in the best order.
+pub fn measure(edit checks: List<Check>, near: Seed, sample_size: candidates.Count) {
+  first = near.round_down(tag_count)
   var bench = Bench {}
-  bench.measure(edit checks, (edit found, _) => { _ = found.fill_with_run(from, end, none) })
+  bench.measure(edit checks, (edit found, _) => {
+    _ = found.fill_with_run(first, first + sample_size, none)
+  })
+}
+
+// Returns the share of a sample of seeds in which the layout has an anchor.
+pub fn share_allowed(wished: Layout, edit bench: Bench) -> F64 {
+  sample_size = 2048
+  _ = bench.found.value.fill_with_run(0, sample_size, none)
+  exact.find_anchors(wished, edit bench.found.value)
+  F64(bench.found.value.size) / F64(sample_size)
 }

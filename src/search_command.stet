@@ -3,6 +3,7 @@ import cli
 import io
 import sockets { Signals }
 import unix
+import ./forecast { Demand }
 import ./map
 import ./printer { Printer }
 import ./report
@@ -43,11 +44,12 @@ pub fn run(wishes: [Wish], options: Options) {
     var search = Search(wishes, options.from, options.before), matches = 0
     var printer = Printer(options.brief)
     var signal: unix.SignalKind? = none
-    while not search.is_finished() and options.allows_more(matches, Clock.monotonic() - began) {
+    while not search.is_finished() {
+      demand = options.demand(matches, Clock.monotonic() - began) else break
       signal = signals.next(wait: 0s)
       if signal is not none { break }
 
-      seeds = search.step(min(printer.appetite, options.most_matches() - matches))
+      seeds = search.step(min(printer.appetite, demand.matches), demand)
       printer.print(seeds, wishes)
       matches += seeds.size
     }
@@ -60,13 +62,12 @@ pub fn run(wishes: [Wish], options: Options) {
   if received is some(signal) { Signals.exit_with_signal(signal) }
 }
 
-fn Options.allows_more(self, matches: Int, elapsed: Duration) -> Bool {
-  if @time_limit is some(limit) and elapsed >= limit { return false }
-  matches < @most_matches()
-}
-
-fn Options.most_matches(self) -> Int {
-  if @all { seed_count } else { @matches else default_matches }
+// Returns how much more the search may do, or none if it has to stop.
+fn Options.demand(self, matches: Int, elapsed: Duration) -> Demand? {
+  if @time_limit is some(limit) and elapsed >= limit { return none }
+  most = if @all { seed_count } else { @matches else default_matches }
+  if matches == most { return none }
+  Demand { matches: most - matches, time: @time_limit.map(limit => limit - elapsed) }
 }
 
 fn print_summary(search: Search, options: Options, matches: Int, elapsed: Duration) {

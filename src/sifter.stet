@@ -1,75 +1,134 @@
-// Finds the matching seeds in a range, a batch at a time. Between batches it deepens its sieve, as
-// far as that pays. How deep the sieve is changes only the speed, and never the seeds.
-import ./checks { Check }
-import ./sequence { max_depth }
-import ./sieve { Sieve }
+// Finds the matching seeds in a range, a batch at a time. It begins by checking every seed, and
+// turns to a sieve when that will pay. Which it uses changes only the speed, and never the seeds.
+import cores
+import ./candidates
+import ./forecast { Demand, Forecast, smallest_window }
+import ./plan { Check }
+import ./scan
+import ./sweeper { Sweep, Sweeper, Tally }
 import ./terrain { Position, Seed }
+import ./window { Harvest, Window }
 import ./wish { Wish }
 
-// Batches start small, so that an easy wish is answered at once, and stay small enough that a
-// request to stop is soon noticed.
+// Batches start small, so that an easy wish is answered at once. They stay small enough that a
+// request to stop is soon noticed, and that their matches take little memory.
 const first_batch = 256
-const largest_batch = 1 << 21
+const longest_batch = 50ms
+const batch_matches = 1 << 16
 
-// Extending can double the survivors, so this keeps the sieve within 64 MB.
-const most_to_extend = 1 << 23
-
-// The checks are timed on this many candidates, and again each time that the work done has doubled.
-const sample_size = 4096
+// The checks are timed again each time that the seeds searched have grown by this factor.
+const measure_growth = 32
 
 // All of the matches before `end`, from where the batch began, in rising order.
 pub data Batch { seeds: List<Seed>, end: Position }
 
+type Stage = scanning | sweeping(Sweep) | harvesting(Harvest)
+
 pub type Sifter {
   wishes: List<Wish>,
-  checks: List<Check>,
-  pub readonly plan: List<Check> = [],  // The checks that are run, in order.
+  scan_checks: List<Check>,
+  pub readonly is_possible: Bool,  // This is false if the ground or the regions rule a wish out.
+  stage: Stage = :scanning,
+  batch_size: Int = first_batch,
   measure_at: Int = 0,
-  pub readonly sieve: Sieve = Sieve {},
-  pub readonly checked: Int = 0,  // How many candidates the sieve has let through.
+  has_tried_sieve: Bool = false,
+  sweeper: Sweeper? = none,
+  searched: Int = 0,
+  matches: Int = 0,
+  pub readonly tally: Tally? = none,  // This is for the last window, if there was one.
+  pub readonly checked: Int = 0,      // How many seeds have gone to the checks.
 }
 
-pub fn Sifter.new(wishes: [Wish]) -> Sifter { Sifter { wishes, checks: checks.for_seeds(wishes) } }
+pub fn Sifter.new(wishes: [Wish]) -> Sifter {
+  checks = plan.for_wishes(wishes)
+  Sifter { wishes, is_possible: checks is not none, scan_checks: checks else [] }
+}
 
-// Searches the first part of from..before. That part is empty if the time went on the sieve.
-pub fn Sifter.sift(edit self, from: Position, before: Position) -> Batch {
-  if @should_extend(before - from) {
-    @extend()
-    return Batch { seeds: [], end: from }
+// Returns the checks that are run, in order.
+pub fn Sifter.checks(self) -> [Check] {
+  if @tally is not none and @sweeper is some(sweeping) { sweeping.checks } else { @scan_checks }
+}
+
+// Searches the first part of from..before, where `from` is the end of the last batch. That part is
+// empty if the time went on a window that isn't finished.
+pub fn Sifter.sift(
+  edit self,
+  from: Position,
+  before: Position,
+  demand: Demand = Demand {},
+) -> Batch {
+  require from < before
+
+  if not @is_possible { return Batch { seeds: [], end: before } }
+  if @stage is :scanning and @window_size(before - from, demand) is some(size) {
+    @stage = :sweeping(Sweep(Window { from, before: from + size }))
   }
 
-  (first, last) = (@sieve.rank(from), @sieve.rank(before))
-  end = min(first + @checked.clamp(first_batch, largest_batch), last)
-  if @checked >= @measure_at and first < end {
-    checks.measure(edit @checks, @sample(first, end))
-    @plan = checks.worth_running(@checks)
-    @measure_at = 2 * @checked
+  batch = match take replace(edit @stage, :scanning) {
+    :scanning => @scan(from, min(from + @batch_size, before))
+    :sweeping(current) => @sweep(current, from)
+    :harvesting(harvest) => @reap(harvest, demand)
   }
 
-  pieces = @sieve.filtered(first, end, (edit seeds) => checks.run(@plan, edit seeds))
-  @checked += end - first
-  Batch {
-    seeds: pieces.flat_map(piece => piece),
-    end: if end == last { before } else { @sieve.candidate(end) },
+  @searched += batch.end - from
+  @matches += batch.seeds.size
+  batch
+}
+
+fn Sifter.scan(edit self, from: Position, end: Position) -> Batch {
+  if @searched >= @measure_at {
+    scan.measure(edit @scan_checks, from, min(end - from, candidates.capacity))
+    @measure_at = measure_growth * max(@searched, first_batch)
   }
+
+  began = Clock.monotonic()
+  seeds = scan.matches_on_all_cores(@scan_checks, from, end, cores.count())
+  time = Clock.monotonic() - began
+  if time > longest_batch or seeds.size > batch_matches {
+    @batch_size = max(@batch_size / 2, first_batch)
+  } else if 2 * time <= longest_batch and 2 * seeds.size <= batch_matches {
+    @batch_size = 2 * (end - from)
+  }
+
+  @checked += end - from
+  Batch { seeds, end }
 }
 
-// Extending costs about as much as checking each longer prefix once. So it's only done if each
-// will come up again, and once the search has done that much work without being stopped.
-fn Sifter.should_extend(self, seeds_left: Int) -> Bool {
-  @sieve.depth < max_depth
-    and 4 << @sieve.depth <= seeds_left
-    and 0 < @sieve.prefixes.size <= @checked.clamp(first_batch, most_to_extend)
-    and @checks.any(check => check.stage is :layout)
+fn Sifter.sweep(edit self, take current: Sweep, from: Position) -> Batch {
+  edit sweeping = @sweeper else panic("a window is only begun if there's a sieve")
+  @checked += sweeping.step(edit current, cores.count())
+  @tally = current.tally()
+  @stage = if current.is_finished() { :harvesting(current.harvest()) } else { :sweeping(current) }
+  Batch { seeds: [], end: from }
 }
 
-fn Sifter.extend(edit self) {
-  var tests = checks.for_prefixes(@wishes, @sieve.depth + 1)
-  checks.measure(edit tests, @sample(0, 2 * @sieve.prefixes.size))
-  @sieve.extend((edit prefixes) => checks.run(tests, edit prefixes))
-  @measure_at = @checked  // Different candidates get through now.
+fn Sifter.reap(edit self, take harvest: Harvest, demand: Demand) -> Batch {
+  // One more than is wanted lets a stopped search resume right at its next match.
+  seeds = harvest.next_matches(min(demand.matches, batch_matches - 1) + 1)
+  end = harvest.position()
+  if not harvest.is_finished() { @stage = :harvesting(harvest) }
+  Batch { seeds, end }
 }
 
-fn Sifter.sample(self, first: Int, end: Int) -> List<Seed> {
-  @sieve.candidates(first, min(first + sample_size, end))
+// Returns how many seeds to sweep next, or none to scan on.
+fn Sifter.window_size(edit self, left: Int, demand: Demand) -> Int? {
+  // Until then, the checks' times are rough, and building a sieve would be a large part of the
+  // work.
+  if @searched < 2 * candidates.capacity - first_batch or left < smallest_window { return none }
+  if not @has_tried_sieve {
+    @sweeper = Sweeper.of(@wishes, @scan_checks)
+    @has_tried_sieve = true
+  }
+
+  sweeping = try @sweeper
+  core_count = F64(cores.count())
+  expected = Forecast {
+    scan_time: plan.seconds_each(@scan_checks) / core_count,
+    sieve_time: sweeping.sieve_time / core_count,
+    sweep_time: sweeping.sweep_time() / core_count,
+    match_rate: F64(@matches + sweeping.sample_matches + 1)
+      / (F64(@searched) + sweeping.sample_seeds),
+  }
+
+  expected.window_size(@searched, left, demand)
 }

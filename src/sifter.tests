@@ -22,20 +22,21 @@ test "it finds what the plain search does" (size: u8) {
   expect sifter.sift_all(from, before) == plain_search(wishes, from, before)
 }
 
-// Low bits only begin to reject at 21, and a plain search of that many seeds is too slow. So this
-// begins with a sieve that has one family of seeds in it, and searches that family both ways.
-test "a deep sieve loses no match" (_run: u64) {
-  seed = any_seed()
-  wishes = List.filled_by(1 + Sim.below(2), _ => tight_wish(seed))
-  depth = 18 + Sim.below(12)
+// A sweep of every group would be too slow here, so this one begins at the last.
+test "a window's matches come in order, between those of the batches around it" {
+  wishes = [wording.parse("a ruin with 2 other ruins within 20")]
   var sifter = Sifter(wishes)
-  sifter.sieve = Sieve { depth, prefixes: [u32(seed % (1 << depth))] }
-  family = List
-    .filled_by(200, i => seed + (i - 100) * (1 << depth))
-    .filter(member => 0 <= member < seed_count)
-  expected = family.flat_map(member => plain_search(wishes, member, member + 1))
-  expect sifter.sift_all(family[0], family[family.size - 1] + 1) == expected
-  expect expected.has(seed)
+  sifter.sweeper = Sweeper.of(wishes, sifter.scan_checks)
+  (from, size) = (3 << 40, 3 << 20)
+  sifter.stage = :sweeping(Sweep(Window { from, before: from + size }, first_group: 16_383))
+  var expected = List<Seed>()
+  for end in [1 << 20, 2 << 20, size] {
+    expected.append(plain_search(wishes, from + end - 64, from + end))
+  }
+
+  expected.append(plain_search(wishes, from + size, from + size + 500))
+  expect sifter.sift_all(from, from + size + 500) == expected
+  expect sifter.tally is some(tally) and 0 < tally.survivors < 3 * 64
 }
 
 test "a wish that no layout meets disposes of every seed at once" {
@@ -45,5 +46,6 @@ test "a wish that no layout meets disposes of every seed at once" {
 
 test "a wish that low bits can't help with gets no sieve" {
   var sifter = Sifter([wording.parse("the start with no lair within 90")])
-  expect sifter.sift(0, seed_count).end == first_batch and sifter.sieve.depth == 0
+  expect sifter.sift(0, seed_count).end == first_batch and sifter.tally is none
+  expect Sweeper.of(sifter.wishes, sifter.scan_checks) is none
 }

@@ -30,32 +30,49 @@ pub fn Sieve.new(layouts: [Layout]) -> Sieve {
 // The groups of 20-bit prefixes that are numbered first..end, counting from a window's start.
 pub data Groups { first: Int, end: Int }
 
+// Returns how many 32-bit prefixes a sweep of the window looks at.
+pub fn prefix_count(searched: Window) -> Int {
+  children = wheel.children_below(searched.size(), coarse_bit).count_ones()
+  (children * wheel.children_below(searched.size(), fine_bit).count_ones()) << coarse_bit
+}
+
+// What one core needs to sieve in.
+pub type Scratch { group: Box<Group>, survivors: Box<Survivors>, brood: Box<Brood> }
+
+pub fn Scratch.new(sieve: Sieve) -> Scratch {
+  Scratch {
+    group: Box.of(Group()),
+    survivors: Box.of(Survivors {}),
+    brood: Box.of(Brood(sieve.layouts.size)),
+  }
+}
+
 // Passes on the groups' surviving families, as many at a time as the bench holds.
 pub fn Sieve.each_benchful(
   self,
   searched: Window,
   groups: Groups,
+  edit scratch: Scratch,
   edit bench: Bench,
   visit: fn(edit Bench),
 ) {
-  var group = Box.of(Group())
-  var survivors = Box.of(Survivors {})
-  var brood = Box.of(Brood(@layouts.size))
+  edit survivors = scratch.survivors.value
+  edit brood = scratch.brood.value
   coarse_children = wheel.children_below(searched.size(), coarse_bit)
   fine_children = wheel.children_below(searched.size(), fine_bit)
   bench.families.value.size = 0
   for number in groups.first..groups.end {
     first = u32.wrap(searched.from + number * group_size)
-    group.value.sift(@tests, first, coarse_children, edit survivors.value)
+    scratch.group.value.sift(@tests, first, coarse_children, edit survivors)
 
     // Full broods and benches are the cheapest, so what's left over waits for the next group.
-    while survivors.value.size >= if number + 1 == groups.end { 1 } else { brood_size } {
-      brood.value.sift(@layouts, edit survivors.value, fine_children)
-      var next = brood.value.add_families(0, edit bench.families.value)
-      while next < brood.value.size {
+    while survivors.size >= if number + 1 == groups.end { 1 } else { brood_size } {
+      brood.sift(@layouts, edit survivors, fine_children)
+      var next = brood.add_families(0, edit bench.families.value)
+      while next < brood.size {
         visit(edit bench)
         bench.families.value.size = 0
-        next = brood.value.add_families(next, edit bench.families.value)
+        next = brood.add_families(next, edit bench.families.value)
       }
     }
   }
@@ -67,10 +84,11 @@ pub fn Sieve.each_benchful(
 pub data Haul { hits: List<Hit> = [], families: Int = 0, checked: Int = 0 }
 
 pub fn Sieve.haul(self, checks: [Check], searched: Window, groups: Groups) -> Haul {
-  var haul = Haul {}, bench = Bench {}, marks = Marks()
+  var haul = Haul {}, bench = Bench {}, marks = Marks(), scratch = Scratch(self)
   @each_benchful(
     searched,
     groups,
+    edit scratch,
     edit bench,
     (edit full) => check_families(checks, searched, edit full, edit marks, edit haul),
   )

@@ -28,6 +28,8 @@ pub fn hit(first_lap: Int, offset: u32, laps: u16) -> Hit {
   (u64(first_lap / word_size) << 48) | (u64(offset) << 16) | u64(laps)
 }
 
+pub fn match_count(found: Hit) -> Int { u16.wrap(found).count_ones() }
+
 fn first_lap_of(found: Hit) -> Int { Int(found >> 48) * word_size }
 inline fn offset_of(found: Hit) -> u32 { u32.wrap(found >> 16) }
 

@@ -1,0 +1,47 @@
+// Chooses between checking every seed and sweeping a window, and how large a window, from what each
+// was measured to cost. Any choice gives the same seeds.
+
+// A sweep sieves all 2^20 shortest prefixes, however small its window is. So it's never worth it
+// for fewer seeds than this.
+pub const smallest_window = 1 << 22
+
+// A window's matches wait in memory until it's finished, and its work is lost if it's stopped.
+const most_matches = 2.0e6
+const longest_window = 2s
+
+// How much more the search is wanted to do.
+pub data Demand { matches: Int = 1 << 48, time: Duration? = none }
+
+// The times are in seconds, on all cores.
+pub data Forecast {
+  scan_time: F64,   // To check one seed, with no sieve.
+  sieve_time: F64,  // To sieve a window.
+  sweep_time: F64,  // To check what the sieve leaves of one seed.
+  match_rate: F64,  // The share of the seeds that match. It errs on the high side.
+}
+
+// Returns how many of the seeds that are left to sweep next, or none if it's quicker to scan on.
+pub fn Forecast.window_size(self, searched: Int, left: Int, demand: Demand) -> Int? {
+  tested claim if result is some(size) { smallest_window <= size <= left }
+
+  // Matches may be rarer than they seemed, so a search that goes on at least doubles its reach.
+  needed = min(max(1.25 * F64(demand.matches) / @match_rate, F64(searched)), F64(left))
+  patience = (if demand.time is some(time) {
+    min(time / 2, longest_window)
+  } else {
+    longest_window
+  }).float_seconds()
+
+  affordable = min((patience - @sieve_time) / @sweep_time, most_matches / @match_rate)
+  size = if needed > affordable {
+    // It's a long search, so it begins with small windows, whose matches come soon.
+    min(affordable, 256.0 * F64(searched))
+  } else {
+    // Going further than is needed costs little while the sieve takes most of the time.
+    min(affordable, max(needed, @sieve_time / 8.0 / @sweep_time))
+  }
+
+  seeds = if size >= F64(left) { left } else { size.to_int() else return none }
+  is_quicker = @sieve_time + F64(seeds) * @sweep_time < min(size, needed) * @scan_time
+  if seeds >= smallest_window and is_quicker { seeds } else { none }
+}

@@ -1,0 +1,162 @@
+// Builds a sieve for the wishes that low bits help with, measures it, and sweeps windows with it on
+// all cores, a step at a time.
+import parallel
+import ./coarse { group_count, most_wishes }
+import ./fine { Families }
+import ./layout { Layout }
+import ./marks { Marks }
+import ./plan { Bench, Check }
+import ./scan
+import ./sweep { Groups, Haul, Scratch, Sieve }
+import ./window { Harvest, Window, lap_size }
+import ./wish { Wish }
+
+// A wish is left out of the sieve if its layout lets more than this share of the seeds through.
+const loosest_layout = 0.85
+
+// The sample has up to this many groups, or stops growing at this many families.
+const sample_groups = 64
+const sample_families = 128
+const sample_window = Window { from: 0, before: 64 * lap_size }
+
+// The time that a core spends on one piece of a step, and how many pieces each core gets.
+const piece_time = 0.0007
+const pieces_each = 64
+
+// The times are in seconds, on one core.
+pub type Sweeper {
+  sieve: Sieve,
+  pub readonly checks: List<Check>,
+  pub readonly sieve_time: F64,      // To sieve a window.
+  candidate_time: F64,               // To check one member of a family.
+  survival: F64,                     // The share of the prefixes that survive.
+  pub readonly sample_seeds: F64,    // How many seeds the sample stands for,
+  pub readonly sample_matches: Int,  // and how many of them matched.
+}
+
+// Returns none if low bits don't help with any wish. `scan_checks` are the wishes' checks.
+pub fn Sweeper.of(wishes: [Wish], scan_checks: [Check]) -> Sweeper? {
+  chosen = tightest_layouts(wishes)
+  if chosen.is_empty() { return none }
+
+  sieve = Sieve(chosen.map(choice => choice.layout))
+  var checks = copy scan_checks, bench = Bench {}
+  plan.trust_sieve(edit checks, chosen.map(choice => choice.wish_number))
+  sample = take_sample(sieve, edit bench)
+  var haul = Haul {}, marks = Marks()
+  if sample.families > 0 {
+    bench.measure(edit checks, (edit found, families) => {
+      _ = found.fill_with_families(families, 0, sample_window, 0, none)
+    })
+
+    sweep.check_families(checks, sample_window, edit bench, edit marks, edit haul)
+  }
+
+  survival = F64(sample.families + 1) / F64(sample.groups * (lap_size / group_count))
+  Sweeper {
+    sieve,
+    sieve_time: (sample.time + 1us).float_seconds() * F64(group_count / sample.groups),
+    candidate_time: plan.seconds_each(checks),
+    checks,
+    survival,
+    sample_seeds: F64(haul.checked + 1) / survival,
+    sample_matches: haul.hits.sum(found => window.match_count(found)),
+  }
+}
+
+data Choice { wish_number: Int, layout: Layout, share: F64 }
+
+fn tightest_layouts(wishes: [Wish]) -> List<Choice> {
+  var choices = List<Choice>(), bench = Bench {}
+  for index, wished in wishes {
+    layout = sweep.testable_part(Layout(wished)) else continue
+    share = scan.share_allowed(layout, edit bench)
+    if share <= loosest_layout {
+      choices.push(Choice { wish_number: index + 1, layout, share })
+    }
+  }
+
+  choices.sort_by(choice => choice.share)
+  choices.truncate(most_wishes)
+  choices
+}
+
+data Sample { groups: Int, families: Int, time: Duration }
+
+// Times the sieve on more and more groups, and leaves some of their families on the bench.
+fn take_sample(sieve: Sieve, edit bench: Bench) -> Sample {
+  var scratch = Scratch(sieve), groups = 2
+  loop {
+    var families = 0, kept = Families {}
+    began = Clock.monotonic()
+    sieve.each_benchful(
+      sample_window,
+      Groups { first: 0, end: groups },
+      edit scratch,
+      edit bench,
+      (edit full) => {
+        if families == 0 { kept = full.families.value }
+        families += full.families.value.size
+      },
+    )
+
+    // The first try only warms the caches.
+    if groups > 2 and (families >= sample_families or groups == sample_groups) {
+      time = Clock.monotonic() - began
+      bench.families.value = Families { ..kept, size: min(kept.size, 2 * sample_families) }
+      return Sample { groups, families, time }
+    }
+
+    groups *= 2
+  }
+}
+
+// Returns the time to check what the sieve leaves of one seed.
+pub fn Sweeper.sweep_time(self) -> F64 { @survival * @candidate_time }
+
+// A window that's being swept.
+pub type Sweep { window: Window, next_group: Int = 0, haul: Haul = Haul {} }
+
+pub fn Sweep.new(searched: Window, first_group: Int = 0) -> Sweep {
+  Sweep { window: searched, next_group: first_group }
+}
+
+pub fn Sweep.is_finished(self) -> Bool { @next_group == group_count }
+pub fn Sweep.harvest(take self) -> Harvest { Harvest(@window, take @haul.hits) }
+
+// How many 32-bit prefixes the sieve has looked at, and how many of them survived.
+pub data Tally { prefixes: Int, survivors: Int }
+
+pub fn Sweep.tally(self) -> Tally {
+  Tally {
+    prefixes: @next_group * (sweep.prefix_count(@window) / group_count),
+    survivors: @haul.families,
+  }
+}
+
+// Sweeps the window's next groups, and returns how many seeds that checked.
+pub fn Sweeper.step(edit self, edit current: Sweep, core_count: Int) -> Int {
+  group_time = (@sieve_time + F64(current.window.size()) * @sweep_time()) / F64(group_count)
+  piece_size = (piece_time / group_time).to_int_clamped(1, group_count / 64)
+  first = current.next_group
+  end = min(first + piece_size * pieces_each * core_count, group_count)
+  hauls = parallel.filled_by((end - first).ceil_div(piece_size), piece => {
+    from = first + piece * piece_size
+    @sieve.haul(@checks, current.window, Groups { first: from, end: min(from + piece_size, end) })
+  })
+
+  checked = hauls.sum(haul => haul.checked)
+  current.haul.hits.reserve(hauls.sum(haul => haul.hits.size))
+  for haul in take hauls {
+    current.haul.hits.extend(haul.hits)
+    current.haul.families += haul.families
+  }
+
+  current.next_group = end
+  if current.is_finished() {
+    Tally { prefixes, survivors } = current.tally()
+    @survival = F64(survivors + 1) / F64(prefixes)
+  }
+
+  checked
+}
