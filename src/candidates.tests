@@ -1,14 +1,16 @@
 import sim
+import ./filling
+import ./grounds { any_footing }
 import ./helpers { any_seed }
-import ./terrain { Key, Terrain }
+import ./terrain { Key, Seed, Terrain }
 import ./wish { Thing, steps_between }
 
 // Fills with at most 100 seeds, and returns them too.
-fn some_run(start: Grounds?) -> (Box<Candidates>, List<Seed>) {
+fn some_run(start: Footing) -> (Box<Candidates>, List<Seed>) {
   from = any_seed()
   before = min(from + 1 + Sim.below(100), (from | 0xffff) + 1)
   var filled = Box.of(Candidates {})
-  expect filled.value.fill_with_run(from, before, start) == before
+  expect filling.with_run(edit filled.value, from, before, start) == before
   (filled, List.filled_by(before - from, i => Seed(from + i)))
 }
 
@@ -21,16 +23,16 @@ fn Candidates.holds(self, seeds: [Seed]) -> Bool {
 }
 
 test "the start's ground is tested as seeds are added, or afterward" (ground: Terrain, _run: u64) {
-  grounds = Grounds.of(Thing { kind: :start, ground }) else panic("the start stands anywhere")
+  start = Footing(ground)
   is_early = Sim.below(2) == 0
-  var (filled, seeds) = some_run(if is_early { grounds } else { none })
-  if not is_early { filled.value.keep_starting_on(grounds) }
+  var (filled, seeds) = some_run(if is_early { start } else { any_footing })
+  if not is_early { filled.value.keep_starting_on(start) }
   expect filled.value.holds(seeds.filter(seed => terrain.at(seed, world.start_tile) == ground))
 }
 
 test "a site near the start rejects the seeds in which it stands" (within: Steps, _run: u64) {
   site = sim.one_of(sites.all[1..])
-  var (filled, seeds) = some_run(none)
+  var (filled, seeds) = some_run(any_footing)
   grounds = Grounds.of(Thing { kind: site.kind }) else panic("every kind stands somewhere")
   filled.value.keep_clear_of(site, within, grounds)
   expect filled.value.holds(seeds.filter(seed => {
@@ -42,6 +44,6 @@ test "a site near the start rejects the seeds in which it stands" (within: Steps
 
 test "filling stops when there's no more room" {
   var filled = Box.of(Candidates {})
-  expect filled.value.fill_with_run(5, 1 << 16, none) == 5 + capacity
+  expect filling.with_run(edit filled.value, 5, 1 << 16, any_footing) == 5 + capacity
     and filled.value.size == capacity
 }

@@ -79,11 +79,17 @@ pub fn Probe.move_matching(self, edit waiting: Candidates, edit met: Candidates)
 simd fn Probe.move_standing(self, edit waiting: Candidates, edit standing: Candidates) {
   simd512.enable()
   (placers, grounds, size) = (sites.placers[Int(@layout.kind)], @grounds, waiting.size)
+
+  // Each step of finding a tile waits for the last, so that's done a row ahead.
   var kept: Count = 0, moved = standing.size
+  var next_tiles = first_tiles(placers, row_at(waiting.anchors, 0), waiting.block_at(0))
   for at in 0..size by lanes {
+    tiles = next_tiles
+    next_tiles =
+      first_tiles(placers, row_at(waiting.anchors, at + lanes), waiting.block_at(at + lanes))
     (block, anchors) = (waiting.block_at(at), row_at(waiting.anchors, at))
     present = first_lanes(size - at)
-    stands = grounds.lanes_on(block.key_lows, block.key_highs, first_tiles(placers, anchors, block))
+    stands = grounds.lanes_on(block.key_lows, block.key_highs, tiles)
     moved = standing.put_anchored(moved, block, anchors, present & stands)
     kept = retry(edit waiting, kept, block, anchors, present & ~stands)
   }

@@ -1,3 +1,4 @@
+import ./filling
 import ./helpers { any_seed, plain_search, tight_wish }
 import ./terrain { Seed }
 import ./wish { Steps }
@@ -11,7 +12,7 @@ fn matching(wished: Wish, from: Int, before: Int) -> List<Seed> {
   var next = from
   while next < before {
     top_bits = next & ~0xffff
-    next = waiting.value.fill_with_run(next, min(before, top_bits + 0x1_0000), none)
+    next = filling.with_run(edit waiting.value, next, before, grounds.any_footing)
     find_anchors(probe.layout, edit waiting.value)
     probe.move_matching(edit waiting.value, edit met.value)
     for tag in met.value.tags[..met.value.size] { seeds.push(top_bits + tag) }

@@ -74,18 +74,34 @@ pub inline fn Grounds.lanes_on(self, key_lows: Row, key_highs: Row, tiles: Row) 
   lanes_where(lane => @has(heights[lane], wetness[lane]))
 }
 
-// The same for the start. It's on a corner in every layer, so there's nothing to blend.
-pub inline fn Grounds.lanes_starting_on(self, key_lows: Row, key_highs: Row) -> Lanes {
+// The terrain that the start has to be on. The start is on a corner in every layer of the noise, so
+// there's nothing to blend.
+pub type Footing { heights: Span, least_wet: u16, wetter_by: u16 }
+
+pub const any_footing = Footing {
+  heights: Span { first: 0, size: 1024 },
+  least_wet: 0,
+  wetter_by: 0xffff,
+}
+
+pub fn Footing.new(ground: Terrain) -> Footing {
+  heights = Span { first: lowest[Int(ground)], size: above[Int(ground)] - lowest[Int(ground)] }
+  least_wet: u16 = if ground is :forest { wet_level << 8 } else { 0 }
+  wettest: u16 = if ground is :meadow { (wet_level << 8) - 1 } else { 0xffff }
+  Footing { heights, least_wet, wetter_by: wettest - least_wet }
+}
+
+pub inline fn Footing.lanes_on(self, key_lows: Row, key_highs: Row) -> Lanes {
+  broad = start_hashes(relief.broad, key_lows, key_highs)
+  fine = start_hashes(relief.fine, key_lows, key_highs)
+  wetness = start_hashes(relief.moisture, key_lows, key_highs)
   lanes_where(lane => {
-    key = Key { low: key_lows[lane], high: key_highs[lane] }
-    height = relief.height_of(start_level(key, relief.broad), start_level(key, relief.fine))
-    @has(height, start_level(key, relief.moisture))
+    @heights.has(relief.height_of(broad[lane] >> 8, fine[lane] >> 8))
+      & (wetness[lane] -% @least_wet <= @wetter_by)
   })
 }
 
-inline fn start_level(key: Key, layer: relief.Layer) -> u16 {
-  relief.level(
-    key.low +% relief.place(layer, u16(world.start_tile.x), u16(world.start_tile.y)),
-    key.high,
-  )
+inline fn start_hashes(layer: relief.Layer, key_lows: Row, key_highs: Row) -> Row {
+  place = relief.place(layer, u16(world.start_tile.x), u16(world.start_tile.y))
+  row_of(lane => relief.hash(key_lows[lane] +% place, key_highs[lane]))
 }

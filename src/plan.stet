@@ -4,8 +4,9 @@
 // speed but never the seeds.
 import ./candidates { Candidates }
 import ./exact { Probe }
+import ./filling
 import ./fine { Families }
-import ./grounds { Grounds }
+import ./grounds { Footing, Grounds, any_footing }
 import ./layout
 import ./sites { Site, for_each_region }
 import ./wish { Clause, Steps, Thing, Wish }
@@ -22,7 +23,7 @@ pub type Check {
   sieved_as: Size? = none,  // Which of a family's sets of anchors is for this wish.
 }
 
-type Test = starts_on(Grounds) | clear_of(Site, Steps, Grounds) | meets(Probe)
+type Test = starts_on(Footing) | clear_of(Site, Steps, Grounds) | meets(Probe)
 
 // Returns none if the ground or the regions rule a wish out in every world.
 pub fn for_wishes(wishes: [Wish]) -> List<Check>? {
@@ -52,8 +53,7 @@ pub fn for_wishes(wishes: [Wish]) -> List<Check>? {
 fn parts_of(wished: Wish) -> List<(Text, Test)> {
   var parts = List<(Text, Test)>()
   if wished.subject.ground is some(ground) {
-    grounds = Grounds.of(wished.subject) else panic("the start stands on anything")
-    parts.push(("on {ground.name}", :starts_on(grounds)))
+    parts.push(("on {ground.name}", :starts_on(Footing(ground))))
   }
 
   for clause in wished.clauses {
@@ -87,11 +87,19 @@ pub data Bench {
 }
 
 // Keeps the candidates that pass all of the checks, in any order. `fill` adds them, and is given
-// the start's grounds to test as it does so, if that check comes first.
-pub fn Bench.run(edit self, checks: [Check], fill: fn(edit Candidates, Families, Grounds?)) {
-  start = if checks.first()?.test is some(:starts_on(grounds)) { some(grounds) } else { none }
-  fill(edit @found.value, @families.value, start)
-  for check in checks[Int(start is not none)..] {
+// the start's footing to test as it does so, if that check comes first.
+pub fn Bench.run(edit self, checks: [Check], fill: fn(edit Candidates, Families, Footing)) {
+  if checks.first()?.test is some(:starts_on(start)) {
+    fill(edit @found.value, @families.value, start)
+    @apply_all(checks[1..])
+  } else {
+    fill(edit @found.value, @families.value, any_footing)
+    @apply_all(checks)
+  }
+}
+
+pub fn Bench.apply_all(edit self, checks: [Check]) {
+  for check in checks {
     if @found.value.size == 0 { return }
     @apply(check)
   }
@@ -99,11 +107,11 @@ pub fn Bench.run(edit self, checks: [Check], fill: fn(edit Candidates, Families,
 
 fn Bench.apply(edit self, check: Check) {
   match check.test {
-    :starts_on(grounds) => @found.value.keep_starting_on(grounds)
+    :starts_on(start) => @found.value.keep_starting_on(start)
     :clear_of(site, within, grounds) => @found.value.keep_clear_of(site, within, grounds)
     :meets(probe) => {
       if check.sieved_as is some(number) {
-        @found.value.copy_anchors(@families.value.anchors[number])
+        filling.copy_anchors(edit @found.value, @families.value.anchors[number])
       } else {
         exact.find_anchors(probe.layout, edit @found.value)
       }
@@ -149,10 +157,22 @@ const fill_seconds = 0.4e-9
 pub fn seconds_each(checks: [Check]) -> F64 {
   var seconds = fill_seconds, share_left = 1.0
   for Check { trial, .. } in checks {
-    if trial.tried == 0 { continue }
-    seconds += share_left * trial.time.float_seconds() / F64(trial.tried)
-    share_left *= F64(trial.tried - trial.rejected) / F64(trial.tried)
+    seconds += share_left * trial.time.float_seconds() / F64(max(trial.tried, 1))
+    share_left *= trial.share_passed()
   }
 
   seconds
 }
+
+// Returns how many of the checks are expected to leave no more than this share of the seeds.
+pub fn count_to_leave(checks: [Check], share: F64) -> Size {
+  var share_left = 1.0
+  for count, check in checks {
+    if share_left <= share { return count }
+    share_left *= check.trial.share_passed()
+  }
+
+  checks.size
+}
+
+fn Trial.share_passed(self) -> F64 { 1.0 - F64(@rejected) / F64(max(@tried, 1)) }

@@ -1,6 +1,6 @@
 // The terrain of terrain.stet, worked out in fewer steps. Each function is one lane's work, and
 // looks things up only in tables that fit in a vector.
-import ./rows { Row, lanes, look_up, row_of }
+import ./rows { Row, look_up, row_of }
 import ./terrain { Key }
 
 // The three layers of noise.
@@ -17,19 +17,6 @@ pub const lowland_height: u16 = 4 * 97
 pub const hills_height: u16 = 4 * 160
 pub const peaks_height: u16 = 4 * 188
 pub const wet_level: u16 = 136
-
-// A key begins as its seed times this, so the products of evenly spaced seeds need only adding.
-pub const seed_multiplier: u64 = 0x9e37_79b9_7f4a_7c15
-
-// Returns the low and high halves of the keys that come of these products.
-pub inline fn keys_of(products: [u64; lanes]) -> (Row, Row) {
-  var keys = [u32(0); lanes]
-  for lane in 0..lanes {
-    keys[lane] = u32(((products[lane] ^ (products[lane] >> 32)) *% 0xbf58_476d_1ce4_e5b9) >> 32)
-  }
-
-  (row_of(lane => u16.wrap(keys[lane])), row_of(lane => u16(keys[lane] >> 16)))
-}
 
 // What a corner's layer, row and column add to a key's low half.
 pub const column_step: u16 = 0x9e37
@@ -119,7 +106,10 @@ pub inline fn blend(from: u16, to: u16, by_weight: u16) -> u16 {
 }
 
 // Returns a corner's level. `placed` is a key's low half, plus the steps to that corner.
-pub inline fn level(placed: u16, key_high: u16) -> u16 {
+pub inline fn level(placed: u16, key_high: u16) -> u16 { hash(placed, key_high) >> 8 }
+
+// A corner's level is this number's top byte.
+pub inline fn hash(placed: u16, key_high: u16) -> u16 {
   mixed = (placed ^ (placed >> 8) ^ key_high) *% 0x88b5
-  ((mixed ^ (mixed >> 7)) *% 0xdb2d) >> 8
+  (mixed ^ (mixed >> 7)) *% 0xdb2d
 }

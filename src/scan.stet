@@ -1,31 +1,53 @@
 // Searches a range by checking every seed in it.
 import parallel
-import ./candidates
+import sorted/numbers
+import ./candidates { Candidates }
 import ./exact
+import ./filling { stretch_size }
+import ./grounds { any_footing }
 import ./layout { Layout }
-import ./marks { Marks, tag_count }
 import ./plan { Bench, Check }
-import ./rows { for_each_bit }
 import ./terrain { Position, Seed }
+import ./window { lap_size }
+
+// Once the checks have left no more than this share of the seeds, too few are left to fill their
+// lanes. So those are set aside, and go through the rest of the checks together.
+const share_to_set_aside = 0.01
 
 // Returns the matches in rising order.
 pub fn matches(checks: [Check], from: Position, before: Position) -> List<Seed> {
-  var bench = Bench {}, marks = Marks(), seeds = List<Seed>(), next = from
-  while next < before {
-    // The seeds of a stretch have the same high bits, and the rest are their tags.
-    high_bits = next.round_down(tag_count)
-    end = min(high_bits + tag_count, before)
-    while next < end {
-      bench.run(checks, (edit found, _, start) => { next = found.fill_with_run(next, end, start) })
-      marks.add(bench.found.value)
-    }
+  require before - from <= lap_size
 
-    marks.take_words((first_tag, bits) => {
-      for_each_bit(bits, bit => seeds.push(high_bits + first_tag + bit))
+  early_count = plan.count_to_leave(checks, share_to_set_aside)
+  var bench = Bench {}, aside = Box.of(Candidates {}), seeds = List<Seed>(), next = from
+  while next < before {
+    bench.run(checks[..early_count], (edit found, _, start) => {
+      next = filling.with_run(edit found, next, before, start)
     })
+
+    if aside.value.size + bench.found.value.size > candidates.capacity {
+      swap(edit aside, edit bench.found)
+      finish(edit bench, checks[early_count..], from, edit seeds)
+    } else {
+      aside.value.take_all(edit bench.found.value)
+    }
   }
 
+  swap(edit aside, edit bench.found)
+  finish(edit bench, checks[early_count..], from, edit seeds)
   seeds
+}
+
+// Runs the last checks, and adds the seeds that pass, in order. They're all in the lap from `from`.
+fn finish(edit bench: Bench, checks: [Check], from: Position, edit seeds: List<Seed>) {
+  bench.apply_all(checks)
+  found = bench.found.value
+  var offsets = List.filled_by(
+    found.size,
+    i => window.offset_from(from, found.seed_lows[i], found.seed_middles[i]),
+  )
+  numbers.sort_u32s(edit offsets)
+  for offset in offsets { seeds.push(from + offset) }
 }
 
 // A piece has at least this many seeds, to be worth a bench of its own.
@@ -38,7 +60,7 @@ pub fn matches_on_all_cores(
   before: Position,
   core_count: Int,
 ) -> List<Seed> {
-  size = max((before - from).ceil_div(pieces_each * core_count), smallest_piece)
+  size = (before - from).ceil_div(pieces_each * core_count).clamp(smallest_piece, lap_size)
   if before - from <= size { return matches(checks, from, before) }
 
   pieces = parallel.filled_by((before - from).ceil_div(size), piece => {
@@ -51,17 +73,17 @@ pub fn matches_on_all_cores(
 
 // Times the checks on some seeds near this one, and puts them in the best order.
 pub fn measure(edit checks: List<Check>, near: Seed, sample_size: candidates.Count) {
-  first = near.round_down(tag_count)
+  first = near.round_down(stretch_size)
   var bench = Bench {}
   bench.measure(edit checks, (edit found, _) => {
-    _ = found.fill_with_run(first, first + sample_size, none)
+    _ = filling.with_run(edit found, first, first + sample_size, any_footing)
   })
 }
 
 // Returns the share of a sample of seeds in which the layout has an anchor.
 pub fn share_allowed(wished: Layout, edit bench: Bench) -> F64 {
   sample_size = 2048
-  _ = bench.found.value.fill_with_run(0, sample_size, none)
+  _ = filling.with_run(edit bench.found.value, 0, sample_size, any_footing)
   exact.find_anchors(wished, edit bench.found.value)
   F64(bench.found.value.size) / F64(sample_size)
 }

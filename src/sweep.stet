@@ -1,6 +1,6 @@
 // Searches a window family by family. Prefixes are extended depth first, and each family that
 // survives is checked in all of the window's laps at once, so the survivors are never stored.
-import ./candidates { family_tags }
+import ./filling { most_rows }
 import ./coarse { Group, Survivors, Test, group_size, most_wishes }
 import ./fine { Brood, brood_size }
 import ./layout { Layout }
@@ -104,11 +104,11 @@ pub fn check_families(
   edit haul: Haul,
 ) {
   size = bench.families.value.size
-  for first_lap in 0..searched.lap_count() by family_tags {
+  for first_lap in 0..searched.lap_count() by most_rows {
     var next: Size = 0
     while next < size {
       bench.run(checks, (edit found, families, start) => {
-        next = found.fill_with_families(families, next, searched, first_lap, start)
+        next = filling.with_families(edit found, families, next, searched, first_lap, start)
       })
 
       marks.add(bench.found.value)
@@ -116,9 +116,9 @@ pub fn check_families(
 
     marks.take_words((first_tag, laps) => {
       families = bench.families.value
-      number = first_tag / family_tags
-      offset = searched.offset_of(families.lows[number], families.middles[number])
-      haul.hits.push(window.hit(first_lap + first_tag % family_tags, offset, laps))
+      number = first_tag / most_rows
+      offset = window.offset_from(searched.from, families.lows[number], families.middles[number])
+      haul.hits.push(window.hit(first_lap + first_tag % most_rows, offset, laps))
     })
   }
 

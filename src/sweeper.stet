@@ -2,7 +2,9 @@
 // all cores, a step at a time.
 import parallel
 import ./coarse { group_count, most_wishes }
+import ./filling
 import ./fine { Families }
+import ./grounds { any_footing }
 import ./layout { Layout }
 import ./marks { Marks }
 import ./plan { Bench, Check }
@@ -46,7 +48,7 @@ pub fn Sweeper.of(wishes: [Wish], scan_checks: [Check]) -> Sweeper? {
   var haul = Haul {}, marks = Marks()
   if sample.families > 0 {
     bench.measure(edit checks, (edit found, families) => {
-      _ = found.fill_with_families(families, 0, sample_window, 0, none)
+      _ = filling.with_families(edit found, families, 0, sample_window, 0, any_footing)
     })
 
     sweep.check_families(checks, sample_window, edit bench, edit marks, edit haul)

@@ -13,9 +13,9 @@ pub data Window { from: Position, before: Position } where from < before
 pub fn Window.size(self) -> Int { @before - @from }
 pub fn Window.lap_count(self) -> Int { @size().ceil_div(lap_size) }
 
-// Returns the offset of the family whose seeds have these low 32 bits.
-pub inline fn Window.offset_of(self, low: u16, middle: u16) -> u32 {
-  ((u32(middle) << 16) | u32(low)) -% u32.wrap(@from)
+// Returns how far it is from a position to the next seed that has these low 32 bits.
+pub inline fn offset_from(from: Position, low: u16, middle: u16) -> u32 {
+  ((u32(middle) << 16) | u32(low)) -% u32.wrap(from)
 }
 
 // Which of 16 laps a family matches in. From the top down, its bits are the number of that run of
