@@ -48,5 +48,6 @@ test "however the checks were timed, the same seeds pass" (_run: u64) {
   }
 
   order(edit checks)
-  expect scan.matches(checks, seed - 40, seed + 1) == plain_search(wishes, seed - 40, seed + 1)
+  var scanner = scan.Scanner {}
+  expect scanner.matches(checks, seed - 40, seed + 1) == plain_search(wishes, seed - 40, seed + 1)
 }

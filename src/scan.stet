@@ -1,7 +1,7 @@
 // Searches a range by checking every seed in it.
-import parallel
 import sorted/numbers
 import ./candidates { Candidates }
+import ./crew { Crew }
 import ./exact
 import ./filling { stretch_size }
 import ./grounds { any_footing }
@@ -14,27 +14,31 @@ import ./window { lap_size }
 // lanes. So those are set aside, and go through the rest of the checks together.
 const share_to_set_aside = 0.01
 
+// What one core needs to scan with.
+pub data Scanner { bench: Bench = Bench {}, aside: Box<Candidates> = Box.of(Candidates {}) }
+
 // Returns the matches in rising order.
-pub fn matches(checks: [Check], from: Position, before: Position) -> List<Seed> {
+pub fn Scanner.matches(edit self, checks: [Check], from: Position, before: Position) -> List<Seed> {
   require before - from <= lap_size
 
   early_count = plan.count_to_leave(checks, share_to_set_aside)
-  var bench = Bench {}, aside = Box.of(Candidates {}), seeds = List<Seed>(), next = from
+  @aside.value.size = 0
+  var seeds = List<Seed>(), next = from
   while next < before {
-    bench.run(checks[..early_count], (edit found, _, start) => {
+    @bench.run(checks[..early_count], (edit found, _, start) => {
       next = filling.with_run(edit found, next, before, start)
     })
 
-    if aside.value.size + bench.found.value.size > candidates.capacity {
-      swap(edit aside, edit bench.found)
-      finish(edit bench, checks[early_count..], from, edit seeds)
+    if @aside.value.size + @bench.found.value.size > candidates.capacity {
+      swap(edit @aside, edit @bench.found)
+      finish(edit @bench, checks[early_count..], from, edit seeds)
     } else {
-      aside.value.take_all(edit bench.found.value)
+      @aside.value.take_all(edit @bench.found.value)
     }
   }
 
-  swap(edit aside, edit bench.found)
-  finish(edit bench, checks[early_count..], from, edit seeds)
+  swap(edit @aside, edit @bench.found)
+  finish(edit @bench, checks[early_count..], from, edit seeds)
   seeds
 }
 
@@ -50,23 +54,24 @@ fn finish(edit bench: Bench, checks: [Check], from: Position, edit seeds: List<S
   for offset in offsets { seeds.push(from + offset) }
 }
 
-// A piece has at least this many seeds, to be worth a bench of its own.
 const smallest_piece = 1 << 12
-const pieces_each = 32
+const pieces_each = 64
 
 pub fn matches_on_all_cores(
+  edit scanners: Crew<Scanner>,
   checks: [Check],
   from: Position,
   before: Position,
-  core_count: Int,
 ) -> List<Seed> {
-  size = (before - from).ceil_div(pieces_each * core_count).clamp(smallest_piece, lap_size)
-  if before - from <= size { return matches(checks, from, before) }
-
-  pieces = parallel.filled_by((before - from).ceil_div(size), piece => {
-    first = from + piece * size
-    matches(checks, first, min(first + size, before))
-  })
+  size = (before - from).ceil_div(pieces_each * scanners.size).clamp(smallest_piece, lap_size)
+  pieces = scanners.map(
+    (before - from).ceil_div(size),
+    () => Scanner {},
+    (edit scanner, piece) => {
+      first = from + piece * size
+      scanner.matches(checks, first, min(first + size, before))
+    },
+  )
 
   pieces.flatten()
 }

@@ -5,7 +5,8 @@ import ./wish { Wish }
 import ./wording
 
 fn scanned(wishes: [Wish], from: Position, before: Position) -> List<Seed> {
-  matches(plan.for_wishes(wishes) else return [], from, before)
+  var scanners = Crew<Scanner>.new(2)
+  matches_on_all_cores(edit scanners, plan.for_wishes(wishes) else return [], from, before)
 }
 
 test "it finds what the plain search does, across the end of a stretch" (size: u8) {
@@ -22,5 +23,9 @@ test "a wish about the start means the same in parts" (any_wish: Wish, from: u32
 
 test "more seeds than there's room for at once" {
   wishes = [wording.parse("a ruin with a lair within 9 and no tower within 30")]
-  expect scanned(wishes, 60_000, 75_000) == plain_search(wishes, 60_000, 75_000)
+  expected = plain_search(wishes, 60_000, 75_000)
+  var scanner = Scanner {}
+  expect scanner.matches(plan.for_wishes(wishes) else [], 60_000, 75_000) == expected
+  expect scanned(wishes, 60_000, 75_000) == expected
+  expect scanner.matches([], 5, 40_000) == List.filled_by(39_995, i => Seed(5 + i))
 }

@@ -2,9 +2,10 @@
 // turns to a sieve when that will pay. Which it uses changes only the speed, and never the seeds.
 import cores
 import ./candidates
+import ./crew { Crew }
 import ./forecast { Demand, Forecast, smallest_window }
 import ./plan { Check }
-import ./scan
+import ./scan { Scanner }
 import ./sweeper { Sweep, Sweeper, Tally }
 import ./terrain { Position, Seed }
 import ./window { Harvest, Window }
@@ -27,6 +28,7 @@ type Stage = scanning | sweeping(Sweep) | harvesting(Harvest)
 pub type Sifter {
   wishes: List<Wish>,
   scan_checks: List<Check>,
+  scanners: Crew<Scanner>,
   pub readonly is_possible: Bool,  // This is false if the ground or the regions rule a wish out.
   stage: Stage = :scanning,
   batch_size: Int = first_batch,
@@ -41,7 +43,12 @@ pub type Sifter {
 
 pub fn Sifter.new(wishes: [Wish]) -> Sifter {
   checks = plan.for_wishes(wishes)
-  Sifter { wishes, is_possible: checks is not none, scan_checks: checks else [] }
+  Sifter {
+    wishes,
+    is_possible: checks is not none,
+    scan_checks: checks else [],
+    scanners: Crew(cores.count()),
+  }
 }
 
 // Returns the checks that are run, in order.
@@ -62,6 +69,7 @@ pub fn Sifter.sift(
   if not @is_possible { return Batch { seeds: [], end: before } }
   if @stage is :scanning and @window_size(before - from, demand) is some(size) {
     @stage = :sweeping(Sweep(Window { from, before: from + size }))
+    @scanners = Crew(@scanners.size)  // This frees their memory.
   }
 
   batch = match take replace(edit @stage, :scanning) {
@@ -82,7 +90,7 @@ fn Sifter.scan(edit self, from: Position, end: Position) -> Batch {
   }
 
   began = Clock.monotonic()
-  seeds = scan.matches_on_all_cores(@scan_checks, from, end, cores.count())
+  seeds = scan.matches_on_all_cores(edit @scanners, @scan_checks, from, end)
   time = Clock.monotonic() - began
   if time > longest_batch or seeds.size > batch_matches {
     @batch_size = max(@batch_size / 2, first_batch)
@@ -96,7 +104,7 @@ fn Sifter.scan(edit self, from: Position, end: Position) -> Batch {
 
 fn Sifter.sweep(edit self, take current: Sweep, from: Position) -> Batch {
   edit sweeping = @sweeper else panic("a window is only begun if there's a sieve")
-  @checked += sweeping.step(edit current, cores.count())
+  @checked += sweeping.step(edit current)
   @tally = current.tally()
   @stage = if current.is_finished() { :harvesting(current.harvest()) } else { :sweeping(current) }
   Batch { seeds: [], end: from }
@@ -116,12 +124,12 @@ fn Sifter.window_size(edit self, left: Int, demand: Demand) -> Int? {
   // work.
   if @searched < 2 * candidates.capacity - first_batch or left < smallest_window { return none }
   if not @has_tried_sieve {
-    @sweeper = Sweeper.of(@wishes, @scan_checks)
+    @sweeper = Sweeper.of(@wishes, @scan_checks, @scanners.size)
     @has_tried_sieve = true
   }
 
   sweeping = try @sweeper
-  core_count = F64(cores.count())
+  core_count = F64(@scanners.size)
   expected = Forecast {
     scan_time: plan.seconds_each(@scan_checks) / core_count,
     sieve_time: sweeping.sieve_time / core_count,

@@ -80,17 +80,30 @@ pub fn Sieve.each_benchful(
   if bench.families.value.size > 0 { visit(edit bench) }
 }
 
+// What one core needs to sweep with.
+pub data Tools { scratch: Scratch, bench: Bench, marks: Box<Marks> }
+
+pub fn Tools.new(sieve: Sieve) -> Tools {
+  Tools { scratch: Scratch(sieve), bench: Bench {}, marks: Box.of(Marks()) }
+}
+
 // What was found in some of a window's groups.
 pub data Haul { hits: List<Hit> = [], families: Int = 0, checked: Int = 0 }
 
-pub fn Sieve.haul(self, checks: [Check], searched: Window, groups: Groups) -> Haul {
-  var haul = Haul {}, bench = Bench {}, marks = Marks(), scratch = Scratch(self)
+pub fn Sieve.haul(
+  self,
+  checks: [Check],
+  searched: Window,
+  groups: Groups,
+  edit tools: Tools,
+) -> Haul {
+  var haul = Haul {}
   @each_benchful(
     searched,
     groups,
-    edit scratch,
-    edit bench,
-    (edit full) => check_families(checks, searched, edit full, edit marks, edit haul),
+    edit tools.scratch,
+    edit tools.bench,
+    (edit full) => check_families(checks, searched, edit full, edit tools.marks.value, edit haul),
   )
   haul.hits.shrink_to_fit()
   haul

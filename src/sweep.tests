@@ -6,6 +6,11 @@ import ./window { Harvest, lap_size }
 import ./wish { Wish }
 import ./wording
 
+fn first_haul(sieve: Sieve, checks: [Check], searched: Window) -> Haul {
+  var tools = Tools(sieve)
+  sieve.haul(checks, searched, Groups { first: 0, end: 1 }, edit tools)
+}
+
 // Returns the matches whose prefixes are in the window's first group.
 fn swept(wishes: [Wish], searched: Window) -> List<Seed> {
   var checks = plan.for_wishes(wishes) else panic("they're possible")
@@ -14,7 +19,7 @@ fn swept(wishes: [Wish], searched: Window) -> List<Seed> {
     .filter(number => testable_part(Layout(wishes[number - 1])) is not none)
   plan.trust_sieve(edit checks, sieved)
   sieve = Sieve(wishes.filter_map(wished => testable_part(Layout(wished))))
-  var harvest = Harvest(searched, sieve.haul(checks, searched, Groups { first: 0, end: 1 }).hits)
+  var harvest = Harvest(searched, first_haul(sieve, checks, searched).hits)
   harvest.next_matches(1 << 20)
 }
 
@@ -43,7 +48,8 @@ test "a family has the plain search's matches in every lap" {
     wording.parse("a ruin with 2 other ruins within 8 and a spring within 12"),
     wording.parse("the start on {each("meadow", "hills")}"),
   ]
-  family = scan.matches(plan.for_wishes(wishes[..1]) else [], 0, 100_000)[0]
+  var scanner = scan.Scanner {}
+  family = scanner.matches(plan.for_wishes(wishes[..1]) else [], 0, 100_000)[0]
   (first, before) =
     each((family, family + 150 * lap_size), (family + (65_536 - 70) * lap_size, seed_count))
   found = swept(wishes, Window { from: first - 9, before })
@@ -56,7 +62,6 @@ test "the more bits are known, the fewer prefixes survive" {
   wished = Layout(wording.parse("a ruin with 2 other ruins within 16 and a spring within 12"))
   var group = Box.of(Group()), survivors = Box.of(Survivors {})
   group.value.sift([Test(wished)], 0, u64.max_value(), edit survivors.value)
-  families = Sieve([wished])
-    .haul([], Window { from: 0, before: lap_size }, Groups { first: 0, end: 1 }).families
+  families = first_haul(Sieve([wished]), [], Window { from: 0, before: lap_size }).families
   expect 0 < survivors.value.size < 4096 / 4 and 0 < families < 64 * survivors.value.size / 2
 }

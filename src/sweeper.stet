@@ -1,15 +1,14 @@
 // Builds a sieve for the wishes that low bits help with, measures it, and sweeps windows with it on
 // all cores, a step at a time.
-import parallel
 import ./coarse { group_count, most_wishes }
+import ./crew { Crew }
 import ./filling
 import ./fine { Families }
 import ./grounds { any_footing }
 import ./layout { Layout }
-import ./marks { Marks }
 import ./plan { Bench, Check }
 import ./scan
-import ./sweep { Groups, Haul, Scratch, Sieve }
+import ./sweep { Groups, Haul, Sieve, Tools }
 import ./window { Harvest, Window, lap_size }
 import ./wish { Wish }
 
@@ -28,6 +27,7 @@ const pieces_each = 64
 // The times are in seconds, on one core.
 pub type Sweeper {
   sieve: Sieve,
+  crew: Crew<Tools>,
   pub readonly checks: List<Check>,
   pub readonly sieve_time: F64,      // To sieve a window.
   candidate_time: F64,               // To check one member of a family.
@@ -37,26 +37,27 @@ pub type Sweeper {
 }
 
 // Returns none if low bits don't help with any wish. `scan_checks` are the wishes' checks.
-pub fn Sweeper.of(wishes: [Wish], scan_checks: [Check]) -> Sweeper? {
+pub fn Sweeper.of(wishes: [Wish], scan_checks: [Check], core_count: Int) -> Sweeper? {
   chosen = tightest_layouts(wishes)
   if chosen.is_empty() { return none }
 
   sieve = Sieve(chosen.map(choice => choice.layout))
-  var checks = copy scan_checks, bench = Bench {}
+  var checks = copy scan_checks, tools = Tools(sieve)
   plan.trust_sieve(edit checks, chosen.map(choice => choice.wish_number))
-  sample = take_sample(sieve, edit bench)
-  var haul = Haul {}, marks = Marks()
+  sample = take_sample(sieve, edit tools)
+  var haul = Haul {}
   if sample.families > 0 {
-    bench.measure(edit checks, (edit found, families) => {
+    tools.bench.measure(edit checks, (edit found, families) => {
       _ = filling.with_families(edit found, families, 0, sample_window, 0, any_footing)
     })
 
-    sweep.check_families(checks, sample_window, edit bench, edit marks, edit haul)
+    sweep.check_families(checks, sample_window, edit tools.bench, edit tools.marks.value, edit haul)
   }
 
   survival = F64(sample.families + 1) / F64(sample.groups * (lap_size / group_count))
   Sweeper {
     sieve,
+    crew: Crew(core_count, [tools]),
     sieve_time: (sample.time + 1us).float_seconds() * F64(group_count / sample.groups),
     candidate_time: plan.seconds_each(checks),
     checks,
@@ -86,16 +87,16 @@ fn tightest_layouts(wishes: [Wish]) -> List<Choice> {
 data Sample { groups: Int, families: Int, time: Duration }
 
 // Times the sieve on more and more groups, and leaves some of their families on the bench.
-fn take_sample(sieve: Sieve, edit bench: Bench) -> Sample {
-  var scratch = Scratch(sieve), groups = 2
+fn take_sample(sieve: Sieve, edit tools: Tools) -> Sample {
+  var groups = 2
   loop {
     var families = 0, kept = Families {}
     began = Clock.monotonic()
     sieve.each_benchful(
       sample_window,
       Groups { first: 0, end: groups },
-      edit scratch,
-      edit bench,
+      edit tools.scratch,
+      edit tools.bench,
       (edit full) => {
         if families == 0 { kept = full.families.value }
         families += full.families.value.size
@@ -105,7 +106,7 @@ fn take_sample(sieve: Sieve, edit bench: Bench) -> Sample {
     // The first try only warms the caches.
     if groups > 2 and (families >= sample_families or groups == sample_groups) {
       time = Clock.monotonic() - began
-      bench.families.value = Families { ..kept, size: min(kept.size, 2 * sample_families) }
+      tools.bench.families.value = Families { ..kept, size: min(kept.size, 2 * sample_families) }
       return Sample { groups, families, time }
     }
 
@@ -137,15 +138,24 @@ pub fn Sweep.tally(self) -> Tally {
 }
 
 // Sweeps the window's next groups, and returns how many seeds that checked.
-pub fn Sweeper.step(edit self, edit current: Sweep, core_count: Int) -> Int {
+pub fn Sweeper.step(edit self, edit current: Sweep) -> Int {
   group_time = (@sieve_time + F64(current.window.size()) * @sweep_time()) / F64(group_count)
   piece_size = (piece_time / group_time).to_int_clamped(1, group_count / 64)
   first = current.next_group
-  end = min(first + piece_size * pieces_each * core_count, group_count)
-  hauls = parallel.filled_by((end - first).ceil_div(piece_size), piece => {
-    from = first + piece * piece_size
-    @sieve.haul(@checks, current.window, Groups { first: from, end: min(from + piece_size, end) })
-  })
+  end = min(first + piece_size * pieces_each * @crew.size, group_count)
+  hauls = @crew.map(
+    (end - first).ceil_div(piece_size),
+    () => Tools(@sieve),
+    (edit tools, piece) => {
+      from = first + piece * piece_size
+      @sieve.haul(
+        @checks,
+        current.window,
+        Groups { first: from, end: min(from + piece_size, end) },
+        edit tools,
+      )
+    },
+  )
 
   checked = hauls.sum(haul => haul.checked)
   current.haul.hits.reserve(hauls.sum(haul => haul.hits.size))
