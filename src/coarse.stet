@@ -5,9 +5,9 @@
 // It works on 64 consecutive prefixes at once, with one in each byte of a vector. For a pair of
 // sites, a table gives the notches at which they're near, by the difference between their phases.
 import masks
-import cpu/simd
 import cpu/simd512
 import ./layout { Layout }
+import ./rows { for_each_bit }
 import ./sequence { low_mask }
 import ./sites { Reach, Region, Regions, SiteId, for_each_region, site_count }
 import ./wheel { Children, coarse_bit, fine_bit, notches }
@@ -24,20 +24,17 @@ type Slices = [[u8; 64]; 8]
 
 pub type Test { kind: Kind, anchors: List<Anchor> }
 type Anchor { region: Region, site: SiteId, needs: List<Need> }
-type Need { kind: Kind, wanted: Count, pairs: List<Pair> }
-type Pair { neighbor: SiteId, near: Slices }
+type Need { kind: Kind, wanted: Count, neighbors: List<SiteId>, tables: List<Slices> }
 
 pub fn Test.new(wished: Layout) -> Test {
   var anchors = List<Anchor>()
   for_each_region(wished.anchors, region => {
     site = sites.id(wished.kind, region)
     needs = wished.needs.map(need => {
-      var pairs = List<Pair>()
-      for_each_region(
-        need.neighbors[region],
-        other => pairs.push(Pair(site, sites.id(need.kind, other), need.within)),
-      )
-      Need { kind: need.kind, wanted: need.wanted, pairs }
+      var neighbors = List<SiteId>()
+      for_each_region(need.neighbors[region], other => neighbors.push(sites.id(need.kind, other)))
+      tables = neighbors.map(neighbor => near_notches(site, neighbor, need.within))
+      Need { kind: need.kind, wanted: need.wanted, neighbors, tables }
     })
 
     anchors.push(Anchor { region, site, needs })
@@ -46,7 +43,8 @@ pub fn Test.new(wished: Layout) -> Test {
   Test { kind: wished.kind, anchors }
 }
 
-simd fn Pair.new(anchor: SiteId, neighbor: SiteId, within: Steps) -> Pair {
+// Returns the anchor's notches at which the two may be near, by the neighbor's lead in phase.
+simd fn near_notches(anchor: SiteId, neighbor: SiteId, within: Steps) -> Slices {
   (from, to) = (sites.all[anchor], sites.all[neighbor])
   (ours, theirs) = (wheel.coarse[anchor], wheel.coarse[neighbor])
   (our_slack, their_slack) = (from.slack(low_mask(fine_bit)), to.slack(low_mask(fine_bit)))
@@ -63,7 +61,7 @@ simd fn Pair.new(anchor: SiteId, neighbor: SiteId, within: Steps) -> Pair {
     for slice in 0..8 { near[slice][lead] = u8.wrap(at_notches >> (8 * slice)) }
   }
 
-  Pair { neighbor, near }
+  near
 }
 
 // The prefixes that have survived. Each is held as the low 32 bits of its first seed, with the
@@ -82,8 +80,13 @@ pub type Group {
   first: u32 = 0,
   phases: [[u8; group_size]; site_count] = [[0; group_size]; site_count],
   has_phases: [Bool; 6] = [false; 6],  // By kind.
-  children: [[[Children; group_size]; region_count]; most_wishes] =
-    [[[0; group_size]; region_count]; most_wishes],
+
+  // The notches at which each anchor passed, by wish and then by region.
+  passed: [[Slices; region_count]; most_wishes] = [[[[0; 64]; 8]; region_count]; most_wishes],
+
+  // The children that survived.
+  listed_lanes: [u8; group_size * notches] = [0; group_size * notches],
+  listed_children: [u8; group_size * notches] = [0; group_size * notches],
 }
 
 pub fn Group.new() -> Group { Group {} }
@@ -99,45 +102,82 @@ pub simd fn Group.sift(
   require tests.size <= most_wishes
 
   simd512.enable()
-  simd.enable_gathers()
   (@first, @has_phases) = (first, [false; 6])
   var passing = [among; group_size], with_children: [Regions; most_wishes] = [0; most_wishes]
   for number, test in tests {
     var at_any_anchor = [u64(0); group_size]
     @find_phases(test.kind)
     for anchor in test.anchors {
-      if not @try_anchor(anchor, number) { continue }
+      if not @try_anchor(anchor, number, edit at_any_anchor) { continue }
       with_children[number] |= u16(1) << anchor.region
-      for lane in 0..group_size {
-        at_any_anchor[lane] |= @children[number][anchor.region][lane]
-      }
     }
 
     for lane in 0..group_size { passing[lane] &= at_any_anchor[lane] }
     if masks.bitmask_x64(lane => passing[lane] != 0) == 0 { return }
   }
 
-  var prefixes = masks.bitmask_x64(lane => passing[lane] != 0), size = survivors.size
-  while prefixes != 0 {
-    lane = masks.first_set_bit(prefixes)
-    var children = passing[lane]
-    while children != 0 {
-      child = masks.first_set_bit(children)
-      survivors.firsts[size] = first +% u32(lane) +% (u32(child) << coarse_bit)
-      for number in 0..tests.size {
-        anchors =
-          masks.bitmask_x16(region => @children[number][region][lane] & (u64(1) << child) != 0)
-        survivors.anchors[number][size] = anchors & with_children[number]
-      }
+  var count: Size = 0
+  for_each_bit(masks.bitmask_x64(lane => passing[lane] != 0), lane => {
+    for_each_bit(passing[lane], child => {
+      (@listed_lanes[count], @listed_children[count]) = (u8(lane), u8(child))
+      count += 1
+    })
+  })
 
-      size += 1
-      children = masks.clear_first_set_bit(children)
+  for at in 0..count by 64 {
+    var lanes = [u8(0); 64], children = [u8(0); 64]
+    for i in 0..64 { lanes[i] = @listed_lanes[at + i] }
+    for i in 0..64 { children[i] = @listed_children[at + i] }
+    edit firsts = survivors.firsts[survivors.size + at..][..64]
+    for i in 0..64 {
+      firsts[i] = first +% u32(lanes[i]) +% (u32(children[i]) << coarse_bit)
     }
 
-    prefixes = masks.clear_first_set_bit(prefixes)
+    for number, test in tests {
+      anchors = @anchors_of(test.kind, number, with_children[number], lanes, children)
+      edit listed = survivors.anchors[number][survivors.size + at..][..64]
+      for i in 0..64 { listed[i] = anchors[i] }
+    }
   }
 
-  survivors.size = size
+  survivors.size += count
+}
+
+const bits_of_byte: [u8; 8] = [1, 2, 4, 8, 16, 32, 64, 128]
+
+// Returns which of the regions have a wish's anchor, for 64 children of any of the prefixes.
+inline fn Group.anchors_of(
+  self,
+  kind: Kind,
+  number: Int,
+  regions: Regions,
+  lanes: [u8; 64],
+  children: [u8; 64],
+) -> [Regions; 64] {
+  var anchors = [u16(0); 64]
+  for_each_region(regions, region => {
+    phases = @phases[sites.id(kind, region)]
+    passed = @passed[number][region]
+    var notches_at = [u8(0); 64], bytes = [u8(0); 64]
+    for i in 0..64 {
+      notches_at[i] = (children[i] +% phases[Int(lanes[i] & 63)]) & 63
+    }
+
+    for slice in 0..8 {
+      for i in 0..64 {
+        byte = passed[slice][Int(lanes[i] & 63)]
+        bytes[i] = if notches_at[i] >= u8(8 * slice) { byte } else { bytes[i] }
+      }
+    }
+
+    chosen = masks.bitmask_x64(i => bytes[i] & bits_of_byte[Int(notches_at[i] & 7)] != 0)
+    bit = u16(1) << region
+    for i in 0..64 {
+      anchors[i] = if (chosen >> i) & 1 != 0 { anchors[i] | bit } else { anchors[i] }
+    }
+  })
+
+  anchors
 }
 
 inline fn Group.find_phases(edit self, kind: Kind) {
@@ -157,18 +197,22 @@ inline fn Group.find_phases(edit self, kind: Kind) {
   })
 }
 
-// Records the children in which the anchor has enough neighbors, or returns false if there are
-// none.
-inline fn Group.try_anchor(edit self, anchor: Anchor, number: Int) -> Bool {
+// Adds the children in which the anchor has enough neighbors, or returns false if there are none.
+inline fn Group.try_anchor(
+  edit self,
+  anchor: Anchor,
+  number: Int,
+  edit children: [Children; group_size],
+) -> Bool {
   var passing: Slices = [[255; 64]; 8]
   for need in anchor.needs {
     @find_phases(need.kind)
 
     // The usual counts get code of their own, which keeps them in registers.
     match need.wanted {
-      1 => @keep_enough<1>(edit passing, anchor.site, need.pairs, 1)
-      2 => @keep_enough<2>(edit passing, anchor.site, need.pairs, 2)
-      else => @keep_enough<region_count>(edit passing, anchor.site, need.pairs, need.wanted)
+      1 => @keep_enough<1>(edit passing, anchor.site, need, 1)
+      2 => @keep_enough<2>(edit passing, anchor.site, need, 2)
+      else => @keep_enough<region_count>(edit passing, anchor.site, need, need.wanted)
     }
 
     var in_any_slice = [u8(0); 64]
@@ -179,33 +223,36 @@ inline fn Group.try_anchor(edit self, anchor: Anchor, number: Int) -> Bool {
     if masks.bitmask_x64(lane => in_any_slice[lane] != 0) == 0 { return false }
   }
 
+  @passed[number][anchor.region] = passing
   whole = joined(passing)
-  edit children = @children[number][anchor.region]
+  var phases = [u64(0); group_size]
+  for lane in 0..group_size { phases[lane] = @phases[anchor.site][lane] }
   for lane in 0..group_size {
-    children[lane] = wheel.children_at(whole[lane], @phases[anchor.site][lane])
+    children[lane] |= wheel.children_at(whole[lane], phases[lane])
   }
 
   true
 }
 
-// Keeps the notches at which at least `wanted` of the pairs are near.
+// Keeps the notches at which at least `wanted` of the neighbors are near.
 inline fn Group.keep_enough<room>(
   self,
   edit passing: Slices,
   anchor: SiteId,
-  pairs: [Pair],
+  need: Need,
   wanted: Count,
 ) {
   var more_than: [Slices; room] = [[[0; 64]; 8]; room]
-  for pair in pairs {
+  for i, neighbor in need.neighbors {
+    table = need.tables[i]
     var leads = [u8(0); 64]
     for lane in 0..64 {
-      leads[lane] = @phases[pair.neighbor][lane] -% @phases[anchor][lane]
+      leads[lane] = @phases[neighbor][lane] -% @phases[anchor][lane]
     }
 
     for slice in 0..8 {
       var near = [u8(0); 64]
-      for lane in 0..64 { near[lane] = pair.near[slice][Int(leads[lane] & 63)] }
+      for lane in 0..64 { near[lane] = table[slice][Int(leads[lane] & 63)] }
       for count in reverse 1..wanted {
         for lane in 0..64 {
           more_than[count][slice][lane] |= more_than[count - 1][slice][lane] & near[lane]

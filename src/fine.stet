@@ -37,7 +37,9 @@ pub type Brood {
   lows: Column = [0; brood_size + lanes],
   middles: Column = [0; brood_size + lanes],
   children: [Children; brood_size] = [0; brood_size],
-  anchors: List<[Regions; notches]>,  // For each child, by wish and then by prefix.
+
+  // Each child's anchors, by wish and then by prefix. If a wish has only one, it has no list.
+  anchors: List<List<[Regions; notches]>>,
   tries: Tries = Tries {},
   pairs: Pairs = Pairs {},
 }
@@ -64,8 +66,14 @@ data Pairs {
   gaps: PairColumn = [0; region_count * brood_size + lanes],
 }
 
-pub fn Brood.new(wish_count: Size) -> Brood {
-  Brood { anchors: List.filled(wish_count * brood_size, [0; notches]) }
+pub fn Brood.new(wishes: [Layout]) -> Brood {
+  anchors = wishes.map(
+    wished => List.filled<[Regions; notches]>(
+      if wished.anchors.is_power_of_two() { 0 } else { brood_size },
+      [0; notches],
+    )
+  )
+  Brood { anchors }
 }
 
 // Takes the last of the survivors, and finds their children that have an anchor for every wish.
@@ -86,7 +94,7 @@ pub simd fn Brood.sift(edit self, wishes: [Layout], edit survivors: Survivors, a
       anchors[i] = if @children[i] == 0 { 0 } else { left[i] }
     }
 
-    @anchors[number * brood_size..][..size].fill([0; notches])
+    @anchors[number].first_items(size).fill([0; notches])
     for_each_region(wished.anchors, region => {
       site = sites.id(wished.kind, region)
       @begin_tries(site, anchors, region)
@@ -95,7 +103,7 @@ pub simd fn Brood.sift(edit self, wishes: [Layout], edit survivors: Survivors, a
         @tries.keep_enough(site, @pairs, need)
       }
 
-      @tries.record(region, edit @anchors[number * brood_size..][..brood_size], edit at_any_anchor)
+      @tries.record(region, edit @anchors[number], edit at_any_anchor)
     })
 
     for i in 0..size { @children[i] &= at_any_anchor[i] }
@@ -222,7 +230,7 @@ inline fn Tries.record(
   for i in 0..@size {
     children = wheel.children_at(@passing[i], @phases[i])
     at_any_anchor[@prefixes[i]] |= children
-    edit regions = anchors[@prefixes[i]]
+    edit regions = anchors.get(@prefixes[i]) else continue
     for child in 0..notches {
       regions[child] = if (children >> child) & 1 != 0 {
         regions[child] | bit
@@ -235,23 +243,32 @@ inline fn Tries.record(
 
 // Adds the children of the prefixes from `first` on, while there's room, and returns where it
 // stopped.
-pub simd fn Brood.add_families(self, first: Size, edit families: Families) -> Size {
+pub simd fn Brood.add_families(
+  self,
+  wishes: [Layout],
+  first: Size,
+  edit families: Families,
+) -> Size {
   simd512.enable()
-  wish_count = @anchors.size / brood_size
   var prefix = first, size = families.size
   while prefix < @size and size <= most_families - notches {
-    for half in 0..notches by lanes {
-      chosen = u32.wrap(@children[prefix] >> half)
-      for number in 0..wish_count {
-        anchors = row_at(@anchors[number * brood_size + prefix], half)
-        _ = filters.append_selected_u16(anchors, chosen, edit families.anchors[number], size)
+    (earlier, later) = (u32.wrap(@children[prefix]), u32(@children[prefix] >> lanes))
+    middle = size + earlier.count_ones()
+    for number, wished in wishes {
+      edit column = families.anchors[number]
+      if @anchors[number].get(prefix) is some(anchors) {
+        _ = filters.append_selected_u16(row_at(anchors, 0), earlier, edit column, size)
+        _ = filters.append_selected_u16(row_at(anchors, lanes), later, edit column, middle)
+      } else {
+        for child in 0..notches { column[size + child] = wished.anchors }
       }
-
-      for lane in 0..lanes { families.lows[size + lane] = @lows[prefix] }
-      middles = row_of(lane => @middles[prefix] +% (u16(half + lane) << (fine_bit - 16)))
-      size = filters.append_selected_u16(middles, chosen, edit families.middles, size)
     }
 
+    for child in 0..notches { families.lows[size + child] = @lows[prefix] }
+    middles = row_of(lane => @middles[prefix] +% (u16(lane) << (fine_bit - 16)))
+    later_middles = row_of(lane => middles[lane] +% (u16(lanes) << (fine_bit - 16)))
+    _ = filters.append_selected_u16(middles, earlier, edit families.middles, size)
+    size = filters.append_selected_u16(later_middles, later, edit families.middles, middle)
     prefix += 1
   }
 

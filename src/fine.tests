@@ -18,11 +18,11 @@ fn families_of(wished: [Layout], firsts: [u32]) -> List<(u32, List<Regions>)> {
     }
   }
 
-  var brood = Box.of(Brood(wished.size)), found = List<(u32, List<Regions>)>(), next: Size = 0
+  var brood = Box.of(Brood(wished)), found = List<(u32, List<Regions>)>(), next: Size = 0
   brood.value.sift(wished, edit survivors.value, u64.max_value())
   while next < firsts.size {
     var families = Families {}
-    next = brood.value.add_families(next, edit families)
+    next = brood.value.add_families(wished, next, edit families)
     for i in 0..families.size {
       bits = (u32(families.middles[i]) << 16) | u32(families.lows[i])
       found.push((bits, List.filled_by(wished.size, number => families.anchors[number][i])))

@@ -21,7 +21,7 @@ pub inline fn first_lanes(count: Int) -> Lanes {
   if count >= lanes { u32.max_value() } else { (u32(1) << count) - 1 }
 }
 
-pub inline fn for_each_bit(bits: u32, visit: fn(Int)) {
+pub inline fn for_each_bit(bits: u64, visit: fn(Int)) {
   var left = bits
   while left != 0 {
     visit(left.trailing_zeros())

@@ -43,7 +43,7 @@ pub fn Scratch.new(sieve: Sieve) -> Scratch {
   Scratch {
     group: Box.of(Group()),
     survivors: Box.of(Survivors {}),
-    brood: Box.of(Brood(sieve.layouts.size)),
+    brood: Box.of(Brood(sieve.layouts)),
   }
 }
 
@@ -68,11 +68,11 @@ pub fn Sieve.each_benchful(
     // Full broods and benches are the cheapest, so what's left over waits for the next group.
     while survivors.size >= if number + 1 == groups.end { 1 } else { brood_size } {
       brood.sift(@layouts, edit survivors, fine_children)
-      var next = brood.add_families(0, edit bench.families.value)
+      var next = brood.add_families(@layouts, 0, edit bench.families.value)
       while next < brood.size {
         visit(edit bench)
         bench.families.value.size = 0
-        next = brood.add_families(next, edit bench.families.value)
+        next = brood.add_families(@layouts, next, edit bench.families.value)
       }
     }
   }

@@ -56,8 +56,8 @@ pub inline fn phase(site: SiteId, draw_top: u16, first_bit: Int) -> u16 {
 }
 
 // Turns a set of the notches of a wheel into the children that are at them.
-pub inline fn children_at(chosen: Children, its_phase: u16) -> Children {
-  chosen.rotate_right(Int(its_phase % notches))
+pub inline fn children_at(chosen: Children, its_phase: u64) -> Children {
+  chosen.rotate_left(Int((0 -% its_phase) & (notches - 1)))
 }
 
 // Returns the children whose added bits, from `first_bit` up, may leave them below `span`.
