@@ -1,19 +1,19 @@
-// Prints matches in order. Their text is made on all cores, while earlier text is being written.
+// Prints matches in order. Maps are drawn on all cores, while earlier ones are being written.
 import cores
 import io
+import ./digits
 import ./report
 import ./survey
 import ./terrain { Seed }
 import ./wish { Wish }
 
-// Each of these is about 64 KB of text.
-const seeds_in_piece = 5000
+// That's about 64 KB of text.
 const maps_in_piece = 25
 const usual_map_size = 2600
 
 // A stop is only noticed between calls of `print`, so each should take about this long at most.
 const longest_print = 20ms
-const largest_appetite = 1 << 16
+const largest_appetite = 1 << 13
 
 pub type Printer {
   is_brief: Bool,
@@ -23,8 +23,10 @@ pub type Printer {
 pub fn Printer.new(is_brief: Bool) -> Printer { Printer { is_brief } }
 
 pub fn Printer.print(edit self, seeds: [Seed], wishes: [Wish]) {
+  if seeds.is_empty() { return }
+
   began = Clock.monotonic()
-  write(seeds, wishes, @is_brief)
+  if @is_brief { io.write_stdout(digits.lines(seeds)) } else { write_maps(seeds, wishes) }
   if Clock.monotonic() - began > longest_print {
     @appetite = max(seeds.size / 2, 1)
   } else {
@@ -32,27 +34,20 @@ pub fn Printer.print(edit self, seeds: [Seed], wishes: [Wish]) {
   }
 }
 
-fn write(seeds: [Seed], wishes: [Wish], is_brief: Bool) {
-  pieces = seeds.chunks(if is_brief { seeds_in_piece } else { maps_in_piece }).list()
-
-  // A little text isn't worth starting the cores for.
-  if pieces.size <= 2 {
-    for piece in pieces { io.write_stdout(text_of(piece, wishes, is_brief)) }
-    return
-  }
+fn write_maps(seeds: [Seed], wishes: [Wish]) {
+  // A few aren't worth starting the cores for.
+  if seeds.size <= 2 * maps_in_piece { return io.write_stdout(maps_of(seeds, wishes)) }
 
   cores.fold(
-    pieces,
+    seeds.chunks(maps_in_piece).list(),
     :in_order,
     (),
-    piece => text_of(piece, wishes, is_brief),
+    piece => maps_of(piece, wishes),
     (edit _, take text) => io.write_stdout(text),
   )
 }
 
-fn text_of(seeds: [Seed], wishes: [Wish], is_brief: Bool) -> List<u8> {
-  if is_brief { return report.seed_lines(seeds) }
-
+fn maps_of(seeds: [Seed], wishes: [Wish]) -> Text {
   var text = ""
   text.reserve(seeds.size * usual_map_size)
   for seed in seeds {
@@ -60,5 +55,5 @@ fn text_of(seeds: [Seed], wishes: [Wish], is_brief: Bool) -> List<u8> {
     if not is_match { panic("the sifter passed a seed that doesn't match") }
   }
 
-  text.into_bytes()
+  text
 }

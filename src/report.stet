@@ -3,7 +3,6 @@ import ./map
 import ./sequence
 import ./sifter { Sifter }
 import ./sweeper { Tally }
-import ./terrain { Seed }
 import ./wish { Wish, steps_between }
 import ./wording
 import ./world { Landmark, World }
@@ -14,17 +13,6 @@ pub fn whole_world(world: World) -> Text {
   for landmark in world.landmarks { text.add("  {landmark.describe()}\n") }
   map.draw(edit text, world, [])
   text + "\n"
-}
-
-pub fn seed_lines(seeds: [Seed]) -> List<u8> {
-  var lines = List<u8>()
-  lines.reserve(16 * seeds.size)
-  for seed in seeds {
-    lines.extend_number(seed, 10)
-    lines.push('\n')
-  }
-
-  lines
 }
 
 // Says where the world meets each wish, or that it doesn't, above a map of those places. Returns

@@ -17,6 +17,9 @@ const first_batch = 256
 const longest_batch = 50ms
 const batch_matches = 1 << 16
 
+// A window's matches are already found, so they're handed on in batches that stay in the cache.
+const reaped_matches = 1 << 13
+
 // The checks are timed again each time that the seeds searched have grown by this factor.
 const measure_growth = 32
 
@@ -112,7 +115,7 @@ fn Sifter.sweep(edit self, take current: Sweep, from: Position) -> Batch {
 
 fn Sifter.reap(edit self, take harvest: Harvest, demand: Demand) -> Batch {
   // One more than is wanted lets a stopped search resume right at its next match.
-  seeds = harvest.next_matches(min(demand.matches, batch_matches - 1) + 1)
+  seeds = harvest.next_matches(min(demand.matches, reaped_matches - 1) + 1)
   end = harvest.position()
   if not harvest.is_finished() { @stage = :harvesting(harvest) }
   Batch { seeds, end }

@@ -131,7 +131,7 @@ pub fn check_families(
       families = bench.families.value
       number = first_tag / most_rows
       offset = window.offset_from(searched.from, families.lows[number], families.middles[number])
-      haul.hits.push(window.hit(first_lap + first_tag % most_rows, offset, laps))
+      haul.hits.push(Hit(first_lap + first_tag % most_rows, offset, laps))
     })
   }
 

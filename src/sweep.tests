@@ -19,7 +19,8 @@ fn swept(wishes: [Wish], searched: Window) -> List<Seed> {
     .filter(number => testable_part(Layout(wishes[number - 1])) is not none)
   plan.trust_sieve(edit checks, sieved)
   sieve = Sieve(wishes.filter_map(wished => testable_part(Layout(wished))))
-  var harvest = Harvest(searched, first_haul(sieve, checks, searched).hits)
+  var harvest = Harvest(searched)
+  harvest.add(first_haul(sieve, checks, searched).hits)
   harvest.next_matches(1 << 20)
 }
 

@@ -63,7 +63,7 @@ pub fn Sweeper.of(wishes: [Wish], scan_checks: [Check], core_count: Int) -> Swee
     checks,
     survival,
     sample_seeds: F64(haul.checked + 1) / survival,
-    sample_matches: haul.hits.sum(found => window.match_count(found)),
+    sample_matches: haul.hits.sum(found => found.match_count()),
   }
 }
 
@@ -118,28 +118,28 @@ fn take_sample(sieve: Sieve, edit tools: Tools) -> Sample {
 pub fn Sweeper.sweep_time(self) -> F64 { @survival * @candidate_time }
 
 // A window that's being swept.
-pub type Sweep { window: Window, next_group: Int = 0, haul: Haul = Haul {} }
+pub type Sweep { found: Harvest, next_group: Int, survivors: Int = 0 }
 
 pub fn Sweep.new(searched: Window, first_group: Int = 0) -> Sweep {
-  Sweep { window: searched, next_group: first_group }
+  Sweep { found: Harvest(searched), next_group: first_group }
 }
 
 pub fn Sweep.is_finished(self) -> Bool { @next_group == group_count }
-pub fn Sweep.harvest(take self) -> Harvest { Harvest(@window, take @haul.hits) }
+pub fn Sweep.harvest(take self) -> Harvest { take @found }
 
 // How many 32-bit prefixes the sieve has looked at, and how many of them survived.
 pub data Tally { prefixes: Int, survivors: Int }
 
 pub fn Sweep.tally(self) -> Tally {
   Tally {
-    prefixes: @next_group * (sweep.prefix_count(@window) / group_count),
-    survivors: @haul.families,
+    prefixes: @next_group * (sweep.prefix_count(@found.window) / group_count),
+    survivors: @survivors,
   }
 }
 
 // Sweeps the window's next groups, and returns how many seeds that checked.
 pub fn Sweeper.step(edit self, edit current: Sweep) -> Int {
-  group_time = (@sieve_time + F64(current.window.size()) * @sweep_time()) / F64(group_count)
+  group_time = (@sieve_time + F64(current.found.window.size()) * @sweep_time()) / F64(group_count)
   piece_size = (piece_time / group_time).to_int_clamped(1, group_count / 64)
   first = current.next_group
   end = min(first + piece_size * pieces_each * @crew.size, group_count)
@@ -150,7 +150,7 @@ pub fn Sweeper.step(edit self, edit current: Sweep) -> Int {
       from = first + piece * piece_size
       @sieve.haul(
         @checks,
-        current.window,
+        current.found.window,
         Groups { first: from, end: min(from + piece_size, end) },
         edit tools,
       )
@@ -158,10 +158,9 @@ pub fn Sweeper.step(edit self, edit current: Sweep) -> Int {
   )
 
   checked = hauls.sum(haul => haul.checked)
-  current.haul.hits.reserve(hauls.sum(haul => haul.hits.size))
   for haul in take hauls {
-    current.haul.hits.extend(haul.hits)
-    current.haul.families += haul.families
+    current.found.add(haul.hits)
+    current.survivors += haul.families
   }
 
   current.next_group = end

@@ -2,11 +2,14 @@
 //
 // Each 2^32 seeds of it are a lap, in which every family has one member. So a seed is
 // `from + offset + lap * 2^32`, and its offset names its family.
+import masks
+import cpu/filters
+import cpu/simd512
 import sorted/numbers
-import ./marks { word_size }
 import ./terrain { Position, Seed }
 
 pub const lap_size = 1 << 32
+const run_size = 32
 
 pub data Window { from: Position, before: Position } where from < before
 
@@ -18,77 +21,78 @@ pub inline fn offset_from(from: Position, low: u16, middle: u16) -> u32 {
   ((u32(middle) << 16) | u32(low)) -% u32.wrap(from)
 }
 
-// Which of 16 laps a family matches in. From the top down, its bits are the number of that run of
-// laps, the family's offset, and a bit for each lap. So sorting them sorts each lap's matches.
-pub type Hit = u64
+// Laps are taken 32 at a time. A hit has a family's offset in its top half, and a bit for each lap
+// of such a run in which it matches. So sorting a run's hits sorts each of its laps' matches.
+pub data Hit { run: u16, bits: u64 }
 
-pub fn hit(first_lap: Int, offset: u32, laps: u16) -> Hit {
-  require first_lap % word_size == 0
+pub fn Hit.new(first_lap: Int, offset: u32, laps: u32) -> Hit {
+  require first_lap % run_size == 0
 
-  (u64(first_lap / word_size) << 48) | (u64(offset) << 16) | u64(laps)
+  Hit { run: u16(first_lap / run_size), bits: (u64(offset) << 32) | u64(laps) }
 }
 
-pub fn match_count(found: Hit) -> Int { u16.wrap(found).count_ones() }
+pub fn Hit.match_count(self) -> Int { u32.wrap(@bits).count_ones() }
 
-fn first_lap_of(found: Hit) -> Int { Int(found >> 48) * word_size }
-inline fn offset_of(found: Hit) -> u32 { u32.wrap(found >> 16) }
-
-// All of a window's matches, which are handed out in rising order.
+// A window's matches. They're added in any order, and then handed out in rising order.
 pub type Harvest {
-  window: Window,
-  hits: List<Hit>,
-  first: Size = 0,  // The first hit of the run of laps that it has reached,
-  lap: Int = 0,     // the lap within that run,
-  next: Size = 0,   // and the next hit to look at for that lap.
+  pub readonly window: Window,
+  runs: List<List<u64>>,
+  lap: Size = 0,   // The lap that's being handed out,
+  next: Size = 0,  // and the next of its run's hits to look at.
 }
 
-pub fn Harvest.new(window: Window, take hits: List<Hit>) -> Harvest {
-  numbers.sort_u64s(edit hits)
-  Harvest { window, hits }
+pub fn Harvest.new(window: Window) -> Harvest {
+  Harvest { window, runs: List.filled(window.lap_count().ceil_div(run_size), List<u64>()) }
 }
 
-pub fn Harvest.is_finished(self) -> Bool { @first == @hits.size }
+pub fn Harvest.add(edit self, hits: [Hit]) {
+  require @lap == 0, @next == 0
+
+  for hit in hits { @runs[hit.run].push(hit.bits) }
+}
+
+pub fn Harvest.is_finished(self) -> Bool { @lap >= @window.lap_count() }
 
 // Every match before this has been handed out, and no other has.
 pub fn Harvest.position(self) -> Position {
-  found = @hits.get(@next) else return @window.before
-  min(@lap_start(found) + offset_of(found), @window.before)
-}
-
-fn Harvest.lap_start(self, found: Hit) -> Int {
-  @window.from + (first_lap_of(found) + @lap) * lap_size
+  offset = if @next == 0 { 0 } else { Int(@runs[@lap / run_size][@next] >> 32) }
+  min(@window.from + @lap * lap_size + offset, @window.before)
 }
 
 // Returns at most this many of the next matches.
 pub fn Harvest.next_matches(edit self, most: Size) -> List<Seed> {
   var seeds = List<Seed>()
-  seeds.reserve(min(most, word_size * @hits.size))
   while not @is_finished() and seeds.size < most {
-    run = first_lap_of(@hits[@first])
-    run_end = @hits.partition_point(found => first_lap_of(found) <= run)
-    end = min(@next + most - seeds.size, run_end)
-    add_matches(edit seeds, @hits[@next..end], @lap, @lap_start(@hits[@first]))
-    @next = end
-    if end < run_end { continue }
-
-    @lap += 1
-    if @lap == word_size or run + @lap == @window.lap_count() { (@first, @lap) = (run_end, 0) }
-    @next = @first
+    edit hits = @runs[@lap / run_size]
+    if @lap % run_size == 0 and @next == 0 { numbers.sort_u64s(edit hits) }
+    end = min(@next + most - seeds.size, hits.size)
+    add_matches(edit seeds, hits[@next..end], @lap % run_size, @window.from + @lap * lap_size)
+    (@lap, @next) = if end == hits.size { (@lap + 1, 0) } else { (@lap, end) }
   }
 
   seeds
 }
 
-fn add_matches(edit seeds: List<Seed>, hits: [Hit], lap: Int, lap_start: Int) {
-  // Whether a family matches is hard to predict, so each is stored, and then kept or overwritten.
-  var offsets = [u32(0); 256]
-  for part in hits.chunks(offsets.size) {
-    var kept: Size = 0
-    for found in part {
-      offsets[kept] = offset_of(found)
-      kept += Int((found >> lap) & 1)
+simd fn add_matches(edit seeds: List<Seed>, hits: [u64], lap: Int, lap_start: Position) {
+  require 0 <= lap < run_size
+
+  simd512.enable()
+  var offsets = [u32(0); 1024 + 16]
+  for part in hits.chunks(1024) {
+    var size = 0
+    whole = part.size.round_down(16)
+    for at in 0..whole by 16 {
+      var row = [u32(0); 16]
+      for i in 0..16 { row[i] = u32(part[at + i] >> 32) }
+      chosen = masks.bitmask_x16(i => part[at + i] & (u64(1) << lap) != 0)
+      size = filters.append_selected_u32(row, chosen, edit offsets, size)
     }
 
-    for offset in offsets[..kept] { seeds.push(lap_start + offset) }
+    for bits in part[whole..] {
+      offsets[size] = u32(bits >> 32)
+      size += Int((bits >> lap) & 1)
+    }
+
+    for offset in offsets[..size] { seeds.push(lap_start + offset) }
   }
 }
