@@ -10,6 +10,14 @@ const rows = 32
 const border = "-".repeat(columns)
 const line_size = columns + 3  // A row is between two bars, and has a newline.
 
+const blank_lines = blank()
+
+fn blank() -> [Ascii; rows * line_size] {
+  var lines: [Ascii; rows * line_size] = ['|'; rows * line_size]
+  for row in 1..=rows { lines[row * line_size - 1] = '\n' }
+  lines
+}
+
 // A square part of the world. A character is twice as tall as it's wide, so it covers side / 64
 // tiles across, and side / 32 down.
 data Frame { corner: Tile, side: Int }  // The side is 64, 128 or 256.
@@ -29,8 +37,7 @@ fn landmark_symbol(kind: Kind) -> Ascii {
 // Adds a drawing of the world around the marked landmarks, or of all of it if there are none.
 pub fn draw(edit text: Text, world: World, marked: [Landmark]) {
   frame = frame_around(marked.map(landmark => landmark.tile))
-  var lines: [Ascii; rows * line_size] = ['|'; rows * line_size]
-  for row in 1..=rows { lines[row * line_size - 1] = '\n' }
+  var lines = blank_lines
   draw_ground(edit lines, Key(world.seed), frame)
 
   // Where landmarks share a character, a marked one wins, and then the first, which is the start.
@@ -46,8 +53,11 @@ pub fn draw(edit text: Text, world: World, marked: [Landmark]) {
   }
 
   Tile { x, y } = frame.corner
-  (first, last) = (" {x},{y} ", " {x + frame.side - 1},{y + frame.side - 1} ")
-  text.add("+{first}{border[first.size..]}+\n{lines.as_str()}+{border[last.size..]}{last}+")
+  begin = text.size
+  text.add("+ {x},{y} ")
+  text.add("{border[text.size - begin - 1..]}+\n{lines.as_str()}+")
+  last = " {x + frame.side - 1},{y + frame.side - 1} "
+  text.add("{border[last.size..]}{last}+")
 }
 
 fn place_of(cell: Int) -> Int { cell / columns * line_size + 1 + cell % columns }
@@ -59,6 +69,9 @@ type Edges = [Row; 17]
 simd fn draw_ground(edit lines: [Ascii], key: Key, frame: Frame) {
   simd512.enable()
   var edges: [Edges; 3] = [[[0; lanes]; 17]; 3]
+  var ys = [u8(0); rows]
+  (north, row_height) = (u8(frame.middle_of(0).y), u8(frame.side / rows))
+  for row in 0..rows { ys[row] = north +% u8(row) *% row_height }
   for first in 0..columns by lanes {
     (west, stride) = (u16(frame.middle_of(first).x), u16(frame.side / columns))
     xs = row_of(lane => west +% u16(lane) *% stride)
@@ -66,7 +79,7 @@ simd fn draw_ground(edit lines: [Ascii], key: Key, frame: Frame) {
     find_edges(edit edges[fine], fine, key, frame, xs)
     find_edges(edit edges[moisture], moisture, key, frame, xs)
     for row in 0..lines.size / line_size {
-      y = u8(frame.middle_of(row * columns).y)
+      y = ys[row]
       broad_levels = levels_at(edges[broad], broad, y)
       fine_levels = levels_at(edges[fine], fine, y)
       wetness = levels_at(edges[moisture], moisture, y)
@@ -120,7 +133,7 @@ fn centered(low: Int, high: Int, side: Int) -> Int {
 
 fn Frame.cell_of(self, tile: Tile) -> Int? {
   (x, y) = (tile.x - @corner.x, tile.y - @corner.y)
-  if not (0 <= x < @side and 0 <= y < @side) { return none }
+  if max(u64.wrap(x), u64.wrap(y)) >= u64(@side) { return none }  // One test is easier to predict.
   scale = @side.trailing_zeros()
   ((y * rows) >> scale) * columns + ((x * columns) >> scale)
 }

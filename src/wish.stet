@@ -53,7 +53,7 @@ fn Clause.holds(self, world: World, anchor: Landmark) -> Bool {
 }
 
 fn Clause.counts(self, anchor: Landmark, other: Landmark) -> Bool {
-  other != anchor and @thing.fits(other) and steps_between(anchor.tile, other.tile) <= @within
+  @thing.fits(other) and steps_between(anchor.tile, other.tile) <= @within and other != anchor
 }
 
 fn Thing.fits(self, landmark: Landmark) -> Bool {
