@@ -16,14 +16,13 @@ pub data Need { kind: Kind, wanted: Count, within: Steps, neighbors: [Regions; r
 pub fn Layout.new(wished: Wish) -> Layout {
   var layout = Layout { kind: wished.subject.kind, anchors: regions_for(wished.subject), needs: [] }
   for clause in wished.clauses {
-    :at_least(wanted) = clause.amount else continue
-    var neighbors: [Regions; region_count] = [0; region_count]
-    for anchor in 0..region_count {
-      neighbors[anchor] = neighbors_of(layout.kind, anchor, clause)
-      if neighbors[anchor].count_ones() < wanted { layout.anchors &= ~(u16(1) << anchor) }
+    if clause.amount is :no { continue }
+    need = Need(layout.kind, clause)
+    for anchor, neighbors in need.neighbors {
+      if neighbors.count_ones() < need.wanted { layout.anchors &= ~(u16(1) << anchor) }
     }
 
-    layout.needs.push(Need { kind: clause.thing.kind, wanted, within: clause.within, neighbors })
+    layout.needs.push(need)
   }
 
   // The need with the least room for each landmark is the likeliest to fail.
@@ -31,6 +30,14 @@ pub fn Layout.new(wished: Wish) -> Layout {
     need => (need.within + 1) * (need.within + 1) * 256 / (need.wanted * need.wanted)
   )
   layout
+}
+
+// A clause that says "no" gives the need that breaks it.
+pub fn Need.new(subject: Kind, clause: Clause) -> Need {
+  var neighbors: [Regions; region_count] = [0; region_count]
+  for anchor in 0..region_count { neighbors[anchor] = neighbors_of(subject, anchor, clause) }
+  wanted = if clause.amount is :at_least(count) { count } else { 1 }
+  Need { kind: clause.thing.kind, wanted, within: clause.within, neighbors }
 }
 
 fn regions_for(thing: wish.Thing) -> Regions {
@@ -63,13 +70,22 @@ pub type Places {
 
 pub inline fn Places.new() -> Places { Places {} }
 
-inline fn Places.find(edit self, kind: Kind, seed_lows: Row, seed_middles: Row) {
+pub inline fn Places.find(edit self, kind: Kind, seed_lows: Row, seed_middles: Row) {
   for_each_region(sites.regions_with(kind), region => {
     placer = sites.placers[Int(kind)].at(u16(region))
     tiles = row_of(lane => placer.tile(seed_lows[lane], seed_middles[lane]))
     @xs[region] = row_of(lane => tiles[lane] & 255)
     @ys[region] = row_of(lane => tiles[lane] >> 8)
   })
+}
+
+pub inline fn Places.tiles(self, region: Region) -> Row {
+  row_of(lane => @xs[region][lane] | (@ys[region][lane] <<% 8))
+}
+
+// In the other lanes, the region's site is moved too far off to be near anything.
+pub inline fn Places.keep(edit self, region: Region, kept: Lanes) {
+  @xs[region] = row_of(lane => if (kept >> lane) & 1 != 0 { @xs[region][lane] } else { 0x8000 })
 }
 
 // Returns the anchors that have enough neighbors, for a seed in each lane. `ours` and `theirs` are
@@ -105,7 +121,8 @@ pub inline fn Layout.anchors_for(
   anchors
 }
 
-inline fn Need.count_near(self, anchors: Places, region: Region, places: Places) -> Row {
+// Returns how many of `places` are near the anchor in this region.
+pub inline fn Need.count_near(self, anchors: Places, region: Region, places: Places) -> Row {
   (within, width) = (u16(@within), u16(2 * @within))
   wests = row_of(lane => anchors.xs[region][lane] -% within)
   norths = row_of(lane => anchors.ys[region][lane] -% within)

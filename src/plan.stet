@@ -3,6 +3,7 @@
 // A seed matches if it passes all of them. So timing, which varies from run to run, can change the
 // speed but never the seeds.
 import ./candidates { Candidates }
+import ./census { Census }
 import ./exact { Probe }
 import ./filling
 import ./fine { Families }
@@ -11,6 +12,7 @@ import ./layout
 import ./sites { Site, for_each_region }
 import ./wish { Clause, Steps, Thing, Wish }
 import ./wording
+import ./world
 
 // What a check did to a sample of candidates.
 pub data Trial { tried: Size = 0, rejected: Size = 0, time: Duration = 0s }
@@ -20,10 +22,12 @@ pub type Check {
   pub readonly name: Text,
   pub readonly trial: Trial = Trial {},
   test: Test,
+  // One that gives the same answers, and was slower or hasn't been timed.
+  other_test: Test? = none,
   sieved_as: Size? = none,  // Which of a family's sets of anchors is for this wish.
 }
 
-type Test = starts_on(Footing) | clear_of(Site, Steps, Grounds) | meets(Probe)
+type Test = starts_on(Footing) | clear_of(Site, Steps, Grounds) | probe(Probe) | census(Census)
 
 // Returns none if the ground or the regions rule a wish out in every world.
 pub fn for_wishes(wishes: [Wish]) -> List<Check>? {
@@ -33,7 +37,7 @@ pub fn for_wishes(wishes: [Wish]) -> List<Check>? {
     parts = if wished.subject.kind is :start {
       parts_of(wished)
     } else {
-      [("exact", :meets(probe))]
+      [("exact", :probe(probe))]
     }
 
     is_whole = parts.size == 1
@@ -42,11 +46,19 @@ pub fn for_wishes(wishes: [Wish]) -> List<Check>? {
         wish_number: index + 1,
         name: if is_whole { "exact" } else { name },
         test,
+        other_test: census_for(wished),
       })
     }
   }
 
   checks
+}
+
+// A census can only beat a probe if several anchors would look at the same site.
+fn census_for(wished: Wish) -> Test? {
+  is_wide = wished.clauses.any(clause => 2 * clause.within > world.region_side)
+  if wished.subject.kind is :start or not is_wide { return none }
+  :census(try Census.of(wished))
 }
 
 // There's only one start, so each part of a wish about it can be checked by itself.
@@ -67,7 +79,7 @@ fn parts_of(wished: Wish) -> List<(Text, Test)> {
     } else {
       probe = Probe.of(Wish { subject: Thing { kind: :start }, clauses: [clause] })
         else panic("the whole wish is possible")
-      parts.push((name, :meets(probe)))
+      parts.push((name, :probe(probe)))
     }
   }
 
@@ -109,7 +121,8 @@ fn Bench.apply(edit self, check: Check) {
   match check.test {
     :starts_on(start) => @found.value.keep_starting_on(start)
     :clear_of(site, within, grounds) => @found.value.keep_clear_of(site, within, grounds)
-    :meets(probe) => {
+    :census(census) => census.keep_matching(edit @found.value)
+    :probe(probe) => {
       if check.sieved_as is some(number) {
         filling.copy_anchors(edit @found.value, @families.value.anchors[number])
       } else {
@@ -125,19 +138,35 @@ fn Bench.apply(edit self, check: Check) {
 // Times each check on the sample that `fill` adds, and puts them in the best order.
 pub fn Bench.measure(edit self, edit checks: List<Check>, fill: fn(edit Candidates, Families)) {
   for edit check in checks {
-    // The first try warms the caches, and either may be interrupted, so the quicker one counts.
-    for attempt in 0..2 {
-      fill(edit @found.value, @families.value)
-      (tried, began) = (@found.value.size, Clock.monotonic())
-      @apply(check)
-      time = Clock.monotonic() - began
-      if attempt == 0 or time < check.trial.time {
-        check.trial = Trial { tried, rejected: tried - @found.value.size, time }
-      }
-    }
+    check.trial = @try_out(check, fill)
+    if check.other_test is none { continue }
+
+    check.change_test()
+    trial = @try_out(check, fill)
+    if trial.time < check.trial.time { check.trial = trial } else { check.change_test() }
   }
 
   order(edit checks)
+}
+
+fn Check.change_test(edit self) {
+  if edit @other_test is some(other) { swap(edit @test, edit other) }
+}
+
+fn Bench.try_out(edit self, check: Check, fill: fn(edit Candidates, Families)) -> Trial {
+  // The first try warms the caches, and either may be interrupted, so the quicker one counts.
+  var best = Trial {}
+  for attempt in 0..2 {
+    fill(edit @found.value, @families.value)
+    (tried, began) = (@found.value.size, Clock.monotonic())
+    @apply(check)
+    time = Clock.monotonic() - began
+    if attempt == 0 or time < best.time {
+      best = Trial { tried, rejected: tried - @found.value.size, time }
+    }
+  }
+
+  best
 }
 
 // For independent checks, the least work comes of sorting by the time spent on each rejection.

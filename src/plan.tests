@@ -45,6 +45,7 @@ test "however the checks were timed, the same seeds pass" (_run: u64) {
   var checks = for_wishes(wishes) else panic("a seed meets them")
   for edit check in checks {
     check.trial = Trial { tried: 3, rejected: Sim.below(4), time: Sim.below(1000) * 1us }
+    if Sim.below(2) == 0 { check.change_test() }
   }
 
   order(edit checks)
