@@ -35,15 +35,15 @@ fn parse_wishes(texts: [Text]) -> List<Wish> {
 
 fn show(seed: Seed, wishes: [Wish]) -> u8 {
   generated = world.generate(seed)
-  var text = "", meets_all = true
+  var text = ""
   if wishes.is_empty() {
     text = report.whole_world(generated)
   } else {
-    meets_all = report.add_wishes(edit text, generated, wishes)
+    _ = report.add_wishes(edit text, generated, wishes)
   }
 
   io.write_stdout("{text}{map.legend}\n")
-  if meets_all { 0 } else { 1 }
+  if wish.meets_all(generated, wishes) { 0 } else { 1 }
 }
 
 fn run(command: Command) -> u8 {

@@ -167,6 +167,7 @@ pub fn Sweeper.step(edit self, edit current: Sweep) -> Int {
   if current.is_finished() {
     Tally { prefixes, survivors } = current.tally()
     @survival = F64(survivors + 1) / F64(prefixes)
+    @crew = Crew(@crew.size)  // This frees their memory, for printing the matches.
   }
 
   checked

@@ -11,8 +11,6 @@ import ./world
 
 pub const notches = 64
 
-pub type Notch = Int where 0 <= it < notches
-
 // A set of a prefix's children, or of a wheel's notches, with a bit for each.
 pub type Children = u64
 
