@@ -201,7 +201,7 @@ const shifts =
   row_of(top => u16(region_bits.find_where(bit => (bit *% de_bruijn) >> 12 == top) else 0))
 
 inline fn first_region(regions: Regions) -> u16 {
-  tested claim regions == 0 or result == regions.trailing_zeros()
+  claim regions == 0 or result == regions.trailing_zeros()
 
   look_up(shifts, (first_bit(regions) *% de_bruijn) >> 12)
 }

@@ -22,7 +22,7 @@ pub data Forecast {
 
 // Returns how many of the seeds that are left to sweep next, or none if it's quicker to scan on.
 pub fn Forecast.window_size(self, searched: Int, left: Int, demand: Demand) -> Int? {
-  tested claim if result is some(size) { smallest_window <= size <= left }
+  claim if result is some(size) { smallest_window <= size <= left }
 
   // Matches may be rarer than they seemed, so a search that goes on at least doubles its reach.
   needed = min(max(1.25 * F64(demand.matches) / @match_rate, F64(searched)), F64(left))
@@ -41,7 +41,7 @@ pub fn Forecast.window_size(self, searched: Int, left: Int, demand: Demand) -> I
     min(affordable, max(needed, @sieve_time / 8.0 / @sweep_time))
   }
 
-  seeds = if size >= F64(left) { left } else { size.to_int() else return none }
+  seeds = min(try size.to_int(), left)
   is_quicker = @sieve_time + F64(seeds) * @sweep_time < min(size, needed) * @scan_time
   if seeds >= smallest_window and is_quicker { seeds } else { none }
 }

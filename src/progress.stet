@@ -7,12 +7,14 @@ pub type Progress {
   pub readonly matches: List<Seed>,  // The last batch's.
   pub readonly reported: Size,       // How many of those have been handed out.
 }
-  tested claim @reported <= @matches.size
-  tested claim every seed in @matches { seed < @sifted_to }
-  tested claim every i in 1..@matches.size { @matches[i - 1] < @matches[i] }
+  claim @reported <= @matches.size
+  claim every seed in @matches { seed < @sifted_to }
+  claim every i in 0..@matches.size {
+    every j in 0..i { @matches[j] < @matches[i] }
+  }
 
 pub fn Progress.new(from: Position) -> Progress {
-  tested claim result.position() == from
+  claim result.position() == from
 
   Progress { sifted_to: from, matches: [], reported: 0 }
 }
@@ -22,8 +24,8 @@ pub fn Progress.waiting(self) -> [Seed] { @matches[@reported..] }
 // Returns the first seed that a resumed search has to look at.
 pub fn Progress.position(self) -> Position {
   // Stopping never loses a match that was found but not reported, or a seed that wasn't sifted.
-  tested claim every seed in @waiting() { result <= seed }
-  tested claim result <= @sifted_to
+  claim every seed in @waiting() { result <= seed }
+  claim result <= @sifted_to
 
   @waiting().first() else @sifted_to
 }
@@ -33,20 +35,20 @@ pub fn Progress.add_batch(edit self, take seeds: List<Seed>, end: Position) {
   require @waiting().is_empty(), @sifted_to <= end
   require every seed in seeds { @sifted_to <= seed < end }
   require every i in 1..seeds.size { seeds[i - 1] < seeds[i] }
-  tested claim @waiting() == old seeds and @sifted_to == end
-  tested claim @position() >= (old self).position()
+  claim @waiting() == old seeds and @sifted_to == end
+  claim @position() >= (old self).position()
 
   self = Progress { sifted_to: end, matches: seeds, reported: 0 }
 }
 
 // Returns the next matches to report, or none of them if another batch is needed.
 pub fn Progress.next_matches(edit self, most: Size) -> List<Seed> {
-  tested claim @sifted_to == old @sifted_to
-  tested claim result.size == min(most, (old self).waiting().size)
-  tested claim (old self).waiting() == result + @waiting()
+  claim @sifted_to == old @sifted_to
+  claim result.size == min(most, (old self).waiting().size)
+  claim (old self).waiting() == result + @waiting()
 
   // A match that's handed out is behind the position, so resuming never repeats it.
-  tested claim every seed in result { (old self).position() <= seed < @position() }
+  claim every seed in result { (old self).position() <= seed < @position() }
 
   seeds = copy @waiting().first_items(most)
   @reported += seeds.size

@@ -28,7 +28,7 @@ pub fn Search.step(edit self, most: Size, demand: Demand = Demand {}) -> List<Se
   require not @is_finished()
 
   // A match that's returned is behind the position.
-  tested claim every seed in result { (old self).position() <= seed < @position() }
+  claim every seed in result { (old self).position() <= seed < @position() }
 
   if not @progress.waiting().is_empty() { return @progress.next_matches(most) }
 

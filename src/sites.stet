@@ -101,7 +101,7 @@ pub fn packed(tile: Tile) -> u16 { u16(tile.y << 8) | u16(tile.x) }
 
 // Returns a site's packed offset in its region, from the top half of its draw.
 pub inline fn packed_offset(draw_top: u16) -> u16 {
-  tested claim result == packed(world.site_tile(Tile { x: 0, y: 0 }, u32(draw_top) << 16))
+  claim result == packed(world.site_tile(Tile { x: 0, y: 0 }, u32(draw_top) << 16))
 
   look_up(offsets[0], draw_top >> 4)
     | look_up(offsets[1], draw_top >> 9)
