@@ -7,7 +7,11 @@ pub const smallest_window = 1 << 22
 
 // A window's matches wait in memory until it's finished, and its work is lost if it's stopped.
 const most_matches = 2.0e6
-const longest_window = 2s
+const longest_window = 2.0  // In seconds.
+
+// But a slow sieve can still be far quicker than none, so a window may take this many times as long
+// as its sieving does.
+const sieve_times = 4.0
 
 // How much more the search is wanted to do.
 pub data Demand { matches: Int = 1 << 48, time: Duration? = none }
@@ -26,11 +30,12 @@ pub fn Forecast.window_size(self, searched: Int, left: Int, demand: Demand) -> I
 
   // Matches may be rarer than they seemed, so a search that goes on at least doubles its reach.
   needed = min(max(1.25 * F64(demand.matches) / @match_rate, F64(searched)), F64(left))
-  patience = (if demand.time is some(time) {
-    min(time / 2, longest_window)
+  longest = max(longest_window, sieve_times * @sieve_time)
+  patience = if demand.time is some(time) {
+    min(time.float_seconds() / 2.0, longest)
   } else {
-    longest_window
-  }).float_seconds()
+    longest
+  }
 
   affordable = min((patience - @sieve_time) / @sweep_time, most_matches / @match_rate)
   size = if needed > affordable {

@@ -24,3 +24,8 @@ test "a long search's windows grow, until their matches would take too much memo
 test "a sieve that leaves too much isn't used" {
   expect Forecast { ..tight, sweep_time: 3.0e-9 }.window_size(1 << 30, 1 << 40, Demand {}) is none
 }
+
+test "a slow machine still gets a sieve" {
+  slow = Forecast { ..tight, scan_time: 2.5e-6, sieve_time: 5.0, sweep_time: 1.0e-10 }
+  expect slow.window_size(8192, 100_000_000_000, Demand {}) == 100_000_000_000
+}

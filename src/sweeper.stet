@@ -58,7 +58,7 @@ pub fn Sweeper.of(wishes: [Wish], scan_checks: [Check], core_count: Int) -> Swee
   Sweeper {
     sieve,
     crew: Crew(core_count, [tools]),
-    sieve_time: (sample.time + 1us).float_seconds() * F64(group_count / sample.groups),
+    sieve_time: sample.group_time * F64(group_count),
     candidate_time: plan.seconds_each(checks),
     checks,
     survival,
@@ -84,11 +84,11 @@ fn tightest_layouts(wishes: [Wish]) -> List<Choice> {
   choices
 }
 
-data Sample { groups: Int, families: Int, time: Duration }
+data Sample { groups: Int, families: Int, group_time: F64 }
 
 // Times the sieve on more and more groups, and leaves some of their families on the bench.
 fn take_sample(sieve: Sieve, edit tools: Tools) -> Sample {
-  var groups = 2
+  var groups = 2, group_time = F64.infinity()
   loop {
     var families = 0, kept = Families {}
     began = Clock.monotonic()
@@ -103,11 +103,12 @@ fn take_sample(sieve: Sieve, edit tools: Tools) -> Sample {
       },
     )
 
-    // The first try only warms the caches.
+    // The first try warms the caches, and any may be interrupted, so the quickest one counts.
+    time = Clock.monotonic() - began + 1us  // The clock may not have ticked.
+    group_time = min(group_time, time.float_seconds() / F64(groups))
     if groups > 2 and (families >= sample_families or groups == sample_groups) {
-      time = Clock.monotonic() - began
       tools.bench.families.value = Families { ..kept, size: min(kept.size, 2 * sample_families) }
-      return Sample { groups, families, time }
+      return Sample { groups, families, group_time }
     }
 
     groups *= 2
