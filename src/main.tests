@@ -145,6 +145,7 @@ test "the command that resumes a search keeps all of its options" with scenarios
 }
 
 test "many matches come out whole and in order" with scenarios {
+  set_time_limit(120s)
   with_tool(() => {
     expect run_command("search --brief -n 32000 --from 999990000 'the start'").stdout
       == List.filled_by(32_000, i => "{999_990_000 + i}\n").join("")

@@ -32,8 +32,8 @@ grep -q '^finished at 10000000000$' err
 sort -c -u -n whole
 seedsift show "$(tail -n 1 whole)" "$wish" > /dev/null
 
-# A range of under 2^22 seeds never gets a sieve that's deep enough to reject any. So short ranges
-# show what the sieve should have left.
+# A range of under 2^22 seeds never gets a sieve. So short ranges show what the sieve should have
+# left.
 for from in $(seq 0 250000000 9750000000) 4293000000 9996000000; do
   before=$((from + 4000000))
   seedsift search --all --brief --explain --from "$from" --before "$before" "$wish" > part 2> err
@@ -45,9 +45,9 @@ done
 seedsift search --matches 20000 --brief --before 10000000000 "$wish" > resumed 2> err
 resume_to_end
 
-seedsift search --all --brief --for 20ms --before 10000000000 "$wish" > resumed 2> err
-grep -q '^resume with: .* --for 20ms ' err
-sed 's/ --for 20ms//' err > unlimited
+seedsift search --all --brief --for 1ms --before 10000000000 "$wish" > resumed 2> err
+grep -q '^resume with: .* --for 1ms ' err
+sed 's/ --for 1ms//' err > unlimited
 mv unlimited err
 resume_to_end
 

@@ -1,0 +1,48 @@
+#!/bin/sh
+# Runs the built program, $PROGRAM, on an organizer's searches, in an empty folder. Two of them are
+# cut short here, and slow/organizer.sh runs those in full.
+set -eu
+
+tight='a ruin with 2 other ruins within 8 and a spring within 12'
+
+# The middling wishes are the arguments from here on.
+set -- 'the start on meadow with a village within 20 and a spring within 20 and no lair within 50' \
+  'a tower on peaks with 2 lairs within 20' 'a village on shore with 2 ruins within 16'
+
+# Each checksum is of what an earlier version printed. It had another sieve and other checks, drew
+# its maps plainly, and generated every match's world normally.
+"$PROGRAM" search --all --brief --before 100000000000 "$tight" > out 2> err
+[ "$(cksum < out)" = '1696404957 12434747' ]
+
+"$PROGRAM" search --all --brief --before 5000000000 "$@" > out 2> err
+[ "$(cksum < out)" = '71963453 31911' ]
+
+"$PROGRAM" search --all --brief --before 50000000 \
+  'the start on meadow with no lair within 100 and no tower within 60' \
+  'a tower on peaks with a spring within 30' > out 2> err
+[ "$(cksum < out)" = '4124360177 89477' ]
+
+"$PROGRAM" search --matches 50000 "$tight" > out 2> err
+[ "$(cksum < out)" = '3491991654 122718181' ]
+
+# Wherever a search was stopped, it has printed just the matches before its position.
+expect_all_before_position() {
+  position=$(sed -n 's/^resume with: seedsift search --from \([0-9]*\) .*/\1/p' err)
+  "$PROGRAM" search --all --brief --before "$position" "$@" 2> /dev/null | cmp - out
+}
+
+"$PROGRAM" search --all --brief --for 400ms "$@" > out 2> err
+expect_all_before_position "$@"
+
+# A signal nearly always comes in the middle of a window. The search has no end, so --for ends it
+# if this script can't.
+rm out
+"$PROGRAM" search --all --brief --for 60s "$@" > out 2> err &
+searching=$!
+while [ ! -s out ]; do sleep 0.1; done
+sleep 0.5
+kill -TERM "$searching"
+code=0
+wait "$searching" || code=$?
+[ "$code" = 143 ]
+expect_all_before_position "$@"
