@@ -50,24 +50,31 @@ A world meets a wish if one landmark fits the thing and meets all of the clauses
 
 ## How it's fast
 1. Sites come from a linear congruential sequence, whose low bits depend only on the seed's low bits. Those bits choose which half of a region a site is in, then which half of that, and so on (src/world.stet).
-2. So a seed's lowest bits, its *prefix*, put each site in a box. If a wish's boxes are too far apart, no seed with that prefix can match (src/sites.stet, src/probe.stet).
-3. The surviving prefixes are extended a bit at a time, up to 32 bits, for as long as that pays (src/sieve.stet, src/sifter.stet).
-4. Seeds that end in a survivor go through the remaining checks, 64 at a time on every core. The checks are timed on a sample, and the one that spends least on each rejection goes first (src/checks.stet).
+2. So a seed's lowest bits, its *prefix*, put each site in a box. If a wish's boxes are too far apart, no seed with that prefix can match (src/sites.stet, src/layout.stet).
+3. Prefixes are extended from 20 bits to 26, and the survivors to 32. Each step tests all 64 of a prefix's children at once (src/wheel.stet, src/coarse.stet, src/fine.stet).
+4. The seeds that share a surviving 32-bit prefix are a *family*. A *sweep* checks each family throughout a *window* of seeds as soon as it's found, so survivors are never stored. The window's matches are then sorted and printed (src/sweep.stet, src/window.stet).
+5. If low bits reject too little, or only a few matches are wanted, a *scan* checks every seed instead. Timings decide which (src/scan.stet, src/forecast.stet, src/sifter.stet).
+6. The checks run on every core, on 32 seeds at a time, and the seeds that pass one are packed together for the next. They're timed on a sample, and the one that spends least on each rejection goes first (src/candidates.stet, src/exact.stet, src/census.stet, src/plan.stet).
 
-Terrain depends on all 48 bits, so low bits can't help with `on` or `no`. These times are from four cores with AVX-512, with `--all --brief`:
+Terrain depends on all 48 bits, so low bits can't help with `on` or `no`. These times are from four shared cores with AVX-512, and vary by a third with the machine's load. Without AVX-512 the first four take two to six times as long. All but the fourth are with `--all --brief`:
 
-| Wish | Seeds | Time |
-|-|-|-|
-| `a ruin with 2 other ruins within 8 and a spring within 12` | 10 billion, with 104,649 matches | 0.9 s |
-| `a ruin with 3 ruins within 2 and a spring within 3 and a tower within 5` | all 2^48, with none | 0.1 s |
-| `a ruin with 2 ruins within 30 and a spring within 10 and no lair within 200` | 10 billion | 25 s |
-| `the start with no lair within 127` | 1 billion | 8 s |
+| Wishes | Seeds | Time | Memory |
+|-|-|-|-|
+| `a ruin with 2 other ruins within 8 and a spring within 12` | 100 billion, with 1,045,923 matches | 0.04 s | 7 MB |
+| `the start on meadow with a village within 20 and a spring within 20 and no lair within 50`, `a tower on peaks with 2 lairs within 20` and `a village on shore with 2 ruins within 16` | 200 billion, with 121,700 | 0.5 s | 7 MB |
+| `the start on meadow with no lair within 100 and no tower within 60` and `a tower on peaks with a spring within 30` | 2 billion, with 410,720 | 1.0 s | 5 MB |
+| The first wish, with maps | its first 50,000 matches | 0.11 s | 10 MB |
+| `a ruin with 3 ruins within 2 and a spring within 3 and a tower within 5` | all 2^48, with none | 0.08 s | 6 MB |
+| `a ruin with 2 ruins within 30 and a spring within 10 and no lair within 200` | 10 billion | 4 s | 7 MB |
+| `the start with no lair within 127` | 1 billion | 2 s | 4 MB |
 
-The largest of those took 126 MB.
+A window's matches wait in memory, so a long search with many millions of them takes more, such as 50 MB.
 
 ## What's proved, and what's tested
-**Every reported seed meets the wishes.** This is checked for every match: its world is generated normally and tested, and the program panics rather than print a wrong seed. That test is proved to mean what "Worlds and wishes" says. Reading wishes from words, and printing worlds and maps, are only tested.
+The search as a whole is only tested. It's compared with a plain search, which generates every world normally: on wishes that a seed only just meets or misses, on single prefixes and families, and on the first 2^26 seeds. The first four searches above are compared with what an earlier, differently built version printed. Two of them are cut short in test/large.sh, and run in full by slow/organizer.sh.
 
-**Early rejection loses no match.** It's proved, for every seed and every length of prefix, that a site is inside the box that the prefix gives, and that two sites which are near each other always pass the test on their boxes. The rest is only tested: that each site uses the right draw, choosing and counting neighbors, the vector code, the sieve, and the order of the checks. Those are compared with a plain search, on wishes that a seed only just meets, and on the first 2^26 seeds.
+**Every reported seed meets the wishes.** For bare seeds, this is only tested. A match with a map is also checked as it's printed, and the program panics rather than print a wrong one. The test of each wish there, which `show` uses too, is proved to mean what "Worlds and wishes" says. In a search it's given a world from a quicker generator, whose agreement with the normal one is only tested. Reading wishes from words, and printing seeds, worlds and maps, are only tested.
+
+**Early rejection loses no match.** It's proved, for every seed and every length of prefix, that a site is inside the box that the prefix gives, and that two sites which are near each other always pass the test on their boxes from which the 26-bit tables are made. The rest is only tested: that each site uses the right draw, making and reading those tables, the step to 32 bits, choosing and counting neighbors, the vector code for terrain, and the order of the checks.
 
 **Resuming gives the seeds of one run.** It's proved that the position is past each match as it's handed out, and never past a match that's still waiting or the end of the last batch. That a batch has all of its range's matches, and that the printed command resumes the search, are only tested, including on ten billion seeds and with a real signal.
