@@ -9,10 +9,10 @@ import cpu/simd512
 import ./layout { Layout }
 import ./rows { for_each_bit }
 import ./sequence { low_mask }
-import ./sites { Reach, Region, Regions, SiteId, for_each_region, site_count }
+import ./sites { Reach, Region, Regions, for_each_region }
 import ./wheel { Children, coarse_bit, fine_bit, notches }
 import ./wish { Count, Steps }
-import ./world { Kind, region_count }
+import ./world { Kind, SiteId, region_count, site_count }
 
 pub const group_size = 64
 pub const group_count = (1 << coarse_bit) / group_size

@@ -9,9 +9,9 @@ import cpu/simd512
 import ./coarse { Survivors, most_wishes }
 import ./layout { Layout, Need }
 import ./rows { Row, first_lanes, lanes, lanes_where, row_of }
-import ./sites { Placer, Region, Regions, SiteId, for_each_region }
+import ./sites { Placer, Region, Regions, for_each_region }
 import ./wheel { Children, fine_bit, notches }
-import ./world { region_count }
+import ./world { SiteId, region_count }
 
 // Distances are compared in bytes, which have to hold twice this, with a box's slack to spare.
 pub const furthest = 113

@@ -72,7 +72,7 @@ fn parts_of(wished: Wish) -> List<(Text, Test)> {
     name = wording.write_clause(clause, :start)
     if clause.amount is :no {
       grounds = Grounds.of(clause.thing) else continue
-      for_each_region(layout.neighbors_of(:start, sites.start_region, clause), region => {
+      for_each_region(layout.neighbors_of(:start, world.start_region, clause), region => {
         site = sites.at(clause.thing.kind, region)
         parts.push(("{name}, in region {region}", :clear_of(site, clause.within, grounds)))
       })

@@ -6,14 +6,11 @@ import ./rows { Row, for_each_bit, lanes, look_up, row_of }
 import ./sequence { Depth, Jump, low_mask }
 import ./terrain { Tile }
 import ./wish { Steps }
-import ./world { Kind, drawn_kinds, first_used_bit, region_count, region_side }
+import ./world { Kind, SiteId, drawn_kinds, first_used_bit, region_count, region_side, site_count }
 
 // A place where a landmark may stand. `jump` leads from the seed straight to its draw.
 pub data Site { kind: Kind, corner: Tile, jump: Jump }
   where corner.x <= 256 - region_side and corner.y <= 256 - region_side
-
-pub const site_count = 1 + 5 * region_count
-pub type SiteId = Int where 0 <= it < site_count
 
 pub const all: List<Site> = list_sites()
 
@@ -31,14 +28,41 @@ fn list_sites() -> List<Site> {
   sites
 }
 
+// Each site has the draw and the tile that the generator gives it.
+pub proof fn site_is_the_generators(site: SiteId, seed_bits: u32) {
+  claim world.site_tile(all[site].corner, all[site].jump.from(seed_bits))
+    == world.tile_at(seed_bits, site)
+
+  corner_is_its_regions(site)
+  if site > 0 { jump_reaches_its_draw(site, seed_bits) }
+  unfold world.tile_at(seed_bits, site)
+}
+
+proof fn corner_is_its_regions(site: SiteId) {
+  claim if site > 0 {
+    all[site].corner == world.region_corner((site - 1) % region_count)
+  }
+}
+
+proof fn jump_reaches_its_draw(site: SiteId, seed_bits: u32) {
+  require site > 0
+  claim all[site].jump.from(seed_bits) == world.nth_draw(seed_bits, site)
+
+  if site > 1 {
+    jump_reaches_its_draw(site - 1, seed_bits)
+    jumps_follow_on(site)
+  }
+}
+
+proof fn jumps_follow_on(site: SiteId) {
+  claim if site > 1 { all[site].jump == all[site - 1].jump.one_further() }
+}
+
 pub type Region = Int where 0 <= it < region_count
 pub type Regions = u16  // A set of them, with a bit for each.
 
-// The start counts as the site of the region whose corner it's on.
-pub const start_region = 10
-
 pub inline fn regions_with(kind: Kind) -> Regions {
-  if kind is :start { 1 << start_region } else { u16.max_value() }
+  if kind is :start { 1 << world.start_region } else { u16.max_value() }
 }
 
 // Returns a kind's site in a region. There's only one start, whatever the region.
@@ -99,6 +123,12 @@ inline fn even_bits_reversed(bits: u16) -> u8 {
 // Returns a tile as one number, with x in its low byte and y in its high one.
 pub fn packed(tile: Tile) -> u16 { u16(tile.y << 8) | u16(tile.x) }
 
+pub spec fn unpacked(tile: u16) -> Tile { Tile { x: tile & 255, y: tile >> 8 } }
+
+pub spec fn are_near(a: Tile, b: Tile, within: Int) -> Bool {
+  -within <= b.x - a.x <= within and -within <= b.y - a.y <= within
+}
+
 // Returns a site's packed offset in its region, from the top half of its draw.
 pub inline fn packed_offset(draw_top: u16) -> u16 {
   claim result == packed(world.site_tile(Tile { x: 0, y: 0 }, u32(draw_top) << 16))
@@ -110,6 +140,8 @@ pub inline fn packed_offset(draw_top: u16) -> u16 {
 
 // Whether two packed tiles are within this many steps of each other.
 pub inline fn is_near(a: u16, b: u16, within: u16) -> Bool {
+  claim if within < 256 { result == are_near(unpacked(a), unpacked(b), within) }
+
   width = within +% within
   ((b & 255) -% ((a & 255) -% within) <= width) & ((b >> 8) -% ((a >> 8) -% within) <= width)
 }
@@ -141,10 +173,67 @@ pub inline fn Placer.tile_of(self, draw_top: u16) -> u16 { packed_offset(draw_to
 
 // Returns the top half of the site's draw.
 pub inline fn Placer.draw_top(self, low: u16, middle: u16) -> u16 {
+  claim result == @jump().from(joined(low, middle)) >> 16
+
   product_top = u16((u32(low) * u32(@multiplier_low)) >> 16)
   top = product_top +% low *% @multiplier_high +% middle *% @multiplier_low +% @increment_high
   has_carry = low *% @multiplier_low > ~@increment_low
   if has_carry { top +% 1 } else { top }
+}
+
+spec fn Placer.jump(self) -> Jump {
+  Jump {
+    multiplier: joined(@multiplier_low, @multiplier_high),
+    increment: joined(@increment_low, @increment_high),
+  }
+}
+
+pub spec fn joined(low: u16, high: u16) -> u32 { u32(65_536 * high + low) }
+
+// A placer puts its site where the generator does.
+pub proof fn placer_is_right(site: SiteId, low: u16, middle: u16) {
+  claim unpacked(Placer(all[site]).tile(low, middle)) == world.tile_at(joined(low, middle), site)
+
+  placer_finds_tile(all[site], low, middle)
+  site_is_the_generators(site, joined(low, middle))
+}
+
+proof fn placer_finds_tile(site: Site, low: u16, middle: u16) {
+  spec draw = site.jump.from(joined(low, middle))
+  claim unpacked(Placer(site).tile(low, middle)) == world.site_tile(site.corner, draw)
+
+  prove Placer(site).jump() == site.jump
+  prove Placer(site).draw_top(low, middle) == draw >> 16
+  draw_top_decides_tile(site, draw)
+}
+
+// The tile that a placer finds from the top half of a draw.
+pub proof fn draw_top_decides_tile(site: Site, draw: u32) {
+  spec tile = unpacked(Placer(site).tile_of(u16(draw >> 16)))
+  claim tile == world.site_tile(site.corner, draw)
+
+  spec offset = offset_of(draw)
+  offsets_add_up(draw, 0)
+  packed_offset_is_offset(u16(draw >> 16))
+  prove offset_of(u32(draw >> 16) << 16) == offset by bits
+  site_tile_adds_offset(site, draw)
+  prove packed(site.corner) == site.corner.x + 256 * site.corner.y
+  prove tile.x == site.corner.x + offset.x and tile.y == site.corner.y + offset.y
+}
+
+proof fn packed_offset_is_offset(draw_top: u16) {
+  spec offset = offset_of(u32(draw_top) << 16)
+  claim packed_offset(draw_top) == offset.x + 256 * offset.y
+
+  site_tile_adds_offset(
+    Site { kind: :ruin, corner: Tile { x: 0, y: 0 }, jump: Jump {} },
+    u32(draw_top) << 16,
+  )
+}
+
+proof fn site_tile_adds_offset(site: Site, draw: u32) {
+  claim world.site_tile(site.corner, draw).x == site.corner.x + offset_of(draw).x
+  claim world.site_tile(site.corner, draw).y == site.corner.y + offset_of(draw).y
 }
 
 // A kind's placers, with a row for each field, so that each lane can pick its own region.
@@ -177,6 +266,10 @@ pub inline fn Placers.at(self, region: u16) -> Placer {
     increment_high: look_up(@increment_highs, region),
     corner: look_up(@corners, region),
   }
+}
+
+pub proof fn placers_are_by_region(kind: Kind, region: Region) {
+  claim placers[Int(kind)].at(u16(region)) == Placer(at(kind, region))
 }
 
 // What each five bits of a draw add to its packed offset.

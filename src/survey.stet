@@ -2,9 +2,9 @@
 import cpu/simd512
 import ./relief
 import ./rows { lanes }
-import ./sites { site_count }
+import ./sites
 import ./terrain { Key, Seed, Terrain, Tile }
-import ./world { Landmark, World }
+import ./world { Landmark, World, site_count }
 
 const padded_count = (site_count + lanes - 1) / lanes * lanes
 

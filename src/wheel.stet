@@ -6,8 +6,8 @@
 // which child 0 is. Whether two sites are near, in all 64 children, then turns on the difference
 // between their phases.
 import ./sequence { low_mask }
-import ./sites { Site, SiteId }
-import ./world
+import ./sites { Site }
+import ./world { SiteId }
 
 pub const notches = 64
 
