@@ -1,7 +1,7 @@
 // The terrain of terrain.stet, worked out in fewer steps. Each function is one lane's work, and
 // looks things up only in tables that fit in a vector.
 import ./rows { Row, look_up, row_of }
-import ./terrain { Key }
+import ./terrain { Key, Level, Terrain, Tile }
 
 // The three layers of noise.
 pub const broad = 0
@@ -112,4 +112,87 @@ pub inline fn level(placed: u16, key_high: u16) -> u16 { hash(placed, key_high) 
 pub inline fn hash(placed: u16, key_high: u16) -> u16 {
   mixed = (placed ^ (placed >> 8) ^ key_high) *% 0x88b5
   (mixed ^ (mixed >> 7)) *% 0xdb2d
+}
+
+// The terrain that a height and a moisture stand for.
+pub spec fn ground_of(height: u16, wetness: u16) -> Terrain {
+  if height < shore_height { return :sea }
+  if height < lowland_height { return :shore }
+  if height < hills_height {
+    return if wetness < wet_level { :meadow } else { :forest }
+  }
+
+  if height < peaks_height { :hills } else { :peaks }
+}
+
+// For every key and tile, this module gives the generator's terrain.
+pub proof fn ground_is_the_generators(key: Key, tile: Tile) {
+  spec (x, y) = (u16(tile.x), u16(tile.y))
+  claim ground_of(height_at(key, x, y), moisture_at(key, x, y)) == key.ground(tile)
+  claim height_at(key, x, y) < 1024 and moisture_at(key, x, y) < 256
+
+  noise_is_the_generators(key, broad, u8(tile.x), u8(tile.y))
+  noise_is_the_generators(key, fine, u8(tile.x), u8(tile.y))
+  noise_is_the_generators(key, moisture, u8(tile.x), u8(tile.y))
+  unfold key.ground(tile)
+}
+
+proof fn noise_is_the_generators(key: Key, layer: Layer, x: u8, y: u8) {
+  claim noise(key, layer, x, y) == terrain.noise(key, u16(layer), cell_bits[layer], x, y)
+
+  spec cell = cell_of(layer, x, y)
+  corners_are_the_generators(key, layer, x, y)
+  weight_is_eased(layer, x)
+  weight_is_eased(layer, y)
+  spec east = terrain.eased(x <<% (8 - cell_bits[layer]))
+  spec south = terrain.eased(y <<% (8 - cell_bits[layer]))
+  spec (north_west, north_east) = (terrain.corner(key, cell), terrain.corner(key, cell + 1))
+  spec (south_west, south_east) = (terrain.corner(key, cell + 32), terrain.corner(key, cell + 33))
+  blend_is_the_generators(north_west, north_east, east)
+  blend_is_the_generators(south_west, south_east, east)
+  blend_is_the_generators(
+    terrain.blend(north_west, north_east, east),
+    terrain.blend(south_west, south_east, east),
+    south,
+  )
+}
+
+spec fn cell_of(layer: Layer, x: u8, y: u8) -> u16 {
+  claim result < 4096
+
+  (u16(layer) << 10) | ((u16(y) >> cell_bits[layer]) << 5) | (u16(x) >> cell_bits[layer])
+}
+
+proof fn corners_are_the_generators(key: Key, layer: Layer, x: u8, y: u8) {
+  spec (cell, north) = (cell_of(layer, x, y), key.low +% place(layer, x, y))
+  claim level(north, key.high) == terrain.corner(key, cell)
+  claim level(north +% column_step, key.high) == terrain.corner(key, u16(cell + 1))
+  claim level(north +% row_step, key.high) == terrain.corner(key, u16(cell + 32))
+  claim level(north +% row_step +% column_step, key.high) == terrain.corner(key, u16(cell + 33))
+
+  place_is_its_cells(layer, x, y)
+  prove north +% column_step == key.low +% u16(cell + 1) *% column_step
+  prove north +% row_step == key.low +% u16(cell + 32) *% column_step
+  prove north +% row_step +% column_step == key.low +% u16(cell + 33) *% column_step
+}
+
+proof fn place_is_its_cells(layer: Layer, x: u8, y: u8) {
+  claim place(layer, x, y) == cell_of(layer, x, y) *% column_step by { cases layer }
+}
+
+proof fn weight_is_eased(layer: Layer, coordinate: u8) {
+  claim weight(layer, coordinate) == 128 * terrain.eased(coordinate <<% (8 - cell_bits[layer])) by {
+    cases layer
+  }
+}
+
+proof fn blend_is_the_generators(from: Level, to: Level, part: Level) {
+  claim blend(from, to, u16(128 * part)) == terrain.blend(from, to, part)
+}
+
+// The start is on a corner in every layer, so its levels are that corner's.
+pub proof fn start_is_on_corners(key: Key, layer: Layer) {
+  claim noise(key, layer, 128, 128) == level(key.low +% place(layer, 128, 128), key.high)
+
+  prove weight(layer, 128) == 0
 }

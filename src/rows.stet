@@ -18,6 +18,10 @@ pub inline fn lanes_where(is_set: fn(Lane) -> Bool) -> Lanes { masks.bitmask_x32
 
 // Returns the first `count` lanes, or all of them if there aren't that many.
 pub inline fn first_lanes(count: Int) -> Lanes {
+  claim if count >= 0 {
+    every lane in 0..lanes { has_bit(result, lane) == (lane < count) }
+  }
+
   if count >= lanes { u32.max_value() } else { (u32(1) << count) - 1 }
 }
 

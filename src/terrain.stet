@@ -15,13 +15,20 @@ pub data Tile { x: Coordinate, y: Coordinate }
 pub type Terrain = sea | shore | meadow | forest | hills | peaks
 
 // A height or a moisture, or a fraction in 256ths.
-type Level = u16 where it < 256
+pub type Level = u16 where it < 256
 
 // The number that a seed's terrain grows from.
 pub data Key { low: u16, high: u16 }
 
 pub fn at(seed: Seed, tile: Tile) -> Terrain {
   Terrain.all[index_at(Key(seed), u8(tile.x), u8(tile.y))]
+}
+
+// The same, for proofs about code that has only a seed's key.
+pub spec fn Key.ground(self, tile: Tile) -> Terrain {
+  opaque
+
+  Terrain.all[index_at(self, u8(tile.x), u8(tile.y))]
 }
 
 pub inline fn Key.new(seed: Seed) -> Key {
@@ -46,7 +53,7 @@ pub inline fn index_at(key: Key, x: u8, y: u8) -> u8 {
 }
 
 // Blends the random levels at the corners of the tile's cell, whose side is 2^cell_bits.
-inline fn noise(key: Key, layer: u16, cell_bits: Int, x: u8, y: u8) -> Level {
+pub inline fn noise(key: Key, layer: u16, cell_bits: Int, x: u8, y: u8) -> Level {
   require layer < 3, 4 <= cell_bits <= 6
 
   cell = (layer << 10) | ((u16(y) >> cell_bits) << 5) | (u16(x) >> cell_bits)
@@ -57,17 +64,17 @@ inline fn noise(key: Key, layer: u16, cell_bits: Int, x: u8, y: u8) -> Level {
 }
 
 // A negative difference wraps, and adding it wraps back.
-inline fn blend(from: Level, to: Level, part: Level) -> Level {
+pub inline fn blend(from: Level, to: Level, part: Level) -> Level {
   ((from << 8) +% (to -% from) *% part) >> 8
 }
 
 // Bends a fraction onto a curve that's flat at both ends. The product is at most 254 * 258.
-inline fn eased(fraction: u8) -> Level {
+pub inline fn eased(fraction: u8) -> Level {
   part = u16(fraction)
   (((part * part) >> 8) *% (768 - 2 * part)) >> 8
 }
 
-inline fn corner(key: Key, place: u16) -> Level {
+pub inline fn corner(key: Key, place: u16) -> Level {
   var mixed = key.low +% place *% 0x9e37
   mixed = (mixed ^ (mixed >> 8) ^ key.high) *% 0x88b5
   mixed = (mixed ^ (mixed >> 7)) *% 0xdb2d
