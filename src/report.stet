@@ -3,7 +3,7 @@ import ./map
 import ./sequence
 import ./sifter { Sifter }
 import ./sweeper { Tally }
-import ./wish { Wish, steps_between }
+import ./wish { Wish, is_met, steps_between }
 import ./wording
 import ./world { Landmark, World }
 
@@ -18,6 +18,8 @@ pub fn whole_world(world: World) -> Text {
 // Says where the world meets each wish, or that it doesn't, above a map of those places. Returns
 // whether it meets them all.
 pub fn add_wishes(edit text: Text, world: World, wishes: [Wish]) -> Bool {
+  claim result == every wished in wishes { is_met(wished, world) }
+
   var marked = List<Landmark>(), meets_all = true
   text.add("seed {world.seed}\n")
   for wish in wishes {

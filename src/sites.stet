@@ -4,7 +4,7 @@
 // lowest bits, puts each site in a box, and each further bit halves that box.
 import ./rows { Row, for_each_bit, lanes, look_up, row_of }
 import ./sequence { Depth, Jump, low_mask }
-import ./terrain { Tile }
+import ./terrain { Seed, Tile }
 import ./wish { Steps }
 import ./world { Kind, SiteId, drawn_kinds, first_used_bit, region_count, region_side, site_count }
 
@@ -36,6 +36,10 @@ pub proof fn site_is_the_generators(site: SiteId, seed_bits: u32) {
   corner_is_its_regions(site)
   if site > 0 { jump_reaches_its_draw(site, seed_bits) }
   unfold world.tile_at(seed_bits, site)
+}
+
+pub proof fn site_has_its_kind(seed: Seed, site: SiteId) {
+  claim all[site].kind == world.landmark_at(seed, site).kind
 }
 
 proof fn corner_is_its_regions(site: SiteId) {
