@@ -68,7 +68,7 @@ pub spec fn is_met(wish: Wish, world: World) -> Bool {
   any anchor in world.landmarks { is_met_at(wish, world, anchor) }
 }
 
-spec fn is_met_at(wish: Wish, world: World, anchor: Landmark) -> Bool {
+pub spec fn is_met_at(wish: Wish, world: World, anchor: Landmark) -> Bool {
   is_a(wish.subject, anchor) and every clause in wish.clauses {
     match clause.amount {
       :at_least(wanted) => world.landmarks.count(other => is_near(clause, anchor, other)) >= wanted
@@ -77,7 +77,7 @@ spec fn is_met_at(wish: Wish, world: World, anchor: Landmark) -> Bool {
   }
 }
 
-spec fn is_near(clause: Clause, anchor: Landmark, other: Landmark) -> Bool {
+pub spec fn is_near(clause: Clause, anchor: Landmark, other: Landmark) -> Bool {
   other != anchor
     and is_a(clause.thing, other)
     and -clause.within <= other.tile.x - anchor.tile.x <= clause.within
