@@ -2,6 +2,7 @@
 //
 // A draw's lowest used bits choose the largest halves of a region. So a prefix, which is a seed's
 // lowest bits, puts each site in a box, and each further bit halves that box.
+import ./meaning
 import ./rows { Row, for_each_bit, lanes, look_up, row_of }
 import ./sequence { Depth, Jump, low_mask }
 import ./terrain { Seed, Tile }
@@ -66,6 +67,8 @@ pub type Region = Int where 0 <= it < region_count
 pub type Regions = u16  // A set of them, with a bit for each.
 
 pub inline fn regions_with(kind: Kind) -> Regions {
+  claim every region in 0..64 { has_bit(result, region) == meaning.has_site(kind, region) }
+
   if kind is :start { 1 << world.start_region } else { u16.max_value() }
 }
 
