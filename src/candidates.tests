@@ -2,7 +2,7 @@ import sim
 import ./filling
 import ./grounds { any_footing }
 import ./helpers { any_seed }
-import ./terrain { Key, Seed, Terrain }
+import ./terrain { Seed, Terrain }
 import ./wish { Thing, steps_between }
 
 // Fills with at most 100 seeds, and returns them too.
@@ -31,10 +31,11 @@ test "the start's ground is tested as seeds are added, or afterward" (ground: Te
 }
 
 test "a site near the start rejects the seeds in which it stands" (within: Steps, _run: u64) {
-  site = sim.one_of(sites.all[1..])
+  id = 1 + Sim.below(world.site_count - 1)
+  site = sites.all[id]
   var (filled, seeds) = some_run(any_footing)
   grounds = Grounds.of(Thing { kind: site.kind }) else panic("every kind stands somewhere")
-  filled.value.keep_clear_of(site, within, grounds)
+  filled.value.keep_clear_of(id, within, grounds)
   expect filled.value.holds(seeds.filter(seed => {
     tile = site.tile(u32.wrap(seed))
     steps_between(tile, world.start_tile) > within

@@ -9,10 +9,10 @@ import ./filling
 import ./fine { Families }
 import ./grounds { Footing, Grounds, any_footing }
 import ./layout
-import ./sites { Site, for_each_region }
+import ./sites { for_each_region }
 import ./wish { Clause, Steps, Thing, Wish }
 import ./wording
-import ./world
+import ./world { SiteId }
 
 // What a check did to a sample of candidates.
 pub data Trial { tried: Size = 0, rejected: Size = 0, time: Duration = 0s }
@@ -27,7 +27,7 @@ pub type Check {
   sieved_as: Size? = none,  // Which of a family's sets of anchors is for this wish.
 }
 
-type Test = starts_on(Footing) | clear_of(Site, Steps, Grounds) | probe(Probe) | census(Census)
+type Test = starts_on(Footing) | clear_of(SiteId, Steps, Grounds) | probe(Probe) | census(Census)
 
 // Returns none if the ground or the regions rule a wish out in every world.
 pub fn for_wishes(wishes: [Wish]) -> List<Check>? {
@@ -73,7 +73,7 @@ fn parts_of(wished: Wish) -> List<(Text, Test)> {
     if clause.amount is :no {
       grounds = Grounds.of(clause.thing) else continue
       for_each_region(layout.neighbors_of(:start, world.start_region, clause), region => {
-        site = sites.at(clause.thing.kind, region)
+        site = sites.id(clause.thing.kind, region)
         parts.push(("{name}, in region {region}", :clear_of(site, clause.within, grounds)))
       })
     } else {
