@@ -116,3 +116,10 @@ pub proof fn tile_is_in_region(kind: Kind, region: Int, bits: u32) {
   unfold tile_of(kind, region, bits)
   world.site_is_in_its_region(bits, sites.id(kind, region))
 }
+
+pub proof fn nothing_is_counted(clause: Clause, subject: Kind, anchor: Int, origin: Origin) {
+  require grounds.Grounds.of(clause.thing) is none
+  claim company(clause, subject, anchor, origin) == 0
+
+  unfold company(clause, subject, anchor, origin)
+}
