@@ -21,12 +21,13 @@ pub const most_families = 1024
 
 // Each family's 32 bits, in halves, and the anchors that its sites allow for each wish.
 pub data Families {
-  size: Size = 0,
+  size: FamilyCount = 0,
   lows: FamilyColumn = [0; most_families + lanes],
   middles: FamilyColumn = [0; most_families + lanes],
   anchors: [FamilyColumn; most_wishes] = [[0; most_families + lanes]; most_wishes],
 }
 
+type FamilyCount = Int where 0 <= it <= most_families
 type FamilyColumn = [u16; most_families + lanes]
 type Column = [u16; brood_size + lanes]
 type PairColumn = [u16; region_count * brood_size + lanes]

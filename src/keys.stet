@@ -1,4 +1,5 @@
 // The terrain keys of 32 seeds, which all move on by the same step.
+import ./meaning
 import ./rows { Lane, Row, lanes }
 import ./terrain { Key, Seed }
 
@@ -26,7 +27,9 @@ pub spec fn Keys.is_at(self, lane: Lane, seed: u64) -> Bool {
 
 pub proof fn lane_has_its_seeds_key(keys: Keys, lane: Lane, seed: Seed) {
   require keys.is_at(lane, u64(seed))
-  claim Key { low: keys.lows[lane], high: keys.highs[lane] } == Key(seed)
+  claim Key { low: keys.lows[lane], high: keys.highs[lane] } == meaning.origin_of(seed).key
+
+  unfold meaning.origin_of(seed)
 }
 
 pub inline fn Keys.new(first: u64, offsets: [u32; lanes]) -> Keys {

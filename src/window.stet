@@ -6,6 +6,7 @@ import masks
 import cpu/filters
 import cpu/simd512
 import sorted/numbers
+import ./sites
 import ./terrain { Position, Seed }
 
 pub const lap_size = 1 << 32
@@ -18,6 +19,8 @@ pub fn Window.lap_count(self) -> Int { @size().ceil_div(lap_size) }
 
 // Returns how far it is from a position to the next seed that has these low 32 bits.
 pub inline fn offset_from(from: Position, low: u16, middle: u16) -> u32 {
+  claim (from + result) % lap_size == sites.joined(low, middle)
+
   ((u32(middle) << 16) | u32(low)) -% u32.wrap(from)
 }
 
