@@ -135,6 +135,15 @@ pub simd fn find_anchors(wished: Layout, edit found: Candidates) {
   found.size = kept
 }
 
+// One of the candidate's anchors meets the wish.
+pub spec fn is_hopeful(wished: Wish, item: Item) -> Bool {
+  opaque
+
+  any anchor in 0..region_count {
+    has_bit(item.anchors, anchor) and meets_at(wished, anchor, item.entry.origin)
+  }
+}
+
 // Moves the candidates that meet the wish to `met`, in any order, and drops the rest. It tries only
 // the anchors that they have.
 pub fn Probe.move_matching(self, edit waiting: Candidates, edit met: Candidates) {
@@ -142,10 +151,8 @@ pub fn Probe.move_matching(self, edit waiting: Candidates, edit met: Candidates)
     if met.has(entry) { (old waiting).has(entry) and meets(@wished, entry.origin) }
   }
 
-  claim if are_anchored(old waiting, @layout, (old waiting).size) {
-    every entry: Entry {
-      if (old waiting).has(entry) and meets(@wished, entry.origin) { met.has(entry) }
-    }
+  claim every i in 0..(old waiting).size {
+    if is_hopeful(@wished, (old waiting).item(i)) { met.has((old waiting).entry(i)) }
   }
 
   met.size = 0
@@ -173,8 +180,6 @@ pub fn Probe.move_matching(self, edit waiting: Candidates, edit met: Candidates)
 
     proof all_are_settled(self, old waiting, waiting, met, settled)
   }
-
-  proof none_is_lost(self, old waiting, waiting, met)
 }
 
 // Moves on the candidates whose first anchor stands. The others wait to try their next.

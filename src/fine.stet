@@ -16,6 +16,22 @@ import ./world { SiteId, region_count }
 // Distances are compared in bytes, which have to hold twice this, with a box's slack to spare.
 pub const furthest = 113
 
+// More than this many of a wish's clauses would cost more to test here than they'd reject.
+const most_needs = 4
+
+// Returns the part of a wish's layout that a sieve can test.
+pub fn testable_part(wished: Layout) -> Layout {
+  claim can_test(result) and result.kind == wished.kind and result.anchors == wished.anchors
+  claim every need in result.needs { wished.needs.has(need) }
+
+  needs = wished.needs.filter(need => need.within <= furthest).first_items(most_needs).list()
+  Layout { ..wished, needs }
+}
+
+pub spec fn can_test(wished: Layout) -> Bool {
+  every need in wished.needs { need.within <= furthest }
+}
+
 pub const brood_size = 512
 pub const most_families = 1024
 

@@ -1,6 +1,7 @@
 // The slow and obvious search that the real one is compared with, and wishes to compare them on.
 import sim
 import ./layout { Layout }
+import ./plan { Plan }
 import ./sequence { Depth }
 import ./sites { Reach, Regions, Site, for_each_region }
 import ./terrain { Seed }
@@ -16,6 +17,8 @@ pub fn plain_search(wishes: [Wish], from: Int, before: Int) -> List<Seed> {
 
   seeds
 }
+
+pub fn plan_for(wishes: [Wish]) -> Plan { Plan.of(wishes) else panic("they're possible") }
 
 // Makes up a wish that the seed only just meets: each clause's distance is the last that works.
 // A random wish would seldom match anything, or be near the edge if it did.

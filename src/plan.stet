@@ -2,22 +2,54 @@
 //
 // A seed matches if it passes all of them. So timing, which varies from run to run, can change the
 // speed but never the seeds.
-import ./candidates { Candidates }
+part proofs/plan
+
+import ./bit_sets { members }
+import ./candidates { Candidates, Entry }
 import ./census { Census }
+import ./coarse { most_wishes }
 import ./exact { Probe }
-import ./filling
+import ./filling { most_rows }
 import ./fine { Families }
 import ./grounds { Footing, Grounds, any_footing }
-import ./layout
-import ./sites { for_each_region }
+import ./layout { Layout }
+import ./meaning { Origin, meets, meets_all, meets_at }
+import ./sites
+import ./terrain
 import ./wish { Clause, Steps, Thing, Wish }
 import ./wording
-import ./world { SiteId }
+import ./world { SiteId, region_count, start_region }
+
+pub type Plan {
+  pub readonly wishes: List<Wish>,
+  pub readonly checks: List<Check>,
+  pub readonly sieved: List<Layout> = [],  // What a sieve tests first. It lists each one's anchors.
+}
+  // A seed that passes every check meets every wish.
+  claim every origin: Origin {
+    if all_pass(@checks, origin) { meets_all(@wishes, origin) }
+  }
+  claim every check in @checks {
+    1 <= check.wish_number <= @wishes.size and check.wished == @wishes[check.wish_number - 1]
+  }
+
+  // The sieve tests nothing that wasn't wished for, and a check gets its own wish's anchors.
+  claim @sieved.size <= most_wishes
+  claim every part in @sieved {
+    fine.can_test(part) and any wished in @wishes { part.is_for(wished) }
+  }
+  claim every check in @checks {
+    if check.sieved_as is some(number) {
+      number < @sieved.size and @sieved[number].is_for(check.wished)
+    }
+  }
 
 // What a check did to a sample of candidates.
 pub data Trial { tried: Size = 0, rejected: Size = 0, time: Duration = 0s }
 
+// A test of a wish, or of a part of one.
 pub type Check {
+  wished: ProofOnly<Wish>,
   pub readonly wish_number: Int,
   pub readonly name: Text,
   pub readonly trial: Trial = Trial {},
@@ -26,29 +58,87 @@ pub type Check {
   other_test: Test? = none,
   sieved_as: Size? = none,  // Which of a family's sets of anchors is for this wish.
 }
+  claim @test.follows_from(@wished)
+  claim if @other_test is some(other) {
+    other.follows_from(@wished)
+      and every origin: Origin { other.passes(origin) == @test.passes(origin) }
+  }
 
 type Test = starts_on(Footing) | clear_of(SiteId, Steps, Grounds) | probe(Probe) | census(Census)
 
+pub spec fn all_pass(checks: [Check], origin: Origin) -> Bool {
+  every check in checks { check.test.passes(origin) }
+}
+
 // Returns none if the ground or the regions rule a wish out in every world.
-pub fn for_wishes(wishes: [Wish]) -> List<Check>? {
+pub fn Plan.of(wishes: [Wish]) -> Plan? {
+  claim if result is some(made) { made.wishes == wishes and made.sieved.is_empty() }
+  claim result is not none or every origin: Origin { not meets_all(wishes, origin) }
+
   var checks = List<Check>()
   for index, wished in wishes {
-    probe = try Probe.of(wished)
-    parts = if wished.subject.kind is :start {
-      parts_of(wished)
-    } else {
-      [("exact", :probe(probe))]
+    invariant every check in checks {
+      1 <= check.wish_number <= index
+        and check.wished == wishes[check.wish_number - 1]
+        and check.sieved_as is none
     }
 
-    is_whole = parts.size == 1
-    for (name, test) in take parts {
-      checks.push(Check {
-        wish_number: index + 1,
-        name: if is_whole { "exact" } else { name },
-        test,
-        other_test: census_for(wished),
-      })
+    invariant every origin: Origin {
+      if all_pass(checks, origin) {
+        every i in 0..index { meets(wishes[i], origin) }
+      }
     }
+
+    checks.append(try checks_for(wished, index + 1))
+  }
+
+  Plan { wishes, checks }
+}
+
+fn checks_for(wished: Wish, wish_number: Int) -> List<Check>? {
+  claim result is not none or every origin: Origin { not meets(wished, origin) }
+  claim if result is some(checks) {
+    (every check in checks {
+      check.wished == wished and check.wish_number == wish_number and check.sieved_as is none
+    })
+      and every origin: Origin {
+        if all_pass(checks, origin) { meets(wished, origin) }
+      }
+  }
+
+  probe = try Probe.of(wished)
+  if wished.subject.kind is not :start {
+    return [
+      Check {
+        wished: proof_only(wished),
+        wish_number,
+        name: "exact",
+        test: :probe(probe),
+        other_test: census_for(wished),
+      },
+    ]
+  }
+
+  parts = parts_of(wished)
+  var checks = List<Check>()
+  for done, Part { name, test } in parts {
+    invariant checks.size == done and every i in 0..done {
+      checks[i].test == parts[i].test
+        and checks[i].wished == wished
+        and checks[i].wish_number == wish_number
+        and checks[i].sieved_as is none
+    }
+
+    checks.push(Check {
+      wished: proof_only(wished),
+      wish_number,
+      name: if parts.size == 1 { "exact" } else { name },
+      test,
+    })
+  }
+
+  prove every origin: Origin {
+    if all_pass(checks, origin) { parts_pass(parts, origin) }
   }
 
   checks
@@ -56,68 +146,237 @@ pub fn for_wishes(wishes: [Wish]) -> List<Check>? {
 
 // A census can only beat a probe if several anchors would look at the same site.
 fn census_for(wished: Wish) -> Test? {
+  claim if result is some(test) { test is :census(census) and census.wished == wished }
+
   is_wide = wished.clauses.any(clause => 2 * clause.within > world.region_side)
-  if wished.subject.kind is :start or not is_wide { return none }
+  if not is_wide { return none }
   :census(try Census.of(wished))
 }
 
+data Part { name: Text, test: Test }
+
 // There's only one start, so each part of a wish about it can be checked by itself.
-fn parts_of(wished: Wish) -> List<(Text, Test)> {
-  var parts = List<(Text, Test)>()
-  if wished.subject.ground is some(ground) {
-    parts.push(("on {ground.name}", :starts_on(Footing(ground))))
+fn parts_of(wished: Wish) -> List<Part> {
+  proved require wished.subject.kind is :start
+  claim every part in result { part.test.follows_from(wished) }
+  claim every origin: Origin {
+    if parts_pass(result, origin) { meets(wished, origin) }
   }
 
-  for clause in wished.clauses {
-    name = wording.write_clause(clause, :start)
-    if clause.amount is :no {
-      grounds = Grounds.of(clause.thing) else continue
-      for_each_region(layout.neighbors_of(:start, world.start_region, clause), region => {
-        site = sites.id(clause.thing.kind, region)
-        parts.push(("{name}, in region {region}", :clear_of(site, clause.within, grounds)))
-      })
-    } else {
-      probe = Probe.of(Wish { subject: Thing { kind: :start }, clauses: [clause] })
-        else panic("the whole wish is possible")
-      parts.push((name, :probe(probe)))
+  var parts = List<Part>()
+  if wished.subject.ground is some(ground) {
+    proof footing_is_subject(wished, ground)
+    parts.push(Part { name: "on {ground.name}", test: :starts_on(Footing(ground)) })
+  }
+
+  for done, clause in wished.clauses {
+    invariant every part in parts { part.test.follows_from(wished) }
+    invariant every origin: Origin {
+      if parts_pass(parts, origin) {
+        meaning.is_there(wished.subject, start_region, origin) and every i in 0..done {
+          meaning.holds(wished.clauses[i], :start, start_region, origin)
+        }
+      }
     }
+
+    more = if clause.amount is :no { parts_against(clause) } else { [part_for(clause)] }
+    prove every part in more { part.test.follows_from(wished) } by {
+      follows_from_whole(part.test, clause, wished)
+    }
+
+    parts.append(more)
+  }
+
+  prove every origin: Origin {
+    if parts_pass(parts, origin) { meets_at(wished, start_region, origin) }
   }
 
   parts
 }
 
-// Has the checks of these wishes take their anchors from the sieve, which has them in this order.
-pub fn trust_sieve(edit checks: List<Check>, wish_numbers: [Int]) {
-  for edit check in checks { check.sieved_as = wish_numbers.find(check.wish_number) }
+fn start_with(clause: Clause) -> Wish {
+  Wish { subject: Thing { kind: :start }, clauses: [clause] }
 }
 
-// The candidates that one core is checking, and the families that they're from, if they are.
-pub data Bench {
-  found: Box<Candidates> = Box.of(Candidates {}),
-  spare: Box<Candidates> = Box.of(Candidates {}),
-  families: Box<Families> = Box.of(Families {}),
+fn part_for(clause: Clause) -> Part {
+  claim result.test.follows_from(start_with(clause))
+  claim every origin: Origin {
+    if result.test.passes(origin) { meaning.holds(clause, :start, start_region, origin) }
+  }
+
+  probe = Probe.of(start_with(clause)) else panic("the whole wish is possible")
+  Part { name: wording.write_clause(clause, :start), test: :probe(probe) }
 }
 
-// Keeps the candidates that pass all of the checks, in any order. `fill` adds them, and is given
-// the start's footing to test as it does so, if that check comes first.
-pub fn Bench.run(edit self, checks: [Check], fill: fn(edit Candidates, Families, Footing)) {
-  if checks.first()?.test is some(:starts_on(start)) {
-    fill(edit @found.value, @families.value, start)
-    @apply_all(checks[1..])
-  } else {
-    fill(edit @found.value, @families.value, any_footing)
-    @apply_all(checks)
+// A clause that says "no" has a part for each site that could break it.
+fn parts_against(clause: Clause) -> List<Part> {
+  proved require clause.amount is :no
+  claim every part in result { part.test.follows_from(start_with(clause)) }
+  claim every origin: Origin {
+    if parts_pass(result, origin) { meaning.holds(clause, :start, start_region, origin) }
+  }
+
+  var parts = List<Part>()
+  (name, neighbors) =
+    (wording.write_clause(clause, :start), layout.neighbors_of(:start, start_region, clause))
+  for region in members(neighbors) {
+    invariant every k in 0..64 {
+      if has_bit(_rest.left, k) { k < region_count and has_bit(neighbors, k) }
+    }
+
+    invariant every part in parts { part.test.follows_from(start_with(clause)) }
+    invariant every origin: Origin {
+      every other in 0..region_count {
+        if parts_pass(parts, origin)
+            and meaning.is_counted(clause, :start, start_region, other, origin) {
+          has_bit(_rest.left, other)
+        }
+      }
+    }
+
+    grounds = Grounds.of(clause.thing) else panic("a thing that has neighbors can stand")
+    test: Test = :clear_of(sites.id(clause.thing.kind, region), clause.within, grounds)
+    proof clear_is_not_counted(test, clause, region, grounds)
+    parts.push(Part { name: "{name}, in region {region}", test })
+  }
+
+  prove every origin: Origin {
+    if parts_pass(parts, origin) { meaning.holds(clause, :start, start_region, origin) }
+  } by {
+    unfold meaning.company(clause, :start, start_region, origin)
+  }
+
+  parts
+}
+
+// Has a sieve test these wishes first, and their checks take their anchors from it.
+pub fn Plan.trust_sieve(self, wish_numbers: [Int]) -> Plan {
+  require wish_numbers.size <= most_wishes
+  claim result.wishes == @wishes
+
+  var sieved = List<Layout>()
+  for done, number in wish_numbers {
+    invariant sieved.size == done and every i in 0..done {
+      1 <= wish_numbers[i] <= @wishes.size
+        and fine.can_test(sieved[i])
+        and sieved[i].is_for(@wishes[wish_numbers[i] - 1])
+    }
+
+    sieved.push(fine.testable_part(Layout(@wishes[number - 1])))
+  }
+
+  var checks = copy @checks
+  for i in 0..checks.size {
+    invariant checks.size == @checks.size and every k in 0..checks.size {
+      checks[k].wished == @checks[k].wished
+        and checks[k].test == @checks[k].test
+        and checks[k].wish_number == @checks[k].wish_number
+    }
+
+    invariant every k in 0..i {
+      if checks[k].sieved_as is some(number) {
+        number < sieved.size and wish_numbers[number] == checks[k].wish_number
+      }
+    }
+
+    checks[i].sieved_as = wish_numbers.find(checks[i].wish_number)
+  }
+
+  Plan { wishes: @wishes, checks, sieved }
+}
+
+// Returns the start's footing to test as candidates are made, if that check comes first, and how
+// many of the checks that takes care of.
+pub fn Plan.footing(self) -> (Footing, Size) {
+  claim result.1 <= @checks.size
+  claim every origin: Origin {
+    if result.0.allows(origin.key) { @have_passed(result.1, origin) }
+  }
+
+  claim every origin: Origin {
+    if meets_all(@wishes, origin) { result.0.allows(origin.key) }
+  } by {
+    grounds.footing_is_right(:sea, origin.key)
+  }
+
+  if @checks.first()?.test is some(:starts_on(start)) { (start, 1) } else { (any_footing, 0) }
+}
+
+// The seed passes this many of the first checks.
+pub spec fn Plan.have_passed(self, count: Int, origin: Origin) -> Bool {
+  every i in 0..min(count, @checks.size) { @checks[i].test.passes(origin) }
+}
+
+pub proof fn passing_all_meets_all(plan: Plan, origin: Origin) {
+  claim if plan.have_passed(plan.checks.size, origin) { meets_all(plan.wishes, origin) }
+}
+
+// The candidate meets every wish, and its family has all of the anchors that it should.
+pub spec fn Plan.is_wanted(self, families: Families, entry: Entry) -> Bool {
+  meets_all(@wishes, entry.origin) and every number, part in @sieved {
+    part.is_covered(families.anchors[number][entry.tag / most_rows], entry.origin.bits)
   }
 }
 
-pub fn Bench.apply_all(edit self, checks: [Check]) {
-  for check in checks {
+// The candidates that one core is checking.
+pub data Bench {
+  found: Box<Candidates> = Box.of(Candidates {}),
+  spare: Box<Candidates> = Box.of(Candidates {}),
+  families: Box<Families> = Box.of(Families {}),  // The families that they're from, if they are.
+}
+
+// Keeps the candidates that pass the checks from `first` up to `end`, in any order.
+pub fn Bench.run(edit self, plan: Plan, first: Size, end: Size) {
+  require first <= end <= plan.checks.size
+  claim @families == old @families
+  claim every entry: Entry {
+    if @found.value.has(entry) {
+      (old @found).value.has(entry)
+        and if plan.have_passed(first, entry.origin) { plan.have_passed(end, entry.origin) }
+    }
+  }
+
+  claim every entry: Entry {
+    if (old @found).value.has(entry) and plan.is_wanted(@families.value, entry) {
+      @found.value.has(entry)
+    }
+  }
+
+  for i in first..end {
+    invariant @families == old @families
+    invariant every entry: Entry {
+      if @found.value.has(entry) {
+        (old @found).value.has(entry)
+          and if plan.have_passed(first, entry.origin) { plan.have_passed(i, entry.origin) }
+      }
+    }
+
+    invariant every entry: Entry {
+      if (old @found).value.has(entry) and plan.is_wanted(@families.value, entry) {
+        @found.value.has(entry)
+      }
+    }
+
     if @found.value.size == 0 { return }
-    @apply(check)
+    proof wanted_is_kept(plan, i, @families.value)
+    @apply(plan.checks[i])
   }
 }
 
 fn Bench.apply(edit self, check: Check) {
+  claim @families == old @families
+  claim every entry: Entry {
+    if @found.value.has(entry) {
+      (old @found).value.has(entry) and check.test.passes(entry.origin)
+    }
+  }
+
+  claim every entry: Entry {
+    if (old @found).value.has(entry) and check.has_to_keep(@families.value, entry) {
+      @found.value.has(entry)
+    }
+  }
+
   match check.test {
     :starts_on(start) => @found.value.keep_starting_on(start)
     :clear_of(site, within, grounds) => @found.value.keep_clear_of(site, within, grounds)
@@ -129,6 +388,14 @@ fn Bench.apply(edit self, check: Check) {
         exact.find_anchors(probe.layout, edit @found.value)
       }
 
+      prove every i in 0..@found.value.size {
+        if check.has_to_keep(@families.value, @found.value.entry(i)) {
+          exact.is_hopeful(probe.wished, @found.value.item(i))
+        }
+      } by {
+        unfold exact.is_hopeful(probe.wished, @found.value.item(i))
+      }
+
       probe.move_matching(edit @found.value, edit @spare.value)
       swap(edit @found, edit @spare)
     }
@@ -136,20 +403,34 @@ fn Bench.apply(edit self, check: Check) {
 }
 
 // Times each check on the sample that `fill` adds, and puts them in the best order.
-pub fn Bench.measure(edit self, edit checks: List<Check>, fill: fn(edit Candidates, Families)) {
-  for edit check in checks {
-    check.trial = @try_out(check, fill)
+pub fn Plan.measure(edit self, edit bench: Bench, fill: fn(edit Candidates, Families)) {
+  claim @wishes == old @wishes and @sieved == old @sieved
+
+  var checks = copy @checks
+  for i in 0..checks.size {
+    invariant checks.size == @checks.size
+      and every k in 0..checks.size { checks[k].is_like(@checks[k]) }
+
+    edit check = checks[i]
+    check.trial = bench.try_out(check, fill)
     if check.other_test is none { continue }
 
     check.change_test()
-    trial = @try_out(check, fill)
+    trial = bench.try_out(check, fill)
     if trial.time < check.trial.time { check.trial = trial } else { check.change_test() }
   }
 
+  prove every origin: Origin {
+    if all_pass(checks, origin) { all_pass(@checks, origin) }
+  }
+
   order(edit checks)
+  @checks = checks
 }
 
 fn Check.change_test(edit self) {
+  claim @is_like(old self)
+
   if edit @other_test is some(other) { swap(edit @test, edit other) }
 }
 
@@ -172,6 +453,8 @@ fn Bench.try_out(edit self, check: Check, fill: fn(edit Candidates, Families)) -
 // For independent checks, the least work comes of sorting by the time spent on each rejection.
 // Those that rejected nothing go last, with the cheapest first.
 fn order(edit checks: List<Check>) {
+  claim is_permutation(checks, old checks)
+
   checks.sort_by(check => {
     Trial { rejected, time, .. } = check.trial
     micros = F64(time.micros()) + 1.0  // The clock may not have ticked.
@@ -195,6 +478,8 @@ pub fn seconds_each(checks: [Check]) -> F64 {
 
 // Returns how many of the checks are expected to leave no more than this share of the seeds.
 pub fn count_to_leave(checks: [Check], share: F64) -> Size {
+  claim result <= checks.size
+
   var share_left = 1.0
   for count, check in checks {
     if share_left <= share { return count }

@@ -1,25 +1,25 @@
 import sim
-import ./helpers { any_seed, plain_search, tight_wish }
+import ./helpers { any_seed, plain_search, plan_for, tight_wish }
 import ./scan
 
 fn names(checks: [Check]) -> Text {
   checks.map(check => "{check.wish_number} {check.name}").join("; ")
 }
 
-fn checks_for(texts: [Str]) -> List<Check> {
-  for_wishes(texts.map(text => wording.parse(text))) else panic("they're possible")
-}
+fn worded(texts: [Str]) -> Plan { plan_for(texts.map(text => wording.parse(text))) }
 
 test "a wish about the start is checked in parts" {
-  expect names(checks_for([
-    "a ruin",
-    "the start",
-    "the start on hills with 2 ruins within 9 and no lair within 0",
-  ])) == "1 exact; 3 on hills; 3 2 ruins within 9; 3 no lair within 0, in region 10"
+  expect names(
+    worded([
+      "a ruin",
+      "the start",
+      "the start on hills with 2 ruins within 9 and no lair within 0",
+    ]).checks
+  ) == "1 exact; 3 on hills; 3 2 ruins within 9; 3 no lair within 0, in region 10"
 }
 
 test "the check that spends least on each rejection goes first" {
-  var checks = checks_for(["a lair", "a ruin with a lair within 60", "the start on peaks"])
+  var checks = worded(["a lair", "a ruin with a lair within 60", "the start on peaks"]).checks
   checks[0].trial = Trial { tried: 100, rejected: 10, time: 50us }
   checks[1].trial = Trial { tried: 100, rejected: 90, time: 900us }
   checks[2].trial = Trial { tried: 100, rejected: 50, time: 100us }
@@ -32,8 +32,9 @@ test "the check that spends least on each rejection goes first" {
 }
 
 test "measuring counts what each check rejects" {
-  var checks = checks_for(["a ruin with a lair within 60", "the start on peaks"])
-  scan.measure(edit checks, 0, 200)
+  var measured = worded(["a ruin with a lair within 60", "the start on peaks"])
+  scan.measure(edit measured, 0, 200)
+  checks = measured.checks
   expect checks[0].wish_number == 2 and checks[0].trial.tried == 200
   expect checks[0].trial.rejected
     == 200 - plain_search([wording.parse("the start on peaks")], 0, 200).size
@@ -42,7 +43,7 @@ test "measuring counts what each check rejects" {
 test "however the checks were timed, the same seeds pass" (_run: u64) {
   seed = max(any_seed(), 40)
   wishes = List.filled_by(1 + Sim.below(3), _ => tight_wish(seed))
-  var checks = for_wishes(wishes) else panic("a seed meets them")
+  var checks = plan_for(wishes).checks
   for edit check in checks {
     check.trial = Trial { tried: 3, rejected: Sim.below(4), time: Sim.below(1000) * 1us }
     if Sim.below(2) == 0 { check.change_test() }
@@ -50,5 +51,6 @@ test "however the checks were timed, the same seeds pass" (_run: u64) {
 
   order(edit checks)
   var scanner = scan.Scanner {}
-  expect scanner.matches(checks, seed - 40, seed + 1) == plain_search(wishes, seed - 40, seed + 1)
+  expect scanner.matches(Plan { wishes, checks }, seed - 40, seed + 1)
+    == plain_search(wishes, seed - 40, seed + 1)
 }

@@ -46,7 +46,7 @@ pub fn add_wishes(edit text: Text, world: World, wishes: [Wish]) -> Bool {
 
 // Says how much the low bits rejected, and how the checks were last measured and ordered.
 pub fn explanation(sifter: Sifter) -> Text {
-  tally = sifter.tally else Tally { prefixes: 1, survivors: Int(sifter.is_possible) }
+  tally = sifter.tally else Tally { prefixes: 1, survivors: Int(sifter.is_possible()) }
   depth = if sifter.tally is none { 0 } else { sequence.max_depth }
   var text = "low bits: {depth}, prefixes surviving: {tally.survivors.with_commas()} of {tally.prefixes.with_commas()}\n"
   text.add("seeds checked: {sifter.checked.with_commas()}")

@@ -1,12 +1,11 @@
 import sim
-import ./helpers { any_seed, plain_search, tight_wish }
+import ./helpers { any_seed, plain_search, plan_for, tight_wish }
 import ./terrain { seed_count }
-import ./wish { Wish }
 import ./wording
 
 fn scanned(wishes: [Wish], from: Position, before: Position) -> List<Seed> {
   var scanners = Crew<Scanner>.new(2)
-  matches_on_all_cores(edit scanners, plan.for_wishes(wishes) else return [], from, before)
+  matches_on_all_cores(edit scanners, Plan.of(wishes) else return [], from, before)
 }
 
 test "it finds what the plain search does, across the end of a stretch" (size: u8) {
@@ -25,7 +24,7 @@ test "more seeds than there's room for at once" {
   wishes = [wording.parse("a ruin with a lair within 9 and no tower within 30")]
   expected = plain_search(wishes, 60_000, 75_000)
   var scanner = Scanner {}
-  expect scanner.matches(plan.for_wishes(wishes) else [], 60_000, 75_000) == expected
+  expect scanner.matches(plan_for(wishes), 60_000, 75_000) == expected
   expect scanned(wishes, 60_000, 75_000) == expected
-  expect scanner.matches([], 5, 40_000) == List.filled_by(39_995, i => Seed(5 + i))
+  expect scanner.matches(plan_for([]), 5, 40_000) == List.filled_by(39_995, i => Seed(5 + i))
 }

@@ -4,7 +4,7 @@ import cores
 import ./candidates
 import ./crew { Crew }
 import ./forecast { Demand, Forecast, smallest_window }
-import ./plan { Check }
+import ./plan { Check, Plan }
 import ./scan { Scanner }
 import ./sweeper { Sweep, Sweeper, Tally }
 import ./terrain { Position, Seed }
@@ -30,9 +30,8 @@ type Stage = scanning | sweeping(Sweep) | harvesting(Harvest)
 
 pub type Sifter {
   wishes: List<Wish>,
-  scan_checks: List<Check>,
+  scan_plan: Plan?,  // This is none if the ground or the regions rule a wish out.
   scanners: Crew<Scanner>,
-  pub readonly is_possible: Bool,  // This is false if the ground or the regions rule a wish out.
   stage: Stage = :scanning,
   batch_size: Int = first_batch,
   measure_at: Int = 0,
@@ -45,18 +44,15 @@ pub type Sifter {
 }
 
 pub fn Sifter.new(wishes: [Wish]) -> Sifter {
-  checks = plan.for_wishes(wishes)
-  Sifter {
-    wishes,
-    is_possible: checks is not none,
-    scan_checks: checks else [],
-    scanners: Crew(cores.count()),
-  }
+  Sifter { wishes, scan_plan: Plan.of(wishes), scanners: Crew(cores.count()) }
 }
+
+pub fn Sifter.is_possible(self) -> Bool { @scan_plan is not none }
 
 // Returns the checks that are run, in order.
 pub fn Sifter.checks(self) -> [Check] {
-  if @tally is not none and @sweeper is some(sweeping) { sweeping.checks } else { @scan_checks }
+  if @tally is not none and @sweeper is some(sweeping) { return sweeping.plan.checks }
+  if @scan_plan is some(scanning) { scanning.checks } else { [] }
 }
 
 // Searches the first part of from..before, where `from` is the end of the last batch. That part is
@@ -69,7 +65,7 @@ pub fn Sifter.sift(
 ) -> Batch {
   require from < before
 
-  if not @is_possible { return Batch { seeds: [], end: before } }
+  if not @is_possible() { return Batch { seeds: [], end: before } }
   if @stage is :scanning and @window_size(before - from, demand) is some(size) {
     @stage = :sweeping(Sweep(Window { from, before: from + size }))
     @scanners = Crew(@scanners.size)  // This frees their memory.
@@ -87,13 +83,14 @@ pub fn Sifter.sift(
 }
 
 fn Sifter.scan(edit self, from: Position, end: Position) -> Batch {
+  edit scanning = @scan_plan else panic("only possible wishes are scanned for")
   if @searched >= @measure_at {
-    scan.measure(edit @scan_checks, from, min(end - from, candidates.capacity))
+    scan.measure(edit scanning, from, min(end - from, candidates.capacity))
     @measure_at = measure_growth * max(@searched, first_batch)
   }
 
   began = Clock.monotonic()
-  seeds = scan.matches_on_all_cores(edit @scanners, @scan_checks, from, end)
+  seeds = scan.matches_on_all_cores(edit @scanners, scanning, from, end)
   time = Clock.monotonic() - began
   if time > longest_batch or seeds.size > batch_matches {
     @batch_size = max(@batch_size / 2, first_batch)
@@ -126,15 +123,16 @@ fn Sifter.window_size(edit self, left: Int, demand: Demand) -> Int? {
   // Until then, the checks' times are rough, and building a sieve would be a large part of the
   // work.
   if @searched < 2 * candidates.capacity - first_batch or left < smallest_window { return none }
+  scanning = try @scan_plan
   if not @has_tried_sieve {
-    @sweeper = Sweeper.of(@wishes, @scan_checks, @scanners.size)
+    @sweeper = Sweeper.of(scanning, @scanners.size)
     @has_tried_sieve = true
   }
 
   sweeping = try @sweeper
   core_count = F64(@scanners.size)
   expected = Forecast {
-    scan_time: plan.seconds_each(@scan_checks) / core_count,
+    scan_time: plan.seconds_each(scanning.checks) / core_count,
     sieve_time: sweeping.sieve_time / core_count,
     sweep_time: sweeping.sweep_time() / core_count,
     match_rate: F64(@matches + sweeping.sample_matches + 1)

@@ -1,5 +1,5 @@
 import sim
-import ./helpers { any_seed, plain_search, tight_wish }
+import ./helpers { any_seed, plain_search, plan_for, tight_wish }
 import ./terrain { seed_count }
 import ./wording
 
@@ -26,7 +26,7 @@ test "it finds what the plain search does" (size: u8) {
 test "a window's matches come in order, between those of the batches around it" {
   wishes = [wording.parse("a ruin with 2 other ruins within 20")]
   var sifter = Sifter(wishes)
-  sifter.sweeper = Sweeper.of(wishes, sifter.scan_checks, 4)
+  sifter.sweeper = Sweeper.of(plan_for(wishes), 4)
   (from, size) = (3 << 40, 3 << 20)
   sifter.stage = :sweeping(Sweep(Window { from, before: from + size }, first_group: 16_383))
   var expected = List<Seed>()
@@ -47,5 +47,5 @@ test "a wish that no layout meets disposes of every seed at once" {
 test "a wish that low bits can't help with gets no sieve" {
   var sifter = Sifter([wording.parse("the start with no lair within 90")])
   expect sifter.sift(0, seed_count).end == first_batch and sifter.tally is none
-  expect Sweeper.of(sifter.wishes, sifter.scan_checks, 4) is none
+  expect Sweeper.of(plan_for(sifter.wishes), 4) is none
 }

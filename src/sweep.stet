@@ -1,30 +1,19 @@
 // Searches a window family by family. Prefixes are extended depth first, and each family that
 // survives is checked in all of the window's laps at once, so the survivors are never stored.
 import ./filling { most_rows }
-import ./coarse { Group, Survivors, Test, group_size, most_wishes }
+import ./coarse { Group, Survivors, Test, group_size }
 import ./fine { Brood, brood_size }
 import ./layout { Layout }
 import ./marks { Marks }
-import ./plan { Bench, Check }
+import ./plan { Bench, Plan }
 import ./wheel { coarse_bit, fine_bit }
 import ./window { Hit, Window }
 
-// More than this many of a wish's clauses would cost more to test here than they'd reject.
-const most_needs = 4
-
-// The tests on low bits, for the wishes that they help with most.
+// The tests on low bits, for the wishes that the plan trusts to them.
 pub type Sieve { layouts: List<Layout>, tests: List<Test> }
 
-// Returns the part of a wish's layout that a sieve can test, if there's any.
-pub fn testable_part(wished: Layout) -> Layout? {
-  needs = wished.needs.filter(need => need.within <= fine.furthest).first_items(most_needs).list()
-  if needs.is_empty() { none } else { Layout { ..wished, needs } }
-}
-
-pub fn Sieve.new(layouts: [Layout]) -> Sieve {
-  require layouts.size <= most_wishes
-
-  Sieve { layouts, tests: layouts.map(wished => Test(wished)) }
+pub fn Sieve.new(plan: Plan) -> Sieve {
+  Sieve { layouts: plan.sieved, tests: plan.sieved.map(wished => Test(wished)) }
 }
 
 // The groups of 20-bit prefixes that are numbered first..end, counting from a window's start.
@@ -90,40 +79,40 @@ pub fn Tools.new(sieve: Sieve) -> Tools {
 // What was found in some of a window's groups.
 pub data Haul { hits: List<Hit> = [], families: Int = 0, checked: Int = 0 }
 
-pub fn Sieve.haul(
-  self,
-  checks: [Check],
-  searched: Window,
-  groups: Groups,
-  edit tools: Tools,
-) -> Haul {
+pub fn Sieve.haul(self, plan: Plan, searched: Window, groups: Groups, edit tools: Tools) -> Haul {
   var haul = Haul {}
   @each_benchful(
     searched,
     groups,
     edit tools.scratch,
     edit tools.bench,
-    (edit full) => check_families(checks, searched, edit full, edit tools.marks.value, edit haul),
+    (edit full) => check_families(plan, searched, edit full, edit tools.marks.value, edit haul),
   )
   haul.hits.shrink_to_fit()
   haul
 }
 
 pub fn check_families(
-  checks: [Check],
+  plan: Plan,
   searched: Window,
   edit bench: Bench,
   edit marks: Marks,
   edit haul: Haul,
 ) {
   size = bench.families.value.size
+  (start, done) = plan.footing()
   for first_lap in 0..searched.lap_count() by most_rows {
     var next: Size = 0
     while next < size {
-      bench.run(checks, (edit found, families, start) => {
-        next = filling.with_families(edit found, families, next, searched, first_lap, start)
-      })
-
+      next = filling.with_families(
+        edit bench.found.value,
+        bench.families.value,
+        next,
+        searched,
+        first_lap,
+        start,
+      )
+      bench.run(plan, done, plan.checks.size)
       marks.add(bench.found.value)
     }
 

@@ -1,26 +1,22 @@
 import sim
-import ./helpers { any_seed, plain_search, tight_wish }
+import ./helpers { any_seed, plain_search, plan_for, tight_wish }
 import ./scan
 import ./terrain { Seed, seed_count }
 import ./window { Harvest, lap_size }
 import ./wish { Wish }
 import ./wording
 
-fn first_haul(sieve: Sieve, checks: [Check], searched: Window) -> Haul {
+fn first_haul(checks: Plan, searched: Window) -> Haul {
+  sieve = Sieve(checks)
   var tools = Tools(sieve)
   sieve.haul(checks, searched, Groups { first: 0, end: 1 }, edit tools)
 }
 
 // Returns the matches whose prefixes are in the window's first group.
 fn swept(wishes: [Wish], searched: Window) -> List<Seed> {
-  var checks = plan.for_wishes(wishes) else panic("they're possible")
-  sieved = List
-    .filled_by(wishes.size, i => i + 1)
-    .filter(number => testable_part(Layout(wishes[number - 1])) is not none)
-  plan.trust_sieve(edit checks, sieved)
-  sieve = Sieve(wishes.filter_map(wished => testable_part(Layout(wished))))
+  checks = plan_for(wishes).trust_sieve(List.filled_by(wishes.size, i => i + 1))
   var harvest = Harvest(searched)
-  harvest.add(first_haul(sieve, checks, searched).hits)
+  harvest.add(first_haul(checks, searched).hits)
   harvest.next_matches(1 << 20)
 }
 
@@ -50,7 +46,7 @@ test "a family has the plain search's matches in every lap" {
     wording.parse("the start on {each("meadow", "hills")}"),
   ]
   var scanner = scan.Scanner {}
-  family = scanner.matches(plan.for_wishes(wishes[..1]) else [], 0, 100_000)[0]
+  family = scanner.matches(plan_for(wishes[..1]), 0, 100_000)[0]
   (first, before) =
     each((family, family + 150 * lap_size), (family + (65_536 - 70) * lap_size, seed_count))
   found = swept(wishes, Window { from: first - 9, before })
@@ -60,9 +56,10 @@ test "a family has the plain search's matches in every lap" {
 }
 
 test "the more bits are known, the fewer prefixes survive" {
-  wished = Layout(wording.parse("a ruin with 2 other ruins within 16 and a spring within 12"))
+  checks = plan_for([wording.parse("a ruin with 2 other ruins within 16 and a spring within 12")])
+    .trust_sieve([1])
   var group = Box.of(Group()), survivors = Box.of(Survivors {})
-  group.value.sift([Test(wished)], 0, u64.max_value(), edit survivors.value)
-  families = first_haul(Sieve([wished]), [], Window { from: 0, before: lap_size }).families
+  group.value.sift([Test(checks.sieved[0])], 0, u64.max_value(), edit survivors.value)
+  families = first_haul(checks, Window { from: 0, before: lap_size }).families
   expect 0 < survivors.value.size < 4096 / 4 and 0 < families < 64 * survivors.value.size / 2
 }

@@ -6,7 +6,7 @@ import ./filling
 import ./fine { Families }
 import ./grounds { any_footing }
 import ./layout { Layout }
-import ./plan { Bench, Check }
+import ./plan { Bench, Plan }
 import ./scan
 import ./sweep { Groups, Haul, Sieve, Tools }
 import ./window { Harvest, Window, lap_size }
@@ -28,7 +28,7 @@ const pieces_each = 64
 pub type Sweeper {
   sieve: Sieve,
   crew: Crew<Tools>,
-  pub readonly checks: List<Check>,
+  pub readonly plan: Plan,
   pub readonly sieve_time: F64,      // To sieve a window.
   candidate_time: F64,               // To check one member of a family.
   survival: F64,                     // The share of the prefixes that survive.
@@ -36,22 +36,28 @@ pub type Sweeper {
   pub readonly sample_matches: Int,  // and how many of them matched.
 }
 
-// Returns none if low bits don't help with any wish. `scan_checks` are the wishes' checks.
-pub fn Sweeper.of(wishes: [Wish], scan_checks: [Check], core_count: Int) -> Sweeper? {
-  chosen = tightest_layouts(wishes)
+// Returns none if low bits don't help with any wish.
+pub fn Sweeper.of(scan_plan: Plan, core_count: Int) -> Sweeper? {
+  chosen = tightest_wishes(scan_plan.wishes)
   if chosen.is_empty() { return none }
 
-  sieve = Sieve(chosen.map(choice => choice.layout))
-  var checks = copy scan_checks, tools = Tools(sieve)
-  plan.trust_sieve(edit checks, chosen.map(choice => choice.wish_number))
+  var trusting = scan_plan.trust_sieve(chosen)
+  sieve = Sieve(trusting)
+  var tools = Tools(sieve)
   sample = take_sample(sieve, edit tools)
   var haul = Haul {}
   if sample.families > 0 {
-    tools.bench.measure(edit checks, (edit found, families) => {
+    trusting.measure(edit tools.bench, (edit found, families) => {
       _ = filling.with_families(edit found, families, 0, sample_window, 0, any_footing)
     })
 
-    sweep.check_families(checks, sample_window, edit tools.bench, edit tools.marks.value, edit haul)
+    sweep.check_families(
+      trusting,
+      sample_window,
+      edit tools.bench,
+      edit tools.marks.value,
+      edit haul,
+    )
   }
 
   survival = F64(sample.families + 1) / F64(sample.groups * (lap_size / group_count))
@@ -59,29 +65,28 @@ pub fn Sweeper.of(wishes: [Wish], scan_checks: [Check], core_count: Int) -> Swee
     sieve,
     crew: Crew(core_count, [tools]),
     sieve_time: sample.group_time * F64(group_count),
-    candidate_time: plan.seconds_each(checks),
-    checks,
+    candidate_time: plan.seconds_each(trusting.checks),
+    plan: trusting,
     survival,
     sample_seeds: F64(haul.checked + 1) / survival,
     sample_matches: haul.hits.sum(found => found.match_count()),
   }
 }
 
-data Choice { wish_number: Int, layout: Layout, share: F64 }
+data Choice { wish_number: Int, share: F64 }
 
-fn tightest_layouts(wishes: [Wish]) -> List<Choice> {
+// Returns the numbers of the wishes that low bits help with most.
+fn tightest_wishes(wishes: [Wish]) -> List<Int> {
   var choices = List<Choice>(), bench = Bench {}
   for index, wished in wishes {
-    layout = sweep.testable_part(Layout(wished)) else continue
+    layout = fine.testable_part(Layout(wished))
+    if layout.needs.is_empty() { continue }
     share = scan.share_allowed(layout, edit bench)
-    if share <= loosest_layout {
-      choices.push(Choice { wish_number: index + 1, layout, share })
-    }
+    if share <= loosest_layout { choices.push(Choice { wish_number: index + 1, share }) }
   }
 
   choices.sort_by(choice => choice.share)
-  choices.truncate(most_wishes)
-  choices
+  choices.first_items(most_wishes).map(choice => choice.wish_number)
 }
 
 data Sample { groups: Int, families: Int, group_time: F64 }
@@ -150,7 +155,7 @@ pub fn Sweeper.step(edit self, edit current: Sweep) -> Int {
     (edit tools, piece) => {
       from = first + piece * piece_size
       @sieve.haul(
-        @checks,
+        @plan,
         current.found.window,
         Groups { first: from, end: min(from + piece_size, end) },
         edit tools,

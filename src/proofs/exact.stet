@@ -188,15 +188,6 @@ proof fn row_is_split(
   }
 }
 
-// One of the candidate's anchors meets the wish.
-spec fn is_hopeful(wished: Wish, item: Item) -> Bool {
-  opaque
-
-  any anchor in 0..region_count {
-    has_bit(item.anchors, anchor) and meets_at(wished, anchor, item.entry.origin)
-  }
-}
-
 spec fn has_hope(wished: Wish, part: Part, entry: Entry) -> Bool {
   part.is_valid() and any i in part.first..part.end {
     part.found.entry(i) == entry and is_hopeful(wished, part.found.item(i))
@@ -391,18 +382,6 @@ proof fn passing_all_meets(probe: Probe, item: Item) {
   }
 
   prove meets_at(probe.wished, anchor, origin)
-}
-
-proof fn none_is_lost(probe: Probe, given: Candidates, waiting: Candidates, met: Candidates) {
-  require is_under_way(probe.wished, given, waiting, met, met.size), waiting.size == 0
-  claim every i in 0..given.size {
-    if are_anchored(given, probe.layout, given.size)
-        and meets(probe.wished, given.entry(i).origin) {
-      met.has(given.entry(i))
-    }
-  } by {
-    unfold is_hopeful(probe.wished, given.item(i))
-  }
 }
 
 spec fn Rule.is_near(self, tile: u16, region: Int, origin: Origin) -> Bool {
