@@ -46,7 +46,7 @@ pub fn Test.new(wished: Layout) -> Test {
 // Returns the anchor's notches at which the two may be near, by the neighbor's lead in phase.
 simd fn near_notches(anchor: SiteId, neighbor: SiteId, within: Steps) -> Slices {
   (from, to) = (sites.all[anchor], sites.all[neighbor])
-  (ours, theirs) = (wheel.coarse[anchor], wheel.coarse[neighbor])
+  (ours, theirs) = (wheel.all.coarse[anchor], wheel.all.coarse[neighbor])
   (our_slack, their_slack) = (from.slack(low_mask(fine_bit)), to.slack(low_mask(fine_bit)))
   (across, down) =
     (Reach(within, our_slack.x, their_slack.x), Reach(within, our_slack.y, their_slack.y))

@@ -217,11 +217,11 @@ inline fn Tries.keep_at_least(edit self, wanted: Int, site: SiteId, pairs: Pairs
   @more_than.clear()
   @more_than.grow_by(wanted * @size, 0)
   var our_xs = [u8(0); notches], our_ys = [u8(0); notches]
-  for notch in 0..notches { our_xs[notch] = wheel.fine[site].xs[notch] }
-  for notch in 0..notches { our_ys[notch] = wheel.fine[site].ys[notch] }
+  for notch in 0..notches { our_xs[notch] = wheel.all.fine[site].xs[notch] }
+  for notch in 0..notches { our_ys[notch] = wheel.all.fine[site].ys[notch] }
   edit counts = @more_than[..]
   for i in 0..pairs.size {
-    (theirs, lead) = (wheel.fine[pairs.turns[i] >> 8], Int(pairs.turns[i] % notches))
+    (theirs, lead) = (wheel.all.fine[pairs.turns[i] >> 8], Int(pairs.turns[i] % notches))
     (across, down) = (u8.wrap(pairs.gaps[i]), u8(pairs.gaps[i] >> 8))
     near = masks.bitmask_x64(notch => {
       (theirs.xs[lead + notch] -% our_xs[notch] +% across <= width)

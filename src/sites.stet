@@ -238,7 +238,7 @@ proof fn packed_offset_is_offset(draw_top: u16) {
   )
 }
 
-proof fn site_tile_adds_offset(site: Site, draw: u32) {
+pub proof fn site_tile_adds_offset(site: Site, draw: u32) {
   claim world.site_tile(site.corner, draw).x == site.corner.x + offset_of(draw).x
   claim world.site_tile(site.corner, draw).y == site.corner.y + offset_of(draw).y
 }

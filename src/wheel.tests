@@ -1,7 +1,7 @@
 test "a child's site is where its prefix's phase says" (site: SiteId, low: u16, middle: u16) {
   first = (u32(middle) << 16) | u32(low)
   jump = sites.all[site].jump
-  for (wheels, first_bit) in [(coarse[..], coarse_bit), (fine[..], fine_bit)] {
+  for (wheels, first_bit) in [(all.coarse[..], coarse_bit), (all.fine[..], fine_bit)] {
     its_phase = phase(site, u16(jump.from(first) >> 16), first_bit)
     for child in 0..notches {
       draw = jump.from(first +% (u32(child) << first_bit))
