@@ -4,12 +4,15 @@
 //
 // It works on 64 consecutive prefixes at once, with one in each byte of a vector. For a pair of
 // sites, a table gives the notches at which they're near, by the difference between their phases.
+part proofs/coarse
+
 import masks
 import cpu/simd512
-import ./layout { Layout }
-import ./rows { for_each_bit }
+import ./bit_sets { listed, members }
+import ./layout { Layout, all_allow }
+import ./meaning
 import ./sequence { low_mask }
-import ./sites { Reach, Region, Regions, for_each_region }
+import ./sites { Reach, Region, Regions }
 import ./wheel { Children, coarse_bit, fine_bit, notches }
 import ./wish { Count, Steps }
 import ./world { Kind, SiteId, region_count, site_count }
@@ -22,29 +25,92 @@ pub const most_wishes = 4
 // bytes, with notches 0 to 7 in the first row, since a vector can look 64 bytes up at once.
 type Slices = [[u8; 64]; 8]
 
-pub type Test { kind: Kind, anchors: List<Anchor> }
+pub type Test { pub readonly wished: ProofOnly<Layout>, kind: Kind, anchors: List<Anchor> }
+  claim @kind == @wished.kind
+  claim every anchor in @anchors { anchor.is_for(@wished) }
+  claim every region in 0..region_count {
+    if has_bit(@wished.anchors, region) {
+      any anchor in @anchors { anchor.region == region }
+    }
+  }
+
 type Anchor { region: Region, site: SiteId, needs: List<Need> }
-type Need { kind: Kind, wanted: Count, neighbors: List<SiteId>, tables: List<Slices> }
+
+type Need {
+  kind: Kind,
+  wanted: Count,
+  within: ProofOnly<Steps>,
+  neighbors: List<SiteId>,
+  tables: List<Slices>,
+}
 
 pub fn Test.new(wished: Layout) -> Test {
+  claim result.wished == wished
+
   var anchors = List<Anchor>()
-  for_each_region(wished.anchors, region => {
-    site = sites.id(wished.kind, region)
-    needs = wished.needs.map(need => {
-      var neighbors = List<SiteId>()
-      for_each_region(need.neighbors[region], other => neighbors.push(sites.id(need.kind, other)))
-      tables = neighbors.map(neighbor => near_notches(site, neighbor, need.within))
-      Need { kind: need.kind, wanted: need.wanted, neighbors, tables }
-    })
+  for region in members(wished.anchors) {
+    invariant every anchor in anchors { anchor.is_for(wished) }
+    invariant every done in 0..region_count {
+      if has_bit(wished.anchors, done) and not has_bit(_rest.left, done) {
+        any anchor in anchors { anchor.region == done }
+      }
+    }
 
-    anchors.push(Anchor { region, site, needs })
-  })
+    anchors.push(Anchor(wished, region))
+  }
 
-  Test { kind: wished.kind, anchors }
+  Test { wished: proof_only(wished), kind: wished.kind, anchors }
+}
+
+fn Anchor.new(wished: Layout, region: Region) -> Anchor {
+  claim result.region == region and result.is_for(wished)
+
+  site = sites.id(wished.kind, region)
+  needs = wished.needs.map(need => Need(need, wished.kind, region))
+  Anchor { region, site, needs }
+}
+
+fn Need.new(need: layout.Need, subject: Kind, region: Region) -> Need {
+  claim result.is_for(need, subject, region)
+
+  anchor = sites.id(subject, region)
+  var made = Need {
+    kind: need.kind,
+    wanted: need.wanted,
+    within: proof_only(need.within),
+    neighbors: [],
+    tables: [],
+  }
+
+  for other in members(need.neighbors[region]) {
+    invariant made.kind == need.kind and made.wanted == need.wanted and made.within == need.within
+    invariant made.has_tables(anchor)
+    invariant every bits: u32 {
+      made.count_near(anchor, bits, made.neighbors.size)
+          + _rest.remaining().count(each => need.is_near(subject, region, each, bits))
+        >= listed(need.neighbors[region]).count(each => need.is_near(subject, region, each, bits))
+    }
+
+    neighbor = sites.id(need.kind, other)
+    spec before = made
+    made.neighbors.push(neighbor)
+    made.tables.push(near_notches(anchor, neighbor, need.within))
+    proof neighbor_is_counted(before, made, need, subject, region, other)
+  }
+
+  prove every bits: u32 {
+    made.count_near(anchor, bits, made.neighbors.size) >= need.sites_near(subject, region, bits)
+  } by {
+    unfold need.sites_near(subject, region, bits)
+  }
+
+  made
 }
 
 // Returns the anchor's notches at which the two may be near, by the neighbor's lead in phase.
 simd fn near_notches(anchor: SiteId, neighbor: SiteId, within: Steps) -> Slices {
+  claim is_table(result, anchor, neighbor, within)
+
   (from, to) = (sites.all[anchor], sites.all[neighbor])
   (ours, theirs) = (wheel.all.coarse[anchor], wheel.all.coarse[neighbor])
   (our_slack, their_slack) = (from.slack(low_mask(fine_bit)), to.slack(low_mask(fine_bit)))
@@ -53,15 +119,39 @@ simd fn near_notches(anchor: SiteId, neighbor: SiteId, within: Steps) -> Slices 
   (here, there) = (from.box_corner(0, 0), to.box_corner(0, 0))
   var near: Slices = [[0; 64]; 8]
   for lead in 0..notches {
+    invariant every done in 0..lead {
+      every notch in 0..notches {
+        has_notch(near, done, notch) == may_be_near(anchor, neighbor, within, notch, done)
+      }
+    }
+
     at_notches = masks.bitmask_x64(notch => {
       across.allows(here.x +% ours.xs[notch], there.x +% theirs.xs[notch + lead])
         & down.allows(here.y +% ours.ys[notch], there.y +% theirs.ys[notch + lead])
     })
 
-    for slice in 0..8 { near[slice][lead] = u8.wrap(at_notches >> (8 * slice)) }
+    prove every notch in 0..notches {
+      has_bit(at_notches, notch) == may_be_near(anchor, neighbor, within, notch, lead)
+    } by {
+      unfold may_be_near(anchor, neighbor, within, notch, lead)
+    }
+
+    set_lane(edit near, lead, at_notches)
   }
 
   near
+}
+
+inline fn set_lane(edit slices: Slices, lane: Int, set: u64) {
+  require 0 <= lane < 64
+  claim every each in 0..64 {
+    every notch in 0..notches {
+      has_notch(slices, each, notch)
+        == if each == lane { has_bit(set, notch) } else { has_notch(old slices, each, notch) }
+    }
+  }
+
+  for slice in 0..8 { slices[slice][lane] = u8.wrap(set >> (8 * slice)) }
 }
 
 // The prefixes that have survived. Each is held as the low 32 bits of its first seed, with the
@@ -75,18 +165,55 @@ pub data Survivors {
 // That's all the children of a group, and some that were there before.
 pub const survivor_room = group_size * notches + 1024
 
+// The survivor is the 26-bit prefix of these bits, counting from `base`, and has all of the anchors
+// that the wishes allow with them.
+pub spec fn Survivors.leads_to(self, i: Int, wishes: [Layout], base: u32, bits: u32) -> Bool {
+  0 <= i < survivor_room
+    and @firsts[i] == base +% ((bits -% base) % (1 << fine_bit))
+    and every number in 0..min(wishes.size, most_wishes) {
+      wishes[number].is_covered(@anchors[number][i], bits)
+    }
+}
+
+pub spec fn Survivors.has(self, wishes: [Layout], base: u32, bits: u32) -> Bool {
+  any i in 0..@size { @leads_to(i, wishes, base, bits) }
+}
+
+// Which of the prefixes from `first` on these bits begin with, and which child of it.
+pub spec fn lane_of(first: u32, bits: u32) -> Int { (bits -% first) % (1 << coarse_bit) }
+pub spec fn child_of(first: u32, bits: u32) -> Int { (bits -% first) / (1 << coarse_bit) % notches }
+
+pub spec fn are_for(tests: [Test], wishes: [Layout]) -> Bool {
+  tests.size == wishes.size
+    and every number in 0..tests.size { tests[number].wished == wishes[number] }
+}
+
 // Scratch space for a group.
 pub type Group {
-  first: u32 = 0,
-  phases: [[u8; group_size]; site_count] = [[0; group_size]; site_count],
-  has_phases: [Bool; 6] = [false; 6],  // By kind.
+  phases: Phases = Phases {},
 
   // The notches at which each anchor passed, by wish and then by region.
-  passed: [[Slices; region_count]; most_wishes] = [[[[0; 64]; 8]; region_count]; most_wishes],
+  passed: [Passed; most_wishes] = [[[[0; 64]; 8]; region_count]; most_wishes],
 
   // The children that survived.
-  listed_lanes: [u8; group_size * notches] = [0; group_size * notches],
-  listed_children: [u8; group_size * notches] = [0; group_size * notches],
+  listed: Listed = Listed {},
+}
+
+type Passed = [Slices; region_count]
+
+// Each site's phase in each of the prefixes from `first` on, for the kinds that have been needed.
+type Phases {
+  by_site: [[u8; group_size]; site_count] = [[0; group_size]; site_count],
+  first: u32 = 0,
+  has_kind: [Bool; 6] = [false; 6],
+}
+  claim every site in 0..site_count {
+    if @has_kind[kind_number(site)] { are_phases(@by_site[site], site, @first) }
+  }
+
+data Listed {
+  lanes: [u8; group_size * notches] = [0; group_size * notches],
+  children: [u8; group_size * notches] = [0; group_size * notches],
 }
 
 pub fn Group.new() -> Group { Group {} }
@@ -100,176 +227,636 @@ pub simd fn Group.sift(
   edit survivors: Survivors,
 ) {
   require tests.size <= most_wishes
+  spec wishes = tests.map(test => test.wished)
+  claim survivors.extends(old survivors)
+  claim every bits: u32 {
+    if lane_of(first, bits) < group_size
+        and has_bit(among, child_of(first, bits))
+        and all_allow(wishes, bits) {
+      survivors.has(wishes, first, bits)
+    }
+  }
 
   simd512.enable()
-  (@first, @has_phases) = (first, [false; 6])
+  @phases.begin(first)
   var passing = [among; group_size], with_children: [Regions; most_wishes] = [0; most_wishes]
   for number, test in tests {
-    var at_any_anchor = [u64(0); group_size]
-    @find_phases(test.kind)
-    for anchor in test.anchors {
-      if not @try_anchor(anchor, number, edit at_any_anchor) { continue }
-      with_children[number] |= u16(1) << anchor.region
+    invariant @phases.first == first
+    invariant every done in 0..number {
+      @phases.has_kind[Int(tests[done].kind)]
+        and has_passed(@passed[done], with_children[done], wishes[done], first)
     }
 
+    invariant has_wanted(passing, wishes, first, among)
+
+    var at_any_anchor = [u64(0); group_size]
+    with_children[number] = test.try_anchors(edit @phases, edit @passed[number], edit at_any_anchor)
+    spec before = passing
     for lane in 0..group_size { passing[lane] &= at_any_anchor[lane] }
-    if masks.bitmask_x64(lane => passing[lane] != 0) == 0 { return }
+    proof wanted_stay(before, passing, at_any_anchor, wishes, number, first, among)
+    if masks.bitmask_x64(lane => passing[lane] != 0) == 0 {
+      prove every lane in 0..group_size { passing[lane] == 0 }
+      return
+    }
+  }
+
+  count = @listed.set(passing)
+  var at: Size = 0
+  while at < count {
+    invariant survivors.size == (old survivors).size and survivors.extends(old survivors)
+    invariant every k in 0..min(at, count) {
+      survivors.is_child(survivors.size + k, wishes, first, @listed.lanes[k], @listed.children[k])
+    }
+
+    var lanes = [u8(0); 64], children = [u8(0); 64]
+    for i in 0..64 { lanes[i] = @listed.lanes[at + i] }
+    for i in 0..64 { children[i] = @listed.children[at + i] }
+    spec before = survivors
+    @write_children(tests, with_children, lanes, children, edit survivors, survivors.size + at)
+    prove every k in 0..at {
+      survivors.is_child(survivors.size + k, wishes, first, @listed.lanes[k], @listed.children[k])
+    } by {
+      child_stays(
+        before,
+        survivors,
+        survivors.size + at,
+        survivors.size + k,
+        wishes,
+        first,
+        @listed.lanes[k],
+        @listed.children[k],
+      )
+    }
+
+    prove every k in at..at + 64 {
+      lanes[k - at] == @listed.lanes[k] and children[k - at] == @listed.children[k]
+    }
+
+    at += 64
+  }
+
+  spec written = survivors
+  survivors.size += count
+  proof listed_survive(written, survivors, @listed, count, passing, wishes, first, among)
+}
+
+// The survivors that it had before are still there.
+pub spec fn Survivors.extends(self, before: Survivors) -> Bool {
+  @size >= before.size and @is_same_before(before, before.size)
+}
+
+pub spec fn Survivors.is_same_before(self, other: Survivors, end: Int) -> Bool {
+  every i in 0..min(end, survivor_room) {
+    @firsts[i] == other.firsts[i]
+      and every number in 0..most_wishes { @anchors[number][i] == other.anchors[number][i] }
+  }
+}
+
+// Lists each prefix's children, and returns how many there are.
+inline fn Listed.set(edit self, passing: [Children; group_size]) -> Size {
+  claim result <= group_size * notches
+  claim every lane in 0..group_size {
+    every child in 0..notches {
+      if has_bit(passing[lane], child) { @has(result, lane, child) }
+    }
   }
 
   var count: Size = 0
-  for_each_bit(masks.bitmask_x64(lane => passing[lane] != 0), lane => {
-    for_each_bit(passing[lane], child => {
-      (@listed_lanes[count], @listed_children[count]) = (u8(lane), u8(child))
-      count += 1
-    })
-  })
-
-  for at in 0..count by 64 {
-    var lanes = [u8(0); 64], children = [u8(0); 64]
-    for i in 0..64 { lanes[i] = @listed_lanes[at + i] }
-    for i in 0..64 { children[i] = @listed_children[at + i] }
-    edit firsts = survivors.firsts[survivors.size + at..][..64]
-    for i in 0..64 {
-      firsts[i] = first +% u32(lanes[i]) +% (u32(children[i]) << coarse_bit)
+  for lane in members(masks.bitmask_x64(lane => passing[lane] != 0)) {
+    invariant count <= group_size * notches
+    invariant every done in 0..group_size {
+      every child in 0..notches {
+        if has_bit(passing[done], child) and not has_bit(_rest.left, done) {
+          @has(count, done, child)
+        }
+      }
     }
 
-    for number, test in tests {
-      anchors = @anchors_of(test.kind, number, with_children[number], lanes, children)
-      edit listed = survivors.anchors[number][survivors.size + at..][..64]
-      for i in 0..64 { listed[i] = anchors[i] }
-    }
+    count = @add(count, lane, passing[lane])
   }
 
-  survivors.size += count
+  count
+}
+
+inline fn Listed.add(edit self, at: Size, lane: bit_sets.Member, children: Children) -> Size {
+  proved require at <= group_size * notches
+  claim at <= result <= group_size * notches
+  claim every k in 0..at {
+    @lanes[k] == (old @lanes)[k] and @children[k] == (old @children)[k]
+  }
+
+  claim every child in 0..notches {
+    if has_bit(children, child) { @has(result, lane, child) }
+  }
+
+  var count = at
+  for child in members(children) {
+    invariant at <= count <= group_size * notches
+    invariant every k in 0..at {
+      @lanes[k] == (old @lanes)[k] and @children[k] == (old @children)[k]
+    }
+
+    invariant every done in 0..notches {
+      if has_bit(children, done) and not has_bit(_rest.left, done) { @has(count, lane, done) }
+    }
+
+    (@lanes[count], @children[count]) = (u8(lane), u8(child))
+    count += 1
+  }
+
+  count
+}
+
+// Writes 64 children of any of the prefixes, with their anchors, from `at` on.
+inline fn Group.write_children(
+  self,
+  tests: [Test],
+  with_children: [Regions; most_wishes],
+  lanes: [u8; 64],
+  children: [u8; 64],
+  edit survivors: Survivors,
+  at: Size,
+) {
+  require tests.size <= most_wishes
+  spec wishes = tests.map(test => test.wished)
+  proved require every number in 0..tests.size {
+    @phases.has_kind[Int(tests[number].kind)]
+      and has_passed(@passed[number], with_children[number], wishes[number], @phases.first)
+  }
+
+  claim survivors.size == (old survivors).size and survivors.is_same_before(old survivors, at)
+  claim every k in at..at + 64 {
+    survivors.is_child(k, wishes, @phases.first, lanes[k - at], children[k - at])
+  }
+
+  first = @phases.first
+  edit firsts = survivors.firsts[at..][..64]
+  for i in 0..64 {
+    firsts[i] = first +% u32(lanes[i]) +% (u32(children[i]) << coarse_bit)
+  }
+
+  for number, test in tests {
+    invariant survivors.is_same_before(old survivors, at)
+    invariant every done in 0..number {
+      every k in at..at + 64 {
+        covers_child(
+          survivors.anchors[done][k],
+          wishes[done],
+          first,
+          lanes[k - at],
+          children[k - at],
+        )
+      }
+    }
+
+    anchors =
+      anchors_of(@phases, @passed[number], test.kind, with_children[number], lanes, children)
+    prove every i in 0..64 {
+      covers_child(anchors[i], wishes[number], first, lanes[i], children[i])
+    } by {
+      passed_covers_child(
+        @passed[number],
+        with_children[number],
+        wishes[number],
+        first,
+        anchors[i],
+        lanes[i],
+        children[i],
+      )
+    }
+
+    edit listed = survivors.anchors[number][at..][..64]
+    for i in 0..64 { listed[i] = anchors[i] }
+  }
 }
 
 const bits_of_byte: [u8; 8] = [1, 2, 4, 8, 16, 32, 64, 128]
 
 // Returns which of the regions have a wish's anchor, for 64 children of any of the prefixes.
-inline fn Group.anchors_of(
-  self,
+inline fn anchors_of(
+  phases: Phases,
+  passed: Passed,
   kind: Kind,
-  number: Int,
   regions: Regions,
   lanes: [u8; 64],
   children: [u8; 64],
 ) -> [Regions; 64] {
-  var anchors = [u16(0); 64]
-  for_each_region(regions, region => {
-    phases = @phases[sites.id(kind, region)]
-    passed = @passed[number][region]
-    var notches_at = [u8(0); 64], bytes = [u8(0); 64]
-    for i in 0..64 {
-      notches_at[i] = (children[i] +% phases[Int(lanes[i] & 63)]) & 63
+  proved require phases.has_kind[Int(kind)]
+  claim every i in 0..64 {
+    every region in 0..region_count {
+      if has_bit(regions, region)
+          and has_child(
+            passed[region],
+            sites.id(kind, region),
+            phases.first,
+            lanes[i] % 64,
+            children[i],
+          ) {
+        has_bit(result[i], region)
+      }
     }
+  }
 
-    for slice in 0..8 {
-      for i in 0..64 {
-        byte = passed[slice][Int(lanes[i] & 63)]
-        bytes[i] = if notches_at[i] >= u8(8 * slice) { byte } else { bytes[i] }
+  var anchors = [u16(0); 64]
+  for region in members(regions) {
+    invariant every i in 0..64 {
+      every done in 0..region_count {
+        if has_bit(regions, done)
+            and not has_bit(_rest.left, done)
+            and has_child(
+              passed[done],
+              sites.id(kind, done),
+              phases.first,
+              lanes[i] % 64,
+              children[i],
+            ) {
+          has_bit(anchors[i], done)
+        }
       }
     }
 
-    chosen = masks.bitmask_x64(i => bytes[i] & bits_of_byte[Int(notches_at[i] & 7)] != 0)
+    site = sites.id(kind, region)
+    prove kind_number(site) == Int(kind)
+    chosen = children_in(passed[region], phases.by_site[site], lanes, children)
+    prove every i in 0..64 {
+      has_bit(chosen, i)
+        == has_child(passed[region], site, phases.first, lanes[i] % 64, children[i])
+    }
+
     bit = u16(1) << region
     for i in 0..64 {
       anchors[i] = if (chosen >> i) & 1 != 0 { anchors[i] | bit } else { anchors[i] }
     }
-  })
+  }
 
   anchors
 }
 
-inline fn Group.find_phases(edit self, kind: Kind) {
-  if @has_phases[Int(kind)] { return }
+// Returns which of 64 children are at one of their prefixes' notches.
+inline fn children_in(
+  slices: Slices,
+  phases: [u8; group_size],
+  lanes: [u8; 64],
+  children: [u8; 64],
+) -> u64 {
+  claim every i in 0..64 {
+    has_bit(result, i)
+      == has_notch(slices, lanes[i] % 64, (phases[lanes[i] % 64] + children[i]) % notches)
+  }
 
-  @has_phases[Int(kind)] = true
+  var notches_at = [u8(0); 64], bytes = [u8(0); 64]
+  for i in 0..64 {
+    notches_at[i] = (children[i] +% phases[Int(lanes[i] & 63)]) & 63
+  }
+
+  for slice in 0..8 {
+    invariant every i in 0..64 {
+      slice == 0 or bytes[i] == slices[min(notches_at[i] / 8, slice - 1)][lanes[i] % 64]
+    }
+
+    for i in 0..64 {
+      byte = slices[slice][Int(lanes[i] & 63)]
+      bytes[i] = if notches_at[i] >= u8(8 * slice) { byte } else { bytes[i] }
+    }
+  }
+
+  masks.bitmask_x64(i => bytes[i] & bits_of_byte[Int(notches_at[i] & 7)] != 0)
+}
+
+inline fn Phases.begin(edit self, first: u32) {
+  claim @first == first
+
+  (@first, @has_kind) = (first, [false; 6])
+}
+
+inline fn Phases.find(edit self, kind: Kind) {
+  claim @has_kind[Int(kind)] and @keeps(old self)
+
+  if @has_kind[Int(kind)] { return }
+
   var firsts = [u32(0); group_size]
   for lane in 0..group_size { firsts[lane] = @first +% u32(lane) }
-  for_each_region(sites.regions_with(kind), region => {
-    site = sites.id(kind, region)
-    jump = sites.all[site].jump
-    var tops = [u16(0); group_size]
-    for lane in 0..group_size { tops[lane] = u16(jump.from(firsts[lane]) >> 16) }
-    for lane in 0..group_size {
-      @phases[site][lane] = u8(wheel.phase(site, tops[lane], coarse_bit))
+  for region in members(sites.regions_with(kind)) {
+    invariant every site in 0..site_count {
+      if @has_kind[kind_number(site)]
+          or kind_number(site) == Int(kind) and not has_bit(_rest.left, world.region_of(site)) {
+        are_phases(@by_site[site], site, @first)
+      }
     }
-  })
+
+    site = sites.id(kind, region)
+    find_phases(edit @by_site[site], site, firsts, proof_only(@first))
+  }
+
+  @has_kind[Int(kind)] = true
+}
+
+inline fn find_phases(
+  edit phases: [u8; group_size],
+  site: SiteId,
+  firsts: [u32; group_size],
+  first: ProofOnly<u32>,
+) {
+  proved require every lane in 0..group_size { firsts[lane] == first +% u32(lane) }
+  claim are_phases(phases, site, first)
+
+  jump = sites.all[site].jump
+  var tops = [u16(0); group_size]
+  for lane in 0..group_size { tops[lane] = u16(jump.from(firsts[lane]) >> 16) }
+  for lane in 0..group_size { phases[lane] = u8(wheel.phase(site, tops[lane], coarse_bit)) }
+  prove every lane in 0..group_size {
+    phases[lane] == wheel.phase_of(site, firsts[lane], coarse_bit)
+  } by {
+    unfold wheel.phase_of(site, firsts[lane], coarse_bit)
+  }
+}
+
+// Adds the children in which an anchor has enough neighbors, and returns the anchors that have any.
+inline fn Test.try_anchors(
+  self,
+  edit phases: Phases,
+  edit passed: Passed,
+  edit children: [Children; group_size],
+) -> Regions {
+  claim phases.keeps(old phases) and phases.has_kind[Int(@kind)]
+  claim has_passed(passed, result, @wished, phases.first)
+  claim has_allowed(children, @wished, phases.first)
+
+  var with_children: Regions = 0
+  phases.find(@kind)
+  for done, anchor in @anchors {
+    invariant phases.keeps(old phases) and phases.has_kind[Int(@kind)]
+    invariant every i in 0..done {
+      is_recorded(
+        passed[@anchors[i].region],
+        has_bit(with_children, @anchors[i].region),
+        children,
+        @wished,
+        @anchors[i].region,
+        phases.first,
+      )
+    }
+
+    spec (was_passed, had_children, had_regions) = (passed, children, with_children)
+    has_children = anchor.add_children(
+      edit phases,
+      edit passed[anchor.region],
+      edit children,
+      proof_only(@wished),
+    )
+    if has_children { with_children |= u16(1) << anchor.region }
+    prove every region in 0..region_count {
+      if region == anchor.region
+          or is_recorded(
+            was_passed[region],
+            has_bit(had_regions, region),
+            had_children,
+            @wished,
+            region,
+            phases.first,
+          ) {
+        is_recorded(
+          passed[region],
+          has_bit(with_children, region),
+          children,
+          @wished,
+          region,
+          phases.first,
+        )
+      }
+    }
+  }
+
+  with_children
 }
 
 // Adds the children in which the anchor has enough neighbors, or returns false if there are none.
-inline fn Group.try_anchor(
-  edit self,
-  anchor: Anchor,
-  number: Int,
+inline fn Anchor.add_children(
+  self,
+  edit phases: Phases,
+  edit passed: Slices,
   edit children: [Children; group_size],
+  wished: ProofOnly<Layout>,
 ) -> Bool {
+  proved require @is_for(wished), phases.has_kind[Int(wished.kind)]
+  claim phases.keeps(old phases)
+  claim every lane in 0..group_size {
+    every child in 0..notches {
+      if has_bit((old children)[lane], child) { has_bit(children[lane], child) }
+    }
+  }
+
+  claim is_recorded(passed, result, children, wished, @region, phases.first)
+
+  prove kind_number(@site) == Int(wished.kind)
   var passing: Slices = [[255; 64]; 8]
-  for need in anchor.needs {
-    @find_phases(need.kind)
+  for done, need in @needs {
+    invariant phases.keeps(old phases)
+    invariant every bits: u32 {
+      if lane_of(phases.first, bits) < group_size and wished.allows(@region, bits) {
+        has_seed(passing, @site, phases.first, bits)
+      }
+    }
+
+    phases.find(need.kind)
+    prove need.is_for(wished.needs[done], wished.kind, @region)
 
     // The usual counts get code of their own, which keeps them in registers.
     match need.wanted {
-      1 => @keep_enough<1>(edit passing, anchor.site, need, 1)
-      2 => @keep_enough<2>(edit passing, anchor.site, need, 2)
-      else => @keep_enough<region_count>(edit passing, anchor.site, need, need.wanted)
+      1 => need.keep_enough<1>(edit passing, phases, @site, 1)
+      2 => need.keep_enough<2>(edit passing, phases, @site, 2)
+      else => need.keep_enough<region_count>(edit passing, phases, @site, need.wanted)
     }
 
-    var in_any_slice = [u8(0); 64]
-    for slice in 0..8 {
-      for lane in 0..64 { in_any_slice[lane] |= passing[slice][lane] }
-    }
-
-    if masks.bitmask_x64(lane => in_any_slice[lane] != 0) == 0 { return false }
+    if is_empty(passing) { return false }
   }
 
-  @passed[number][anchor.region] = passing
-  whole = joined(passing)
-  var phases = [u64(0); group_size]
-  for lane in 0..group_size { phases[lane] = @phases[anchor.site][lane] }
-  for lane in 0..group_size {
-    children[lane] |= wheel.children_at(whole[lane], phases[lane])
-  }
-
+  passed = passing
+  add_at_notches(edit children, passing, phases.by_site[@site])
   true
 }
 
-// Keeps the notches at which at least `wanted` of the neighbors are near.
-inline fn Group.keep_enough<room>(
-  self,
-  edit passing: Slices,
-  anchor: SiteId,
-  need: Need,
-  wanted: Count,
-) {
-  var more_than: [Slices; room] = [[[0; 64]; 8]; room]
-  for i, neighbor in need.neighbors {
-    table = need.tables[i]
-    var leads = [u8(0); 64]
-    for lane in 0..64 {
-      leads[lane] = @phases[neighbor][lane] -% @phases[anchor][lane]
+inline fn is_empty(slices: Slices) -> Bool {
+  claim if result {
+    every lane in 0..64 {
+      every notch in 0..notches { not has_notch(slices, lane, notch) }
+    }
+  }
+
+  var in_any_slice = [u8(0); 64]
+  for slice in 0..8 {
+    invariant every lane in 0..64 {
+      if in_any_slice[lane] == 0 {
+        every done in 0..slice { slices[done][lane] == 0 }
+      }
     }
 
-    for slice in 0..8 {
-      var near = [u8(0); 64]
-      for lane in 0..64 { near[lane] = table[slice][Int(leads[lane] & 63)] }
-      for count in reverse 1..wanted {
-        for lane in 0..64 {
-          more_than[count][slice][lane] |= more_than[count - 1][slice][lane] & near[lane]
-        }
-      }
+    for lane in 0..64 { in_any_slice[lane] |= slices[slice][lane] }
+  }
 
-      for lane in 0..64 { more_than[0][slice][lane] |= near[lane] }
+  masks.bitmask_x64(lane => in_any_slice[lane] != 0) == 0
+}
+
+// Adds the children that are at these notches.
+inline fn add_at_notches(
+  edit children: [Children; group_size],
+  slices: Slices,
+  phases: [u8; group_size],
+) {
+  claim every lane in 0..group_size {
+    every child in 0..notches {
+      has_bit(children[lane], child)
+        == (has_bit((old children)[lane], child)
+          or has_notch(slices, lane, (phases[lane] + child) % notches))
+    }
+  }
+
+  whole = joined(slices)
+  var wide_phases = [u64(0); group_size]
+  for lane in 0..group_size { wide_phases[lane] = phases[lane] }
+  for lane in 0..group_size {
+    children[lane] |= wheel.children_at(whole[lane], wide_phases[lane])
+  }
+}
+
+// Keeps the notches at which at least `wanted` of the neighbors are near.
+inline fn Need.keep_enough<room>(
+  self,
+  edit passing: Slices,
+  phases: Phases,
+  anchor: SiteId,
+  wanted: Count,
+) {
+  proved require wanted <= room,
+    @has_tables(anchor),
+    phases.has_kind[Int(@kind)],
+    phases.has_kind[kind_number(anchor)]
+  claim every bits: u32 {
+    if has_seed(old passing, anchor, phases.first, bits)
+        and @count_near(anchor, bits, @neighbors.size) >= wanted {
+      has_seed(passing, anchor, phases.first, bits)
+    }
+  }
+
+  var more_than: [Slices; room] = [[[0; 64]; 8]; room]
+  for i, neighbor in @neighbors {
+    invariant @has_counted(more_than, wanted, anchor, phases.first, i)
+
+    var leads = [u8(0); 64]
+    for lane in 0..64 {
+      leads[lane] = phases.by_site[neighbor][lane] -% phases.by_site[anchor][lane]
+    }
+
+    spec before = more_than
+    count_one_more<room>(edit more_than, wanted, @tables[i], leads)
+    proof one_more_is_counted(self, before, more_than, wanted, anchor, phases, i, leads)
+  }
+
+  keep_common(edit passing, more_than[wanted - 1])
+}
+
+// `more_than[n]` has the notches at which over n of the neighbors so far are near.
+inline fn count_one_more<room>(
+  edit more_than: [Slices; room],
+  wanted: Count,
+  table: Slices,
+  leads: [u8; 64],
+) {
+  proved require wanted <= room
+  claim every count in 0..wanted {
+    every slice in 0..8 {
+      every lane in 0..64 {
+        more_than[count][slice][lane] == counted(old more_than, table, leads, count, slice, lane)
+      }
     }
   }
 
   for slice in 0..8 {
-    for lane in 0..64 { passing[slice][lane] &= more_than[wanted - 1][slice][lane] }
+    invariant every count in 0..wanted {
+      every each in 0..8 {
+        every lane in 0..64 {
+          more_than[count][each][lane]
+            == if each < slice {
+              counted(old more_than, table, leads, count, each, lane)
+            } else {
+              (old more_than)[count][each][lane]
+            }
+        }
+      }
+    }
+
+    var near = [u8(0); 64]
+    for lane in 0..64 { near[lane] = table[slice][Int(leads[lane] & 63)] }
+    for count in reverse 1..wanted {
+      invariant every other in 0..wanted {
+        every each in 0..8 {
+          every lane in 0..64 {
+            more_than[other][each][lane]
+              == if each < slice or each == slice and other >= count {
+                counted(old more_than, table, leads, other, each, lane)
+              } else {
+                (old more_than)[other][each][lane]
+              }
+          }
+        }
+      }
+
+      more_than[count][slice] =
+        either(more_than[count][slice], both(more_than[count - 1][slice], near))
+    }
+
+    more_than[0][slice] = either(more_than[0][slice], near)
   }
+}
+
+inline fn keep_common(edit slices: Slices, others: Slices) {
+  claim every lane in 0..64 {
+    every notch in 0..notches {
+      has_notch(slices, lane, notch)
+        == (has_notch(old slices, lane, notch) and has_notch(others, lane, notch))
+    }
+  }
+
+  for slice in 0..8 {
+    invariant every each in 0..8 {
+      every lane in 0..64 {
+        slices[each][lane]
+          == if each < slice {
+            (old slices)[each][lane] & others[each][lane]
+          } else {
+            (old slices)[each][lane]
+          }
+      }
+    }
+
+    slices[slice] = both(slices[slice], others[slice])
+  }
+}
+
+inline fn both(a: [u8; 64], b: [u8; 64]) -> [u8; 64] {
+  claim every lane in 0..64 { result[lane] == a[lane] & b[lane] }
+
+  var row = [u8(0); 64]
+  for lane in 0..64 { row[lane] = a[lane] & b[lane] }
+  row
+}
+
+inline fn either(a: [u8; 64], b: [u8; 64]) -> [u8; 64] {
+  claim every lane in 0..64 { result[lane] == a[lane] | b[lane] }
+
+  var row = [u8(0); 64]
+  for lane in 0..64 { row[lane] = a[lane] | b[lane] }
+  row
 }
 
 // Puts each lane's eight bytes together.
 inline fn joined(slices: Slices) -> [u64; 64] {
+  claim every lane in 0..64 {
+    every notch in 0..notches {
+      has_bit(result[lane], notch) == has_notch(slices, lane, notch)
+    }
+  }
+
   var pairs = [[u16(0); 64]; 4], fours = [[u32(0); 64]; 2], whole = [u64(0); 64]
   for i in 0..4 {
     for lane in 0..64 {

@@ -238,6 +238,13 @@ pub spec fn Layout.is_covered(self, anchors: Regions, bits: u32) -> Bool {
   }
 }
 
+// Each wish has an anchor with these bits. Early rejection mustn't discard such a seed.
+pub spec fn all_allow(wishes: [Layout], bits: u32) -> Bool {
+  every wished in wishes {
+    any anchor in 0..region_count { wished.allows(anchor, bits) }
+  }
+}
+
 // Returns the anchors that have enough neighbors, for a seed in each lane. `ours` and `theirs` are
 // scratch space.
 pub inline fn Layout.anchors_for(
