@@ -209,9 +209,14 @@ proof fn placer_finds_tile(site: Site, low: u16, middle: u16) {
   spec draw = site.jump.from(joined(low, middle))
   claim unpacked(Placer(site).tile(low, middle)) == world.site_tile(site.corner, draw)
 
-  prove Placer(site).jump() == site.jump
-  prove Placer(site).draw_top(low, middle) == draw >> 16
+  placer_finds_draw(site, low, middle)
   draw_top_decides_tile(site, draw)
+}
+
+pub proof fn placer_finds_draw(site: Site, low: u16, middle: u16) {
+  claim Placer(site).draw_top(low, middle) == site.jump.from(joined(low, middle)) >> 16
+
+  prove Placer(site).jump() == site.jump
 }
 
 // The tile that a placer finds from the top half of a draw.
