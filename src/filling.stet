@@ -132,12 +132,16 @@ inline fn add_run_bits(edit found: Candidates, size: Count, middle: u16) {
 // Some families' members, in up to 64 laps of a window.
 pub spec data Laps { families: Families, searched: Window, first_lap: Int }
 
-// The seed that has this tag, if it's in the window.
-pub spec fn Laps.member(self, tag: u16) -> Seed? {
+pub spec fn Laps.seed_of(self, tag: u16) -> Int {
   number = tag / most_rows
   offset = window.offset_from(@searched.from, @families.lows[number], @families.middles[number])
-  seed = @searched.from + (@first_lap + tag % most_rows) * lap_size + offset
-  if number < @families.size and @searched.from <= seed < @searched.before {
+  @searched.from + (@first_lap + tag % most_rows) * lap_size + offset
+}
+
+// The seed that has this tag, if it's in the window.
+pub spec fn Laps.member(self, tag: u16) -> Seed? {
+  seed = @seed_of(tag)
+  if tag / most_rows < @families.size and @searched.from <= seed < @searched.before {
     Seed(seed)
   } else {
     none

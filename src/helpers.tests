@@ -1,9 +1,10 @@
 // The slow and obvious search that the real one is compared with, and wishes to compare them on.
 import sim
+import ./bit_sets { members }
 import ./layout { Layout }
 import ./plan { Plan }
 import ./sequence { Depth }
-import ./sites { Reach, Regions, Site, for_each_region }
+import ./sites { Reach, Regions, Site }
 import ./terrain { Seed }
 import ./wish { Clause, Steps, Thing, Wish, steps_between }
 import ./world { Landmark }
@@ -57,7 +58,7 @@ pub fn any_seed() -> Seed { (Sim.below(1 << 24) << 24) | Sim.below(1 << 24) }
 // Returns the anchors whose boxes have enough others near, going by a prefix's lowest bits.
 pub fn plain_anchors(wished: Layout, prefix: u32, depth: Depth) -> Regions {
   var anchors: Regions = 0
-  for_each_region(wished.anchors, region => {
+  for region in members(wished.anchors) {
     anchor = sites.at(wished.kind, region)
     has_enough = wished.needs.all(need => {
       others = sites.all.filter(site => site.kind == need.kind and site != anchor)
@@ -65,7 +66,7 @@ pub fn plain_anchors(wished: Layout, prefix: u32, depth: Depth) -> Regions {
     })
 
     if has_enough { anchors |= u16(1) << region }
-  })
+  }
 
   anchors
 }

@@ -26,14 +26,6 @@ pub inline fn first_lanes(count: Int) -> Lanes {
   if count >= lanes { u32.max_value() } else { (u32(1) << count) - 1 }
 }
 
-pub inline fn for_each_bit(bits: u64, visit: fn(Int)) {
-  var left = bits
-  while left != 0 {
-    visit(left.trailing_zeros())
-    left &= left - 1
-  }
-}
-
 // Looks a number up in a row, by the index's lowest five bits.
 pub inline fn look_up(table: Row, index: u16) -> u16 { table[Int(index & 31)] }
 

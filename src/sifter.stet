@@ -51,7 +51,7 @@ pub fn Sifter.is_possible(self) -> Bool { @scan_plan is not none }
 
 // Returns the checks that are run, in order.
 pub fn Sifter.checks(self) -> [Check] {
-  if @tally is not none and @sweeper is some(sweeping) { return sweeping.plan.checks }
+  if @tally is not none and @sweeper is some(sweeping) { return sweeping.sieve.plan.checks }
   if @scan_plan is some(scanning) { scanning.checks } else { [] }
 }
 
@@ -67,7 +67,7 @@ pub fn Sifter.sift(
 
   if not @is_possible() { return Batch { seeds: [], end: before } }
   if @stage is :scanning and @window_size(before - from, demand) is some(size) {
-    @stage = :sweeping(Sweep(Window { from, before: from + size }))
+    @stage = :sweeping(Sweep(@wishes, Window { from, before: from + size }))
     @scanners = Crew(@scanners.size)  // This frees their memory.
   }
 

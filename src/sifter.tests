@@ -28,7 +28,7 @@ test "a window's matches come in order, between those of the batches around it" 
   var sifter = Sifter(wishes)
   sifter.sweeper = Sweeper.of(plan_for(wishes), 4)
   (from, size) = (3 << 40, 3 << 20)
-  sifter.stage = :sweeping(Sweep(Window { from, before: from + size }, first_group: 16_383))
+  sifter.stage = :sweeping(Sweep(wishes, Window { from, before: from + size }, first_group: 16_383))
   var expected = List<Seed>()
   for end in [1 << 20, 2 << 20, size] {
     expected.append(plain_search(wishes, from + end - 64, from + end))

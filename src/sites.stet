@@ -3,7 +3,7 @@
 // A draw's lowest used bits choose the largest halves of a region. So a prefix, which is a seed's
 // lowest bits, puts each site in a box, and each further bit halves that box.
 import ./meaning
-import ./rows { Row, for_each_bit, lanes, look_up, row_of }
+import ./rows { Row, lanes, look_up, row_of }
 import ./sequence { Depth, Jump, low_mask }
 import ./terrain { Seed, Tile }
 import ./wish { Steps }
@@ -78,10 +78,6 @@ pub inline fn id(kind: Kind, region: Region) -> SiteId {
 }
 
 pub fn at(kind: Kind, region: Region) -> Site { all[id(kind, region)] }
-
-pub inline fn for_each_region(regions: Regions, visit: fn(Region)) {
-  for_each_bit(regions, bit => visit(bit))
-}
 
 // A tile, or a distance along each axis, in bytes, so that a vector holds many.
 pub data Point { x: u8, y: u8 }

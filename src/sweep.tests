@@ -1,7 +1,7 @@
 import sim
 import ./helpers { any_seed, plain_search, plan_for, tight_wish }
 import ./scan
-import ./terrain { Seed, seed_count }
+import ./terrain { seed_count }
 import ./window { Harvest, lap_size }
 import ./wish { Wish }
 import ./wording
@@ -9,7 +9,7 @@ import ./wording
 fn first_haul(checks: Plan, searched: Window) -> Haul {
   sieve = Sieve(checks)
   var tools = Tools(sieve)
-  sieve.haul(checks, searched, Groups { first: 0, end: 1 }, edit tools)
+  sieve.haul(searched, Groups { first: 0, end: 1 }, edit tools)
 }
 
 // Returns the matches whose prefixes are in the window's first group.

@@ -8,8 +8,9 @@ import ./grounds { any_footing }
 import ./layout { Layout }
 import ./plan { Bench, Plan }
 import ./scan
-import ./sweep { Groups, Haul, Sieve, Tools }
-import ./window { Harvest, Window, lap_size }
+import ./sweep { Groups, Haul, Sieve, Tools, group_of, is_match_in }
+import ./terrain { Seed }
+import ./window { Harvest, Hit, Window, lap_size }
 import ./wish { Wish }
 
 // A wish is left out of the sieve if its layout lets more than this share of the seeds through.
@@ -26,9 +27,8 @@ const pieces_each = 64
 
 // The times are in seconds, on one core.
 pub type Sweeper {
-  sieve: Sieve,
+  pub readonly sieve: Sieve,
   crew: Crew<Tools>,
-  pub readonly plan: Plan,
   pub readonly sieve_time: F64,      // To sieve a window.
   candidate_time: F64,               // To check one member of a family.
   survival: F64,                     // The share of the prefixes that survive.
@@ -41,35 +41,30 @@ pub fn Sweeper.of(scan_plan: Plan, core_count: Int) -> Sweeper? {
   chosen = tightest_wishes(scan_plan.wishes)
   if chosen.is_empty() { return none }
 
-  var trusting = scan_plan.trust_sieve(chosen)
-  sieve = Sieve(trusting)
-  var tools = Tools(sieve)
+  Sweeper(Sieve(scan_plan.trust_sieve(chosen)), core_count)
+}
+
+pub fn Sweeper.new(take sieve: Sieve, core_count: Int) -> Sweeper {
+  var tools = Tools(sieve), hits = List<Hit>()
   sample = take_sample(sieve, edit tools)
-  var haul = Haul {}
   if sample.families > 0 {
-    trusting.measure(edit tools.bench, (edit found, families) => {
+    sieve.measure(edit tools.bench, (edit found, families) => {
       _ = filling.with_families(edit found, families, 0, sample_window, 0, any_footing)
     })
 
-    sweep.check_families(
-      trusting,
-      sample_window,
-      edit tools.bench,
-      edit tools.marks.value,
-      edit haul,
-    )
+    sweep.check_families(sieve.plan, sample_window, edit tools.bench, edit hits)
   }
 
+  checked = tools.bench.families.value.size * sample_window.lap_count()
   survival = F64(sample.families + 1) / F64(sample.groups * (lap_size / group_count))
   Sweeper {
+    candidate_time: plan.seconds_each(sieve.plan.checks),
     sieve,
     crew: Crew(core_count, [tools]),
     sieve_time: sample.group_time * F64(group_count),
-    candidate_time: plan.seconds_each(trusting.checks),
-    plan: trusting,
     survival,
-    sample_seeds: F64(haul.checked + 1) / survival,
-    sample_matches: haul.hits.sum(found => found.match_count()),
+    sample_seeds: F64(checked + 1) / survival,
+    sample_matches: hits.sum(found => found.match_count()),
   }
 }
 
@@ -97,16 +92,13 @@ fn take_sample(sieve: Sieve, edit tools: Tools) -> Sample {
   loop {
     var families = 0, kept = Families {}
     began = Clock.monotonic()
-    sieve.each_benchful(
-      sample_window,
-      Groups { first: 0, end: groups },
-      edit tools.scratch,
-      edit tools.bench,
-      (edit full) => {
-        if families == 0 { kept = full.families.value }
-        families += full.families.value.size
-      },
-    )
+    var left = Groups { first: 0, end: groups }, has_more = true
+    while has_more {
+      edit next = tools.bench.families.value
+      has_more = sieve.fill(sample_window, edit left, edit tools.scratch, edit next)
+      if families == 0 { kept = next }
+      families += next.size
+    }
 
     // The first try warms the caches, and any may be interrupted, so the quickest one counts.
     time = Clock.monotonic() - began + 1us  // The clock may not have ticked.
@@ -124,14 +116,64 @@ fn take_sample(sieve: Sieve, edit tools: Tools) -> Sample {
 pub fn Sweeper.sweep_time(self) -> F64 { @survival * @candidate_time }
 
 // A window that's being swept.
-pub type Sweep { found: Harvest, next_group: Int, survivors: Int = 0 }
+pub type Sweep {
+  pub readonly wishes: List<Wish>,
+  pub readonly found: Harvest,
+  pub readonly first_group: Size,  // Only tests leave any groups out.
+  next_group: Size,
+  survivors: Int = 0,
+}
+  claim @found.position() == @found.window.from
+  claim every seed: Seed {
+    if @found.has(seed) { is_match_in(@wishes, @found.window, seed) }
+  }
+  claim every seed: Seed {
+    if is_match_in(@wishes, @found.window, seed)
+        and @first_group <= group_of(@found.window, u32.wrap(seed)) < @next_group {
+      @found.has(seed)
+    }
+  }
 
-pub fn Sweep.new(searched: Window, first_group: Int = 0) -> Sweep {
-  Sweep { found: Harvest(searched), next_group: first_group }
+pub fn Sweep.new(wishes: [Wish], searched: Window, first_group: Size = 0) -> Sweep {
+  claim result.wishes == wishes
+    and result.found.window == searched
+    and result.first_group == first_group
+
+  Sweep { wishes, found: Harvest(searched), first_group, next_group: first_group }
 }
 
 pub fn Sweep.is_finished(self) -> Bool { @next_group == group_count }
-pub fn Sweep.harvest(take self) -> Harvest { take @found }
+
+pub fn Sweep.harvest(take self) -> Harvest {
+  require @is_finished()
+  claim result.window == (old self).found.window and result.position() == result.window.from
+  claim if (old self).first_group == 0 { has_the_matches(result, (old self).wishes) }
+
+  take @found
+}
+
+// The harvest has just the matches in its window.
+pub spec fn has_the_matches(harvest: Harvest, wishes: [Wish]) -> Bool {
+  every seed: Seed {
+    harvest.has(seed) == is_match_in(wishes, harvest.window, seed)
+  }
+}
+
+pub spec fn Sweep.is_same_as(self, other: Sweep) -> Bool {
+  @wishes == other.wishes
+    and @found.window == other.found.window
+    and @first_group == other.first_group
+}
+
+// Adds what was found in the next groups.
+fn Sweep.add(edit self, haul: Haul) {
+  require haul.wishes == @wishes, haul.searched == @found.window, haul.groups.first == @next_group
+  claim @is_same_as(old self)
+
+  @found.add(haul.hits)
+  @survivors += haul.families
+  @next_group = haul.groups.end
+}
 
 // How many 32-bit prefixes the sieve has looked at, and how many of them survived.
 pub data Tally { prefixes: Int, survivors: Int }
@@ -145,31 +187,29 @@ pub fn Sweep.tally(self) -> Tally {
 
 // Sweeps the window's next groups, and returns how many seeds that checked.
 pub fn Sweeper.step(edit self, edit current: Sweep) -> Int {
+  claim current.is_same_as(old current)
+
   group_time = (@sieve_time + F64(current.found.window.size()) * @sweep_time()) / F64(group_count)
   piece_size = (piece_time / group_time).to_int_clamped(1, group_count / 64)
   first = current.next_group
   end = min(first + piece_size * pieces_each * @crew.size, group_count)
+  searched = current.found.window
   hauls = @crew.map(
     (end - first).ceil_div(piece_size),
     () => Tools(@sieve),
     (edit tools, piece) => {
       from = first + piece * piece_size
-      @sieve.haul(
-        @plan,
-        current.found.window,
-        Groups { first: from, end: min(from + piece_size, end) },
-        edit tools,
-      )
+      @sieve.haul(searched, Groups { first: from, end: min(from + piece_size, end) }, edit tools)
     },
   )
 
-  checked = hauls.sum(haul => haul.checked)
+  checked = hauls.sum(haul => haul.families) * searched.lap_count()
   for haul in take hauls {
-    current.found.add(haul.hits)
-    current.survivors += haul.families
+    invariant current.is_same_as(old current)
+
+    current.add(haul)
   }
 
-  current.next_group = end
   if current.is_finished() {
     Tally { prefixes, survivors } = current.tally()
     @survival = F64(survivors + 1) / F64(prefixes)
