@@ -15,6 +15,13 @@ pub spec fn is_match(wishes: [Wish], seed: Seed) -> Bool {
   every wished in wishes { wish.is_met(wished, world.generate(seed)) }
 }
 
+// The seeds are just the matches from `from` up to `before`.
+pub spec fn are_the_matches(seeds: [Seed], wishes: [Wish], from: Int, before: Int) -> Bool {
+  every seed: Seed {
+    seeds.has(seed) == (from <= seed < before and is_match(wishes, seed))
+  }
+}
+
 // All that a world depends on: the key for its terrain, and the bits that place its sites.
 pub data Origin { key: Key, bits: u32 }
 

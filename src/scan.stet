@@ -6,7 +6,7 @@ import ./exact
 import ./filling { stretch_size }
 import ./grounds { any_footing }
 import ./layout { Layout }
-import ./meaning { is_match }
+import ./meaning { are_the_matches, is_match }
 import ./plan { Bench, Plan }
 import ./terrain { Position, Seed }
 import ./window { lap_size }
@@ -18,13 +18,6 @@ const share_to_set_aside = 0.01
 
 // What one core needs to scan with.
 pub data Scanner { bench: Bench = Bench {}, aside: Box<Candidates> = Box.of(Candidates {}) }
-
-// The seeds are just the matches from `from` up to `before`.
-pub spec fn are_the_matches(seeds: [Seed], wishes: [Wish], from: Int, before: Int) -> Bool {
-  every seed: Seed {
-    seeds.has(seed) == (from <= seed < before and is_match(wishes, seed))
-  }
-}
 
 // Returns the matches in rising order.
 pub fn Scanner.matches(edit self, checks: Plan, from: Position, before: Position) -> List<Seed> {

@@ -1,21 +1,38 @@
 // A search through a range of seeds, in small steps. It can be stopped after any of them.
 import ./forecast { Demand }
+import ./meaning { are_the_matches, is_match }
 import ./progress { Progress }
 import ./sifter { Batch, Sifter }
 import ./terrain { Position, Seed }
-import ./wish { Wish }
+import ./wish { Wish, is_met }
+import ./world
 
 pub type Search {
   pub readonly wishes: List<Wish>,
-  before: Position,
+  pub readonly from: Position,
+  pub readonly before: Position,
   progress: Progress,
   pub readonly sifter: Sifter,
+  pub readonly returned: ProofOnly<List<Seed>> = proof_only([]),  // By all of its steps so far.
+}
+  // It has returned every match before its position, once each and in order, and nothing else.
+  claim are_the_matches(@returned, @wishes, @from, @progress.position()) and are_rising(@returned)
+  claim @from <= @progress.position() and @progress.sifted_to <= @before
+  claim are_the_matches(@progress.waiting(), @wishes, @progress.position(), @progress.sifted_to)
+  claim @sifter.wishes == @wishes
+
+pub spec fn are_rising(seeds: [Seed]) -> Bool {
+  every i in 0..seeds.size {
+    every j in 0..i { seeds[j] < seeds[i] }
+  }
 }
 
 pub fn Search.new(wishes: [Wish], from: Position, before: Position) -> Search {
   require from <= before
+  claim result.wishes == wishes and result.from == from and result.before == before
+  claim result.position() == from and result.returned.is_empty()
 
-  Search { wishes, before, progress: Progress(from), sifter: Sifter(wishes) }
+  Search { wishes, from, before, progress: Progress(from), sifter: Sifter(wishes) }
 }
 
 // Every match before this seed has been returned, and no other has.
@@ -26,15 +43,65 @@ pub fn Search.is_finished(self) -> Bool { @position() == @before }
 // Returns at most this many of the next matches, or none of them if this step was spent on sifting.
 pub fn Search.step(edit self, most: Size, demand: Demand = Demand {}) -> List<Seed> {
   require not @is_finished()
+  claim @wishes == old @wishes and @from == old @from and @before == old @before
+  claim @returned == old @returned + result and result.size <= most
+
+  // Every seed that's returned meets all of the wishes when its world is generated normally.
+  claim every seed in result {
+    every wished in @wishes { is_met(wished, world.generate(seed)) }
+  } by {
+    unfold is_match(@wishes, seed)
+  }
 
   // A match that's returned is behind the position.
   claim every seed in result { (old self).position() <= seed < @position() }
 
-  if not @progress.waiting().is_empty() { return @progress.next_matches(most) }
+  // The position never passes a match that isn't returned.
+  claim every seed in (old self).position()..@position() {
+    if is_match(@wishes, seed) { result.has(seed) }
+  }
+
+  if not @progress.waiting().is_empty() {
+    seeds = @progress.next_matches(most)
+    proof matches_are_split(old @progress, @progress, seeds, @wishes)
+    @returned = proof_only(@returned + seeds)
+    return seeds
+  }
 
   Batch { seeds, end } = @sifter.sift(@progress.sifted_to, @before, demand)
 
   // allow(slow-guard): checking a batch's order costs far less than reporting its matches.
   @progress.add_batch(seeds, end)
   []
+}
+
+proof fn matches_are_split(before: Progress, after: Progress, seeds: [Seed], wishes: [Wish]) {
+  require are_the_matches(before.waiting(), wishes, before.position(), before.sifted_to)
+  require before.waiting() == seeds + after.waiting(), after.sifted_to == before.sifted_to
+  require every seed in seeds { before.position() <= seed < after.position() }
+  claim before.position() <= after.position() and are_rising(seeds)
+  claim are_the_matches(seeds, wishes, before.position(), after.position())
+  claim are_the_matches(after.waiting(), wishes, after.position(), after.sifted_to)
+
+  prove are_rising(before.waiting())
+  prove every i in 0..seeds.size { seeds[i] == before.waiting()[i] }
+  prove every seed: Seed {
+    before.waiting().has(seed) == (seeds.has(seed) or after.waiting().has(seed))
+  }
+}
+
+// A search that was stopped anywhere, and one from its position, return the seeds of one that ran
+// as far without a stop. Each may have been timed differently, on any machine.
+pub proof fn resuming_gives_one_run(stopped: Search, resumed: Search, unbroken: Search) {
+  require stopped.wishes == unbroken.wishes, resumed.wishes == unbroken.wishes
+  require stopped.from == unbroken.from, resumed.from == stopped.position()
+  require resumed.position() == unbroken.position()
+  claim stopped.returned + resumed.returned == unbroken.returned
+
+  spec both = stopped.returned + resumed.returned
+  prove every seed in stopped.returned { seed < resumed.from }
+  prove every seed in resumed.returned { seed >= resumed.from }
+  prove are_rising(both)
+  prove every seed: Seed { both.has(seed) == unbroken.returned.has(seed) }
+  same_members_sorted(both, unbroken.returned, (a, b) => a < b)
 }

@@ -5,6 +5,7 @@ import sockets { Signals }
 import unix
 import ./forecast { Demand }
 import ./map
+import ./meaning
 import ./printer { Printer }
 import ./report
 import ./search { Search }
@@ -40,11 +41,20 @@ pub Options is cli.Cli {
 // that signal, as shells expect.
 pub fn run(wishes: [Wish], options: Options) {
   received = sockets.receive_signals([:int, :term, :hup], signals => {
+    // Only matches are printed, and they're the ones that the last step returned.
+    claim before Printer.print(_, seeds, _) {
+      every seed in seeds { meaning.is_match(wishes, seed) }
+    }
+
+    claim before Printer.print(_, seeds, _) { last Search.step returned seeds }
+
     began = Clock.monotonic()
     var search = Search(wishes, options.from, options.before), matches = 0
     var printer = Printer(options.brief)
     var signal: unix.SignalKind? = none
     while not search.is_finished() {
+      invariant search.wishes == wishes
+
       demand = options.demand(matches, Clock.monotonic() - began) else break
       signal = signals.next(wait: 0s)
       if signal is not none { break }

@@ -4,6 +4,7 @@ import cores
 import ./candidates
 import ./crew { Crew }
 import ./forecast { Demand, Forecast, smallest_window }
+import ./meaning { Origin, are_the_matches }
 import ./plan { Check, Plan }
 import ./scan { Scanner }
 import ./sweeper { Sweep, Sweeper, Tally }
@@ -29,11 +30,11 @@ pub data Batch { seeds: List<Seed>, end: Position }
 type Stage = scanning | sweeping(Sweep) | harvesting(Harvest)
 
 pub type Sifter {
-  wishes: List<Wish>,
+  pub readonly wishes: List<Wish>,
   scan_plan: Plan?,  // This is none if the ground or the regions rule a wish out.
   scanners: Crew<Scanner>,
   stage: Stage = :scanning,
-  batch_size: Int = first_batch,
+  batch_size: Size = first_batch,
   measure_at: Int = 0,
   has_tried_sieve: Bool = false,
   sweeper: Sweeper? = none,
@@ -42,8 +43,34 @@ pub type Sifter {
   pub readonly tally: Tally? = none,  // This is for the last window, if there was one.
   pub readonly checked: Int = 0,      // How many seeds have gone to the checks.
 }
+  claim if @scan_plan is some(scanning) {
+    scanning.wishes == @wishes
+  } else {
+    every origin: Origin { not meaning.meets_all(@wishes, origin) }
+  }
+  claim @stage.is_for(@wishes)
+
+spec fn Stage.is_for(self, wishes: [Wish]) -> Bool {
+  match self {
+    :scanning => true
+    :sweeping(current) => current.wishes == wishes and current.first_group == 0
+    :harvesting(harvest) => sweeper.has_the_matches(harvest, wishes)
+  }
+}
+
+// Whether the next batch may begin at `from`, in a range that ends at `before`.
+fn Stage.is_at(self, from: Position, before: Position) -> Bool {
+  match self {
+    :scanning => true
+    :sweeping(current) =>
+      current.found.window.from == from and current.found.window.before <= before
+    :harvesting(harvest) => harvest.position() == from and harvest.window.before <= before
+  }
+}
 
 pub fn Sifter.new(wishes: [Wish]) -> Sifter {
+  claim result.wishes == wishes
+
   Sifter { wishes, scan_plan: Plan.of(wishes), scanners: Crew(cores.count()) }
 }
 
@@ -63,9 +90,18 @@ pub fn Sifter.sift(
   before: Position,
   demand: Demand = Demand {},
 ) -> Batch {
-  require from < before
+  require from < before, @stage.is_at(from, before)
+  claim @wishes == old @wishes and from <= result.end <= before
+  claim are_the_matches(result.seeds, @wishes, from, result.end)
 
-  if not @is_possible() { return Batch { seeds: [], end: before } }
+  if not @is_possible() {
+    prove every seed: Seed { not meaning.is_match(@wishes, seed) } by {
+      meaning.matches_by_sites(@wishes, seed)
+    }
+
+    return Batch { seeds: [], end: before }
+  }
+
   if @stage is :scanning and @window_size(before - from, demand) is some(size) {
     @stage = :sweeping(Sweep(@wishes, Window { from, before: from + size }))
     @scanners = Crew(@scanners.size)  // This frees their memory.
@@ -83,6 +119,10 @@ pub fn Sifter.sift(
 }
 
 fn Sifter.scan(edit self, from: Position, end: Position) -> Batch {
+  claim @wishes == old @wishes
+    and result.end == end
+    and are_the_matches(result.seeds, @wishes, from, end)
+
   edit scanning = @scan_plan else panic("only possible wishes are scanned for")
   if @searched >= @measure_at {
     scan.measure(edit scanning, from, min(end - from, candidates.capacity))
@@ -103,6 +143,9 @@ fn Sifter.scan(edit self, from: Position, end: Position) -> Batch {
 }
 
 fn Sifter.sweep(edit self, take current: Sweep, from: Position) -> Batch {
+  proved require current.wishes == @wishes, current.first_group == 0
+  claim @wishes == old @wishes and result.end == from and result.seeds.is_empty()
+
   edit sweeping = @sweeper else panic("a window is only begun if there's a sieve")
   @checked += sweeping.step(edit current)
   @tally = current.tally()
@@ -111,6 +154,11 @@ fn Sifter.sweep(edit self, take current: Sweep, from: Position) -> Batch {
 }
 
 fn Sifter.reap(edit self, take harvest: Harvest, demand: Demand) -> Batch {
+  proved require sweeper.has_the_matches(harvest, @wishes)
+  claim @wishes == old @wishes
+    and (old harvest).position() <= result.end <= (old harvest).window.before
+  claim are_the_matches(result.seeds, @wishes, (old harvest).position(), result.end)
+
   // One more than is wanted lets a stopped search resume right at its next match.
   seeds = harvest.next_matches(min(demand.matches, reaped_matches - 1) + 1)
   end = harvest.position()
@@ -120,6 +168,9 @@ fn Sifter.reap(edit self, take harvest: Harvest, demand: Demand) -> Batch {
 
 // Returns how many seeds to sweep next, or none to scan on.
 fn Sifter.window_size(edit self, left: Int, demand: Demand) -> Int? {
+  claim @wishes == old @wishes and @stage == old @stage
+  claim if result is some(size) { 0 < size <= left }
+
   // Until then, the checks' times are rough, and building a sieve would be a large part of the
   // work.
   if @searched < 2 * candidates.capacity - first_batch or left < smallest_window { return none }
