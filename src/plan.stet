@@ -7,6 +7,7 @@ part proofs/plan
 import ./bit_sets { members }
 import ./candidates { Candidates, Entry }
 import ./census { Census }
+import ./choices { ExactTest }
 import ./coarse { most_wishes }
 import ./exact { Probe }
 import ./filling { most_rows }
@@ -71,7 +72,7 @@ pub spec fn all_pass(checks: [Check], origin: Origin) -> Bool {
 }
 
 // Returns none if the ground or the regions rule a wish out in every world.
-pub fn Plan.of(wishes: [Wish]) -> Plan? {
+pub fn Plan.of(wishes: [Wish], exact_test: ExactTest = :timed) -> Plan? {
   claim if result is some(made) { made.wishes == wishes and made.sieved.is_empty() }
   claim result is not none or every origin: Origin { not meets_all(wishes, origin) }
 
@@ -89,13 +90,13 @@ pub fn Plan.of(wishes: [Wish]) -> Plan? {
       }
     }
 
-    checks.append(try checks_for(wished, index + 1))
+    checks.append(try checks_for(wished, index + 1, exact_test))
   }
 
   Plan { wishes, checks }
 }
 
-fn checks_for(wished: Wish, wish_number: Int) -> List<Check>? {
+fn checks_for(wished: Wish, wish_number: Int, exact_test: ExactTest) -> List<Check>? {
   claim result is not none or every origin: Origin { not meets(wished, origin) }
   claim if result is some(checks) {
     (every check in checks {
@@ -108,15 +109,11 @@ fn checks_for(wished: Wish, wish_number: Int) -> List<Check>? {
 
   probe = try Probe.of(wished)
   if wished.subject.kind is not :start {
-    return [
-      Check {
-        wished: proof_only(wished),
-        wish_number,
-        name: "exact",
-        test: :probe(probe),
-        other_test: census_for(wished),
-      },
-    ]
+    // A census can only beat a probe if several anchors would look at the same site.
+    is_wide = wished.clauses.any(clause => 2 * clause.within > world.region_side)
+    test: Test = if exact_test is :census { census_for(wished) } else { :probe(probe) }
+    other_test: Test? = if exact_test is :timed and is_wide { census_for(wished) } else { none }
+    return [Check { wished: proof_only(wished), wish_number, name: "exact", test, other_test }]
   }
 
   parts = parts_of(wished)
@@ -144,13 +141,10 @@ fn checks_for(wished: Wish, wish_number: Int) -> List<Check>? {
   checks
 }
 
-// A census can only beat a probe if several anchors would look at the same site.
-fn census_for(wished: Wish) -> Test? {
-  claim if result is some(test) { test is :census(census) and census.wished == wished }
+fn census_for(wished: Wish) -> Test {
+  claim result is :census(census) and census.wished == wished
 
-  is_wide = wished.clauses.any(clause => 2 * clause.within > world.region_side)
-  if not is_wide { return none }
-  :census(try Census.of(wished))
+  :census(Census.of(wished) else panic("a wish that has a probe is possible"))
 }
 
 data Part { name: Text, test: Test }

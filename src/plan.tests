@@ -54,3 +54,13 @@ test "however the checks were timed, the same seeds pass" (_run: u64) {
   expect scanner.matches(Plan { wishes, checks }, seed - 40, seed + 1)
     == plain_search(wishes, seed - 40, seed + 1)
 }
+
+test "either exact test can be forced, and timings then leave it alone" {
+  wishes = [wording.parse("a ruin with a lair within {each(9, 60)}")]
+  exact_test = each(ExactTest.probe, :census)
+  var forced = Plan.of(wishes, exact_test) else panic("it's possible")
+  scan.measure(edit forced, 0, 64)
+  expect (forced.checks[0].test is :census(_)) == (exact_test is :census)
+  var scanner = scan.Scanner {}
+  expect scanner.matches(forced, 0, 100) == plain_search(wishes, 0, 100)
+}

@@ -1,4 +1,5 @@
 // A search through a range of seeds, in small steps. It can be stopped after any of them.
+import ./choices { Choices }
 import ./forecast { Demand }
 import ./meaning { are_the_matches, is_match }
 import ./progress { Progress }
@@ -27,12 +28,17 @@ pub spec fn are_rising(seeds: [Seed]) -> Bool {
   }
 }
 
-pub fn Search.new(wishes: [Wish], from: Position, before: Position) -> Search {
+pub fn Search.new(
+  wishes: [Wish],
+  from: Position,
+  before: Position,
+  chosen: Choices = Choices {},
+) -> Search {
   require from <= before
   claim result.wishes == wishes and result.from == from and result.before == before
   claim result.position() == from and result.returned.is_empty()
 
-  Search { wishes, from, before, progress: Progress(from), sifter: Sifter(wishes) }
+  Search { wishes, from, before, progress: Progress(from), sifter: Sifter(wishes, chosen) }
 }
 
 // Every match before this seed has been returned, and no other has.

@@ -2,6 +2,7 @@
 // turns to a sieve when that will pay. Which it uses changes only the speed, and never the seeds.
 import cores
 import ./candidates
+import ./choices { Choices, Method }
 import ./crew { Crew }
 import ./forecast { Demand, Forecast, smallest_window }
 import ./meaning { Origin, are_the_matches }
@@ -33,6 +34,7 @@ pub type Sifter {
   pub readonly wishes: List<Wish>,
   scan_plan: Plan?,  // This is none if the ground or the regions rule a wish out.
   scanners: Crew<Scanner>,
+  method: Method,
   stage: Stage = :scanning,
   batch_size: Size = first_batch,
   measure_at: Int = 0,
@@ -68,10 +70,15 @@ fn Stage.is_at(self, from: Position, before: Position) -> Bool {
   }
 }
 
-pub fn Sifter.new(wishes: [Wish]) -> Sifter {
+pub fn Sifter.new(wishes: [Wish], chosen: Choices = Choices {}) -> Sifter {
   claim result.wishes == wishes
 
-  Sifter { wishes, scan_plan: Plan.of(wishes), scanners: Crew(cores.count()) }
+  Sifter {
+    wishes,
+    scan_plan: Plan.of(wishes, chosen.exact_test),
+    scanners: Crew(cores.count()),
+    method: chosen.method,
+  }
 }
 
 pub fn Sifter.is_possible(self) -> Bool { @scan_plan is not none }
@@ -168,12 +175,15 @@ fn Sifter.reap(edit self, take harvest: Harvest, demand: Demand) -> Batch {
 
 // Returns how many seeds to sweep next, or none to scan on.
 fn Sifter.window_size(edit self, left: Int, demand: Demand) -> Int? {
+  proved require left > 0
   claim @wishes == old @wishes and @stage == old @stage
   claim if result is some(size) { 0 < size <= left }
 
   // Until then, the checks' times are rough, and building a sieve would be a large part of the
   // work.
-  if @searched < 2 * candidates.capacity - first_batch or left < smallest_window { return none }
+  is_early = @searched < 2 * candidates.capacity - first_batch
+  if @method is :scan or @method is :timed and (is_early or left < smallest_window) { return none }
+
   scanning = try @scan_plan
   if not @has_tried_sieve {
     @sweeper = Sweeper.of(scanning, @scanners.size)
@@ -181,6 +191,8 @@ fn Sifter.window_size(edit self, left: Int, demand: Demand) -> Int? {
   }
 
   sweeping = try @sweeper
+  if @method is :sweep(size) { return min(size, left) }
+
   core_count = F64(@scanners.size)
   expected = Forecast {
     scan_time: plan.seconds_each(scanning.checks) / core_count,
