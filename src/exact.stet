@@ -424,13 +424,14 @@ inline fn Rule.regions_near(self, tiles: Row, block: Block) -> Row {
         }
 
         region = north_west[lane] +% step
-        tile = placers.at(region).tile(block.seed_lows[lane], block.seed_middles[lane])
-        proof meaning.placer_finds(@kind, region, block.seed_lows[lane], block.seed_middles[lane])
-        near[lane] |= if sites.is_near(tiles[lane], tile, @within) {
-          look_up(region_bits, region)
-        } else {
-          0
-        }
+        prove region == north_west[lane] + step and region < region_count
+        near[lane] |= @bit_if_near(
+          placers,
+          region,
+          tiles[lane],
+          block.seed_lows[lane],
+          block.seed_middles[lane],
+        )
       }
 
       proof one_more_region(self, before, near, tiles, block, step)
@@ -449,6 +450,30 @@ inline fn Rule.regions_near(self, tiles: Row, block: Block) -> Row {
   }
 
   row_of(lane => near[lane] & with_sites)
+}
+
+inline fn Rule.bit_if_near(
+  self,
+  placers: Placers,
+  region: u16,
+  tile: u16,
+  low: u16,
+  middle: u16,
+) -> Regions {
+  proved require placers == sites.placers[Int(@kind)], region < region_count
+  claim result
+    == if are_near(unpacked(tile), tile_of(@kind, region, sites.joined(low, middle)), @within) {
+      1 << region
+    } else {
+      0
+    }
+
+  proof meaning.placer_finds(@kind, region, low, middle)
+  if sites.is_near(tile, placers.at(region).tile(low, middle), @within) {
+    look_up(region_bits, region)
+  } else {
+    0
+  }
 }
 
 // Looks at the terrain of one site after another, until that has settled every lane.

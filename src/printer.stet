@@ -23,15 +23,29 @@ pub type Printer {
 pub fn Printer.new(is_brief: Bool) -> Printer { Printer { is_brief } }
 
 pub fn Printer.print(edit self, seeds: [Seed], wishes: [Wish]) {
+  claim write_bare.calls.size <= 1
+  claim before write_bare(written) { written == seeds }
+  claim if succeeds and old @is_brief and not seeds.is_empty() { write_bare returned _ }
+
   if seeds.is_empty() { return }
 
   began = Clock.monotonic()
-  if @is_brief { io.write_stdout(digits.lines(seeds)) } else { write_maps(seeds, wishes) }
+  if @is_brief { write_bare(seeds) } else { write_maps(seeds, wishes) }
   if Clock.monotonic() - began > longest_print {
     @appetite = max(seeds.size / 2, 1)
   } else {
     @appetite = min(max(@appetite, 2 * seeds.size), largest_appetite)
   }
+}
+
+fn write_bare(seeds: [Seed]) {
+  claim before io.write_stdout(bytes) {
+    bytes == seeds.flat_map(seed => signed_decimal(seed) + ['\n'])
+  }
+
+  claim io.write_stdout.calls.size <= 1 and if succeeds { io.write_stdout returned _ }
+
+  io.write_stdout(digits.lines(seeds))
 }
 
 fn write_maps(seeds: [Seed], wishes: [Wish]) {

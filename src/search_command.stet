@@ -48,6 +48,11 @@ pub fn run(wishes: [Wish], options: Options) {
 
     claim before Printer.print(_, seeds, _) { last Search.step returned seeds }
 
+    // No position is given until all that's behind it has been printed.
+    claim before print_summary(_, _, _, _) {
+      Search.step.calls.size == Printer.print.calls.size and Printer.print never failed
+    }
+
     began = Clock.monotonic()
     var search = Search(wishes, options.from, options.before), matches = 0
     var printer = Printer(options.brief)
