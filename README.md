@@ -71,10 +71,31 @@ Terrain depends on all 48 bits, so low bits can't help with `on` or `no`. These 
 A window's matches wait in memory, so a long search with many millions of them takes more, such as 50 MB.
 
 ## What's proved, and what's tested
-The search as a whole is only tested. It's compared with a plain search, which generates every world normally: on wishes that a seed only just meets or misses, on single prefixes and families, and on the first 2^26 seeds. The first four searches above are compared with what an earlier, differently built version printed. Two of them are cut short in test/large.sh, and run in full by slow/organizer.sh.
+### Proved
+These hold for any wishes and any range, whichever way the search goes: by scan or sweep, in windows of any size, with either exact test, and with the checks in any order. The claims to read are in src/search.stet, and the meaning of a wish is at the end of src/wish.stet. The longer lemmas are in src/proofs/.
 
-**Every reported seed meets the wishes.** For bare seeds, this is only tested. A match with a map is also checked as it's printed, and the program panics rather than print a wrong one. The test of each wish there, which `show` uses too, is proved to mean what "Worlds and wishes" says. In a search it's given a world from a quicker generator, whose agreement with the normal one is only tested. Reading wishes from words, and printing seeds, worlds and maps, are only tested.
+- **Every reported seed meets the wishes.** Each seed that a search prints, bare or with a map, meets every wish in the world that `world.generate` makes, in the sense of "Worlds and wishes". This is proved of the vector code that runs, and doesn't rest on checking the seed again.
+- **Early rejection loses no match.** A search has returned every match from its first seed up to its position. That covers the sites' draws, the wheels, the tables and both steps of the sieve, the anchors that the sieve lists for each wish, counting neighbors, the vector terrain, both exact tests, and a wish that's dismissed as impossible.
+- **Resuming gives the seeds of one run.** The seeds come once each, in rising order, and none is at or past the position. So a stopped search and one from its position return just what an unbroken one does, however each was timed.
+- **Bare seeds are written as they were found.** The command prints the seeds of each step, in decimal and one on each line, before it gives a position. If a write of them fails, it gives none.
+- **The verdicts beside a map are right.** The quicker generator that a search draws its maps from makes the normal world. The test of each wish there, which `show` uses too, means what "Worlds and wishes" says.
 
-**Early rejection loses no match.** It's proved, for every seed and every length of prefix, that a site is inside the box that the prefix gives, and that two sites which are near each other always pass the test on their boxes from which the 26-bit tables are made. The rest is only tested: that each site uses the right draw, making and reading those tables, the step to 32 bits, choosing and counting neighbors, the vector code for terrain, and the order of the checks.
+The proofs take the compiler and the claims of Stet's libraries as given.
 
-**Resuming gives the seeds of one run.** It's proved that the position is past each match as it's handed out, and never past a match that's still waiting or the end of the last batch. That a batch has all of its range's matches, and that the printed command resumes the search, are only tested, including on ten billion seeds and with a real signal.
+### Checked as it runs
+The proofs rely on these checks, which cost little. If one fails, the program panics and gives no position.
+- A proof can't follow work to another core and back (src/crew.stet). So each piece says which wishes and seeds it's for, and the pieces are checked to be the right ones, in order and with none missing.
+- Each batch begins where the last one ended, its seeds are in rising order, and no family was swept twice.
+- Indexes and sizes, such as the room in the sieve's lists, are checked wherever the compiler didn't prove them.
+
+A match with a map is also checked against its wishes again as it's printed.
+
+### Only tested
+- **That a search gets anywhere.** The proofs are about what it has returned so far. They don't say that it ends, or that it never panics, or that the sieve rejects anything, or how fast it is.
+- **The command line.** That covers reading wishes from words, passing on the options, stopping for a count, a time or a signal, and wording the command that resumes a search. Resuming is tried on ten billion seeds, and with a real signal.
+- **Maps,** and the text beside them, including that each match gets one.
+- **That worlds never change.** A test pins five of them.
+
+The tests compare the search with a plain one, which generates every world normally: on wishes that a seed only just meets or misses, on single prefixes and families, and on the first 2^26 seeds. The first four searches above are compared with what an earlier, differently built version printed. Two of them are cut short in test/large.sh, and run in full by slow/organizer.sh.
+
+Timings choose a search's path, so testing/paths.stet forces each in turn (src/choices.stet): scan and sweep, both exact tests, and several sizes of whole window, with more wishes and clauses than the sieve holds. It compares them with the plain search on a million seeds at a time. Larger windows are compared with a scan, and one of 65 times 2^32 seeds with smaller windows. test/paths.sh runs it, and test/no_avx512.sh runs part of it on a build without AVX-512. slow/no_avx512.sh runs all of it, and the scripts that try the program itself, on such a build.
