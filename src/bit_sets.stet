@@ -19,7 +19,6 @@ pub Members is Iterator {
     }
 
     if @left == 0 { return none }
-    proof first_is_dropped(@left)
     first = @left.trailing_zeros()
     @left &= @left - 1
     Member(first)
@@ -44,7 +43,7 @@ pub proof fn first_is_dropped(set: u64) {
   spec (first, rest) = (set.trailing_zeros(), set & u64(set - 1))
   claim first < 64 and has_bit(set, first) and rest < set
   claim every k in 0..64 { has_bit(rest, k) == (has_bit(set, k) and k != first) }
-  claim listed(set) == [Member(first)] + listed(rest) by { unfold listed(set) }
+  claim listed(set) == [Member(first)] + listed(rest)
 }
 
 pub proof fn listed_are_the_members(set: u64) {
@@ -52,10 +51,7 @@ pub proof fn listed_are_the_members(set: u64) {
   claim every k in 0..64 { listed(set).has(k) == has_bit(set, k) }
   claim listed(set).size == set.count_ones()
 
-  if set != 0 {
-    first_is_dropped(set)
-    listed_are_the_members(set & u64(set - 1))
-  }
+  if set != 0 { listed_are_the_members(set & u64(set - 1)) }
 }
 
 // Counting a set's members is counting the numbers that are in it.

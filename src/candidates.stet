@@ -114,11 +114,6 @@ pub proof fn packed_entries(
   }
 
   rows.just_the_chosen_are_packed(chosen)
-  prove every lane in 0..lanes {
-    if has_bit(chosen, lane) {
-      after.entry(at + rows.place_of(chosen, lane)) == block.entry(lane)
-    }
-  }
 }
 
 // The row from `at` holds the next of the candidates.
@@ -139,8 +134,6 @@ pub proof fn next_block(
     (found.has_before(entry, min(at + lanes, found.size)) and passes(entry))
       == (found.has_before(entry, at) and passes(entry) or block.has(entry, chosen))
   }
-
-  prove every i in at..min(at + lanes, found.size) { block.entry(i - at) == found.entry(i) }
 }
 
 // A candidate with its anchors.
@@ -232,10 +225,6 @@ pub simd fn Candidates.keep_clear_of(edit self, site: SiteId, within: Steps, gro
     near = lanes_where(lane => sites.is_near(start, tiles[lane], u16(within)))
     stands = grounds.lanes_on(block.key_lows, block.key_highs, tiles)
     chosen = ~(near & stands) & first_lanes(size - at)
-    prove every lane in 0..lanes {
-      has_bit(chosen, lane)
-        == (at + lane < size and not (has_bit(near, lane) and has_bit(stands, lane)))
-    }
 
     proof next_block(
       old self,
@@ -276,8 +265,6 @@ pub fn Candidates.take_all(edit self, edit other: Candidates) {
   @seed_lows[first..][..size].copy_from(other.seed_lows[..size])
   @seed_middles[first..][..size].copy_from(other.seed_middles[..size])
   @tags[first..][..size].copy_from(other.tags[..size])
-  prove every i in 0..first { @entry(i) == (old self).entry(i) }
   prove every i in 0..size { @entry(first + i) == other.entry(i) }
-  prove every i in first..first + size { @entry(i) == other.entry(i - first) }
   other.size = 0
 }

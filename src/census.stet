@@ -69,9 +69,7 @@ fn questions_of(subject: Kind, clauses: [Clause]) -> List<Question> {
   claim are_from(result, subject, clauses, clauses.size)
 
   var questions = List<Question>()
-  for done, clause in clauses {
-    invariant are_from(questions, subject, clauses, done)
-
+  for clause in clauses {
     grounds = Grounds.of(clause.thing) else continue
     questions.push(Question {
       subject: proof_only(subject),
@@ -131,10 +129,7 @@ inline fn Census.lanes_matching(
   for done, question in @questions {
     invariant @have_passed(passing, done, block, among) and are_left(anchors, passing, @kind)
 
-    if anchors == 0 {
-      proof none_left(self, passing, done, block, among)
-      return 0
-    }
+    if anchors == 0 { return 0 }
 
     question.find_standing(block, edit theirs)
     question.keep_passing(block, ours, theirs, edit passing, edit anchors)
@@ -156,10 +151,6 @@ inline fn Question.find_standing(self, block: Block, edit theirs: Places) {
 
   theirs.find(@need.kind, block.seed_lows, block.seed_middles)
   for region in members(sites.regions_with(@need.kind)) {
-    invariant every k in 0..64 {
-      if has_bit(_rest.left, k) { has_site(@need.kind, k) }
-    }
-
     invariant every other in 0..region_count {
       every lane in 0..lanes {
         if has_bit(_rest.left, other) {
@@ -171,9 +162,6 @@ inline fn Question.find_standing(self, block: Block, edit theirs: Places) {
     }
 
     stands = @grounds.lanes_on(block.key_lows, block.key_highs, theirs.tiles(region))
-    prove every lane in 0..lanes {
-      has_bit(stands, lane) == meaning.is_there(@clause.thing, region, block.entry(lane).origin)
-    }
 
     theirs.keep(region, stands)
   }

@@ -49,7 +49,6 @@ pub fn Test.new(wished: Layout) -> Test {
 
   var anchors = List<Anchor>()
   for region in members(wished.anchors) {
-    invariant every anchor in anchors { anchor.is_for(wished) }
     invariant every done in 0..region_count {
       if has_bit(wished.anchors, done) and not has_bit(_rest.left, done) {
         any anchor in anchors { anchor.region == done }
@@ -83,7 +82,6 @@ fn Need.new(need: layout.Need, subject: Kind, region: Region) -> Need {
   }
 
   for other in members(need.neighbors[region]) {
-    invariant made.kind == need.kind and made.wanted == need.wanted and made.within == need.within
     invariant made.has_tables(anchor)
     invariant every bits: u32 {
       made.count_near(anchor, bits, made.neighbors.size)
@@ -96,12 +94,6 @@ fn Need.new(need: layout.Need, subject: Kind, region: Region) -> Need {
     made.neighbors.push(neighbor)
     made.tables.push(near_notches(anchor, neighbor, need.within))
     proof neighbor_is_counted(before, made, need, subject, region, other)
-  }
-
-  prove every bits: u32 {
-    made.count_near(anchor, bits, made.neighbors.size) >= need.sites_near(subject, region, bits)
-  } by {
-    unfold need.sites_near(subject, region, bits)
   }
 
   made
@@ -129,12 +121,6 @@ simd fn near_notches(anchor: SiteId, neighbor: SiteId, within: Steps) -> Slices 
       across.allows(here.x +% ours.xs[notch], there.x +% theirs.xs[notch + lead])
         & down.allows(here.y +% ours.ys[notch], there.y +% theirs.ys[notch + lead])
     })
-
-    prove every notch in 0..notches {
-      has_bit(at_notches, notch) == may_be_near(anchor, neighbor, within, notch, lead)
-    } by {
-      unfold may_be_near(anchor, neighbor, within, notch, lead)
-    }
 
     set_lane(edit near, lead, at_notches)
   }
@@ -241,56 +227,21 @@ pub simd fn Group.sift(
   @phases.begin(first)
   var passing = [among; group_size], with_children: [Regions; most_wishes] = [0; most_wishes]
   for number, test in tests {
-    invariant @phases.first == first
-    invariant every done in 0..number {
-      @phases.has_kind[Int(tests[done].kind)]
-        and has_passed(@passed[done], with_children[done], wishes[done], first)
-    }
-
     invariant has_wanted(passing, wishes, first, among)
 
     var at_any_anchor = [u64(0); group_size]
     with_children[number] = test.try_anchors(edit @phases, edit @passed[number], edit at_any_anchor)
-    spec before = passing
     for lane in 0..group_size { passing[lane] &= at_any_anchor[lane] }
-    proof wanted_stay(before, passing, at_any_anchor, wishes, number, first, among)
-    if masks.bitmask_x64(lane => passing[lane] != 0) == 0 {
-      prove every lane in 0..group_size { passing[lane] == 0 }
-      return
-    }
+    if masks.bitmask_x64(lane => passing[lane] != 0) == 0 { return }
   }
 
   count = @listed.set(passing)
   var at: Size = 0
   while at < count {
-    invariant survivors.size == (old survivors).size and survivors.extends(old survivors)
-    invariant every k in 0..min(at, count) {
-      survivors.is_child(survivors.size + k, wishes, first, @listed.lanes[k], @listed.children[k])
-    }
-
     var lanes = [u8(0); 64], children = [u8(0); 64]
     for i in 0..64 { lanes[i] = @listed.lanes[at + i] }
     for i in 0..64 { children[i] = @listed.children[at + i] }
-    spec before = survivors
     @write_children(tests, with_children, lanes, children, edit survivors, survivors.size + at)
-    prove every k in 0..at {
-      survivors.is_child(survivors.size + k, wishes, first, @listed.lanes[k], @listed.children[k])
-    } by {
-      child_stays(
-        before,
-        survivors,
-        survivors.size + at,
-        survivors.size + k,
-        wishes,
-        first,
-        @listed.lanes[k],
-        @listed.children[k],
-      )
-    }
-
-    prove every k in at..at + 64 {
-      lanes[k - at] == @listed.lanes[k] and children[k - at] == @listed.children[k]
-    }
 
     at += 64
   }
@@ -323,7 +274,6 @@ inline fn Listed.set(edit self, passing: [Children; group_size]) -> Size {
 
   var count: Size = 0
   for lane in members(masks.bitmask_x64(lane => passing[lane] != 0)) {
-    invariant count <= group_size * notches
     invariant every done in 0..group_size {
       every child in 0..notches {
         if has_bit(passing[done], child) and not has_bit(_rest.left, done) {
@@ -351,11 +301,6 @@ inline fn Listed.add(edit self, at: Size, lane: bit_sets.Member, children: Child
 
   var count = at
   for child in members(children) {
-    invariant at <= count <= group_size * notches
-    invariant every k in 0..at {
-      @lanes[k] == (old @lanes)[k] and @children[k] == (old @children)[k]
-    }
-
     invariant every done in 0..notches {
       if has_bit(children, done) and not has_bit(_rest.left, done) { @has(count, lane, done) }
     }
@@ -397,32 +342,11 @@ inline fn Group.write_children(
 
   for number, test in tests {
     invariant survivors.is_same_before(old survivors, at)
-    invariant every done in 0..number {
-      every k in at..at + 64 {
-        covers_child(
-          survivors.anchors[done][k],
-          wishes[done],
-          first,
-          lanes[k - at],
-          children[k - at],
-        )
-      }
-    }
 
     anchors =
       anchors_of(@phases, @passed[number], test.kind, with_children[number], lanes, children)
     prove every i in 0..64 {
       covers_child(anchors[i], wishes[number], first, lanes[i], children[i])
-    } by {
-      passed_covers_child(
-        @passed[number],
-        with_children[number],
-        wishes[number],
-        first,
-        anchors[i],
-        lanes[i],
-        children[i],
-      )
     }
 
     edit listed = survivors.anchors[number][at..][..64]
@@ -476,12 +400,7 @@ inline fn anchors_of(
     }
 
     site = sites.id(kind, region)
-    prove kind_number(site) == Int(kind)
     chosen = children_in(passed[region], phases.by_site[site], lanes, children)
-    prove every i in 0..64 {
-      has_bit(chosen, i)
-        == has_child(passed[region], site, phases.first, lanes[i] % 64, children[i])
-    }
 
     bit = u16(1) << region
     for i in 0..64 {
@@ -566,8 +485,6 @@ inline fn find_phases(
   for lane in 0..group_size { phases[lane] = u8(wheel.phase(site, tops[lane], coarse_bit)) }
   prove every lane in 0..group_size {
     phases[lane] == wheel.phase_of(site, firsts[lane], coarse_bit)
-  } by {
-    unfold wheel.phase_of(site, firsts[lane], coarse_bit)
   }
 }
 
@@ -585,7 +502,6 @@ inline fn Test.try_anchors(
   var with_children: Regions = 0
   phases.find(@kind)
   for done, anchor in @anchors {
-    invariant phases.keeps(old phases) and phases.has_kind[Int(@kind)]
     invariant every i in 0..done {
       is_recorded(
         passed[@anchors[i].region],
@@ -597,7 +513,6 @@ inline fn Test.try_anchors(
       )
     }
 
-    spec (was_passed, had_children, had_regions) = (passed, children, with_children)
     has_children = anchor.add_children(
       edit phases,
       edit passed[anchor.region],
@@ -605,26 +520,6 @@ inline fn Test.try_anchors(
       proof_only(@wished),
     )
     if has_children { with_children |= u16(1) << anchor.region }
-    prove every region in 0..region_count {
-      if region == anchor.region
-          or is_recorded(
-            was_passed[region],
-            has_bit(had_regions, region),
-            had_children,
-            @wished,
-            region,
-            phases.first,
-          ) {
-        is_recorded(
-          passed[region],
-          has_bit(with_children, region),
-          children,
-          @wished,
-          region,
-          phases.first,
-        )
-      }
-    }
   }
 
   with_children
@@ -648,10 +543,8 @@ inline fn Anchor.add_children(
 
   claim is_recorded(passed, result, children, wished, @region, phases.first)
 
-  prove kind_number(@site) == Int(wished.kind)
   var passing: Slices = [[255; 64]; 8]
-  for done, need in @needs {
-    invariant phases.keeps(old phases)
+  for need in @needs {
     invariant every bits: u32 {
       if lane_of(phases.first, bits) < group_size and wished.allows(@region, bits) {
         has_seed(passing, @site, phases.first, bits)
@@ -659,7 +552,6 @@ inline fn Anchor.add_children(
     }
 
     phases.find(need.kind)
-    prove need.is_for(wished.needs[done], wished.kind, @region)
 
     // The usual counts get code of their own, which keeps them in registers.
     match need.wanted {
@@ -740,8 +632,6 @@ inline fn Need.keep_enough<room>(
 
   var more_than: [Slices; room] = [[[0; 64]; 8]; room]
   for i, neighbor in @neighbors {
-    invariant @has_counted(more_than, wanted, anchor, phases.first, i)
-
     var leads = [u8(0); 64]
     for lane in 0..64 {
       leads[lane] = phases.by_site[neighbor][lane] -% phases.by_site[anchor][lane]

@@ -16,16 +16,13 @@ pub simd fn lines(seeds: [Seed]) -> List<u8> {
   var tails = [u64(0); 256]
   while next < seeds.size {
     invariant next <= seeds.size and size <= longest_line * next
-    invariant text.size == longest_line * (seeds.size + 1)
     invariant text[..size] == written(seeds, next)
 
     head = seeds[next] / tail_limit
     base = head * tail_limit
     part = seeds[next..].first_items(tails.size)
     count = part.find_where(seed => u64.wrap(seed - base) >= tail_limit) else part.size
-    prove every i in 0..count { base <= seeds[next + i] < base + tail_limit }
     for i in 0..count { tails[i] = eight_digits(u32.wrap(part[i] - base)) }
-    prove every i in 0..count { bytes_of(tails[i], 8) == padded(seeds[next + i] - base, 8) }
     (head_digits, head_size) = without_zeros(eight_digits(u32(head)))
     proof zeros_drop(eight_digits(u32(head)), head)
     if head == 0 {
@@ -38,7 +35,6 @@ pub simd fn lines(seeds: [Seed]) -> List<u8> {
       }
     } else {
       for i, tail in tails[..count] {
-        invariant size <= longest_line * (next + i) and text.size == longest_line * (seeds.size + 1)
         invariant text[..size] == written(seeds, next + i)
 
         proof head_and_tail(head, seeds[next + i] - base)
@@ -92,7 +88,6 @@ inline fn eight_digits(number: u32) -> u64 {
   twos = hundreds | ((fours -% hundreds *% 100) <<% 16)
   tens = ((twos *% 103) >> 10) & 0x000f_000f_000f_000f
   proof if number < tail_limit {
-    prove top == number / 10_000
     prove fours == number / 10_000 + (1 << 32) * (number % 10_000)
     fours_split(number / 10_000, number % 10_000)
     twos_split(

@@ -66,9 +66,7 @@ fn rules_of(clauses: [Clause]) -> List<Rule> {
   claim are_from(result, clauses, clauses.size)
 
   var rules = List<Rule>()
-  for done, clause in clauses {
-    invariant are_from(rules, clauses, done)
-
+  for clause in clauses {
     grounds = Grounds.of(clause.thing) else continue
     rules.push(Rule {
       clause: proof_only(clause),
@@ -126,7 +124,6 @@ pub simd fn find_anchors(wished: Layout, edit found: Candidates) {
 
     spec (before, begin) = (found, kept)
     kept = found.put_anchored(kept, block, anchors, chosen)
-    proof rows.just_the_chosen_are_packed(chosen)
     proof candidates.packed_entries(before, found, begin, block, chosen)
     prove every i in at..min(at + lanes, size) { block.entry(i - at) == (old found).entry(i) }
     at += lanes
@@ -161,7 +158,6 @@ pub fn Probe.move_matching(self, edit waiting: Candidates, edit met: Candidates)
 
     settled = met.size
     while waiting.size > 0 {
-      invariant is_under_way(@wished, old waiting, waiting, met, settled)
       invariant @have_passed(met, settled, 0)
 
       spec (was_waiting, was_met) = (waiting, met)
@@ -207,13 +203,6 @@ simd fn Probe.move_standing(self, edit waiting: Candidates, edit standing: Candi
     invariant every lane in 0..lanes {
       is_first_tile(next_tiles[lane], kind, (old waiting).item(at + lane))
     }
-
-    invariant are_split(
-      :stands(@wished.subject),
-      Part { found: old waiting, first: 0, end: min(at, size) },
-      Part { found: standing, first: (old standing).size, end: moved },
-      Part { found: waiting, first: 0, end: kept },
-    )
 
     tiles = next_tiles
     next_tiles = first_tiles(
@@ -276,8 +265,6 @@ simd fn Rule.apply(
   var kept = first, returned = waiting.size, at: Size = first
   while at < size {
     invariant kept <= at and every i in at..room { tried.item(i) == (old tried).item(i) }
-    invariant every i in 0..first { tried.item(i) == (old tried).item(i) }
-    invariant every i in 0..(old waiting).size { waiting.item(i) == (old waiting).item(i) }
     invariant are_split(
       :holds(@clause, subject),
       Part { found: old tried, first, end: min(at, size) },
@@ -397,15 +384,9 @@ inline fn Rule.regions_near(self, tiles: Row, block: Block) -> Row {
     (row <<% 2) | column
   })
 
-  prove every lane in 0..lanes { north_west[lane] == @square_corner(unpacked(tiles[lane])) }
-
   var near = [u16(0); lanes]
   for down in 0..@side {
-    invariant @has_looked(near, tiles, block, 4 * down)
-
     for across in 0..@side {
-      invariant @has_looked(near, tiles, block, 4 * down + across)
-
       step = u16(4 * down + across)
       spec before = near
       for lane in 0..lanes {
@@ -517,12 +498,6 @@ inline fn Rule.lanes_with_enough(self, regions: Row, block: Block, among: Lanes)
     left = row_of(lane => without_first(left[lane]))
     has_enough = lanes_where(lane => missing[lane] == 0)
     unsettled &= ~has_enough & lanes_where(lane => u16(left[lane].count_ones()) >= missing[lane])
-    prove every lane in 0..lanes {
-      has_bit(unsettled, lane)
-        == (has_bit(was_unsettled, lane)
-          and missing[lane] != 0
-          and left[lane].count_ones() >= missing[lane])
-    }
 
     prove every lane in 0..lanes {
       if has_bit(among, lane) {

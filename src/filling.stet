@@ -39,10 +39,6 @@ inline fn Stream.pour(
 
   var size = at
   for row in 0..row_count {
-    invariant @is_at(grid, row)
-    invariant at <= size and every i in 0..at { found.entry(i) == (old found).entry(i) }
-    invariant grid.is_poured(row, among, start, found, at, size)
-
     spec (before, begin, stream) = (found, size, self)
 
     // The next keys are begun first, so that they're ready when these are done with.
@@ -86,7 +82,6 @@ pub simd fn with_run(edit found: Candidates, from: Seed, before: Int, start: Foo
   var stream = Stream { keys: Keys(u64(from), offsets), step: lanes, tags, tag_step: lanes }
   var next = Int(from), size: Count = 0
   while next < end and size <= capacity - lanes * most_rows {
-    invariant from <= next <= seed_count + lanes and (next > from or size == 0)
     invariant stream.is_at(run_from(next), 0)
     invariant has_run(found, size, from, min(next, end), start)
 
@@ -94,7 +89,6 @@ pub simd fn with_run(edit found: Candidates, from: Seed, before: Int, start: Foo
     (row_count, among) = (((end - next) / lanes).clamp(1, most_rows), first_lanes(end - next))
     size = stream.pour(row_count, among, start, edit found, size, proof_only(run_from(next)))
     proof run_goes_on(earlier, found, begin, size, from, next, end, row_count, among, start)
-    proof run_moves_on(stream, next, row_count)
     next += row_count * lanes
   }
 
@@ -119,10 +113,6 @@ inline fn add_run_bits(edit found: Candidates, size: Count, middle: u16) {
 
   var at: Size = 0
   while at < size {
-    invariant every i in 0..min(at, room) {
-      found.seed_lows[i] == found.tags[i] and found.seed_middles[i] == middle
-    }
-
     for lane in 0..lanes { found.seed_lows[at + lane] = found.tags[at + lane] }
     for lane in 0..lanes { found.seed_middles[at + lane] = middle }
     at += lanes
@@ -182,10 +172,8 @@ pub simd fn with_families(
   whole_laps = min(searched.size() / lap_size - first_lap, lap_count)
   var next = first, size: Count = 0
   while next < families.size and size <= capacity - lanes * lap_count {
-    invariant next % lanes == 0 and first <= next
     invariant has_members(found, 0, size, laps, first, next, start)
 
-    spec (earlier, begin) = (found, size)
     size = add_members(
       edit found,
       size,
@@ -197,13 +185,10 @@ pub simd fn with_families(
       lap_count,
       start,
     )
-    proof members_join(earlier, found, begin, size, laps, first, next, start)
     next += lanes
   }
 
-  spec poured = found
   found.size = size
-  prove every i in 0..size { found.entry(i) == poured.entry(i) }
   min(next, families.size)
 }
 
@@ -237,7 +222,6 @@ inline fn add_members(
   keys = Keys(u64(searched.from + first_lap * lap_size), offsets)
   var stream = Stream { keys, step: lap_size, tags, tag_step: 1 }
   prove every lane in 0..lanes { offsets[lane] == laps.offset(next + lane) }
-  prove every lane in 0..lanes { has_bit(present, lane) == (next + lane < families.size) }
   prove every lane in 0..lanes {
     has_bit(in_last_lap, lane)
       == (next + lane < families.size and laps.offset(next + lane) < searched.size() % lap_size)
@@ -277,9 +261,6 @@ inline fn add_family_bits(
 
   var at: Size = begin
   while at < end {
-    invariant at >= begin and every i in 0..begin { found.entry(i) == (old found).entry(i) }
-    invariant every i in begin..min(at, room) { has_family_bits(found, i, lows, middles) }
-
     numbers = row_of(lane => found.tags[at + lane] / most_rows)
     for lane in 0..lanes { found.seed_lows[at + lane] = look_up(lows, numbers[lane]) }
     for lane in 0..lanes {
@@ -300,10 +281,6 @@ pub simd fn copy_anchors(edit found: Candidates, by_family: [u16]) {
   simd512.enable()
   var at: Size = 0
   while at < found.size {
-    invariant every i in 0..min(at, found.size) {
-      found.anchors[i] == by_family[found.tags[i] / most_rows]
-    }
-
     // Until checks have thinned them out, a row's candidates are from two rows of families at most.
     first = (found.tags[at] / most_rows) & ~u16(lanes - 1)
     numbers = row_of(lane => found.tags[at + lane] / most_rows -% first)

@@ -153,11 +153,7 @@ pub simd fn Brood.sift(edit self, wishes: [Layout], edit survivors: Survivors, a
     (@lows[i], @middles[i], @children[i]) = (u16.wrap(firsts[i]), u16(firsts[i] >> 16), among)
   }
 
-  prove every i in 0..size { joined(@lows[i], @middles[i]) == survivors.firsts[first + i] }
   for number, wished in wishes {
-    invariant @anchors.size == wishes.size
-      and has_sifted(@children, @anchors, survivors, size, wishes, number, among)
-
     var anchors: Column = [0; brood_size + lanes], at_any_anchor = [u64(0); brood_size]
     left = survivors.anchors[number][first..first + size]
     for i in 0..size {
@@ -213,8 +209,6 @@ inline fn try_anchors(
     tries.choose(lows, middles, size, anchors, region)
     tries.place(site)
     for need in wished.needs {
-      invariant tries.keep_allowed(wished, region)
-
       pairs.find(tries, wished.kind, region, need)
       tries.keep_enough(site, pairs, need)
     }
@@ -291,9 +285,6 @@ inline fn Tries.choose(
     _ = append_chosen(row_at(middles, at), chosen, edit @middles, size)
     size = append_chosen(numbers_from(at), chosen, edit @prefixes, size)
     proof chosen_are_tried(before, self, begin, at, chosen, lows, middles)
-    prove every prefix in at..at + lanes {
-      has_bit(chosen, prefix - at) == has_bit(anchors[prefix], region)
-    }
 
     at += lanes
   }
@@ -311,17 +302,10 @@ inline fn Tries.place(edit self, site: SiteId) {
   placer = Placer(sites.all[site])
   var at: Size = 0
   while at < @size {
-    invariant every i in 0..min(at, @size) {
-      is_spot(@boxes[i], @phases[i], site, @first(i)) and @passing[i] == u64.max_value()
-    }
-
     spots = spots_of(site, placer, row_at(@lows, at), row_at(@middles, at))
     for lane in 0..lanes { @boxes[at + lane] = spots.boxes[lane] }
     for lane in 0..lanes { @phases[at + lane] = spots.phases[lane] }
     for lane in 0..lanes { @passing[at + lane] = u64.max_value() }
-    prove every i in at..at + lanes {
-      is_spot(spots.boxes[i - at], spots.phases[i - at], site, @first(i))
-    }
 
     at += lanes
   }
@@ -390,8 +374,6 @@ inline fn Pairs.add(
   placer = Placer(sites.all[site])
   var size = first, at: Size = 0
   while at < tries.size {
-    invariant size >= 0 and @has_added(size, old self, first, tries, at, anchor, site, within)
-
     (ours, our_phases) = (row_at(tries.boxes, at), row_at(tries.phases, at))
     theirs = spots_of(site, placer, row_at(tries.lows, at), row_at(tries.middles, at))
     across = row_of(lane => (theirs.boxes[lane] & 255) -% (ours[lane] & 255) +% reach)
@@ -490,8 +472,6 @@ inline fn Tries.keep_at_least(
 
     prove every notch in 0..notches {
       has_bit(near, notch) == is_near_at(site, within, pairs.turns[i], pairs.gaps[i], notch)
-    } by {
-      unfold is_near_at(site, within, pairs.turns[i], pairs.gaps[i], notch)
     }
 
     spec before = counts
@@ -499,20 +479,7 @@ inline fn Tries.keep_at_least(
     proof pair_is_counted(pairs, i, before, counts, wanted, site, within, near)
   }
 
-  for i in 0..@size {
-    invariant every each in 0..@size {
-      if each < i {
-        wanted * each + wanted - 1 < counts.size
-          and @passing[each] == (old @passing)[each] & counts[wanted * each + wanted - 1]
-      } else {
-        @passing[each] == (old @passing)[each]
-      }
-    }
-
-    @passing[i] &= counts[wanted * i + wanted - 1]
-  }
-
-  proof counted_are_kept(pairs, counts, @passing, old @passing, @size, wanted, site, within)
+  for i in 0..@size { @passing[i] &= counts[wanted * i + wanted - 1] }
 }
 
 // `counts[first + n]` has the notches at which over n of a try's pairs so far are near.
@@ -522,7 +489,6 @@ inline fn count_one_more(edit counts: [Children], first: Size, wanted: wish.Coun
 
   for count in reverse 1..wanted {
     invariant count == wanted or first + wanted <= counts.size
-    invariant are_raised(counts, old counts, first + count, first + wanted, first, near)
 
     counts[first + count] |= counts[first + count - 1] & near
   }
@@ -543,16 +509,11 @@ inline fn Tries.record(
 
   bit = u16(1) << region
   for i in 0..@size {
-    invariant have_grown(anchors, at_any_anchor, old anchors, old at_any_anchor)
     invariant @are_recorded(i, region, anchors, at_any_anchor)
 
-    spec (had_anchors, had_children) = (anchors, at_any_anchor)
     (prefix, children) = (Int(@prefixes[i]), wheel.children_at(@passing[i], @phases[i]))
     at_any_anchor[prefix] |= children
     if prefix < anchors.size { add_region(edit anchors[prefix], bit, children) }
-    proof try_is_recorded(
-      self, i, region, children, had_anchors, had_children, anchors, at_any_anchor,
-    )
   }
 }
 
@@ -589,12 +550,6 @@ pub simd fn Brood.add_families(
   simd512.enable()
   var prefix = first
   while prefix < @size and families.size <= most_families - notches {
-    invariant prefix >= first and every bits: u32 {
-      if (old families).has(wishes, bits) or @has(first, wishes, bits) {
-        families.has(wishes, bits) or @has(prefix, wishes, bits)
-      }
-    }
-
     spec before = families
     @add_children(wishes, prefix, edit families)
     proof children_are_families(self, wishes, prefix, before, families)
@@ -633,12 +588,6 @@ inline fn Brood.add_children(self, wishes: [Layout], prefix: Size, edit families
   middles = row_of(lane => @middles[prefix] +% (u16(lane) << (fine_bit - 16)))
   later_middles = row_of(lane => middles[lane] +% (u16(lanes) << (fine_bit - 16)))
   families.size = append_children(middles, later_middles, children, edit families.middles, size)
-  prove every child in 0..notches {
-    fine_child(joined(@lows[prefix], @middles[prefix]), child) == joined(
-      @lows[prefix],
-      if child < lanes { middles[child] } else { later_middles[child - lanes] },
-    )
-  }
 }
 
 // Packs the chosen of 64 children's numbers into a column, and returns where they end.

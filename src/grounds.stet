@@ -78,12 +78,6 @@ pub spec fn Grounds.include(self, ground: Terrain) -> Bool {
   @has(lowest[Int(ground)], if ground is :forest { wet_level } else { 0 })
 }
 
-proof fn has_goes_by_terrain(grounds: Grounds, height: u16, wetness: u16) {
-  require height < 1024, wetness < 256
-  claim grounds.has(height, wetness) == grounds.include(relief.ground_of(height, wetness))
-  claim grounds.needs_moisture() or grounds.has(height, 0) == grounds.has(height, wetness)
-}
-
 // If this is false, any wetness gives the same answer, so a third of the work can be left out.
 pub inline fn Grounds.needs_moisture(self) -> Bool { 0 < @unfit_wetness.size < 256 }
 
@@ -137,11 +131,6 @@ proof fn lanes_are_right(grounds: Grounds, key: Key, tile: Tile) {
   claim lane_is_right(grounds, key, tile)
 
   relief.ground_is_the_generators(key, tile)
-  has_goes_by_terrain(
-    grounds,
-    relief.height_at(key, u16(tile.x), u16(tile.y)),
-    relief.moisture_at(key, u16(tile.x), u16(tile.y)),
-  )
 }
 
 // The terrain that the start has to be on. The start is on a corner in every layer of the noise, so
@@ -192,7 +181,7 @@ spec fn start_hash(layer: relief.Layer, key: Key) -> u16 {
 
 // A footing allows just the keys whose start is on its terrain, and `any_footing` allows them all.
 pub proof fn footing_is_right(ground: Terrain, key: Key) {
-  claim Footing(ground).allows(key) == (key.ground(world.start_tile) == ground) by { cases ground }
+  claim Footing(ground).allows(key) == (key.ground(world.start_tile) == ground)
   claim any_footing.allows(key)
 
   relief.ground_is_the_generators(key, world.start_tile)

@@ -28,8 +28,6 @@ pub spec fn Keys.is_at(self, lane: Lane, seed: u64) -> Bool {
 pub proof fn lane_has_its_seeds_key(keys: Keys, lane: Lane, seed: Seed) {
   require keys.is_at(lane, u64(seed))
   claim Key { low: keys.lows[lane], high: keys.highs[lane] } == meaning.origin_of(seed).key
-
-  unfold meaning.origin_of(seed)
 }
 
 pub inline fn Keys.new(first: u64, offsets: [u32; lanes]) -> Keys {

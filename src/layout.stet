@@ -58,11 +58,6 @@ pub fn Layout.new(wished: Wish) -> Layout {
 
   var layout = Layout { kind: wished.subject.kind, anchors: regions_for(wished.subject), needs: [] }
   for done, clause in wished.clauses {
-    invariant layout.kind == wished.subject.kind
-    invariant every anchor in 0..region_count {
-      if has_bit(layout.anchors, anchor) { has_site(layout.kind, anchor) }
-    }
-
     invariant keeps_anchors(layout.anchors, wished)
     invariant every need in layout.needs { need.follows_from(wished) }
     invariant layout.anchors == 0 or every i in 0..done {
@@ -261,14 +256,10 @@ pub inline fn Layout.anchors_for(
 
   ours.find(@kind, seed_lows, seed_middles)
   for need in @needs {
-    invariant @are_covered(anchors, seed_lows, seed_middles)
-
     if in_any_lane == 0 { break }
     if need.kind != @kind { theirs.find(need.kind, seed_lows, seed_middles) }
     places = if need.kind == @kind { ours } else { theirs }
     for region in members(in_any_lane) {
-      invariant @are_covered(anchors, seed_lows, seed_middles)
-
       counts = need.count_near(ours, region, places)
       prove every lane in 0..lanes {
         if @allows(region, joined(seed_lows[lane], seed_middles[lane])) {

@@ -28,13 +28,7 @@ pub fn Marks.add(edit self, found: Candidates) {
     @has(tag) == ((old self).has(tag) or any i in 0..found.size { found.tags[i] == tag })
   }
 
-  for done, tag in found.tags[..found.size] {
-    invariant every each: u16 {
-      @has(each) == ((old self).has(each) or any i in 0..done { found.tags[i] == each })
-    }
-
-    @words[tag / word_size] |= u32(1) << (tag % word_size)
-  }
+  for tag in found.tags[..found.size] { @words[tag / word_size] |= u32(1) << (tag % word_size) }
 }
 
 // The seed has a tag that's marked.
@@ -65,10 +59,6 @@ pub simd fn Marks.add_hits(
 
     first = row * lanes
     marked = lanes_where(lane => @words[first + lane] != 0)
-    prove every word in first..first + lanes {
-      has_bit(marked, word - first) == (@words[word] != 0)
-    }
-
     for lane in members(marked) {
       invariant every k in 0..64 {
         if has_bit(_rest.left, k) { k < lanes }
@@ -93,8 +83,6 @@ inline fn Marks.hit(self, families: Families, searched: Window, first_lap: Size,
   spec laps = Laps { families, searched, first_lap }
   claim every seed: Seed {
     result.has(seed - searched.from) == @word_has(laps, word, seed)
-  } by {
-    unfold @word_has(laps, word, seed)
   }
 
   number = word * word_size / most_rows
@@ -116,30 +104,5 @@ spec fn Marks.word_has(self, laps: Laps, word: Int, seed: Seed) -> Bool {
 proof fn words_have_the_tags(marks: Marks, laps: Laps) {
   claim every seed: Seed {
     (any word in 0..word_count { marks.word_has(laps, word, seed) }) == marks.has_seed(laps, seed)
-  } by {
-    prove every word in 0..word_count {
-      if marks.word_has(laps, word, seed) { marks.has_seed(laps, seed) }
-    } by {
-      unfold marks.word_has(laps, word, seed)
-      spec tag = u16(word * word_size + (seed - laps.seed_of(u16(word * word_size))) / lap_size)
-      tags_are_laps_apart(laps, tag)
-      prove marks.has(tag) and laps.seed_of(tag) == seed
-    }
-
-    prove every tag: u16 {
-      if marks.has(tag) and laps.seed_of(tag) == seed {
-        marks.word_has(laps, tag / word_size, seed)
-      }
-    } by {
-      unfold marks.word_has(laps, tag / word_size, seed)
-      tags_are_laps_apart(laps, tag)
-    }
   }
-}
-
-proof fn tags_are_laps_apart(laps: Laps, tag: u16) {
-  claim laps.seed_of(tag)
-    == laps.seed_of(u16(tag / word_size * word_size)) + tag % word_size * lap_size
-
-  prove tag / word_size * word_size / most_rows == tag / most_rows
 }

@@ -97,7 +97,6 @@ pub spec fn tile_of(kind: Kind, region: Int, bits: u32) -> Tile {
 pub proof fn matches_by_sites(wishes: [Wish], seed: Seed) {
   claim is_match(wishes, seed) == meets_all(wishes, origin_of(seed))
 
-  unfold is_match(wishes, seed)
   prove every wished in wishes {
     wish.is_met(wished, world.generate(seed)) == meets(wished, origin_of(seed))
   } by {
@@ -112,21 +111,15 @@ pub proof fn placer_finds(kind: Kind, region: Region, low: u16, middle: u16) {
 
   sites.placers_are_by_region(kind, region)
   sites.placer_is_right(sites.id(kind, region), low, middle)
-  unfold tile_of(kind, region, sites.joined(low, middle))
 }
 
 pub proof fn tile_is_in_region(kind: Kind, region: Int, bits: u32) {
   require has_site(kind, region)
   claim tile_of(kind, region, bits).x / 64 == region % 4
   claim tile_of(kind, region, bits).y / 64 == region / 4
-
-  unfold tile_of(kind, region, bits)
-  world.site_is_in_its_region(bits, sites.id(kind, region))
 }
 
 pub proof fn nothing_is_counted(clause: Clause, subject: Kind, anchor: Int, origin: Origin) {
   require grounds.Grounds.of(clause.thing) is none
   claim company(clause, subject, anchor, origin) == 0
-
-  unfold company(clause, subject, anchor, origin)
 }

@@ -77,21 +77,7 @@ pub fn Plan.of(wishes: [Wish], exact_test: ExactTest = :timed) -> Plan? {
   claim result is not none or every origin: Origin { not meets_all(wishes, origin) }
 
   var checks = List<Check>()
-  for index, wished in wishes {
-    invariant every check in checks {
-      1 <= check.wish_number <= index
-        and check.wished == wishes[check.wish_number - 1]
-        and check.sieved_as is none
-    }
-
-    invariant every origin: Origin {
-      if all_pass(checks, origin) {
-        every i in 0..index { meets(wishes[i], origin) }
-      }
-    }
-
-    checks.append(try checks_for(wished, index + 1, exact_test))
-  }
+  for index, wished in wishes { checks.append(try checks_for(wished, index + 1, exact_test)) }
 
   Plan { wishes, checks }
 }
@@ -118,24 +104,13 @@ fn checks_for(wished: Wish, wish_number: Int, exact_test: ExactTest) -> List<Che
 
   parts = parts_of(wished)
   var checks = List<Check>()
-  for done, Part { name, test } in parts {
-    invariant checks.size == done and every i in 0..done {
-      checks[i].test == parts[i].test
-        and checks[i].wished == wished
-        and checks[i].wish_number == wish_number
-        and checks[i].sieved_as is none
-    }
-
+  for Part { name, test } in parts {
     checks.push(Check {
       wished: proof_only(wished),
       wish_number,
       name: if parts.size == 1 { "exact" } else { name },
       test,
     })
-  }
-
-  prove every origin: Origin {
-    if all_pass(checks, origin) { parts_pass(parts, origin) }
   }
 
   checks
@@ -163,26 +138,13 @@ fn parts_of(wished: Wish) -> List<Part> {
     parts.push(Part { name: "on {ground.name}", test: :starts_on(Footing(ground)) })
   }
 
-  for done, clause in wished.clauses {
-    invariant every part in parts { part.test.follows_from(wished) }
-    invariant every origin: Origin {
-      if parts_pass(parts, origin) {
-        meaning.is_there(wished.subject, start_region, origin) and every i in 0..done {
-          meaning.holds(wished.clauses[i], :start, start_region, origin)
-        }
-      }
-    }
-
+  for clause in wished.clauses {
     more = if clause.amount is :no { parts_against(clause) } else { [part_for(clause)] }
     prove every part in more { part.test.follows_from(wished) } by {
       follows_from_whole(part.test, clause, wished)
     }
 
     parts.append(more)
-  }
-
-  prove every origin: Origin {
-    if parts_pass(parts, origin) { meets_at(wished, start_region, origin) }
   }
 
   parts
@@ -218,7 +180,6 @@ fn parts_against(clause: Clause) -> List<Part> {
       if has_bit(_rest.left, k) { k < region_count and has_bit(neighbors, k) }
     }
 
-    invariant every part in parts { part.test.follows_from(start_with(clause)) }
     invariant every origin: Origin {
       every other in 0..region_count {
         if parts_pass(parts, origin)
@@ -267,12 +228,6 @@ pub fn Plan.trust_sieve(self, wish_numbers: [Int]) -> Plan {
         and checks[k].wish_number == @checks[k].wish_number
     }
 
-    invariant every k in 0..i {
-      if checks[k].sieved_as is some(number) {
-        number < sieved.size and wish_numbers[number] == checks[k].wish_number
-      }
-    }
-
     checks[i].sieved_as = wish_numbers.find(checks[i].wish_number)
   }
 
@@ -289,8 +244,6 @@ pub fn Plan.footing(self) -> (Footing, Size) {
 
   claim every origin: Origin {
     if meets_all(@wishes, origin) { result.0.allows(origin.key) }
-  } by {
-    grounds.footing_is_right(:sea, origin.key)
   }
 
   if @checks.first()?.test is some(:starts_on(start)) { (start, 1) } else { (any_footing, 0) }
@@ -337,22 +290,7 @@ pub fn Bench.run(edit self, plan: Plan, first: Size, end: Size) {
   }
 
   for i in first..end {
-    invariant @families == old @families
-    invariant every entry: Entry {
-      if @found.value.has(entry) {
-        (old @found).value.has(entry)
-          and if plan.have_passed(first, entry.origin) { plan.have_passed(i, entry.origin) }
-      }
-    }
-
-    invariant every entry: Entry {
-      if (old @found).value.has(entry) and plan.is_wanted(@families.value, entry) {
-        @found.value.has(entry)
-      }
-    }
-
     if @found.value.size == 0 { return }
-    proof wanted_is_kept(plan, i, @families.value)
     @apply(plan.checks[i])
   }
 }
@@ -386,8 +324,6 @@ fn Bench.apply(edit self, check: Check) {
         if check.has_to_keep(@families.value, @found.value.entry(i)) {
           exact.is_hopeful(probe.wished, @found.value.item(i))
         }
-      } by {
-        unfold exact.is_hopeful(probe.wished, @found.value.item(i))
       }
 
       probe.move_matching(edit @found.value, edit @spare.value)
@@ -402,9 +338,6 @@ pub fn Plan.measure(edit self, edit bench: Bench, fill: fn(edit Candidates, Fami
 
   var checks = copy @checks
   for i in 0..checks.size {
-    invariant checks.size == @checks.size
-      and every k in 0..checks.size { checks[k].is_like(@checks[k]) }
-
     edit check = checks[i]
     check.trial = bench.try_out(check, fill)
     if check.other_test is none { continue }

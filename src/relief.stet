@@ -177,13 +177,11 @@ proof fn corners_are_the_generators(key: Key, layer: Layer, x: u8, y: u8) {
 }
 
 proof fn place_is_its_cells(layer: Layer, x: u8, y: u8) {
-  claim place(layer, x, y) == cell_of(layer, x, y) *% column_step by { cases layer }
+  claim place(layer, x, y) == cell_of(layer, x, y) *% column_step
 }
 
 proof fn weight_is_eased(layer: Layer, coordinate: u8) {
-  claim weight(layer, coordinate) == 128 * terrain.eased(coordinate <<% (8 - cell_bits[layer])) by {
-    cases layer
-  }
+  claim weight(layer, coordinate) == 128 * terrain.eased(coordinate <<% (8 - cell_bits[layer]))
 }
 
 proof fn blend_is_the_generators(from: Level, to: Level, part: Level) {
@@ -193,6 +191,4 @@ proof fn blend_is_the_generators(from: Level, to: Level, part: Level) {
 // The start is on a corner in every layer, so its levels are that corner's.
 pub proof fn start_is_on_corners(key: Key, layer: Layer) {
   claim noise(key, layer, 128, 128) == level(key.low +% place(layer, 128, 128), key.high)
-
-  prove weight(layer, 128) == 0
 }

@@ -38,7 +38,6 @@ pub inline fn append_chosen(row: Row, chosen: Lanes, edit column: [u16], at: Siz
   claim every i in 0..column.size { at <= i < at + lanes or column[i] == (old column)[i] }
 
   end = filters.append_selected_u16(row, chosen, edit column, at)
-  prove column[..end] == (old column)[..at] + filters.selected(row, chosen, lanes)
   proof selected_by_rank(row, chosen)
   end
 }
@@ -73,9 +72,6 @@ pub proof fn just_the_chosen_are_packed(chosen: Lanes) {
         and nth_lane(chosen, place_of(chosen, lane)) == lane
     }
   }
-
-  ranks_below([0; lanes], chosen, lanes)
-  unfold size_of(chosen)
 }
 
 spec fn nth_below(chosen: Lanes, place: Int, end: Int) -> Lane {
@@ -91,7 +87,6 @@ proof fn selected_by_rank(row: Row, chosen: Lanes) {
   claim every place in 0..packed.size { packed[place] == row[nth_lane(chosen, place)] }
 
   ranks_below(row, chosen, lanes)
-  unfold size_of(chosen)
 }
 
 proof fn ranks_below(row: Row, chosen: Lanes, end: Int) {

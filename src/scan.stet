@@ -29,8 +29,6 @@ pub fn Scanner.matches(edit self, checks: Plan, from: Position, before: Position
   var seeds = List<Seed>(), next = from
   while next < before {
     invariant from <= next <= max(from, before)
-    invariant are_sound(seeds, checks, from, before)
-      and are_from(@aside.value, checks, early_count, from, before)
     invariant every seed in from..next {
       if is_match(checks.wishes, seed) { seeds.has(seed) or @aside.value.has(entry_of(seed)) }
     }
@@ -66,7 +64,6 @@ inline fn run_early(
 
   (start, done) = checks.footing()
   end = filling.with_run(edit bench.found.value, from, before, start)
-  prove are_from(bench.found.value, checks, done, from, end)
   prove every seed in from..end {
     if is_match(checks.wishes, seed) {
       bench.found.value.has(entry_of(seed))
@@ -104,7 +101,6 @@ fn finish(
 
   bench.run(checks, early_count, checks.checks.size)
   found = bench.found.value
-  prove are_from(found, checks, checks.checks.size, from, before)
   prove every seed in from..before {
     if is_match(checks.wishes, seed) and (old bench).found.value.has(entry_of(seed)) {
       found.has(entry_of(seed))
@@ -120,8 +116,6 @@ fn finish(
   proof offsets_are_matches(found, checks, from, before, offsets)
   numbers.sort_u32s(edit offsets)
   for done, offset in offsets {
-    invariant are_sound(seeds, checks, from, before)
-    invariant every seed in old seeds { seeds.has(seed) }
     invariant every i in 0..done { seeds.has(from + offsets[i]) }
 
     seeds.push(from + offset)
@@ -172,17 +166,8 @@ proof fn offsets_are_matches(
   }
 
   prove every i in 0..found.size {
-    every seed in from..before {
-      if found.entry(i).origin == meaning.origin_of(seed) { seed == from + offsets[i] }
-    }
-  }
-
-  prove every i in 0..found.size {
     from + offsets[i] < before and is_match(checks.wishes, from + offsets[i])
   } by {
-    prove found.has(found.entry(i))
-    prove from + offsets[i] < before
-      and found.entry(i).origin == meaning.origin_of(from + offsets[i])
     plan.passing_all_meets_all(checks, found.entry(i).origin)
     meaning.matches_by_sites(checks.wishes, from + offsets[i])
   }

@@ -55,8 +55,6 @@ pub fn Search.step(edit self, most: Size, demand: Demand = Demand {}) -> List<Se
   // Every seed that's returned meets all of the wishes when its world is generated normally.
   claim every seed in result {
     every wished in @wishes { is_met(wished, world.generate(seed)) }
-  } by {
-    unfold is_match(@wishes, seed)
   }
 
   // A match that's returned is behind the position.
@@ -88,12 +86,6 @@ proof fn matches_are_split(before: Progress, after: Progress, seeds: [Seed], wis
   claim before.position() <= after.position() and are_rising(seeds)
   claim are_the_matches(seeds, wishes, before.position(), after.position())
   claim are_the_matches(after.waiting(), wishes, after.position(), after.sifted_to)
-
-  prove are_rising(before.waiting())
-  prove every i in 0..seeds.size { seeds[i] == before.waiting()[i] }
-  prove every seed: Seed {
-    before.waiting().has(seed) == (seeds.has(seed) or after.waiting().has(seed))
-  }
 }
 
 // A search that was stopped anywhere, and one from its position, return the seeds of one that ran
@@ -104,9 +96,8 @@ pub proof fn resuming_gives_one_run(stopped: Search, resumed: Search, unbroken: 
   require resumed.position() == unbroken.position()
   claim stopped.returned + resumed.returned == unbroken.returned
 
+  // The two lists have the same seeds, and both are in rising order.
   spec both = stopped.returned + resumed.returned
-  prove every seed in stopped.returned { seed < resumed.from }
-  prove every seed in resumed.returned { seed >= resumed.from }
   prove are_rising(both)
   prove every seed: Seed { both.has(seed) == unbroken.returned.has(seed) }
   same_members_sorted(both, unbroken.returned, (a, b) => a < b)

@@ -58,8 +58,6 @@ pub fn run(wishes: [Wish], options: Options) {
     var printer = Printer(options.brief)
     var signal: unix.SignalKind? = none
     while not search.is_finished() {
-      invariant search.wishes == wishes
-
       demand = options.demand(matches, Clock.monotonic() - began) else break
       signal = signals.next(wait: 0s)
       if signal is not none { break }

@@ -36,7 +36,6 @@ pub proof fn site_is_the_generators(site: SiteId, seed_bits: u32) {
 
   corner_is_its_regions(site)
   if site > 0 { jump_reaches_its_draw(site, seed_bits) }
-  unfold world.tile_at(seed_bits, site)
 }
 
 pub proof fn site_has_its_kind(seed: Seed, site: SiteId) {
@@ -205,14 +204,11 @@ proof fn placer_finds_tile(site: Site, low: u16, middle: u16) {
   spec draw = site.jump.from(joined(low, middle))
   claim unpacked(Placer(site).tile(low, middle)) == world.site_tile(site.corner, draw)
 
-  placer_finds_draw(site, low, middle)
   draw_top_decides_tile(site, draw)
 }
 
 pub proof fn placer_finds_draw(site: Site, low: u16, middle: u16) {
   claim Placer(site).draw_top(low, middle) == site.jump.from(joined(low, middle)) >> 16
-
-  prove Placer(site).jump() == site.jump
 }
 
 // The tile that a placer finds from the top half of a draw.
@@ -221,22 +217,14 @@ pub proof fn draw_top_decides_tile(site: Site, draw: u32) {
   claim tile == world.site_tile(site.corner, draw)
 
   spec offset = offset_of(draw)
-  offsets_add_up(draw, 0)
   packed_offset_is_offset(u16(draw >> 16))
   prove offset_of(u32(draw >> 16) << 16) == offset by bits
   site_tile_adds_offset(site, draw)
-  prove packed(site.corner) == site.corner.x + 256 * site.corner.y
-  prove tile.x == site.corner.x + offset.x and tile.y == site.corner.y + offset.y
 }
 
 proof fn packed_offset_is_offset(draw_top: u16) {
   spec offset = offset_of(u32(draw_top) << 16)
   claim packed_offset(draw_top) == offset.x + 256 * offset.y
-
-  site_tile_adds_offset(
-    Site { kind: :ruin, corner: Tile { x: 0, y: 0 }, jump: Jump {} },
-    u32(draw_top) << 16,
-  )
 }
 
 pub proof fn site_tile_adds_offset(site: Site, draw: u32) {

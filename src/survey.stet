@@ -67,14 +67,12 @@ pub simd fn generate(seed: Seed) -> World {
   blank = Landmark { kind: :start, tile: world.start_tile, ground: :sea }
   var landmarks = List.filled(site_count, blank), kept: Size = 0
   for id in 0..site_count {
-    invariant landmarks.size == site_count and kept <= id
     invariant landmarks[..kept] == world.landmarks_before(seed, id)
 
     tile = Tile { x: tiles[id] & 255, y: tiles[id] >> 8 }
     landmarks[kept] = Landmark { kind: sites.all[id].kind, tile, ground: Terrain.all[grounds[id]] }
     proof column_has_grounds(id, Terrain.all[grounds[id]])
     proof sites.site_has_its_kind(seed, id)
-    proof unfold key.ground(tile)
     prove landmarks[kept] == world.landmark_at(seed, id)
     kept += (columns.grounds[id] >> grounds[id]) & 1
   }

@@ -79,6 +79,7 @@ pub fn Sieve.fill(
 
   families.size = 0
   loop {
+    // Each pass moves prefixes on: from a group to the survivors, to the brood, to the families.
     invariant left.end == (old left).end and every bits: u32 {
       if @is_to_come(searched, old left, old scratch, bits) {
         families.has(@plan.sieved, bits) or @is_to_come(searched, left, scratch, bits)
@@ -122,16 +123,6 @@ fn Sieve.sift_group(
   first = u32.wrap(searched.from + number * group_size)
   among = wheel.children_below(searched.size(), coarse_bit)
   group.sift(@tests, first, among, edit survivors)
-  prove @tests.map(test => test.wished) == @plan.sieved
-  proof survivors_stay(old survivors, survivors, @plan.sieved, base)
-  prove every bits: u32 {
-    if group_of(searched, bits) == number and @has_to_keep(searched, bits) {
-      survivors.has(@plan.sieved, base, bits)
-    }
-  } by {
-    seed_is_in_group(searched, number, bits)
-    prove survivors.has(@plan.sieved, first, bits)
-  }
 }
 
 fn Sieve.sift_brood(self, searched: Window, edit survivors: Survivors, edit brood: Brood) {
@@ -143,10 +134,6 @@ fn Sieve.sift_brood(self, searched: Window, edit survivors: Survivors, edit broo
   }
 
   among = wheel.children_below(searched.size(), fine_bit)
-  prove every bits: u32 {
-    if @has_to_keep(searched, bits) { has_bit(among, (bits -% base) >> fine_bit) }
-  }
-
   brood.sift(@plan.sieved, edit survivors, among)
 }
 
@@ -183,10 +170,6 @@ pub fn Sieve.haul(self, searched: Window, groups: Groups, edit tools: Tools) -> 
   proof matches_have_to_be_kept(self, searched)
   loop {
     invariant every seed: Seed {
-      if searched.is_hit(hits, seed) { is_match_in(@plan.wishes, searched, seed) }
-    }
-
-    invariant every seed: Seed {
       if is_match_in(@plan.wishes, searched, seed)
           and groups.first <= group_of(searched, u32.wrap(seed)) < groups.end {
         searched.is_hit(hits, seed) or @is_to_come(searched, left, tools.scratch, u32.wrap(seed))
@@ -210,9 +193,6 @@ pub fn check_families(checks: Plan, searched: Window, edit bench: Bench, edit hi
 
   var first_lap: Size = 0
   while first_lap < searched.lap_count() and bench.families.value.size > 0 {
-    invariant bench.families == (old bench).families
-    invariant have_hits(hits, old hits, checks, searched, bench.families.value, first_lap)
-
     var marks = Marks()
     mark_matches(checks, searched, first_lap, edit bench, edit marks)
     proof marks_are_matches(marks, checks, Laps {
@@ -242,8 +222,6 @@ fn mark_matches(
   (start, done) = checks.footing()
   var next: Size = 0
   while next < bench.families.value.size {
-    invariant bench.families == (old bench).families and are_marked(marks, checks, laps, next)
-
     spec (first, had_marks) = (next, marks)
     next = filling.with_families(
       edit bench.found.value,

@@ -204,11 +204,7 @@ pub fn Sweeper.step(edit self, edit current: Sweep) -> Int {
   )
 
   checked = hauls.sum(haul => haul.families) * searched.lap_count()
-  for haul in take hauls {
-    invariant current.is_same_as(old current)
-
-    current.add(haul)
-  }
+  for haul in take hauls { current.add(haul) }
 
   if current.is_finished() {
     Tally { prefixes, survivors } = current.tally()

@@ -55,7 +55,6 @@ fn Wheel.new(site: Site, first_bit: Int) -> Wheel {
       made.at(done) == offset_at(site.jump.multiplier, first_bit, done % notches)
     }
 
-    proof unfold offset_at(site.jump.multiplier, first_bit, notch % notches)
     draw = (site.jump.multiplier *% (u32(notch % notches) << first_bit)) & low_mask(first_bit + 6)
     offset = sites.offset_of(draw)
     (made.xs[notch], made.ys[notch]) = (offset.x, offset.y)
@@ -156,7 +155,6 @@ pub proof fn fine_wheel_places_site(site: SiteId, first: u32, child: Int, notch:
   sites.site_is_the_generators(site, bits)
   sites.site_tile_adds_offset(sites.all[site], jump.from(bits))
   sites.site_tile_adds_offset(sites.all[site], jump.from(first) & 0x03ff_ffff)
-  unfold box_of(site, first)
 }
 
 pub spec fn fine_child(first: u32, child: Int) -> u32 {

@@ -76,16 +76,7 @@ pub fn Harvest.add(edit self, hits: [Hit]) {
     @has(seed) == ((old self).has(seed) or @window.is_hit(hits, seed))
   }
 
-  for done, hit in hits {
-    invariant @runs.size == (old @runs).size and every distance: Int {
-      is_in_runs(@runs, distance)
-        == (is_in_runs(old @runs, distance) or any i in 0..done { hits[i].has(distance) })
-    }
-
-    spec before = @runs
-    @runs[hit.run].push(hit.bits)
-    proof hit_is_added(before, @runs, hit)
-  }
+  for hit in hits { @runs[hit.run].push(hit.bits) }
 }
 
 pub fn Harvest.is_finished(self) -> Bool { @lap >= @window.lap_count() }
@@ -111,19 +102,7 @@ pub fn Harvest.next_matches(edit self, most: Size) -> List<Seed> {
   }
 
   var seeds = List<Seed>()
-  while not @is_finished() and seeds.size < most {
-    invariant every seed: Seed { @has(seed) == (old self).has(seed) }
-    invariant reached(old @runs, old @lap, old @next) <= reached(@runs, @lap, @next)
-    invariant every seed: Seed {
-      seeds.has(seed)
-        == (@has(seed)
-          and reached(old @runs, old @lap, old @next)
-            <= seed - @window.from
-            < reached(@runs, @lap, @next))
-    }
-
-    @hand_out(most - seeds.size, edit seeds)
-  }
+  while not @is_finished() and seeds.size < most { @hand_out(most - seeds.size, edit seeds) }
 
   seeds
 }
@@ -141,11 +120,9 @@ inline fn Harvest.hand_out(edit self, most: Size, edit seeds: List<Seed>) {
   }
 
   if @lap % run_size == 0 and @next == 0 { sort_hits(edit @runs[@lap / run_size]) }
-  proof order_is_no_matter(old @runs, @runs, @lap / run_size)
   hits = @runs[@lap / run_size]
   end = min(@next + most, hits.size)
   add_matches(edit seeds, hits[@next..end], @lap % run_size, @window.from + @lap * lap_size)
-  proof hits_are_passed(@runs, @lap, @next, end, @window.from)
   (@lap, @next) = if end == hits.size { (@lap + 1, 0) } else { (@lap, end) }
 }
 
@@ -154,8 +131,6 @@ fn sort_hits(edit hits: [u64]) {
 
   numbers.sort_u64s(edit hits)
   for i in 1..hits.size {
-    invariant are_rising(hits[..min(i, hits.size)])
-
     if hits[i - 1] >> 32 == hits[i] >> 32 { panic("a family is only swept once") }
   }
 }
@@ -175,17 +150,9 @@ simd fn add_matches(edit seeds: List<Seed>, hits: [u64], lap: Int, lap_start: Po
 
     part = hits[first..].first_items(1024)
     size = pick_offsets(edit offsets, part, lap)
-    spec before = seeds
-    for done, offset in offsets[..size] {
-      invariant every seed: Seed {
-        seeds.has(seed) == (before.has(seed) or any i in 0..done { offsets[i] == seed - lap_start })
-      }
-
-      seeds.push(lap_start + offset)
-    }
+    for offset in offsets[..size] { seeds.push(lap_start + offset) }
 
     proof picked_are_in_lap(part, part.size, lap)
-    prove hits[..first + part.size] == hits[..first] + part
     first += part.size
   }
 }

@@ -95,8 +95,6 @@ pub proof fn site_is_in_its_region(seed_bits: u32, site: SiteId) {
   spec tile = tile_at(seed_bits, site)
   claim tile.x / region_side == region_of(site) % regions_across
   claim tile.y / region_side == region_of(site) / regions_across
-
-  unfold tile_at(seed_bits, site)
 }
 
 pub spec fn nth_draw(seed_bits: u32, n: Int) -> u32 {

@@ -59,13 +59,6 @@ spec fn are_left(anchors: Regions, passing: Passing, kind: Kind) -> Bool {
   }
 }
 
-proof fn none_left(census: Census, passing: Passing, count: Int, block: Block, among: Lanes) {
-  require census.have_passed(passing, count, block, among), are_left(0, passing, census.kind)
-  claim every lane in 0..lanes {
-    not (has_bit(among, lane) and meets(census.wished, block.entry(lane).origin))
-  }
-}
-
 spec fn Question.has_marked(
   self,
   theirs: Places,

@@ -82,13 +82,6 @@ proof fn near_sites_are_in_table(
 
   wheel.coarse_wheel_holds_site(anchor, first +% u32(lane), child, bits, notch)
   wheel.coarse_wheel_holds_site(neighbor, first +% u32(lane), child, bits, notch + lead)
-  box_with_no_bits(sites.all[anchor])
-  box_with_no_bits(sites.all[neighbor])
-  unfold may_be_near(anchor, neighbor, within, notch, lead)
-}
-
-proof fn box_with_no_bits(site: sites.Site) {
-  claim site.box_corner(0, 0).x == site.corner.x and site.box_corner(0, 0).y == site.corner.y
 }
 
 spec fn Need.has_tables(self, anchor: SiteId) -> Bool {
@@ -136,9 +129,6 @@ proof fn neighbor_is_counted(
     after.count_near(anchor, bits, after.neighbors.size)
       >= before.count_near(anchor, bits, before.neighbors.size)
         + Int(need.is_near(subject, region, other, bits))
-  } by {
-    unfold meaning.tile_of(subject, region, bits)
-    unfold meaning.tile_of(need.kind, other, bits)
   }
 }
 
@@ -210,11 +200,6 @@ proof fn one_more_is_counted(
               and (count == 0 or has_notch(before[count - 1], lane, notch)))
       }
     }
-  }
-
-  prove every lane in 0..64 {
-    leads[lane] % 64
-      == (phase_in(neighbor, first, lane) - phase_in(anchor, first, lane) + notches) % notches
   }
 
   prove every bits: u32 {
@@ -289,22 +274,6 @@ spec fn has_wanted(
   }
 }
 
-proof fn wanted_stay(
-  before: [Children; group_size],
-  after: [Children; group_size],
-  allowed: [Children; group_size],
-  wishes: [Layout],
-  number: Int,
-  first: u32,
-  among: Children,
-) {
-  require 0 <= number < wishes.size,
-    has_wanted(before, wishes, first, among),
-    has_allowed(allowed, wishes[number], first)
-  require every lane in 0..group_size { after[lane] == before[lane] & allowed[lane] }
-  claim has_wanted(after, wishes, first, among)
-}
-
 spec fn Listed.has(self, count: Int, lane: Int, child: Int) -> Bool {
   any k in 0..min(count, group_size * notches) { @lanes[k] == lane and @children[k] == child }
 }
@@ -320,28 +289,6 @@ spec fn covers_child(anchors: Regions, wished: Layout, first: u32, lane: Int, ch
   }
 }
 
-proof fn passed_covers_child(
-  passed: Passed,
-  regions: Regions,
-  wished: Layout,
-  first: u32,
-  anchors: Regions,
-  lane: u8,
-  child: u8,
-) {
-  require has_passed(passed, regions, wished, first)
-  require every region in 0..region_count {
-    if has_bit(regions, region)
-        and has_child(passed[region], sites.id(wished.kind, region), first, lane % 64, child) {
-      has_bit(anchors, region)
-    }
-  }
-
-  claim covers_child(anchors, wished, first, lane, child)
-
-  unfold covers_child(anchors, wished, first, lane, child)
-}
-
 spec fn Survivors.is_child(
   self,
   i: Int,
@@ -355,22 +302,6 @@ spec fn Survivors.is_child(
     and every number in 0..min(wishes.size, most_wishes) {
       covers_child(@anchors[number][i], wishes[number], first, lane, child)
     }
-}
-
-proof fn child_stays(
-  before: Survivors,
-  after: Survivors,
-  end: Int,
-  i: Int,
-  wishes: [Layout],
-  first: u32,
-  lane: u8,
-  child: u8,
-) {
-  require after.is_same_before(before, end), i < end
-  claim if before.is_child(i, wishes, first, lane, child) {
-    after.is_child(i, wishes, first, lane, child)
-  }
 }
 
 proof fn listed_survive(
@@ -411,27 +342,5 @@ proof fn listed_survive(
     }
   } by {
     prove listed_children.has(count, lane_of(first, bits), child_of(first, bits))
-    prove every k in 0..count {
-      if listed_children.lanes[k] == lane_of(first, bits)
-          and listed_children.children[k] == child_of(first, bits) {
-        survivors.leads_to(written.size + k, wishes, first, bits)
-      }
-    } by {
-      child_leads_to(survivors, written.size + k, wishes, first, bits)
-    }
-  }
-}
-
-proof fn child_leads_to(survivors: Survivors, i: Int, wishes: [Layout], first: u32, bits: u32) {
-  spec (lane, child) = (lane_of(first, bits), child_of(first, bits))
-
-  require lane < group_size, survivors.is_child(i, wishes, first, u8(lane), u8(child))
-
-  claim survivors.leads_to(i, wishes, first, bits)
-
-  prove every number in 0..min(wishes.size, most_wishes) {
-    wishes[number].is_covered(survivors.anchors[number][i], bits)
-  } by {
-    unfold covers_child(survivors.anchors[number][i], wishes[number], first, lane, child)
   }
 }

@@ -44,9 +44,7 @@ proof fn head_and_tail(head: Int, tail: Int) {
 proof fn digits_join(head: Int, tail: Int, width: Int) {
   require head > 0, 0 <= width <= 8, 0 <= tail < Int(10).power(width)
   decreases width
-  claim decimal(head * Int(10).power(width) + tail) == decimal(head) + padded(tail, width) by {
-    cases width
-  }
+  claim decimal(head * Int(10).power(width) + tail) == decimal(head) + padded(tail, width)
 
   if width > 0 { digits_join(head, tail / 10, width - 1) }
 }
@@ -91,8 +89,6 @@ proof fn eight_places(number: Int) {
     u8(48 + d / 10),
     u8(48 + d % 10),
   ]
-
-  unfold padded(number, 8) 9
 }
 
 // Each half of a word is divided by 100 at once.
@@ -108,7 +104,6 @@ proof fn fours_split(first: Int, second: Int) {
       + (1 << 48) * (second % 100)
 
   prove hundreds == first / 100 + (1 << 32) * (second / 100)
-  prove fours -% hundreds *% 100 == first % 100 + (1 << 32) * (second % 100)
   halves_interleave(u16(first / 100), u16(first % 100), u16(second / 100), u16(second % 100))
 }
 
@@ -134,9 +129,6 @@ proof fn twos_split(a: Int, b: Int, c: Int, d: Int) {
     u8(48 + d % 10),
   ]
 
-  prove tens == a / 10 + (1 << 16) * (b / 10) + (1 << 32) * (c / 10) + (1 << 48) * (d / 10)
-  spec ones = twos -% tens *% 10
-  prove ones == a % 10 + (1 << 16) * (b % 10) + (1 << 32) * (c % 10) + (1 << 48) * (d % 10)
   digits_interleave(
     u8(a / 10),
     u8(a % 10),

@@ -86,11 +86,6 @@ proof fn packed_items(part: Part, block: Block, anchors: Row, chosen: Lanes) {
   claim are_packed(part, block, anchors, chosen)
 
   rows.just_the_chosen_are_packed(chosen)
-  prove every lane in 0..lanes {
-    if has_bit(chosen, lane) {
-      part.found.item(part.first + rows.place_of(chosen, lane)) == block.item(anchors, lane)
-    }
-  }
 }
 
 spec fn are_retried(part: Part, block: Block, anchors: Row, failed: Lanes) -> Bool {
@@ -167,14 +162,10 @@ proof fn row_is_split(
   prove every lane in 0..row.count { now_tried.has(row.block.item(row.anchors, lane)) }
   prove every i in passed.first..now_passed.end {
     now_tried.has(now_passed.found.item(i)) and passes(question, now_passed.found.item(i))
-  } by {
-    cases i < passed.end
   }
 
   prove every i in retried.first..now_retried.end {
     any j in now_tried.first..now_tried.end { tried.found.entry(j) == now_retried.found.entry(i) }
-  } by {
-    cases i < retried.end
   }
 
   prove every i in tried.first..tried.end {
@@ -268,9 +259,6 @@ proof fn next_is_hopeful(wished: Wish, question: Question, item: Item) {
   require is_asked_by(wished, question), is_hopeful(wished, item), not passes(question, item)
   claim is_hopeful(wished, at_next_anchor(item)) and at_next_anchor(item).anchors != 0
 
-  unfold is_hopeful(wished, item)
-  unfold is_hopeful(wished, at_next_anchor(item))
-  prove not meets_at(wished, first_anchor(item), item.entry.origin)
   first_is_dropped(item.anchors)
 }
 
@@ -303,12 +291,6 @@ proof fn standing_keeps_going(
     and probe.have_passed(met, settled, 0)
 
   hope_goes_on(probe.wished, :stands(probe.wished.subject), tried, passed, retried)
-  prove every i in 0..was_met.size { met.entry(i) == was_met.entry(i) }
-  prove every entry: Entry {
-    if is_kept(probe.wished, was_waiting, was_met, settled, entry) {
-      is_kept(probe.wished, waiting, met, settled, entry)
-    }
-  }
 }
 
 proof fn rule_keeps_going(
@@ -347,13 +329,6 @@ proof fn rule_keeps_going(
     passed,
     retried,
   )
-  prove every i in 0..settled { met.entry(i) == was_met.entry(i) }
-  prove every i in 0..was_waiting.size { waiting.entry(i) == was_waiting.entry(i) }
-  prove every entry: Entry {
-    if is_kept(probe.wished, was_waiting, was_met, settled, entry) {
-      is_kept(probe.wished, waiting, met, settled, entry)
-    }
-  }
 }
 
 proof fn all_are_settled(
@@ -380,8 +355,6 @@ proof fn passing_all_meets(probe: Probe, item: Item) {
   prove every clause in probe.wished.clauses { meaning.holds(clause, kind, anchor, origin) } by {
     if Grounds.of(clause.thing) is none { meaning.nothing_is_counted(clause, kind, anchor, origin) }
   }
-
-  prove meets_at(probe.wished, anchor, origin)
 }
 
 spec fn Rule.is_near(self, tile: u16, region: Int, origin: Origin) -> Bool {
@@ -459,7 +432,6 @@ proof fn first_is_counted(rule: Rule, left: Regions, origin: Origin) {
   }
 
   unfold rule.standing_in(left, origin)
-  unfold rule.standing_in(without_first(left), origin)
   if left != 0 {
     bit_sets.first_is_dropped(left)
     prove without_first(left) == u64(left) & u64(left - 1)

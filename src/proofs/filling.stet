@@ -124,9 +124,6 @@ proof fn row_is_poured(
           == origin_of(grid.seed(row, lane)).key
         and has_bit(chosen, lane) == may_start(start, grid.seed(row, lane))
     }
-  } by {
-    keys.lane_has_its_seeds_key(stream.keys, lane, grid.seed(row, lane))
-    unfold may_start(start, grid.seed(row, lane))
   }
 
   prove every i in begin..end {
@@ -136,17 +133,6 @@ proof fn row_is_poured(
       grid.seed(row, rows.nth_lane(chosen, i - begin)),
       grid.tag(row, rows.nth_lane(chosen, i - begin)),
     )
-  }
-
-  prove every lane in 0..lanes {
-    if has_bit(chosen, lane) {
-      is_keyed(
-        found,
-        begin + rows.place_of(chosen, lane),
-        grid.seed(row, lane),
-        grid.tag(row, lane),
-      )
-    }
   }
 
   prove every i in at..end { grid.is_from(row + 1, among, start, found, i) } by {
@@ -185,10 +171,6 @@ proof fn keyed_stays(
 ) {
   require begin <= end, begin <= room, every i in 0..begin { found.entry(i) == before.entry(i) }
   claim if has_keyed(before, at, begin, seed, tag) { has_keyed(found, at, end, seed, tag) }
-
-  prove every i in at..begin {
-    is_keyed(found, i, seed, tag) == is_keyed(before, i, seed, tag)
-  }
 }
 
 proof fn row_follows(grid: Grid, row: Int, before: Stream, after: Stream) {
@@ -204,10 +186,6 @@ proof fn row_follows(grid: Grid, row: Int, before: Stream, after: Stream) {
   }
 
   claim after.is_at(grid, row + 1)
-
-  prove every lane in 0..lanes {
-    u64(grid.seed(row, lane)) +% before.step == grid.seed(row + 1, lane)
-  }
 }
 
 spec fn run_from(first: Int) -> Grid {
@@ -274,18 +252,7 @@ proof fn run_goes_on(
       any i in begin..size { is_keyed(found, i, seed, u16.wrap(seed)) }
     }
   } by {
-    prove (seed - next) / lanes < row_count and has_bit(among, (seed - next) % lanes)
     prove grid.seed((seed - next) / lanes, (seed - next) % lanes) == seed
-  }
-}
-
-proof fn run_moves_on(stream: Stream, next: Int, row_count: Int) {
-  require 0 <= next <= seed_count, stream.is_at(run_from(next), row_count)
-  claim stream.is_at(run_from(next + row_count * lanes), 0)
-
-  prove every lane in 0..lanes {
-    run_from(next + row_count * lanes).seed(0, lane) == run_from(next).seed(row_count, lane)
-      and run_from(next + row_count * lanes).tag(0, lane) == run_from(next).tag(row_count, lane)
   }
 }
 
@@ -316,22 +283,8 @@ proof fn run_is_whole(
   }
 
   prove every seed in from..before {
-    may_start(start, seed) == start.allows(origin_of(seed).key)
-  } by {
-    unfold may_start(start, seed)
-  }
-
-  prove every seed in from..before {
     seed == from - from % stretch_size + u16.wrap(seed)
       and sites.joined(u16.wrap(seed), u16.wrap(from >> 16)) == u32.wrap(seed)
-  }
-
-  prove every seed in from..before {
-    every i in 0..found.size {
-      if is_keyed(poured, i, seed, u16.wrap(seed)) {
-        found.entry(i) == Entry { origin: origin_of(seed), tag: u16.wrap(seed) }
-      }
-    }
   }
 }
 
@@ -372,11 +325,6 @@ proof fn laps_move_on(stream: Stream, laps: Laps, next: Int, lap: Int) {
     0 <= laps.first_lap < 65_536,
     stream.is_at(laps.grid(next, 0), lap)
   claim stream.is_at(laps.grid(next, lap), 0)
-
-  prove every lane in 0..lanes {
-    laps.grid(next, lap).seed(0, lane) == laps.grid(next, 0).seed(lap, lane)
-      and laps.grid(next, lap).tag(0, lane) == laps.grid(next, 0).tag(lap, lane)
-  }
 }
 
 spec fn Laps.may_start(self, tag: u16, first: Int, end: Int, start: Footing) -> Bool {
@@ -430,8 +378,6 @@ proof fn member_in_grid(
   claim grid.tag(row, lane) == (next + lane) * most_rows + lap
   claim (laps.member(grid.tag(row, lane)) is not none) == is_in
   claim if laps.member(grid.tag(row, lane)) is some(seed) { seed == grid.seed(row, lane) }
-
-  prove grid.tag(row, lane) / most_rows == next + lane and grid.tag(row, lane) % most_rows == lap
 }
 
 proof fn members_are_poured(
@@ -482,8 +428,6 @@ proof fn members_are_poured(
           and last.tag(row, lane) / most_rows == next + lane
       }
     }
-  } by {
-    member_in_grid(laps, next, whole_laps, lap_count, whole_laps, row, lane)
   }
 
   prove every i in begin..middle {
@@ -503,7 +447,6 @@ proof fn members_are_poured(
   } by {
     spec (lap, lane) = (tag % most_rows, tag / most_rows - next)
     if lap < whole_laps {
-      member_in_grid(laps, next, whole_laps, lap_count, 0, lap, lane)
       prove whole.tag(lap, lane) == tag
         and has_bit(present, lane)
         and may_start(start, whole.seed(lap, lane))
@@ -567,39 +510,7 @@ proof fn members_are_whole(
 
   claim has_members(found, begin, end, laps, next, next + lanes, start)
 
-  prove every tag: u16 {
-    if laps.member(tag) is some(seed) {
-      may_start(start, seed) == start.allows(origin_of(seed).key)
-        and origin_of(seed).bits == sites.joined(
-          laps.families.lows[tag / most_rows],
-          laps.families.middles[tag / most_rows],
-        )
-    }
-  } by {
-    if laps.member(tag) is some(seed) { unfold may_start(start, seed) }
-  }
-
-  prove every i in begin..end {
-    next + found.tags[i] / most_rows % lanes == found.tags[i] / most_rows
-  }
-
   prove every i in begin..end {
     laps.has(found.entry(i)) and start.allows(found.entry(i).origin.key)
   }
-}
-
-proof fn members_join(
-  earlier: Candidates,
-  found: Candidates,
-  begin: Count,
-  end: Count,
-  laps: Laps,
-  first: Int,
-  next: Int,
-  start: Footing,
-) {
-  require begin <= end, has_members(earlier, 0, begin, laps, first, next, start)
-  require has_members(found, begin, end, laps, next, next + lanes, start)
-  require every i in 0..begin { found.entry(i) == earlier.entry(i) }
-  claim has_members(found, 0, end, laps, first, next + lanes, start)
 }

@@ -22,7 +22,6 @@ proof fn spot_is_right(site: SiteId, low: u16, middle: u16) {
   prove top & 0x03ff == u16((draw & 0x03ff_ffff) >> 16)
   sites.draw_top_decides_tile(sites.all[site], draw & 0x03ff_ffff)
   unfold wheel.box_of(site, joined(low, middle))
-  unfold wheel.phase_of(site, joined(low, middle), fine_bit)
 }
 
 spec fn Tries.first(self, i: Int) -> u32 {
@@ -88,7 +87,6 @@ proof fn chosen_are_tried(
     if has_bit(chosen, prefix - at) { after.has(end, prefix, lows, middles) }
   } by {
     rows.just_the_chosen_are_packed(chosen)
-    prove after.prefixes[begin + rows.place_of(chosen, prefix - at)] == prefix
   }
 }
 
@@ -177,8 +175,6 @@ proof fn tally_stays(
   decreases end
   claim after.tally(end, anchor, within, i, notch) == before.tally(end, anchor, within, i, notch)
 
-  unfold after.tally(end, anchor, within, i, notch)
-  unfold before.tally(end, anchor, within, i, notch)
   if end > 0 {
     tally_stays(before, after, end - 1, anchor, within, i, notch)
   }
@@ -199,7 +195,6 @@ proof fn tally_grows(
     >= pairs.tally(begin, anchor, within, i, notch)
       + Int(any k in begin..end { pairs.counts(k, anchor, within, i, notch) })
 
-  unfold pairs.tally(end, anchor, within, i, notch)
   if end > begin { tally_grows(pairs, begin, end - 1, anchor, within, i, notch) }
 }
 
@@ -270,17 +265,6 @@ proof fn row_is_added(
   } by {
     tally_stays(before, after, begin, anchor, within, i, tries.notch(i, child))
     tally_grows(after, begin, end, anchor, within, i, tries.notch(i, child))
-    if at <= i < at + lanes and are_near(anchor, site, within, tries.child(i, child)) {
-      prove has_bit(near, i - at)
-        and is_near_at(anchor, within, turns[i - at], gaps[i - at], tries.notch(i, child))
-      prove after.counts(
-        begin + rows.place_of(near, i - at),
-        anchor,
-        within,
-        i,
-        tries.notch(i, child),
-      )
-    }
   }
 }
 
@@ -366,61 +350,6 @@ proof fn pair_is_counted(
   }
 
   claim pairs.are_counted(k + 1, counts, wanted, anchor, within)
-
-  prove every at in 0..counts.size {
-    every notch in 0..notches {
-      if has_bit(before[at], notch) { has_bit(counts[at], notch) }
-    }
-  }
-
-  prove every i in 0..brood_size {
-    every notch in 0..notches {
-      every count in 0..wanted {
-        if pairs.tally(k + 1, anchor, within, i, notch) > count {
-          is_over(counts, wanted, i, count, notch)
-        }
-      }
-    }
-  } by {
-    unfold pairs.tally(k + 1, anchor, within, i, notch)
-    if pairs.tally(k, anchor, within, i, notch) > count {
-      prove is_over(before, wanted, i, count, notch)
-    } else {
-      prove i == pairs.tries[k] and has_bit(near, notch) and wanted * i == first
-      prove count == 0 or is_over(before, wanted, i, count - 1, notch)
-      prove has_bit(counts[first + count], notch)
-    }
-  }
-}
-
-proof fn counted_are_kept(
-  pairs: Pairs,
-  counts: [Children],
-  passing: [Children],
-  before: [Children],
-  size: Int,
-  wanted: wish.Count,
-  anchor: SiteId,
-  within: Int,
-) {
-  require size <= brood_size,
-    size <= passing.size,
-    size <= before.size,
-    pairs.are_counted(pairs.size, counts, wanted, anchor, within)
-  require every i in 0..size {
-    wanted * i + wanted - 1 < counts.size
-      and passing[i] == before[i] & counts[wanted * i + wanted - 1]
-  }
-
-  claim keeps_tallied(passing, before, size, wanted, anchor, pairs, within)
-
-  prove every i in 0..size {
-    every notch in 0..notches {
-      if pairs.tally(pairs.size, anchor, within, i, notch) >= wanted {
-        is_over(counts, wanted, i, wanted - 1, notch)
-      }
-    }
-  }
 }
 
 // The child is listed, with this anchor if its wish has a list.
@@ -467,51 +396,6 @@ spec fn Tries.are_recorded(
         is_marked(anchors, children, @prefixes[i], child, region)
       }
     }
-  }
-}
-
-proof fn try_is_recorded(
-  tries: Tries,
-  i: Int,
-  region: Region,
-  passed: Children,
-  had_anchors: [[Regions; notches]],
-  had_children: [Children; brood_size],
-  anchors: [[Regions; notches]],
-  children: [Children; brood_size],
-) {
-  require 0 <= i < brood_size,
-    tries.are_recorded(i, region, had_anchors, had_children),
-    anchors.size == had_anchors.size
-
-  spec prefix = Int(tries.prefixes[i])
-
-  require prefix < brood_size,
-    every child in 0..notches {
-      has_bit(passed, child) == has_bit(tries.passing[i], tries.notch(i, child))
-    }
-
-  require every each in 0..brood_size {
-    children[each] == if each == prefix { had_children[each] | passed } else { had_children[each] }
-  }
-
-  require every each in 0..anchors.size {
-    every child in 0..notches {
-      anchors[each][child]
-        == if each == prefix and has_bit(passed, child) {
-          had_anchors[each][child] | (u16(1) << region)
-        } else {
-          had_anchors[each][child]
-        }
-    }
-  }
-
-  claim have_grown(anchors, children, had_anchors, had_children)
-  claim tries.are_recorded(i + 1, region, anchors, children)
-
-  prove have_grown(anchors, children, had_anchors, had_children)
-  prove every child in 0..notches {
-    if has_bit(passed, child) { is_marked(anchors, children, prefix, child, region) }
   }
 }
 
@@ -712,40 +596,6 @@ proof fn survivors_go_on(
         survivors.has(wishes, base, bits) or brood.has(0, wishes, bits)
       }
     }
-  } by {
-    survivor_goes_on(before, survivors, brood, wishes, among, base, bits)
-  }
-}
-
-proof fn survivor_goes_on(
-  before: Survivors,
-  survivors: Survivors,
-  brood: Brood,
-  wishes: [Layout],
-  among: Children,
-  base: u32,
-  bits: u32,
-) {
-  require survivors.firsts == before.firsts,
-    survivors.anchors == before.anchors,
-    survivors.size + brood.size == before.size
-  require brood.is_from(survivors),
-    has_sifted(brood.children, brood.anchors, survivors, brood.size, wishes, wishes.size, among)
-  require before.has(wishes, base, bits),
-    all_allow(wishes, bits),
-    has_bit(among, (bits -% base) >> fine_bit)
-  claim survivors.has(wishes, base, bits) or brood.has(0, wishes, bits)
-
-  spec child = Int((bits -% base) >> fine_bit)
-  prove fine_child(base +% ((bits -% base) % (1 << fine_bit)), child) == bits
-  prove every i in 0..before.size {
-    before.leads_to(i, wishes, base, bits) == survivors.leads_to(i, wishes, base, bits)
-  }
-
-  prove every i in survivors.size..before.size {
-    if before.leads_to(i, wishes, base, bits) { brood.leads_to(i - survivors.size, wishes, bits) }
-  } by {
-    prove is_wanted(survivors, i - survivors.size, child, wishes, among)
   }
 }
 
@@ -801,7 +651,6 @@ proof fn child_has_a_place(chosen: Children, child: Int) {
   }
 
   halves_have_places(chosen, child)
-  unfold place_of(chosen, child)
 }
 
 // The column has the anchors of each of the prefix's children, from `at` on.
@@ -868,10 +717,6 @@ proof fn children_are_families(
   require brood.are_added(wishes, prefix, before, after), wishes.size == brood.anchors.size
   claim every bits: u32 {
     if before.has(wishes, bits) { after.has(wishes, bits) }
-  } by {
-    prove every i in 0..before.size {
-      if before.is_of(i, wishes, bits) { after.is_of(i, wishes, bits) }
-    }
   }
 
   claim every bits: u32 {

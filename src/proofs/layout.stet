@@ -59,7 +59,6 @@ proof fn roomy_anchors_are_kept(need: Need, wished: Wish) {
         <= need.neighbors[anchor].count_ones()
     }
   } by {
-    unfold need.sites_near(wished.subject.kind, anchor, origin.bits)
     bit_sets.listed_are_the_members(need.neighbors[anchor])
   }
 }
@@ -97,8 +96,6 @@ proof fn near_is_in_reach(
   require are_near(tile_of(kind, region, bits), tile_of(other_kind, other, bits), within)
   claim is_in_reach(kind, region, other_kind, other, within)
 
-  unfold tile_of(kind, region, bits)
-  unfold tile_of(other_kind, other, bits)
   sites.site_is_the_generators(sites.id(kind, region), bits)
   sites.site_is_the_generators(sites.id(other_kind, other), bits)
   sites.near_sites_are_allowed(sites.at(kind, region), sites.at(other_kind, other), within, bits, 0)
@@ -122,7 +119,6 @@ proof fn count_has_sites_near(
   claim need.sites_near(kind, region, bits)
     <= listed(need.neighbors[region]).count(other => need.sees(ours, region, theirs, other, lane))
 
-  unfold need.sites_near(kind, region, bits)
   prove every other in 0..region_count {
     if need.is_near(kind, region, other, bits) { need.sees(ours, region, theirs, other, lane) }
   }

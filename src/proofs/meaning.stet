@@ -16,7 +16,6 @@ proof fn meets_is_met(wished: Wish, seed: Seed, generated: World) {
     if meets_at(wished, anchor, origin_of(seed)) { wish.is_met(wished, generated) }
   } by {
     meets_at_is_met_at(wished, seed, generated, anchor)
-    site_is_by_region(seed, kind, anchor)
     standing_is_listed(seed, world.site_count, sites.id(kind, anchor))
     prove generated.landmarks.has(landmark_of(seed, kind, anchor))
   }
@@ -26,7 +25,6 @@ proof fn meets_is_met(wished: Wish, seed: Seed, generated: World) {
   } by {
     listed_is_a_sites(seed, world.site_count, landmark)
     meets_at_is_met_at(wished, seed, generated, region_under(landmark))
-    prove meets_at(wished, region_under(landmark), origin_of(seed))
   }
 }
 
@@ -37,9 +35,6 @@ proof fn site_is_by_region(seed: Seed, kind: Kind, region: Region) {
   claim world.landmark_at(seed, sites.id(kind, region)) == landmark_of(seed, kind, region)
   claim region_under(landmark_of(seed, kind, region)) == region
 
-  unfold tile_of(kind, region, u32.wrap(seed))
-  unfold origin_of(seed)
-  unfold Key(seed).ground(tile_of(kind, region, u32.wrap(seed)))
   tile_is_in_region(kind, region, u32.wrap(seed))
 }
 
@@ -65,7 +60,6 @@ proof fn listed_is_a_sites(seed: Seed, count: Int, landmark: Landmark) {
   if world.landmarks_before(seed, count - 1).has(landmark) {
     listed_is_a_sites(seed, count - 1, landmark)
   } else {
-    prove landmark == world.landmark_at(seed, count - 1) and stands(landmark)
     site_has_a_region(seed, count - 1)
     site_is_by_region(seed, landmark.kind, world.region_of(count - 1))
   }
@@ -85,7 +79,6 @@ proof fn meets_at_is_met_at(wished: Wish, seed: Seed, generated: World, anchor: 
       == company(clause, kind, anchor, origin_of(seed))
   } by {
     counts_agree(clause, kind, anchor, seed, world.site_count)
-    unfold company(clause, kind, anchor, origin_of(seed))
   }
 }
 

@@ -41,20 +41,8 @@ spec fn Check.has_to_keep(self, families: Families, entry: Entry) -> Bool {
   }
 }
 
-proof fn wanted_is_kept(plan: Plan, i: Int, families: Families) {
-  require 0 <= i < plan.checks.size
-  claim every entry: Entry {
-    if plan.is_wanted(families, entry) { plan.checks[i].has_to_keep(families, entry) }
-  } by {
-    prove meets(plan.checks[i].wished, entry.origin)
-  }
-}
-
 proof fn start_stays_put(bits: u32) {
   claim meaning.tile_of(:start, start_region, bits) == world.start_tile
-
-  unfold meaning.tile_of(:start, start_region, bits)
-  unfold world.tile_at(bits, 0)
 }
 
 proof fn footing_is_subject(wished: Wish, ground: terrain.Terrain) {
@@ -72,12 +60,6 @@ proof fn follows_from_whole(test: Test, clause: Clause, wished: Wish) {
     wished.clauses.has(clause),
     test.follows_from(start_with(clause))
   claim test.follows_from(wished)
-
-  prove every origin: Origin {
-    every anchor in 0..region_count {
-      if meets_at(wished, anchor, origin) { meets_at(start_with(clause), anchor, origin) }
-    }
-  }
 }
 
 proof fn clear_is_not_counted(test: Test, clause: Clause, region: sites.Region, grounds: Grounds) {
@@ -93,12 +75,9 @@ proof fn clear_is_not_counted(test: Test, clause: Clause, region: sites.Region, 
     test.passes(origin) != meaning.is_counted(clause, :start, start_region, region, origin)
   } by {
     start_stays_put(origin.bits)
-    unfold meaning.tile_of(clause.thing.kind, region, origin.bits)
   }
 
   prove every origin: Origin {
     if meaning.holds(clause, :start, start_region, origin) { test.passes(origin) }
-  } by {
-    unfold meaning.company(clause, :start, start_region, origin)
   }
 }

@@ -27,31 +27,7 @@ proof fn matches_have_to_be_kept(sieve: Sieve, searched: Window) {
     }
   } by {
     meaning.matches_by_sites(sieve.plan.wishes, seed)
-    prove u32.wrap(seed) -% u32.wrap(searched.from) == (seed - searched.from) % lap_size
-    prove all_allow(sieve.plan.sieved, origin_of(seed).bits)
   }
-}
-
-proof fn survivors_stay(before: Survivors, after: Survivors, wishes: [Layout], base: u32) {
-  require after.extends(before)
-  claim every bits: u32 {
-    if before.has(wishes, base, bits) { after.has(wishes, base, bits) }
-  } by {
-    prove every i in 0..before.size {
-      if before.leads_to(i, wishes, base, bits) { after.leads_to(i, wishes, base, bits) }
-    }
-  }
-}
-
-proof fn seed_is_in_group(searched: Window, number: Size, bits: u32) {
-  require group_of(searched, bits) == number
-
-  spec (base, first) = (u32.wrap(searched.from), u32.wrap(searched.from + number * group_size))
-  claim coarse.lane_of(first, bits) < group_size
-  claim coarse.child_of(first, bits) << coarse_bit <= bits -% base
-  claim first +% ((bits -% first) % (1 << fine_bit)) == base +% ((bits -% base) % (1 << fine_bit))
-
-  prove bits -% first == (bits -% base) - number * group_size
 }
 
 // Every new hit is a match, and the families' matches in the first laps are hits.
@@ -122,7 +98,6 @@ proof fn found_are_marked(
     laps.member(found.tags[i]) is some(seed) and is_match(checks.wishes, seed)
   } by {
     prove found.has(found.entry(i))
-    plan.passing_all_meets_all(checks, found.entry(i).origin)
     if laps.member(found.tags[i]) is some(seed) { meaning.matches_by_sites(checks.wishes, seed) }
   }
 
@@ -135,9 +110,7 @@ proof fn found_are_marked(
     }
   } by {
     if laps.member(tag) is some(seed) {
-      meaning.matches_by_sites(checks.wishes, seed)
       prove checks.is_wanted(laps.families, Entry { origin: origin_of(seed), tag })
-      prove found.has(Entry { origin: origin_of(seed), tag })
     }
   }
 }
@@ -160,7 +133,6 @@ proof fn marks_are_matches(marks: Marks, checks: Plan, laps: Laps) {
     } by {
       spec tag = u16(i * most_rows + (seed - laps.searched.from) / lap_size - laps.first_lap)
       prove tag / most_rows == i and laps.seed_of(tag) == seed
-      prove laps.member(tag) == seed and marks.has(tag)
     }
   }
 }

@@ -27,13 +27,6 @@ proof fn coarse_bits_step(jump: sequence.Jump, first: u32, child: Int, bits: u32
   require 0 <= child < notches, (bits - first - (child << coarse_bit)) % (1 << fine_bit) == 0
   claim six_bits(jump.from(bits), coarse_bit)
     == (six_bits(jump.from(first), coarse_bit) + jump.multiplier * child) % notches
-
-  spec laps = (bits - first - (1 << coarse_bit) * child) / (1 << fine_bit)
-  prove bits == first + (1 << coarse_bit) * child + (1 << fine_bit) * laps
-  prove bits * jump.multiplier
-    == first * jump.multiplier
-      + (1 << coarse_bit) * (jump.multiplier * child)
-      + (1 << fine_bit) * (laps * jump.multiplier)
 }
 
 proof fn fine_bits_step(jump: sequence.Jump, first: u32, child: Int) {
@@ -43,14 +36,6 @@ proof fn fine_bits_step(jump: sequence.Jump, first: u32, child: Int) {
   claim six_bits(draw, fine_bit)
     == (six_bits(jump.from(first), fine_bit) + jump.multiplier * child) % notches
   claim draw & 0x03ff_ffff == jump.from(first) & 0x03ff_ffff
-
-  spec (bits, carry) = (fine_child(first, child), (first + (1 << fine_bit) * child) / (1 << 32))
-  prove bits == first + (1 << fine_bit) * child - (1 << 32) * carry
-  prove bits * jump.multiplier
-    == first * jump.multiplier
-      + (1 << fine_bit) * (jump.multiplier * child)
-      - (1 << 32) * (carry * jump.multiplier)
-  prove draw == (jump.from(first) + (1 << fine_bit) * (jump.multiplier * child)) % (1 << 32)
 }
 
 proof fn inverse_undoes_multiplier(site: SiteId) {
@@ -72,40 +57,13 @@ proof fn phase_turns(site: SiteId, first: u32, first_bit: Int, child: Int, notch
     == (six_bits(jump.from(first), first_bit) + jump.multiplier * child) % notches
 
   inverse_undoes_multiplier(site)
-  unfold phase_of(site, first, first_bit)
-  if site > 0 {
-    phase_is_a_product(site, jump.from(first), first_bit)
-    turning_undoes_inverse(
-      jump.multiplier,
-      inverses[site],
-      six_bits(jump.from(first), first_bit),
-      child,
-    )
-  }
+  if site > 0 { phase_is_a_product(site, jump.from(first), first_bit) }
 }
 
 proof fn phase_is_a_product(site: SiteId, draw: u32, first_bit: Int) {
   require first_bit == coarse_bit or first_bit == fine_bit
   claim phase(site, u16(draw >> 16), first_bit)
     == six_bits(draw, first_bit) * inverses[site] % notches
-
-  spec top = u16(draw >> 16) >> (first_bit - 16)
-  prove top % notches == six_bits(draw, first_bit)
-  prove Int(top) * inverses[site]
-    == top % notches * inverses[site] + notches * (top / notches * inverses[site])
-}
-
-proof fn turning_undoes_inverse(multiplier: Int, inverse: Int, bits: Int, child: Int) {
-  require multiplier >= 0, inverse >= 0, bits >= 0, child >= 0, multiplier * inverse % notches == 1
-
-  spec notch = (bits * inverse % notches + child) % notches
-  claim multiplier * notch % notches == (bits + multiplier * child) % notches
-
-  spec (turns, excess) = ((bits * inverse + child) / notches, multiplier * inverse / notches)
-  prove notch == bits * inverse + child - notches * turns
-  prove multiplier * inverse == 1 + notches * excess
-  prove multiplier * notch
-    == bits + multiplier * child + notches * (bits * excess - multiplier * turns)
 }
 
 proof fn offset_is_of_six_bits(multiplier: u32, first_bit: Int, notch: Int, draw: u32) {
@@ -113,15 +71,10 @@ proof fn offset_is_of_six_bits(multiplier: u32, first_bit: Int, notch: Int, draw
   require six_bits(draw, first_bit) == multiplier * notch % notches
   claim offset_at(multiplier, first_bit, notch) == sites.offset_of(draw & (u32(63) << first_bit))
 
-  unfold offset_at(multiplier, first_bit, notch)
   prove (multiplier *% (u32(notch) << first_bit)) & low_mask(first_bit + 6)
-      == (multiplier * notch % notches) << first_bit by {
-    cases first_bit == coarse_bit
-  }
+    == (multiplier * notch % notches) << first_bit
 
-  prove draw & (u32(63) << first_bit) == six_bits(draw, first_bit) << first_bit by {
-    cases first_bit == coarse_bit
-  }
+  prove draw & (u32(63) << first_bit) == six_bits(draw, first_bit) << first_bit
 }
 
 proof fn offset_in_parts(draw: u32) {

@@ -35,55 +35,6 @@ spec fn reached(runs: [List<u64>], lap: Size, next: Size) -> Int {
   lap * lap_size + if has_hit { Int(runs[lap / run_size][next] >> 32) } else { 0 }
 }
 
-proof fn hit_is_added(before: [List<u64>], after: [List<u64>], hit: Hit) {
-  require after.size == before.size,
-    hit.run < after.size,
-    after[hit.run] == before[hit.run] + [hit.bits]
-  require every run in 0..after.size { run == hit.run or after[run] == before[run] }
-  claim every distance: Int {
-    is_in_runs(after, distance) == (is_in_runs(before, distance) or hit.has(distance))
-  } by {
-    cases distance / lap_size / run_size == hit.run
-  }
-}
-
-proof fn order_is_no_matter(before: [List<u64>], after: [List<u64>], sorted: Int) {
-  require after.size == before.size,
-    0 <= sorted < after.size,
-    is_permutation(after[sorted], before[sorted])
-  require every run in 0..after.size { run == sorted or after[run] == before[run] }
-  claim every distance: Int { is_in_runs(after, distance) == is_in_runs(before, distance) } by {
-    cases distance / lap_size / run_size == sorted
-  }
-}
-
-// The hits from `next` up to `end` have just the seeds that the position passes.
-proof fn hits_are_passed(runs: [List<u64>], lap: Size, next: Size, end: Size, from: Position) {
-  require lap / run_size < runs.size
-
-  spec hits = runs[lap / run_size]
-  spec after = if end == hits.size { (lap + 1) * lap_size } else { reached(runs, lap, end) }
-
-  require are_rising(hits), next < end <= hits.size or next == 0 and end == 0 and hits.size == 0
-
-  claim reached(runs, lap, next) <= after
-  claim every seed: Seed {
-    is_in_lap(hits[next..end], lap % run_size, seed - from - lap * lap_size)
-      == (is_in_runs(runs, seed - from) and reached(runs, lap, next) <= seed - from < after)
-  } by {
-    spec offset = seed - from - lap * lap_size
-    if 0 <= offset < lap_size {
-      prove (seed - from) / lap_size == lap and (seed - from) % lap_size == offset
-      prove is_in_runs(runs, seed - from) == is_in_lap(hits, lap % run_size, offset)
-      prove every i in 0..hits.size {
-        (next <= i < end) == (reached(runs, lap, next) <= lap * lap_size + (hits[i] >> 32) < after)
-      }
-
-      prove every i in next..end { hits[next..end][i - next] == hits[i] }
-    }
-  }
-}
-
 // The offsets of those of the first hits that have this lap.
 spec fn picked(hits: [u64], count: Int, lap: Int) -> List<u32> {
   require count <= hits.size
