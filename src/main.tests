@@ -155,3 +155,14 @@ test "many matches come out whole and in order" with scenarios {
     for seed in 0..200 { expect lines[36 * seed] == "seed {seed}" }
   })
 }
+
+test "a signal during a search's last step still ends the program" with scenarios {
+  with_tool(() => {
+    process = start_command("search --brief -n 1 'the start'")
+    while process.stdout().is_empty() { _ = tasks.yield_now() }
+    expect process.exit_code() is none
+    process.signal(:int)
+    expect process.wait_for_exit(1m) == 130
+    expect resume_arguments(process.stderr()) == "search --from 1 --matches 1 --brief 'the start'"
+  })
+}
