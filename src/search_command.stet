@@ -1,7 +1,7 @@
 // `seedsift search`: prints matches as they're found, and then how to resume.
 import cli
 import io
-import sockets { Signals }
+import sockets { SignalQueue, Signals }
 import unix
 import ./forecast { Demand }
 import ./map
@@ -51,6 +51,12 @@ pub fn run(wishes: [Wish], options: Options) {
     // No position is given until all that's behind it has been printed.
     claim before print_summary(_, _, _, _) {
       Search.step.calls.size == Printer.print.calls.size and Printer.print never failed
+    }
+
+    // It only ends as if there had been no signal if it looked for one after all of its work.
+    claim every SignalQueue.next(_, _) returned found { found is none or fails or result == found }
+    claim if succeeds and result is none {
+      after print_summary(_, _, _, _) returned _ { SignalQueue.next called }
     }
 
     began = Clock.monotonic()
