@@ -75,7 +75,7 @@ pub fn run(wishes: [Wish], options: Options) {
 
     if matches > 0 and not options.brief { io.write_stdout("{map.legend}\n") }
     print_summary(search, options, matches, Clock.monotonic() - began)
-    signal
+    signal else signals.next(wait: 0s)
   })
 
   if received is some(signal) { Signals.exit_with_signal(signal) }
