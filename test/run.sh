@@ -51,6 +51,11 @@ sed 's/ --for 1ms//' err > unlimited
 mv unlimited err
 resume_to_end
 
+# However short its limit is, a search gets further. This one begins at a match, which it has to
+# print before its position can move.
+seedsift search --all --brief --for 1us --from "$(head -n 1 whole)" "$wish" > out 2> err
+[ "$(head -n 1 out)" = "$(head -n 1 whole)" ]
+
 # Stopping for a signal. The search can't finish first, since its output doesn't fit in the pipe.
 mkfifo pipe
 "$PROGRAM" search --all --brief --before 10000000000 "$wish" > pipe 2> err &
