@@ -53,6 +53,11 @@ pub fn run(wishes: [Wish], options: Options) {
       Search.step.calls.size == Printer.print.calls.size and Printer.print never failed
     }
 
+    // Only a signal can stop a search where it began, so resuming it often enough finishes it.
+    claim before print_summary(ended, _, _, _) {
+      ended.position() > options.from or ended.is_finished() or SignalQueue.next returned some(_)
+    }
+
     // It only ends as if there had been no signal if it looked for one after all of its work.
     claim every SignalQueue.next(_, _) returned found { found is none or fails or result == found }
     claim if succeeds and result is none {
@@ -64,6 +69,9 @@ pub fn run(wishes: [Wish], options: Options) {
     var printer = Printer(options.brief)
     var signal: unix.SignalKind? = none
     while not search.is_finished() {
+      invariant search.from == options.from and (matches == 0 or search.position() > options.from)
+      invariant signal is none and every SignalQueue.next(_, _) returned found { found is none }
+
       demand = options.demand(matches, Clock.monotonic() - began) else break
       signal = signals.next(wait: 0s)
       if signal is not none { break }
