@@ -73,6 +73,7 @@ pub fn run(wishes: [Wish], options: Options) {
       invariant signal is none and every SignalQueue.next(_, _) returned found { found is none }
 
       demand = options.demand(matches, Clock.monotonic() - began) else break
+      if demand.time == 0s and search.position() > options.from { break }
       signal = signals.next(wait: 0s)
       if signal is not none { break }
 
@@ -89,12 +90,11 @@ pub fn run(wishes: [Wish], options: Options) {
   if received is some(signal) { Signals.exit_with_signal(signal) }
 }
 
-// Returns how much more the search may do, or none if it has to stop.
+// Returns how much more the search may do, or none if it has all of its matches.
 fn Options.demand(self, matches: Int, elapsed: Duration) -> Demand? {
-  if @time_limit is some(limit) and elapsed >= limit { return none }
   most = if @all { seed_count } else { @matches else default_matches }
   if matches == most { return none }
-  Demand { matches: most - matches, time: @time_limit.map(limit => limit - elapsed) }
+  Demand { matches: most - matches, time: @time_limit.map(limit => max(limit - elapsed, 0s)) }
 }
 
 fn print_summary(search: Search, options: Options, matches: Int, elapsed: Duration) {
