@@ -72,6 +72,11 @@ wait "$searching" || code=$?
 grep -q '^resume with: ' err
 resume_to_end
 
+# A script would take a missing position for the end of the range, unless the exit code told it.
+code=0
+seedsift search --brief "$wish" > out 2> /dev/full || code=$?
+[ "$code" = 3 ]
+
 # All 2^48 seeds, for a wish whose low bits rule out every one.
 seedsift search 'a ruin with 3 ruins within 2 and a spring within 3 and a tower within 5' > out 2> err
 [ ! -s out ]
