@@ -2,7 +2,7 @@
 import cli
 import io
 import sockets { SignalQueue, Signals }
-import unix
+import unix { Stderr }
 import ./forecast { Demand }
 import ./map
 import ./meaning
@@ -83,8 +83,15 @@ pub fn run(wishes: [Wish], options: Options) {
     }
 
     if matches > 0 and not options.brief { io.write_stdout("{map.legend}\n") }
-    print_summary(search, options, matches, Clock.monotonic() - began)
-    signal else signals.next(wait: 0s)
+    written = print_summary(search, options, matches, Clock.monotonic() - began)
+    signal = signal else signals.next(wait: 0s)
+
+    // A signal says more than the failure does, since it may have ended the reader too.
+    if signal is none and written is :failed(reason) {
+      fail io.Error { path: "standard error", reason }
+    }
+
+    signal
   })
 
   if received is some(signal) { Signals.exit_with_signal(signal) }
@@ -97,18 +104,23 @@ fn Options.demand(self, matches: Int, elapsed: Duration) -> Demand? {
   Demand { matches: most - matches, time: @time_limit.map(limit => max(limit - elapsed, 0s)) }
 }
 
-fn print_summary(search: Search, options: Options, matches: Int, elapsed: Duration) {
-  if options.explain { io.print_error(report.explanation(search.sifter)) }
+fn print_summary(
+  search: Search,
+  options: Options,
+  matches: Int,
+  elapsed: Duration,
+) -> Stderr.write {
+  var text = if options.explain { report.explanation(search.sifter) + "\n" } else { "" }
   searched = (search.position() - options.from).with_commas()
   seconds = elapsed.float_seconds().to_fixed(2)
-  io.print_error("matches: {matches.with_commas()}, seeds searched: {searched}, time: {seconds}s")
-  io.print_error(
-    if search.is_finished() {
-      "finished at {search.position()}"
-    } else {
-      "resume with: {resume_command(search.wishes, options, search.position())}"
-    }
-  )
+  text.add("matches: {matches.with_commas()}, seeds searched: {searched}, time: {seconds}s\n")
+  if search.is_finished() {
+    text.add("finished at {search.position()}\n")
+  } else {
+    text.add("resume with: {resume_command(search.wishes, options, search.position())}\n")
+  }
+
+  Stderr.write(text)
 }
 
 // Returns the same command, from another position.
