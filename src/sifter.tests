@@ -1,3 +1,4 @@
+import clock { FakeClock }
 import sim
 import ./helpers { any_seed, plain_search, plan_for, tight_wish }
 import ./terrain { seed_count }
@@ -48,4 +49,39 @@ test "a wish that low bits can't help with gets no sieve" {
   var sifter = Sifter([wording.parse("the start with no lair within 90")])
   expect sifter.sift(0, seed_count).end == first_batch and sifter.tally is none
   expect Sweeper.of(plan_for(sifter.wishes), 4) is none
+}
+
+// Whatever is timed takes one step of the fake clock. At 20 ms, a window is forecast to take 64
+// steps of 40 ms. This returns a sifter that has begun one, and where it begins.
+fn begin_window(demand: Demand) -> (Sifter, Position) {
+  var sifter = Sifter([wording.parse("a ruin with 2 other ruins within 8 and a spring within 12")])
+  sifter.scanners = Crew(4)
+  var position: Position = 0
+  while sifter.stage is :scanning { position = sifter.sift(position, seed_count, demand).end }
+  (sifter, position)
+}
+
+test "however wrong its forecast is, little time goes on a window that would be lost"
+    with Clock = FakeClock { step: 20 } {
+  (limit, step) = (each(60s, 100s), each(2s, 3s, 5s))
+  var (sifter, position) = begin_window(Demand { time: limit })
+  Clock.step = step.ms()
+  from = position
+  var spent = 0s
+  while position == from {
+    expect spent < limit / 2
+    position = sifter.sift(position, seed_count, Demand { time: limit - spent }).end
+    spent += step
+  }
+}
+
+test "one interruption doesn't cost a window" with Clock = FakeClock { step: 20 } {
+  var (sifter, from) = begin_window(Demand {})
+  for step in [20, 20, 20, 3_600_000, 20, 20] {
+    Clock.step = step
+    :sweeping(current) = sifter.stage else panic("it's sweeping")
+    swept = current.tally().prefixes
+    _ = sifter.sift(from, seed_count)
+    expect sifter.tally is some(tally) and tally.prefixes > swept
+  }
 }
