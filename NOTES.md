@@ -22,6 +22,6 @@ SPEC.md is a brief, so these are decisions that the owner may want to change.
 - The position may be further on than the last match plus one, if the seeds between were already searched.
 - SIGINT, SIGTERM and SIGHUP all stop a search, which prints its position and then ends by that signal. Signals and `--for` are noticed between batches, and not while output is blocked.
 - `--for` doesn't stop a search until its position has moved, so resuming always gets further.
-- A long search prints its matches a window of seeds at a time, so they come in bursts, usually within 2 s of each other. Stopping in the middle of a window leaves the position at that window's start. Windows are sized to end within `--for`, so a very short limit can make a search much slower.
+- A long search prints its matches a window of seeds at a time, so they come in bursts, usually within 2 s of each other. Stopping in the middle of a window leaves the position at that window's start. Windows are sized to end within `--for`, so a very short limit can make a search much slower. One that turns out too slow to end in time is given up for a smaller one, or a scan.
 - `--explain` says `low bits: 32` if the search used the sieve, with the counts for its last window, and 0 if it didn't. A wish about the start is listed as its separate parts.
 - If output is lost, no position is printed, since seeds before it may not have arrived. A closed pipe ends the program quietly, with 141.

@@ -109,6 +109,7 @@ pub fn Sifter.sift(
     return Batch { seeds: [], end: before }
   }
 
+  if @should_give_up(demand) { @stage = :scanning }
   if @stage is :scanning and @window_size(before - from, demand) is some(size) {
     @stage = :sweeping(Sweep(@wishes, Window { from, before: from + size }))
     @scanners = Crew(@scanners.size)  // This frees their memory.
@@ -192,15 +193,25 @@ fn Sifter.window_size(edit self, left: Int, demand: Demand) -> Int? {
 
   sweeping = try @sweeper
   if @method is :sweep(size) { return min(size, left) }
+  @forecast(scanning, sweeping).window_size(@searched, left, demand)
+}
 
+// Whether the window that's being swept has turned out so slow that it's best to choose again.
+fn Sifter.should_give_up(self, demand: Demand) -> Bool {
+  :sweeping(current) = @stage else return false
+  (some(scanning), some(sweeping)) = (@scan_plan, @sweeper) else panic("a window has a sieve")
+  @method is :timed
+    and @forecast(scanning, sweeping).is_too_long(sweeping.time_after_step(current), demand)
+}
+
+fn Sifter.forecast(self, scanning: Plan, sweeping: Sweeper) -> Forecast {
   core_count = F64(@scanners.size)
-  expected = Forecast {
+  Forecast {
     scan_time: plan.seconds_each(scanning.checks) / core_count,
     sieve_time: sweeping.sieve_time / core_count,
     sweep_time: sweeping.sweep_time() / core_count,
     match_rate: F64(@matches + sweeping.sample_matches + 1)
       / (F64(@searched) + sweeping.sample_seeds),
+    slowness: sweeping.pace.slowness(),
   }
-
-  expected.window_size(@searched, left, demand)
 }

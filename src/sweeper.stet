@@ -4,6 +4,7 @@ import ./coarse { group_count, most_wishes }
 import ./crew { Crew }
 import ./filling
 import ./fine { Families }
+import ./forecast { Pace }
 import ./grounds { any_footing }
 import ./layout { Layout }
 import ./plan { Bench, Plan }
@@ -34,6 +35,7 @@ pub type Sweeper {
   survival: F64,                     // The share of the prefixes that survive.
   pub readonly sample_seeds: F64,    // How many seeds the sample stands for,
   pub readonly sample_matches: Int,  // and how many of them matched.
+  pub readonly pace: Pace = Pace(),
 }
 
 // Returns none if low bits don't help with any wish.
@@ -185,15 +187,30 @@ pub fn Sweep.tally(self) -> Tally {
   }
 }
 
+fn Sweeper.group_time(self, searched: Window) -> F64 {
+  (@sieve_time + F64(searched.size()) * @sweep_time()) / F64(group_count)
+}
+
+// Returns the group that the next step ends at, and how many groups go in each of its pieces.
+fn Sweeper.next_step(self, current: Sweep) -> (Int, Int) {
+  group_time = @group_time(current.found.window) * @pace.slowness()
+  piece_size = (piece_time / group_time).to_int_clamped(1, group_count / 64)
+  (min(current.next_group + piece_size * pieces_each * @crew.size, group_count), piece_size)
+}
+
+// Returns the forecast for what the next step would leave of the window, on all cores.
+pub fn Sweeper.time_after_step(self, current: Sweep) -> F64 {
+  (end, _) = @next_step(current)
+  F64(group_count - end) * @group_time(current.found.window) / F64(@crew.size)
+}
+
 // Sweeps the window's next groups, and returns how many seeds that checked.
 pub fn Sweeper.step(edit self, edit current: Sweep) -> Int {
   claim current.is_same_as(old current)
 
-  group_time = (@sieve_time + F64(current.found.window.size()) * @sweep_time()) / F64(group_count)
-  piece_size = (piece_time / group_time).to_int_clamped(1, group_count / 64)
-  first = current.next_group
-  end = min(first + piece_size * pieces_each * @crew.size, group_count)
-  searched = current.found.window
+  (searched, first) = (current.found.window, current.next_group)
+  (end, piece_size) = @next_step(current)
+  began = Clock.monotonic()
   hauls = @crew.map(
     (end - first).ceil_div(piece_size),
     () => Tools(@sieve),
@@ -203,6 +220,10 @@ pub fn Sweeper.step(edit self, edit current: Sweep) -> Int {
     },
   )
 
+  @pace.add_step(
+    forecast: F64(end - first) * @group_time(searched) / F64(@crew.size),
+    taken: (Clock.monotonic() - began).float_seconds(),
+  )
   checked = hauls.sum(haul => haul.families) * searched.lap_count()
   for haul in take hauls { current.add(haul) }
 
