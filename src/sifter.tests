@@ -40,6 +40,18 @@ test "a window's matches come in order, between those of the batches around it" 
   expect sifter.tally is some(tally) and 0 < tally.survivors < 3 * 64
 }
 
+test "no more seeds are counted as checked than were swept" {
+  wishes = [wording.parse("a ruin with a spring within 9")]
+  var sifter = Sifter(wishes)
+  sifter.sweeper = Sweeper.of(plan_for(wishes), 4)
+
+  // The last group has 64 of this window's seeds.
+  searched = Window { from: 0, before: (1 << 20) + 1 }
+  sifter.stage = :sweeping(Sweep(wishes, searched, first_group: 16_383))
+  _ = sifter.sift_all(0, searched.before)
+  expect 0 < sifter.checked <= 64
+}
+
 test "a wish that no layout meets disposes of every seed at once" {
   var sifter = Sifter([wording.parse("a village on sea")])
   expect sifter.sift_all(0, seed_count).is_empty() and sifter.checked == 0
