@@ -2,6 +2,7 @@
 // survives is checked in all of the window's laps at once, so the survivors are never stored.
 part proofs/sweep
 
+import cpu/simd512
 import ./candidates { Candidates, Entry }
 import ./coarse { Group, Survivors, Test, group_count, group_size }
 import ./filling { Laps, most_rows }
@@ -154,6 +155,7 @@ pub type Haul {
   pub readonly groups: Groups,
   pub readonly hits: List<Hit>,
   pub readonly families: Int,
+  pub readonly checked: Int,  // How many members they have in the window.
 }
   claim every seed: Seed {
     if @searched.is_hit(@hits, seed) { is_match_in(@wishes, @searched, seed) }
@@ -166,7 +168,7 @@ pub type Haul {
   }
 
 pub fn Sieve.haul(self, searched: Window, groups: Groups, edit tools: Tools) -> Haul {
-  var left = groups, hits = List<Hit>(), families = 0
+  var left = groups, hits = List<Hit>(), families = 0, checked = 0
   proof matches_have_to_be_kept(self, searched)
   loop {
     invariant every seed: Seed {
@@ -178,12 +180,25 @@ pub fn Sieve.haul(self, searched: Window, groups: Groups, edit tools: Tools) -> 
 
     has_more = @fill(searched, edit left, edit tools.scratch, edit tools.bench.families.value)
     families += tools.bench.families.value.size
+    checked += member_count(tools.bench.families.value, searched)
     check_families(@plan, searched, edit tools.bench, edit hits)
     if not has_more { break }
   }
 
   hits.shrink_to_fit()
-  Haul { wishes: @plan.wishes, searched, groups, hits, families }
+  Haul { wishes: @plan.wishes, searched, groups, hits, families, checked }
+}
+
+// Each family has a member in every whole lap, and some have one in the rest of the window.
+simd fn member_count(families: Families, searched: Window) -> Int {
+  simd512.enable()
+  rest = u32.wrap(searched.size())
+  var in_rest: u32 = 0
+  for i in 0..families.size {
+    in_rest += u32(window.offset_from(searched.from, families.lows[i], families.middles[i]) < rest)
+  }
+
+  families.size * (searched.size() / lap_size) + in_rest
 }
 
 // Adds hits for the matches in the bench's families.

@@ -224,7 +224,7 @@ pub fn Sweeper.step(edit self, edit current: Sweep) -> Int {
     forecast: F64(end - first) * @group_time(searched) / F64(@crew.size),
     taken: (Clock.monotonic() - began).float_seconds(),
   )
-  checked = hauls.sum(haul => haul.families) * searched.lap_count()
+  checked = hauls.sum(haul => haul.checked)
   for haul in take hauls { current.add(haul) }
 
   if current.is_finished() {
