@@ -16,6 +16,11 @@ test "case, commas, plurals and spaces are free" {
     == "the start with no lair within 40 and a tower within 0 and a ruin within 255"
 }
 
+test "a ground may be singular or plural" {
+  expect write(parse("a tower on peak with 2 villages on meadows within 9"))
+    == "a tower on peaks with 2 villages on meadow within 9"
+}
+
 test "what's written is read back, and needs no escapes in a shell" (wished: Wish) {
   text = write(wished)
   expect parse(text) == wished
