@@ -21,6 +21,18 @@ test "a ground may be singular or plural" {
     == "a tower on peaks with 2 villages on meadow within 9"
 }
 
+test "every name in a wish means the same in either number and case" (wished: Wish) {
+  names = Kind.all.map(kind => kind.name) + Terrain.all.map(ground => ground.name)
+  var text = ""
+  for word in write(wished).words() {
+    other_number = if word.ends_with("s") { word.trim_suffix("s") } else { "{word}s" }
+    is_name = names.has(word) or names.has(other_number)
+    text.add("{if is_name { other_number } else { word }} ")
+  }
+
+  expect parse(text.upper_ascii()) == wished
+}
+
 test "what's written is read back, and needs no escapes in a shell" (wished: Wish) {
   text = write(wished)
   expect parse(text) == wished
