@@ -4,7 +4,7 @@
 //   clause = ("a" | "the" | "no" | COUNT) ["other"] thing "within" STEPS
 //   thing  = KIND ["on" GROUND]
 //
-// A kind may be plural, a comma may stand for "and", and case doesn't matter.
+// A name may be singular or plural, a comma may stand for "and", and case doesn't matter.
 import ./terrain { Terrain }
 import ./wish { Amount, Clause, Count, Steps, Thing, Wish }
 import ./world { Kind }
@@ -60,7 +60,11 @@ fn Reader.thing(edit self) -> Thing {
   if not @accept("on") { return Thing { kind } }
 
   grounds = Terrain.all.map(ground => ground.name).join(", ")
-  Thing { kind, ground: @read("a kind of ground ({grounds})", word => Terrain.from_name(word)) }
+  ground = @read("a kind of ground ({grounds})", word => {
+    Terrain.all.first_where(each => each.name.trim_suffix("s") == word.trim_suffix("s"))
+  })
+
+  Thing { kind, ground }
 }
 
 fn Reader.peek(self) -> Str? { try @words.get(@at) }
