@@ -82,7 +82,6 @@ fn Need.new(need: layout.Need, subject: Kind, region: Region) -> Need {
   }
 
   for other in members(need.neighbors[region]) {
-    invariant made.has_tables(anchor)
     invariant every bits: u32 {
       made.count_near(anchor, bits, made.neighbors.size)
           + _rest.remaining().count(each => need.is_near(subject, region, each, bits))
@@ -227,6 +226,7 @@ pub simd fn Group.sift(
   @phases.begin(first)
   var passing = [among; group_size], with_children: [Regions; most_wishes] = [0; most_wishes]
   for number, test in tests {
+    // No child that the wishes allow has been dropped so far.
     invariant has_wanted(passing, wishes, first, among)
 
     var at_any_anchor = [u64(0); group_size]

@@ -16,6 +16,8 @@ pub simd fn lines(seeds: [Seed]) -> List<u8> {
   var tails = [u64(0); 256]
   while next < seeds.size {
     invariant next <= seeds.size and size <= longest_line * next
+
+    // The text so far is the lines of the seeds so far.
     invariant text[..size] == written(seeds, next)
 
     head = seeds[next] / tail_limit

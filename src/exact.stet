@@ -199,7 +199,6 @@ simd fn Probe.move_standing(self, edit waiting: Candidates, edit standing: Candi
   while at < size {
     invariant kept <= at <= room - lanes
       and every i in at..room { waiting.item(i) == (old waiting).item(i) }
-    invariant every i in 0..(old standing).size { standing.item(i) == (old standing).item(i) }
     invariant every lane in 0..lanes {
       is_first_tile(next_tiles[lane], kind, (old waiting).item(at + lane))
     }

@@ -83,6 +83,8 @@ pub simd fn with_run(edit found: Candidates, from: Seed, before: Int, start: Foo
   var next = Int(from), size: Count = 0
   while next < end and size <= capacity - lanes * most_rows {
     invariant stream.is_at(run_from(next), 0)
+
+    // The candidates so far are the seeds before `next` that have the footing.
     invariant has_run(found, size, from, min(next, end), start)
 
     spec (earlier, begin) = (found, size)

@@ -509,8 +509,6 @@ inline fn Tries.record(
 
   bit = u16(1) << region
   for i in 0..@size {
-    invariant @are_recorded(i, region, anchors, at_any_anchor)
-
     (prefix, children) = (Int(@prefixes[i]), wheel.children_at(@passing[i], @phases[i]))
     at_any_anchor[prefix] |= children
     if prefix < anchors.size { add_region(edit anchors[prefix], bit, children) }
@@ -568,10 +566,6 @@ inline fn Brood.add_children(self, wishes: [Layout], prefix: Size, edit families
 
   (size, children) = (families.size, @children[prefix])
   for number, wished in wishes {
-    invariant every each in 0..most_wishes {
-      agree_before(families.anchors[each], (old families).anchors[each], size)
-    }
-
     invariant every done in 0..number {
       @has_column(wishes[done], done, prefix, families.anchors[done], size)
     }

@@ -185,7 +185,5 @@ pub proof fn footing_is_right(ground: Terrain, key: Key) {
   claim any_footing.allows(key)
 
   relief.ground_is_the_generators(key, world.start_tile)
-  relief.start_is_on_corners(key, relief.broad)
-  relief.start_is_on_corners(key, relief.fine)
   relief.start_is_on_corners(key, relief.moisture)
 }

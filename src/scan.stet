@@ -168,7 +168,6 @@ proof fn offsets_are_matches(
   prove every i in 0..found.size {
     from + offsets[i] < before and is_match(checks.wishes, from + offsets[i])
   } by {
-    plan.passing_all_meets_all(checks, found.entry(i).origin)
     meaning.matches_by_sites(checks.wishes, from + offsets[i])
   }
 }

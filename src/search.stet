@@ -67,6 +67,8 @@ pub fn Search.step(edit self, most: Size, demand: Demand = Demand {}) -> List<Se
 
   if not @progress.waiting().is_empty() {
     seeds = @progress.next_matches(most)
+
+    // The new position parts the matches that are returned from those that still wait.
     proof matches_are_split(old @progress, @progress, seeds, @wishes)
     @returned = proof_only(@returned + seeds)
     return seeds

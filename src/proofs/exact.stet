@@ -160,9 +160,6 @@ proof fn row_is_split(
   }
 
   prove every lane in 0..row.count { now_tried.has(row.block.item(row.anchors, lane)) }
-  prove every i in passed.first..now_passed.end {
-    now_tried.has(now_passed.found.item(i)) and passes(question, now_passed.found.item(i))
-  }
 
   prove every i in retried.first..now_retried.end {
     any j in now_tried.first..now_tried.end { tried.found.entry(j) == now_retried.found.entry(i) }
@@ -174,8 +171,6 @@ proof fn row_is_split(
 
   prove every i in tried.end..now_tried.end {
     has_gone_on(question, tried.found.item(i), now_passed, now_retried)
-  } by {
-    prove tried.found.item(i) == row.block.item(row.anchors, i - tried.end)
   }
 }
 

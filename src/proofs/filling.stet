@@ -409,7 +409,6 @@ proof fn members_are_poured(
   claim has_member_keys(found, begin, end, laps, next, start)
 
   spec (whole, last) = (laps.grid(next, 0), laps.grid(next, whole_laps))
-  prove 0 <= whole_laps <= lap_count <= most_rows
   prove every row in 0..whole_laps {
     every lane in 0..lanes {
       if has_bit(present, lane) {
@@ -417,8 +416,6 @@ proof fn members_are_poured(
           and whole.tag(row, lane) / most_rows == next + lane
       }
     }
-  } by {
-    member_in_grid(laps, next, whole_laps, lap_count, 0, row, lane)
   }
 
   prove every row in 0..lap_count - whole_laps {
@@ -428,16 +425,6 @@ proof fn members_are_poured(
           and last.tag(row, lane) / most_rows == next + lane
       }
     }
-  }
-
-  prove every i in begin..middle {
-    laps.may_start(found.tags[i], next, next + lanes, start)
-      and laps.is_keyed(found, i, found.tags[i])
-  }
-
-  prove every i in middle..end {
-    laps.may_start(found.tags[i], next, next + lanes, start)
-      and laps.is_keyed(found, i, found.tags[i])
   }
 
   prove every tag: u16 {

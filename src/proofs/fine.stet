@@ -263,7 +263,6 @@ proof fn row_is_added(
           + Int(at <= i < at + lanes and are_near(anchor, site, within, tries.child(i, child)))
     }
   } by {
-    tally_stays(before, after, begin, anchor, within, i, tries.notch(i, child))
     tally_grows(after, begin, end, anchor, within, i, tries.notch(i, child))
   }
 }

@@ -60,7 +60,6 @@ proof fn listed_is_a_sites(seed: Seed, count: Int, landmark: Landmark) {
   if world.landmarks_before(seed, count - 1).has(landmark) {
     listed_is_a_sites(seed, count - 1, landmark)
   } else {
-    site_has_a_region(seed, count - 1)
     site_is_by_region(seed, landmark.kind, world.region_of(count - 1))
   }
 }
