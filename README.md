@@ -72,13 +72,15 @@ A window's matches wait in memory, so a long search with many millions of them t
 
 ## What's proved, and what's tested
 ### Proved
-These hold for any wishes and any range, whichever way the search goes: by scan or sweep, in windows of any size, with either exact test, and with the checks in any order. The claims to read are in src/search.stet, and the meaning of a wish is at the end of src/wish.stet. The longer lemmas are in src/proofs/.
+These hold for any wishes and any range, whichever way the search goes: by scan or sweep, in windows of any size, with either exact test, and with the checks in any order. The claims to read are in src/search.stet and src/search_command.stet, and the meaning of a wish is at the end of src/wish.stet. The longer lemmas are in src/proofs/.
 
-- **Every reported seed meets the wishes.** Each seed that a search prints, bare or with a map, meets every wish in the world that `world.generate` makes, in the sense of "Worlds and wishes". This is proved of the vector code that runs, and doesn't rest on checking the seed again.
+- **Every reported seed meets the wishes.** Each seed that a search finds meets every wish in the world that `world.generate` makes, in the sense of "Worlds and wishes". This is proved of the vector code that runs, and doesn't rest on checking the seed again.
 - **Early rejection loses no match.** A search has returned every match from its first seed up to its position. That covers the sites' draws, the wheels, the tables and both steps of the sieve, the anchors that the sieve lists for each wish, counting neighbors, the vector terrain, both exact tests, and a wish that's dismissed as impossible.
 - **Resuming gives the seeds of one run.** The seeds come once each, in rising order, and none is at or past the position. So a stopped search and one from its position return just what an unbroken one does, however each was timed.
 - **Bare seeds are written as they were found.** The command prints the seeds of each step, in decimal and one on each line, before it gives a position. If a write of them fails, it gives none.
-- **The verdicts beside a map are right.** The quicker generator that a search draws its maps from makes the normal world. The test of each wish there, which `show` uses too, means what "Worlds and wishes" says.
+- **A stopped search has got further.** Unless a signal stopped it or its range is finished, its position is past where it began.
+- **A signal isn't overlooked.** A search only ends normally if it looks for a signal after printing its position, and has found none.
+- **`show` judges wishes rightly.** Its test of whether a world meets a wish means what "Worlds and wishes" says. A search uses the same test for a match with a map, on a world that's proved to be the normal one. What's then printed is only tested.
 
 The proofs take the compiler and the claims of Stet's libraries as given.
 
@@ -91,9 +93,9 @@ The proofs rely on these checks, which cost little. If one fails, the program pa
 A match with a map is also checked against its wishes again as it's printed.
 
 ### Only tested
-- **That a search gets anywhere.** The proofs are about what it has returned so far. They don't say that it ends, or that it never panics, or that the sieve rejects anything, or how fast it is.
-- **The command line.** That covers reading wishes from words, passing on the options, stopping for a count, a time or a signal, and wording the command that resumes a search. Resuming is tried on ten billion seeds, and with a real signal.
-- **Maps,** and the text beside them, including that each match gets one.
+- **That a search ends.** The proofs are about what it has returned so far. They don't say that it never panics, or that the sieve rejects anything, or how fast it is. slow/time_limit.sh checks that little of a time limit is wasted.
+- **The command line.** That covers reading wishes from words, passing on the options, stopping for a count, a time or a signal, exit codes, the counts in `--explain`, and wording the command that resumes a search, with its position. Resuming is tried on ten billion seeds, and with a real signal.
+- **Maps,** and the text beside them: the seed, the landmarks that are listed, and that each match gets one.
 - **That worlds never change.** A test pins five of them.
 
 The tests compare the search with a plain one, which generates every world normally: on wishes that a seed only just meets or misses, on single prefixes and families, and on the first 2^26 seeds. The first four searches above are compared with what an earlier, differently built version printed. Two of them are cut short in test/large.sh, and run in full by slow/organizer.sh.
