@@ -166,3 +166,21 @@ test "a signal during a search's last step still ends the program" with scenario
     expect resume_arguments(process.stderr()) == "search --from 1 --matches 1 --brief 'the start'"
   })
 }
+
+// Interrupts a command once it has printed this many lines, and returns its output and the
+// arguments that resume it.
+fn interrupt(arguments: Str, lines: Int) -> (Text, Text) {
+  process = start_command(arguments)
+  while process.stdout().lines().size < lines { _ = tasks.yield_now() }
+  process.signal(:int)
+  expect process.wait_for_exit(1m) == 130
+  (process.stdout(), resume_arguments(process.stderr()) else panic("its range has no end"))
+}
+
+test "an interrupted search resumes for the rest of its count" with scenarios {
+  with_tool(() => {
+    (printed, arguments) = interrupt("search --brief -n 40 'the start'", lines: 20)
+    expect printed.lines().size == 28
+    expect arguments == "search --from 28 --matches 12 --brief 'the start'"
+  })
+}

@@ -56,6 +56,23 @@ resume_to_end
 seedsift search --all --brief --for 1us --from "$(head -n 1 whole)" "$wish" > out 2> err
 [ "$(head -n 1 out)" = "$(head -n 1 whole)" ]
 
+# A search that runs out of time resumes for the rest of its count, even the default one. These
+# wishes are so rare that it only finds the seed that it begins at.
+expect_rest_of_count() {
+  rest=$1
+  shift
+  seedsift search --from 108409103531 "$@" --for 200ms --brief \
+    'a ruin on meadow with no ruin within 97 and no spring within 108 and no village within 168 and no tower within 220 and no lair within 227' \
+    'the start on peaks with no village within 51 and no tower within 94 and no lair within 101' \
+    'a tower on hills with no ruin within 51 and no village within 133 and no tower within 191' \
+    'a lair on hills with no village within 97 and no lair within 221' > out 2> err
+  [ "$(cat out)" = 108409103531 ]
+  grep -q "^resume with: .* --matches $rest --for 200ms " err
+}
+
+expect_rest_of_count 4 -n 5
+expect_rest_of_count 2
+
 # Stopping for a signal. The search can't finish first, since its output doesn't fit in the pipe.
 mkfifo pipe
 "$PROGRAM" search --all --brief --before 10000000000 "$wish" > pipe 2> err &
