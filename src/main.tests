@@ -184,3 +184,36 @@ test "an interrupted search resumes for the rest of its count" with scenarios {
     expect arguments == "search --from 28 --matches 12 --brief 'the start'"
   })
 }
+
+type SmallCount = Int where 1 <= it <= 30
+
+test "however often it's stopped, a search ends with the seeds of one run for its count" (
+  count: SmallCount?,
+  has_time_limit: Bool,
+  lines_before_signals: [SmallCount; 3],
+) with scenarios {
+  with_tool(() => {
+    wanted = count else 3
+    wished = "a ruin with a spring within {if count is none { 0 } else { 4 }}"
+    unbroken = "search --brief {count.map(n => "-n {n}") else ""} '{wished}'"
+    var arguments = if has_time_limit { "{unbroken} --for 1us" } else { copy unbroken }
+    var printed = "", runs = 0
+    while printed.lines().size < wanted {
+      process = start_command(arguments)
+      if lines_before_signals.get(runs) is some(lines) {
+        while process.exit_code() is none and process.stdout().lines().size < lines {
+          _ = tasks.yield_now()
+        }
+
+        process.signal(:int)
+      }
+
+      expect process.wait_for_exit(1m) is not none
+      printed += process.stdout()
+      arguments = resume_arguments(process.stderr()) else panic("its range has no end")
+      runs += 1
+    }
+
+    expect printed == run_command(unbroken).stdout
+  })
+}

@@ -53,6 +53,19 @@ pub fn run(wishes: [Wish], options: Options) {
       Search.step.calls.size == Printer.print.calls.size and Printer.print never failed
     }
 
+    // The summary is of this search, and counts all of its matches.
+    claim before print_summary(ended, given, printed, _) {
+      given == options and printed == ended.returned.size
+    }
+
+    // It stops at its count, and no sooner unless it has a time limit, a signal or no seeds left.
+    claim before print_summary(_, _, printed, _) { options.all or printed <= asked_for(options) }
+    claim before print_summary(ended, _, printed, _) {
+      if not options.all and printed < asked_for(options) {
+        options.time_limit is not none or SignalQueue.next returned some(_) or ended.is_finished()
+      }
+    }
+
     // Only a signal can stop a search where it began, so resuming it often enough finishes it.
     claim before print_summary(ended, _, _, _) {
       ended.position() > options.from or ended.is_finished() or SignalQueue.next returned some(_)
@@ -70,6 +83,7 @@ pub fn run(wishes: [Wish], options: Options) {
     var signal: unix.SignalKind? = none
     while not search.is_finished() {
       invariant search.from == options.from and (matches == 0 or search.position() > options.from)
+      invariant matches == search.returned.size and (options.all or matches <= asked_for(options))
       invariant signal is none and every SignalQueue.next(_, _) returned found { found is none }
 
       demand = options.demand(matches, Clock.monotonic() - began) else break
@@ -97,6 +111,9 @@ pub fn run(wishes: [Wish], options: Options) {
   if received is some(signal) { Signals.exit_with_signal(signal) }
 }
 
+// How many matches a search without `--all` is for.
+spec fn asked_for(options: Options) -> Int { options.matches else 3 }
+
 // Returns how much more the search may do, or none if it has all of its matches.
 fn Options.demand(self, matches: Int, elapsed: Duration) -> Demand? {
   most = if @all { seed_count } else { @matches else default_matches }
@@ -110,6 +127,15 @@ fn print_summary(
   matches: Int,
   elapsed: Duration,
 ) -> Stderr.write {
+  // A search that's short of its count resumes at its position, for just the missing matches.
+  claim before resume_command(_, resumed, position) {
+    position == search.position()
+      and resumed.all == options.all
+      and if not options.all and 0 <= matches < asked_for(options) {
+        matches + asked_for(resumed) == asked_for(options)
+      }
+  }
+
   var text = if options.explain { report.explanation(search.sifter) + "\n" } else { "" }
   searched = (search.position() - options.from).with_commas()
   seconds = elapsed.float_seconds().to_fixed(2)
