@@ -21,7 +21,7 @@ One seed's whole world, and then where it meets a wish:
     seedsift show 2806
     seedsift show 2806 'the start with 3 ruins within 12'
 
-Seeds come in rising order. A search stops after `--matches N` (3, unless you say `--all`), after `--for TIME`, or at Ctrl-C. It then prints, on standard error, the command that resumes it. The position in that command is just `--from SEED`, so after a crash or a full disk, resume from the last seed that was printed, plus one. First delete the last line if it has no newline, since it may be only the start of a seed.
+Seeds come in rising order. A search stops after `--matches N` (3, unless you say `--all`), after `--for TIME`, or at Ctrl-C. It then prints, on standard error, the command that resumes it. If it was stopped short of its count, that command asks for just the matches that are missing, and after a full count it fetches as many again. The position in that command is just `--from SEED`, so after a crash or a full disk, resume from the last seed that was printed, plus one. First delete the last line if it has no newline, since it may be only the start of a seed.
 
 The exit code is 0 even if a search finds nothing. It's 1 if `show` is given a wish that isn't met, 2 for a mistake in the command, and 3 if output was lost.
 

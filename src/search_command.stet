@@ -114,11 +114,21 @@ pub fn run(wishes: [Wish], options: Options) {
 // How many matches a search without `--all` is for.
 spec fn asked_for(options: Options) -> Int { options.matches else 3 }
 
+fn Options.count(self) -> Int {
+  if @all { seed_count } else { @matches else default_matches }
+}
+
 // Returns how much more the search may do, or none if it has all of its matches.
 fn Options.demand(self, matches: Int, elapsed: Duration) -> Demand? {
-  most = if @all { seed_count } else { @matches else default_matches }
-  if matches == most { return none }
-  Demand { matches: most - matches, time: @time_limit.map(limit => max(limit - elapsed, 0s)) }
+  if matches == @count() { return none }
+  Demand { matches: @count() - matches, time: @time_limit.map(limit => max(limit - elapsed, 0s)) }
+}
+
+// A search that's partway through its count resumes for the rest. After a full count, it fetches
+// as many again.
+fn Options.resumed_after(self, matches: Int) -> Options {
+  is_partway = not @all and 0 < matches < @count()
+  if is_partway { Options { ..self, matches: @count() - matches } } else { self }
 }
 
 fn print_summary(
@@ -143,13 +153,14 @@ fn print_summary(
   if search.is_finished() {
     text.add("finished at {search.position()}\n")
   } else {
-    text.add("resume with: {resume_command(search.wishes, options, search.position())}\n")
+    resumed = options.resumed_after(matches)
+    text.add("resume with: {resume_command(search.wishes, resumed, search.position())}\n")
   }
 
   Stderr.write(text)
 }
 
-// Returns the same command, from another position.
+// Returns the command that searches with these options, from another position.
 fn resume_command(wishes: [Wish], options: Options, position: Position) -> Text {
   var command = "seedsift search --from {position}"
   if options.before != seed_count { command.add(" --before {options.before}") }
