@@ -2,6 +2,7 @@
 import cli
 import io
 import system
+import ./contradiction { Contradiction }
 import ./map
 import ./report
 import ./search_command
@@ -33,6 +34,11 @@ fn parse_wishes(texts: [Text]) -> List<Wish> {
   wishes
 }
 
+fn search(wishes: [Wish], options: search_command.Options) {
+  if contradiction.find(wishes) is some(found) { fail found }
+  search_command.run(wishes, options)
+}
+
 fn show(seed: Seed, wishes: [Wish]) -> u8 {
   generated = world.generate(seed)
   var text = ""
@@ -49,7 +55,7 @@ fn show(seed: Seed, wishes: [Wish]) -> u8 {
 fn run(command: Command) -> u8 {
   match command {
     :search(wishes, options) => {
-      search_command.run(parse_wishes(wishes), options)
+      search(parse_wishes(wishes), options)
       0
     }
     :show(seed, wishes) => show(seed, parse_wishes(wishes))
@@ -63,6 +69,7 @@ fn main() -> u8 {
       BadWish(bad) => {
         io.report(2, "seedsift: wish {bad.number}: {system.unquoted_line(bad.mistake.describe())}")
       }
+      Contradiction(found) => io.report(2, "seedsift: {system.unquoted_line(found.describe())}")
       // The reader has all that it wants, as with `| head`.
       io.Error { reason: :closed, .. } => 141
       io.Error(reason) => io.report(3, "seedsift: output was lost: {reason}")

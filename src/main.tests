@@ -217,3 +217,38 @@ test "however often it's stopped, a search ends with the seeds of one run for it
     expect printed == run_command(unbroken).stdout
   })
 }
+
+const impossible = "a ruin with a lair within 5 and no lair within 10"
+
+test "a wish that contradicts itself is refused, whatever the range" with scenarios {
+  with_tool(() => {
+    options = each("", "--before 1000", "--from 7 --before 7", "--all --explain")
+    expect run_command("search {options} '{impossible}'") == CommandResult {
+      exit_code: 2,
+      stderr: `seedsift: wish 1 contradicts itself: "a lair within 5" and "no lair within 10"`
+        + "\n",
+    }
+
+    tower = "a tower with no lair within 30 and a ruin within 9 and 2 lairs on peaks within 30"
+    expect run_command("search {options} 'a spring' '{tower}'") == CommandResult {
+      exit_code: 2,
+      stderr: `seedsift: wish 2 contradicts itself: "no lair within 30" and `
+        + `"2 lairs on peaks within 30"`
+        + "\n",
+    }
+  })
+}
+
+test "a wish that can't be read is reported before a contradiction" with scenarios {
+  with_tool(() => {
+    expect run_command("search '{impossible}' 'a ruin by the sea'").stderr
+      == "seedsift: wish 2: expected \"with\", but found \"by\"\n"
+  })
+}
+
+test "show says that a contradiction isn't met" with scenarios {
+  with_tool(() => {
+    result = run_command("show 7 '{impossible}'")
+    expect result.exit_code == 1 and result.stdout.contains("\n  not met: {impossible}\n")
+  })
+}
