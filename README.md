@@ -23,7 +23,7 @@ One seed's whole world, and then where it meets a wish:
 
 Seeds come in rising order. A search stops after `--matches N` (3, unless you say `--all`), after `--for TIME`, or at Ctrl-C. It then prints, on standard error, the command that resumes it. If it was stopped short of its count, that command asks for just the matches that are missing, and after a full count it fetches as many again. The position in that command is just `--from SEED`, so after a crash or a full disk, resume from the last seed that was printed, plus one. First delete the last line if it has no newline, since it may be only the start of a seed.
 
-The exit code is 0 even if a search finds nothing. It's 1 if `show` is given a wish that isn't met, 2 for a mistake in the command, and 3 if output was lost.
+The exit code is 0 even if a search finds nothing. It's 1 if `show` is given a wish that isn't met, 2 for a mistake in the command or a search for a contradiction, and 3 if output was lost.
 
 ## Worlds and wishes
 A world is 256 by 256 tiles, with the start at 128,128. Each of its 16 regions, of 64 by 64, has one site for each kind of landmark. The landmark is there only if the ground suits it.
@@ -47,6 +47,13 @@ A wish is `a THING`, or `a THING with CLAUSE and CLAUSE …`. A thing is a landm
 | `the start within 20` | the start is that near |
 
 A world meets a wish if one landmark fits the thing and meets all of the clauses. It never counts itself. Distance is in steps, and a diagonal step is one step. A seed has to meet every wish, but each may be met in a different place.
+
+`search` refuses these three contradictions at once, and quotes two parts that clash:
+- A wish wants one or more of a kind of landmark, and has a `no` clause for that kind with the same distance or a greater one, on either any ground or the same ground: `a ruin with a lair within 5 and no lair within 10`.
+- Two such clauses are in different wishes whose subject is the start, since there's only one start.
+- Two wishes whose subject is the start put it on different grounds.
+
+Any other wish that no world can meet is still searched, and finds nothing. That may take days, and looks just like a rare wish. One example is `a ruin with the start within 5` together with `the start with no ruin within 10`.
 
 ## How it's fast
 1. Sites come from a linear congruential sequence, whose low bits depend only on the seed's low bits. Those bits choose which half of a region a site is in, then which half of that, and so on (src/world.stet).

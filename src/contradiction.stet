@@ -1,4 +1,4 @@
-// Finds wishes that plainly contradict themselves, which would otherwise be searched for days.
+// Finds plain contradictions in wishes, which a search might otherwise spend days on.
 import ./wish { Clause, Thing, Wish }
 import ./wording
 import ./world { Kind }
@@ -8,17 +8,43 @@ pub data Contradiction { first: Quote, second: Quote }
 pub data Quote { wish_number: Int, words: Text }
 
 pub fn Contradiction.describe(self) -> Text {
-  "wish {@first.wish_number} contradicts itself: \"{@first.words}\" and \"{@second.words}\""
+  subject = if @first.wish_number == @second.wish_number {
+    "wish {@first.wish_number} contradicts itself"
+  } else {
+    "wishes {@first.wish_number} and {@second.wish_number} contradict each other"
+  }
+
+  "{subject}: \"{@first.words}\" and \"{@second.words}\""
 }
 
 pub fn find(wishes: [Wish]) -> Contradiction? {
+  // There's only one start, so the clauses of all of its wishes have to hold together.
+  var about_start = List<Part>()
   for index, wished in wishes {
     parts = wished.clauses.map(clause => Part { wish_number: index + 1, clause })
-    if clashing_clauses(parts, wished.subject.kind) is some(found) { return found }
+    if wished.subject.kind is :start {
+      about_start.append(parts)
+    } else if clashing_clauses(parts, wished.subject.kind) is some(found) {
+      return found
+    }
   }
 
-  none
+  clashing_clauses(about_start, :start) else clashing_grounds(wishes)
 }
+
+fn clashing_grounds(wishes: [Wish]) -> Contradiction? {
+  first = try wishes.find_where(wished => places_start(wished.subject))
+  second = try wishes.find_where(wished => {
+    places_start(wished.subject) and wished.subject.ground != wishes[first].subject.ground
+  })
+
+  Contradiction {
+    first: Quote { wish_number: first + 1, words: wording.write_one(wishes[first].subject) },
+    second: Quote { wish_number: second + 1, words: wording.write_one(wishes[second].subject) },
+  }
+}
+
+fn places_start(subject: Thing) -> Bool { subject.kind is :start and subject.ground is not none }
 
 type Part { wish_number: Int, clause: Clause }
 

@@ -185,6 +185,21 @@ test "an interrupted search resumes for the rest of its count" with scenarios {
   })
 }
 
+test "a search that printed all of its count, or none, resumes for as many" with scenarios {
+  with_tool(() => {
+    full = run_command("search -n 4 --brief 'the start with 3 ruins within 25'")
+    expect full.exit_code == 0 and full.stdout == "9\n179\n516\n576\n"
+    expect full.stderr.contains(" --matches 4 ")
+    expect resume_arguments(run_command("search --brief 'the start'").stderr)
+      == "search --from 3 --brief 'the start'"
+
+    options = "{each("", "--matches 4 ")}--for 0.001ms 'the start with 3 ruins within 2'"
+    empty = run_command("search {options}")
+    arguments = resume_arguments(empty.stderr) else panic("its range has no end")
+    expect empty.stdout == "" and arguments.words().list()[3..].join(" ") == options
+  })
+}
+
 type SmallCount = Int where 1 <= it <= 30
 
 test "however often it's stopped, a search ends with the seeds of one run for its count" (
@@ -236,6 +251,40 @@ test "a wish that contradicts itself is refused, whatever the range" with scenar
         + `"2 lairs on peaks within 30"`
         + "\n",
     }
+  })
+}
+
+test "wishes about the start that contradict each other are refused" with scenarios {
+  with_tool(() => {
+    lair = "'the start with a lair on hills within 5'"
+    no_lair = "'the start on meadow with no lair on hills within 10'"
+    expect run_command("search --before 1000 {lair} 'a ruin' {no_lair}") == CommandResult {
+      exit_code: 2,
+      stderr: "seedsift: wishes 1 and 3 contradict each other: "
+        + "\"a lair on hills within 5\" and \"no lair on hills within 10\"\n",
+    }
+
+    meadow = "'the start on meadow with a village within 20'"
+    expect run_command("search --before 1000 'the start on sea' {meadow}") == CommandResult {
+      exit_code: 2,
+      stderr: "seedsift: wishes 1 and 2 contradict each other: "
+        + "\"the start on sea\" and \"the start on meadow\"\n",
+    }
+  })
+}
+
+test "wishes that only come near to a contradiction are searched" with scenarios {
+  with_tool(() => {
+    wishes = [
+      "'a ruin with a lair within 11 and no lair within 10'",
+      "'a village with a lair within 20 and no lair on peaks within 30'",
+      "'a ruin with no lair within 60'",
+      "'the start on meadow'",
+      "'the start with a tower within 40 and no tower on shore within 40'",
+    ]
+
+    result = run_command("search --brief {wishes.join(" ")}")
+    expect result.exit_code == 0 and result.stdout == "295\n853\n1869\n"
   })
 }
 

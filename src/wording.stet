@@ -106,7 +106,7 @@ pub fn write_clause(clause: Clause, subject: Kind) -> Text {
   "{things} within {clause.within}"
 }
 
-fn write_one(thing: Thing) -> Text {
+pub fn write_one(thing: Thing) -> Text {
   "{if thing.kind is :start { "the" } else { "a" }} {write_thing(thing, is_plural: false)}"
 }
 
