@@ -1,5 +1,8 @@
 // Finds plain contradictions in wishes, which a search might otherwise spend days on.
-import ./wish { Clause, Thing, Wish }
+part proofs/contradiction
+
+import ./terrain { Seed }
+import ./wish { Clause, Thing, Wish, is_met }
 import ./wording
 import ./world { Kind }
 
@@ -18,9 +21,27 @@ pub fn Contradiction.describe(self) -> Text {
 }
 
 pub fn find(wishes: [Wish]) -> Contradiction? {
+  claim (result is not none) == are_contradictory(wishes)
+
   // There's only one start, so the clauses of all of its wishes have to hold together.
   var about_start = List<Part>()
   for index, wished in wishes {
+    invariant every earlier in wishes[..index] {
+      if earlier.subject.kind is :start {
+        every clause in earlier.clauses {
+          any part in about_start { part.clause == clause }
+        }
+      } else {
+        not forbids_some(earlier, earlier)
+      }
+    }
+
+    invariant every part in about_start {
+      1 <= part.wish_number <= index
+        and wishes[part.wish_number - 1].subject.kind is :start
+        and wishes[part.wish_number - 1].clauses.has(part.clause)
+    }
+
     parts = wished.clauses.map(clause => Part { wish_number: index + 1, clause })
     if wished.subject.kind is :start {
       about_start.append(parts)
@@ -33,6 +54,12 @@ pub fn find(wishes: [Wish]) -> Contradiction? {
 }
 
 fn clashing_grounds(wishes: [Wish]) -> Contradiction? {
+  claim (result is not none) == any one in wishes {
+    any other in wishes {
+      are_starts(one, other) and are_on_different_grounds(one, other)
+    }
+  }
+
   first = try wishes.find_where(wished => places_start(wished.subject))
   second = try wishes.find_where(wished => {
     places_start(wished.subject) and wished.subject.ground != wishes[first].subject.ground
@@ -54,6 +81,10 @@ fn Part.quote(self, subject: Kind) -> Quote {
 
 // The parts are all about one landmark, which is of this kind.
 fn clashing_clauses(parts: [Part], subject: Kind) -> Contradiction? {
+  claim (result is not none) == any ban in parts {
+    any wanted in parts { rules_out(ban.clause, wanted.clause) }
+  }
+
   bans = widest_bans(parts)
   for at, part in parts {
     for _, ban in bans {
@@ -72,8 +103,12 @@ fn clashing_clauses(parts: [Part], subject: Kind) -> Contradiction? {
 // Returns where each thing's widest `no` clause is. It forbids all that the others do, and a
 // command may have too many clauses to compare every pair.
 fn widest_bans(parts: [Part]) -> Map<Thing, Size> {
+  claim are_widest(result, parts)
+
   var bans = Map<Thing, Size>()
   for at, part in parts {
+    invariant are_widest(bans, parts[..at])
+
     if part.clause.amount is not :no { continue }
     edit widest = bans.get_or_insert(part.clause.thing, at)
     if part.clause.within > parts[widest].clause.within { widest = at }
@@ -88,4 +123,41 @@ fn forbids(ban: Clause, wanted: Clause) -> Bool {
     and ban.thing.kind == wanted.thing.kind
     and (ban.thing.ground is none or ban.thing.ground == wanted.thing.ground)
     and ban.within >= wanted.within
+}
+
+// The three contradictions, in README.md's words. This shares no helper with the code above.
+pub spec fn are_contradictory(wishes: [Wish]) -> Bool {
+  (any one in wishes { forbids_some(one, one) }) or any one in wishes {
+    any other in wishes {
+      are_starts(one, other) and (forbids_some(one, other) or are_on_different_grounds(one, other))
+    }
+  }
+}
+
+spec fn are_starts(one: Wish, other: Wish) -> Bool {
+  one.subject.kind is :start and other.subject.kind is :start
+}
+
+spec fn are_on_different_grounds(one: Wish, other: Wish) -> Bool {
+  one.subject.ground is some(a) and other.subject.ground is some(b) and a != b
+}
+
+spec fn forbids_some(one: Wish, other: Wish) -> Bool {
+  any ban in one.clauses {
+    any wanted in other.clauses { rules_out(ban, wanted) }
+  }
+}
+
+spec fn rules_out(ban: Clause, wanted: Clause) -> Bool {
+  ban.amount == :no
+    and wanted.amount != :no
+    and wanted.within <= ban.within
+    and (ban.thing == wanted.thing or ban.thing == Thing { kind: wanted.thing.kind })
+}
+
+pub proof fn no_world_meets_a_contradiction(wishes: [Wish], seed: Seed) {
+  require are_contradictory(wishes)
+  claim any wished in wishes { not is_met(wished, world.generate(seed)) }
+
+  only_one_start(seed, world.site_count)
 }

@@ -35,6 +35,21 @@ fn parse_wishes(texts: [Text]) -> List<Wish> {
 }
 
 fn search(wishes: [Wish], options: search_command.Options) {
+  // A contradiction is refused before any searching, and nothing else is refused as one.
+  claim (fails Contradiction(_)) == contradiction.are_contradictory(wishes)
+  claim if fails Contradiction(_) { search_command.run never called }
+
+  // Wishes that some world meets are never refused.
+  claim every seed: Seed {
+    if every wished in wishes { wish.is_met(wished, world.generate(seed)) } {
+      never fails Contradiction(_)
+    }
+  } by {
+    if contradiction.are_contradictory(wishes) {
+      contradiction.no_world_meets_a_contradiction(wishes, seed)
+    }
+  }
+
   if contradiction.find(wishes) is some(found) { fail found }
   search_command.run(wishes, options)
 }
