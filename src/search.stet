@@ -104,3 +104,33 @@ pub proof fn resuming_gives_one_run(stopped: Search, resumed: Search, unbroken: 
   prove every seed: Seed { both.has(seed) == unbroken.returned.has(seed) }
   same_members_sorted(both, unbroken.returned, (a, b) => a < b)
 }
+
+// The same holds if they return as many seeds as the unbroken one, wherever their positions end up.
+pub proof fn resuming_gives_one_count(stopped: Search, resumed: Search, unbroken: Search) {
+  require stopped.wishes == unbroken.wishes, resumed.wishes == unbroken.wishes
+  require stopped.from == unbroken.from, resumed.from == stopped.position()
+  require stopped.returned.size + resumed.returned.size == unbroken.returned.size
+  claim stopped.returned + resumed.returned == unbroken.returned
+
+  spec both = stopped.returned + resumed.returned
+  prove are_rising(both)
+  prove are_the_matches(both, unbroken.wishes, unbroken.from, resumed.position())
+  first_matches_agree(both, resumed.position(), unbroken, both.size)
+}
+
+proof fn first_matches_agree(seeds: [Seed], before: Int, search: Search, count: Int) {
+  require are_rising(seeds), are_the_matches(seeds, search.wishes, search.from, before)
+  require 0 <= count <= min(seeds.size, search.returned.size)
+  decreases count
+  claim every i in 0..count { seeds[i] == search.returned[i] }
+
+  if count > 0 {
+    first_matches_agree(seeds, before, search, count - 1)
+
+    // If the next two differed, the lower would be a match that the other list had skipped.
+    spec (ours, theirs) = (seeds[count - 1], search.returned[count - 1])
+    prove seeds.has(ours) and search.returned.has(theirs)
+    prove if ours < theirs { search.returned.has(ours) }
+    prove if theirs < ours { seeds.has(theirs) }
+  }
+}
