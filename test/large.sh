@@ -46,3 +46,15 @@ code=0
 wait "$searching" || code=$?
 [ "$code" = 143 ]
 expect_all_before_position "$@"
+
+# A megabyte of clauses about the start is searched, unless one more contradicts them.
+clauses=$(printf 'a ruin within 200,no lair within 1,%.0s' $(seq 3500))
+set --
+for _ in $(seq 8); do set -- "$@" "the start with $clauses no lair within 0"; done
+[ "$("$PROGRAM" search --brief --before 2 "$@" 2> err | paste -s -d ,)" = 0,1 ]
+
+code=0
+"$PROGRAM" search --before 2 "$@" 'the start with no ruin within 200' > out 2> err || code=$?
+[ "$code" = 2 ]
+[ ! -s out ]
+grep -q '^seedsift: wishes [1-8] and 9 contradict each other: ' err
