@@ -79,11 +79,13 @@ A window's matches wait in memory, so a long search with many millions of them t
 
 ## What's proved, and what's tested
 ### Proved
-These hold for any wishes and any range, whichever way the search goes: by scan or sweep, in windows of any size, with either exact test, and with the checks in any order. The claims to read are in src/search.stet and src/search_command.stet, and the meaning of a wish is at the end of src/wish.stet. The longer lemmas are in src/proofs/.
+These hold for any wishes and any range, whichever way the search goes: by scan or sweep, in windows of any size, with either exact test, and with the checks in any order. The claims to read are in src/search.stet, src/search_command.stet and src/main.stet, and the meaning of a wish is at the end of src/wish.stet. The longer lemmas are in src/proofs/.
 
 - **Every reported seed meets the wishes.** Each seed that a search finds meets every wish in the world that `world.generate` makes, in the sense of "Worlds and wishes". This is proved of the vector code that runs, and doesn't rest on checking the seed again.
 - **Early rejection loses no match.** A search has returned every match from its first seed up to its position. That covers the sites' draws, the wheels, the tables and both steps of the sieve, the anchors that the sieve lists for each wish, counting neighbors, the vector terrain, both exact tests, and a wish that's dismissed as impossible.
 - **Resuming gives the seeds of one run.** The seeds come once each, in rising order, and none is at or past the position. So a stopped search and one from its position return just what an unbroken one does, however each was timed.
+- **Resuming keeps the count.** A search never prints more than its count, and only stops short of it if it has a time limit, a signal or no seeds left. It's then set to resume at its position, for just the missing matches, and the two together give the seeds of one run for that count. Putting that in the words of a command is only tested.
+- **Just the three contradictions are refused.** `search` refuses wishes as a contradiction exactly when "Worlds and wishes" says that it does, before it searches anything, and never if some world meets them. Which wishes and parts it then names is only tested.
 - **Bare seeds are written as they were found.** The command prints the seeds of each step, in decimal and one on each line, before it gives a position. If a write of them fails, it gives none.
 - **A stopped search has got further.** Unless a signal stopped it or its range is finished, its position is past where it began.
 - **A signal isn't overlooked.** A search only ends normally if it looks for a signal after printing its position, and has found none.
@@ -101,7 +103,7 @@ A match with a map is also checked against its wishes again as it's printed.
 
 ### Only tested
 - **That a search ends.** The proofs are about what it has returned so far. They don't say that it never panics, or that the sieve rejects anything, or how fast it is. slow/time_limit.sh checks that little of a time limit is wasted.
-- **The command line.** That covers reading wishes from words, passing on the options, stopping for a count, a time or a signal, exit codes, the counts in `--explain`, and wording the command that resumes a search, with its position. Resuming is tried on ten billion seeds, and with a real signal.
+- **The command line.** That covers reading wishes from words, passing on the options, stopping in time for a limit or a signal, exit codes, the counts in `--explain`, and wording the command that resumes a search, with its position and count. Resuming is tried on ten billion seeds, with a real signal, and with random counts and stops.
 - **Maps,** and the text beside them: the seed, the landmarks that are listed, and that each match gets one.
 - **That worlds never change.** A test pins five of them.
 
