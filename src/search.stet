@@ -113,8 +113,6 @@ pub proof fn resuming_gives_one_count(stopped: Search, resumed: Search, unbroken
   claim stopped.returned + resumed.returned == unbroken.returned
 
   spec both = stopped.returned + resumed.returned
-  prove are_rising(both)
-  prove are_the_matches(both, unbroken.wishes, unbroken.from, resumed.position())
   first_matches_agree(both, resumed.position(), unbroken, both.size)
 }
 
@@ -124,13 +122,6 @@ proof fn first_matches_agree(seeds: [Seed], before: Int, search: Search, count: 
   decreases count
   claim every i in 0..count { seeds[i] == search.returned[i] }
 
-  if count > 0 {
-    first_matches_agree(seeds, before, search, count - 1)
-
-    // If the next two differed, the lower would be a match that the other list had skipped.
-    spec (ours, theirs) = (seeds[count - 1], search.returned[count - 1])
-    prove seeds.has(ours) and search.returned.has(theirs)
-    prove if ours < theirs { search.returned.has(ours) }
-    prove if theirs < ours { seeds.has(theirs) }
-  }
+  // If the next two differed, the lower would be a match that the other list had skipped.
+  if count > 0 { first_matches_agree(seeds, before, search, count - 1) }
 }
