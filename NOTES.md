@@ -11,22 +11,27 @@ None.
 5. A seed gives the same world every time. The world generator is frozen, since changing it would spoil the seeds and positions that people have kept.
 6. However often I stop a search for N matches and resume it by the commands that it prints, it stops for its count after just the N seeds of one unbroken run.
 7. Wishes that some world meets are never refused as a contradiction.
+8. A landmark is counted on foot exactly when a walk that short exists, and the length that I'm shown is the shortest. Rules 1 to 7 hold for wishes on foot too.
+9. Wishes without `on foot` pay nothing for walks: their output and their speed are those of a program that has none.
 
 ## Other rules
 - Seeds that share their low 32 bits have the same sites, and differ only in terrain, and so in which landmarks stand.
 - Two landmarks of different kinds may share a tile.
 - A count is 1 to 16 and a distance is 0 to 255, since a world has no more. Anything else is refused. For 0, write `no`.
-- In a wish, case and plurals don't matter, `other` is optional, and a comma may stand for `and`.
+- In a wish, case and plurals don't matter, `other` is optional, and a comma may stand for `and`. Only `or` joins avoided grounds, so a comma after one begins the next clause. `on feet` is a mistake.
+- A walk may go anywhere in the world, even outside the map that's drawn. Landmarks never block it.
+- A resume command, a refusal and `not met` give a clause's avoided grounds once each, in the legend's order and without sea. If none is left, they leave out `avoiding`.
 - `within` counts from the one landmark that the wish names. So three ruins close together are `a ruin with 2 other ruins within 8`, and two of them may be 16 apart.
-- `search` refuses the three kinds of contradiction that README.md lists, and no others. It does so whatever the range, with no seed and no position, but a wish that can't be read is reported first. `show` refuses none.
+- `search` refuses the three kinds of contradiction that README.md lists, and no others. It does so whatever the range, with no seed and no position, but a wish that can't be read is reported first. `show` refuses none. A wish that bars its own ground, such as `a tower on peaks with a ruin within 9 on foot avoiding peaks`, is searched.
 - A refusal names one pair of parts that clash, in the order that they were given. They're worded as in a resume command, so `1 Lairs within 5` is quoted as `a lair within 5`.
 - If a time limit or a signal stops a search short of its count, even the default one, its resume command asks for just the missing matches. If it printed none, or all of them, the command keeps the count that it was given, even if a signal came with the last match.
-- A match lists the first landmark that meets each wish, with everything that its clauses counted. Its map is the closest of three scales that holds them all. Where two share a character, a wished-for one is shown.
+- A match lists the first landmark that meets each wish, with everything that its clauses counted. A walk's length is by the first clause on foot that counted that landmark, even if a later one allows a shorter walk. Its map is the closest of three scales that holds them all. Where two share a character, a wished-for one is shown.
 - The position may be further on than the last match plus one, if the seeds between were already searched.
 - SIGINT, SIGTERM and SIGHUP all stop a search, which prints its position and then ends by that signal. Signals and `--for` are noticed between batches.
 - A signal, or `--for`, waits while output is blocked, since an exact position matters more. Until the reader takes it, only `kill -9` or Ctrl-\ ends the search.
 - `--for` doesn't stop a search until its position has moved, so resuming always gets further.
 - A long search prints its matches a window of seeds at a time, so they come in bursts, usually within 2 s of each other. Stopping in the middle of a window leaves the position at that window's start. Windows are sized to end within `--for`, so a very short limit can make a search much slower. One that turns out too slow to end in time is given up for a smaller one, or a scan.
 - `--explain` says `low bits: 32` if the search used the sieve, with the counts for its last window, and 0 if it didn't. A wish about the start is listed as its separate parts.
+- `--explain` lists each wish's walks last, on one line, if any seed got as far as them. Their cost and rejections are for all of those seeds. The lines above take a clause on foot as if it went straight.
 - If output is lost, no position is printed, since seeds before it may not have arrived. A position that can't be written is lost output too, unless a signal is ending the search. A closed pipe ends the program quietly, with 141.
 - A seed counts as printed once it's written. Ctrl-C also ends the rest of a pipeline, so `| grep … > file` may lose seeds that are before the position. To resume safely, write straight to a file.
