@@ -5,7 +5,7 @@ import ./layout { Layout }
 import ./plan { Plan }
 import ./sequence { Depth }
 import ./sites { Reach, Regions, Site }
-import ./terrain { Seed }
+import ./terrain { Seed, Terrain, Tile, world_side }
 import ./wish { Clause, Steps, Thing, Wish, steps_between }
 import ./world { Landmark }
 
@@ -18,6 +18,31 @@ pub fn plain_search(wishes: [Wish], from: Int, before: Int) -> List<Seed> {
 
   seeds
 }
+
+// Returns the length of the shortest walk to each tile that has one of at most `within` steps.
+pub fn plain_walks(seed: Seed, avoided: [Terrain], from: Tile, within: Steps) -> Map<Tile, Int> {
+  var lengths = Map<Tile, Int>(), edge: List<Tile> = [from]
+  var is_seen = List.filled(world_side * world_side, false)
+  is_seen[from.y * world_side + from.x] = true
+  for steps in 0..=within {
+    for tile in edge.take() {
+      ground = terrain.at(seed, tile)
+      if ground is :sea or avoided.has(ground) { continue }
+
+      lengths[tile] = steps
+      for y in max(tile.y - 1, 0)..min(tile.y + 2, world_side) {
+        for x in max(tile.x - 1, 0)..min(tile.x + 2, world_side) {
+          if not replace(edit is_seen[y * world_side + x], true) { edge.push(Tile { x, y }) }
+        }
+      }
+    }
+  }
+
+  lengths
+}
+
+// Makes up some grounds to avoid. Usually they're few, so that a walk can get somewhere.
+pub fn any_avoided() -> List<Terrain> { Terrain.all.filter(_ => Sim.below(5) == 4) }
 
 pub fn plan_for(wishes: [Wish]) -> Plan { Plan.of(wishes) else panic("they're possible") }
 
