@@ -20,7 +20,7 @@ fn expect_plain_matches(wished: Wish, seed: Seed) {
 }
 
 test "a census agrees with the generator on any wish" (wished: Wish) {
-  expect_plain_matches(wished, any_seed())
+  expect_plain_matches(wished.straightened(), any_seed())
 }
 
 test "a census agrees with the generator on a wish that's just met, or just missed" (_run: u64) {

@@ -28,7 +28,8 @@ test "the exact test agrees with the generator around a tight wish" (before: u8,
   expect matching(wished, from, end) == plain_search([wished], from, end)
 }
 
-test "the exact test agrees with the generator on any wish" (wished: Wish, from: u32) {
+test "the exact test agrees with the generator on any wish" (any_wish: Wish, from: u32) {
+  wished = any_wish.straightened()
   expect matching(wished, from, Int(from) + 20) == plain_search([wished], from, Int(from) + 20)
 }
 

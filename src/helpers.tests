@@ -6,7 +6,8 @@ import ./plan { Plan }
 import ./sequence { Depth }
 import ./sites { Reach, Regions, Site }
 import ./terrain { Seed, Terrain, Tile, world_side }
-import ./wish { Clause, Steps, Thing, Wish, steps_between }
+import ./walk { Barriers }
+import ./wish { Amount, Clause, Steps, Thing, Wish, steps_between }
 import ./world { Landmark }
 
 pub fn plain_search(wishes: [Wish], from: Int, before: Int) -> List<Seed> {
@@ -68,6 +69,25 @@ pub fn tight_wish(seed: Seed) -> Wish {
         Clause { amount: :at_least(distances.count(steps => steps <= within)), thing, within }
       }
     )
+  }
+
+  wished
+}
+
+// Makes up a wish that the seed nearly meets, with most of its clauses on foot. They're short, so
+// that a plain search for their walks is quick.
+pub fn wish_on_foot(seed: Seed) -> Wish {
+  landmarks = world.generate(seed).landmarks
+  anchor = if Sim.below(4) == 0 { landmarks[0] } else { sim.one_of(landmarks) }
+  near = landmarks.filter(other => other != anchor and steps_between(anchor.tile, other.tile) < 25)
+  var wished = Wish { subject: thing_like(anchor) }
+  for other in near.first_items(1 + Sim.below(3)) {
+    wished.clauses.push(Clause {
+      amount: sim.one_of([Amount.at_least(1), :at_least(1), :at_least(1), :at_least(2), :no]),
+      thing: thing_like(other),
+      within: steps_between(anchor.tile, other.tile) + Sim.below(3),
+      on_foot: if Sim.below(4) == 3 { none } else { Barriers(any_avoided()) },
+    })
   }
 
   wished

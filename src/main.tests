@@ -301,3 +301,14 @@ test "show says that a contradiction isn't met" with scenarios {
     expect result.exit_code == 1 and result.stdout.contains("\n  not met: {impossible}\n")
   })
 }
+
+test "show takes a wish on foot" with scenarios {
+  with_tool(() => {
+    expect run_command("show 301 'the start with a village within 35 on foot'").exit_code == 0
+
+    wished = "the start with a village within 34 on foot"
+    (_, some(drawing)) = run_command("show 301").stdout.cut_text("\n+ ") else panic("it has a map")
+    expect run_command("show 301 '{wished}'")
+      == CommandResult { exit_code: 1, stdout: "seed 301\n  not met: {wished}\n+ {drawing}" }
+  })
+}

@@ -73,6 +73,7 @@ pub spec fn all_pass(checks: [Check], origin: Origin) -> Bool {
 
 // Returns none if the ground or the regions rule a wish out in every world.
 pub fn Plan.of(wishes: [Wish], exact_test: ExactTest = :timed) -> Plan? {
+  require every wished in wishes { wished.is_straight() }
   claim if result is some(made) { made.wishes == wishes and made.sieved.is_empty() }
   claim result is not none or every origin: Origin { not meets_all(wishes, origin) }
 

@@ -16,7 +16,9 @@ test "it finds what the plain search does, across the end of a stretch" (size: u
 }
 
 test "a wish about the start means the same in parts" (any_wish: Wish, from: u32) {
-  wishes = [Wish { ..any_wish, subject: wish.Thing { ..any_wish.subject, kind: :start } }]
+  wishes = [
+    Wish { ..any_wish.straightened(), subject: wish.Thing { ..any_wish.subject, kind: :start } },
+  ]
   expect scanned(wishes, from, Int(from) + 40) == plain_search(wishes, from, Int(from) + 40)
 }
 

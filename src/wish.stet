@@ -1,6 +1,8 @@
 // What a wish is, and what it means for a normally generated world to meet one. The search's
 // shortcuts all answer to this module.
-import ./terrain { Terrain, Tile, world_side }
+import ./flood
+import ./terrain { Seed, Terrain, Tile, world_side }
+import ./walk { Barriers, can_walk }
 import ./world { Kind, Landmark, World, region_count }
 
 pub type Count = Int where 1 <= it <= region_count  // A region has at most one of a kind.
@@ -11,8 +13,9 @@ pub data Thing { kind: Kind, ground: Terrain? = none }
 
 pub type Amount = at_least(Count) | no
 
-// What should, or shouldn't, be around a wish's subject: "2 ruins within 8".
-pub data Clause { amount: Amount, thing: Thing, within: Steps }
+// What should, or shouldn't, be around a wish's subject: "2 ruins within 8". Its steps go
+// straight, over any ground, unless it's on foot.
+pub data Clause { amount: Amount, thing: Thing, within: Steps, on_foot: Barriers? = none }
 
 // One landmark that fits the subject has to meet all of the clauses. It's called the anchor.
 pub data Wish { subject: Thing, clauses: List<Clause> = [] }
@@ -27,11 +30,25 @@ pub fn Wish.sighting(self, world: World) -> Sighting? {
     world.landmarks.has(seen.anchor) and is_met_at(self, world, seen.anchor)
   }
 
+  anchor = try @first_anchor(world)
+  company = world.landmarks.filter(
+    other => @clauses.any(clause => clause.counts(world.seed, anchor, other))
+  )
+  Sighting { anchor, company }
+}
+
+pub fn Wish.first_anchor(self, world: World) -> Landmark? {
+  claim (result is not none) == is_met(self, world)
+  claim if result is some(anchor) {
+    world.landmarks.has(anchor) and is_met_at(self, world, anchor)
+  }
+
+  // Walks cost far more than the rest, so they come last.
   for anchor in world.landmarks {
-    if @subject.fits(anchor) and @clauses.all(clause => clause.holds(world, anchor)) {
-      company =
-        world.landmarks.filter(other => @clauses.any(clause => clause.counts(anchor, other)))
-      return Sighting { anchor, company }
+    if @subject.fits(anchor)
+        and @clauses.all(clause => clause.holds_but_for_walks(world, anchor))
+        and @clauses.all(clause => clause.walks_hold(world, anchor)) {
+      return anchor
     }
   }
 
@@ -41,18 +58,50 @@ pub fn Wish.sighting(self, world: World) -> Sighting? {
 pub fn meets_all(world: World, wishes: [Wish]) -> Bool {
   claim result == every wished in wishes { is_met(wished, world) }
 
-  wishes.all(wished => wished.sighting(world) is not none)
+  wishes.all(wished => wished.first_anchor(world) is not none)
 }
 
-fn Clause.holds(self, world: World, anchor: Landmark) -> Bool {
-  found = world.landmarks.count(other => @counts(anchor, other))
+// Returns what a wish asks for without walks. A walk is never shorter than the straight way, but a
+// landmark that's ruled out on foot may be very near, so such a clause is left out.
+pub fn Wish.straightened(self) -> Wish {
+  kept = @clauses.filter(clause => clause.on_foot is none or clause.amount is not :no)
+  Wish { subject: @subject, clauses: kept.map(clause => Clause { ..clause, on_foot: none }) }
+}
+
+pub fn Wish.is_straight(self) -> Bool { @clauses.all(clause => clause.on_foot is none) }
+
+fn Clause.holds_but_for_walks(self, world: World, anchor: Landmark) -> Bool {
+  found = world.landmarks.count(other => @may_count(anchor, other))
   match @amount {
     :at_least(wanted) => found >= wanted
-    :no => found == 0
+    :no => found == 0 or @on_foot is not none
   }
 }
 
-fn Clause.counts(self, anchor: Landmark, other: Landmark) -> Bool {
+fn Clause.walks_hold(self, world: World, anchor: Landmark) -> Bool {
+  barriers = @on_foot else return true
+  goals = world.landmarks.filter(other => @may_count(anchor, other)).map(other => other.tile)
+  enough = if @amount is :at_least(wanted) { wanted } else { 1 }
+  steps = flood.steps_to_reach(world.seed, barriers, anchor.tile, goals, enough, @within)
+  (steps is none) == (@amount is :no)
+}
+
+fn Clause.counts(self, seed: Seed, anchor: Landmark, other: Landmark) -> Bool {
+  if @on_foot is none {
+    @may_count(anchor, other)
+  } else {
+    @walk_length(seed, anchor, other) is not none
+  }
+}
+
+// Returns the length of the shortest walk, if the clause is on foot and counts the landmark.
+fn Clause.walk_length(self, seed: Seed, anchor: Landmark, other: Landmark) -> Steps? {
+  barriers = try @on_foot
+  if not @may_count(anchor, other) { return none }
+  flood.steps_to_reach(seed, barriers, anchor.tile, [other.tile], 1, @within)
+}
+
+fn Clause.may_count(self, anchor: Landmark, other: Landmark) -> Bool {
   @thing.fits(other) and steps_between(anchor.tile, other.tile) <= @within and other != anchor
 }
 
@@ -71,17 +120,22 @@ pub spec fn is_met(wish: Wish, world: World) -> Bool {
 pub spec fn is_met_at(wish: Wish, world: World, anchor: Landmark) -> Bool {
   is_a(wish.subject, anchor) and every clause in wish.clauses {
     match clause.amount {
-      :at_least(wanted) => world.landmarks.count(other => is_near(clause, anchor, other)) >= wanted
-      :no => every other in world.landmarks { not is_near(clause, anchor, other) }
+      :at_least(wanted) =>
+        world.landmarks.count(other => is_near(clause, world.seed, anchor, other)) >= wanted
+      :no => every other in world.landmarks { not is_near(clause, world.seed, anchor, other) }
     }
   }
 }
 
-pub spec fn is_near(clause: Clause, anchor: Landmark, other: Landmark) -> Bool {
+pub spec fn is_near(clause: Clause, seed: Seed, anchor: Landmark, other: Landmark) -> Bool {
   other != anchor
     and is_a(clause.thing, other)
-    and -clause.within <= other.tile.x - anchor.tile.x <= clause.within
-    and -clause.within <= other.tile.y - anchor.tile.y <= clause.within
+    and if clause.on_foot is some(barriers) {
+      can_walk(seed, barriers, anchor.tile, other.tile, clause.within)
+    } else {
+      -clause.within <= other.tile.x - anchor.tile.x <= clause.within
+        and -clause.within <= other.tile.y - anchor.tile.y <= clause.within
+    }
 }
 
 spec fn is_a(thing: Thing, landmark: Landmark) -> Bool {

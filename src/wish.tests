@@ -1,3 +1,5 @@
+import ./helpers { any_seed, plain_walks, wish_on_foot }
+
 fn at(kind: Kind, x: Int, y: Int, ground: Terrain = :meadow) -> Landmark {
   Landmark { kind, tile: Tile { x, y }, ground }
 }
@@ -46,4 +48,38 @@ test "a sighting names the anchor and its company" {
   row = World { seed: 0, landmarks: [west, middle, east, at(:lair, 64, 61)] }
   expect ruin_with(:at_least(2), :ruin, 6).sighting(row)
     == Sighting { anchor: middle, company: [west, east] }
+}
+
+// Returns the landmarks that a clause counts, each with its distance by that clause.
+fn plain_counted(clause: Clause, generated: World, anchor: Landmark) -> Map<Landmark, Int> {
+  avoided = Terrain.all.filter(ground => clause.on_foot is some(barriers) and barriers.has(ground))
+  walks = plain_walks(generated.seed, avoided, anchor.tile, clause.within)
+  var counted = Map<Landmark, Int>()
+  for other in generated.landmarks {
+    if other == anchor or not clause.thing.fits(other) { continue }
+    straight = steps_between(anchor.tile, other.tile)
+    steps = if clause.on_foot is none { straight } else { walks.get(other.tile) else continue }
+    if steps <= clause.within { counted[other] = steps }
+  }
+
+  counted
+}
+
+fn plain_anchor(wished: Wish, generated: World) -> Landmark? {
+  generated.landmarks.first_where(anchor => {
+    wished.subject.fits(anchor) and wished.clauses.all(clause => {
+      found = plain_counted(clause, generated, anchor).size
+      if clause.amount is :at_least(wanted) { found >= wanted } else { found == 0 }
+    })
+  })
+}
+
+test "a wish on foot is seen where a plain search for its walks sees it" (_run: u64) {
+  generated = world.generate(any_seed())
+  wished = wish_on_foot(generated.seed)
+  expect wished.sighting(generated)?.anchor == plain_anchor(wished, generated)
+
+  Sighting { anchor, company } = wished.sighting(generated) else return
+  counted = wished.clauses.map(clause => plain_counted(clause, generated, anchor))
+  expect company == generated.landmarks.filter(other => counted.any(each => each.has(other)))
 }

@@ -1,11 +1,13 @@
 // Reads wishes from words, and writes them back.
 //
 //   wish   = ["a" | "the"] thing ["with" clause {"and" clause}]
-//   clause = ("a" | "the" | "no" | COUNT) ["other"] thing "within" STEPS
+//   clause = ("a" | "the" | "no" | COUNT) ["other"] thing "within" STEPS ["on foot" [avoid]]
+//   avoid  = "avoiding" GROUND {"or" GROUND}
 //   thing  = KIND ["on" GROUND]
 //
 // A name may be singular or plural, a comma may stand for "and", and case doesn't matter.
 import ./terrain { Terrain }
+import ./walk { Barriers }
 import ./wish { Amount, Clause, Count, Steps, Thing, Wish }
 import ./world { Kind }
 
@@ -43,7 +45,17 @@ fn Reader.clause(edit self) -> Clause {
   thing = @thing()
   @demand("within")
   within = @read("a number of steps from 0 to 255", word => Steps.of(try word.parse_digits(10)))
-  Clause { amount, thing, within }
+  Clause { amount, thing, within, on_foot: @on_foot() }
+}
+
+fn Reader.on_foot(edit self) -> Barriers? {
+  if @words[@at..] is not ["on", "foot", ..] { return none }
+  @at += 2
+  if not @accept("avoiding") { return Barriers() }
+
+  var avoided: List<Terrain> = [@ground()]
+  while @accept("or") { avoided.push(@ground()) }
+  Barriers(avoided)
 }
 
 fn Reader.amount(edit self) -> Amount {
@@ -57,14 +69,14 @@ fn Reader.amount(edit self) -> Amount {
 fn Reader.thing(edit self) -> Thing {
   kinds = Kind.all.map(kind => kind.name).join(", ")
   kind = @read("a landmark ({kinds})", word => Kind.from_name(word.trim_suffix("s")))
-  if not @accept("on") { return Thing { kind } }
+  if @accept("on") { Thing { kind, ground: @ground() } } else { Thing { kind } }
+}
 
+fn Reader.ground(edit self) -> Terrain {
   grounds = Terrain.all.map(ground => ground.name).join(", ")
-  ground = @read("a kind of ground ({grounds})", word => {
+  @read("a kind of ground ({grounds})", word => {
     Terrain.all.first_where(each => each.name.trim_suffix("s") == word.trim_suffix("s"))
   })
-
-  Thing { kind, ground }
 }
 
 fn Reader.peek(self) -> Str? { try @words.get(@at) }
@@ -103,7 +115,14 @@ pub fn write_clause(clause: Clause, subject: Kind) -> Text {
     :no => "no {other}{write_thing(clause.thing, is_plural: false)}"
   }
 
-  "{things} within {clause.within}"
+  straight = "{things} within {clause.within}"
+  if clause.on_foot is some(barriers) { "{straight} {write_on_foot(barriers)}" } else { straight }
+}
+
+fn write_on_foot(barriers: Barriers) -> Text {
+  avoided = Terrain.all.filter(ground => ground is not :sea and barriers.has(ground))
+  if avoided.is_empty() { return "on foot" }
+  "on foot avoiding {avoided.map(ground => ground.name).join(" or ")}"
 }
 
 pub fn write_one(thing: Thing) -> Text {

@@ -39,6 +39,14 @@ test "what's written is read back, and needs no escapes in a shell" (wished: Wis
   expect text.bytes.all(byte => byte is 'a'..='z' | '0'..='9' | ' ')
 }
 
+test "avoided grounds are written once each, in the legend's order and without sea" {
+  expect write(
+    parse("Start with 2 Ruins within 40 On Foot Avoiding hill or sea or forests or hills")
+  ) == "the start with 2 ruins within 40 on foot avoiding forest or hills"
+  expect write(parse("a ruin with no lair on hill within 9 on foot avoiding seas, a lair within 9"))
+    == "a ruin with no lair on hills within 9 on foot and a lair within 9"
+}
+
 fn complaint(text: Str) -> Text {
   _ = parse(text) catch mistake { return mistake.describe() }
   "none"
@@ -53,6 +61,17 @@ test "a mistake is named" {
   expect complaint("a ruin with a lair") == "expected \"within\", but the wish ends"
   expect complaint("a ruin with a lair within 3 or") == "expected \"and\", but found \"or\""
   expect complaint("a ruin with a lair within 3,").ends_with("but the wish ends")
+}
+
+test "avoiding needs on foot before it, and a ground after it" {
+  clause = "a ruin with a lair within 3"
+  expect complaint("{clause} avoiding hills") == "expected \"and\", but found \"avoiding\""
+  expect complaint("{clause} on hills") == "expected \"and\", but found \"on\""
+  for rest in ["", "hills or", "ice", "and a ruin within 3"] {
+    expect complaint("{clause} on foot avoiding {rest}").starts_with("expected a kind of ground (")
+  }
+
+  expect parse("{clause} on foot avoiding hills, peaks") fails Mistake { .. }
 }
 
 test "a number outside the world's limits is refused" {

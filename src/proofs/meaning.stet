@@ -74,7 +74,7 @@ proof fn meets_at_is_met_at(wished: Wish, seed: Seed, generated: World, anchor: 
 
   spec kind = wished.subject.kind
   prove every clause in wished.clauses {
-    generated.landmarks.count(other => wish.is_near(clause, landmark, other))
+    generated.landmarks.count(other => wish.is_near(clause, seed, landmark, other))
       == company(clause, kind, anchor, origin_of(seed))
   } by {
     counts_agree(clause, kind, anchor, seed, world.site_count)
@@ -95,7 +95,8 @@ proof fn counts_agree(clause: Clause, kind: Kind, anchor: Region, seed: Seed, co
   decreases count
 
   spec landmark = landmark_of(seed, kind, anchor)
-  claim world.landmarks_before(seed, count).count(other => wish.is_near(clause, landmark, other))
+  claim world.landmarks_before(seed, count)
+      .count(other => wish.is_near(clause, seed, landmark, other))
     == range_list(0, regions_before(clause.thing.kind, count))
       .count(other => is_counted(clause, kind, anchor, other, origin_of(seed)))
 
@@ -105,10 +106,11 @@ proof fn counts_agree(clause: Clause, kind: Kind, anchor: Region, seed: Seed, co
     site_has_a_region(seed, count - 1)
     site_is_by_region(seed, last.kind, region)
     site_is_by_region(seed, kind, anchor)
-    spec is_new = stands(last) and wish.is_near(clause, landmark, last)
-    prove world.landmarks_before(seed, count).count(other => wish.is_near(clause, landmark, other))
+    spec is_new = stands(last) and wish.is_near(clause, seed, landmark, last)
+    prove world.landmarks_before(seed, count)
+        .count(other => wish.is_near(clause, seed, landmark, other))
       == world.landmarks_before(seed, count - 1)
-          .count(other => wish.is_near(clause, landmark, other))
+          .count(other => wish.is_near(clause, seed, landmark, other))
         + Int(is_new)
     if last.kind != clause.thing.kind {
       prove not is_new
