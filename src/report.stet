@@ -32,7 +32,12 @@ pub fn add_wishes(edit text: Text, world: World, wishes: [Wish]) -> Bool {
     text.add("  {seen.anchor.describe()}\n")
     for other in seen.company {
       steps = steps_between(seen.anchor.tile, other.tile)
-      text.add("    {other.describe()}, {steps} {if steps == 1 { "step" } else { "steps" }} away\n")
+      text.add("    {other.describe()}, {steps} {if steps == 1 { "step" } else { "steps" }} away")
+      if wish.walk_length(world.seed, seen.anchor, other) is some(length) {
+        text.add(", {length} on foot")
+      }
+
+      text.add("\n")
     }
 
     marked.push(seen.anchor)

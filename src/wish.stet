@@ -55,6 +55,16 @@ pub fn Wish.first_anchor(self, world: World) -> Landmark? {
   none
 }
 
+// Returns the length of the shortest walk to a landmark, by the first clause on foot that counts
+// it.
+pub fn Wish.walk_length(self, seed: Seed, anchor: Landmark, other: Landmark) -> Steps? {
+  for clause in @clauses {
+    if clause.walk_length(seed, anchor, other) is some(steps) { return steps }
+  }
+
+  none
+}
+
 pub fn meets_all(world: World, wishes: [Wish]) -> Bool {
   claim result == every wished in wishes { is_met(wished, world) }
 

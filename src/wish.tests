@@ -82,4 +82,12 @@ test "a wish on foot is seen where a plain search for its walks sees it" (_run: 
   Sighting { anchor, company } = wished.sighting(generated) else return
   counted = wished.clauses.map(clause => plain_counted(clause, generated, anchor))
   expect company == generated.landmarks.filter(other => counted.any(each => each.has(other)))
+  for other in generated.landmarks {
+    var lengths = List<Int>()
+    for i, clause in wished.clauses {
+      if clause.on_foot is not none and counted[i].get(other) is some(steps) { lengths.push(steps) }
+    }
+
+    expect wished.walk_length(generated.seed, anchor, other) == lengths.first()
+  }
 }
