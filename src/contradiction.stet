@@ -1,7 +1,8 @@
 // Finds plain contradictions in wishes, which a search might otherwise spend days on.
 part proofs/contradiction
 
-import ./terrain { Seed }
+import ./terrain { Seed, Terrain }
+import ./walk { Barriers }
 import ./wish { Clause, Thing, Wish, is_met }
 import ./wording
 import ./world { Kind }
@@ -100,17 +101,22 @@ fn clashing_clauses(parts: [Part], subject: Kind) -> Contradiction? {
   none
 }
 
-// Returns where each thing's widest `no` clause is. It forbids all that the others do, and a
+// What a clause counts, and how it measures the way there.
+data Topic { thing: Thing, on_foot: Barriers? }
+
+fn topic_of(clause: Clause) -> Topic { Topic { thing: clause.thing, on_foot: clause.on_foot } }
+
+// Returns where each topic's widest `no` clause is. It forbids all that the others do, and a
 // command may have too many clauses to compare every pair.
-fn widest_bans(parts: [Part]) -> Map<Thing, Size> {
+fn widest_bans(parts: [Part]) -> Map<Topic, Size> {
   claim are_widest(result, parts)
 
-  var bans = Map<Thing, Size>()
+  var bans = Map<Topic, Size>()
   for at, part in parts {
     invariant are_widest(bans, parts[..at])
 
     if part.clause.amount is not :no { continue }
-    edit widest = bans.get_or_insert(part.clause.thing, at)
+    edit widest = bans.get_or_insert(topic_of(part.clause), at)
     if part.clause.within > parts[widest].clause.within { widest = at }
   }
 
@@ -123,6 +129,7 @@ fn forbids(ban: Clause, wanted: Clause) -> Bool {
     and ban.thing.kind == wanted.thing.kind
     and (ban.thing.ground is none or ban.thing.ground == wanted.thing.ground)
     and ban.within >= wanted.within
+    and (ban.on_foot is not some(theirs) or wanted.on_foot is some(ours) and ours.has_all(theirs))
 }
 
 // The three contradictions, in README.md's words. This shares no helper with the code above.
@@ -153,6 +160,13 @@ spec fn rules_out(ban: Clause, wanted: Clause) -> Bool {
     and wanted.amount != :no
     and wanted.within <= ban.within
     and (ban.thing == wanted.thing or ban.thing == Thing { kind: wanted.thing.kind })
+    and every ground: Terrain {
+      if bars(ban, ground) { bars(wanted, ground) }
+    }
+}
+
+spec fn bars(clause: Clause, ground: Terrain) -> Bool {
+  clause.on_foot is some(barriers) and barriers.has(ground)
 }
 
 pub proof fn no_world_meets_a_contradiction(wishes: [Wish], seed: Seed) {

@@ -33,6 +33,26 @@ test "a narrower no clause doesn't hide a wider one" {
     == `wish 1 contradicts itself: "a lair within 5" and "no lair within 9"`
 }
 
+test "a no clause only contradicts one that bars all of the grounds that it does" {
+  (wanted, banned, is_refused) = each(
+    ("on foot", "", true),
+    ("", "on foot", false),
+    ("on foot", "on foot avoiding sea", true),
+    ("on foot avoiding hills or peaks", "on foot avoiding peaks", true),
+    ("on foot avoiding peaks", "on foot avoiding hills or peaks", false),
+    ("on foot avoiding peaks", "on foot avoiding hills", false),
+  )
+
+  (lair, no_lair) = ("a lair within 5 {wanted}", "no lair within 10 {banned}")
+  expect (complaint(["a ruin with {lair} and {no_lair}"]) is not none) == is_refused
+  expect (complaint(["start with {no_lair}", "start with {lair}"]) is not none) == is_refused
+}
+
+test "a wider no clause on foot doesn't hide a narrower one that bars less" {
+  expect complaint(["a ruin with no lair within 99 on foot, no lair within 9, a lair within 5"])
+    == `wish 1 contradicts itself: "no lair within 9" and "a lair within 5"`
+}
+
 test "two wishes may be met by different landmarks" {
   expect complaint(["a ruin with a lair within 5", "a ruin with no lair within 10"]) is none
   expect complaint(["a ruin on hills", "a ruin on meadow"]) is none
@@ -51,6 +71,8 @@ test "other wishes that no world meets aren't refused" {
   expect complaint(["a ruin with the start within 5", "the start with no ruin within 10"]) is none
   expect complaint(["the start on sea", "a ruin with the start on meadow within 9"]) is none
   expect complaint(["a village on sea"]) is none
+  expect complaint(["the start on sea with a ruin within 9 on foot"]) is none
+  expect complaint(["a ruin with a lair on peaks within 9 on foot avoiding peaks"]) is none
 }
 
 // Makes up wishes from so few words that their parts often clash, or nearly do.
@@ -61,6 +83,7 @@ fn crowded_wishes() -> List<Wish> {
       amount: if Sim.below(2) == 0 { :no } else { :at_least(1 + Sim.below(2)) },
       thing: crowded_thing(),
       within: Sim.below(3),
+      on_foot: if Sim.below(2) == 0 { none } else { Barriers([Terrain.all[Sim.below(3)]]) },
     }),
   })
 }
@@ -68,6 +91,10 @@ fn crowded_wishes() -> List<Wish> {
 fn crowded_thing() -> Thing {
   ground: Terrain? = if Sim.below(2) == 0 { none } else { Terrain.all[Sim.below(2)] }
   Thing { kind: Kind.all[Sim.below(2)], ground }
+}
+
+fn barred_by(clause: Clause) -> List<Terrain> {
+  Terrain.all.filter(ground => clause.on_foot is some(barriers) and barriers.has(ground))
 }
 
 // Compares every pair of parts, and lists all of those that README.md calls a contradiction.
@@ -87,6 +114,7 @@ fn plain_contradictions(wishes: [Wish]) -> List<Contradiction> {
         for b in other.clauses[if i == j { at } else { 0 }..] {
           (ban, wanted) = if a.amount is :no { (a, b) } else { (b, a) }
           is_covered = [wanted.thing, Thing { kind: wanted.thing.kind }].has(ban.thing)
+            and barred_by(ban).all(ground => barred_by(wanted).has(ground))
           if (a.amount is :no) != (b.amount is :no) and is_covered and wanted.within <= ban.within {
             kind = one.subject.kind
             clashes.push((wording.write_clause(a, kind), wording.write_clause(b, kind)))

@@ -354,3 +354,13 @@ test "the walk that's shown is by the first clause on foot that counted it" with
       .contains("\n    village at 103,103 on meadow, 25 steps away, {length} on foot\n")
   })
 }
+
+test "a refusal quotes clauses on foot" with scenarios {
+  with_tool(() => {
+    (lair, no_lair) = ("a lair within 5 on foot avoiding peaks", "no lair within 10 on foot")
+    expect run_command("search --before 1000 'a ruin with {lair} and {no_lair}'") == CommandResult {
+      exit_code: 2,
+      stderr: "seedsift: wish 1 contradicts itself: \"{lair}\" and \"{no_lair}\"\n",
+    }
+  })
+}

@@ -18,6 +18,14 @@ pub inline fn Barriers.bits(self) -> u16 { (u16(@avoided) << 1) | 1 }
 
 pub fn Barriers.has(self, ground: Terrain) -> Bool { (@bits() >> Int(ground)) & 1 != 0 }
 
+pub fn Barriers.has_all(self, other: Barriers) -> Bool {
+  claim result == every ground: Terrain {
+    if other.has(ground) { @has(ground) }
+  }
+
+  other.avoided & ~@avoided == 0
+}
+
 // A walk of at most this many steps joins the tiles, in the seed's world.
 pub spec fn can_walk(seed: Seed, barriers: Barriers, from: Tile, to: Tile, steps: Int) -> Bool {
   opaque

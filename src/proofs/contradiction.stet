@@ -1,12 +1,13 @@
 part of contradiction
 
-spec fn are_widest(bans: Map<Thing, Size>, parts: [Part]) -> Bool {
-  (every thing, at in bans {
-    at < parts.size and parts[at].clause.amount is :no and parts[at].clause.thing == thing
+spec fn are_widest(bans: Map<Topic, Size>, parts: [Part]) -> Bool {
+  (every topic, at in bans {
+    at < parts.size and parts[at].clause.amount is :no and topic_of(parts[at].clause) == topic
   })
     and every part in parts {
       if part.clause.amount is :no {
-        bans.get(part.clause.thing) is some(at) and part.clause.within <= parts[at].clause.within
+        bans.get(topic_of(part.clause)) is some(at)
+          and part.clause.within <= parts[at].clause.within
       }
     }
 }
