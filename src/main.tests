@@ -364,3 +364,29 @@ test "a refusal quotes clauses on foot" with scenarios {
     }
   })
 }
+
+test "a search takes wishes on foot, and its resume command keeps them" with scenarios {
+  with_tool(() => {
+    wished = "'the start with a village within 40 on foot and a tower within 40 on foot'"
+    both = run_command("search -n 10 --brief {wished}")
+    expect both.exit_code == 0 and both.stdout == "37\n49\n60\n65\n73\n77\n89\n92\n95\n99\n"
+    expect both.stderr.ends_with(" {wished}\n")
+
+    grounds = "hill or sea or forests or hills"
+    ruins = run_command(
+      "search -n 5 --brief 'The Start with 2 Ruins within 40 On Foot Avoiding {grounds}'"
+    )
+    expect ruins.exit_code == 0 and ruins.stdout == "32\n96\n106\n118\n124\n"
+    expect ruins.stderr.ends_with(
+      " 'the start with 2 ruins within 40 on foot avoiding forest or hills'\n"
+    )
+  })
+}
+
+test "a lair just across a strait is fine on foot" with scenarios {
+  with_tool(() => {
+    result =
+      run_command("search --brief 'a ruin with a lair within 20 and no lair within 30 on foot'")
+    expect result.exit_code == 0 and result.stdout == "1188\n2893\n3548\n"
+  })
+}

@@ -3,8 +3,9 @@ import ./choices { Choices }
 import ./forecast { Demand }
 import ./meaning { are_the_matches, is_match }
 import ./progress { Progress }
-import ./sifter { Batch, Sifter }
+import ./sifter { Batch }
 import ./terrain { Position, Seed }
+import ./walker { Walker }
 import ./wish { Wish, is_met }
 import ./world
 
@@ -13,14 +14,14 @@ pub type Search {
   pub readonly from: Position,
   pub readonly before: Position,
   progress: Progress,
-  pub readonly sifter: Sifter,
+  pub readonly walker: Walker,
   pub readonly returned: ProofOnly<List<Seed>> = proof_only([]),  // By all of its steps so far.
 }
   // It has returned every match before its position, once each and in order, and nothing else.
   claim are_the_matches(@returned, @wishes, @from, @progress.position()) and are_rising(@returned)
   claim @from <= @progress.position() and @progress.sifted_to <= @before
   claim are_the_matches(@progress.waiting(), @wishes, @progress.position(), @progress.sifted_to)
-  claim @sifter.wishes == @wishes
+  claim @walker.wishes == @wishes
 
 pub spec fn are_rising(seeds: [Seed]) -> Bool {
   every i in 0..seeds.size {
@@ -38,7 +39,7 @@ pub fn Search.new(
   claim result.wishes == wishes and result.from == from and result.before == before
   claim result.position() == from and result.returned.is_empty()
 
-  Search { wishes, from, before, progress: Progress(from), sifter: Sifter(wishes, chosen) }
+  Search { wishes, from, before, progress: Progress(from), walker: Walker(wishes, from, chosen) }
 }
 
 // Every match before this seed has been returned, and no other has.
@@ -74,7 +75,7 @@ pub fn Search.step(edit self, most: Size, demand: Demand = Demand {}) -> List<Se
     return seeds
   }
 
-  Batch { seeds, end } = @sifter.sift(@progress.sifted_to, @before, demand)
+  Batch { seeds, end } = @walker.sift(@progress.sifted_to, @before, demand)
 
   // allow(slow-guard): checking a batch's order costs far less than reporting its matches.
   @progress.add_batch(seeds, end)

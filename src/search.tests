@@ -17,8 +17,13 @@ test "stopping anywhere and resuming gives the seeds of one run" (
   start: Seed,
   size: u8,
   stops: [u8; 4],
+  is_on_foot: Bool,
 ) {
-  wishes = [wording.parse("a ruin with a spring within 12")]
+  wishes = [
+    wording.parse(
+      "a ruin with a spring within 12 {if is_on_foot { "on foot avoiding hills" } else { "" }}"
+    ),
+  ]
   before = min(start + 2 * Int(size), seed_count)
   expected = plain_search(wishes, start, before)
   var seeds = List<Seed>(), position = Int(start)

@@ -16,7 +16,7 @@ import ./wish { Wish }
 // Batches start small, so that an easy wish is answered at once. They stay small enough that a
 // request to stop is soon noticed, and that their matches take little memory.
 const first_batch = 256
-const longest_batch = 50ms
+pub const longest_batch = 50ms
 const batch_matches = 1 << 16
 
 // A window's matches are already found, so they're handed on in batches that stay in the cache.

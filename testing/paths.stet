@@ -71,7 +71,7 @@ fn found(wishes: [Wish], from: Int, before: Int, chosen: Choices, most: Int) -> 
       seeds.append(search.step(goal - seeds.size))
     }
 
-    has_swept = search.sifter.tally is not none
+    has_swept = search.walker.sifter.tally is not none
     check(has_swept == (chosen.method is :sweep(_)), "{chosen} wasn't the path taken")
     position = search.position()
   }

@@ -1,0 +1,118 @@
+// Checks the walks of the seeds that a sifter finds for the straightened wishes.
+//
+// A seed's walks can take a million times as long as its other checks, and too few seeds may get
+// that far for a sample to show it. So they're no part of a scan or a sweep. The sifter's seeds
+// wait here, and are walked in order, in batches that are sized by how long the last one took.
+import cores
+import ./choices { Choices }
+import ./crew { Crew }
+import ./forecast { Demand }
+import ./progress { Progress }
+import ./sifter { Batch, Sifter, longest_batch }
+import ./survey
+import ./terrain { Position, Seed }
+import ./wish { Wish }
+
+const pieces_each = 16
+
+pub type Walker {
+  pub readonly wishes: ProofOnly<List<Wish>>,
+  pub readonly sifter: Sifter,
+  hopefuls: Progress,  // The sifter's matches, and how many of them have been walked.
+  checks: List<Check>,
+  crew: Crew<()>,
+  batch_size: Size = 1,
+}
+
+// The test of a wish that has a clause on foot.
+data Check { wished: Wish }
+
+pub fn Walker.new(wishes: [Wish], from: Position, chosen: Choices = Choices {}) -> Walker {
+  var checks = List<Check>()
+  for wished in wishes {
+    if not wished.is_straight() { checks.push(Check { wished }) }
+  }
+
+  Walker {
+    wishes: proof_only(wishes),
+    sifter: Sifter(wishes.map(wished => wished.straightened()), chosen),
+    hopefuls: Progress(from),
+    checks,
+    crew: Crew(cores.count()),
+  }
+}
+
+// Searches the first part of from..before, as `Sifter.sift` does.
+pub fn Walker.sift(
+  edit self,
+  from: Position,
+  before: Position,
+  demand: Demand = Demand {},
+) -> Batch {
+  require from < before
+  require @checks.is_empty() or from == @hopefuls.position() and @hopefuls.sifted_to <= before
+
+  if @checks.is_empty() { return @sifter.sift(from, before, demand) }
+
+  if @hopefuls.waiting().is_empty() {
+    // Most of them may fail, so even one more match can take a whole batch.
+    wanted = Demand { ..demand, matches: max(demand.matches, @batch_size) }
+    Batch { seeds, end } = @sifter.sift(from, before, wanted)
+
+    // allow(slow-guard): checking a batch's order costs far less than walking it.
+    @hopefuls.add_batch(seeds, end)
+  }
+
+  seeds = @walk(@hopefuls.next_matches(@batch_size))
+  Batch { seeds, end: @hopefuls.position() }
+}
+
+// Returns the seeds that pass every check.
+fn Walker.walk(edit self, take seeds: List<Seed>) -> List<Seed> {
+  (size, began) = (seeds.size, Clock.monotonic())
+  for check in @checks {
+    if seeds.is_empty() { break }
+    seeds = meeting_on_all_cores(
+      edit @crew,
+      check.wished,
+      seeds,
+      seeds.size.ceil_div(pieces_each * @crew.size),
+    )
+  }
+
+  time = Clock.monotonic() - began
+  if time > longest_batch {
+    @batch_size = max(size / 2, 1)
+  } else if 2 * time <= longest_batch {
+    @batch_size = max(@batch_size, 2 * size)
+  }
+
+  seeds
+}
+
+// What a core found. A proof can't follow it back from that core, so it says what it's for.
+type Piece { wished: Wish, tried: List<Seed>, kept: List<Seed> }
+
+fn Piece.new(wished: Wish, tried: [Seed]) -> Piece {
+  kept = tried.filter(seed => wished.first_anchor(survey.generate(seed)) is not none)
+  Piece { wished, tried, kept }
+}
+
+// Returns the seeds whose worlds meet the wish, in order. A core takes `size` of them at a time.
+fn meeting_on_all_cores(edit crew: Crew<()>, wished: Wish, seeds: [Seed], size: Int) -> List<Seed> {
+  pieces = crew.map(
+    seeds.size.ceil_div(size),
+    () => (),
+    (edit _, piece) => Piece(wished, seeds[piece * size..].first_items(size)),
+  )
+
+  var tried = List<Seed>(), kept = List<Seed>()
+  for piece in pieces {
+    if piece.wished != wished { panic("the pieces are for this wish") }
+    tried.extend(piece.tried)
+    kept.extend(piece.kept)
+  }
+
+  if tried != seeds { panic("the pieces come back in order, and cover the seeds") }
+  kept
+}

@@ -1,0 +1,51 @@
+import clock { FakeClock }
+import sim
+import ./helpers { any_seed, plain_search, tight_wish, wish_on_foot }
+import ./terrain { seed_count }
+import ./wording
+
+fn walked(wishes: [Wish], from: Position, before: Position) -> List<Seed> {
+  var walker = Walker(wishes, from), seeds = List<Seed>(), position = from
+  while position < before {
+    batch = walker.sift(position, before)
+    seeds.append(batch.seeds)
+    position = batch.end
+  }
+
+  seeds
+}
+
+test "it finds what the plain search does, for wishes of both sorts" (size: u8) {
+  seed = any_seed()
+  wishes = List.filled_by(1 + Sim.below(3), i => if i == 1 {
+    tight_wish(seed)
+  } else {
+    wish_on_foot(seed)
+  })
+
+  (from, before) = (max(seed - size % 30, 0), min(seed + 1 + size % 30, seed_count))
+  expect walked(wishes, from, before) == plain_search(wishes, from, before)
+}
+
+test "it finds what the plain search does, for any wish" (wished: Wish, from: u32) {
+  expect walked([wished], from, Int(from) + 3) == plain_search([wished], from, Int(from) + 3)
+}
+
+test "a no clause on foot rejects nothing before its walks" {
+  wishes = [wording.parse("the start on sea with no ruin within 255 on foot")]
+  expect walked(wishes, 0, 50) == plain_search([wording.parse("the start on sea")], 0, 50)
+}
+
+test "batches grow while they're quick, and shrink to one seed while they're slow"
+    with Clock = FakeClock { step: 1 } {
+  var walker = Walker([wording.parse("the start with no lair within 3 on foot")], 0)
+  var sizes = List<Int>(), position: Position = 0
+  for step in [1, 1, 1, 900, 900, 900, 900, 900] {
+    Clock.step = step
+    end = walker.sift(position, seed_count).end
+    sizes.push(end - position)
+    position = end
+  }
+
+  expect sizes == [1, 2, 4, 8, 4, 2, 1, 1]
+}
