@@ -390,3 +390,18 @@ test "a lair just across a strait is fine on foot" with scenarios {
     expect result.exit_code == 0 and result.stdout == "1188\n2893\n3548\n"
   })
 }
+
+test "--explain says what the walks rejected" with scenarios {
+  with_tool(() => {
+    // Of the first 200 straight matches, 40 can't be walked, and 99 can't if peaks are barred.
+    (way, percent) = each(("on foot", "20.0"), ("on foot avoiding peaks", "49.5"))
+    straight = "'the start with a village within 40 and a tower within 40'"
+    seeds = run_command("search -n 200 --brief {straight}").stdout.lines()
+    last = seeds[199].to_int() else panic("it's a seed")
+    wishes = "'a ruin' {straight.replace("40", "40 {way}")}"
+    stderr = run_command("search --all --brief --explain --before {last + 1} {wishes}").stderr
+    [.., walks, _, _] = stderr.lines() else panic("it's explained")
+    expect walks.starts_with("  wish 2, walks on foot: ")
+    expect walks.ends_with(" ns a seed, rejects {percent}%")
+  })
+}

@@ -378,16 +378,17 @@ fn Bench.try_out(edit self, check: Check, fill: fn(edit Candidates, Families)) -
   best
 }
 
-// For independent checks, the least work comes of sorting by the time spent on each rejection.
-// Those that rejected nothing go last, with the cheapest first.
 fn order(edit checks: List<Check>) {
   claim is_permutation(checks, old checks)
 
-  checks.sort_by(check => {
-    Trial { rejected, time, .. } = check.trial
-    micros = F64(time.micros()) + 1.0  // The clock may not have ticked.
-    (rejected == 0, micros / F64(max(rejected, 1)))
-  })
+  checks.sort_by(check => check.trial.rank())
+}
+
+// For independent checks, the least work comes of sorting by the time spent on each rejection.
+// Those that rejected nothing go last, with the cheapest first.
+pub fn Trial.rank(self) -> (Bool, F64) {
+  micros = F64(@time.micros()) + 1.0  // The clock may not have ticked.
+  (@rejected == 0, micros / F64(max(@rejected, 1)))
 }
 
 // What it takes to add a seed to the candidates, roughly.

@@ -1,8 +1,9 @@
 // The text that's printed about a world, or about a search.
 import ./map
+import ./plan { Trial }
 import ./sequence
-import ./sifter { Sifter }
 import ./sweeper { Tally }
+import ./walker { Walker }
 import ./wish { Wish, is_met, steps_between }
 import ./wording
 import ./world { Landmark, World }
@@ -50,18 +51,27 @@ pub fn add_wishes(edit text: Text, world: World, wishes: [Wish]) -> Bool {
 }
 
 // Says how much the low bits rejected, and how the checks were last measured and ordered.
-pub fn explanation(sifter: Sifter) -> Text {
+pub fn explanation(walker: Walker) -> Text {
+  sifter = walker.sifter
   tally = sifter.tally else Tally { prefixes: 1, survivors: Int(sifter.is_possible()) }
   depth = if sifter.tally is none { 0 } else { sequence.max_depth }
   var text = "low bits: {depth}, prefixes surviving: {tally.survivors.with_commas()} of {tally.prefixes.with_commas()}\n"
   text.add("seeds checked: {sifter.checked.with_commas()}")
   for check in sifter.checks() {
-    if check.trial.tried == 0 { continue }
-    tried = F64(check.trial.tried)
-    nanos = (F64(check.trial.time.micros()) * 1000.0 / tried).to_fixed(1)
-    percent = (F64(check.trial.rejected) * 100.0 / tried).to_fixed(1)
-    text.add("\n  wish {check.wish_number}, {check.name}: {nanos} ns a seed, rejects {percent}%")
+    add_trial(edit text, check.wish_number, check.name, check.trial)
+  }
+
+  for check in walker.checks {
+    add_trial(edit text, check.wish_number, "walks on foot", check.trial)
   }
 
   text
+}
+
+fn add_trial(edit text: Text, wish_number: Int, name: Str, trial: Trial) {
+  if trial.tried == 0 { return }
+  tried = F64(trial.tried)
+  nanos = (F64(trial.time.micros()) * 1000.0 / tried).to_fixed(1)
+  percent = (F64(trial.rejected) * 100.0 / tried).to_fixed(1)
+  text.add("\n  wish {wish_number}, {name}: {nanos} ns a seed, rejects {percent}%")
 }

@@ -146,7 +146,7 @@ fn print_summary(
       }
   }
 
-  var text = if options.explain { report.explanation(search.walker.sifter) + "\n" } else { "" }
+  var text = if options.explain { report.explanation(search.walker) + "\n" } else { "" }
   searched = (search.position() - options.from).with_commas()
   seconds = elapsed.float_seconds().to_fixed(2)
   text.add("matches: {matches.with_commas()}, seeds searched: {searched}, time: {seconds}s\n")

@@ -7,30 +7,37 @@ import cores
 import ./choices { Choices }
 import ./crew { Crew }
 import ./forecast { Demand }
+import ./plan { Trial }
 import ./progress { Progress }
 import ./sifter { Batch, Sifter, longest_batch }
 import ./survey
 import ./terrain { Position, Seed }
 import ./wish { Wish }
 
-const pieces_each = 16
+// The time that a core spends on one piece of a batch, in seconds.
+const piece_time = 0.0005
+
+// The checks are put in order again each time that the seeds walked have grown by this factor.
+const order_growth = 8
 
 pub type Walker {
   pub readonly wishes: ProofOnly<List<Wish>>,
   pub readonly sifter: Sifter,
   hopefuls: Progress,  // The sifter's matches, and how many of them have been walked.
-  checks: List<Check>,
+  pub readonly checks: List<Check>,
   crew: Crew<()>,
   batch_size: Size = 1,
+  walked: Int = 0,
+  order_at: Int = order_growth,
 }
 
-// The test of a wish that has a clause on foot.
-data Check { wished: Wish }
+// The test of a wish that has a clause on foot. Its trial is of every seed that has got to it.
+pub data Check { wished: Wish, wish_number: Int, trial: Trial = Trial {} }
 
 pub fn Walker.new(wishes: [Wish], from: Position, chosen: Choices = Choices {}) -> Walker {
   var checks = List<Check>()
-  for wished in wishes {
-    if not wished.is_straight() { checks.push(Check { wished }) }
+  for index, wished in wishes {
+    if not wished.is_straight() { checks.push(Check { wished, wish_number: index + 1 }) }
   }
 
   Walker {
@@ -63,23 +70,25 @@ pub fn Walker.sift(
     @hopefuls.add_batch(seeds, end)
   }
 
+  if @checks.size > 1 and @walked >= @order_at { @order() }
   seeds = @walk(@hopefuls.next_matches(@batch_size))
   Batch { seeds, end: @hopefuls.position() }
+}
+
+// A few seeds can make a slow check look quick, so batches start small again in the new order.
+fn Walker.order(edit self) {
+  @checks.sort_by(check => check.trial.rank())
+  (@batch_size, @order_at) = (1, order_growth * @walked)
 }
 
 // Returns the seeds that pass every check.
 fn Walker.walk(edit self, take seeds: List<Seed>) -> List<Seed> {
   (size, began) = (seeds.size, Clock.monotonic())
-  for check in @checks {
-    if seeds.is_empty() { break }
-    seeds = meeting_on_all_cores(
-      edit @crew,
-      check.wished,
-      seeds,
-      seeds.size.ceil_div(pieces_each * @crew.size),
-    )
+  for edit check in @checks {
+    if not seeds.is_empty() { seeds = check.apply(seeds, edit @crew) }
   }
 
+  @walked += size
   time = Clock.monotonic() - began
   if time > longest_batch {
     @batch_size = max(size / 2, 1)
@@ -88,6 +97,20 @@ fn Walker.walk(edit self, take seeds: List<Seed>) -> List<Seed> {
   }
 
   seeds
+}
+
+// Returns the seeds that pass, and adds them all to the trial.
+fn Check.apply(edit self, seeds: [Seed], edit crew: Crew<()>) -> List<Seed> {
+  seconds = (@trial.time + 1us).float_seconds()  // The clock may not have ticked.
+  piece_size = (piece_time * F64(@trial.tried) / seconds).to_int_clamped(1, seeds.size)
+  busy_cores = min(seeds.size.ceil_div(piece_size), crew.size)
+
+  began = Clock.monotonic()
+  kept = meeting_on_all_cores(edit crew, @wished, seeds, piece_size)
+  @trial.time += (Clock.monotonic() - began) * busy_cores
+  @trial.tried += seeds.size
+  @trial.rejected += seeds.size - kept.size
+  kept
 }
 
 // What a core found. A proof can't follow it back from that core, so it says what it's for.

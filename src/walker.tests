@@ -49,3 +49,14 @@ test "batches grow while they're quick, and shrink to one seed while they're slo
 
   expect sizes == [1, 2, 4, 8, 4, 2, 1, 1]
 }
+
+test "the walks that spend least on each rejection go first, in small batches again" {
+  texts = [
+    "a ruin with no lair within 0 on foot",
+    "a lair",
+    "a ruin with a lair within 9 on foot avoiding forest",
+  ]
+  var walker = Walker(texts.map(text => wording.parse(text)), 0), position: Position = 0
+  while walker.checks[0].wish_number == 1 { position = walker.sift(position, 1000).end }
+  expect walker.checks.map(check => check.wish_number) == [3, 1] and walker.batch_size <= 2
+}
