@@ -16,6 +16,12 @@ const searches: List<List<Text>> = [
   ["the start on meadow with 2 villages within 20 and no lair within 50"],
   ["a tower on peaks with the start within 10 and 3 lairs on forest within 60"],
 
+  // Walks are checked after either path, so a search may stop with seeds waiting for them.
+  [
+    "a ruin with 2 other ruins within 12 on foot avoiding forest and a spring within 12",
+    "the start with a village within 40 on foot and no lair within 20 on foot avoiding hills",
+  ],
+
   // The sieve takes only four clauses of a wish, and none that reaches further than 113.
   [
     "a lair with 2 lairs within 24 and a ruin within 16 and a spring within 30 and a tower within 40 and a village within 113 and 9 ruins within 114 and no tower within 5",
