@@ -1,4 +1,6 @@
 // What a walk is. Walks are found by src/flood.stet, which answers to this module.
+part proofs/walk
+
 import ./terrain { Seed, Terrain, Tile }
 
 // A bit for each ground after sea, in the order of `Terrain.all`.
@@ -8,6 +10,10 @@ type Lands = u8 where it < 32
 pub type Barriers { avoided: Lands }
 
 pub fn Barriers.new(avoided: [Terrain] = []) -> Barriers {
+  claim every ground: Terrain {
+    result.has(ground) == (ground is :sea or avoided.has(ground))
+  }
+
   var bits: u8 = 0
   for ground in avoided { bits |= u8(1) << Int(ground) }
   Barriers { avoided: bits >> 1 }
@@ -31,18 +37,20 @@ pub spec fn can_walk(seed: Seed, barriers: Barriers, from: Tile, to: Tile, steps
   opaque
 
   any route: List<Tile> {
-    1 <= route.size <= steps + 1
-      and route[0] == from
-      and route[route.size - 1] == to
-      and is_walk(seed, barriers, route)
+    joins(route, from, to, steps) and is_walk(seed, barriers, route)
   }
 }
 
-spec fn is_walk(seed: Seed, barriers: Barriers, route: [Tile]) -> Bool {
-  (every tile in route { not barriers.has(terrain.at(seed, tile)) })
-    and every i in 1..route.size { are_neighbors(route[i - 1], route[i]) }
+spec fn joins(route: [Tile], from: Tile, to: Tile, steps: Int) -> Bool {
+  1 <= route.size <= steps + 1 and route[0] == from and route[route.size - 1] == to
 }
 
-pub spec fn are_neighbors(a: Tile, b: Tile) -> Bool {
-  a != b and -1 <= a.x - b.x <= 1 and -1 <= a.y - b.y <= 1
+spec fn is_walk(seed: Seed, barriers: Barriers, route: [Tile]) -> Bool {
+  (every tile in route { not barriers.has(terrain.at(seed, tile)) }) and every i in 1..route.size {
+    route[i - 1] != route[i] and are_within(route[i - 1], route[i], 1)
+  }
+}
+
+pub spec fn are_within(a: Tile, b: Tile, steps: Int) -> Bool {
+  -steps <= a.x - b.x <= steps and -steps <= a.y - b.y <= steps
 }
