@@ -174,4 +174,5 @@ pub proof fn no_world_meets_a_contradiction(wishes: [Wish], seed: Seed) {
   claim any wished in wishes { not is_met(wished, world.generate(seed)) }
 
   only_one_start(seed, world.site_count)
+  bans_count_what_is_wanted(seed)
 }

@@ -1,5 +1,7 @@
 // What a wish is, and what it means for a normally generated world to meet one. The search's
 // shortcuts all answer to this module.
+part proofs/wish
+
 import ./flood
 import ./terrain { Seed, Terrain, Tile, world_side }
 import ./walk { Barriers, can_walk }
@@ -30,6 +32,14 @@ pub fn Wish.sighting(self, world: World) -> Sighting? {
     world.landmarks.has(seen.anchor) and is_met_at(self, world, seen.anchor)
   }
 
+  claim if result is some(seen) {
+    every other: Landmark {
+      seen.company.has(other)
+        == (world.landmarks.has(other)
+          and any clause in @clauses { is_near(clause, world.seed, seen.anchor, other) })
+    }
+  }
+
   anchor = try @first_anchor(world)
   company = world.landmarks.filter(
     other => @clauses.any(clause => clause.counts(world.seed, anchor, other))
@@ -58,6 +68,14 @@ pub fn Wish.first_anchor(self, world: World) -> Landmark? {
 // Returns the length of the shortest walk to a landmark, by the first clause on foot that counts
 // it.
 pub fn Wish.walk_length(self, seed: Seed, anchor: Landmark, other: Landmark) -> Steps? {
+  spec first = @clauses.first_where(
+    clause => clause.on_foot is not none and is_near(clause, seed, anchor, other)
+  )
+  claim (result is none) == (first is none)
+  claim if result is some(steps) and first is some(clause) {
+    is_shortest(clause, seed, anchor, other, steps)
+  }
+
   for clause in @clauses {
     if clause.walk_length(seed, anchor, other) is some(steps) { return steps }
   }
@@ -74,6 +92,23 @@ pub fn meets_all(world: World, wishes: [Wish]) -> Bool {
 // Returns what a wish asks for without walks. A walk is never shorter than the straight way, but a
 // landmark that's ruled out on foot may be very near, so such a clause is left out.
 pub fn Wish.straightened(self) -> Wish {
+  claim result.is_straight() and if @is_straight() { result == self }
+  claim every world: World {
+    if is_met(self, world) { is_met(result, world) }
+  }
+
+  prove every world: World {
+    every anchor: Landmark {
+      every clause in @clauses {
+        if clause.amount is not :no and holds(clause, world, anchor) {
+          holds(Clause { ..clause, on_foot: none }, world, anchor)
+        }
+      }
+    }
+  } by {
+    straight_counts_as_many(clause, world, anchor)
+  }
+
   kept = @clauses.filter(clause => clause.on_foot is none or clause.amount is not :no)
   Wish { subject: @subject, clauses: kept.map(clause => Clause { ..clause, on_foot: none }) }
 }
@@ -81,6 +116,10 @@ pub fn Wish.straightened(self) -> Wish {
 pub fn Wish.is_straight(self) -> Bool { @clauses.all(clause => clause.on_foot is none) }
 
 fn Clause.holds_but_for_walks(self, world: World, anchor: Landmark) -> Bool {
+  claim if holds(self, world, anchor) { result }
+  claim if result and @on_foot is none { holds(self, world, anchor) }
+
+  proof walks_are_no_shortcuts(self, world.seed, anchor)
   found = world.landmarks.count(other => @may_count(anchor, other))
   match @amount {
     :at_least(wanted) => found >= wanted
@@ -89,7 +128,10 @@ fn Clause.holds_but_for_walks(self, world: World, anchor: Landmark) -> Bool {
 }
 
 fn Clause.walks_hold(self, world: World, anchor: Landmark) -> Bool {
+  claim result == (@on_foot is none or holds(self, world, anchor))
+
   barriers = @on_foot else return true
+  proof goals_are_counted(self, barriers, world.seed, anchor, world.landmarks)
   goals = world.landmarks.filter(other => @may_count(anchor, other)).map(other => other.tile)
   enough = if @amount is :at_least(wanted) { wanted } else { 1 }
   steps = flood.steps_to_reach(world.seed, barriers, anchor.tile, goals, enough, @within)
@@ -97,6 +139,8 @@ fn Clause.walks_hold(self, world: World, anchor: Landmark) -> Bool {
 }
 
 fn Clause.counts(self, seed: Seed, anchor: Landmark, other: Landmark) -> Bool {
+  claim result == is_near(self, seed, anchor, other)
+
   if @on_foot is none {
     @may_count(anchor, other)
   } else {
@@ -106,6 +150,10 @@ fn Clause.counts(self, seed: Seed, anchor: Landmark, other: Landmark) -> Bool {
 
 // Returns the length of the shortest walk, if the clause is on foot and counts the landmark.
 fn Clause.walk_length(self, seed: Seed, anchor: Landmark, other: Landmark) -> Steps? {
+  claim (result is not none) == (@on_foot is not none and is_near(self, seed, anchor, other))
+  claim if result is some(steps) { is_shortest(self, seed, anchor, other, steps) }
+
+  proof walks_are_no_shortcuts(self, seed, anchor)
   barriers = try @on_foot
   if not @may_count(anchor, other) { return none }
   flood.steps_to_reach(seed, barriers, anchor.tile, [other.tile], 1, @within)
@@ -128,12 +176,14 @@ pub spec fn is_met(wish: Wish, world: World) -> Bool {
 }
 
 pub spec fn is_met_at(wish: Wish, world: World, anchor: Landmark) -> Bool {
-  is_a(wish.subject, anchor) and every clause in wish.clauses {
-    match clause.amount {
-      :at_least(wanted) =>
-        world.landmarks.count(other => is_near(clause, world.seed, anchor, other)) >= wanted
-      :no => every other in world.landmarks { not is_near(clause, world.seed, anchor, other) }
-    }
+  is_a(wish.subject, anchor) and every clause in wish.clauses { holds(clause, world, anchor) }
+}
+
+pub spec fn holds(clause: Clause, world: World, anchor: Landmark) -> Bool {
+  match clause.amount {
+    :at_least(wanted) =>
+      world.landmarks.count(other => is_near(clause, world.seed, anchor, other)) >= wanted
+    :no => every other in world.landmarks { not is_near(clause, world.seed, anchor, other) }
   }
 }
 
@@ -146,6 +196,19 @@ pub spec fn is_near(clause: Clause, seed: Seed, anchor: Landmark, other: Landmar
       -clause.within <= other.tile.x - anchor.tile.x <= clause.within
         and -clause.within <= other.tile.y - anchor.tile.y <= clause.within
     }
+}
+
+// The clause allows a walk of this length, and none that's shorter.
+pub spec fn is_shortest(
+  clause: Clause,
+  seed: Seed,
+  anchor: Landmark,
+  other: Landmark,
+  steps: Int,
+) -> Bool {
+  clause.on_foot is some(barriers)
+    and can_walk(seed, barriers, anchor.tile, other.tile, steps)
+    and not can_walk(seed, barriers, anchor.tile, other.tile, steps - 1)
 }
 
 spec fn is_a(thing: Thing, landmark: Landmark) -> Bool {

@@ -21,3 +21,25 @@ proof fn only_one_start(seed: Seed, count: Int) {
 
   if count > 0 { only_one_start(seed, count - 1) }
 }
+
+proof fn bans_count_what_is_wanted(seed: Seed) {
+  claim every ban: Clause {
+    every wanted: Clause {
+      every anchor: world.Landmark {
+        every other: world.Landmark {
+          if rules_out(ban, wanted) and wish.is_near(wanted, seed, anchor, other) {
+            wish.is_near(ban, seed, anchor, other)
+          }
+        }
+      }
+    }
+  } by {
+    prove if bars(ban, :sea) { bars(wanted, :sea) }
+    if wanted.on_foot is some(ours) {
+      walk.is_no_shortcut(seed, ours, anchor.tile, other.tile, wanted.within)
+      if ban.on_foot is some(theirs) {
+        walk.is_still_a_walk(seed, ours, theirs, anchor.tile, other.tile, wanted.within, ban.within)
+      }
+    }
+  }
+}
