@@ -1,5 +1,7 @@
 // What it means for a seed to match, site by site, which is how the search sees a world. Only
 // proofs use this module, and `meets_is_met` ties it to the normally generated world.
+//
+// It knows nothing of walks. A sifter is only given straight wishes (src/walker.stet).
 part proofs/meaning
 
 import ./grounds { suits }
@@ -95,6 +97,7 @@ pub spec fn tile_of(kind: Kind, region: Int, bits: u32) -> Tile {
 }
 
 pub proof fn matches_by_sites(wishes: [Wish], seed: Seed) {
+  require every wished in wishes { wished.is_straight() }
   claim is_match(wishes, seed) == meets_all(wishes, origin_of(seed))
 
   prove every wished in wishes {

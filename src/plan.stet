@@ -26,6 +26,8 @@ pub type Plan {
   pub readonly checks: List<Check>,
   pub readonly sieved: List<Layout> = [],  // What a sieve tests first. It lists each one's anchors.
 }
+  claim every wished in @wishes { wished.is_straight() }
+
   // A seed that passes every check meets every wish.
   claim every origin: Origin {
     if all_pass(@checks, origin) { meets_all(@wishes, origin) }

@@ -51,6 +51,7 @@ pub type Sifter {
     every origin: Origin { not meaning.meets_all(@wishes, origin) }
   }
   claim @stage.is_for(@wishes)
+  claim every wished in @wishes { wished.is_straight() }
 
 spec fn Stage.is_for(self, wishes: [Wish]) -> Bool {
   match self {
@@ -71,6 +72,7 @@ fn Stage.is_at(self, from: Position, before: Position) -> Bool {
 }
 
 pub fn Sifter.new(wishes: [Wish], chosen: Choices = Choices {}) -> Sifter {
+  require every wished in wishes { wished.is_straight() }
   claim result.wishes == wishes
 
   Sifter {

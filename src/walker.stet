@@ -7,12 +7,15 @@ import cores
 import ./choices { Choices }
 import ./crew { Crew }
 import ./forecast { Demand }
+import ./meaning { are_the_matches, is_match }
 import ./plan { Trial }
 import ./progress { Progress }
+import ./search
 import ./sifter { Batch, Sifter, longest_batch }
 import ./survey
 import ./terrain { Position, Seed }
-import ./wish { Wish }
+import ./wish { Wish, is_met }
+import ./world
 
 // The time that a core spends on one piece of a batch, in seconds.
 const piece_time = 0.0005
@@ -30,19 +33,62 @@ pub type Walker {
   walked: Int = 0,
   order_at: Int = order_growth,
 }
+  // The sifter rejects no match, and the checks reject all of its other seeds.
+  claim every seed: Seed {
+    is_match(@wishes, seed) == (is_match(@sifter.wishes, seed) and all_pass(@checks, seed))
+  }
+  claim are_the_matches(
+    @hopefuls.waiting(),
+    @sifter.wishes,
+    @hopefuls.position(),
+    @hopefuls.sifted_to,
+  )
+
+spec fn all_pass(checks: [Check], seed: Seed) -> Bool {
+  every check in checks { meets(check.wished, seed) }
+}
+
+spec fn meets(wished: Wish, seed: Seed) -> Bool {
+  opaque
+
+  is_met(wished, world.generate(seed))
+}
 
 // The test of a wish that has a clause on foot. Its trial is of every seed that has got to it.
 pub data Check { wished: Wish, wish_number: Int, trial: Trial = Trial {} }
 
 pub fn Walker.new(wishes: [Wish], from: Position, chosen: Choices = Choices {}) -> Walker {
+  claim result.wishes == wishes
+
   var checks = List<Check>()
   for index, wished in wishes {
+    invariant every check in checks { wishes.has(check.wished) }
+    invariant every done in wishes[..index] {
+      done.is_straight() or any check in checks { check.wished == done }
+    }
+
     if not wished.is_straight() { checks.push(Check { wished, wish_number: index + 1 }) }
+  }
+
+  straight = wishes.map(wished => wished.straightened())
+  prove every seed: Seed {
+    is_match(wishes, seed) == (is_match(straight, seed) and all_pass(checks, seed))
+  } by {
+    prove every i in 0..wishes.size {
+      if meets(wishes[i], seed) { meets(straight[i], seed) }
+    }
+
+    prove every i in 0..wishes.size {
+      if wishes[i].is_straight() { straight[i] == wishes[i] }
+    }
+
+    prove is_match(wishes, seed) == every wished in wishes { meets(wished, seed) }
+    prove is_match(straight, seed) == every wished in straight { meets(wished, seed) }
   }
 
   Walker {
     wishes: proof_only(wishes),
-    sifter: Sifter(wishes.map(wished => wished.straightened()), chosen),
+    sifter: Sifter(straight, chosen),
     hopefuls: Progress(from),
     checks,
     crew: Crew(cores.count()),
@@ -58,6 +104,8 @@ pub fn Walker.sift(
 ) -> Batch {
   require from < before
   require @checks.is_empty() or from == @hopefuls.position() and @hopefuls.sifted_to <= before
+  claim @wishes == old @wishes and from <= result.end <= before
+  claim are_the_matches(result.seeds, @wishes, from, result.end)
 
   if @checks.is_empty() { return @sifter.sift(from, before, demand) }
 
@@ -71,7 +119,10 @@ pub fn Walker.sift(
   }
 
   if @checks.size > 1 and @walked >= @order_at { @order() }
-  seeds = @walk(@hopefuls.next_matches(@batch_size))
+  spec waited = @hopefuls
+  next = @hopefuls.next_matches(@batch_size)
+  proof search.matches_are_split(waited, @hopefuls, next, @sifter.wishes)
+  seeds = @walk(next)
   Batch { seeds, end: @hopefuls.position() }
 }
 
@@ -83,9 +134,20 @@ fn Walker.order(edit self) {
 
 // Returns the seeds that pass every check.
 fn Walker.walk(edit self, take seeds: List<Seed>) -> List<Seed> {
+  claim every seed: Seed {
+    result.has(seed) == ((old seeds).has(seed) and all_pass(@checks, seed))
+  }
+
   (size, began) = (seeds.size, Clock.monotonic())
-  for edit check in @checks {
-    if not seeds.is_empty() { seeds = check.apply(seeds, edit @crew) }
+  for i in 0..@checks.size {
+    invariant @checks.size == (old @checks).size
+      and every k in 0..@checks.size { @checks[k].wished == (old @checks)[k].wished }
+    invariant every seed: Seed {
+      seeds.has(seed)
+        == ((old seeds).has(seed) and every k in 0..i { meets((old @checks)[k].wished, seed) })
+    }
+
+    if not seeds.is_empty() { seeds = @checks[i].apply(seeds, edit @crew) }
   }
 
   @walked += size
@@ -101,6 +163,8 @@ fn Walker.walk(edit self, take seeds: List<Seed>) -> List<Seed> {
 
 // Returns the seeds that pass, and adds them all to the trial.
 fn Check.apply(edit self, seeds: [Seed], edit crew: Crew<()>) -> List<Seed> {
+  claim @wished == old @wished and are_kept(result, @wished, seeds)
+
   seconds = (@trial.time + 1us).float_seconds()  // The clock may not have ticked.
   piece_size = (piece_time * F64(@trial.tried) / seconds).to_int_clamped(1, seeds.size)
   busy_cores = min(seeds.size.ceil_div(piece_size), crew.size)
@@ -115,6 +179,12 @@ fn Check.apply(edit self, seeds: [Seed], edit crew: Crew<()>) -> List<Seed> {
 
 // What a core found. A proof can't follow it back from that core, so it says what it's for.
 type Piece { wished: Wish, tried: List<Seed>, kept: List<Seed> }
+  claim are_kept(@kept, @wished, @tried)
+
+// They're just those of the tried seeds whose worlds meet the wish.
+spec fn are_kept(kept: [Seed], wished: Wish, tried: [Seed]) -> Bool {
+  every seed: Seed { kept.has(seed) == (tried.has(seed) and meets(wished, seed)) }
+}
 
 fn Piece.new(wished: Wish, tried: [Seed]) -> Piece {
   kept = tried.filter(seed => wished.first_anchor(survey.generate(seed)) is not none)
@@ -123,6 +193,8 @@ fn Piece.new(wished: Wish, tried: [Seed]) -> Piece {
 
 // Returns the seeds whose worlds meet the wish, in order. A core takes `size` of them at a time.
 fn meeting_on_all_cores(edit crew: Crew<()>, wished: Wish, seeds: [Seed], size: Int) -> List<Seed> {
+  claim are_kept(result, wished, seeds)
+
   pieces = crew.map(
     seeds.size.ceil_div(size),
     () => (),
@@ -131,6 +203,8 @@ fn meeting_on_all_cores(edit crew: Crew<()>, wished: Wish, seeds: [Seed], size: 
 
   var tried = List<Seed>(), kept = List<Seed>()
   for piece in pieces {
+    invariant are_kept(kept, wished, tried)
+
     if piece.wished != wished { panic("the pieces are for this wish") }
     tried.extend(piece.tried)
     kept.extend(piece.kept)

@@ -9,6 +9,7 @@ spec fn stands(landmark: Landmark) -> Bool { world.can_stand(landmark.kind, land
 
 proof fn meets_is_met(wished: Wish, seed: Seed, generated: World) {
   require generated.landmarks == world.landmarks_before(seed, world.site_count)
+  require wished.is_straight()
   claim wish.is_met(wished, generated) == meets(wished, origin_of(seed))
 
   spec kind = wished.subject.kind
@@ -66,7 +67,7 @@ proof fn listed_is_a_sites(seed: Seed, count: Int, landmark: Landmark) {
 
 proof fn meets_at_is_met_at(wished: Wish, seed: Seed, generated: World, anchor: Region) {
   require generated.landmarks == world.landmarks_before(seed, world.site_count)
-  require has_site(wished.subject.kind, anchor)
+  require has_site(wished.subject.kind, anchor), wished.is_straight()
 
   spec landmark = landmark_of(seed, wished.subject.kind, anchor)
   claim meets_at(wished, anchor, origin_of(seed))
@@ -91,7 +92,7 @@ spec fn regions_before(kind: Kind, count: Int) -> Int {
 }
 
 proof fn counts_agree(clause: Clause, kind: Kind, anchor: Region, seed: Seed, count: Int) {
-  require 0 <= count <= world.site_count, has_site(kind, anchor)
+  require 0 <= count <= world.site_count, has_site(kind, anchor), clause.on_foot is none
   decreases count
 
   spec landmark = landmark_of(seed, kind, anchor)
