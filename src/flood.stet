@@ -129,7 +129,6 @@ simd fn Flood.spread(edit self, first: Coordinate, end: Int) -> Bool {
 
     prove every x in 0..world_side { is_in(near, x) == (old self).touches(x, y) }
     next = @chart.open_among(y, near)
-    prove (old self).spreads_to(next, y)
     gains = with_changes(gains, @reached[y], next)
     @reached[y] = next
     (above, level) = (level, below)
@@ -196,7 +195,6 @@ inline fn Chart.open_among(edit self, y: Coordinate, tiles: Line) -> Line {
 
   unknown = words_in_use(tiles) & ~@known[y]
   for word in members(unknown) {
-    invariant every other in 0..world_side { other == y or @open[other] == (old @open)[other] }
     invariant every each in 0..word_count {
       if has_bit(@known[y] | unknown, each) and not has_bit(_rest.left, each) {
         is_charted(@open[y][each], @key, @barriers, each, y)

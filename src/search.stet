@@ -82,7 +82,7 @@ pub fn Search.step(edit self, most: Size, demand: Demand = Demand {}) -> List<Se
   []
 }
 
-pub proof fn matches_are_split(before: Progress, after: Progress, seeds: [Seed], wishes: [Wish]) {
+proof fn matches_are_split(before: Progress, after: Progress, seeds: [Seed], wishes: [Wish]) {
   require are_the_matches(before.waiting(), wishes, before.position(), before.sifted_to)
   require before.waiting() == seeds + after.waiting(), after.sifted_to == before.sifted_to
   require every seed in seeds { before.position() <= seed < after.position() }

@@ -10,7 +10,6 @@ import ./forecast { Demand }
 import ./meaning { are_the_matches, is_match }
 import ./plan { Trial }
 import ./progress { Progress }
-import ./search
 import ./sifter { Batch, Sifter, longest_batch }
 import ./survey
 import ./terrain { Position, Seed }
@@ -74,16 +73,7 @@ pub fn Walker.new(wishes: [Wish], from: Position, chosen: Choices = Choices {}) 
   prove every seed: Seed {
     is_match(wishes, seed) == (is_match(straight, seed) and all_pass(checks, seed))
   } by {
-    prove every i in 0..wishes.size {
-      if meets(wishes[i], seed) { meets(straight[i], seed) }
-    }
-
-    prove every i in 0..wishes.size {
-      if wishes[i].is_straight() { straight[i] == wishes[i] }
-    }
-
     prove is_match(wishes, seed) == every wished in wishes { meets(wished, seed) }
-    prove is_match(straight, seed) == every wished in straight { meets(wished, seed) }
   }
 
   Walker {
@@ -119,9 +109,7 @@ pub fn Walker.sift(
   }
 
   if @checks.size > 1 and @walked >= @order_at { @order() }
-  spec waited = @hopefuls
   next = @hopefuls.next_matches(@batch_size)
-  proof search.matches_are_split(waited, @hopefuls, next, @sifter.wishes)
   seeds = @walk(next)
   Batch { seeds, end: @hopefuls.position() }
 }
@@ -140,8 +128,6 @@ fn Walker.walk(edit self, take seeds: List<Seed>) -> List<Seed> {
 
   (size, began) = (seeds.size, Clock.monotonic())
   for i in 0..@checks.size {
-    invariant @checks.size == (old @checks).size
-      and every k in 0..@checks.size { @checks[k].wished == (old @checks)[k].wished }
     invariant every seed: Seed {
       seeds.has(seed)
         == ((old seeds).has(seed) and every k in 0..i { meets((old @checks)[k].wished, seed) })

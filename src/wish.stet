@@ -119,7 +119,6 @@ fn Clause.holds_but_for_walks(self, world: World, anchor: Landmark) -> Bool {
   claim if holds(self, world, anchor) { result }
   claim if result and @on_foot is none { holds(self, world, anchor) }
 
-  proof walks_are_no_shortcuts(self, world.seed, anchor)
   found = world.landmarks.count(other => @may_count(anchor, other))
   match @amount {
     :at_least(wanted) => found >= wanted
@@ -153,7 +152,6 @@ fn Clause.walk_length(self, seed: Seed, anchor: Landmark, other: Landmark) -> St
   claim (result is not none) == (@on_foot is not none and is_near(self, seed, anchor, other))
   claim if result is some(steps) { is_shortest(self, seed, anchor, other, steps) }
 
-  proof walks_are_no_shortcuts(self, seed, anchor)
   barriers = try @on_foot
   if not @may_count(anchor, other) { return none }
   flood.steps_to_reach(seed, barriers, anchor.tile, [other.tile], 1, @within)

@@ -34,7 +34,6 @@ proof fn bans_count_what_is_wanted(seed: Seed) {
       }
     }
   } by {
-    prove if bars(ban, :sea) { bars(wanted, :sea) }
     if wanted.on_foot is some(ours) {
       walk.is_no_shortcut(seed, ours, anchor.tile, other.tile, wanted.within)
       if ban.on_foot is some(theirs) {

@@ -74,8 +74,6 @@ proof fn chart_keeps_the_open(chart: Chart, y: Coordinate, tiles: Line, open: Li
     prove is_in(open, x) == (is_in(tiles, x) and has_bit(chart.open[y][word], lane))
     if is_in(tiles, x) {
       prove is_charted(chart.open[y][word], chart.key, chart.barriers, word, y)
-      prove has_bit(chart.open[y][word], lane)
-        == is_open(chart.key, chart.barriers, word * lanes + lane, y)
     }
   }
 }
@@ -127,13 +125,11 @@ proof fn touching_is_a_step(
 
   claim flood.touches(to.x, to.y) == is_next
 
-  empty_line_is_empty()
   prove every y in max(to.y - 1, 0)..=to.y + 1 {
     every x in to.x - 1..=to.x + 1 {
       if is_in(flood.reached[y], x) { is_next }
     }
   } by {
-    prove 0 <= x < world_side and y < world_side
     prove walk.are_within(Tile { x, y }, to, 1)
       and can_walk(seed, barriers, from, Tile { x, y }, steps)
   }
@@ -156,10 +152,7 @@ proof fn flood_goes_on(
     is_in(flood.reached[to.y], to.x) == can_walk(seed, barriers, from, to, steps)
   } by {
     if -steps <= to.y - from.y <= steps {
-      prove before.spreads_to(flood.reached[to.y], to.y)
       prove Key(seed).ground(to) == terrain.at(seed, to)
-      prove is_in(flood.reached[to.y], to.x)
-        == (not barriers.has(terrain.at(seed, to)) and before.touches(to.x, to.y))
       walk.one_more_step(seed, barriers, from, to, steps - 1)
       touching_is_a_step(before, seed, barriers, from, steps - 1, to)
     } else {

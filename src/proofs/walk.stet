@@ -37,11 +37,7 @@ pub proof fn one_more_step(seed: Seed, barriers: Barriers, from: Tile, to: Tile,
       }
     }
   } by {
-    if last == to {
-      route_is_walked(seed, barriers, route, steps + 1)
-    } else {
-      route_is_walked(seed, barriers, route + [to], steps + 1)
-    }
+    if last != to { route_is_walked(seed, barriers, route + [to], steps + 1) }
   }
 }
 

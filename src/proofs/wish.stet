@@ -38,6 +38,4 @@ proof fn straight_counts_as_many(clause: Clause, world: World, anchor: Landmark)
   claim if clause.amount is not :no and holds(clause, world, anchor) {
     holds(straight, world, anchor)
   }
-
-  walks_are_no_shortcuts(clause, world.seed, anchor)
 }
