@@ -16,6 +16,10 @@ Every match in the first ten billion seeds, with a safe start too, and how they 
       'a ruin with 2 other ruins within 8 and a spring within 12' \
       'the start on meadow with a village within 10 and no lair within 60'
 
+A village and a tower that you can walk to from the start:
+
+    seedsift search 'the start with a village within 40 on foot and a tower within 40 on foot avoiding peaks'
+
 One seed's whole world, and then where it meets a wish:
 
     seedsift show 2806
@@ -48,8 +52,14 @@ A wish is `a THING`, or `a THING with CLAUSE and CLAUSE …`. A thing is a landm
 
 A world meets a wish if one landmark fits the thing and meets all of the clauses. It never counts itself. Distance is in steps, and a diagonal step is one step. A seed has to meet every wish, but each may be met in a different place.
 
+Steps go straight over any ground, unless the clause ends with `on foot`. That may be followed by grounds to keep off, as in `2 towers on shore within 30 on foot avoiding hills or peaks`.
+- Such a clause counts a landmark if a walk of at most its distance joins the two. So `no lair within 60 on foot` may allow a lair just across a strait.
+- A step goes to any of a tile's eight neighbors in the world, and may pass diagonally between two barred tiles.
+- Sea is always barred, and so is each avoided ground. No tile of a walk may be barred, including the first and the last, so a start on sea reaches nothing.
+- A landmark that's counted on foot is listed with its shortest walk, by the first such clause: `village at 151,111 on shore, 23 steps away, 35 on foot`.
+
 `search` refuses these three contradictions at once, and quotes two parts that clash:
-- A wish wants one or more of a kind of landmark, and has a `no` clause for that kind with the same distance or a greater one, on either any ground or the same ground: `a ruin with a lair within 5 and no lair within 10`.
+- A wish wants one or more of a kind of landmark, and has a `no` clause for that kind with the same distance or a greater one, on either any ground or the same ground: `a ruin with a lair within 5 and no lair within 10`. Every ground that the `no` clause bars has to be barred by the wanted one too, and a clause that isn't on foot bars none. So `a lair within 5 on foot and no lair within 10` is refused, but `a lair within 5 and no lair within 10 on foot` is searched.
 - Two such clauses are in different wishes whose subject is the start, since there's only one start.
 - Two wishes whose subject is the start put it on different grounds.
 
@@ -62,6 +72,7 @@ Any other wish that no world can meet is still searched, and finds nothing. That
 4. The seeds that share a surviving 32-bit prefix are a *family*. A *sweep* checks each family throughout a *window* of seeds as soon as it's found, so survivors are never stored. The window's matches are then sorted and printed (src/sweep.stet, src/window.stet).
 5. If low bits reject too little, or only a few matches are wanted, a *scan* checks every seed instead. Timings decide which (src/scan.stet, src/forecast.stet, src/sifter.stet).
 6. The checks run on every core, on 32 seeds at a time, and the seeds that pass one are packed together for the next. They're timed on a sample, and the one that spends least on each rejection goes first (src/candidates.stet, src/exact.stet, src/census.stet, src/plan.stet).
+7. Walks come last. The steps above take a wanted clause on foot as if it went straight, and leave out a `no` clause on foot. The seeds that pass are then walked in order, on every core, in batches of about 50 ms (src/walker.stet). A walk is found by a flood with a bit for each tile, which works out terrain only where it arrives (src/flood.stet).
 
 Terrain depends on all 48 bits, so low bits can't help with `on` or `no`. These times are from four shared cores with AVX-512, and vary by a third with the machine's load. Without AVX-512 the first four take two to six times as long. All but the fourth are with `--all --brief`:
 
@@ -74,15 +85,19 @@ Terrain depends on all 48 bits, so low bits can't help with `on` or `no`. These 
 | `a ruin with 3 ruins within 2 and a spring within 3 and a tower within 5` | all 2^48, with none | 0.08 s | 6 MB |
 | `a ruin with 2 ruins within 30 and a spring within 10 and no lair within 200` | 10 billion | 4 s | 7 MB |
 | `the start with no lair within 127` | 1 billion | 2 s | 4 MB |
+| The first wish, with both clauses `on foot` | 10 billion, with 104,540 | 0.1 s | 7 MB |
+
+A seed's walks take from a few microseconds, if they're short, to a millisecond for a clause of 255 steps that's tried from every landmark. So a wish that only its walks make rare, such as `a ruin with no lair within 255 on foot`, covers thousands or millions of seeds a second, and not billions. A search can't stop in the middle of a seed, so thousands of such long clauses in one command can delay a stop by seconds, or more.
 
 A window's matches wait in memory, so a long search with many millions of them takes more, such as 50 MB.
 
 ## What's proved, and what's tested
 ### Proved
-These hold for any wishes and any range, whichever way the search goes: by scan or sweep, in windows of any size, with either exact test, and with the checks in any order. The claims to read are in src/search.stet, src/search_command.stet and src/main.stet, and the meaning of a wish is at the end of src/wish.stet. The longer lemmas are in src/proofs/.
+These hold for any wishes, on foot or not, and any range, whichever way the search goes: by scan or sweep, in windows of any size, with either exact test, and with the checks in any order. The claims to read are in src/search.stet, src/search_command.stet and src/main.stet, the meaning of a wish is at the end of src/wish.stet, and that of a walk is in src/walk.stet. The longer lemmas are in src/proofs/.
 
 - **Every reported seed meets the wishes.** Each seed that a search finds meets every wish in the world that `world.generate` makes, in the sense of "Worlds and wishes". This is proved of the vector code that runs, and doesn't rest on checking the seed again.
-- **Early rejection loses no match.** A search has returned every match from its first seed up to its position. That covers the sites' draws, the wheels, the tables and both steps of the sieve, the anchors that the sieve lists for each wish, counting neighbors, the vector terrain, both exact tests, and a wish that's dismissed as impossible.
+- **Early rejection loses no match.** A search has returned every match from its first seed up to its position. That covers the sites' draws, the wheels, the tables and both steps of the sieve, the anchors that the sieve lists for each wish, counting neighbors, the vector terrain, both exact tests, sifting a wish on foot as a straight one, and a wish that's dismissed as impossible.
+- **Walks are counted exactly, and their lengths are the shortest.** A clause on foot counts a landmark just when some route of neighboring tiles, none of them barred, joins the two in that few steps. The length that's found for a landmark is that of the shortest walk, by the first clause on foot that counts it. Printing it is only tested.
 - **Resuming gives the seeds of one run.** The seeds come once each, in rising order, and none is at or past the position. So a stopped search and one from its position return just what an unbroken one does, however each was timed.
 - **Resuming keeps the count.** A search never prints more than its count, and only stops short of it if it has a time limit, a signal or no seeds left. It's then set to resume at its position, for just the missing matches, and the two together give the seeds of one run for that count. Putting that in the words of a command is only tested.
 - **Just the three contradictions are refused.** `search` refuses wishes as a contradiction exactly when "Worlds and wishes" says that it does, before it searches anything, and never if some world meets them. Which wishes and parts it then names is only tested.
@@ -104,9 +119,11 @@ A match with a map is also checked against its wishes again as it's printed.
 ### Only tested
 - **That a search ends.** The proofs are about what it has returned so far. They don't say that it never panics, or that the sieve rejects anything, or how fast it is. slow/time_limit.sh checks that little of a time limit is wasted.
 - **The command line.** That covers reading wishes from words, passing on the options, stopping in time for a limit or a signal, exit codes, the counts in `--explain`, and wording the command that resumes a search, with its position and count. Resuming is tried on ten billion seeds, with a real signal, and with random counts and stops.
-- **Maps,** and the text beside them: the seed, the landmarks that are listed, and that each match gets one.
+- **Maps,** and the text beside them: the seed, the landmarks and walks that are listed, that the first landmark to meet a wish is chosen, and that each match gets one.
 - **That worlds never change.** A test pins five of them.
 
 The tests compare the search with a plain one, which generates every world normally: on wishes that a seed only just meets or misses, on single prefixes and families, and on the first 2^26 seeds. The first four searches above are compared with what an earlier, differently built version printed. Two of them are cut short in test/large.sh, and run in full by slow/organizer.sh.
+
+Walks are also compared with a plain search, a tile at a time. test/on_foot.sh checks that a tight wish on foot covers ten billion seeds in time, and that a limit or a signal stops walks of 255 steps within a second.
 
 Timings choose a search's path, so testing/paths.stet forces each in turn (src/choices.stet): scan and sweep, both exact tests, and several sizes of whole window, with more wishes and clauses than the sieve holds. It compares them with the plain search on a million seeds at a time. Larger windows are compared with a scan, and one of 65 times 2^32 seeds with smaller windows. test/paths.sh runs it, and test/no_avx512.sh runs part of it on a build without AVX-512. slow/no_avx512.sh runs all of it, and the scripts that try the program itself, on such a build.
