@@ -1,7 +1,7 @@
 # Notes
 
 ## Open questions about the spec
-None.
+- Is a second option, `--since SEED`, all right? The ticket asks only for `--distinct`, and says that seeds outside the range use up nothing. But a search that's resumed by `--from` alone would then print twins of the seeds before its stop, which breaks rules 3 and 6. So a resumed search keeps the range that was first asked for, and its command gives that range's start as `--since`.
 
 ## Rules that must always hold
 1. Every seed I'm shown meets all my wishes when its world is generated normally.
@@ -13,9 +13,12 @@ None.
 7. Wishes that some world meets are never refused as a contradiction.
 8. A landmark is counted on foot exactly when a walk that short exists, and the length that I'm shown is the shortest. Rules 1 to 7 hold for wishes on foot too.
 9. Wishes without `on foot` pay nothing for walks: their output and their speed are those of a program that has none.
+10. With `--distinct`, I get the lowest match of each layout in my range, and no other seed. Rules 1 to 8 hold with it too, so no layout comes twice, however often I stop and resume.
+11. A search without `--distinct` pays nothing for it: its output and its speed are those of a program that has no such option.
 
 ## Other rules
-- Seeds that share their low 32 bits have the same sites, and differ only in terrain, and so in which landmarks stand.
+- Seeds that share their low 32 bits have the same sites, which is their layout. They differ only in terrain, and so in which landmarks stand.
+- `--since` is refused without `--distinct`, or if it's above `--from`. The command that resumes a `--distinct` search always has it. The seeds before `--from` aren't among the seeds searched.
 - Two landmarks of different kinds may share a tile.
 - A count is 1 to 16 and a distance is 0 to 255, since a world has no more. Anything else is refused. For 0, write `no`.
 - In a wish, case and plurals don't matter, `other` is optional, and a comma may stand for `and`. Only `or` joins avoided grounds, so a comma after one begins the next clause. `on feet` is a mistake.
