@@ -7,7 +7,7 @@ import ./grounds { Footing, Grounds }
 import ./meaning { Origin }
 import ./rows { Lane, Lanes, Row, append_chosen, first_lanes, lanes, lanes_where, nth_lane, row_of }
 import ./sites { Placer, joined }
-import ./terrain { Key }
+import ./terrain { Key, Seed }
 import ./wish { Steps }
 import ./world { SiteId }
 
@@ -250,6 +250,23 @@ inline fn Candidates.tiles_at(self, at: Int, placer: Placer, site: ProofOnly<Sit
   }
 
   row_of(lane => placer.tile(@seed_lows[at + lane], @seed_middles[at + lane]))
+}
+
+// Starts again with these seeds. Each is tagged with its place in the list.
+pub simd fn Candidates.fill_with(edit self, seeds: [Seed]) {
+  require seeds.size <= capacity
+  claim @size == seeds.size and every i in 0..seeds.size {
+    @entry(i) == Entry { origin: meaning.origin_of(seeds[i]), tag: u16(i) }
+  }
+
+  simd512.enable()
+  @size = seeds.size
+  for i, seed in seeds {
+    key = Key(seed)
+    (@key_lows[i], @key_highs[i]) = (key.low, key.high)
+    (@seed_lows[i], @seed_middles[i]) = (u16.wrap(seed), u16.wrap(seed >> 16))
+    @tags[i] = u16(i)
+  }
 }
 
 // Moves all of another's candidates to the end of these.

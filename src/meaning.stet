@@ -24,6 +24,12 @@ pub spec fn are_the_matches(seeds: [Seed], wishes: [Wish], from: Int, before: In
   }
 }
 
+// There's a verdict for each seed, which says whether it's a match.
+pub spec fn are_verdicts(verdicts: [Bool], wishes: [Wish], seeds: [Seed]) -> Bool {
+  verdicts.size == seeds.size
+    and every i in 0..seeds.size { verdicts[i] == is_match(wishes, seeds[i]) }
+}
+
 // All that a world depends on: the key for its terrain, and the bits that place its sites.
 pub data Origin { key: Key, bits: u32 }
 

@@ -1,4 +1,4 @@
-// Searches a range by checking every seed in it.
+// Searches a range by checking every seed in it, or checks a list of seeds.
 import sorted/numbers
 import ./candidates { Candidates, Entry }
 import ./crew { Crew }
@@ -6,7 +6,7 @@ import ./exact
 import ./filling { stretch_size }
 import ./grounds { any_footing }
 import ./layout { Layout }
-import ./meaning { are_the_matches, is_match }
+import ./meaning { are_the_matches, are_verdicts, is_match }
 import ./plan { Bench, Plan }
 import ./terrain { Position, Seed }
 import ./window { lap_size }
@@ -216,6 +216,18 @@ pub fn matches_on_all_cores(
 
   if next != before { panic("the pieces cover the range") }
   seeds
+}
+
+// Says whether each of the seeds matches. They needn't be a range, or in order.
+pub fn verdicts(checks: Plan, seeds: [Seed], edit bench: Bench) -> List<Bool> {
+  require seeds.size <= candidates.capacity, checks.sieved.is_empty()
+  claim are_verdicts(result, checks.wishes, seeds)
+
+  bench.found.value.fill_with(seeds)
+  bench.run(checks, 0, checks.checks.size)
+  var passed = List.filled(seeds.size, false)
+  for i in 0..bench.found.value.size { passed[bench.found.value.tags[i]] = true }
+  passed
 }
 
 // Times the checks on some seeds near this one, and puts them in the best order.

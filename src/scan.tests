@@ -30,3 +30,13 @@ test "more seeds than there's room for at once" {
   expect scanned(wishes, 60_000, 75_000) == expected
   expect scanner.matches(plan_for([]), 5, 40_000) == List.filled_by(39_995, i => Seed(5 + i))
 }
+
+test "verdicts on as many seeds as there's room for, and then on fewer" {
+  wishes = [wording.parse("a ruin with a lair within 9 and no tower within 30")]
+  expected = Set.of(plain_search(wishes, seed_count - candidates.capacity, seed_count))
+  var bench = Bench {}
+  for size in [candidates.capacity, 33, 0] {
+    seeds = List.filled_by(size, i => Seed(seed_count - 1 - i))
+    expect verdicts(plan_for(wishes), seeds, edit bench) == seeds.map(seed => expected.has(seed))
+  }
+}

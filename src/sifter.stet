@@ -5,8 +5,8 @@ import ./candidates
 import ./choices { Choices, Method }
 import ./crew { Crew }
 import ./forecast { Demand, Forecast, smallest_window }
-import ./meaning { Origin, are_the_matches }
-import ./plan { Check, Plan }
+import ./meaning { Origin, are_the_matches, are_verdicts }
+import ./plan { Bench, Check, Plan }
 import ./scan { Scanner }
 import ./sweeper { Sweep, Sweeper, Tally }
 import ./terrain { Position, Seed }
@@ -89,6 +89,15 @@ pub fn Sifter.is_possible(self) -> Bool { @scan_plan is not none }
 pub fn Sifter.checks(self) -> [Check] {
   if @tally is not none and @sweeper is some(sweeping) { return sweeping.sieve.plan.checks }
   if @scan_plan is some(scanning) { scanning.checks } else { [] }
+}
+
+// Says whether each of a few seeds matches, wherever they are. Only this core is used.
+pub fn Sifter.verdicts(self, seeds: [Seed], edit bench: Bench) -> List<Bool> {
+  require @is_possible()
+  claim are_verdicts(result, @wishes, seeds)
+
+  scanning = @scan_plan else panic("possible wishes have a plan")
+  scan.verdicts(scanning, seeds, edit bench)
 }
 
 // Searches the first part of from..before, where `from` is the end of the last batch. That part is

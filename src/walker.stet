@@ -7,8 +7,8 @@ import cores
 import ./choices { Choices }
 import ./crew { Crew }
 import ./forecast { Demand }
-import ./meaning { are_the_matches, is_match }
-import ./plan { Trial }
+import ./meaning { are_the_matches, are_verdicts, is_match }
+import ./plan { Bench, Trial }
 import ./progress { Progress }
 import ./sifter { Batch, Sifter, longest_batch }
 import ./survey
@@ -114,6 +114,20 @@ pub fn Walker.sift(
   Batch { seeds, end: @hopefuls.position() }
 }
 
+// Says whether each of a few seeds matches, walks and all, as `Sifter.verdicts` does.
+pub fn Walker.verdicts(self, seeds: [Seed], edit bench: Bench) -> List<Bool> {
+  claim are_verdicts(result, @wishes, seeds)
+
+  var passed = @sifter.verdicts(seeds, edit bench)
+  for check in @checks {
+    for i, seed in seeds {
+      if passed[i] { passed[i] = is_met_by(check.wished, seed) }
+    }
+  }
+
+  passed
+}
+
 // A few seeds can make a slow check look quick, so batches start small again in the new order.
 fn Walker.order(edit self) {
   @checks.sort_by(check => check.trial.rank())
@@ -172,8 +186,14 @@ spec fn are_kept(kept: [Seed], wished: Wish, tried: [Seed]) -> Bool {
   every seed: Seed { kept.has(seed) == (tried.has(seed) and meets(wished, seed)) }
 }
 
+fn is_met_by(wished: Wish, seed: Seed) -> Bool {
+  claim result == meets(wished, seed)
+
+  wished.first_anchor(survey.generate(seed)) is not none
+}
+
 fn Piece.new(wished: Wish, tried: [Seed]) -> Piece {
-  kept = tried.filter(seed => wished.first_anchor(survey.generate(seed)) is not none)
+  kept = tried.filter(seed => is_met_by(wished, seed))
   Piece { wished, tried, kept }
 }
 

@@ -60,3 +60,22 @@ test "the walks that spend least on each rejection go first, in small batches ag
   while walker.checks[0].wish_number == 1 { position = walker.sift(position, 1000).end }
   expect walker.checks.map(check => check.wish_number) == [3, 1] and walker.batch_size <= 2
 }
+
+test "its verdicts on scattered seeds are the plain search's" (size: u8) {
+  seed = any_seed()
+  wishes = [tight_wish(seed), wish_on_foot(seed)].first_items(1 + Sim.below(2))
+
+  // The seed's twins have its sites, so they often match too.
+  seeds = List.filled_by(size % 70, i => match i % 3 {
+    0 => seed
+    1 => Seed((any_seed() >> 32 << 32) + u32.wrap(seed))
+    else => any_seed()
+  })
+
+  walker = Walker(wishes, 0)
+  var bench = Bench {}
+  if walker.sifter.is_possible() {
+    expect walker.verdicts(seeds, edit bench)
+      == seeds.map(each => plain_search(wishes, each, each + 1) == [each])
+  }
+}
