@@ -20,6 +20,15 @@ pub fn plain_search(wishes: [Wish], from: Int, before: Int) -> List<Seed> {
   seeds
 }
 
+// Returns the matches in from..before that are the first with their low 32 bits from `since` on.
+pub fn plain_distinct(wishes: [Wish], since: Int, from: Int, before: Int) -> List<Seed> {
+  plain_search(wishes, from, before).filter(seed => {
+    var twin = seed % (1 << 32)
+    while twin < since or plain_search(wishes, twin, twin + 1).is_empty() { twin += 1 << 32 }
+    twin == seed
+  })
+}
+
 // Returns the length of the shortest walk to each tile that has one of at most `within` steps.
 pub fn plain_walks(seed: Seed, avoided: [Terrain], from: Tile, within: Steps) -> Map<Tile, Int> {
   var lengths = Map<Tile, Int>(), edge: List<Tile> = [from]

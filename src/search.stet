@@ -6,6 +6,7 @@ import ./progress { Progress }
 import ./sifter { Batch }
 import ./terrain { Position, Seed }
 import ./walker { Walker }
+import ./weeder { Weeder }
 import ./wish { Wish, is_met }
 import ./world
 
@@ -15,6 +16,7 @@ pub type Search {
   pub readonly before: Position,
   progress: Progress,
   pub readonly walker: Walker,
+  weeder: Weeder?,  // This is there if only the first match of each layout is wanted.
   pub readonly returned: ProofOnly<List<Seed>> = proof_only([]),  // By all of its steps so far.
 }
   // It has returned every match before its position, once each and in order, and nothing else.
@@ -29,17 +31,26 @@ pub spec fn are_rising(seeds: [Seed]) -> Bool {
   }
 }
 
+// If `since` is given, a match is skipped if an earlier one from there on has its layout.
 pub fn Search.new(
   wishes: [Wish],
   from: Position,
   before: Position,
   chosen: Choices = Choices {},
+  since: Position? = none,
 ) -> Search {
   require from <= before
   claim result.wishes == wishes and result.from == from and result.before == before
   claim result.position() == from and result.returned.is_empty()
 
-  Search { wishes, from, before, progress: Progress(from), walker: Walker(wishes, from, chosen) }
+  Search {
+    wishes,
+    from,
+    before,
+    progress: Progress(from),
+    walker: Walker(wishes, from, chosen),
+    weeder: since.map(first => Weeder(wishes, first, from)),
+  }
 }
 
 // Every match before this seed has been returned, and no other has.
@@ -75,7 +86,11 @@ pub fn Search.step(edit self, most: Size, demand: Demand = Demand {}) -> List<Se
     return seeds
   }
 
-  Batch { seeds, end } = @walker.sift(@progress.sifted_to, @before, demand)
+  Batch { seeds, end } = if edit @weeder is some(weeding) {
+    weeding.sift(edit @walker, @before, demand)
+  } else {
+    @walker.sift(@progress.sifted_to, @before, demand)
+  }
 
   // allow(slow-guard): checking a batch's order costs far less than reporting its matches.
   @progress.add_batch(seeds, end)

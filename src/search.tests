@@ -1,10 +1,17 @@
-import ./helpers { plain_search }
+import ./helpers { plain_distinct, plain_search }
 import ./terrain { Seed, seed_count }
 import ./wording
 
 // Takes at most this many steps, adds the matches to `seeds`, and returns the position.
-fn search_for(steps: Int, wishes: [Wish], from: Int, before: Int, edit seeds: List<Seed>) -> Int {
-  var search = Search(wishes, from, before)
+fn search_for(
+  steps: Int,
+  wishes: [Wish],
+  since: Position?,
+  from: Int,
+  before: Int,
+  edit seeds: List<Seed>,
+) -> Int {
+  var search = Search(wishes, from, before, since: since)
   for _ in 0..steps {
     if search.is_finished() { break }
     seeds.append(search.step(most: 1 + steps % 3))
@@ -28,11 +35,36 @@ test "stopping anywhere and resuming gives the seeds of one run" (
   expected = plain_search(wishes, start, before)
   var seeds = List<Seed>(), position = Int(start)
   for steps in stops {
-    position = search_for(steps, wishes, position, before, edit seeds)
+    position = search_for(steps, wishes, none, position, before, edit seeds)
     expect seeds == expected.filter(seed => seed < position)
   }
 
-  expect search_for(10_000, wishes, position, before, edit seeds) == before
+  expect search_for(10_000, wishes, none, position, before, edit seeds) == before
+  expect seeds == expected
+}
+
+test "a search for distinct layouts may be stopped anywhere too, even among twins" (
+  since: u32,
+  laps: u8,
+  size: u8,
+  stops: [u8; 4],
+  is_on_foot: Bool,
+) {
+  wishes = [
+    wording.parse("the start with a spring within 30 {if is_on_foot { "on foot" } else { "" }}"),
+  ]
+
+  // Only some of the seeds have a twin in the first lap.
+  from = since + max((Int(laps % 6) << 32) - size / 8, 0)
+  before = from + size / 4
+  expected = plain_distinct(wishes, since, from, before)
+  var seeds = List<Seed>(), position = from
+  for steps in stops {
+    position = search_for(steps % 16, wishes, since, position, before, edit seeds)
+    expect seeds == expected.filter(seed => seed < position)
+  }
+
+  expect search_for(10_000, wishes, since, position, before, edit seeds) == before
   expect seeds == expected
 }
 

@@ -1,0 +1,128 @@
+// Drops each of a walker's matches that repeats the layout of an earlier one.
+//
+// Seeds that share a layout are twins, and are whole laps apart. Nothing is remembered about
+// layouts, of which billions may match. Each match's twins are checked again instead, a lap back at
+// a time, so a resumed search needs only to know where the range began. Looking back ends at the
+// first twin that matches, so a search checks each seed as a twin once at most.
+import cores
+import ./candidates
+import ./crew { Crew }
+import ./forecast { Demand }
+import ./meaning { is_match }
+import ./plan { Bench }
+import ./sifter { Batch, longest_batch }
+import ./terrain { Position, Seed }
+import ./walker { Walker }
+import ./window { lap_size }
+import ./wish { Wish }
+
+pub type Weeder {
+  pub readonly wishes: List<Wish>,
+  pub readonly since: Position,  // The seeds before this use up no layout.
+  pub readonly from: Position,   // The batch that's being weeded begins here,
+  end: Position,                 // and ends here.
+  left: List<Seed> = [],         // Its matches that have no matching twin
+  laps_done: Size = 0,           // within this many laps.
+  laps_at_once: Size = 1,
+  matches: Size = 0,  // How many the walker has found in all.
+  crew: Crew<Bench>,
+}
+
+pub fn Weeder.new(wishes: [Wish], since: Position, from: Position) -> Weeder {
+  Weeder { wishes, since, from, end: from, crew: Crew(cores.count()) }
+}
+
+// Searches on from `@from`, as `Walker.sift` does, for the first match of each layout. The batch is
+// empty if the time went on twins, and there are more to check.
+pub fn Weeder.sift(edit self, edit walker: Walker, before: Position, demand: Demand) -> Batch {
+  if @from == @end {
+    // Nearly all may be dropped, so a search that's one short of its count needs large batches too.
+    wanted = Demand { ..demand, matches: max(demand.matches, @matches) }
+    Batch { seeds, end } = walker.sift(@from, before, wanted)
+    @matches += seeds.size
+    (@left, @end, @laps_done, @laps_at_once) = (seeds, end, 0, 1)
+  } else {
+    @look_back(walker)
+  }
+
+  has_twins_left = not @left.is_empty() and @end - (@laps_done + 1) * lap_size > @since
+  if has_twins_left { return Batch { seeds: [], end: @from } }
+
+  @from = @end
+  Batch { seeds: @left.take(), end: @end }
+}
+
+// Checks the twins in some more laps. Their walks can be slow, so a batch begins with one lap.
+fn Weeder.look_back(edit self, walker: Walker) {
+  laps = Laps { since: @since, first: @laps_done + 1, last: @laps_done + @laps_at_once }
+  began = Clock.monotonic()
+  @left = weed_on_all_cores(edit @crew, walker, @wishes, laps, @left)
+  @laps_done = laps.last
+
+  time = Clock.monotonic() - began
+  if time > longest_batch {
+    @laps_at_once = max(@laps_at_once / 2, 1)
+  } else if 2 * time <= longest_batch {
+    @laps_at_once *= 2
+  }
+}
+
+// Which twins to check: those that are first..=last laps back, and not before `since`.
+data Laps { since: Position, first: Size, last: Size }
+
+// What a core found. A proof can't follow it back from that core, so it says what it's for.
+type Piece { wishes: List<Wish>, laps: Laps, tried: List<Seed>, kept: List<Seed> }
+
+fn Piece.new(
+  walker: Walker,
+  wishes: [Wish],
+  laps: Laps,
+  tried: [Seed],
+  edit bench: Bench,
+) -> Piece {
+  var kept = List<Seed>(), left = copy tried
+  for lap in laps.first..laps.last + 1 {
+    back = lap * lap_size
+    kept.extend(left.filter(seed => seed - back < laps.since))
+    left.retain(seed => seed - back >= laps.since)
+    if left.is_empty() { break }
+
+    has_matched = walker.verdicts(left.map(seed => Seed(seed - back)), edit bench)
+    var unmatched = List<Seed>()
+    for i, seed in left {
+      if not has_matched[i] { unmatched.push(seed) }
+    }
+
+    left = unmatched
+  }
+
+  Piece { wishes, laps, tried, kept: kept + left }
+}
+
+// Returns the seeds that have no matching twin in these laps. Rising seeds stay in order.
+fn weed_on_all_cores(
+  edit crew: Crew<Bench>,
+  walker: Walker,
+  wishes: [Wish],
+  laps: Laps,
+  seeds: [Seed],
+) -> List<Seed> {
+  size = seeds.size.ceil_div(crew.size).clamp(1, candidates.capacity)
+  pieces = crew.map(
+    seeds.size.ceil_div(size),
+    () => Bench {},
+    (edit bench, piece) => {
+      Piece(walker, wishes, laps, seeds[piece * size..].first_items(size), edit bench)
+    },
+  )
+
+  var tried = List<Seed>(), kept = List<Seed>()
+  for piece in pieces {
+    if piece.wishes != wishes or piece.laps != laps { panic("the pieces are for these twins") }
+    tried.extend(piece.tried)
+    kept.extend(piece.kept)
+  }
+
+  if tried != seeds { panic("the pieces come back in order, and cover the seeds") }
+  kept
+}

@@ -1,0 +1,66 @@
+import clock { FakeClock }
+import sim
+import ./helpers { any_seed, plain_distinct, plain_search, tight_wish, wish_on_foot }
+import ./terrain { seed_count }
+import ./wording
+
+fn weeded(wishes: [Wish], since: Position, from: Position, before: Position) -> List<Seed> {
+  var walker = Walker(wishes, from), weeder = Weeder(wishes, since, from), seeds = List<Seed>()
+  while weeder.from < before {
+    seeds.append(weeder.sift(edit walker, before, Demand {}).seeds)
+  }
+
+  seeds
+}
+
+test "it finds what the plain search does, for wishes of both sorts" (size: u8) {
+  seed = any_seed()
+  wishes = [if Sim.below(2) == 0 { tight_wish(seed) } else { wish_on_foot(seed) }]
+  (from, before) = (max(seed - size % 10, 0), min(seed + 1 + size % 10, seed_count))
+  since = (seed - Sim.below(12) * lap_size + Sim.below(3) - 1).clamp(0, from)
+  expect weeded(wishes, since, from, before) == plain_distinct(wishes, since, from, before)
+}
+
+test "a twin uses up its layout from the range's first seed on, and not before it" {
+  wishes = [wording.parse("the start")]
+  from = each(lap_size + 5, seed_count - 10)
+  expect weeded(wishes, from - lap_size + 3, from, from + 10) == [from, from + 1, from + 2]
+}
+
+test "a twin that only its walks rule out uses up nothing" {
+  straight = [wording.parse("the start with a village within 40")]
+  on_foot = [wording.parse("the start with a village within 40 on foot avoiding forest")]
+  firsts = weeded(on_foot, 0, lap_size, lap_size + 100)
+  expect firsts == plain_distinct(on_foot, 0, lap_size, lap_size + 100)
+  expect firsts.any(seed => plain_search(straight, seed - lap_size, seed - lap_size + 1).size == 1)
+}
+
+test "a batch may hold several matches of a layout" {
+  wishes = [wording.parse("the start on meadow")]
+  var seeds = List<Seed>(), expected = List<Seed>(), crew = Crew<Bench>.new(each(1, 3))
+  for lap in 0..9 {
+    (from, before) = (lap * lap_size + 7, lap * lap_size + 30)
+    seeds.append(plain_search(wishes, from, before))
+    expected.append(plain_distinct(wishes, 7, from, before))
+  }
+
+  laps = Laps { since: 7, first: 1, last: 8 }
+  expect weed_on_all_cores(edit crew, Walker(wishes, 0), wishes, laps, seeds) == expected
+  expect 15 < expected.size < seeds.size
+}
+
+test "it looks back further at once while that's quick, and one lap while it's slow"
+    with Clock = FakeClock { step: 1 } {
+  // No twin of this seed matches in the 23 laps before it.
+  wishes = [wording.parse("the start on shore with no lair within 50")]
+  seed = plain_distinct(wishes, 0, 23 * lap_size, 23 * lap_size + 200)[0]
+  var walker = Walker(wishes, seed), weeder = Weeder(wishes, 0, seed), done = List<Int>()
+  for step in [1, 1, 1, 1, 900, 900, 900, 900, 900] {
+    expect weeder.from == seed
+    Clock.step = step
+    _ = weeder.sift(edit walker, seed + 1, Demand {})
+    done.push(weeder.laps_done)
+  }
+
+  expect done == [0, 1, 3, 7, 15, 19, 21, 22, 23] and weeder.from == seed + 1
+}
