@@ -1,7 +1,7 @@
 // These tests run the real main on a simulated machine.
 import tasks
 import server/scenarios { CommandResult, run_command, start_command }
-import ./helpers { plain_search }
+import ./helpers { plain_distinct, plain_search }
 
 fn with_tool(scene: fn()) { scenarios.run(main, autostart: false, scene) }
 
@@ -403,5 +403,71 @@ test "--explain says what the walks rejected" with scenarios {
     [.., walks, _, _] = stderr.lines() else panic("it's explained")
     expect walks.starts_with("  wish 2, walks on foot: ")
     expect walks.ends_with(" ns a seed, rejects {percent}%")
+  })
+}
+
+test "--distinct is in search's help, and show doesn't take it" with scenarios {
+  with_tool(() => {
+    expect run_command("search --help").stdout.contains("\n  --distinct ")
+    shown = run_command("show --distinct 2806")
+    expect shown.exit_code == 2 and shown.stdout == ""
+  })
+}
+
+test "--since needs --distinct, and can't be above --from" with scenarios {
+  with_tool(() => {
+    (options, message) = each(
+      ("--from 5 --since 5", "--since needs --distinct"),
+      ("--from 5 --distinct --since 6", "--since is above --from"),
+    )
+
+    result = run_command("search {options} 'a ruin'")
+    expect result.exit_code == 2 and result.stdout == "" and result.stderr.contains(message)
+  })
+}
+
+test "seeds before the range use up no layout, and its start is kept for resuming" with scenarios {
+  with_tool(() => {
+    result = run_command("search --distinct --from 5000000000 'the start'")
+    expect result.stdout == run_command("search --from 5000000000 'the start'").stdout
+    expect resume_arguments(result.stderr)
+      == "search --from 5000000003 --distinct --since 5000000000 'the start'"
+  })
+}
+
+test "a skipped match is searched, but isn't printed or counted" with scenarios {
+  with_tool(() => {
+    // Only the first two seeds have no twin in the range, which began a lap before the third.
+    result =
+      run_command("search --distinct --since 2 --from 4294967296 --before 4294967396 'start'")
+    expect result.exit_code == 0
+    expect result.stdout == run_command("search --from 4294967296 -n 2 'start'").stdout
+    expect result.stderr.starts_with("matches: 2, seeds searched: 100, ")
+    expect result.stderr.ends_with("\nfinished at 4294967396\n")
+  })
+}
+
+test "however it's stopped, a --distinct search resumes for just the new layouts" with scenarios {
+  with_tool(() => {
+    wished = "the start with a village within 30 on foot"
+    (from, before) = (3 << 32, (3 << 32) + 500)
+    stop = each("-n 1", "-n 5", "--all --for 1us", "--all --explain")
+    var arguments =
+      "search --brief --distinct --since 40 --from {from} --before {before} {stop} '{wished}'"
+    var printed = ""
+    loop {
+      process = start_command(arguments)
+      while process.exit_code() is none and process.stdout().lines().size < 7 {
+        _ = tasks.yield_now()
+      }
+
+      process.signal(:int)
+      expect process.wait_for_exit(1m) is not none
+      printed += process.stdout()
+      arguments = resume_arguments(process.stderr()) else break
+    }
+
+    expected = plain_distinct([wording.parse(wished)], 40, from, before)
+    expect expected.size > 7 and printed == expected.map(seed => "{seed}\n").join("")
   })
 }

@@ -24,17 +24,22 @@ pub data Options {
   matches: MatchCount?,           // stop after N matches, and not after 3
   all: Bool,                      // don't stop for the number of matches
   time_limit: TimeLimit?,         // stop after this long, such as 90s or 2h
+  distinct: Bool,                 // skip a match if an earlier one has its layout (low 32 bits)
+  since: Position?,               // resume a --distinct search that first began at this seed
   brief: Bool,                    // print only the seeds, one on each line
   explain: Bool,                  // end by saying how the seeds were sifted
 }
   where from <= before, "--from is above --before",
-    not all or matches is none, "--all and --matches can't be used together"
+    not all or matches is none, "--all and --matches can't be used together",
+    distinct or since is none, "--since needs --distinct",
+    (since else from) <= from, "--since is above --from"
 
 pub Options is cli.Cli {
   from as "--from SEED",
   before as "--before SEED",
   matches as "-n --matches N",
-  time_limit as "--for TIME"
+  time_limit as "--for TIME",
+  since as "--since SEED"
 }
 
 // A signal stops the search between two steps, so its position is exact. The program then ends by
@@ -78,8 +83,8 @@ pub fn run(wishes: [Wish], options: Options) {
     }
 
     began = Clock.monotonic()
-    var search = Search(wishes, options.from, options.before), matches = 0
-    var printer = Printer(options.brief)
+    var search = Search(wishes, options.from, options.before, since: options.distinct_since())
+    var printer = Printer(options.brief), matches = 0
     var signal: unix.SignalKind? = none
     while not search.is_finished() {
       invariant search.from == options.from and (matches == 0 or search.position() > options.from)
@@ -116,6 +121,11 @@ spec fn asked_for(options: Options) -> Int { options.matches else 3 }
 
 fn Options.count(self) -> Int {
   if @all { seed_count } else { @matches else default_matches }
+}
+
+// Returns the seed from which matches use up their layouts, or none if they don't.
+fn Options.distinct_since(self) -> Position? {
+  if @distinct { @since else @from } else { none }
 }
 
 // Returns how much more the search may do, or none if it has all of its matches.
@@ -167,6 +177,7 @@ fn resume_command(wishes: [Wish], options: Options, position: Position) -> Text 
   if options.matches is some(count) { command.add(" --matches {count}") }
   if options.all { command.add(" --all") }
   if options.time_limit is some(limit) { command.add(" --for {limit}") }
+  if options.distinct_since() is some(since) { command.add(" --distinct --since {since}") }
   if options.brief { command.add(" --brief") }
   if options.explain { command.add(" --explain") }
   for wished in wishes { command.add(" '{wording.write(wished)}'") }
