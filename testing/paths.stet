@@ -5,7 +5,7 @@ import error
 import parallel
 import /src/choices { Choices, ExactTest, Method }
 import /src/search { Search }
-import /src/terrain { Seed, seed_count }
+import /src/terrain { Position, Seed, seed_count }
 import /src/window { lap_size }
 import /src/wish { Wish }
 import /src/wording
@@ -68,10 +68,17 @@ fn plain_searches(all_wishes: [List<Wish>], from: Int, before: Int) -> List<List
 }
 
 // Searches the range. It stops after every `most` matches, and resumes with a new search.
-fn found(wishes: [Wish], from: Int, before: Int, chosen: Choices, most: Int) -> List<Seed> {
+fn found(
+  wishes: [Wish],
+  from: Int,
+  before: Int,
+  chosen: Choices,
+  most: Int,
+  since: Position? = none,
+) -> List<Seed> {
   var seeds = List<Seed>(), position = from
   while position < before {
-    var search = Search(wishes, position, before, chosen)
+    var search = Search(wishes, position, before, chosen, since)
     goal = seeds.size + most
     while not search.is_finished() and seeds.size < goal {
       seeds.append(search.step(goal - seeds.size))
@@ -85,14 +92,24 @@ fn found(wishes: [Wish], from: Int, before: Int, chosen: Choices, most: Int) -> 
   seeds
 }
 
-fn compare(wishes: [Wish], from: Int, before: Int, methods: [Method], expected: [Seed]) {
+fn compare(
+  wishes: [Wish],
+  from: Int,
+  before: Int,
+  methods: [Method],
+  expected: [Seed],
+  since: Position? = none,
+) {
   name = "{wording.write(wishes[0])}, from {from}"
   check(expected.size >= 3, "{name}: there are too few matches to compare")
   for method in methods {
     for exact_test in [ExactTest.probe, :census] {
       chosen = Choices { method, exact_test }
       most = if exact_test is :probe { expected.size / 2 } else { seed_count }
-      check(found(wishes, from, before, chosen, most) == expected, "{name}: {chosen} differs")
+      check(
+        found(wishes, from, before, chosen, most, since) == expected,
+        "{name}: {chosen} differs",
+      )
     }
   }
 }
@@ -122,6 +139,22 @@ fn compare_many_laps() {
   compare(rare, far_seed, before, [:sweep(before - far_seed)], expected)
 }
 
+// Looks for new layouts in a third lap. Half of its seeds have two twins in the range, and half
+// one.
+fn compare_distinct(all_wishes: [List<Wish>]) {
+  (from, before) = (far_seed, far_seed + plain_size)
+  since = from - 2 * lap_size + plain_size / 2
+  matches = plain_searches(all_wishes, from, before)
+  for number, wishes in all_wishes {
+    expected = matches[number].filter(seed => {
+      twins = [seed - lap_size, seed - 2 * lap_size]
+      not twins.any(twin => twin >= since and wish.meets_all(world.generate(twin), wishes))
+    })
+
+    compare(wishes, from, before, [:scan, :sweep(plain_size)], expected, since)
+  }
+}
+
 // With the argument `short`, it takes each path with fewer ranges and sizes of window.
 fn main() {
   all_wishes = searches.map(texts => texts.map(text => wording.parse(text)))
@@ -129,6 +162,7 @@ fn main() {
   // This range crosses a multiple of 2^32.
   compare_with_plain_search(all_wishes, 77 * lap_size - 500_003, [:scan, :sweep(plain_size)])
   for wishes in all_wishes { compare_with_scan(wishes, deep_size) }
+  compare_distinct(all_wishes)
   if Env.args().any(argument => argument == "short") { return }
 
   compare_with_plain_search(all_wishes, seed_count - plain_size, [
