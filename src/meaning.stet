@@ -6,7 +6,7 @@ part proofs/meaning
 
 import ./grounds { suits }
 import ./sites { Region, are_near }
-import ./terrain { Key, Seed, Tile }
+import ./terrain { Key, Position, Seed, Tile }
 import ./wish { Clause, Thing, Wish }
 import ./world { Kind, Landmark, SiteId, World, region_count }
 
@@ -21,6 +21,34 @@ pub spec fn is_match(wishes: [Wish], seed: Seed) -> Bool {
 pub spec fn are_the_matches(seeds: [Seed], wishes: [Wish], from: Int, before: Int) -> Bool {
   every seed: Seed {
     seeds.has(seed) == (from <= seed < before and is_match(wishes, seed))
+  }
+}
+
+// Their low 32 bits are the same.
+pub spec fn share_layout(a: Seed, b: Seed) -> Bool { a % (1 << 32) == b % (1 << 32) }
+
+// No match from `since` up to the seed has its layout.
+pub spec fn has_new_layout(wishes: [Wish], since: Int, seed: Seed) -> Bool {
+  every earlier: Seed {
+    if since <= earlier < seed and share_layout(earlier, seed) { not is_match(wishes, earlier) }
+  }
+}
+
+// A search should give the seed. If it has a `since`, it gives only the first match of each layout.
+pub spec fn is_wanted(wishes: [Wish], since: Position?, seed: Seed) -> Bool {
+  is_match(wishes, seed) and if since is some(first) { has_new_layout(wishes, first, seed) }
+}
+
+// The seeds are just the wanted ones from `from` up to `before`.
+pub spec fn are_the_wanted(
+  seeds: [Seed],
+  wishes: [Wish],
+  since: Position?,
+  from: Int,
+  before: Int,
+) -> Bool {
+  every seed: Seed {
+    seeds.has(seed) == (from <= seed < before and is_wanted(wishes, since, seed))
   }
 }
 

@@ -224,9 +224,29 @@ pub fn verdicts(checks: Plan, seeds: [Seed], edit bench: Bench) -> List<Bool> {
   claim are_verdicts(result, checks.wishes, seeds)
 
   bench.found.value.fill_with(seeds)
+  spec filled = bench.found.value
   bench.run(checks, 0, checks.checks.size)
+  found = bench.found.value
+  prove every k in 0..seeds.size {
+    is_match(checks.wishes, seeds[k]) == any i in 0..found.size { found.tags[i] == k }
+  } by {
+    meaning.matches_by_sites(checks.wishes, seeds[k])
+    plan.passing_all_meets_all(checks, meaning.origin_of(seeds[k]))
+    spec entry = Entry { origin: meaning.origin_of(seeds[k]), tag: u16(k) }
+    prove filled.entry(k) == entry
+    prove is_match(checks.wishes, seeds[k]) == found.has(entry)
+    prove every i in 0..found.size { filled.has(found.entry(i)) }
+  }
+
   var passed = List.filled(seeds.size, false)
-  for i in 0..bench.found.value.size { passed[bench.found.value.tags[i]] = true }
+  for done in 0..found.size {
+    invariant passed.size == seeds.size and every k in 0..seeds.size {
+      passed[k] == any i in 0..done { found.tags[i] == k }
+    }
+
+    passed[found.tags[done]] = true
+  }
+
   passed
 }
 

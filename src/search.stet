@@ -1,7 +1,7 @@
 // A search through a range of seeds, in small steps. It can be stopped after any of them.
 import ./choices { Choices }
 import ./forecast { Demand }
-import ./meaning { are_the_matches, is_match }
+import ./meaning { are_the_wanted, is_match, is_wanted }
 import ./progress { Progress }
 import ./sifter { Batch }
 import ./terrain { Position, Seed }
@@ -14,16 +14,31 @@ pub type Search {
   pub readonly wishes: List<Wish>,
   pub readonly from: Position,
   pub readonly before: Position,
+  // If there's one, only the first match of each layout from there on is wanted.
+  pub readonly since: Position?,
   progress: Progress,
   pub readonly walker: Walker,
-  weeder: Weeder?,  // This is there if only the first match of each layout is wanted.
+  weeder: Weeder?,
   pub readonly returned: ProofOnly<List<Seed>> = proof_only([]),  // By all of its steps so far.
 }
-  // It has returned every match before its position, once each and in order, and nothing else.
-  claim are_the_matches(@returned, @wishes, @from, @progress.position()) and are_rising(@returned)
+  // It has returned every wanted match before its position, once each and in order, and nothing
+  // else.
+  claim are_the_wanted(@returned, @wishes, @since, @from, @progress.position())
+    and are_rising(@returned)
   claim @from <= @progress.position() and @progress.sifted_to <= @before
-  claim are_the_matches(@progress.waiting(), @wishes, @progress.position(), @progress.sifted_to)
+  claim are_the_wanted(
+    @progress.waiting(),
+    @wishes,
+    @since,
+    @progress.position(),
+    @progress.sifted_to,
+  )
   claim @walker.wishes == @wishes
+  claim if @weeder is some(weeding) {
+    weeding.wishes == @wishes and @since == weeding.since and weeding.from == @progress.sifted_to
+  } else {
+    @since is none
+  }
 
 pub spec fn are_rising(seeds: [Seed]) -> Bool {
   every i in 0..seeds.size {
@@ -31,7 +46,6 @@ pub spec fn are_rising(seeds: [Seed]) -> Bool {
   }
 }
 
-// If `since` is given, a match is skipped if an earlier one from there on has its layout.
 pub fn Search.new(
   wishes: [Wish],
   from: Position,
@@ -41,19 +55,20 @@ pub fn Search.new(
 ) -> Search {
   require from <= before
   claim result.wishes == wishes and result.from == from and result.before == before
-  claim result.position() == from and result.returned.is_empty()
+  claim result.since == since and result.position() == from and result.returned.is_empty()
 
   Search {
     wishes,
     from,
     before,
+    since,
     progress: Progress(from),
     walker: Walker(wishes, from, chosen),
     weeder: since.map(first => Weeder(wishes, first, from)),
   }
 }
 
-// Every match before this seed has been returned, and no other has.
+// Every wanted match before this seed has been returned, and no other has.
 pub fn Search.position(self) -> Position { @progress.position() }
 
 pub fn Search.is_finished(self) -> Bool { @position() == @before }
@@ -61,7 +76,10 @@ pub fn Search.is_finished(self) -> Bool { @position() == @before }
 // Returns at most this many of the next matches, or none of them if this step was spent on sifting.
 pub fn Search.step(edit self, most: Size, demand: Demand = Demand {}) -> List<Seed> {
   require not @is_finished()
-  claim @wishes == old @wishes and @from == old @from and @before == old @before
+  claim @wishes == old @wishes
+    and @from == old @from
+    and @before == old @before
+    and @since == old @since
   claim @returned == old @returned + result and result.size <= most
 
   // Every seed that's returned meets all of the wishes when its world is generated normally.
@@ -72,16 +90,16 @@ pub fn Search.step(edit self, most: Size, demand: Demand = Demand {}) -> List<Se
   // A match that's returned is behind the position.
   claim every seed in result { (old self).position() <= seed < @position() }
 
-  // The position never passes a match that isn't returned.
+  // The position never passes a wanted match that isn't returned.
   claim every seed in (old self).position()..@position() {
-    if is_match(@wishes, seed) { result.has(seed) }
+    if is_wanted(@wishes, @since, seed) { result.has(seed) }
   }
 
   if not @progress.waiting().is_empty() {
     seeds = @progress.next_matches(most)
 
     // The new position parts the matches that are returned from those that still wait.
-    proof matches_are_split(old @progress, @progress, seeds, @wishes)
+    proof matches_are_split(old @progress, @progress, seeds, @wishes, @since)
     @returned = proof_only(@returned + seeds)
     return seeds
   }
@@ -97,19 +115,55 @@ pub fn Search.step(edit self, most: Size, demand: Demand = Demand {}) -> List<Se
   []
 }
 
-proof fn matches_are_split(before: Progress, after: Progress, seeds: [Seed], wishes: [Wish]) {
-  require are_the_matches(before.waiting(), wishes, before.position(), before.sifted_to)
+proof fn matches_are_split(
+  before: Progress,
+  after: Progress,
+  seeds: [Seed],
+  wishes: [Wish],
+  since: Position?,
+) {
+  require are_the_wanted(before.waiting(), wishes, since, before.position(), before.sifted_to)
   require before.waiting() == seeds + after.waiting(), after.sifted_to == before.sifted_to
   require every seed in seeds { before.position() <= seed < after.position() }
   claim before.position() <= after.position() and are_rising(seeds)
-  claim are_the_matches(seeds, wishes, before.position(), after.position())
-  claim are_the_matches(after.waiting(), wishes, after.position(), after.sifted_to)
+  claim are_the_wanted(seeds, wishes, since, before.position(), after.position())
+  claim are_the_wanted(after.waiting(), wishes, since, after.position(), after.sifted_to)
+}
+
+// Without a `since`, a search skips no match.
+pub proof fn plain_search_skips_nothing(search: Search) {
+  require search.since is none
+  claim meaning.are_the_matches(search.returned, search.wishes, search.from, search.position())
+}
+
+// Players never get two worlds with one layout,
+pub proof fn no_layout_comes_twice(search: Search, a: Seed, b: Seed) {
+  require search.since is some(since) and since <= search.from
+  require search.returned.has(a), search.returned.has(b), a != b
+  claim u32.wrap(a) != u32.wrap(b)
+}
+
+// and no layout is lost: each match is stood for by itself or a lower seed, with the same sites.
+pub proof fn no_layout_is_lost(search: Search, found: Seed) {
+  require search.since == search.from
+  require search.from <= found < search.position(), is_match(search.wishes, found)
+  decreases found
+  claim any seed in search.returned { seed <= found and u32.wrap(seed) == u32.wrap(found) }
+
+  prove every earlier: Seed {
+    if search.from <= earlier < found and is_match(search.wishes, earlier) {
+      any seed in search.returned { seed <= earlier and u32.wrap(seed) == u32.wrap(earlier) }
+    }
+  } by {
+    no_layout_is_lost(search, earlier)
+  }
 }
 
 // A search that was stopped anywhere, and one from its position, return the seeds of one that ran
 // as far without a stop. Each may have been timed differently, on any machine.
 pub proof fn resuming_gives_one_run(stopped: Search, resumed: Search, unbroken: Search) {
   require stopped.wishes == unbroken.wishes, resumed.wishes == unbroken.wishes
+  require stopped.since == unbroken.since, resumed.since == unbroken.since
   require stopped.from == unbroken.from, resumed.from == stopped.position()
   require resumed.position() == unbroken.position()
   claim stopped.returned + resumed.returned == unbroken.returned
@@ -124,6 +178,7 @@ pub proof fn resuming_gives_one_run(stopped: Search, resumed: Search, unbroken: 
 // The same holds if they return as many seeds as the unbroken one, wherever their positions end up.
 pub proof fn resuming_gives_one_count(stopped: Search, resumed: Search, unbroken: Search) {
   require stopped.wishes == unbroken.wishes, resumed.wishes == unbroken.wishes
+  require stopped.since == unbroken.since, resumed.since == unbroken.since
   require stopped.from == unbroken.from, resumed.from == stopped.position()
   require stopped.returned.size + resumed.returned.size == unbroken.returned.size
   claim stopped.returned + resumed.returned == unbroken.returned
@@ -133,7 +188,7 @@ pub proof fn resuming_gives_one_count(stopped: Search, resumed: Search, unbroken
 }
 
 proof fn first_matches_agree(seeds: [Seed], before: Int, search: Search, count: Int) {
-  require are_rising(seeds), are_the_matches(seeds, search.wishes, search.from, before)
+  require are_rising(seeds), are_the_wanted(seeds, search.wishes, search.since, search.from, before)
   require 0 <= count <= min(seeds.size, search.returned.size)
   decreases count
   claim every i in 0..count { seeds[i] == search.returned[i] }

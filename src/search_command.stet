@@ -63,6 +63,11 @@ pub fn run(wishes: [Wish], options: Options) {
       given == options and printed == ended.returned.size
     }
 
+    // It skips repeated layouts just if it was asked to, from where its range first began.
+    claim before print_summary(ended, _, _, _) {
+      ended.wishes == wishes and ended.from == options.from and ended.since == first_seed(options)
+    }
+
     // It stops at its count, and no sooner unless it has a time limit, a signal or no seeds left.
     claim before print_summary(_, _, printed, _) { options.all or printed <= asked_for(options) }
     claim before print_summary(ended, _, printed, _) {
@@ -88,6 +93,7 @@ pub fn run(wishes: [Wish], options: Options) {
     var signal: unix.SignalKind? = none
     while not search.is_finished() {
       invariant search.from == options.from and (matches == 0 or search.position() > options.from)
+      invariant search.wishes == wishes and search.since == first_seed(options)
       invariant matches == search.returned.size and (options.all or matches <= asked_for(options))
       invariant signal is none and every SignalQueue.next(_, _) returned found { found is none }
 
@@ -118,6 +124,17 @@ pub fn run(wishes: [Wish], options: Options) {
 
 // How many matches a search without `--all` is for.
 spec fn asked_for(options: Options) -> Int { options.matches else 3 }
+
+// Where the range that was asked for begins, if the search is for distinct layouts.
+spec fn first_seed(options: Options) -> Position? {
+  if not options.distinct {
+    none
+  } else if options.since is some(since) {
+    since
+  } else {
+    options.from
+  }
+}
 
 fn Options.count(self) -> Int {
   if @all { seed_count } else { @matches else default_matches }
@@ -151,6 +168,7 @@ fn print_summary(
   claim before resume_command(_, resumed, position) {
     position == search.position()
       and resumed.all == options.all
+      and first_seed(resumed) == first_seed(options)
       and if not options.all and 0 <= matches < asked_for(options) {
         matches + asked_for(resumed) == asked_for(options)
       }

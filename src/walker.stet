@@ -119,9 +119,13 @@ pub fn Walker.verdicts(self, seeds: [Seed], edit bench: Bench) -> List<Bool> {
   claim are_verdicts(result, @wishes, seeds)
 
   var passed = @sifter.verdicts(seeds, edit bench)
-  for check in @checks {
-    for i, seed in seeds {
-      if passed[i] { passed[i] = is_met_by(check.wished, seed) }
+  for i, seed in seeds {
+    invariant passed.size == seeds.size and every k in 0..seeds.size {
+      passed[k] == is_match(if k < i { @wishes } else { @sifter.wishes }, seeds[k])
+    }
+
+    if passed[i] {
+      passed[i] = @checks.all(check => is_met_by(check.wished, seed))
     }
   }
 

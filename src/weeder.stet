@@ -8,7 +8,7 @@ import cores
 import ./candidates
 import ./crew { Crew }
 import ./forecast { Demand }
-import ./meaning { is_match }
+import ./meaning { are_the_wanted, is_match, share_layout }
 import ./plan { Bench }
 import ./sifter { Batch, longest_batch }
 import ./terrain { Position, Seed }
@@ -27,14 +27,39 @@ pub type Weeder {
   matches: Size = 0,  // How many the walker has found in all.
   crew: Crew<Bench>,
 }
+  claim @from <= @end and every seed: Seed {
+    @left.has(seed)
+      == (@from <= seed < @end
+        and is_match(@wishes, seed)
+        and has_no_twin(@wishes, @since, seed, 1, @laps_done))
+  }
+
+// No twin matches that's first..=last laps back from the seed, and not before `since`.
+spec fn has_no_twin(wishes: [Wish], since: Int, seed: Seed, first: Int, last: Int) -> Bool {
+  every twin: Seed {
+    if twin >= since
+        and share_layout(twin, seed)
+        and seed - last * lap_size <= twin <= seed - first * lap_size {
+      not is_match(wishes, twin)
+    }
+  }
+}
 
 pub fn Weeder.new(wishes: [Wish], since: Position, from: Position) -> Weeder {
+  claim result.wishes == wishes and result.since == since and result.from == from
+
   Weeder { wishes, since, from, end: from, crew: Crew(cores.count()) }
 }
 
 // Searches on from `@from`, as `Walker.sift` does, for the first match of each layout. The batch is
 // empty if the time went on twins, and there are more to check.
 pub fn Weeder.sift(edit self, edit walker: Walker, before: Position, demand: Demand) -> Batch {
+  require @from < before, @end <= before
+  proved require walker.wishes == @wishes
+  claim @wishes == old @wishes and @since == old @since and walker.wishes == @wishes
+  claim old @from <= result.end <= before and @from == result.end
+  claim are_the_wanted(result.seeds, @wishes, @since, old @from, result.end)
+
   if @from == @end {
     // Nearly all may be dropped, so a search that's one short of its count needs large batches too.
     wanted = Demand { ..demand, matches: max(demand.matches, @matches) }
@@ -54,6 +79,8 @@ pub fn Weeder.sift(edit self, edit walker: Walker, before: Position, demand: Dem
 
 // Checks the twins in some more laps. Their walks can be slow, so a batch begins with one lap.
 fn Weeder.look_back(edit self, walker: Walker) {
+  proved require walker.wishes == @wishes
+
   laps = Laps { since: @since, first: @laps_done + 1, last: @laps_done + @laps_at_once }
   began = Clock.monotonic()
   @left = weed_on_all_cores(edit @crew, walker, @wishes, laps, @left)
@@ -72,6 +99,15 @@ data Laps { since: Position, first: Size, last: Size }
 
 // What a core found. A proof can't follow it back from that core, so it says what it's for.
 type Piece { wishes: List<Wish>, laps: Laps, tried: List<Seed>, kept: List<Seed> }
+  claim are_kept(@kept, @wishes, @laps, @tried)
+
+// They're just those of the tried seeds that have no matching twin in these laps.
+spec fn are_kept(kept: [Seed], wishes: [Wish], laps: Laps, tried: [Seed]) -> Bool {
+  every seed: Seed {
+    kept.has(seed)
+      == (tried.has(seed) and has_no_twin(wishes, laps.since, seed, laps.first, laps.last))
+  }
+}
 
 fn Piece.new(
   walker: Walker,
@@ -80,9 +116,26 @@ fn Piece.new(
   tried: [Seed],
   edit bench: Bench,
 ) -> Piece {
+  proved require walker.wishes == wishes
+
   var kept = List<Seed>(), left = copy tried
   for lap in laps.first..laps.last + 1 {
+    invariant every seed: Seed {
+      (kept.has(seed) or left.has(seed))
+        == (tried.has(seed) and has_no_twin(wishes, laps.since, seed, laps.first, lap - 1))
+    }
+
+    invariant every seed in kept { seed - lap * lap_size < laps.since }
+
     back = lap * lap_size
+    prove every seed: Seed {
+      has_no_twin(wishes, laps.since, seed, laps.first, lap)
+        == (has_no_twin(wishes, laps.since, seed, laps.first, lap - 1)
+          and (seed - back < laps.since or not is_match(wishes, seed - back)))
+    } by {
+      one_more_lap(wishes, laps.since, seed, laps.first, lap)
+    }
+
     kept.extend(left.filter(seed => seed - back < laps.since))
     left.retain(seed => seed - back >= laps.since)
     if left.is_empty() { break }
@@ -90,6 +143,10 @@ fn Piece.new(
     has_matched = walker.verdicts(left.map(seed => Seed(seed - back)), edit bench)
     var unmatched = List<Seed>()
     for i, seed in left {
+      invariant every other: Seed {
+        unmatched.has(other) == (left[..i].has(other) and not is_match(wishes, other - back))
+      }
+
       if not has_matched[i] { unmatched.push(seed) }
     }
 
@@ -97,6 +154,17 @@ fn Piece.new(
   }
 
   Piece { wishes, laps, tried, kept: kept + left }
+}
+
+proof fn one_more_lap(wishes: [Wish], since: Position, seed: Seed, first: Int, lap: Int) {
+  require 0 <= first <= lap
+
+  spec twin = seed - lap * lap_size
+  claim has_no_twin(wishes, since, seed, first, lap)
+    == (has_no_twin(wishes, since, seed, first, lap - 1)
+      and (twin < since or not is_match(wishes, twin)))
+
+  prove twin < since or share_layout(twin, seed)
 }
 
 // Returns the seeds that have no matching twin in these laps. Rising seeds stay in order.
@@ -107,6 +175,9 @@ fn weed_on_all_cores(
   laps: Laps,
   seeds: [Seed],
 ) -> List<Seed> {
+  proved require walker.wishes == wishes
+  claim are_kept(result, wishes, laps, seeds)
+
   size = seeds.size.ceil_div(crew.size).clamp(1, candidates.capacity)
   pieces = crew.map(
     seeds.size.ceil_div(size),
@@ -118,6 +189,8 @@ fn weed_on_all_cores(
 
   var tried = List<Seed>(), kept = List<Seed>()
   for piece in pieces {
+    invariant are_kept(kept, wishes, laps, tried)
+
     if piece.wishes != wishes or piece.laps != laps { panic("the pieces are for these twins") }
     tried.extend(piece.tried)
     kept.extend(piece.kept)
