@@ -227,26 +227,17 @@ pub fn verdicts(checks: Plan, seeds: [Seed], edit bench: Bench) -> List<Bool> {
   spec filled = bench.found.value
   bench.run(checks, 0, checks.checks.size)
   found = bench.found.value
+
+  // The tags that are left are the places of the matches.
   prove every k in 0..seeds.size {
     is_match(checks.wishes, seeds[k]) == any i in 0..found.size { found.tags[i] == k }
   } by {
     meaning.matches_by_sites(checks.wishes, seeds[k])
-    plan.passing_all_meets_all(checks, meaning.origin_of(seeds[k]))
-    spec entry = Entry { origin: meaning.origin_of(seeds[k]), tag: u16(k) }
-    prove filled.entry(k) == entry
-    prove is_match(checks.wishes, seeds[k]) == found.has(entry)
     prove every i in 0..found.size { filled.has(found.entry(i)) }
   }
 
   var passed = List.filled(seeds.size, false)
-  for done in 0..found.size {
-    invariant passed.size == seeds.size and every k in 0..seeds.size {
-      passed[k] == any i in 0..done { found.tags[i] == k }
-    }
-
-    passed[found.tags[done]] = true
-  }
-
+  for i in 0..found.size { passed[found.tags[i]] = true }
   passed
 }
 

@@ -128,14 +128,6 @@ fn Piece.new(
     invariant every seed in kept { seed - lap * lap_size < laps.since }
 
     back = lap * lap_size
-    prove every seed: Seed {
-      has_no_twin(wishes, laps.since, seed, laps.first, lap)
-        == (has_no_twin(wishes, laps.since, seed, laps.first, lap - 1)
-          and (seed - back < laps.since or not is_match(wishes, seed - back)))
-    } by {
-      one_more_lap(wishes, laps.since, seed, laps.first, lap)
-    }
-
     kept.extend(left.filter(seed => seed - back < laps.since))
     left.retain(seed => seed - back >= laps.since)
     if left.is_empty() { break }
@@ -154,17 +146,6 @@ fn Piece.new(
   }
 
   Piece { wishes, laps, tried, kept: kept + left }
-}
-
-proof fn one_more_lap(wishes: [Wish], since: Position, seed: Seed, first: Int, lap: Int) {
-  require 0 <= first <= lap
-
-  spec twin = seed - lap * lap_size
-  claim has_no_twin(wishes, since, seed, first, lap)
-    == (has_no_twin(wishes, since, seed, first, lap - 1)
-      and (twin < since or not is_match(wishes, twin)))
-
-  prove twin < since or share_layout(twin, seed)
 }
 
 // Returns the seeds that have no matching twin in these laps. Rising seeds stay in order.
