@@ -53,7 +53,7 @@ pub fn Search.new(
   chosen: Choices = Choices {},
   since: Position? = none,
 ) -> Search {
-  require from <= before
+  require (since else from) <= from <= before
   claim result.wishes == wishes and result.from == from and result.before == before
   claim result.since == since and result.position() == from and result.returned.is_empty()
 

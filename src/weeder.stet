@@ -1,14 +1,14 @@
 // Drops each of a walker's matches that repeats the layout of an earlier one.
 //
-// Seeds that share a layout are twins, and are whole laps apart. Nothing is remembered about
-// layouts, of which billions may match. Each match's twins are checked again instead, a lap back at
-// a time, so a resumed search needs only to know where the range began. Looking back ends at the
-// first twin that matches, so a search checks each seed as a twin once at most.
+// Seeds that share a layout are twins, and are whole laps apart. Billions of layouts may match,
+// and a resumed search knows only where its range began. So a match's twins are checked again, a
+// lap back at a time. That ends at the first twin that matches, so a search checks each seed as a
+// twin once at most. While few layouts have matched, remembering them saves most of that work.
 import cores
 import ./candidates
 import ./crew { Crew }
 import ./forecast { Demand }
-import ./meaning { are_the_wanted, is_match, share_layout }
+import ./meaning { are_the_wanted, is_match, is_wanted, share_layout }
 import ./plan { Bench }
 import ./sifter { Batch, longest_batch }
 import ./terrain { Position, Seed }
@@ -16,23 +16,37 @@ import ./walker { Walker }
 import ./window { lap_size }
 import ./wish { Wish }
 
+// This bounds the memory. Once this many layouts have matched, a search only looks back.
+const most_remembered = 1 << 18
+
 pub type Weeder {
   pub readonly wishes: List<Wish>,
   pub readonly since: Position,  // The seeds before this use up no layout.
   pub readonly from: Position,   // The batch that's being weeded begins here,
   end: Position,                 // and ends here.
-  left: List<Seed> = [],         // Its matches that have no matching twin
-  laps_done: Size = 0,           // within this many laps.
+  left: List<Seed> = [],         // Its matches that aren't yet known to be repeats.
+  laps_done: Size = 0,           // Their twins have been checked for this many laps back.
   laps_at_once: Size = 1,
-  matches: Size = 0,  // How many the walker has found in all.
+  matches: Size = 0,              // How many the walker has found in all.
+  known: Map<u32, Seed> = Map(),  // A match for each of the first layouts that it found.
   crew: Crew<Bench>,
 }
-  claim @from <= @end and every seed: Seed {
-    @left.has(seed)
-      == (@from <= seed < @end
-        and is_match(@wishes, seed)
-        and has_no_twin(@wishes, @since, seed, 1, @laps_done))
+  claim are_matches_since(@known, @wishes, @since)
+  claim @since <= @from <= @end
+  claim every seed in @left {
+    @from <= seed < @end
+      and is_match(@wishes, seed)
+      and has_no_twin(@wishes, @since, seed, 1, @laps_done)
   }
+  claim every seed in @from..@end {
+    if is_wanted(@wishes, @since, seed) { @left.has(seed) }
+  }
+
+spec fn are_matches_since(known: Map<u32, Seed>, wishes: [Wish], since: Position) -> Bool {
+  every layout, seed in known {
+    u32.wrap(seed) == layout and seed >= since and is_match(wishes, seed)
+  }
+}
 
 // No twin matches that's first..=last laps back from the seed, and not before `since`.
 spec fn has_no_twin(wishes: [Wish], since: Int, seed: Seed, first: Int, last: Int) -> Bool {
@@ -46,6 +60,7 @@ spec fn has_no_twin(wishes: [Wish], since: Int, seed: Seed, first: Int, last: In
 }
 
 pub fn Weeder.new(wishes: [Wish], since: Position, from: Position) -> Weeder {
+  require since <= from
   claim result.wishes == wishes and result.since == since and result.from == from
 
   Weeder { wishes, since, from, end: from, crew: Crew(cores.count()) }
@@ -65,7 +80,8 @@ pub fn Weeder.sift(edit self, edit walker: Walker, before: Position, demand: Dem
     wanted = Demand { ..demand, matches: max(demand.matches, @matches) }
     Batch { seeds, end } = walker.sift(@from, before, wanted)
     @matches += seeds.size
-    (@left, @end, @laps_done, @laps_at_once) = (seeds, end, 0, 1)
+    left = if @known.size < most_remembered { remember(edit @known, seeds) } else { seeds }
+    (@left, @end, @laps_done, @laps_at_once) = (left, end, 0, 1)
   } else {
     @look_back(walker)
   }
@@ -75,6 +91,25 @@ pub fn Weeder.sift(edit self, edit walker: Walker, before: Position, demand: Dem
 
   @from = @end
   Batch { seeds: @left.take(), end: @end }
+}
+
+// Adds the matches whose layouts are new, and returns those that no earlier one is known for.
+fn remember(edit known: Map<u32, Seed>, matches: [Seed]) -> List<Seed> {
+  claim every layout, seed in known {
+    (old known).get(layout) == seed or matches.has(seed) and u32.wrap(seed) == layout
+  }
+
+  claim every seed in result { matches.has(seed) }
+  claim every seed in matches {
+    result.has(seed) or known.get(u32.wrap(seed)) is some(twin) and twin < seed
+  }
+
+  var left = List<Seed>()
+  for seed in matches {
+    if known.get_or_insert(u32.wrap(seed), seed) >= seed { left.push(seed) }
+  }
+
+  left
 }
 
 // Checks the twins in some more laps. Their walks can be slow, so a batch begins with one lap.

@@ -64,3 +64,9 @@ test "it looks back further at once while that's quick, and one lap while it's s
 
   expect done == [0, 1, 3, 7, 15, 19, 21, 22, 23] and weeder.from == seed + 1
 }
+
+test "a match whose layout is remembered is dropped at once" {
+  var known = Map<u32, Seed>()
+  expect remember(edit known, [5, 9, lap_size + 5]) == [5, 9]
+  expect remember(edit known, [lap_size + 9, lap_size + 10, 7 * lap_size + 10]) == [lap_size + 10]
+}

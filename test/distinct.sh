@@ -91,6 +91,12 @@ wait "$searching" || code=$?
 [ "$code" = 143 ]
 resume_to_end
 
+# This wish has more layouts than a search remembers.
+loose='a ruin with 2 other ruins within 12 and a spring within 12'
+weed_by_hand --before 15000000000 "$loose"
+[ "$(wc -l < whole)" -gt 400000 ]
+seedsift search --distinct --all --brief --before 15000000000 "$loose" | cmp whole -
+
 # These ranges begin in the middle of a lap, and end at the last seed. Their searches stop for a
 # count, or for time.
 weed_by_hand --from 281000000000000 "$walked"
