@@ -35,6 +35,6 @@
 - `--for` doesn't stop a search until its position has moved, so resuming always gets further.
 - A long search prints its matches a window of seeds at a time, so they come in bursts, usually within 2 s of each other. Stopping in the middle of a window leaves the position at that window's start. Windows are sized to end within `--for`, so a very short limit can make a search much slower. One that turns out too slow to end in time is given up for a smaller one, or a scan.
 - `--explain` says `low bits: 32` if the search used the sieve, with the counts for its last window, and 0 if it didn't. A wish about the start is listed as its separate parts.
-- `--explain` lists each wish's walks last, on one line, if any seed got as far as them. Their cost and rejections are for all of those seeds. The lines above take a clause on foot as if it went straight.
+- `--explain` lists each wish's walks last, on one line, if any seed got as far as them. Their cost and rejections are for all of those seeds. The lines above take a clause on foot as if it went straight. No line counts the twins that `--distinct` checks again.
 - If output is lost, no position is printed, since seeds before it may not have arrived. A position that can't be written is lost output too, unless a signal is ending the search. A closed pipe ends the program quietly, with 141.
 - A seed counts as printed once it's written. Ctrl-C also ends the rest of a pipeline, so `| grep … > file` may lose seeds that are before the position. To resume safely, write straight to a file.

@@ -20,12 +20,19 @@ A village and a tower that you can walk to from the start:
 
     seedsift search 'the start with a village within 40 on foot and a tower within 40 on foot avoiding peaks'
 
+Seeds that share their low 32 bits have the same sites, or *layout*, on different terrain. This prints only the lowest match of each layout, which is 38 of the 164 matches:
+
+    seedsift search --distinct --all --brief --before 100000000000 \
+      'the start with a ruin within 1 and a spring within 1 and a village within 1'
+
 One seed's whole world, and then where it meets a wish:
 
     seedsift show 2806
     seedsift show 2806 'the start with 3 ruins within 12'
 
 Seeds come in rising order. A search stops after `--matches N` (3, unless you say `--all`), after `--for TIME`, or at Ctrl-C. It then prints, on standard error, the command that resumes it. If it was stopped short of its count, that command asks for just the matches that are missing, and after a full count it fetches as many again. The position in that command is just `--from SEED`, so after a crash or a full disk, resume from the last seed that was printed, plus one. First delete the last line if it has no newline, since it may be only the start of a seed.
+
+With `--distinct`, only a seed in your range that meets all of the wishes, walks included, uses up its layout. A skipped match is among the seeds searched, but doesn't count as a match. The command that resumes such a search also has `--since SEED`, which is where the range first began, so that the layouts from before the stop stay used up. To resume one by hand, give its first `--from`, or 0, as `--since`. Without that it's a new range, and layouts may come again.
 
 The exit code is 0 even if a search finds nothing. It's 1 if `show` is given a wish that isn't met, 2 for a mistake in the command or a search for a contradiction, and 3 if output was lost.
 
@@ -73,6 +80,7 @@ Any other wish that no world can meet is still searched, and finds nothing. That
 5. If low bits reject too little, or only a few matches are wanted, a *scan* checks every seed instead. Timings decide which (src/scan.stet, src/forecast.stet, src/sifter.stet).
 6. The checks run on every core, on 32 seeds at a time, and the seeds that pass one are packed together for the next. They're timed on a sample, and the one that spends least on each rejection goes first (src/candidates.stet, src/exact.stet, src/census.stet, src/plan.stet).
 7. Walks come last. The steps above take a wanted clause on foot as if it went straight, and leave out a `no` clause on foot. The seeds that pass are then walked in order, on every core, in batches of about 50 ms (src/walker.stet). A walk is found by a flood with a bit for each tile, which works out terrain only where it arrives (src/flood.stet).
+8. With `--distinct`, a match's *twins*, the earlier seeds in the range with its layout, go through the checks again, nearest first, until one matches or none is left. So memory stays bounded, and resuming doesn't search the earlier seeds all over again. Until a search has met 2^18 layouts it also remembers them, and drops their repeats at once (src/weeder.stet).
 
 Terrain depends on all 48 bits, so low bits can't help with `on` or `no`. These times are from four shared cores with AVX-512, and vary by a third with the machine's load. Without AVX-512 the first four take two to six times as long. All but the fourth are with `--all --brief`:
 
@@ -86,19 +94,23 @@ Terrain depends on all 48 bits, so low bits can't help with `on` or `no`. These 
 | `a ruin with 2 ruins within 30 and a spring within 10 and no lair within 200` | 10 billion | 4 s | 7 MB |
 | `the start with no lair within 127` | 1 billion | 2 s | 4 MB |
 | The first wish, with both clauses `on foot` | 10 billion, with 104,540 | 0.1 s | 7 MB |
+| The first wish, with `--distinct` | 100 billion, with 89,685 | 0.05 s | 11 MB |
 
 A seed's walks take from a few microseconds, if they're short, to a millisecond for a clause of 255 steps that's tried from every landmark. So a wish that only its walks make rare, such as `a ruin with no lair within 255 on foot`, covers thousands or millions of seeds a second, and not billions. A search can't stop in the middle of a seed, so thousands of such long clauses in one command can delay a stop by seconds, or more.
+
+`--distinct` usually adds little time, and up to 25 MB. A search takes about twice as long if it has more than 2^18 layouts and skips most of its matches. One that's resumed far into its range may take four times as long, if a match has thousands of twins to check. A signal is noticed while twins are checked. So is `--for`, once the position has moved, so a search that's resumed right at a match first finishes with that one's twins.
 
 A window's matches wait in memory, so a long search with many millions of them takes more, such as 50 MB.
 
 ## What's proved, and what's tested
 ### Proved
-These hold for any wishes, on foot or not, and any range, whichever way the search goes: by scan or sweep, in windows of any size, with either exact test, and with the checks in any order. The claims to read are in src/search.stet, src/search_command.stet and src/main.stet, the meaning of a wish is at the end of src/wish.stet, and that of a walk is in src/walk.stet. The longer lemmas are in src/proofs/.
+These hold for any wishes, on foot or not, and any range, with or without `--distinct`, whichever way the search goes: by scan or sweep, in windows of any size, with either exact test, and with the checks in any order. The claims to read are in src/search.stet, src/search_command.stet and src/main.stet, the meaning of a wish is at the end of src/wish.stet, that of a walk is in src/walk.stet, and that of a layout's first match is in src/meaning.stet. The longer lemmas are in src/proofs/.
 
 - **Every reported seed meets the wishes.** Each seed that a search finds meets every wish in the world that `world.generate` makes, in the sense of "Worlds and wishes". This is proved of the vector code that runs, and doesn't rest on checking the seed again.
-- **Early rejection loses no match.** A search has returned every match from its first seed up to its position. That covers the sites' draws, the wheels, the tables and both steps of the sieve, the anchors that the sieve lists for each wish, counting neighbors, the vector terrain, both exact tests, sifting a wish on foot as a straight one, and a wish that's dismissed as impossible.
+- **Early rejection loses no match.** A search has returned every match from its first seed up to its position, apart from those that `--distinct` is meant to skip. That covers the sites' draws, the wheels, the tables and both steps of the sieve, the anchors that the sieve lists for each wish, counting neighbors, the vector terrain, both exact tests, sifting a wish on foot as a straight one, and a wish that's dismissed as impossible.
 - **Walks are counted exactly, and their lengths are the shortest.** A clause on foot counts a landmark just when some route of neighboring tiles, none of them barred, joins the two in that few steps. The length that's found for a landmark is that of the shortest walk, by the first clause on foot that counts it. Printing it is only tested.
-- **Resuming gives the seeds of one run.** The seeds come once each, in rising order, and none is at or past the position. So a stopped search and one from its position return just what an unbroken one does, however each was timed.
+- **`--distinct` gives the lowest match of each layout, and no other seed.** A match is returned just when no earlier one in the range has its low 32 bits, where the range begins at `--since` or else at `--from`. So no layout comes twice, and none that matches is lost. Without `--distinct`, nothing is skipped.
+- **Resuming gives the seeds of one run.** The seeds come once each, in rising order, and none is at or past the position. So a stopped search and one from its position return just what an unbroken one does, however each was timed. With `--distinct`, that's if the resumed search has the same start for its range. Writing that start as `--since` is only tested.
 - **Resuming keeps the count.** A search never prints more than its count, and only stops short of it if it has a time limit, a signal or no seeds left. It's then set to resume at its position, for just the missing matches, and the two together give the seeds of one run for that count. Putting that in the words of a command is only tested.
 - **Just the three contradictions are refused.** `search` refuses wishes as a contradiction exactly when "Worlds and wishes" says that it does, before it searches anything, and never if some world meets them. Which wishes and parts it then names is only tested.
 - **Bare seeds are written as they were found.** The command prints the seeds of each step, in decimal and one on each line, before it gives a position. If a write of them fails, it gives none.
@@ -118,12 +130,14 @@ A match with a map is also checked against its wishes again as it's printed.
 
 ### Only tested
 - **That a search ends.** The proofs are about what it has returned so far. They don't say that it never panics, or that the sieve rejects anything, or how fast it is. slow/time_limit.sh checks that little of a time limit is wasted.
-- **The command line.** That covers reading wishes from words, passing on the options, stopping in time for a limit or a signal, exit codes, the counts in `--explain`, and wording the command that resumes a search, with its position and count. Resuming is tried on ten billion seeds, with a real signal, and with random counts and stops.
+- **The command line.** That covers reading wishes from words, passing on the options, stopping in time for a limit or a signal, exit codes, the counts in `--explain`, and wording the command that resumes a search, with its position, count and `--since`. Resuming is tried on ten billion seeds, with a real signal, and with random counts and stops.
 - **Maps,** and the text beside them: the seed, the landmarks and walks that are listed, that the first landmark to meet a wish is chosen, and that each match gets one.
 - **That worlds never change.** A test pins five of them.
 
 The tests compare the search with a plain one, which generates every world normally: on wishes that a seed only just meets or misses, on single prefixes and families, and on the first 2^26 seeds. The first four searches above are compared with what an earlier, differently built version printed. Two of them are cut short in test/large.sh, and run in full by slow/organizer.sh.
 
 Walks are also compared with a plain search, a tile at a time. test/on_foot.sh checks that a tight wish on foot covers ten billion seeds in time, and that a limit or a signal stops walks of 255 steps within a second.
+
+`--distinct` is compared with a plain search of each match's twins. test/distinct.sh compares it with weeding the output of a search without it, on up to all 2^48 seeds, and after stops for a count, a time limit and a signal.
 
 Timings choose a search's path, so testing/paths.stet forces each in turn (src/choices.stet): scan and sweep, both exact tests, and several sizes of whole window, with more wishes and clauses than the sieve holds. It compares them with the plain search on a million seeds at a time. Larger windows are compared with a scan, and one of 65 times 2^32 seeds with smaller windows. test/paths.sh runs it, and test/no_avx512.sh runs part of it on a build without AVX-512. slow/no_avx512.sh runs all of it, and the scripts that try the program itself, on such a build.
