@@ -98,7 +98,7 @@ Terrain depends on all 48 bits, so low bits can't help with `on` or `no`. These 
 
 A seed's walks take from a few microseconds, if they're short, to a millisecond for a clause of 255 steps that's tried from every landmark. So a wish that only its walks make rare, such as `a ruin with no lair within 255 on foot`, covers thousands or millions of seeds a second, and not billions. A search can't stop in the middle of a seed, so thousands of such long clauses in one command can delay a stop by seconds, or more.
 
-`--distinct` usually adds little time, and up to 25 MB. A search takes about twice as long if it has more than 2^18 layouts and skips most of its matches. One that's resumed far into its range may take four times as long, if a match has thousands of twins to check. A signal is noticed while twins are checked. So is `--for`, once the position has moved, so a search that's resumed right at a match first finishes with that one's twins.
+`--distinct` usually adds little time, and up to 25 MB. A search takes about twice as long if it has more than 2^18 layouts and skips most of its matches. One that's resumed far into its range may take three or four times as long, if each match has many twins to check. A signal is noticed while twins are checked. So is `--for`, once the position has moved, so a search that's resumed right at a match first finishes with that one's twins.
 
 A window's matches wait in memory, so a long search with many millions of them takes more, such as 50 MB.
 
