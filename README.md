@@ -104,19 +104,24 @@ A window's matches wait in memory, so a long search with many millions of them t
 
 ## What's proved, and what's tested
 ### Proved
-These hold for any wishes, on foot or not, and any range, with or without `--distinct`, whichever way the search goes: by scan or sweep, in windows of any size, with either exact test, and with the checks in any order. The claims to read are in src/search.stet, src/search_command.stet and src/main.stet, the meaning of a wish is at the end of src/wish.stet, that of a walk is in src/walk.stet, and that of a layout's first match is in src/meaning.stet. The longer lemmas are in src/proofs/.
+These hold for any wishes and any range, with or without walks or `--distinct`, and whichever way timings send the search.
 
-- **Every reported seed meets the wishes.** Each seed that a search finds meets every wish in the world that `world.generate` makes, in the sense of "Worlds and wishes". This is proved of the vector code that runs, and doesn't rest on checking the seed again.
-- **Early rejection loses no match.** A search has returned every match from its first seed up to its position, apart from those that `--distinct` is meant to skip. That covers the sites' draws, the wheels, the tables and both steps of the sieve, the anchors that the sieve lists for each wish, counting neighbors, the vector terrain, both exact tests, sifting a wish on foot as a straight one, and a wish that's dismissed as impossible.
-- **Walks are counted exactly, and their lengths are the shortest.** A clause on foot counts a landmark just when some route of neighboring tiles, none of them barred, joins the two in that few steps. The length that's found for a landmark is that of the shortest walk, by the first clause on foot that counts it. Printing it is only tested.
-- **`--distinct` gives the lowest match of each layout, and no other seed.** A match is returned just when no earlier one in the range has its low 32 bits, where the range begins at `--since` or else at `--from`. So no layout comes twice, and none that matches is lost. Without `--distinct`, nothing is skipped.
-- **Resuming gives the seeds of one run.** The seeds come once each, in rising order, and none is at or past the position. So a stopped search and one from its position return just what an unbroken one does, however each was timed. With `--distinct`, that's if the resumed search has the same start for its range. Writing that start as `--since` is only tested.
-- **Resuming keeps the count.** A search never prints more than its count, and only stops short of it if it has a time limit, a signal or no seeds left. It's then set to resume at its position, for just the missing matches, and the two together give the seeds of one run for that count. Putting that in the words of a command is only tested.
-- **Just the three contradictions are refused.** `search` refuses wishes as a contradiction exactly when "Worlds and wishes" says that it does, before it searches anything, and never if some world meets them. Which wishes and parts it then names is only tested.
-- **Bare seeds are written as they were found.** The command prints the seeds of each step, in decimal and one on each line, before it gives a position. If a write of them fails, it gives none.
-- **A stopped search has got further.** Unless a signal stopped it or its range is finished, its position is past where it began.
-- **A signal isn't overlooked.** A search only ends normally if it looks for a signal after printing its position, and has found none.
-- **`show` judges wishes rightly.** Its test of whether a world meets a wish means what "Worlds and wishes" says. A search uses the same test for a match with a map, on a world that's proved to be the normal one. What's then printed is only tested.
+They're about the search itself. What comes before and after it is only tested: reading your wishes and options, printing listings and maps, the exit code, and wording the command that resumes a search.
+
+- **Every seed that's found meets the wishes.** It meets them all in its normally generated world, in the sense of "Worlds and wishes". This is proved of the fast code that runs, and doesn't rest on checking the seed again.
+- **Early rejection loses no match.** A search has found every match from its first seed up to its position, apart from those that `--distinct` is meant to skip. That covers every shortcut in "How it's fast", and a wish that's dismissed as impossible.
+- **Walks are counted exactly, and their lengths are the shortest.** A clause on foot counts a landmark just when a walk of that few steps joins the two. The length that's found for it is the shortest that the first such clause allows.
+- **`--distinct` gives the lowest match of each layout, and no other seed.** It keeps a match just when no earlier one in the range has its low 32 bits. The range begins at `--since`, or else at `--from`. Without `--distinct`, nothing is skipped.
+- **Resuming gives the seeds of one run.** A stopped search and one from its position together find just what an unbroken one does, once each and in rising order. The second needs the same wishes and, with `--distinct`, the same start for its range.
+- **Resuming keeps the count.** A search never prints more than its count. If it stops short, it's set to resume at its position for just the missing matches, and the two together give the seeds of one run for that count.
+- **A search for a count doesn't give up early,** unless it has a time limit, gets a signal or runs out of seeds. It's only tested that a search uses all of its time, that its seeds run out just at `--before`, and that `--all` goes on that far.
+- **A stopped search has got further.** Its position is past where it began, unless a signal stopped it or its range was empty.
+- **Just the three contradictions are refused.** `search` refuses those in "Worlds and wishes" before it searches anything. It never calls wishes a contradiction if some world meets them. Which parts it quotes is only tested.
+- **`--brief` prints just the seeds that were found.** They're all written, in decimal and one on each line, before a position is given. If writing them fails, no position is given.
+- **A signal isn't overlooked.** A search only ends normally if no signal had come by the time that it printed its position.
+- **The test that `show` uses judges wishes rightly.** It says that a world meets a wish just when "Worlds and wishes" does. A match's listing comes from the same test, on the normally generated world.
+
+The claims to read are in src/search.stet, src/search_command.stet and src/main.stet. A wish's meaning is at the end of src/wish.stet, a walk's is in src/walk.stet, and that of a layout's first match is in src/meaning.stet. The longer lemmas are in src/proofs/.
 
 The proofs take the compiler and the claims of Stet's libraries as given.
 
@@ -130,7 +135,7 @@ A match with a map is also checked against its wishes again as it's printed.
 
 ### Only tested
 - **That a search ends.** The proofs are about what it has returned so far. They don't say that it never panics, or that the sieve rejects anything, or how fast it is. slow/time_limit.sh checks that little of a time limit is wasted.
-- **The command line.** That covers reading wishes from words, passing on the options, stopping in time for a limit or a signal, exit codes, the counts in `--explain`, and wording the command that resumes a search, with its position, count and `--since`. Resuming is tried on ten billion seeds, with a real signal, and with random counts and stops.
+- **The command line.** That covers reading wishes from words, passing on the options, stopping in time for a limit or a signal, exit codes, the counts in `--explain`, and wording the command that resumes a search, with its wishes, position, count, `--before` and `--since`. Resuming is tried on ten billion seeds, with a real signal, and with random counts and stops.
 - **Maps,** and the text beside them: the seed, the landmarks and walks that are listed, that the first landmark to meet a wish is chosen, and that each match gets one.
 - **That worlds never change.** A test pins five of them.
 
