@@ -1,16 +1,18 @@
 // Compares the times of searches that should take about as long as each other. That needs a real
 // clock and real cores, so test/speeds.sh builds this with optimization.
 import error
+import random { Rng }
 import /src/digits
 import /src/search { Search }
-import /src/terrain { Position }
+import /src/terrain { Position, Seed, seed_count }
 import /src/wording
+import /src/world { drawn_kinds }
 
 // The promise is about twice. The rest is for a busy machine, and for a search to find its feet.
 const most_times = 3
 const slack = 500ms
 
-type Runner { name: Text, search: Search, time: Duration = 0s }
+type Runner { name: Text, search: Search, seeds: List<Seed> = [], time: Duration = 0s }
 
 fn Runner.new(texts: [Text], from: Position, before: Position, since: Position? = none) -> Runner {
   wishes = texts.map(text => wording.parse(text) catch _ { panic("it's a wish") })
@@ -24,14 +26,23 @@ fn Runner.new(texts: [Text], from: Position, before: Position, since: Position? 
 // Does what a step of `search --all --brief` does, short of writing the text.
 fn Runner.step(edit self) {
   began = Clock.monotonic()
-  _ = digits.lines(@search.step(1 << 13))
+  seeds = @search.step(1 << 13)
+  _ = digits.lines(seeds)
   @time += Clock.monotonic() - began
+  @seeds.append(seeds)
+}
+
+// Returns where a search from the first seed gets to in about this long.
+fn reach(texts: [Text], time: Duration) -> Position {
+  var runner = Runner(texts, 0, seed_count)
+  while runner.time < time or runner.search.position() == 0 { runner.step() }
+  runner.search.position()
 }
 
 // Fails if a search takes far longer than the quickest. They take turns, so that the machine's load
-// slows them all alike.
-fn race(take runners: List<Runner>) {
-  var quickest: Duration? = none
+// slows them all alike. Returns the seeds that each found.
+fn race(take runners: List<Runner>) -> ignorable List<List<Seed>> {
+  var quickest: Duration? = none, found = List<List<Seed>>()
   while runners.find_min_by(runner => runner.time) is some(next) {
     edit runner = runners[next]
     if quickest is some(best) and runner.time > best * most_times + slack {
@@ -42,9 +53,11 @@ fn race(take runners: List<Runner>) {
     if runner.search.is_finished() {
       Console.print("{runner.time} {runner.name}")
       quickest = quickest else runner.time
-      _ = runners.remove(next)
+      found.push(runners.remove(next).seeds)
     }
   }
+
+  found
 }
 
 // A slow walk that few seeds need to get to costs little, even if it's written first.
@@ -66,4 +79,60 @@ fn race_slow_walks_first() {
   race([Runner([slow, quick], 0, 100_000), Runner([quick], 0, 100_000)])
 }
 
-fn main() { race_slow_walks_first() }
+data Draft { subject: Text, clauses: List<Text> }
+
+fn words_of(drafts: [Draft]) -> List<Text> {
+  drafts.map(draft => "a {draft.subject} with {draft.clauses.join(" and ")}")
+}
+
+fn any_kind(edit rng: Rng) -> Text { drawn_kinds[rng.below(drawn_kinds.size)].name }
+
+// Makes up a wish with a few long walks. It may have a landmark just across the water too, which is
+// quick to check and rare, so that few seeds need the long walks.
+fn wish_on_foot(edit rng: Rng, is_rare: Bool) -> Draft {
+  var clauses = List.filled_by(rng.between(1, 3), _ => {
+    way = if rng.chance(0.3) { "on foot avoiding peaks" } else { "on foot" }
+    "{rng.between(2, 6)} {any_kind(edit rng)}s within {rng.between(150, 255)} {way}"
+  })
+
+  if is_rare {
+    (kind, steps) = (any_kind(edit rng), rng.between(8, 20))
+    clauses.push("a {kind} within {steps}")
+    clauses.push("no {kind} within {2 * steps} on foot")
+  }
+
+  Draft { subject: if rng.chance(0.25) { "start" } else { any_kind(edit rng) }, clauses }
+}
+
+// Returns the wishes as they are, backwards, and shuffled, each with its clauses likewise.
+fn orders_of(drafts: [Draft], edit rng: Rng) -> List<List<Text>> {
+  backwards = drafts.reversed().map(draft => Draft { ..draft, clauses: draft.clauses.reversed() })
+  var shuffled = copy drafts
+  rng.shuffle(edit shuffled)
+  for edit draft in shuffled { rng.shuffle(edit draft.clauses) }
+  [words_of(drafts), words_of(backwards), words_of(shuffled)]
+}
+
+fn race_to_same_seeds(take runners: List<Runner>) {
+  name = copy runners[0].name
+  found = race(runners)
+  if found.any(seeds => seeds != found[0]) { fail error.other("{name} depends on its order") }
+}
+
+// However wishes and their clauses are ordered, they give the same seeds in about the same time.
+fn race_orders(drafts: [Draft], edit rng: Rng) {
+  orders = orders_of(drafts, edit rng)
+  before = orders.map(texts => reach(texts, 150ms)).max() else panic("there are three")
+  race_to_same_seeds(orders.map(texts => Runner(texts, 0, before)))
+}
+
+// An argument seeds the wishes that are made up, for trying others by hand.
+fn main() {
+  var rng = random.new(Env.args().first()?.to_u64() else 1)
+  race_slow_walks_first()
+
+  for _ in 0..8 {
+    count = rng.between(1, 3)
+    race_orders(List.filled_by(count, i => wish_on_foot(edit rng, i == count - 1)), edit rng)
+  }
+}
