@@ -3,7 +3,9 @@
 // A seed's walks can take a million times as long as its other checks, and too few seeds may get
 // that far for a sample to show it. So they're no part of a scan or a sweep. The sifter's seeds
 // wait here, and are walked in order, in batches that are sized by how long the last one took.
+// Now and then the walks are timed on some of those seeds, and put in the quickest order.
 import cores
+import ./audition { Audition }
 import ./choices { Choices }
 import ./crew { Crew }
 import ./forecast { Demand }
@@ -13,14 +15,18 @@ import ./progress { Progress }
 import ./sifter { Batch, Sifter, longest_batch }
 import ./survey
 import ./terrain { Position, Seed }
-import ./wish { Wish, is_met }
-import ./world
+import ./wish { Clause, Wish, is_met }
+import ./world { Landmark, World }
 
 // The time that a core spends on one piece of a batch, in seconds.
 const piece_time = 0.0005
 
-// The checks are put in order again each time that the seeds walked have grown by this factor.
-const order_growth = 8
+// The walks are put in order each time that the time spent on them has doubled, and that's given
+// this part of it, up to the time of a batch.
+const order_part = 32
+
+// But it takes at least one seed through every walk. So it first waits this long for each of them.
+const first_wait = 4ms
 
 pub type Walker {
   pub readonly wishes: ProofOnly<List<Wish>>,
@@ -29,8 +35,8 @@ pub type Walker {
   pub readonly checks: List<Check>,
   crew: Crew<()>,
   batch_size: Size = 1,
-  walked: Int = 0,
-  order_at: Int = order_growth,
+  time: Duration = 0s,  // What its walks have taken in all.
+  order_at: Duration,
 }
   // The sifter rejects no match, and the checks reject all of its other seeds.
   claim every seed: Seed {
@@ -54,7 +60,21 @@ spec fn meets(wished: Wish, seed: Seed) -> Bool {
 }
 
 // The test of a wish that has a clause on foot. Its trial is of every seed that has got to it.
-pub data Check { wished: Wish, wish_number: Int, trial: Trial = Trial {} }
+pub type Check {
+  pub readonly wished: Wish,
+  pub readonly wish_number: Int,
+  pub readonly trial: Trial = Trial {},
+  walks: List<Clause>,  // Its clauses on foot, in the order that they're tried.
+}
+  claim every clause: Clause {
+    @walks.has(clause) == (@wished.clauses.has(clause) and clause.on_foot is not none)
+  }
+
+fn Check.new(wished: Wish, wish_number: Int) -> Check {
+  claim result.wished == wished
+
+  Check { wished, wish_number, walks: wished.clauses.filter(clause => clause.on_foot is not none) }
+}
 
 pub fn Walker.new(wishes: [Wish], from: Position, chosen: Choices = Choices {}) -> Walker {
   claim result.wishes == wishes
@@ -66,7 +86,7 @@ pub fn Walker.new(wishes: [Wish], from: Position, chosen: Choices = Choices {}) 
       done.is_straight() or any check in checks { check.wished == done }
     }
 
-    if not wished.is_straight() { checks.push(Check { wished, wish_number: index + 1 }) }
+    if not wished.is_straight() { checks.push(Check(wished, index + 1)) }
   }
 
   straight = wishes.map(wished => wished.straightened())
@@ -80,6 +100,7 @@ pub fn Walker.new(wishes: [Wish], from: Position, chosen: Choices = Choices {}) 
     wishes: proof_only(wishes),
     sifter: Sifter(straight, chosen),
     hopefuls: Progress(from),
+    order_at: first_wait * checks.sum(check => check.walks.size),
     checks,
     crew: Crew(cores.count()),
   }
@@ -108,9 +129,9 @@ pub fn Walker.sift(
     @hopefuls.add_batch(seeds, end)
   }
 
-  if @checks.size > 1 and @walked >= @order_at { @order() }
   next = @hopefuls.next_matches(@batch_size)
   seeds = @walk(next)
+  if @is_due_for_ordering() { @order(next) }
   Batch { seeds, end: @hopefuls.position() }
 }
 
@@ -124,18 +145,56 @@ pub fn Walker.verdicts(self, seeds: [Seed], edit bench: Bench) -> List<Bool> {
       passed[k] == is_match(if k < i { @wishes } else { @sifter.wishes }, seeds[k])
     }
 
-    if passed[i] {
-      passed[i] = @checks.all(check => is_met_by(check.wished, seed))
-    }
+    if passed[i] { passed[i] = @checks.all(check => check.passes(seed)) }
   }
 
   passed
 }
 
-// A few seeds can make a slow check look quick, so batches start small again in the new order.
-fn Walker.order(edit self) {
-  @checks.sort_by(check => check.trial.rank())
-  (@batch_size, @order_at) = (1, order_growth * @walked)
+fn Walker.is_due_for_ordering(self) -> Bool {
+  @time >= @order_at and (@checks.size > 1 or @checks.any(check => check.walks.size > 1))
+}
+
+// Orders each wish's walks and then the wishes, by timing them on the first of the sample's seeds.
+fn Walker.order(edit self, sample: [Seed]) {
+  claim @wishes == old @wishes and @hopefuls == old @hopefuls
+
+  time_each = min(@time / order_part, longest_batch) / 2
+  var checks = @checks.map(check => check.with_best_order(sample, time_each / @checks.size))
+  var audition = Audition(checks.size)
+  if checks.size > 1 {
+    try_for(time_each, sample, seed => audition.add_case(checks, check => check.passes(seed)))
+  }
+
+  @checks = audition.best_order(checks)
+
+  // A few seeds can make a slow walk look quick, so batches start small again in the new order.
+  (@batch_size, @order_at) = (1, 2 * @time)
+}
+
+// The cases are the anchors that its walks are tried from, which are the same in any order.
+fn Check.with_best_order(self, sample: [Seed], time: Duration) -> Check {
+  claim result.wished == @wished
+
+  if @walks.size == 1 { return self }
+
+  var audition = Audition(@walks.size)
+  try_for(time, sample, seed => {
+    _ = @has_anchor(seed, (generated, anchor) => {
+      audition.add_case(@walks, clause => clause.walks_hold(generated, anchor))
+    })
+  })
+
+  Check { ..self, walks: audition.best_order(@walks) }
+}
+
+// Tries the first seed, and then more of them until the time is up.
+fn try_for(time: Duration, seeds: [Seed], attempt: fn(Seed)) {
+  began = Clock.monotonic()
+  for seed in seeds {
+    attempt(seed)
+    if Clock.monotonic() - began >= time { return }
+  }
 }
 
 // Returns the seeds that pass every check.
@@ -154,8 +213,8 @@ fn Walker.walk(edit self, take seeds: List<Seed>) -> List<Seed> {
     if not seeds.is_empty() { seeds = @checks[i].apply(seeds, edit @crew) }
   }
 
-  @walked += size
   time = Clock.monotonic() - began
+  @time += time
   if time > longest_batch {
     @batch_size = max(size / 2, 1)
   } else if 2 * time <= longest_batch {
@@ -174,7 +233,7 @@ fn Check.apply(edit self, seeds: [Seed], edit crew: Crew<()>) -> List<Seed> {
   busy_cores = min(seeds.size.ceil_div(piece_size), crew.size)
 
   began = Clock.monotonic()
-  kept = meeting_on_all_cores(edit crew, @wished, seeds, piece_size)
+  kept = meeting_on_all_cores(edit crew, self, seeds, piece_size)
   @trial.time += (Clock.monotonic() - began) * busy_cores
   @trial.tried += seeds.size
   @trial.rejected += seeds.size - kept.size
@@ -190,32 +249,43 @@ spec fn are_kept(kept: [Seed], wished: Wish, tried: [Seed]) -> Bool {
   every seed: Seed { kept.has(seed) == (tried.has(seed) and meets(wished, seed)) }
 }
 
-fn is_met_by(wished: Wish, seed: Seed) -> Bool {
-  claim result == meets(wished, seed)
+fn Check.passes(self, seed: Seed) -> Bool {
+  claim result == meets(@wished, seed)
 
-  wished.first_anchor(survey.generate(seed)) is not none
+  @has_anchor(
+    seed,
+    (generated, anchor) => @walks.all(clause => clause.walks_hold(generated, anchor)),
+  )
 }
 
-fn Piece.new(wished: Wish, tried: [Seed]) -> Piece {
-  kept = tried.filter(seed => is_met_by(wished, seed))
-  Piece { wished, tried, kept }
+// Goes through the anchors that only walks could rule out, until `walks_hold` accepts one.
+inline fn Check.has_anchor(self, seed: Seed, walks_hold: fn(World, Landmark) -> Bool) -> Bool {
+  generated = survey.generate(seed)
+  generated.landmarks.any(
+    anchor => @wished.is_hopeful(generated, anchor) and walks_hold(generated, anchor)
+  )
 }
 
-// Returns the seeds whose worlds meet the wish, in order. A core takes `size` of them at a time.
-fn meeting_on_all_cores(edit crew: Crew<()>, wished: Wish, seeds: [Seed], size: Int) -> List<Seed> {
-  claim are_kept(result, wished, seeds)
+fn Piece.new(check: Check, tried: [Seed]) -> Piece {
+  kept = tried.filter(seed => check.passes(seed))
+  Piece { wished: check.wished, tried, kept }
+}
+
+// Returns the seeds that pass the check, in order. A core takes `size` of them at a time.
+fn meeting_on_all_cores(edit crew: Crew<()>, check: Check, seeds: [Seed], size: Int) -> List<Seed> {
+  claim are_kept(result, check.wished, seeds)
 
   pieces = crew.map(
     seeds.size.ceil_div(size),
     () => (),
-    (edit _, piece) => Piece(wished, seeds[piece * size..].first_items(size)),
+    (edit _, piece) => Piece(check, seeds[piece * size..].first_items(size)),
   )
 
   var tried = List<Seed>(), kept = List<Seed>()
   for piece in pieces {
-    invariant are_kept(kept, wished, tried)
+    invariant are_kept(kept, check.wished, tried)
 
-    if piece.wished != wished { panic("the pieces are for this wish") }
+    if piece.wished != check.wished { panic("the pieces are for this wish") }
     tried.extend(piece.tried)
     kept.extend(piece.kept)
   }

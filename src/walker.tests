@@ -50,15 +50,27 @@ test "batches grow while they're quick, and shrink to one seed while they're slo
   expect sizes == [1, 2, 4, 8, 4, 2, 1, 1]
 }
 
-test "the walks that spend least on each rejection go first, in small batches again" {
+// By this clock all walks take as long as each other, and they're soon due to be put in order.
+test "the walks that spend least on each rejection go first, in small batches again"
+    with Clock = FakeClock { step: 1 } {
   texts = [
     "a ruin with no lair within 0 on foot",
     "a lair",
-    "a ruin with a lair within 9 on foot avoiding forest",
+    "a ruin with no tower within 0 on foot and a lair within 9 on foot avoiding forest",
   ]
-  var walker = Walker(texts.map(text => wording.parse(text)), 0), position: Position = 0
+  wishes = texts.map(text => wording.parse(text))
+  var walker = Walker(wishes, 0), position: Position = 0
   while walker.checks[0].wish_number == 1 { position = walker.sift(position, 1000).end }
-  expect walker.checks.map(check => check.wish_number) == [3, 1] and walker.batch_size <= 2
+  expect walker.checks.map(check => check.wish_number) == [3, 1] and walker.batch_size == 1
+  expect walker.checks[0].walks == wishes[2].clauses.reversed()
+}
+
+test "it finds what the plain search does, while its walks are put in order" (_run: u64)
+    with Clock = FakeClock { step: 20 } {
+  seed = any_seed()
+  wishes = List.filled_by(1 + Sim.below(3), _ => wish_on_foot(seed))
+  (from, before) = (max(seed - 20, 0), min(seed + 20, seed_count))
+  expect walked(wishes, from, before) == plain_search(wishes, from, before)
 }
 
 test "its verdicts on scattered seeds are the plain search's" (size: u8) {

@@ -55,14 +55,21 @@ pub fn Wish.first_anchor(self, world: World) -> Landmark? {
 
   // Walks cost far more than the rest, so they come last.
   for anchor in world.landmarks {
-    if @subject.fits(anchor)
-        and @clauses.all(clause => clause.holds_but_for_walks(world, anchor))
-        and @clauses.all(clause => clause.walks_hold(world, anchor)) {
+    if @is_hopeful(world, anchor) and @clauses.all(clause => clause.walks_hold(world, anchor)) {
       return anchor
     }
   }
 
   none
+}
+
+// Whether the wish is met at this anchor if its walks hold.
+pub fn Wish.is_hopeful(self, world: World, anchor: Landmark) -> Bool {
+  claim is_met_at(self, world, anchor)
+    == (result
+      and every clause in @clauses { clause.on_foot is none or holds(clause, world, anchor) })
+
+  @subject.fits(anchor) and @clauses.all(clause => clause.holds_but_for_walks(world, anchor))
 }
 
 // Returns the length of the shortest walk to a landmark, by the first clause on foot that counts
@@ -126,7 +133,7 @@ fn Clause.holds_but_for_walks(self, world: World, anchor: Landmark) -> Bool {
   }
 }
 
-fn Clause.walks_hold(self, world: World, anchor: Landmark) -> Bool {
+pub fn Clause.walks_hold(self, world: World, anchor: Landmark) -> Bool {
   claim result == (@on_foot is none or holds(self, world, anchor))
 
   barriers = @on_foot else return true

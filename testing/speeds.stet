@@ -71,7 +71,7 @@ fn race_slow_walks_first() {
   shore = "a spring within 6 and no spring within 12 on foot"
   race([
     Runner(["the start on shore with 8 villages within 200 on foot and {shore}"], 0, 1 << 32),
-    Runner(["the start on shore with {shore}"], 0, 1 << 32),
+    Runner(["the start on shore with 8 villages within 200 and {shore}"], 0, 1 << 32),
   ])
 
   slow = "a ruin with 10 other ruins within 200 on foot and a lair within 30 and no lair within 200 on foot"
