@@ -126,10 +126,23 @@ fn race_orders(drafts: [Draft], edit rng: Rng) {
   race_to_same_seeds(orders.map(texts => Runner(texts, 0, before)))
 }
 
+// A search that's resumed right at a match spends its time on that one's twins.
+fn race_orders_of_twins() {
+  slow = "a ruin with 7 ruins within 255 on foot and 4 towers within 255 on foot"
+    + " and 4 lairs within 255 on foot"
+  quick = "a village with a lair within 12 and no lair within 24 on foot"
+  seed = 281_470_000_095_553
+  race_to_same_seeds([
+    Runner([slow, quick], seed, seed + 1, since: 0),
+    Runner([quick, slow], seed, seed + 1, since: 0),
+  ])
+}
+
 // An argument seeds the wishes that are made up, for trying others by hand.
 fn main() {
   var rng = random.new(Env.args().first()?.to_u64() else 1)
   race_slow_walks_first()
+  race_orders_of_twins()
 
   for _ in 0..8 {
     count = rng.between(1, 3)
