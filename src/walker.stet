@@ -151,8 +151,23 @@ pub fn Walker.verdicts(self, seeds: [Seed], edit bench: Bench) -> List<Bool> {
   passed
 }
 
-fn Walker.is_due_for_ordering(self) -> Bool {
+// Counts time that went on `verdicts`.
+pub fn Walker.add_time(edit self, time: Duration) { @time += time }
+
+pub fn Walker.is_due_for_ordering(self) -> Bool {
   @time >= @order_at and (@checks.size > 1 or @checks.any(check => check.walks.size > 1))
+}
+
+// Puts the walks in the best order for seeds like these, which needn't be the sifter's matches.
+pub fn Walker.order_for(edit self, seeds: [Seed]) {
+  claim @wishes == old @wishes
+
+  var bench = Bench {}, sample = List<Seed>()
+  for i, is_hopeful in @sifter.verdicts(seeds, edit bench) {
+    if is_hopeful { sample.push(seeds[i]) }
+  }
+
+  @order(sample)
 }
 
 // Orders each wish's walks and then the wishes, by timing them on the first of the sample's seeds.

@@ -11,7 +11,7 @@ import ./forecast { Demand }
 import ./meaning { are_the_wanted, is_match, is_wanted, share_layout }
 import ./plan { Bench }
 import ./sifter { Batch, longest_batch }
-import ./terrain { Position, Seed }
+import ./terrain { Position, Seed, seed_count }
 import ./walker { Walker }
 import ./window { lap_size }
 import ./wish { Wish }
@@ -83,7 +83,7 @@ pub fn Weeder.sift(edit self, edit walker: Walker, before: Position, demand: Dem
     left = if @known.size < most_remembered { remember(edit @known, seeds) } else { seeds }
     (@left, @end, @laps_done, @laps_at_once) = (left, end, 0, 1)
   } else {
-    @look_back(walker)
+    @look_back(edit walker)
   }
 
   has_twins_left = not @left.is_empty() and @end - (@laps_done + 1) * lap_size > @since
@@ -113,8 +113,15 @@ fn remember(edit known: Map<u32, Seed>, matches: [Seed]) -> List<Seed> {
 }
 
 // Checks the twins in some more laps. Their walks can be slow, so a batch begins with one lap.
-fn Weeder.look_back(edit self, walker: Walker) {
+fn Weeder.look_back(edit self, edit walker: Walker) {
   proved require walker.wishes == @wishes
+  claim walker.wishes == @wishes
+
+  // A search that was resumed at a match may walk little but its twins.
+  if walker.is_due_for_ordering() {
+    walker.order_for(@sample_of_twins())
+    @laps_at_once = 1
+  }
 
   laps = Laps { since: @since, first: @laps_done + 1, last: @laps_done + @laps_at_once }
   began = Clock.monotonic()
@@ -122,11 +129,20 @@ fn Weeder.look_back(edit self, walker: Walker) {
   @laps_done = laps.last
 
   time = Clock.monotonic() - began
+  walker.add_time(time)
   if time > longest_batch {
     @laps_at_once = max(@laps_at_once / 2, 1)
   } else if 2 * time <= longest_batch {
     @laps_at_once *= 2
   }
+}
+
+// Returns the next twins to check. After the first lap, it goes on from the last.
+fn Weeder.sample_of_twins(self) -> List<Seed> {
+  List.filled_by(candidates.capacity, i => {
+    lap = @laps_done + 1 + i / @left.size
+    Seed((@left[i % @left.size] - lap * lap_size).floor_mod(seed_count))
+  })
 }
 
 // Which twins to check: those that are first..=last laps back, and not before `since`.

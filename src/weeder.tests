@@ -65,6 +65,14 @@ test "it looks back further at once while that's quick, and one lap while it's s
   expect done == [0, 1, 3, 7, 15, 19, 21, 22, 23] and weeder.from == seed + 1
 }
 
+test "it finds what the plain search does, while twins put its walks in order" (_run: u64)
+    with Clock = FakeClock { step: 20 } {
+  seed = any_seed()
+  wishes = [wish_on_foot(seed), wish_on_foot(seed)]
+  since = max(seed - Sim.below(12) * lap_size, 0)
+  expect weeded(wishes, since, seed, seed + 1) == plain_distinct(wishes, since, seed, seed + 1)
+}
+
 test "a match whose layout is remembered is dropped at once" {
   var known = Map<u32, Seed>()
   expect remember(edit known, [5, 9, lap_size + 5]) == [5, 9]
