@@ -138,11 +138,29 @@ fn race_orders_of_twins() {
   ])
 }
 
+// Loose straight clauses cost little, even if they're written before a strict one. That goes for a
+// census, and for finding the anchors to walk from.
+fn race_loose_clauses_first() {
+  loose = drawn_kinds
+    .flat_map(kind => [190, 200, 210].map(steps => "a {kind.name} within {steps}"))
+    .join(" and ")
+  for (strict, before) in [
+    ("no lair on hills within 255 and no lair on forest within 255", 30_000_000),
+    ("a lair within 4 and no lair within 8 on foot", 5_000_000),
+  ] {
+    race_to_same_seeds([
+      Runner(["a ruin with {loose} and {strict}"], 0, before),
+      Runner(["a ruin with {strict} and {loose}"], 0, before),
+    ])
+  }
+}
+
 // An argument seeds the wishes that are made up, for trying others by hand.
 fn main() {
   var rng = random.new(Env.args().first()?.to_u64() else 1)
   race_slow_walks_first()
   race_orders_of_twins()
+  race_loose_clauses_first()
 
   for _ in 0..8 {
     count = rng.between(1, 3)
