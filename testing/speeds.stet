@@ -104,6 +104,22 @@ fn wish_on_foot(edit rng: Rng, is_rare: Bool) -> Draft {
   Draft { subject: if rng.chance(0.25) { "start" } else { any_kind(edit rng) }, clauses }
 }
 
+// Makes up a wish with many straight clauses that most landmarks meet, and then one that few do.
+fn wordy_wish(edit rng: Rng) -> Draft {
+  var clauses = List.filled_by(rng.between(30, 60), _ => {
+    "{rng.between(1, 2)} {any_kind(edit rng)}s within {rng.between(210, 255)}"
+  })
+
+  (kind, steps) = (any_kind(edit rng), rng.between(4, 8))
+  clauses.append(match rng.below(3) {
+    0 => ["no {kind} within {steps + 200}"]
+    1 => ["16 {kind}s within {steps + 150}"]
+    else => ["a {kind} within {steps} on foot", "no {kind} on hills within {2 * steps} on foot"]
+  })
+
+  Draft { subject: any_kind(edit rng), clauses }
+}
+
 // Returns the wishes as they are, backwards, and shuffled, each with its clauses likewise.
 fn orders_of(drafts: [Draft], edit rng: Rng) -> List<List<Text>> {
   backwards = drafts.reversed().map(draft => Draft { ..draft, clauses: draft.clauses.reversed() })
@@ -166,4 +182,6 @@ fn main() {
     count = rng.between(1, 3)
     race_orders(List.filled_by(count, i => wish_on_foot(edit rng, i == count - 1)), edit rng)
   }
+
+  for _ in 0..6 { race_orders([wordy_wish(edit rng)], edit rng) }
 }
