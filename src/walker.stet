@@ -13,6 +13,7 @@ import ./meaning { are_the_matches, are_verdicts, is_match }
 import ./plan { Bench, Trial }
 import ./progress { Progress }
 import ./sifter { Batch, Sifter, longest_batch }
+import ./strictness
 import ./survey
 import ./terrain { Position, Seed }
 import ./wish { Clause, Wish, is_met }
@@ -79,21 +80,22 @@ fn Check.new(wished: Wish, wish_number: Int) -> Check {
 pub fn Walker.new(wishes: [Wish], from: Position, chosen: Choices = Choices {}) -> Walker {
   claim result.wishes == wishes
 
+  ordered = strictness.strictest_first(wishes)
   var checks = List<Check>()
-  for index, wished in wishes {
-    invariant every check in checks { wishes.has(check.wished) }
-    invariant every done in wishes[..index] {
+  for index, wished in ordered {
+    invariant every check in checks { ordered.has(check.wished) }
+    invariant every done in ordered[..index] {
       done.is_straight() or any check in checks { check.wished == done }
     }
 
     if not wished.is_straight() { checks.push(Check(wished, index + 1)) }
   }
 
-  straight = wishes.map(wished => wished.straightened())
+  straight = ordered.map(wished => wished.straightened())
   prove every seed: Seed {
     is_match(wishes, seed) == (is_match(straight, seed) and all_pass(checks, seed))
   } by {
-    prove is_match(wishes, seed) == every wished in wishes { meets(wished, seed) }
+    prove is_match(wishes, seed) == every wished in ordered { meets(wished, seed) }
   }
 
   Walker {

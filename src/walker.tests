@@ -56,7 +56,7 @@ test "the walks that spend least on each rejection go first, in small batches ag
   texts = [
     "a ruin with no lair within 0 on foot",
     "a lair",
-    "a ruin with no tower within 0 on foot and a lair within 9 on foot avoiding forest",
+    "a ruin with a tower within 70 on foot and no lair within 70 on foot",
   ]
   wishes = texts.map(text => wording.parse(text))
   var walker = Walker(wishes, 0), position: Position = 0

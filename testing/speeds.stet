@@ -35,7 +35,10 @@ fn Runner.step(edit self) {
 // Returns where a search from the first seed gets to in about this long.
 fn reach(texts: [Text], time: Duration) -> Position {
   var runner = Runner(texts, 0, seed_count)
-  while runner.time < time or runner.search.position() == 0 { runner.step() }
+  while not runner.search.is_finished() and (runner.time < time or runner.search.position() == 0) {
+    runner.step()
+  }
+
   runner.search.position()
 }
 
@@ -113,7 +116,7 @@ fn wordy_wish(edit rng: Rng) -> Draft {
   (kind, steps) = (any_kind(edit rng), rng.between(4, 8))
   clauses.append(match rng.below(3) {
     0 => ["no {kind} within {steps + 200}"]
-    1 => ["16 {kind}s within {steps + 150}"]
+    1 => ["15 {kind}s within {steps + 150}"]
     else => ["a {kind} within {steps} on foot", "no {kind} on hills within {2 * steps} on foot"]
   })
 
