@@ -82,6 +82,27 @@ fn race_slow_walks_first() {
   race([Runner([slow, quick], 0, 100_000), Runner([quick], 0, 100_000)])
 }
 
+fn race_distinct(texts: [Text], from: Position, before: Position) {
+  race([Runner(texts, from, before), Runner(texts, from, before, since: from)])
+}
+
+// These have over half a million layouts, and few of a layout's seeds match.
+fn race_distinct_on_long_ranges() {
+  race_distinct(
+    ["the start on peaks with a ruin within 3 and a tower within 3 and no lair within 70"],
+    0,
+    10_000_000_000_000,
+  )
+  race_distinct(
+    [
+      "a ruin with 2 other ruins within 12 and a spring within 12",
+      "the start on shore with no lair within 40 and no tower within 40 and no village within 40",
+    ],
+    0,
+    10_000_000_000_000,
+  )
+}
+
 data Draft { subject: Text, clauses: List<Text> }
 
 fn words_of(drafts: [Draft]) -> List<Text> {
@@ -180,6 +201,7 @@ fn main() {
   race_slow_walks_first()
   race_orders_of_twins()
   race_loose_clauses_first()
+  race_distinct_on_long_ranges()
 
   for _ in 0..8 {
     count = rng.between(1, 3)
