@@ -4,7 +4,7 @@ import error
 import random { Rng }
 import /src/digits
 import /src/search { Search }
-import /src/terrain { Position, Seed, seed_count }
+import /src/terrain { Position, seed_count }
 import /src/wording
 import /src/world { drawn_kinds }
 
@@ -12,7 +12,7 @@ import /src/world { drawn_kinds }
 const most_times = 3
 const slack = 500ms
 
-type Runner { name: Text, search: Search, seeds: List<Seed> = [], time: Duration = 0s }
+type Runner { name: Text, search: Search, checksum: u64 = 0, time: Duration = 0s }
 
 fn Runner.new(texts: [Text], from: Position, before: Position, since: Position? = none) -> Runner {
   wishes = texts.map(text => wording.parse(text) catch _ { panic("it's a wish") })
@@ -29,7 +29,7 @@ fn Runner.step(edit self) {
   seeds = @search.step(1 << 13)
   _ = digits.lines(seeds)
   @time += Clock.monotonic() - began
-  @seeds.append(seeds)
+  for seed in seeds { @checksum = @checksum *% 1_000_003 +% u64(seed + 1) }
 }
 
 // Returns where a search from the first seed gets to in about this long.
@@ -43,9 +43,9 @@ fn reach(texts: [Text], time: Duration) -> Position {
 }
 
 // Fails if a search takes far longer than the quickest. They take turns, so that the machine's load
-// slows them all alike. Returns the seeds that each found.
-fn race(take runners: List<Runner>) -> ignorable List<List<Seed>> {
-  var quickest: Duration? = none, found = List<List<Seed>>()
+// slows them all alike. Returns a checksum of each one's seeds.
+fn race(take runners: List<Runner>) -> ignorable List<u64> {
+  var quickest: Duration? = none, found = List<u64>()
   while runners.find_min_by(runner => runner.time) is some(next) {
     edit runner = runners[next]
     if quickest is some(best) and runner.time > best * most_times + slack {
@@ -56,7 +56,7 @@ fn race(take runners: List<Runner>) -> ignorable List<List<Seed>> {
     if runner.search.is_finished() {
       Console.print("{runner.time} {runner.name}")
       quickest = quickest else runner.time
-      found.push(runners.remove(next).seeds)
+      found.push(runners.remove(next).checksum)
     }
   }
 
@@ -156,7 +156,7 @@ fn orders_of(drafts: [Draft], edit rng: Rng) -> List<List<Text>> {
 fn race_to_same_seeds(take runners: List<Runner>) {
   name = copy runners[0].name
   found = race(runners)
-  if found.any(seeds => seeds != found[0]) { fail error.other("{name} depends on its order") }
+  if found.any(checksum => checksum != found[0]) { fail error.other("{name} depends on its order") }
 }
 
 // However wishes and their clauses are ordered, they give the same seeds in about the same time.
@@ -195,6 +195,16 @@ fn race_loose_clauses_first() {
   }
 }
 
+// Makes up a wish about the start that has thousands of layouts or billions, by its wanted clauses.
+// The rest decide whether most of a layout's seeds match, or few.
+fn wish_with_layouts(edit rng: Rng) -> Text {
+  [first, second, third] = rng.sample(drawn_kinds, 3) else panic("there are five")
+  steps = rng.between(2, 4) * if rng.chance(0.3) { 8 } else { 1 }
+  wanted = "a {first.name} within {steps} and a {second.name} within {steps}"
+  if rng.chance(0.3) { return "the start with {wanted}" }
+  "the start with {wanted} and no {third.name} within {rng.between(60, 100)}"
+}
+
 // An argument seeds the wishes that are made up, for trying others by hand.
 fn main() {
   var rng = random.new(Env.args().first()?.to_u64() else 1)
@@ -209,4 +219,12 @@ fn main() {
   }
 
   for _ in 0..6 { race_orders([wordy_wish(edit rng)], edit rng) }
+
+  // An unbroken search takes about as long with --distinct, wherever it begins.
+  for _ in 0..8 {
+    texts = [wish_with_layouts(edit rng)]
+    size = reach(texts, 1s)
+    from = rng.below(seed_count - size + 1)
+    race_distinct(texts, from, from + size)
+  }
 }
