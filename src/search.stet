@@ -7,6 +7,7 @@ import ./sifter { Batch }
 import ./terrain { Position, Seed }
 import ./walker { Walker }
 import ./weeder { Weeder }
+import ./window { lap_size }
 import ./wish { Wish, is_met }
 import ./world
 
@@ -18,7 +19,7 @@ pub type Search {
   pub readonly since: Position?,
   progress: Progress,
   pub readonly walker: Walker,
-  weeder: Weeder?,
+  weeder: Weeder?,  // It's only needed if the range has twins.
   pub readonly returned: ProofOnly<List<Seed>> = proof_only([]),  // By all of its steps so far.
 }
   // It has returned every wanted match before its position, once each and in order, and nothing
@@ -37,7 +38,7 @@ pub type Search {
   claim if @weeder is some(weeding) {
     weeding.wishes == @wishes and @since == weeding.since and weeding.from == @progress.sifted_to
   } else {
-    @since is none
+    if @since is some(first) { first <= @from and @before - first <= lap_size }
   }
 
 pub spec fn are_rising(seeds: [Seed]) -> Bool {
@@ -64,7 +65,11 @@ pub fn Search.new(
     since,
     progress: Progress(from),
     walker: Walker(wishes, from, chosen),
-    weeder: since.map(first => Weeder(wishes, first, from)),
+    weeder: if since is some(first) and before - first > lap_size {
+      Weeder(wishes, first, from)
+    } else {
+      none
+    },
   }
 }
 

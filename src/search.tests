@@ -71,3 +71,11 @@ test "a search for distinct layouts may be stopped anywhere too, even among twin
 test "an empty range is finished at once" {
   expect Search([], 5, 5).is_finished() and Search([], seed_count, seed_count).is_finished()
 }
+
+test "a range of just over a lap has twins, and one of a lap has none" {
+  wishes = [wording.parse("the start")]
+  (from, since) = (lap_size + 2, each(4, 5))
+  var seeds = List<Seed>()
+  expect search_for(100, wishes, since, from, from + 3, edit seeds) == from + 3
+  expect seeds == [from, from + 1, from + 2].first_items(since - 2)
+}

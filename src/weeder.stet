@@ -1,13 +1,15 @@
 // Drops each of a walker's matches that repeats the layout of an earlier one.
 //
-// Seeds that share a layout are twins, and are whole laps apart. Billions of layouts may match,
-// and a resumed search knows only where its range began. So a match's twins are checked again, a
-// lap back at a time. That ends at the first twin that matches, so a search checks each seed as a
-// twin once at most. While few layouts have matched, remembering them saves most of that work.
+// Seeds that share a layout are twins, and are whole laps apart. A search remembers every layout
+// that it has met, which is all that an unbroken one needs. But a resumed one knows only where its
+// range began. So when it meets a layout for the first time, the twins from before the stop are
+// checked again, a lap back at a time, until one matches.
 import cores
+import cpu/simd512
 import ./candidates
 import ./crew { Crew }
 import ./forecast { Demand }
+import ./layout_set { LayoutSet }
 import ./meaning { are_the_wanted, is_match, is_wanted, share_layout }
 import ./plan { Bench }
 import ./sifter { Batch, longest_batch }
@@ -16,23 +18,21 @@ import ./walker { Walker }
 import ./window { lap_size }
 import ./wish { Wish }
 
-// This bounds the memory. Once this many layouts have matched, a search only looks back.
-const most_remembered = 1 << 18
-
 pub type Weeder {
   pub readonly wishes: List<Wish>,
   pub readonly since: Position,  // The seeds before this use up no layout.
+  began: Position,               // It was resumed here, if this is above `since`.
   pub readonly from: Position,   // The batch that's being weeded begins here,
   end: Position,                 // and ends here.
   left: List<Seed> = [],         // Its matches that aren't yet known to be repeats.
   laps_done: Size = 0,           // Their twins have been checked for this many laps back.
   laps_at_once: Size = 1,
-  matches: Size = 0,              // How many the walker has found in all.
-  known: Map<u32, Seed> = Map(),  // A match for each of the first layouts that it found.
+  matches: Size = 0,  // How many the walker has found in all.
+  known: LayoutSet = LayoutSet(),
   crew: Crew<Bench>,
 }
-  claim are_matches_since(@known, @wishes, @since)
-  claim @since <= @from <= @end
+  claim are_the_layouts(@known, @wishes, @began, @end)
+  claim @since <= @began <= @from <= @end and if @since == @began { @from == @end }
   claim every seed in @left {
     @from <= seed < @end
       and is_match(@wishes, seed)
@@ -42,9 +42,12 @@ pub type Weeder {
     if is_wanted(@wishes, @since, seed) { @left.has(seed) }
   }
 
-spec fn are_matches_since(known: Map<u32, Seed>, wishes: [Wish], since: Position) -> Bool {
-  every layout, seed in known {
-    u32.wrap(seed) == layout and seed >= since and is_match(wishes, seed)
+// They're just those of the matches from `from` up to `before`.
+spec fn are_the_layouts(known: LayoutSet, wishes: [Wish], from: Int, before: Int) -> Bool {
+  every layout: u32 {
+    known.has(layout) == any seed: Seed {
+      from <= seed < before and u32.wrap(seed) == layout and is_match(wishes, seed)
+    }
   }
 }
 
@@ -63,7 +66,7 @@ pub fn Weeder.new(wishes: [Wish], since: Position, from: Position) -> Weeder {
   require since <= from
   claim result.wishes == wishes and result.since == since and result.from == from
 
-  Weeder { wishes, since, from, end: from, crew: Crew(cores.count()) }
+  Weeder { wishes, since, began: from, from, end: from, crew: Crew(cores.count()) }
 }
 
 // Searches on from `@from`, as `Walker.sift` does, for the first match of each layout. The batch is
@@ -75,41 +78,56 @@ pub fn Weeder.sift(edit self, edit walker: Walker, before: Position, demand: Dem
   claim old @from <= result.end <= before and @from == result.end
   claim are_the_wanted(result.seeds, @wishes, @since, old @from, result.end)
 
+  // An unbroken search checks no seed twice.
+  claim if old @since == old @began { Weeder.look_back never called }
+
   if @from == @end {
     // Nearly all may be dropped, so a search that's one short of its count needs large batches too.
     wanted = Demand { ..demand, matches: max(demand.matches, @matches) }
     Batch { seeds, end } = walker.sift(@from, before, wanted)
     @matches += seeds.size
-    left = if @known.size < most_remembered { remember(edit @known, seeds) } else { seeds }
-    (@left, @end, @laps_done, @laps_at_once) = (left, end, 0, 1)
+
+    // allow(slow-guard): checking a batch's order costs far less than remembering it.
+    left = remember(edit @known, seeds)
+
+    // A new layout has no matching twin in the laps that this search has been through.
+    laps_done = (@from - @began) / lap_size
+    (@left, @end, @laps_done, @laps_at_once) = (left, end, laps_done, 1)
   } else {
     @look_back(edit walker)
   }
 
-  has_twins_left = not @left.is_empty() and @end - (@laps_done + 1) * lap_size > @since
+  has_twins_left =
+    @since < @began and not @left.is_empty() and @end - (@laps_done + 1) * lap_size > @since
   if has_twins_left { return Batch { seeds: [], end: @from } }
 
   @from = @end
   Batch { seeds: @left.take(), end: @end }
 }
 
-// Adds the matches whose layouts are new, and returns those that no earlier one is known for.
-fn remember(edit known: Map<u32, Seed>, matches: [Seed]) -> List<Seed> {
-  claim every layout, seed in known {
-    (old known).get(layout) == seed or matches.has(seed) and u32.wrap(seed) == layout
+// Adds the matches' layouts, and returns the first match for each that's new.
+simd fn remember(edit known: LayoutSet, matches: [Seed]) -> List<Seed> {
+  require every i in 1..matches.size { matches[i - 1] < matches[i] }
+  claim every layout: u32 {
+    known.has(layout)
+      == ((old known).has(layout) or any seed in matches { u32.wrap(seed) == layout })
   }
 
-  claim every seed in result { matches.has(seed) }
-  claim every seed in matches {
-    result.has(seed) or known.get(u32.wrap(seed)) is some(twin) and twin < seed
+  claim every seed: Seed {
+    result.has(seed)
+      == (matches.has(seed)
+        and not (old known).has(u32.wrap(seed))
+        and every other in matches { other >= seed or not share_layout(other, seed) })
   }
 
-  var left = List<Seed>()
+  simd512.enable()
+  var firsts = List<Seed>()
+  firsts.reserve(matches.size)
   for seed in matches {
-    if known.get_or_insert(u32.wrap(seed), seed) >= seed { left.push(seed) }
+    if known.add(u32.wrap(seed)) { firsts.push(seed) }
   }
 
-  left
+  firsts
 }
 
 // Checks the twins in some more laps. Their walks can be slow, so a batch begins with one lap.

@@ -35,6 +35,23 @@ test "a twin that only its walks rule out uses up nothing" {
   expect firsts.any(seed => plain_search(straight, seed - lap_size, seed - lap_size + 1).size == 1)
 }
 
+test "a search that goes on for laps finds just the new layouts, resumed or not" {
+  wishes = [wording.parse("the start on shore")]
+  (since, first) = (each(0, 2 * lap_size + 10, 3 * lap_size), 3 * lap_size)
+  var walker = Walker(wishes, first), weeder = Weeder(wishes, since, first)
+  for lap in 0..6 {
+    // Only the first seeds of each lap are searched, and no others have their layouts.
+    from = first + lap * lap_size
+    weeder = Weeder { ..weeder, from, end: from }
+    var seeds = List<Seed>()
+    while weeder.from < from + 40 {
+      seeds.append(weeder.sift(edit walker, from + 40, Demand {}).seeds)
+    }
+
+    expect seeds == plain_distinct(wishes, since, from, from + 40)
+  }
+}
+
 test "a batch may hold several matches of a layout" {
   wishes = [wording.parse("the start on meadow")]
   var seeds = List<Seed>(), expected = List<Seed>(), crew = Crew<Bench>.new(each(1, 3))
@@ -74,7 +91,7 @@ test "it finds what the plain search does, while twins put its walks in order" (
 }
 
 test "a match whose layout is remembered is dropped at once" {
-  var known = Map<u32, Seed>()
+  var known = LayoutSet()
   expect remember(edit known, [5, 9, lap_size + 5]) == [5, 9]
   expect remember(edit known, [lap_size + 9, lap_size + 10, 7 * lap_size + 10]) == [lap_size + 10]
 }

@@ -91,7 +91,7 @@ wait "$searching" || code=$?
 [ "$code" = 143 ]
 resume_to_end
 
-# This wish has more layouts than a search remembers.
+# This wish has so many layouts that they share pages.
 loose='a ruin with 2 other ruins within 12 and a spring within 12'
 weed_by_hand --before 15000000000 "$loose"
 [ "$(wc -l < whole)" -gt 400000 ]
