@@ -54,6 +54,27 @@ expect_seeds 581520222 1426454652 1963325564 7010578950 8033451747 8091308101 90
   36575034713 37319864678 37350772805 40177347434 41777508263 42019686854 42615044388 42801645431 \
   45293027543 45314199469 45535604647 46466293998 47271600366 47544332806
 
+seedsift search --all --brief --distinct --before 100000000000 \
+  'the start with 6 villages within 200 on foot and a ruin within 1 and a spring within 1 and a village within 1 and no lair within 40 on foot' \
+  > out
+grep -q '^matches: 31,' err
+expect_seeds 1228850 131164016 831622663 1783165698 1812265355 3425507413 7966347844 8111928764 \
+  8893306642 11607069277 13204285222 15864008199 16411337004 20393049635 27293700676 28978939447 \
+  32416536661 35164248008 36823838783 41107398956 42431919691 43198221764 43938990458 47549849900 \
+  48623591724 53685425020 54513569479 77062147783 84044756172 93157467442 99271246657
+
+# Over all seeds, this wish has 193 million matches and over half a million layouts. A search that's
+# resumed far into that range goes on as the unbroken one does.
+peaks='the start on peaks with a ruin within 3 and a tower within 3 and no lair within 70'
+seedsift search --all --brief --distinct "$peaks" > out
+grep -q '^matches: 577,691,' err
+[ "$(tail -n 1 out)" = 281325990017929 ]
+
+seedsift search -n 5 --brief --distinct --since 0 --from 30000000000000 "$peaks" > resumed
+grep -q -e '--since 0' err
+sed -n 559918,559922p out | cmp - resumed
+printf '%s\n' 30001153203033 30002054924168 30002239908618 30004126789900 30005066428546 | cmp - resumed
+
 # Puts the first match of each layout in the file whole, by weeding a search without --distinct.
 weed_by_hand() {
   seedsift search --all --brief "$@" | awk '!seen[sprintf("%.0f", $1 % 4294967296)]++' > whole

@@ -16,6 +16,34 @@ printf '%s\n' 3004167265 3251252595 4474205757 8053411779 8456064963 15435386819
   'a ruin with 2 other ruins within 8 on foot and a spring within 12 on foot' > out 2> err
 grep -q '^finished at 10000000000$' err
 
+# Slow walks that are written first are tried last, but are still listed and resumed as written.
+expect_seeds() { printf '%s\n' "$@" | cmp - out; }
+
+village='a village with 10 ruins within 200 on foot and a lair within 8 and no lair within 16 on foot'
+./seedsift search --brief "$village" > out 2> err
+expect_seeds 5931154 10381624 11520903
+grep -q " '$village'\$" err
+
+./seedsift search --brief \
+  'the start on shore with 8 villages within 200 on foot and a spring within 6 and no spring within 12 on foot' \
+  > out 2> err
+expect_seeds 2981030164 4546789120 7612226953
+grep -q '^matches: 3,' err
+
+./seedsift search --all --brief --before 200000 \
+  'a ruin with 10 other ruins within 200 on foot and a lair within 30 and no lair within 200 on foot' \
+  'a village with a tower within 40 and no tower within 60 on foot' > out 2> err
+[ ! -s out ]
+grep -q '^finished at 200000$' err
+
+# The checksum is of the listing and map of seed 336319. One of its ruins is 35 on foot by the first
+# clause, and nearer by the second.
+village='a village with 5 ruins within 200 on foot avoiding forest and a ruin within 30 on foot'
+tower='a tower with a lair within 15 and no lair within 25 on foot'
+./seedsift search -n 1 --from 336000 "$village" "$tower" > out 2> err
+[ "$(cksum < out)" = '339873864 2922' ]
+grep -q " '$village' '$tower'\$" err
+
 # A search was told to stop after 0.5 s. It did so within a second, and had printed just the matches
 # before its position.
 expect_prompt_stop() {
