@@ -38,20 +38,24 @@ pub fn Audition.best_order<T: Copy + Equal>(self, tests: [T]) -> List<T> {
   require tests.size == @outcomes.size
   claim every test: T { result.has(test) == tests.has(test) }
 
-  var order = List.filled_by(tests.size, number => number)
+  var best = List<T>(), left = List.filled_by(tests.size, number => number)
   var weights = List.filled(@cases, @cases), is_sorted = false
-  for place in 0..order.size {
-    if not is_sorted {
-      order[place..].sort_by(number => @trial(number, weights).rank())
-    }
+  prove every number in 0..tests.size { left[number] == number }
+  while not left.is_empty() {
+    invariant every test in best { tests.has(test) }
+    invariant every number in 0..tests.size { left.has(number) or best.has(tests[number]) }
+
+    if not is_sorted { left.sort_by(number => @trial(number, weights).rank()) }
+    next = left.remove(0)
+    best.push(tests[next])
 
     is_sorted = true
-    for case, outcome in @outcomes[order[place]] {
+    for case, outcome in @outcomes[next] {
       if not outcome.has_passed and weights[case] > 1 { (weights[case], is_sorted) = (1, false) }
     }
   }
 
-  order.map(number => tests[number])
+  best
 }
 
 // Returns what a test did, with each case counted as often as its weight.

@@ -88,8 +88,19 @@ fn Many.of(few: Few) -> Box<Many> {
   claim every low: u16 { result.value.has(low) == few.has(low) }
 
   var many = Box.of(Many {})
-  for row in few.rows {
-    for low in row { _ = many.value.add(low) }
+  for done, row in few.rows {
+    invariant every low: u16 {
+      many.value.has(low) == any earlier in few.rows[..done] { earlier.has(low) }
+    }
+
+    spec before = many.value
+    for lane, low in row {
+      invariant every other: u16 {
+        many.value.has(other) == (before.has(other) or row[..lane].has(other))
+      }
+
+      _ = many.value.add(low)
+    }
   }
 
   many

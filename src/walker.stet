@@ -183,7 +183,11 @@ fn Walker.order(edit self, sample: [Seed]) {
     try_for(time_each, sample, seed => audition.add_case(checks, check => check.passes(seed)))
   }
 
-  @checks = audition.best_order(checks)
+  best = audition.best_order(checks)
+  prove every i in 0..checks.size { checks[i].wished == @checks[i].wished }
+  prove every seed: Seed { all_pass(checks, seed) == all_pass(@checks, seed) }
+  prove every seed: Seed { all_pass(best, seed) == all_pass(checks, seed) }
+  @checks = best
 
   // A few seeds can make a slow walk look quick, so batches start small again in the new order.
   (@batch_size, @order_at) = (1, 2 * @time)
