@@ -40,9 +40,7 @@ pub fn Audition.best_order<T: Copy + Equal>(self, tests: [T]) -> List<T> {
 
   var best = List<T>(), left = List.filled_by(tests.size, number => number)
   var weights = List.filled(@cases, @cases), is_sorted = false
-  prove every number in 0..tests.size { left[number] == number }
   while not left.is_empty() {
-    invariant every test in best { tests.has(test) }
     invariant every number in 0..tests.size { left.has(number) or best.has(tests[number]) }
 
     if not is_sorted { left.sort_by(number => @trial(number, weights).rank()) }

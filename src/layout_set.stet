@@ -88,11 +88,7 @@ fn Many.of(few: Few) -> Box<Many> {
   claim every low: u16 { result.value.has(low) == few.has(low) }
 
   var many = Box.of(Many {})
-  for done, row in few.rows {
-    invariant every low: u16 {
-      many.value.has(low) == any earlier in few.rows[..done] { earlier.has(low) }
-    }
-
+  for row in few.rows {
     spec before = many.value
     for lane, low in row {
       invariant every other: u16 {

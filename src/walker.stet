@@ -184,8 +184,6 @@ fn Walker.order(edit self, sample: [Seed]) {
   }
 
   best = audition.best_order(checks)
-  prove every i in 0..checks.size { checks[i].wished == @checks[i].wished }
-  prove every seed: Seed { all_pass(checks, seed) == all_pass(@checks, seed) }
   prove every seed: Seed { all_pass(best, seed) == all_pass(checks, seed) }
   @checks = best
 
