@@ -4,7 +4,7 @@ import ./survey
 import ./wish { Clause, Thing, Wish, is_met }
 import ./world { World }
 
-const sample_size = 32
+const sample_size = 16
 
 // Returns wishes that mean the same, each with its strictest clause first.
 pub fn strictest_first(wishes: [Wish]) -> List<Wish> {

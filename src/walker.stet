@@ -27,7 +27,7 @@ const piece_time = 0.0005
 const order_part = 32
 
 // But it takes at least one seed through every walk. So it first waits this long for each of them.
-const first_wait = 4ms
+const first_wait = 1ms
 
 pub type Walker {
   pub readonly wishes: ProofOnly<List<Wish>>,
@@ -74,7 +74,8 @@ pub type Check {
 fn Check.new(wished: Wish, wish_number: Int) -> Check {
   claim result.wished == wished
 
-  Check { wished, wish_number, walks: wished.clauses.filter(clause => clause.on_foot is not none) }
+  walks = wished.clauses.filter(clause => clause.on_foot is not none)
+  Check { wished, wish_number, walks: walks.sorted_by(clause => clause.within) }
 }
 
 pub fn Walker.new(wishes: [Wish], from: Position, chosen: Choices = Choices {}) -> Walker {
@@ -90,6 +91,9 @@ pub fn Walker.new(wishes: [Wish], from: Position, chosen: Choices = Choices {}) 
 
     if not wished.is_straight() { checks.push(Check(wished, index + 1)) }
   }
+
+  // Until they've been timed, short walks go first, among wishes as within each.
+  checks.sort_by(check => check.walks.sum(clause => clause.within))
 
   straight = ordered.map(wished => wished.straightened())
   prove every seed: Seed {

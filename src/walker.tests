@@ -50,13 +50,22 @@ test "batches grow while they're quick, and shrink to one seed while they're slo
   expect sizes == [1, 2, 4, 8, 4, 2, 1, 1]
 }
 
+test "short walks go first until they've been timed" {
+  texts = [
+    "a ruin with 2 lairs within 200 on foot and no tower within 9 on foot",
+    "a ruin with a lair within 30 on foot",
+  ]
+  walker = Walker(texts.map(text => wording.parse(text)), 0)
+  expect walker.checks.map(check => check.walks.map(clause => clause.within)) == [[30], [9, 200]]
+}
+
 // By this clock all walks take as long as each other, and they're soon due to be put in order.
 test "the walks that spend least on each rejection go first, in small batches again"
     with Clock = FakeClock { step: 1 } {
   texts = [
     "a ruin with no lair within 0 on foot",
     "a lair",
-    "a ruin with a tower within 70 on foot and no lair within 70 on foot",
+    "a ruin with a tower within 69 on foot and no lair within 70 on foot",
   ]
   wishes = texts.map(text => wording.parse(text))
   var walker = Walker(wishes, 0), position: Position = 0
