@@ -1,7 +1,7 @@
 # Notes
 
 ## Open questions about the spec
-- Is a second option, `--since SEED`, all right? The ticket asks only for `--distinct`, and says that seeds outside the range use up nothing. But a search that's resumed by `--from` alone would then print twins of the seeds before its stop, which breaks rules 3 and 6. So a resumed search keeps the range that was first asked for, and its command gives that range's start as `--since`.
+None.
 
 ## Rules that must always hold
 1. Every seed I'm shown meets all my wishes when its world is generated normally.
@@ -15,13 +15,16 @@
 9. Wishes without `on foot` pay nothing for walks: their output and their speed are those of a program that has none.
 10. With `--distinct`, I get the lowest match of each layout in my range, and no other seed. Rules 1 to 8 hold with it too, so no layout comes twice, however often I stop and resume.
 11. A search without `--distinct` pays nothing for it: its output and its speed are those of a program that has no such option.
+12. However I order my wishes and their clauses, I get the same seeds. Once a search has run a second or so, every order is within about twice the time of the best. Listings and resume commands keep the order that I wrote.
+13. An unbroken search takes at most about twice as long with `--distinct`, and its extra memory grows only with the layouts found.
 
 ## Other rules
 - Seeds that share their low 32 bits have the same sites, which is their layout. They differ only in terrain, and so in which landmarks stand.
-- `--since` is refused without `--distinct`, or if it's above `--from`. The command that resumes a `--distinct` search always has it. The seeds before `--from` aren't among the seeds searched.
+- `--since` is refused without `--distinct`, or if it's above `--from`. Leaving it out begins a new range, with no warning. The command that resumes a `--distinct` search always has it. The seeds before `--from` aren't among the seeds searched.
 - Two landmarks of different kinds may share a tile.
 - A count is 1 to 16 and a distance is 0 to 255, since a world has no more. Anything else is refused. For 0, write `no`.
 - In a wish, case and plurals don't matter, `other` is optional, and a comma may stand for `and`. Only `or` joins avoided grounds, so a comma after one begins the next clause. `on feet` is a mistake.
+- A start on sea meets any `no … on foot`, since it reaches nothing.
 - A walk may go anywhere in the world, even outside the map that's drawn. Landmarks never block it.
 - A resume command, a refusal and `not met` give a clause's avoided grounds once each, in the legend's order and without sea. If none is left, they leave out `avoiding`.
 - `within` counts from the one landmark that the wish names. So three ruins close together are `a ruin with 2 other ruins within 8`, and two of them may be 16 apart.
@@ -32,9 +35,7 @@
 - The position may be further on than the last match plus one, if the seeds between were already searched.
 - SIGINT, SIGTERM and SIGHUP all stop a search, which prints its position and then ends by that signal. Signals and `--for` are noticed between batches.
 - A signal, or `--for`, waits while output is blocked, since an exact position matters more. Until the reader takes it, only `kill -9` or Ctrl-\ ends the search.
-- `--for` doesn't stop a search until its position has moved, so resuming always gets further.
-- A long search prints its matches a window of seeds at a time, so they come in bursts, usually within 2 s of each other. Stopping in the middle of a window leaves the position at that window's start. Windows are sized to end within `--for`, so a very short limit can make a search much slower. One that turns out too slow to end in time is given up for a smaller one, or a scan.
+- A long search prints its matches a window of seeds at a time, so they come in bursts, usually within 2 s of each other. Stopping in the middle of a window leaves the position at that window's start. Windows are sized to end within `--for`. One that turns out too slow to end in time is given up for a smaller one, or a scan.
 - `--explain` says `low bits: 32` if the search used the sieve, with the counts for its last window, and 0 if it didn't. A wish about the start is listed as its separate parts.
-- `--explain` lists each wish's walks last, on one line, if any seed got as far as them. Their cost and rejections are for all of those seeds. The lines above take a clause on foot as if it went straight. No line counts the twins that `--distinct` checks again.
+- `--explain` lists each wish's walks last, on one line and in the order that they're now tried, if any seed got as far as them. Their cost and rejections are for all of those seeds, but not for the samples that chose the order. The lines above take a clause on foot as if it went straight. No line counts the twins that a resumed `--distinct` search checks.
 - If output is lost, no position is printed, since seeds before it may not have arrived. A position that can't be written is lost output too, unless a signal is ending the search. A closed pipe ends the program quietly, with 141.
-- A seed counts as printed once it's written. Ctrl-C also ends the rest of a pipeline, so `| grep … > file` may lose seeds that are before the position. To resume safely, write straight to a file.

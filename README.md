@@ -32,6 +32,12 @@ One seed's whole world, and then where it meets a wish:
 
 Seeds come in rising order. A search stops after `--matches N` (3, unless you say `--all`), after `--for TIME`, or at Ctrl-C. It then prints, on standard error, the command that resumes it. If it was stopped short of its count, that command asks for just the matches that are missing, and after a full count it fetches as many again. The position in that command is just `--from SEED`, so after a crash or a full disk, resume from the last seed that was printed, plus one. First delete the last line if it has no newline, since it may be only the start of a seed.
 
+**Ctrl-C in a pipeline can lose seeds.** It also ends the other commands, so after `search … | grep … > file` the file may lack seeds that are before the position. If you may want to resume, write straight to a file with `>` or `>>`, and filter that afterwards. Or stop only the search, by `--for` or by `kill` with its process id. If you've already interrupted a pipeline, ignore the position and resume from the last seed in the file, as after a crash.
+
+**The shortest `--for` that's worth using is about 1 s,** or 10 s for several wishes on one core or without AVX-512. With too little time to finish a sweep, a search checks every seed instead, and says nothing of it. On one core, the first wish above covers some 10 million seeds with `--for 50ms`, and over 2,000 billion with `--for 1s`.
+
+**`--for` can be overrun by minutes.** It doesn't stop a search until the position has moved, so that resuming always gets further. A `--distinct` search that's resumed right at a match first has to check up to 65,535 earlier seeds with that layout, which can take minutes if the wishes have long walks. A signal still stops it at once.
+
 With `--distinct`, only a seed in your range that meets all of the wishes, walks included, uses up its layout. A skipped match is among the seeds searched, but doesn't count as a match. The command that resumes such a search also has `--since SEED`, which is where the range first began, so that the layouts from before the stop stay used up. To resume one by hand, give its first `--from`, or 0, as `--since`. Without that it's a new range, and layouts may come again.
 
 The exit code is 0 even if a search finds nothing. It's 1 if `show` is given a wish that isn't met, 2 for a mistake in the command or a search for a contradiction, and 3 if output was lost.
@@ -57,7 +63,7 @@ A wish is `a THING`, or `a THING with CLAUSE and CLAUSE …`. A thing is a landm
 | `no lair within 40` | none |
 | `the start within 20` | the start is that near |
 
-A world meets a wish if one landmark fits the thing and meets all of the clauses. It never counts itself. Distance is in steps, and a diagonal step is one step. A seed has to meet every wish, but each may be met in a different place.
+A world meets a wish if one landmark fits the thing and meets all of the clauses. It never counts itself. Distance is in steps, and a diagonal step is one step. A seed has to meet every wish, but each may be met in a different place. The order of wishes and clauses doesn't change the seeds, and makes little difference to the time.
 
 Steps go straight over any ground, unless the clause ends with `on foot`. That may be followed by grounds to keep off, as in `2 towers on shore within 30 on foot avoiding hills or peaks`.
 - Such a clause counts a landmark if a walk of at most its distance joins the two. So `no lair within 60 on foot` may allow a lair just across a strait.
@@ -78,9 +84,9 @@ Any other wish that no world can meet is still searched, and finds nothing. That
 3. Prefixes are extended from 20 bits to 26, and the survivors to 32. Each step tests all 64 of a prefix's children at once (src/wheel.stet, src/coarse.stet, src/fine.stet).
 4. The seeds that share a surviving 32-bit prefix are a *family*. A *sweep* checks each family throughout a *window* of seeds as soon as it's found, so survivors are never stored. The window's matches are then sorted and printed (src/sweep.stet, src/window.stet).
 5. If low bits reject too little, or only a few matches are wanted, a *scan* checks every seed instead. Timings decide which (src/scan.stet, src/forecast.stet, src/sifter.stet).
-6. The checks run on every core, on 32 seeds at a time, and the seeds that pass one are packed together for the next. They're timed on a sample, and the one that spends least on each rejection goes first (src/candidates.stet, src/exact.stet, src/census.stet, src/plan.stet).
-7. Walks come last. The steps above take a wanted clause on foot as if it went straight, and leave out a `no` clause on foot. The seeds that pass are then walked in order, on every core, in batches of about 50 ms (src/walker.stet). A walk is found by a flood with a bit for each tile, which works out terrain only where it arrives (src/flood.stet).
-8. With `--distinct`, a match's *twins*, the earlier seeds in the range with its layout, go through the checks again, nearest first, until one matches or none is left. So memory stays bounded, and resuming doesn't search the earlier seeds all over again. Until a search has met 2^18 layouts it also remembers them, and drops their repeats at once (src/weeder.stet).
+6. The checks run on every core, on 32 seeds at a time, and the seeds that pass one are packed together for the next. They're timed on a sample, and the one that spends least on each rejection goes first (src/candidates.stet, src/exact.stet, src/census.stet, src/plan.stet). A wish's clauses are handed to them with the strictest first (src/strictness.stet).
+7. Walks come last. The steps above take a wanted clause on foot as if it went straight, and leave out a `no` clause on foot. The seeds that pass are then walked in order, on every core, in batches of about 50 ms (src/walker.stet). Now and then every walk is timed on a few of those seeds, to find the quickest order for each wish's clauses, and for the wishes (src/audition.stet). A walk is found by a flood with a bit for each tile, which works out terrain only where it arrives (src/flood.stet).
+8. With `--distinct`, a search remembers each layout that it meets, and drops the repeats (src/layout_set.stet). A resumed search doesn't search the earlier seeds all over again. When it first meets a layout, the match's *twins*, the seeds from before the stop with that layout, go through the checks, nearest first, until one matches or none is left (src/weeder.stet).
 
 Terrain depends on all 48 bits, so low bits can't help with `on` or `no`. These times are from four shared cores with AVX-512, and vary by a third with the machine's load. Without AVX-512 the first four take two to six times as long. All but the fourth are with `--all --brief`:
 
@@ -95,10 +101,14 @@ Terrain depends on all 48 bits, so low bits can't help with `on` or `no`. These 
 | `the start with no lair within 127` | 1 billion | 2 s | 4 MB |
 | The first wish, with both clauses `on foot` | 10 billion, with 104,540 | 0.1 s | 7 MB |
 | The first wish, with `--distinct` | 100 billion, with 89,685 | 0.05 s | 11 MB |
+| `the start on peaks with a ruin within 3 and a tower within 3 and no lair within 70` | all 2^48, with 193 million | 17 s | 60 MB |
+| The same, with `--distinct` | all 2^48, with 577,691 | 19 s | 66 MB |
 
 A seed's walks take from a few microseconds, if they're short, to a millisecond for a clause of 255 steps that's tried from every landmark. So a wish that only its walks make rare, such as `a ruin with no lair within 255 on foot`, covers thousands or millions of seeds a second, and not billions. A search can't stop in the middle of a seed, so thousands of such long clauses in one command can delay a stop by seconds, or more.
 
-`--distinct` usually adds little time, and up to 25 MB. A search takes about twice as long if it has more than 2^18 layouts and skips most of its matches. One that's resumed far into its range may take three or four times as long, if each match has many twins to check. A signal is noticed while twins are checked. So is `--for`, once the position has moved, so a search that's resumed right at a match first finishes with that one's twins.
+An unbroken search takes up to about one and a half times as long with `--distinct`, and at most about twice. The extra memory grows with the layouts that it meets: 2 MB to begin with, about 10 MB for a million, 100 MB for 16 million, and 600 MB from about 20 million on. It grows no further, even for all 2^32, so **the most that a search takes is about 700 MB.** A range of up to 2^32 seeds has no twins, and needs none of that.
+
+A `--distinct` search that's resumed far into its range is slower, since it checks twins for each layout that it meets. That adds little if most of a layout's seeds match. If few do, it takes about ten times as long as without `--distinct`, and up to thirty times on a short stretch. The table's last search takes about 10 s for the 10 trillion seeds from 200 trillion on, against 0.7 s without. So it may be quicker to run such a search again from the start than to resume it.
 
 A window's matches wait in memory, so a long search with many millions of them takes more, such as 50 MB.
 
@@ -109,7 +119,7 @@ These hold for any wishes and any range, with or without walks or `--distinct`, 
 They're about the search itself. What comes before and after it is only tested: reading your wishes and options, printing listings and maps, the exit code, and wording the command that resumes a search.
 
 - **Every seed that's found meets the wishes.** It meets them all in its normally generated world, in the sense of "Worlds and wishes". This is proved of the fast code that runs, and doesn't rest on checking the seed again.
-- **Early rejection loses no match.** A search has found every match from its first seed up to its position, apart from those that `--distinct` is meant to skip. That covers every shortcut in "How it's fast", and a wish that's dismissed as impossible.
+- **Early rejection loses no match.** A search has found every match from its first seed up to its position, apart from those that `--distinct` is meant to skip. That covers every shortcut and every order of checks in "How it's fast", and a wish that's dismissed as impossible.
 - **Walks are counted exactly, and their lengths are the shortest.** A clause on foot counts a landmark just when a walk of that few steps joins the two. The length that's found for it is the shortest that the first such clause allows.
 - **`--distinct` gives the lowest match of each layout, and no other seed.** It keeps a match just when no earlier one in the range has its low 32 bits. The range begins at `--since`, or else at `--from`. Without `--distinct`, nothing is skipped.
 - **Resuming gives the seeds of one run.** A stopped search and one from its position together find just what an unbroken one does, once each and in rising order. The second needs the same wishes and, with `--distinct`, the same start for its range.
@@ -142,6 +152,8 @@ A match with a map is also checked against its wishes again as it's printed.
 The tests compare the search with a plain one, which generates every world normally: on wishes that a seed only just meets or misses, on single prefixes and families, and on the first 2^26 seeds. The first four searches above are compared with what an earlier, differently built version printed. Two of them are cut short in test/large.sh, and run in full by slow/organizer.sh.
 
 Walks are also compared with a plain search, a tile at a time. test/on_foot.sh checks that a tight wish on foot covers ten billion seeds in time, and that a limit or a signal stops walks of 255 steps within a second.
+
+test/speeds.sh races searches that should take about as long as each other (testing/speeds.stet): made-up wishes in several orders, and others with and without `--distinct`. It fails if one takes over three times as long, plus half a second. The figures for memory were measured by hand.
 
 `--distinct` is compared with a plain search of each match's twins. test/distinct.sh compares it with weeding the output of a search without it, on up to all 2^48 seeds, and after stops for a count, a time limit and a signal.
 

@@ -78,7 +78,7 @@ pub fn Weeder.sift(edit self, edit walker: Walker, before: Position, demand: Dem
   claim old @from <= result.end <= before and @from == result.end
   claim are_the_wanted(result.seeds, @wishes, @since, old @from, result.end)
 
-  // An unbroken search checks no seed twice.
+  // An unbroken search never has to check twins.
   claim if old @since == old @began { Weeder.look_back never called }
 
   if @from == @end {
@@ -155,7 +155,7 @@ fn Weeder.look_back(edit self, edit walker: Walker) {
   }
 }
 
-// Returns the next twins to check. After the first lap, it goes on from the last.
+// Returns the next twins to check. Any twin will do as a sample, so below seed 0 they wrap around.
 fn Weeder.sample_of_twins(self) -> List<Seed> {
   List.filled_by(candidates.capacity, i => {
     lap = @laps_done + 1 + i / @left.size
