@@ -63,12 +63,12 @@ A wish is `a THING`, or `a THING with CLAUSE and CLAUSE …`. A thing is a landm
 | `no lair within 40` | none |
 | `the start within 20` | the start is that near |
 
-A world meets a wish if one landmark fits the thing and meets all of the clauses. It never counts itself. Distance is in steps, and a diagonal step is one step. A seed has to meet every wish, but each may be met in a different place. The order of wishes and clauses doesn't change the seeds, and makes little difference to the time.
+A world meets a wish if one landmark fits the thing and meets all of the clauses. It never counts itself. Every distance is from that one landmark, so two of the ruins in `a ruin with 2 other ruins within 8` may be 16 apart. Distance is in steps, and a diagonal step is one step. A seed has to meet every wish, but each may be met in a different place. The order of wishes and clauses doesn't change the seeds, and makes little difference to the time.
 
 Steps go straight over any ground, unless the clause ends with `on foot`. That may be followed by grounds to keep off, as in `2 towers on shore within 30 on foot avoiding hills or peaks`.
 - Such a clause counts a landmark if a walk of at most its distance joins the two. So `no lair within 60 on foot` may allow a lair just across a strait.
 - A step goes to any of a tile's eight neighbors in the world, and may pass diagonally between two barred tiles.
-- Sea is always barred, and so is each avoided ground. No tile of a walk may be barred, including the first and the last, so a start on sea reaches nothing.
+- Sea is always barred, and so is each avoided ground. No tile of a walk may be barred, including the first and the last, so a start on sea reaches nothing, and meets any `no … on foot`.
 - A landmark that's counted on foot is listed with its shortest walk, by the first such clause: `village at 151,111 on shore, 23 steps away, 35 on foot`.
 
 `search` refuses these three contradictions at once, and quotes two parts that clash:
