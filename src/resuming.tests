@@ -1,0 +1,185 @@
+// Stopping a search for its count, its time limit or a signal, and resuming it.
+import tasks
+import server/scenarios { run_command, start_command }
+import ./helpers { plain_distinct, plain_search }
+import ./main { near_spring, with_tool }
+import ./wording
+
+fn seed_lines(from: Int, before: Int) -> Text {
+  plain_search([wording.parse(near_spring)], from, before).map(seed => "{seed}\n").join("")
+}
+
+// Returns the arguments of the command that a search said to resume with.
+fn resume_arguments(stderr: Str) -> Text? {
+  (_, command) = stderr.cut_text("\nresume with: seedsift ")
+  (try command).trim()
+}
+
+// Interrupts a command once it has printed this many lines, and returns its output and the
+// arguments that resume it.
+fn interrupt(arguments: Str, lines: Int) -> (Text, Text) {
+  process = start_command(arguments)
+  while process.stdout().lines().size < lines { _ = tasks.yield_now() }
+  process.signal(:int)
+  expect process.wait_for_exit(1m) == 130
+  (process.stdout(), resume_arguments(process.stderr()) else panic("its range has no end"))
+}
+
+test "the command that resumes a search keeps all of its options" with scenarios {
+  with_tool(() => {
+    options = "--before 9 --matches 2 --for 90s --brief --explain"
+    stderr = run_command("search --from 3 {options} 'START' 'ruins with 1 ruin within 255'").stderr
+    expect resume_arguments(stderr)
+      == "search --from 5 {options} 'the start' 'a ruin with 1 other ruin within 255'"
+  })
+}
+
+test "a search takes wishes on foot, and its resume command keeps them" with scenarios {
+  with_tool(() => {
+    wished = "'the start with a village within 40 on foot and a tower within 40 on foot'"
+    both = run_command("search -n 10 --brief {wished}")
+    expect both.exit_code == 0 and both.stdout == "37\n49\n60\n65\n73\n77\n89\n92\n95\n99\n"
+    expect both.stderr.ends_with(" {wished}\n")
+
+    grounds = "hill or sea or forests or hills"
+    ruins = run_command(
+      "search -n 5 --brief 'The Start with 2 Ruins within 40 On Foot Avoiding {grounds}'"
+    )
+    expect ruins.exit_code == 0 and ruins.stdout == "32\n96\n106\n118\n124\n"
+    expect ruins.stderr.ends_with(
+      " 'the start with 2 ruins within 40 on foot avoiding forest or hills'\n"
+    )
+  })
+}
+
+test "seeds before the range use up no layout, and its start is kept for resuming" with scenarios {
+  with_tool(() => {
+    result = run_command("search --distinct --from 5000000000 'the start'")
+    expect result.stdout == run_command("search --from 5000000000 'the start'").stdout
+    expect resume_arguments(result.stderr)
+      == "search --from 5000000003 --distinct --since 5000000000 'the start'"
+  })
+}
+
+test "a search that printed all of its count, or none, resumes for as many" with scenarios {
+  with_tool(() => {
+    full = run_command("search -n 4 --brief 'the start with 3 ruins within 25'")
+    expect full.exit_code == 0 and full.stdout == "9\n179\n516\n576\n"
+    expect full.stderr.contains(" --matches 4 ")
+    expect resume_arguments(run_command("search --brief 'the start'").stderr)
+      == "search --from 3 --brief 'the start'"
+
+    options = "{each("", "--matches 4 ")}--for 0.001ms 'the start with 3 ruins within 2'"
+    empty = run_command("search {options}")
+    arguments = resume_arguments(empty.stderr) else panic("its range has no end")
+    expect empty.stdout == "" and arguments.words().list()[3..].join(" ") == options
+  })
+}
+
+test "an interrupted search resumes for the rest of its count" with scenarios {
+  with_tool(() => {
+    (printed, arguments) = interrupt("search --brief -n 40 'the start'", lines: 20)
+    expect printed.lines().size == 28
+    expect arguments == "search --from 28 --matches 12 --brief 'the start'"
+  })
+}
+
+test "a signal during a search's last step still ends the program" with scenarios {
+  with_tool(() => {
+    process = start_command("search --brief -n 1 'the start'")
+    while process.stdout().is_empty() { _ = tasks.yield_now() }
+    expect process.exit_code() is none
+    process.signal(:int)
+    expect process.wait_for_exit(1m) == 130
+    expect resume_arguments(process.stderr()) == "search --from 1 --matches 1 --brief 'the start'"
+  })
+}
+
+test "a signal stops a search, and its command resumes it" with scenarios {
+  with_tool(() => {
+    process = start_command("search --all --brief --before 3000 '{near_spring}'")
+    while process.stdout().lines().size < 5 { _ = tasks.yield_now() }
+    process.signal(each(:int, :term, :hup))
+    expect process.wait_for_exit(1m) != 0
+
+    arguments = resume_arguments(process.stderr()) else panic("it wasn't stopped in time")
+    expect process.stdout() + run_command(arguments).stdout == seed_lines(0, 3000)
+  })
+}
+
+test "running each printed command in turn gives the seeds of one run" with scenarios {
+  with_tool(() => {
+    var arguments = "search --brief --from 1000 --before 1600 -n {each(1, 7)} '{near_spring}'"
+    var printed = ""
+    loop {
+      result = run_command(arguments)
+      printed += result.stdout
+      arguments = resume_arguments(result.stderr) else {
+        expect result.stderr.ends_with("\nfinished at 1600\n")
+        break
+      }
+    }
+
+    expect printed == seed_lines(1000, 1600)
+    expect run_command("search --brief --all --from 1000 --before 1600 '{near_spring}'").stdout
+      == printed
+  })
+}
+
+type SmallCount = Int where 1 <= it <= 30
+
+test "however often it's stopped, a search ends with the seeds of one run for its count" (
+  count: SmallCount?,
+  has_time_limit: Bool,
+  lines_before_signals: [SmallCount; 3],
+) with scenarios {
+  with_tool(() => {
+    wanted = count else 3
+    wished = "a ruin with a spring within {if count is none { 0 } else { 4 }}"
+    unbroken = "search --brief {count.map(n => "-n {n}") else ""} '{wished}'"
+    var arguments = if has_time_limit { "{unbroken} --for 1us" } else { copy unbroken }
+    var printed = "", runs = 0
+    while printed.lines().size < wanted {
+      process = start_command(arguments)
+      if lines_before_signals.get(runs) is some(lines) {
+        while process.exit_code() is none and process.stdout().lines().size < lines {
+          _ = tasks.yield_now()
+        }
+
+        process.signal(:int)
+      }
+
+      expect process.wait_for_exit(1m) is not none
+      printed += process.stdout()
+      arguments = resume_arguments(process.stderr()) else panic("its range has no end")
+      runs += 1
+    }
+
+    expect printed == run_command(unbroken).stdout
+  })
+}
+
+test "however it's stopped, a --distinct search resumes for just the new layouts" with scenarios {
+  with_tool(() => {
+    wished = "the start with a village within 30 on foot"
+    (from, before) = (3 << 32, (3 << 32) + 500)
+    stop = each("-n 1", "-n 5", "--all --for 1us", "--all --explain")
+    var arguments =
+      "search --brief --distinct --since 40 --from {from} --before {before} {stop} '{wished}'"
+    var printed = ""
+    loop {
+      process = start_command(arguments)
+      while process.exit_code() is none and process.stdout().lines().size < 7 {
+        _ = tasks.yield_now()
+      }
+
+      process.signal(:int)
+      expect process.wait_for_exit(1m) is not none
+      printed += process.stdout()
+      arguments = resume_arguments(process.stderr()) else break
+    }
+
+    expected = plain_distinct([wording.parse(wished)], 40, from, before)
+    expect expected.size > 7 and printed == expected.map(seed => "{seed}\n").join("")
+  })
+}
