@@ -1,6 +1,7 @@
 // Stopping a search for its count, its time limit or a signal, and resuming it.
 import tasks
-import server/scenarios { run_command, start_command }
+import unix { SignalKind }
+import server/scenarios { CommandResult, run_command, start_command }
 import ./helpers { plain_distinct, plain_search }
 import ./main { near_spring, with_tool }
 import ./wording
@@ -15,14 +16,41 @@ fn resume_arguments(stderr: Str) -> Text? {
   (try command).trim()
 }
 
-// Interrupts a command once it has printed this many lines, and returns its output and the
-// arguments that resume it.
-fn interrupt(arguments: Str, lines: Int) -> (Text, Text) {
+// Runs a command, and signals it once it has printed this many lines, unless it ends first.
+fn interrupt(arguments: Str, lines: Int, signal: SignalKind = :int) -> CommandResult {
   process = start_command(arguments)
-  while process.stdout().lines().size < lines { _ = tasks.yield_now() }
-  process.signal(:int)
-  expect process.wait_for_exit(1m) == 130
-  (process.stdout(), resume_arguments(process.stderr()) else panic("its range has no end"))
+  while process.exit_code() is none and process.stdout().lines().size < lines {
+    _ = tasks.yield_now()
+  }
+
+  process.signal(signal)
+  exit_code = process.wait_for_exit(1m) else panic("a signal ends it")
+  CommandResult { exit_code, stdout: process.stdout(), stderr: process.stderr() }
+}
+
+// Runs a search and then each command that's printed to resume it, until there's none or `wanted`
+// lines have been printed. A run is interrupted if `lines_before_signal` has an answer for its
+// number. Returns what the last run did, but with the output of them all.
+fn run_in_turn(
+  first: Str,
+  lines_before_signal: fn(Int) -> Int?,
+  wanted: Int = Int.max_value(),
+) -> CommandResult {
+  var arguments = copy first, printed = "", number = 0
+  loop {
+    result = if lines_before_signal(number) is some(lines) {
+      interrupt(arguments, lines)
+    } else {
+      run_command(arguments)
+    }
+
+    printed += result.stdout
+    if printed.lines().size < wanted and resume_arguments(result.stderr) is some(next) {
+      (arguments, number) = (next, number + 1)
+    } else {
+      return CommandResult { ..result, stdout: printed }
+    }
+  }
 }
 
 test "the command that resumes a search keeps all of its options" with scenarios {
@@ -78,51 +106,39 @@ test "a search that printed all of its count, or none, resumes for as many" with
 
 test "an interrupted search resumes for the rest of its count" with scenarios {
   with_tool(() => {
-    (printed, arguments) = interrupt("search --brief -n 40 'the start'", lines: 20)
-    expect printed.lines().size == 28
-    expect arguments == "search --from 28 --matches 12 --brief 'the start'"
+    stopped = interrupt("search --brief -n 40 'the start'", lines: 20)
+    expect stopped.exit_code == 130 and stopped.stdout.lines().size == 28
+    expect resume_arguments(stopped.stderr) == "search --from 28 --matches 12 --brief 'the start'"
   })
 }
 
 test "a signal during a search's last step still ends the program" with scenarios {
   with_tool(() => {
-    process = start_command("search --brief -n 1 'the start'")
-    while process.stdout().is_empty() { _ = tasks.yield_now() }
-    expect process.exit_code() is none
-    process.signal(:int)
-    expect process.wait_for_exit(1m) == 130
-    expect resume_arguments(process.stderr()) == "search --from 1 --matches 1 --brief 'the start'"
+    stopped = interrupt("search --brief -n 1 'the start'", lines: 1)
+    expect stopped.exit_code == 130
+    expect resume_arguments(stopped.stderr) == "search --from 1 --matches 1 --brief 'the start'"
   })
 }
 
 test "a signal stops a search, and its command resumes it" with scenarios {
   with_tool(() => {
-    process = start_command("search --all --brief --before 3000 '{near_spring}'")
-    while process.stdout().lines().size < 5 { _ = tasks.yield_now() }
-    process.signal(each(:int, :term, :hup))
-    expect process.wait_for_exit(1m) != 0
+    signal: SignalKind = each(:int, :term, :hup)
+    stopped =
+      interrupt("search --all --brief --before 3000 '{near_spring}'", lines: 5, signal: signal)
+    expect stopped.exit_code != 0
 
-    arguments = resume_arguments(process.stderr()) else panic("it wasn't stopped in time")
-    expect process.stdout() + run_command(arguments).stdout == seed_lines(0, 3000)
+    arguments = resume_arguments(stopped.stderr) else panic("it wasn't stopped in time")
+    expect stopped.stdout + run_command(arguments).stdout == seed_lines(0, 3000)
   })
 }
 
 test "running each printed command in turn gives the seeds of one run" with scenarios {
   with_tool(() => {
-    var arguments = "search --brief --from 1000 --before 1600 -n {each(1, 7)} '{near_spring}'"
-    var printed = ""
-    loop {
-      result = run_command(arguments)
-      printed += result.stdout
-      arguments = resume_arguments(result.stderr) else {
-        expect result.stderr.ends_with("\nfinished at 1600\n")
-        break
-      }
-    }
-
-    expect printed == seed_lines(1000, 1600)
-    expect run_command("search --brief --all --from 1000 --before 1600 '{near_spring}'").stdout
-      == printed
+    search = "search --brief --from 1000 --before 1600 '{near_spring}'"
+    resumed = run_in_turn("{search} -n {each(1, 7)}", _ => none)
+    expect resumed.stderr.ends_with("\nfinished at 1600\n")
+    expect resumed.stdout == seed_lines(1000, 1600)
+    expect resumed.stdout == run_command("{search} --all").stdout
   })
 }
 
@@ -134,28 +150,16 @@ test "however often it's stopped, a search ends with the seeds of one run for it
   lines_before_signals: [SmallCount; 3],
 ) with scenarios {
   with_tool(() => {
-    wanted = count else 3
     wished = "a ruin with a spring within {if count is none { 0 } else { 4 }}"
     unbroken = "search --brief {count.map(n => "-n {n}") else ""} '{wished}'"
-    var arguments = if has_time_limit { "{unbroken} --for 1us" } else { copy unbroken }
-    var printed = "", runs = 0
-    while printed.lines().size < wanted {
-      process = start_command(arguments)
-      if lines_before_signals.get(runs) is some(lines) {
-        while process.exit_code() is none and process.stdout().lines().size < lines {
-          _ = tasks.yield_now()
-        }
+    resumed = run_in_turn(
+      "{unbroken} {if has_time_limit { "--for 1us" } else { "" }}",
+      number => lines_before_signals.get(number),
+      wanted: count else 3,
+    )
 
-        process.signal(:int)
-      }
-
-      expect process.wait_for_exit(1m) is not none
-      printed += process.stdout()
-      arguments = resume_arguments(process.stderr()) else panic("its range has no end")
-      runs += 1
-    }
-
-    expect printed == run_command(unbroken).stdout
+    expect resume_arguments(resumed.stderr) is not none
+    expect resumed.stdout == run_command(unbroken).stdout
   })
 }
 
@@ -164,22 +168,12 @@ test "however it's stopped, a --distinct search resumes for just the new layouts
     wished = "the start with a village within 30 on foot"
     (from, before) = (3 << 32, (3 << 32) + 500)
     stop = each("-n 1", "-n 5", "--all --for 1us", "--all --explain")
-    var arguments =
-      "search --brief --distinct --since 40 --from {from} --before {before} {stop} '{wished}'"
-    var printed = ""
-    loop {
-      process = start_command(arguments)
-      while process.exit_code() is none and process.stdout().lines().size < 7 {
-        _ = tasks.yield_now()
-      }
-
-      process.signal(:int)
-      expect process.wait_for_exit(1m) is not none
-      printed += process.stdout()
-      arguments = resume_arguments(process.stderr()) else break
-    }
+    resumed = run_in_turn(
+      "search --brief --distinct --since 40 --from {from} --before {before} {stop} '{wished}'",
+      _ => 7,
+    )
 
     expected = plain_distinct([wording.parse(wished)], 40, from, before)
-    expect expected.size > 7 and printed == expected.map(seed => "{seed}\n").join("")
+    expect expected.size > 7 and resumed.stdout == expected.map(seed => "{seed}\n").join("")
   })
 }
