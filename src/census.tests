@@ -1,8 +1,7 @@
 import ./filling
 import ./grounds { any_footing }
-import ./helpers { any_seed, plain_search, tight_wish }
+import ./helpers { any_seed, just_missed, just_met_wish, plain_search }
 import ./terrain { Seed }
-import ./wish { Steps }
 
 // Compares the two on the 40 seeds that this one is among.
 fn expect_plain_matches(wished: Wish, seed: Seed) {
@@ -25,9 +24,7 @@ test "a census agrees with the generator on any wish" (wished: Wish) {
 
 test "a census agrees with the generator on a wish that's just met, or just missed" (_run: u64) {
   seed = any_seed()
-  var wished = tight_wish(seed)
+  wished = just_met_wish(seed)
   expect_plain_matches(wished, seed)
-  edit clause = wished.clauses.last() else return
-  clause.within = Steps.of(clause.within + if clause.amount is :no { 1 } else { -1 }) else return
-  expect_plain_matches(wished, seed)
+  if just_missed(wished) is some(missed) { expect_plain_matches(missed, seed) }
 }

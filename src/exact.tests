@@ -1,7 +1,6 @@
 import ./filling
-import ./helpers { any_seed, plain_search, tight_wish }
+import ./helpers { any_seed, just_missed, just_met_wish, plain_search }
 import ./terrain { Seed }
-import ./wish { Steps }
 import ./wording
 
 fn matching(wished: Wish, from: Int, before: Int) -> List<Seed> {
@@ -21,9 +20,12 @@ fn matching(wished: Wish, from: Int, before: Int) -> List<Seed> {
   seeds.sorted()
 }
 
-test "the exact test agrees with the generator around a tight wish" (before: u8, after: u8) {
+test "the exact test agrees with the generator around a wish that's just met" (
+  before: u8,
+  after: u8,
+) {
   seed = any_seed().clamp(256, terrain.seed_count - 256)
-  wished = tight_wish(seed)
+  wished = just_met_wish(seed)
   (from, end) = (seed - before % 70, seed + 1 + after % 70)
   expect matching(wished, from, end) == plain_search([wished], from, end)
 }
@@ -35,9 +37,7 @@ test "the exact test agrees with the generator on any wish" (any_wish: Wish, fro
 
 test "a wish that just misses is rejected" (_run: u64) {
   seed = any_seed()
-  var wished = tight_wish(seed)
-  edit clause = wished.clauses.last() else return
-  clause.within = Steps.of(clause.within + if clause.amount is :no { 1 } else { -1 }) else return
+  wished = just_missed(just_met_wish(seed)) else return
   expect matching(wished, seed, seed + 1) == plain_search([wished], seed, seed + 1)
 }
 

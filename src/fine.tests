@@ -1,9 +1,9 @@
 import sim
-import ./helpers { any_seed, plain_anchors, tight_wish }
+import ./helpers { any_seed, just_met_wish, plain_anchors }
 import ./wording
 
 fn close_layout(seed: Int) -> Layout {
-  var wished = tight_wish(seed)
+  var wished = just_met_wish(seed)
   wished.clauses.retain(clause => clause.within <= furthest)
   Layout(wished)
 }

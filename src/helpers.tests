@@ -58,7 +58,7 @@ pub fn plan_for(wishes: [Wish]) -> Plan { Plan.of(wishes) else panic("they're po
 
 // Makes up a wish that the seed only just meets: each clause's distance is the last that works.
 // A random wish would seldom match anything, or be near the edge if it did.
-pub fn tight_wish(seed: Seed) -> Wish {
+pub fn just_met_wish(seed: Seed) -> Wish {
   landmarks = world.generate(seed).landmarks
   anchor = if Sim.below(4) == 0 { landmarks[0] } else { sim.one_of(landmarks) }
   others = landmarks
@@ -80,6 +80,14 @@ pub fn tight_wish(seed: Seed) -> Wish {
     )
   }
 
+  wished
+}
+
+// Moves such a wish's last distance by a step, so that its anchor just misses. Returns none if
+// it has no clause, or the distance can't move.
+pub fn just_missed(take wished: Wish) -> Wish? {
+  edit clause = wished.clauses.last() else return none
+  clause.within = try Steps.of(clause.within + if clause.amount is :no { 1 } else { -1 })
   wished
 }
 

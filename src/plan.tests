@@ -1,5 +1,5 @@
 import sim
-import ./helpers { any_seed, plain_search, plan_for, tight_wish }
+import ./helpers { any_seed, just_met_wish, plain_search, plan_for }
 import ./scan
 
 fn names(checks: [Check]) -> Text {
@@ -42,7 +42,7 @@ test "measuring counts what each check rejects" {
 
 test "however the checks were timed, the same seeds pass" (_run: u64) {
   seed = max(any_seed(), 40)
-  wishes = List.filled_by(1 + Sim.below(3), _ => tight_wish(seed))
+  wishes = List.filled_by(1 + Sim.below(3), _ => just_met_wish(seed))
   var checks = plan_for(wishes).checks
   for edit check in checks {
     check.trial = Trial { tried: 3, rejected: Sim.below(4), time: Sim.below(1000) * 1us }

@@ -1,5 +1,5 @@
 import sim
-import ./helpers { any_seed, plain_search, plan_for, tight_wish }
+import ./helpers { any_seed, just_met_wish, plain_search, plan_for }
 import ./terrain { seed_count }
 import ./wording
 
@@ -10,7 +10,7 @@ fn scanned(wishes: [Wish], from: Position, before: Position) -> List<Seed> {
 
 test "it finds what the plain search does, across the end of a stretch" (size: u8) {
   seed = (any_seed().round_down(stretch_size) + Sim.below(9) - 4).clamp(0, seed_count - 1)
-  wishes = List.filled_by(1 + Sim.below(3), _ => tight_wish(seed))
+  wishes = List.filled_by(1 + Sim.below(3), _ => just_met_wish(seed))
   (from, before) = (max(seed - size % 50, 0), min(seed + 1 + size % 50, seed_count))
   expect scanned(wishes, from, before) == plain_search(wishes, from, before)
 }

@@ -1,6 +1,6 @@
 import clock { FakeClock }
 import sim
-import ./helpers { any_seed, plain_search, plan_for, tight_wish }
+import ./helpers { any_seed, just_met_wish, plain_search, plan_for }
 import ./terrain { seed_count }
 import ./wording
 
@@ -17,7 +17,7 @@ fn Sifter.sift_all(edit self, from: Position, before: Position) -> List<Seed> {
 
 test "it finds what the plain search does" (size: u8) {
   seed = any_seed()
-  wishes = List.filled_by(1 + Sim.below(3), _ => tight_wish(seed))
+  wishes = List.filled_by(1 + Sim.below(3), _ => just_met_wish(seed))
   (from, before) = (max(seed - size, 0), min(seed + 1 + size, seed_count))
   var sifter = Sifter(wishes)
   expect sifter.sift_all(from, before) == plain_search(wishes, from, before)

@@ -1,5 +1,5 @@
 import sim
-import ./helpers { any_seed, plain_search, plan_for, tight_wish }
+import ./helpers { any_seed, just_met_wish, plain_search, plan_for }
 import ./scan
 import ./terrain { seed_count }
 import ./window { Harvest, lap_size }
@@ -29,7 +29,7 @@ fn plain_matches(wishes: [Wish], first: Int, before: Int, step: Int) -> List<See
 
 test "a 20-bit prefix has the plain search's matches, up to the window's last seed" (_run: u64) {
   seed = any_seed().clamp(1 << 28, seed_count - (1 << 28))
-  wishes = List.filled_by(1 + Sim.below(2), _ => tight_wish(seed))
+  wishes = List.filled_by(1 + Sim.below(2), _ => just_met_wish(seed))
   first = seed - (Sim.below(70) << coarse_bit)
   searched = Window { from: first - 1 - Sim.below(63), before: seed + Sim.below(2) }
   found = swept(wishes, searched)

@@ -1,6 +1,6 @@
 import clock { FakeClock }
 import sim
-import ./helpers { any_seed, plain_search, tight_wish, wish_on_foot }
+import ./helpers { any_seed, just_met_wish, plain_search, wish_on_foot }
 import ./terrain { seed_count }
 import ./wording
 
@@ -18,7 +18,7 @@ fn walked(wishes: [Wish], from: Position, before: Position) -> List<Seed> {
 test "it finds what the plain search does, for wishes of both sorts" (size: u8) {
   seed = any_seed()
   wishes = List.filled_by(1 + Sim.below(3), i => if i == 1 {
-    tight_wish(seed)
+    just_met_wish(seed)
   } else {
     wish_on_foot(seed)
   })
@@ -84,7 +84,7 @@ test "it finds what the plain search does, while its walks are put in order" (_r
 
 test "its verdicts on scattered seeds are the plain search's" (size: u8) {
   seed = any_seed()
-  wishes = [tight_wish(seed), wish_on_foot(seed)].first_items(1 + Sim.below(2))
+  wishes = [just_met_wish(seed), wish_on_foot(seed)].first_items(1 + Sim.below(2))
 
   // The seed's twins have its sites, so they often match too.
   seeds = List.filled_by(size % 70, i => match i % 3 {

@@ -1,6 +1,6 @@
 import clock { FakeClock }
 import sim
-import ./helpers { any_seed, plain_distinct, plain_search, tight_wish, wish_on_foot }
+import ./helpers { any_seed, just_met_wish, plain_distinct, plain_search, wish_on_foot }
 import ./terrain { seed_count }
 import ./wording
 
@@ -15,7 +15,7 @@ fn weeded(wishes: [Wish], since: Position, from: Position, before: Position) -> 
 
 test "it finds what the plain search does, for wishes of both sorts" (size: u8) {
   seed = any_seed()
-  wishes = [if Sim.below(2) == 0 { tight_wish(seed) } else { wish_on_foot(seed) }]
+  wishes = [if Sim.below(2) == 0 { just_met_wish(seed) } else { wish_on_foot(seed) }]
   (from, before) = (max(seed - size % 10, 0), min(seed + 1 + size % 10, seed_count))
   since = (seed - Sim.below(12) * lap_size + Sim.below(3) - 1).clamp(0, from)
   expect weeded(wishes, since, from, before) == plain_distinct(wishes, since, from, before)
