@@ -2,6 +2,7 @@
 # Runs the built program, $PROGRAM, on an organizer's searches, in an empty folder. Two of them are
 # cut short here, and slow/organizer.sh runs those in full.
 set -eu
+. "$(dirname "$0")/helpers.sh"
 
 tight='a ruin with 2 other ruins within 8 and a spring within 12'
 
@@ -11,50 +12,39 @@ set -- 'the start on meadow with a village within 20 and a spring within 20 and 
 
 # Each checksum is of what an earlier version printed. It had another sieve and other checks, drew
 # its maps plainly, and generated every match's world normally.
-"$PROGRAM" search --all --brief --before 100000000000 "$tight" > out 2> err
-[ "$(cksum < out)" = '1696404957 12434747' ]
+seedsift search --all --brief --before 100000000000 "$tight" > out
+expect_checksum '1696404957 12434747'
 
-"$PROGRAM" search --all --brief --before 5000000000 "$@" > out 2> err
-[ "$(cksum < out)" = '71963453 31911' ]
+seedsift search --all --brief --before 5000000000 "$@" > out
+expect_checksum '71963453 31911'
 
-"$PROGRAM" search --all --brief --before 50000000 \
+seedsift search --all --brief --before 50000000 \
   'the start on meadow with no lair within 100 and no tower within 60' \
-  'a tower on peaks with a spring within 30' > out 2> err
-[ "$(cksum < out)" = '4124360177 89477' ]
+  'a tower on peaks with a spring within 30' > out
+expect_checksum '4124360177 89477'
 
-"$PROGRAM" search --matches 50000 "$tight" > out 2> err
-[ "$(cksum < out)" = '3491991654 122718181' ]
+seedsift search --matches 50000 "$tight" > out
+expect_checksum '3491991654 122718181'
 
 # Wherever a search was stopped, it has printed just the matches before its position.
-expect_all_before_position() {
-  position=$(sed -n 's/^resume with: seedsift search --from \([0-9]*\) .*/\1/p' err)
-  "$PROGRAM" search --all --brief --before "$position" "$@" 2> /dev/null | cmp - out
-}
+seedsift search --all --brief --for 400ms "$@" > out
+expect_all_before_position --all --brief "$@"
 
-"$PROGRAM" search --all --brief --for 400ms "$@" > out 2> err
-expect_all_before_position "$@"
-
-# A signal nearly always comes in the middle of a window. The search has no end, so --for ends it
-# if this script can't.
-rm out
-"$PROGRAM" search --all --brief --for 60s "$@" > out 2> err &
-searching=$!
+# A signal nearly always comes in the middle of a window.
+start_search --all --brief "$@"
 while [ ! -s out ]; do sleep 0.1; done
 sleep 0.5
-kill -TERM "$searching"
-code=0
-wait "$searching" || code=$?
-[ "$code" = 143 ]
-expect_all_before_position "$@"
+signal_search
+expect_all_before_position --all --brief "$@"
 
 # A megabyte of clauses about the start is searched, unless one more contradicts them.
 clauses=$(printf 'a ruin within 200,no lair within 1,%.0s' $(seq 3500))
 set --
 for _ in $(seq 8); do set -- "$@" "the start with $clauses no lair within 0"; done
-[ "$("$PROGRAM" search --brief --before 2 "$@" 2> err | paste -s -d ,)" = 0,1 ]
+[ "$(seedsift search --brief --before 2 "$@" | paste -s -d ,)" = 0,1 ]
 
 code=0
-"$PROGRAM" search --before 2 "$@" 'the start with no ruin within 200' > out 2> err || code=$?
+seedsift search --before 2 "$@" 'the start with no ruin within 200' > out || code=$?
 [ "$code" = 2 ]
 [ ! -s out ]
 grep -q '^seedsift: wishes [1-8] and 9 contradict each other: ' err

@@ -2,6 +2,7 @@
 # Forces each of the search's paths, in the code that a processor without AVX-512 runs.
 # slow/no_avx512.sh tries more ranges, and the program itself.
 set -eu
+. "$(dirname "$0")/helpers.sh"
 
-(here=$(pwd) && cd "$(dirname "$0")/.." && stet build testing/paths.stet --no-avx512 -o "$here/paths")
+build testing/paths.stet paths --no-avx512
 ./paths short

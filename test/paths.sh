@@ -1,6 +1,7 @@
 #!/bin/sh
 # Forces each of the search's paths in turn, and compares it with a plain search.
 set -eu
+. "$(dirname "$0")/helpers.sh"
 
-(here=$(pwd) && cd "$(dirname "$0")/.." && stet build testing/paths.stet -o "$here/paths")
+build testing/paths.stet paths
 ./paths

@@ -1,6 +1,7 @@
 #!/bin/sh
 # Races searches that should take about as long as each other.
 set -eu
+. "$(dirname "$0")/helpers.sh"
 
-(here=$(pwd) && cd "$(dirname "$0")/.." && stet build testing/speeds.stet -o "$here/speeds")
+build testing/speeds.stet speeds
 ./speeds
