@@ -52,8 +52,13 @@ const impossible = "a ruin with a lair within 5 and no lair within 10"
 
 test "a wish that can't be read is reported before a contradiction" with scenarios {
   with_tool(() => {
-    expect run_command("search '{impossible}' 'a ruin by the sea'").stderr
-      == "seedsift: wish 2: expected \"with\", but found \"by\"\n"
+    (wished, mistake) = each(
+      ("a ruin by the sea", `expected "with", but found "by"`),
+      ("a tower with a lair within 9 on feet", `expected "and", but found "on"`),
+    )
+
+    expect run_command("search '{impossible}' '{wished}'")
+      == CommandResult { exit_code: 2, stderr: "seedsift: wish 2: {mistake}\n" }
   })
 }
 

@@ -80,6 +80,20 @@ test "a search takes wishes on foot, and its resume command keeps them" with sce
   })
 }
 
+test "the resume command rewords a loosely written wish" with scenarios {
+  with_tool(() => {
+    result = run_command(
+      "search -n 5 --brief 'START on meadows with no lairs within 100 on foot,"
+        + " 1 village within 30 on foot avoiding peak or hill'"
+    )
+    expect result.exit_code == 0 and result.stdout == "223\n654\n1542\n1995\n2521\n"
+    expect result.stderr.ends_with(
+      " --matches 5 --brief 'the start on meadow with no lair within 100 on foot"
+        + " and a village within 30 on foot avoiding hills or peaks'\n"
+    )
+  })
+}
+
 test "seeds before the range use up no layout, and its start is kept for resuming" with scenarios {
   with_tool(() => {
     result = run_command("search --distinct --from 5000000000 'the start'")

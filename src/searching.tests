@@ -67,6 +67,27 @@ test "a skipped match is searched, but isn't printed or counted" with scenarios 
   })
 }
 
+test "the range's first seed uses up its layout, and the one before doesn't" with scenarios {
+  with_tool(() => {
+    range = "--since 4 --from 4294967298 --before 4294967301"
+    result = run_command("search --all --brief --distinct {range} 'the start'")
+    expect result.exit_code == 0 and result.stdout == "4294967298\n4294967299\n"
+    expect result.stderr.starts_with("matches: 2, seeds searched: 3, ")
+  })
+}
+
+test "a layout is new only if no twin meets every wish, walks and all" with scenarios {
+  with_tool(() => {
+    range = "--since 8589934992 --from 128849018880 --before 128849019880"
+    wishes = "'the start on shore with a village within 30 on foot avoiding forest'"
+      + " 'a tower with a lair within 20 and no ruin within 25 on foot'"
+    result = run_command("search --all --brief --distinct {range} {wishes}")
+    expect result.exit_code == 0
+    expect result.stdout == "128849019043\n128849019563\n128849019707\n128849019853\n"
+    expect result.stderr.starts_with("matches: 4, seeds searched: 1,000, ")
+  })
+}
+
 test "--explain lists the checks in the order that they ran" with scenarios {
   with_tool(() => {
     stderr =

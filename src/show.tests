@@ -9,6 +9,15 @@ test "show lists a world's landmarks" with scenarios {
   })
 }
 
+const last_world: [u8] = embed "golden/last_seed.txt"
+
+test "show prints the last seed's whole world" with scenarios {
+  with_tool(() => {
+    result = run_command("show 281474976710655")
+    expect result.exit_code == 0 and result.stdout.bytes == last_world
+  })
+}
+
 test "show says where a world meets a wish, and exits with 1 if it doesn't" with scenarios {
   with_tool(() => {
     met = run_command("show 7 'the start with a ruin within 20'")
@@ -20,6 +29,16 @@ test "show says where a world meets a wish, and exits with 1 if it doesn't" with
     unmet = run_command("show 7 'a ruin' 'the start with a ruin within 19'")
     expect unmet.exit_code == 1
     expect unmet.stdout.contains("\n  not met: the start with a ruin within 19\n")
+  })
+}
+
+const one_wish_met: [u8] = embed "golden/one_wish_met.txt"
+
+test "show lists and maps a wish that's met, after one that isn't" with scenarios {
+  with_tool(() => {
+    result =
+      run_command("show 2806 'Start with NO ruins within 12' 'the start with 3 ruins within 12'")
+    expect result.exit_code == 1 and result.stdout.bytes == one_wish_met
   })
 }
 

@@ -33,6 +33,15 @@ for from in $(seq 0 250000000 9750000000) 4293000000 9996000000; do
   awk -v from="$from" -v before="$before" '$1 >= from && $1 < before' whole | cmp - part
 done
 
+# The last 20 million seeds, with a second wish.
+seedsift search --all --brief --from 281474956710656 "$wish" \
+  'the start on meadow with no lair within 40' > out
+grep -q '^finished at 281474976710656$' err
+expect_seeds 281474957699663 281474958322009 281474958828927 281474960796941 281474960868901 \
+  281474962215935 281474964252526 281474964577123 281474964652258 281474966556952 281474966838556 \
+  281474966933228 281474967492329 281474970322508 281474970391320 281474970537493 281474970552152 \
+  281474972315465 281474972714904 281474973036102 281474975099944 281474975109948 281474975345213
+
 # Stopping for the number of matches, and for time.
 seedsift search --matches 20000 --brief --before 10000000000 "$wish" > out
 resume_to_end
