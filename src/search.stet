@@ -1,9 +1,9 @@
 // A search through a range of seeds, in small steps. It can be stopped after any of them.
+import ./batch { Batch }
 import ./choices { Choices }
 import ./forecast { Demand }
 import ./meaning { are_the_wanted, is_match, is_wanted }
 import ./progress { Progress }
-import ./sifter { Batch }
 import ./terrain { Position, Seed }
 import ./walker { Walker }
 import ./weeder { Weeder }

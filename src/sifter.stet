@@ -1,6 +1,7 @@
 // Finds the matching seeds in a range, a batch at a time. It begins by checking every seed, and
 // turns to a sieve when that will pay. Which it uses changes only the speed, and never the seeds.
 import cores
+import ./batch { Batch, BatchSize }
 import ./candidates
 import ./choices { Choices, Method }
 import ./crew { Crew }
@@ -13,20 +14,14 @@ import ./terrain { Position, Seed }
 import ./window { Harvest, Window }
 import ./wish { Wish }
 
-// Batches start small, so that an easy wish is answered at once. They stay small enough that a
-// request to stop is soon noticed, and that their matches take little memory.
+// A seed takes nanoseconds to scan, so a batch of fewer would stop a search no sooner.
 const first_batch = 256
-pub const longest_batch = 50ms
-const batch_matches = 1 << 16
 
 // A window's matches are already found, so they're handed on in batches that stay in the cache.
 const reaped_matches = 1 << 13
 
 // The checks are timed again each time that the seeds searched have grown by this factor.
 const measure_growth = 32
-
-// All of the matches before `end`, from where the batch began, in rising order.
-pub data Batch { seeds: List<Seed>, end: Position }
 
 type Stage = scanning | sweeping(Sweep) | harvesting(Harvest)
 
@@ -36,7 +31,7 @@ pub type Sifter {
   scanners: Crew<Scanner>,
   method: Method,
   stage: Stage = :scanning,
-  batch_size: Size = first_batch,
+  scan_size: BatchSize = BatchSize(first_batch),
   measure_at: Int = 0,
   has_tried_sieve: Bool = false,
   sweeper: Sweeper? = none,
@@ -127,7 +122,7 @@ pub fn Sifter.sift(
   }
 
   batch = match take replace(edit @stage, :scanning) {
-    :scanning => @scan(from, min(from + @batch_size, before))
+    :scanning => @scan(from, min(from + @scan_size.next, before))
     :sweeping(current) => @sweep(current, from)
     :harvesting(harvest) => @reap(harvest, demand)
   }
@@ -150,13 +145,7 @@ fn Sifter.scan(edit self, from: Position, end: Position) -> Batch {
 
   began = Clock.monotonic()
   seeds = scan.matches_on_all_cores(edit @scanners, scanning, from, end)
-  time = Clock.monotonic() - began
-  if time > longest_batch or seeds.size > batch_matches {
-    @batch_size = max(@batch_size / 2, first_batch)
-  } else if 2 * time <= longest_batch and 2 * seeds.size <= batch_matches {
-    @batch_size = 2 * (end - from)
-  }
-
+  @scan_size.adjust(end - from, Clock.monotonic() - began, seeds.size)
   @checked += end - from
   Batch { seeds, end }
 }

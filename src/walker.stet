@@ -6,13 +6,14 @@
 // Now and then the walks are timed on some of those seeds, and put in the quickest order.
 import cores
 import ./audition { Audition }
+import ./batch { Batch, BatchSize, longest_batch }
 import ./choices { Choices }
 import ./crew { Crew }
 import ./forecast { Demand }
 import ./meaning { are_the_matches, are_verdicts, is_match }
 import ./plan { Bench, Trial }
 import ./progress { Progress }
-import ./sifter { Batch, Sifter, longest_batch }
+import ./sifter { Sifter }
 import ./strictness
 import ./survey
 import ./terrain { Position, Seed }
@@ -35,7 +36,7 @@ pub type Walker {
   hopefuls: Progress,  // The sifter's matches, and how many of them have been walked.
   pub readonly checks: List<Check>,
   crew: Crew<()>,
-  batch_size: Size = 1,
+  batch_size: BatchSize = BatchSize(1),
   time: Duration = 0s,  // What its walks have taken in all.
   order_at: Duration,
 }
@@ -128,14 +129,14 @@ pub fn Walker.sift(
 
   if @hopefuls.waiting().is_empty() {
     // Most of them may fail, so even one more match can take a whole batch.
-    wanted = Demand { ..demand, matches: max(demand.matches, @batch_size) }
+    wanted = Demand { ..demand, matches: max(demand.matches, @batch_size.next) }
     Batch { seeds, end } = @sifter.sift(from, before, wanted)
 
     // allow(slow-guard): checking a batch's order costs far less than walking it.
     @hopefuls.add_batch(seeds, end)
   }
 
-  next = @hopefuls.next_matches(@batch_size)
+  next = @hopefuls.next_matches(@batch_size.next)
   seeds = @walk(next)
   if @is_due_for_ordering() { @order(next) }
   Batch { seeds, end: @hopefuls.position() }
@@ -192,7 +193,8 @@ fn Walker.order(edit self, sample: [Seed]) {
   @checks = best
 
   // A few seeds can make a slow walk look quick, so batches start small again in the new order.
-  (@batch_size, @order_at) = (1, 2 * @time)
+  @batch_size.restart()
+  @order_at = 2 * @time
 }
 
 // The cases are the anchors that its walks are tried from, which are the same in any order.
@@ -238,12 +240,7 @@ fn Walker.walk(edit self, take seeds: List<Seed>) -> List<Seed> {
 
   time = Clock.monotonic() - began
   @time += time
-  if time > longest_batch {
-    @batch_size = max(size / 2, 1)
-  } else if 2 * time <= longest_batch {
-    @batch_size = max(@batch_size, 2 * size)
-  }
-
+  @batch_size.adjust(size, time)
   seeds
 }
 

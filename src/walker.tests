@@ -70,7 +70,7 @@ test "the walks that spend least on each rejection go first, in small batches ag
   wishes = texts.map(text => wording.parse(text))
   var walker = Walker(wishes, 0), position: Position = 0
   while walker.checks[0].wish_number == 1 { position = walker.sift(position, 1000).end }
-  expect walker.checks.map(check => check.wish_number) == [3, 1] and walker.batch_size == 1
+  expect walker.checks.map(check => check.wish_number) == [3, 1] and walker.batch_size.next == 1
   expect walker.checks[0].walks == wishes[2].clauses.reversed()
 }
 

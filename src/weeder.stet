@@ -6,13 +6,13 @@
 // checked again, a lap back at a time, until one matches.
 import cores
 import cpu/simd512
+import ./batch { Batch, BatchSize }
 import ./candidates
 import ./crew { Crew }
 import ./forecast { Demand }
 import ./layout_set { LayoutSet }
 import ./meaning { are_the_wanted, is_match, is_wanted, share_layout }
 import ./plan { Bench }
-import ./sifter { Batch, longest_batch }
 import ./terrain { Position, Seed, seed_count }
 import ./walker { Walker }
 import ./window { lap_size }
@@ -26,7 +26,7 @@ pub type Weeder {
   end: Position,                 // and ends here.
   left: List<Seed> = [],         // Its matches that aren't yet known to be repeats.
   laps_done: Size = 0,           // Their twins have been checked for this many laps back.
-  laps_at_once: Size = 1,
+  laps_at_once: BatchSize = BatchSize(1),
   matches: Size = 0,  // How many the walker has found in all.
   known: LayoutSet = LayoutSet(),
   crew: Crew<Bench>,
@@ -92,7 +92,8 @@ pub fn Weeder.sift(edit self, edit walker: Walker, before: Position, demand: Dem
 
     // A new layout has no matching twin in the laps that this search has been through.
     laps_done = (@from - @began) / lap_size
-    (@left, @end, @laps_done, @laps_at_once) = (left, end, laps_done, 1)
+    (@left, @end, @laps_done) = (left, end, laps_done)
+    @laps_at_once.restart()
   } else {
     @look_back(edit walker)
   }
@@ -138,21 +139,17 @@ fn Weeder.look_back(edit self, edit walker: Walker) {
   // A search that was resumed at a match may walk little but its twins.
   if walker.is_due_for_ordering() {
     walker.order_for(@sample_of_twins())
-    @laps_at_once = 1
+    @laps_at_once.restart()
   }
 
-  laps = Laps { since: @since, first: @laps_done + 1, last: @laps_done + @laps_at_once }
+  laps = Laps { since: @since, first: @laps_done + 1, last: @laps_done + @laps_at_once.next }
   began = Clock.monotonic()
   @left = weed_on_all_cores(edit @crew, walker, @wishes, laps, @left)
   @laps_done = laps.last
 
   time = Clock.monotonic() - began
   walker.add_time(time)
-  if time > longest_batch {
-    @laps_at_once = max(@laps_at_once / 2, 1)
-  } else if 2 * time <= longest_batch {
-    @laps_at_once *= 2
-  }
+  @laps_at_once.adjust(@laps_at_once.next, time)
 }
 
 // Returns the next twins to check. Any twin will do as a sample, so below seed 0 they wrap around.
