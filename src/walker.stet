@@ -11,6 +11,7 @@ import ./choices { Choices }
 import ./crew { Crew }
 import ./forecast { Demand }
 import ./meaning { are_the_matches, are_verdicts, is_match }
+import ./pieces { Filter, Piece, keep_on_all_cores }
 import ./plan { Bench, Trial }
 import ./progress { Progress }
 import ./sifter { Sifter }
@@ -246,27 +247,37 @@ fn Walker.walk(edit self, take seeds: List<Seed>) -> List<Seed> {
 
 // Returns the seeds that pass, and adds them all to the trial.
 fn Check.apply(edit self, seeds: [Seed], edit crew: Crew<()>) -> List<Seed> {
-  claim @wished == old @wished and are_kept(result, @wished, seeds)
+  claim @wished == old @wished
+  claim every seed: Seed {
+    result.has(seed) == (seeds.has(seed) and meets(@wished, seed))
+  }
 
+  // One wish's walks may take a thousand times as long as another's, so pieces are sized by time.
   seconds = (@trial.time + 1us).float_seconds()  // The clock may not have ticked.
   piece_size = (piece_time * F64(@trial.tried) / seconds).to_int_clamped(1, seeds.size)
   busy_cores = min(seeds.size.ceil_div(piece_size), crew.size)
 
-  began = Clock.monotonic()
-  kept = meeting_on_all_cores(edit crew, self, seeds, piece_size)
+  (filter, began) = (Meeting { wished: @wished }, Clock.monotonic())
+  kept = keep_on_all_cores(
+    edit crew,
+    filter,
+    seeds,
+    piece_size,
+    () => (),
+    (edit _, tried) => { Piece(filter, tried, tried.filter(seed => @passes(seed))) },
+  )
+
   @trial.time += (Clock.monotonic() - began) * busy_cores
   @trial.tried += seeds.size
   @trial.rejected += seeds.size - kept.size
   kept
 }
 
-// What a core found. A proof can't follow it back from that core, so it says what it's for.
-type Piece { wished: Wish, tried: List<Seed>, kept: List<Seed> }
-  claim are_kept(@kept, @wished, @tried)
+// Keeps the seeds whose worlds meet the wish.
+data Meeting { wished: Wish }
 
-// They're just those of the tried seeds whose worlds meet the wish.
-spec fn are_kept(kept: [Seed], wished: Wish, tried: [Seed]) -> Bool {
-  every seed: Seed { kept.has(seed) == (tried.has(seed) and meets(wished, seed)) }
+Meeting is Filter {
+  spec fn keeps(self, seed: Seed) -> Bool { meets(@wished, seed) }
 }
 
 fn Check.passes(self, seed: Seed) -> Bool {
@@ -284,32 +295,4 @@ inline fn Check.has_anchor(self, seed: Seed, walks_hold: fn(World, Landmark) -> 
   generated.landmarks.any(
     anchor => @wished.is_hopeful(generated, anchor) and walks_hold(generated, anchor)
   )
-}
-
-fn Piece.new(check: Check, tried: [Seed]) -> Piece {
-  kept = tried.filter(seed => check.passes(seed))
-  Piece { wished: check.wished, tried, kept }
-}
-
-// Returns the seeds that pass the check, in order. A core takes `size` of them at a time.
-fn meeting_on_all_cores(edit crew: Crew<()>, check: Check, seeds: [Seed], size: Int) -> List<Seed> {
-  claim are_kept(result, check.wished, seeds)
-
-  pieces = crew.map(
-    seeds.size.ceil_div(size),
-    () => (),
-    (edit _, piece) => Piece(check, seeds[piece * size..].first_items(size)),
-  )
-
-  var tried = List<Seed>(), kept = List<Seed>()
-  for piece in pieces {
-    invariant are_kept(kept, check.wished, tried)
-
-    if piece.wished != check.wished { panic("the pieces are for this wish") }
-    tried.extend(piece.tried)
-    kept.extend(piece.kept)
-  }
-
-  if tried != seeds { panic("the pieces come back in order, and cover the seeds") }
-  kept
 }

@@ -12,6 +12,7 @@ import ./crew { Crew }
 import ./forecast { Demand }
 import ./layout_set { LayoutSet }
 import ./meaning { are_the_wanted, is_match, is_wanted, share_layout }
+import ./pieces { Filter, Piece, are_kept, keep_on_all_cores }
 import ./plan { Bench }
 import ./terrain { Position, Seed, seed_count }
 import ./walker { Walker }
@@ -142,10 +143,16 @@ fn Weeder.look_back(edit self, edit walker: Walker) {
     @laps_at_once.restart()
   }
 
-  laps = Laps { since: @since, first: @laps_done + 1, last: @laps_done + @laps_at_once.next }
+  filter = NoTwin {
+    wishes: @wishes,
+    since: @since,
+    first: @laps_done + 1,
+    last: @laps_done + @laps_at_once.next,
+  }
+
   began = Clock.monotonic()
-  @left = weed_on_all_cores(edit @crew, walker, @wishes, laps, @left)
-  @laps_done = laps.last
+  @left = filter.apply(@left, walker, edit @crew)
+  @laps_done = filter.last
 
   time = Clock.monotonic() - began
   walker.add_time(time)
@@ -160,49 +167,55 @@ fn Weeder.sample_of_twins(self) -> List<Seed> {
   })
 }
 
-// Which twins to check: those that are first..=last laps back, and not before `since`.
-data Laps { since: Position, first: Size, last: Size }
+// Keeps the seeds that have no matching twin first..=last laps back, and not before `since`.
+data NoTwin { wishes: List<Wish>, since: Position, first: Size, last: Size }
 
-// What a core found. A proof can't follow it back from that core, so it says what it's for.
-type Piece { wishes: List<Wish>, laps: Laps, tried: List<Seed>, kept: List<Seed> }
-  claim are_kept(@kept, @wishes, @laps, @tried)
-
-// They're just those of the tried seeds that have no matching twin in these laps.
-spec fn are_kept(kept: [Seed], wishes: [Wish], laps: Laps, tried: [Seed]) -> Bool {
-  every seed: Seed {
-    kept.has(seed)
-      == (tried.has(seed) and has_no_twin(wishes, laps.since, seed, laps.first, laps.last))
-  }
+NoTwin is Filter {
+  spec fn keeps(self, seed: Seed) -> Bool { has_no_twin(@wishes, @since, seed, @first, @last) }
 }
 
-fn Piece.new(
-  walker: Walker,
-  wishes: [Wish],
-  laps: Laps,
-  tried: [Seed],
-  edit bench: Bench,
-) -> Piece {
-  proved require walker.wishes == wishes
+// Returns the seeds that it keeps. Rising seeds stay in order.
+fn NoTwin.apply(self, seeds: [Seed], walker: Walker, edit crew: Crew<Bench>) -> List<Seed> {
+  proved require walker.wishes == @wishes
+  claim are_kept(result, self, seeds)
 
-  var kept = List<Seed>(), left = copy tried
-  for lap in laps.first..laps.last + 1 {
+  // A lap of a piece's twins is checked at once, so pieces are as large as a bench holds.
+  size = seeds.size.ceil_div(crew.size).clamp(1, candidates.capacity)
+  keep_on_all_cores(
+    edit crew,
+    self,
+    seeds,
+    size,
+    () => Bench {},
+    (edit bench, tried) => {
+      Piece(self, tried, @apply_on_one_core(tried, walker, edit bench))
+    },
+  )
+}
+
+fn NoTwin.apply_on_one_core(self, seeds: [Seed], walker: Walker, edit bench: Bench) -> List<Seed> {
+  proved require walker.wishes == @wishes
+  claim are_kept(result, self, seeds)
+
+  var kept = List<Seed>(), left = copy seeds
+  for lap in @first..@last + 1 {
     invariant every seed: Seed {
       (kept.has(seed) or left.has(seed))
-        == (tried.has(seed) and has_no_twin(wishes, laps.since, seed, laps.first, lap - 1))
+        == (seeds.has(seed) and has_no_twin(@wishes, @since, seed, @first, lap - 1))
     }
 
-    invariant every seed in kept { seed - lap * lap_size < laps.since }
+    invariant every seed in kept { seed - lap * lap_size < @since }
 
     back = lap * lap_size
-    kept.extend(left.filter(seed => seed - back < laps.since))
-    left.retain(seed => seed - back >= laps.since)
+    kept.extend(left.filter(seed => seed - back < @since))
+    left.retain(seed => seed - back >= @since)
     if left.is_empty() { break }
 
     has_matched = walker.verdicts(left.map(seed => Seed(seed - back)), edit bench)
     var unmatched = List<Seed>()
     for i, seed in left {
       invariant every other: Seed {
-        unmatched.has(other) == (left[..i].has(other) and not is_match(wishes, other - back))
+        unmatched.has(other) == (left[..i].has(other) and not is_match(@wishes, other - back))
       }
 
       if not has_matched[i] { unmatched.push(seed) }
@@ -211,38 +224,5 @@ fn Piece.new(
     left = unmatched
   }
 
-  Piece { wishes, laps, tried, kept: kept + left }
-}
-
-// Returns the seeds that have no matching twin in these laps. Rising seeds stay in order.
-fn weed_on_all_cores(
-  edit crew: Crew<Bench>,
-  walker: Walker,
-  wishes: [Wish],
-  laps: Laps,
-  seeds: [Seed],
-) -> List<Seed> {
-  proved require walker.wishes == wishes
-  claim are_kept(result, wishes, laps, seeds)
-
-  size = seeds.size.ceil_div(crew.size).clamp(1, candidates.capacity)
-  pieces = crew.map(
-    seeds.size.ceil_div(size),
-    () => Bench {},
-    (edit bench, piece) => {
-      Piece(walker, wishes, laps, seeds[piece * size..].first_items(size), edit bench)
-    },
-  )
-
-  var tried = List<Seed>(), kept = List<Seed>()
-  for piece in pieces {
-    invariant are_kept(kept, wishes, laps, tried)
-
-    if piece.wishes != wishes or piece.laps != laps { panic("the pieces are for these twins") }
-    tried.extend(piece.tried)
-    kept.extend(piece.kept)
-  }
-
-  if tried != seeds { panic("the pieces come back in order, and cover the seeds") }
-  kept
+  kept + left
 }

@@ -61,8 +61,8 @@ test "a batch may hold several matches of a layout" {
     expected.append(plain_distinct(wishes, 7, from, before))
   }
 
-  laps = Laps { since: 7, first: 1, last: 8 }
-  expect weed_on_all_cores(edit crew, Walker(wishes, 0), wishes, laps, seeds) == expected
+  filter = NoTwin { wishes, since: 7, first: 1, last: 8 }
+  expect filter.apply(seeds, Walker(wishes, 0), edit crew) == expected
   expect 15 < expected.size < seeds.size
 }
 
