@@ -3,6 +3,7 @@
 // Every test is tried on every case, since one that only saw what the others let through might
 // never be timed at all.
 import ./plan { Trial }
+import ./terrain { Seed }
 
 pub type Audition {
   outcomes: List<List<Outcome>>,  // For each test, and then each case.
@@ -66,4 +67,13 @@ fn Audition.trial(self, number: Size, weights: [Size]) -> Trial {
   }
 
   trial
+}
+
+// Tries the first seed, and then more of them until the time is up.
+pub fn try_for(time: Duration, seeds: [Seed], attempt: fn(Seed)) {
+  began = Clock.monotonic()
+  for seed in seeds {
+    attempt(seed)
+    if Clock.monotonic() - began >= time { return }
+  }
 }

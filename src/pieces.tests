@@ -13,7 +13,7 @@ test "the kept seeds stay in order, however they're shared out" (seeds: List<See
     seeds,
     1 + size % 5,
     () => (),
-    (edit _, tried) => { Piece(filter, tried, tried.filter(seed => seed % 3 == 0)) },
+    (edit _, tried) => Piece(filter, tried, tried.filter(seed => seed % 3 == 0)),
   )
 
   expect kept == seeds.filter(seed => seed % 3 == 0)

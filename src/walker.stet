@@ -5,24 +5,19 @@
 // wait here, and are walked in order, in batches that are sized by how long the last one took.
 // Now and then the walks are timed on some of those seeds, and put in the quickest order.
 import cores
-import ./audition { Audition }
+import ./audition { Audition, try_for }
 import ./batch { Batch, BatchSize, longest_batch }
 import ./choices { Choices }
 import ./crew { Crew }
 import ./forecast { Demand }
 import ./meaning { are_the_matches, are_verdicts, is_match }
-import ./pieces { Filter, Piece, keep_on_all_cores }
-import ./plan { Bench, Trial }
+import ./plan { Bench }
 import ./progress { Progress }
 import ./sifter { Sifter }
 import ./strictness
-import ./survey
 import ./terrain { Position, Seed }
-import ./wish { Clause, Wish, is_met }
-import ./world { Landmark, World }
-
-// The time that a core spends on one piece of a batch, in seconds.
-const piece_time = 0.0005
+import ./walk_check { WalkCheck, meets }
+import ./wish { Wish }
 
 // The walks are put in order each time that the time spent on them has doubled, and that's given
 // this part of it, up to the time of a batch.
@@ -35,7 +30,7 @@ pub type Walker {
   pub readonly wishes: ProofOnly<List<Wish>>,
   pub readonly sifter: Sifter,
   hopefuls: Progress,  // The sifter's matches, and how many of them have been walked.
-  pub readonly checks: List<Check>,
+  pub readonly checks: List<WalkCheck>,
   crew: Crew<()>,
   batch_size: BatchSize = BatchSize(1),
   time: Duration = 0s,  // What its walks have taken in all.
@@ -52,46 +47,22 @@ pub type Walker {
     @hopefuls.sifted_to,
   )
 
-spec fn all_pass(checks: [Check], seed: Seed) -> Bool {
+spec fn all_pass(checks: [WalkCheck], seed: Seed) -> Bool {
   every check in checks { meets(check.wished, seed) }
-}
-
-spec fn meets(wished: Wish, seed: Seed) -> Bool {
-  opaque
-
-  is_met(wished, world.generate(seed))
-}
-
-// The test of a wish that has a clause on foot. Its trial is of every seed that has got to it.
-pub type Check {
-  pub readonly wished: Wish,
-  pub readonly wish_number: Int,
-  pub readonly trial: Trial = Trial {},
-  walks: List<Clause>,  // Its clauses on foot, in the order that they're tried.
-}
-  claim every clause: Clause {
-    @walks.has(clause) == (@wished.clauses.has(clause) and clause.on_foot is not none)
-  }
-
-fn Check.new(wished: Wish, wish_number: Int) -> Check {
-  claim result.wished == wished
-
-  walks = wished.clauses.filter(clause => clause.on_foot is not none)
-  Check { wished, wish_number, walks: walks.sorted_by(clause => clause.within) }
 }
 
 pub fn Walker.new(wishes: [Wish], from: Position, chosen: Choices = Choices {}) -> Walker {
   claim result.wishes == wishes
 
   ordered = strictness.strictest_first(wishes)
-  var checks = List<Check>()
+  var checks = List<WalkCheck>()
   for index, wished in ordered {
     invariant every check in checks { ordered.has(check.wished) }
     invariant every done in ordered[..index] {
       done.is_straight() or any check in checks { check.wished == done }
     }
 
-    if not wished.is_straight() { checks.push(Check(wished, index + 1)) }
+    if not wished.is_straight() { checks.push(WalkCheck(wished, index + 1)) }
   }
 
   // Until they've been timed, short walks go first, among wishes as within each.
@@ -198,31 +169,6 @@ fn Walker.order(edit self, sample: [Seed]) {
   @order_at = 2 * @time
 }
 
-// The cases are the anchors that its walks are tried from, which are the same in any order.
-fn Check.with_best_order(self, sample: [Seed], time: Duration) -> Check {
-  claim result.wished == @wished
-
-  if @walks.size == 1 { return self }
-
-  var audition = Audition(@walks.size)
-  try_for(time, sample, seed => {
-    _ = @has_anchor(seed, (generated, anchor) => {
-      audition.add_case(@walks, clause => clause.walks_hold(generated, anchor))
-    })
-  })
-
-  Check { ..self, walks: audition.best_order(@walks) }
-}
-
-// Tries the first seed, and then more of them until the time is up.
-fn try_for(time: Duration, seeds: [Seed], attempt: fn(Seed)) {
-  began = Clock.monotonic()
-  for seed in seeds {
-    attempt(seed)
-    if Clock.monotonic() - began >= time { return }
-  }
-}
-
 // Returns the seeds that pass every check.
 fn Walker.walk(edit self, take seeds: List<Seed>) -> List<Seed> {
   claim every seed: Seed {
@@ -243,56 +189,4 @@ fn Walker.walk(edit self, take seeds: List<Seed>) -> List<Seed> {
   @time += time
   @batch_size.adjust(size, time)
   seeds
-}
-
-// Returns the seeds that pass, and adds them all to the trial.
-fn Check.apply(edit self, seeds: [Seed], edit crew: Crew<()>) -> List<Seed> {
-  claim @wished == old @wished
-  claim every seed: Seed {
-    result.has(seed) == (seeds.has(seed) and meets(@wished, seed))
-  }
-
-  // One wish's walks may take a thousand times as long as another's, so pieces are sized by time.
-  seconds = (@trial.time + 1us).float_seconds()  // The clock may not have ticked.
-  piece_size = (piece_time * F64(@trial.tried) / seconds).to_int_clamped(1, seeds.size)
-  busy_cores = min(seeds.size.ceil_div(piece_size), crew.size)
-
-  (filter, began) = (Meeting { wished: @wished }, Clock.monotonic())
-  kept = keep_on_all_cores(
-    edit crew,
-    filter,
-    seeds,
-    piece_size,
-    () => (),
-    (edit _, tried) => { Piece(filter, tried, tried.filter(seed => @passes(seed))) },
-  )
-
-  @trial.time += (Clock.monotonic() - began) * busy_cores
-  @trial.tried += seeds.size
-  @trial.rejected += seeds.size - kept.size
-  kept
-}
-
-// Keeps the seeds whose worlds meet the wish.
-data Meeting { wished: Wish }
-
-Meeting is Filter {
-  spec fn keeps(self, seed: Seed) -> Bool { meets(@wished, seed) }
-}
-
-fn Check.passes(self, seed: Seed) -> Bool {
-  claim result == meets(@wished, seed)
-
-  @has_anchor(
-    seed,
-    (generated, anchor) => @walks.all(clause => clause.walks_hold(generated, anchor)),
-  )
-}
-
-// Goes through the anchors that only walks could rule out, until `walks_hold` accepts one.
-inline fn Check.has_anchor(self, seed: Seed, walks_hold: fn(World, Landmark) -> Bool) -> Bool {
-  generated = survey.generate(seed)
-  generated.landmarks.any(
-    anchor => @wished.is_hopeful(generated, anchor) and walks_hold(generated, anchor)
-  )
 }
