@@ -61,7 +61,7 @@ pub fn explanation(walker: Walker) -> Text {
     add_trial(edit text, check.wish_number, check.name, check.trial)
   }
 
-  for check in walker.checks {
+  for check in walker.walks.checks {
     add_trial(edit text, check.wish_number, "walks on foot", check.trial)
   }
 

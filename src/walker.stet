@@ -3,12 +3,8 @@
 // A seed's walks can take a million times as long as its other checks, and too few seeds may get
 // that far for a sample to show it. So they're no part of a scan or a sweep. The sifter's seeds
 // wait here, and are walked in order, in batches that are sized by how long the last one took.
-// Now and then the walks are timed on some of those seeds, and put in the quickest order.
-import cores
-import ./audition { Audition, try_for }
-import ./batch { Batch, BatchSize, longest_batch }
+import ./batch { Batch, BatchSize }
 import ./choices { Choices }
-import ./crew { Crew }
 import ./forecast { Demand }
 import ./meaning { are_the_matches, are_verdicts, is_match }
 import ./plan { Bench }
@@ -16,29 +12,21 @@ import ./progress { Progress }
 import ./sifter { Sifter }
 import ./strictness
 import ./terrain { Position, Seed }
-import ./walk_check { WalkCheck, meets }
+import ./walk_check { meets }
+import ./walk_plan { WalkPlan, meets_on_foot }
 import ./wish { Wish }
-
-// The walks are put in order each time that the time spent on them has doubled, and that's given
-// this part of it, up to the time of a batch.
-const order_part = 32
-
-// But it takes at least one seed through every walk. So it first waits this long for each of them.
-const first_wait = 1ms
 
 pub type Walker {
   pub readonly wishes: ProofOnly<List<Wish>>,
   pub readonly sifter: Sifter,
   hopefuls: Progress,  // The sifter's matches, and how many of them have been walked.
-  pub readonly checks: List<WalkCheck>,
-  crew: Crew<()>,
+  pub readonly walks: WalkPlan,
   batch_size: BatchSize = BatchSize(1),
-  time: Duration = 0s,  // What its walks have taken in all.
-  order_at: Duration,
 }
-  // The sifter rejects no match, and the checks reject all of its other seeds.
+  // The sifter rejects no match, and the walks reject all of its other seeds.
   claim every seed: Seed {
-    is_match(@wishes, seed) == (is_match(@sifter.wishes, seed) and all_pass(@checks, seed))
+    is_match(@wishes, seed)
+      == (is_match(@sifter.wishes, seed) and meets_on_foot(@walks.wishes, seed))
   }
   claim are_the_matches(
     @hopefuls.waiting(),
@@ -47,30 +35,13 @@ pub type Walker {
     @hopefuls.sifted_to,
   )
 
-spec fn all_pass(checks: [WalkCheck], seed: Seed) -> Bool {
-  every check in checks { meets(check.wished, seed) }
-}
-
 pub fn Walker.new(wishes: [Wish], from: Position, chosen: Choices = Choices {}) -> Walker {
   claim result.wishes == wishes
 
   ordered = strictness.strictest_first(wishes)
-  var checks = List<WalkCheck>()
-  for index, wished in ordered {
-    invariant every check in checks { ordered.has(check.wished) }
-    invariant every done in ordered[..index] {
-      done.is_straight() or any check in checks { check.wished == done }
-    }
-
-    if not wished.is_straight() { checks.push(WalkCheck(wished, index + 1)) }
-  }
-
-  // Until they've been timed, short walks go first, among wishes as within each.
-  checks.sort_by(check => check.walks.sum(clause => clause.within))
-
   straight = ordered.map(wished => wished.straightened())
   prove every seed: Seed {
-    is_match(wishes, seed) == (is_match(straight, seed) and all_pass(checks, seed))
+    is_match(wishes, seed) == (is_match(straight, seed) and meets_on_foot(ordered, seed))
   } by {
     prove is_match(wishes, seed) == every wished in ordered { meets(wished, seed) }
   }
@@ -79,9 +50,7 @@ pub fn Walker.new(wishes: [Wish], from: Position, chosen: Choices = Choices {}) 
     wishes: proof_only(wishes),
     sifter: Sifter(straight, chosen),
     hopefuls: Progress(from),
-    order_at: first_wait * checks.sum(check => check.walks.size),
-    checks,
-    crew: Crew(cores.count()),
+    walks: WalkPlan(ordered),
   }
 }
 
@@ -93,11 +62,11 @@ pub fn Walker.sift(
   demand: Demand = Demand {},
 ) -> Batch {
   require from < before
-  require @checks.is_empty() or from == @hopefuls.position() and @hopefuls.sifted_to <= before
+  require @walks.checks.is_empty() or from == @hopefuls.position() and @hopefuls.sifted_to <= before
   claim @wishes == old @wishes and from <= result.end <= before
   claim are_the_matches(result.seeds, @wishes, from, result.end)
 
-  if @checks.is_empty() { return @sifter.sift(from, before, demand) }
+  if @walks.checks.is_empty() { return @sifter.sift(from, before, demand) }
 
   if @hopefuls.waiting().is_empty() {
     // Most of them may fail, so even one more match can take a whole batch.
@@ -108,10 +77,22 @@ pub fn Walker.sift(
     @hopefuls.add_batch(seeds, end)
   }
 
-  next = @hopefuls.next_matches(@batch_size.next)
-  seeds = @walk(next)
-  if @is_due_for_ordering() { @order(next) }
+  (next, began) = (@hopefuls.next_matches(@batch_size.next), Clock.monotonic())
+  seeds = @walks.apply(next)
+  time = Clock.monotonic() - began
+  @walks.add_time(time)
+  @batch_size.adjust(next.size, time)
+  if @walks.is_due_for_ordering() { @order_walks(next) }
   Batch { seeds, end: @hopefuls.position() }
+}
+
+fn Walker.order_walks(edit self, hopefuls: [Seed]) {
+  claim @wishes == old @wishes and @hopefuls == old @hopefuls
+
+  @walks.order(hopefuls)
+
+  // A few seeds can make a slow walk look quick, so batches start small again in the new order.
+  @batch_size.restart()
 }
 
 // Says whether each of a few seeds matches, walks and all, as `Sifter.verdicts` does.
@@ -124,69 +105,39 @@ pub fn Walker.verdicts(self, seeds: [Seed], edit bench: Bench) -> List<Bool> {
       passed[k] == is_match(if k < i { @wishes } else { @sifter.wishes }, seeds[k])
     }
 
-    if passed[i] { passed[i] = @checks.all(check => check.passes(seed)) }
+    if passed[i] { passed[i] = @walks.passes(seed) }
   }
 
   passed
 }
 
-// Counts time that went on `verdicts`.
-pub fn Walker.add_time(edit self, time: Duration) { @time += time }
-
-pub fn Walker.is_due_for_ordering(self) -> Bool {
-  @time >= @order_at and (@checks.size > 1 or @checks.any(check => check.walks.size > 1))
-}
-
-// Puts the walks in the best order for seeds like these, which needn't be the sifter's matches.
-pub fn Walker.order_for(edit self, seeds: [Seed]) {
-  claim @wishes == old @wishes
-
-  var bench = Bench {}, sample = List<Seed>()
-  for i, is_hopeful in @sifter.verdicts(seeds, edit bench) {
-    if is_hopeful { sample.push(seeds[i]) }
+// Runs a batch of someone else's work, which asks for `verdicts` on seeds like the sample's. A
+// search may walk little else, so it's timed and sized, and has its walks ordered, as in `sift`.
+pub inline fn Walker.run_batch<T: Owned>(
+  edit self,
+  edit size: BatchSize,
+  sample: fn() -> List<Seed>,
+  work: fn(Walker, Size) -> T,
+) -> T {
+  if @walks.is_due_for_ordering() {
+    @order_walks(@hopefuls_among(sample()))
+    size.restart()
   }
 
-  @order(sample)
-}
-
-// Orders each wish's walks and then the wishes, by timing them on the first of the sample's seeds.
-fn Walker.order(edit self, sample: [Seed]) {
-  claim @wishes == old @wishes and @hopefuls == old @hopefuls
-
-  time_each = min(@time / order_part, longest_batch) / 2
-  var checks = @checks.map(check => check.with_best_order(sample, time_each / @checks.size))
-  var audition = Audition(checks.size)
-  if checks.size > 1 {
-    try_for(time_each, sample, seed => audition.add_case(checks, check => check.passes(seed)))
-  }
-
-  best = audition.best_order(checks)
-  prove every seed: Seed { all_pass(best, seed) == all_pass(checks, seed) }
-  @checks = best
-
-  // A few seeds can make a slow walk look quick, so batches start small again in the new order.
-  @batch_size.restart()
-  @order_at = 2 * @time
-}
-
-// Returns the seeds that pass every check.
-fn Walker.walk(edit self, take seeds: List<Seed>) -> List<Seed> {
-  claim every seed: Seed {
-    result.has(seed) == ((old seeds).has(seed) and all_pass(@checks, seed))
-  }
-
-  (size, began) = (seeds.size, Clock.monotonic())
-  for i in 0..@checks.size {
-    invariant every seed: Seed {
-      seeds.has(seed)
-        == ((old seeds).has(seed) and every k in 0..i { meets((old @checks)[k].wished, seed) })
-    }
-
-    if not seeds.is_empty() { seeds = @checks[i].apply(seeds, edit @crew) }
-  }
-
+  began = Clock.monotonic()
+  done = work(self, size.next)
   time = Clock.monotonic() - began
-  @time += time
-  @batch_size.adjust(size, time)
-  seeds
+  @walks.add_time(time)
+  size.adjust(size.next, time)
+  done
+}
+
+// Returns the seeds that only walks could rule out.
+fn Walker.hopefuls_among(self, seeds: [Seed]) -> List<Seed> {
+  var bench = Bench {}, hopefuls = List<Seed>()
+  for i, is_hopeful in @sifter.verdicts(seeds, edit bench) {
+    if is_hopeful { hopefuls.push(seeds[i]) }
+  }
+
+  hopefuls
 }

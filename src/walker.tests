@@ -50,15 +50,6 @@ test "batches grow while they're quick, and shrink to one seed while they're slo
   expect sizes == [1, 2, 4, 8, 4, 2, 1, 1]
 }
 
-test "short walks go first until they've been timed" {
-  texts = [
-    "a ruin with 2 lairs within 200 on foot and no tower within 9 on foot",
-    "a ruin with a lair within 30 on foot",
-  ]
-  walker = Walker(texts.map(text => wording.parse(text)), 0)
-  expect walker.checks.map(check => check.walks.map(clause => clause.within)) == [[30], [9, 200]]
-}
-
 // By this clock all walks take as long as each other, and they're soon due to be put in order.
 test "the walks that spend least on each rejection go first, in small batches again"
     with Clock = FakeClock { step: 1 } {
@@ -69,9 +60,10 @@ test "the walks that spend least on each rejection go first, in small batches ag
   ]
   wishes = texts.map(text => wording.parse(text))
   var walker = Walker(wishes, 0), position: Position = 0
-  while walker.checks[0].wish_number == 1 { position = walker.sift(position, 1000).end }
-  expect walker.checks.map(check => check.wish_number) == [3, 1] and walker.batch_size.next == 1
-  expect walker.checks[0].walks == wishes[2].clauses.reversed()
+  while walker.walks.checks[0].wish_number == 1 { position = walker.sift(position, 1000).end }
+  expect walker.walks.checks.map(check => check.wish_number) == [3, 1]
+    and walker.batch_size.next == 1
+  expect walker.walks.checks[0].walks == wishes[2].clauses.reversed()
 }
 
 test "it finds what the plain search does, while its walks are put in order" (_run: u64)

@@ -137,33 +137,22 @@ fn Weeder.look_back(edit self, edit walker: Walker) {
   proved require walker.wishes == @wishes
   claim walker.wishes == @wishes
 
-  // A search that was resumed at a match may walk little but its twins.
-  if walker.is_due_for_ordering() {
-    walker.order_for(@sample_of_twins())
-    @laps_at_once.restart()
-  }
-
-  filter = NoTwin {
-    wishes: @wishes,
-    since: @since,
-    first: @laps_done + 1,
-    last: @laps_done + @laps_at_once.next,
-  }
-
-  began = Clock.monotonic()
-  @left = filter.apply(@left, walker, edit @crew)
-  @laps_done = filter.last
-
-  time = Clock.monotonic() - began
-  walker.add_time(time)
-  @laps_at_once.adjust(@laps_at_once.next, time)
+  first = @laps_done + 1
+  (@left, @laps_done) = walker.run_batch(
+    edit @laps_at_once,
+    () => sample_of_twins(@left, first),
+    (judge, laps) => {
+      filter = NoTwin { wishes: @wishes, since: @since, first, last: @laps_done + laps }
+      (filter.apply(@left, judge, edit @crew), filter.last)
+    },
+  )
 }
 
 // Returns the next twins to check. Any twin will do as a sample, so below seed 0 they wrap around.
-fn Weeder.sample_of_twins(self) -> List<Seed> {
+fn sample_of_twins(seeds: [Seed], first_lap: Int) -> List<Seed> {
   List.filled_by(candidates.capacity, i => {
-    lap = @laps_done + 1 + i / @left.size
-    Seed((@left[i % @left.size] - lap * lap_size).floor_mod(seed_count))
+    lap = first_lap + i / seeds.size
+    Seed((seeds[i % seeds.size] - lap * lap_size).floor_mod(seed_count))
   })
 }
 
