@@ -5,6 +5,7 @@ import ./forecast { Demand }
 import ./meaning { are_the_wanted, is_match, is_wanted }
 import ./progress { Progress }
 import ./terrain { Position, Seed }
+import ./twins { TwinChecker }
 import ./walker { Walker }
 import ./weeder { Weeder }
 import ./window { lap_size }
@@ -19,7 +20,7 @@ pub type Search {
   pub readonly since: Position?,
   progress: Progress,
   pub readonly walker: Walker,
-  weeder: Weeder?,  // It's only needed if the range has twins.
+  weeding: Weeding,
   pub readonly returned: ProofOnly<List<Seed>> = proof_only([]),  // By all of its steps so far.
 }
   // It has returned every wanted match before its position, once each and in order, and nothing
@@ -35,11 +36,28 @@ pub type Search {
     @progress.sifted_to,
   )
   claim @walker.wishes == @wishes
-  claim if @weeder is some(weeding) {
-    weeding.wishes == @wishes and @since == weeding.since and weeding.from == @progress.sifted_to
-  } else {
-    if @since is some(first) { first <= @from and @before - first <= lap_size }
+  claim match @weeding {
+    :unneeded => if @since is some(first) { first <= @from and @before - first <= lap_size }
+    :unbroken(weeder) =>
+      weeder.wishes == @wishes and @since == weeder.from and weeder.sifted_to == @progress.sifted_to
+    :resumed(checker) => checker.wishes == @wishes
+      and @since == checker.since
+      and checker.since < @from
+      and checker.sifted_to() == @progress.sifted_to
   }
+
+// What drops the matches that repeat a layout.
+type Weeding = unneeded | unbroken(Weeder) | resumed(TwinChecker)
+
+fn Weeding.new(wishes: [Wish], since: Position?, from: Position, before: Position) -> Weeding {
+  first = since else return :unneeded
+  if before - first <= lap_size { return :unneeded }  // No two seeds of the range are twins.
+  if first == from {
+    :unbroken(Weeder(wishes, from))
+  } else {
+    :resumed(TwinChecker(wishes, first, from))
+  }
+}
 
 pub spec fn are_rising(seeds: [Seed]) -> Bool {
   every i in 0..seeds.size {
@@ -65,11 +83,7 @@ pub fn Search.new(
     since,
     progress: Progress(from),
     walker: Walker(wishes, from, chosen),
-    weeder: if since is some(first) and before - first > lap_size {
-      Weeder(wishes, first, from)
-    } else {
-      none
-    },
+    weeding: Weeding(wishes, since, from, before),
   }
 }
 
@@ -100,6 +114,9 @@ pub fn Search.step(edit self, most: Size, demand: Demand = Demand {}) -> List<Se
     if is_wanted(@wishes, @since, seed) { result.has(seed) }
   }
 
+  // An unbroken search never has to check twins.
+  claim if old @since == old @from { TwinChecker.sift never called }
+
   if not @progress.waiting().is_empty() {
     seeds = @progress.next_matches(most)
 
@@ -109,10 +126,10 @@ pub fn Search.step(edit self, most: Size, demand: Demand = Demand {}) -> List<Se
     return seeds
   }
 
-  Batch { seeds, end } = if edit @weeder is some(weeding) {
-    weeding.sift(edit @walker, @before, demand)
-  } else {
-    @walker.sift(@progress.sifted_to, @before, demand)
+  Batch { seeds, end } = match edit @weeding {
+    :unneeded => @walker.sift(@progress.sifted_to, @before, demand)
+    :unbroken(weeder) => weeder.sift(edit @walker, @before, demand)
+    :resumed(checker) => checker.sift(edit @walker, @before, demand)
   }
 
   // allow(slow-guard): checking a batch's order costs far less than reporting its matches.
