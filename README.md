@@ -80,7 +80,7 @@ Any other wish that no world can meet is still searched, and finds nothing. That
 
 ## How it's fast
 1. Sites come from a linear congruential sequence, whose low bits depend only on the seed's low bits. Those bits choose which half of a region a site is in, then which half of that, and so on (src/world.stet).
-2. So a seed's lowest bits, its *prefix*, put each site in a box. If a wish's boxes are too far apart, no seed with that prefix can match (src/sites.stet, src/layout.stet).
+2. So a seed's lowest bits, its *prefix*, put each site in a box. If a wish's boxes are too far apart, no seed with that prefix can match (src/sites.stet, src/spacing.stet).
 3. Prefixes are extended from 20 bits to 26, and the survivors to 32. Each step tests all 64 of a prefix's children at once (src/wheel.stet, src/coarse.stet, src/fine.stet).
 4. The seeds that share a surviving 32-bit prefix are a *family*. A *sweep* checks each family throughout a *window* of seeds as soon as it's found, so survivors are never stored. The window's matches are then sorted and printed (src/sweep.stet, src/window.stet).
 5. If low bits reject too little, or only a few matches are wanted, a *scan* checks every seed instead. Timings decide which (src/scan.stet, src/forecast.stet, src/sifter.stet).

@@ -8,10 +8,10 @@ import cpu/simd512
 import ./bit_sets { members }
 import ./candidates { Block, Candidates, Count, Entry, room }
 import ./grounds { Grounds }
-import ./layout { Layout, Need, Places }
 import ./meaning { Origin, has_site, meets, tile_of }
 import ./rows { Lane, Lanes, first_lanes, lanes, lanes_where }
 import ./sites { Region, Regions }
+import ./spacing { Need, Places, Spacing }
 import ./wish { Clause, Wish }
 import ./world { Kind, region_count }
 
@@ -53,13 +53,13 @@ pub fn Census.of(wished: Wish) -> Census? {
 
   kind = wished.subject.kind
   questions = questions_of(kind, wished.clauses)
-  layout = Layout(wished)
-  proof questions_decide(wished, questions, layout)
+  spacing = Spacing(wished)
+  proof questions_decide(wished, questions, spacing)
   Census {
     wished: proof_only(wished),
     kind,
     grounds: try Grounds.of(wished.subject),
-    anchors: layout.anchors,
+    anchors: spacing.anchors,
     questions,
   }
 }

@@ -9,10 +9,10 @@ part proofs/coarse
 import masks
 import cpu/simd512
 import ./bit_sets { listed, members }
-import ./layout { Layout, all_allow }
 import ./meaning
 import ./sequence { low_mask }
 import ./sites { Reach, Region, Regions }
+import ./spacing { Spacing, all_allow }
 import ./wheel { Children, coarse_bit, fine_bit, notches }
 import ./wish { Count, Steps }
 import ./world { Kind, SiteId, region_count, site_count }
@@ -25,7 +25,7 @@ pub const most_wishes = 4
 // bytes, with notches 0 to 7 in the first row, since a vector can look 64 bytes up at once.
 type Slices = [[u8; 64]; 8]
 
-pub type Test { pub readonly wished: ProofOnly<Layout>, kind: Kind, anchors: List<Anchor> }
+pub type Test { pub readonly wished: ProofOnly<Spacing>, kind: Kind, anchors: List<Anchor> }
   claim @kind == @wished.kind
   claim every anchor in @anchors { anchor.is_for(@wished) }
   claim every region in 0..region_count {
@@ -44,7 +44,7 @@ type Need {
   tables: List<Slices>,
 }
 
-pub fn Test.new(wished: Layout) -> Test {
+pub fn Test.new(wished: Spacing) -> Test {
   claim result.wished == wished
 
   var anchors = List<Anchor>()
@@ -61,7 +61,7 @@ pub fn Test.new(wished: Layout) -> Test {
   Test { wished: proof_only(wished), kind: wished.kind, anchors }
 }
 
-fn Anchor.new(wished: Layout, region: Region) -> Anchor {
+fn Anchor.new(wished: Spacing, region: Region) -> Anchor {
   claim result.region == region and result.is_for(wished)
 
   site = sites.id(wished.kind, region)
@@ -69,7 +69,7 @@ fn Anchor.new(wished: Layout, region: Region) -> Anchor {
   Anchor { region, site, needs }
 }
 
-fn Need.new(need: layout.Need, subject: Kind, region: Region) -> Need {
+fn Need.new(need: spacing.Need, subject: Kind, region: Region) -> Need {
   claim result.is_for(need, subject, region)
 
   anchor = sites.id(subject, region)
@@ -152,7 +152,7 @@ pub const survivor_room = group_size * notches + 1024
 
 // The survivor is the 26-bit prefix of these bits, counting from `base`, and has all of the anchors
 // that the wishes allow with them.
-pub spec fn Survivors.leads_to(self, i: Int, wishes: [Layout], base: u32, bits: u32) -> Bool {
+pub spec fn Survivors.leads_to(self, i: Int, wishes: [Spacing], base: u32, bits: u32) -> Bool {
   0 <= i < survivor_room
     and @firsts[i] == base +% ((bits -% base) % (1 << fine_bit))
     and every number in 0..min(wishes.size, most_wishes) {
@@ -160,7 +160,7 @@ pub spec fn Survivors.leads_to(self, i: Int, wishes: [Layout], base: u32, bits: 
     }
 }
 
-pub spec fn Survivors.has(self, wishes: [Layout], base: u32, bits: u32) -> Bool {
+pub spec fn Survivors.has(self, wishes: [Spacing], base: u32, bits: u32) -> Bool {
   any i in 0..@size { @leads_to(i, wishes, base, bits) }
 }
 
@@ -168,7 +168,7 @@ pub spec fn Survivors.has(self, wishes: [Layout], base: u32, bits: u32) -> Bool 
 pub spec fn lane_of(first: u32, bits: u32) -> Int { (bits -% first) % (1 << coarse_bit) }
 pub spec fn child_of(first: u32, bits: u32) -> Int { (bits -% first) / (1 << coarse_bit) % notches }
 
-pub spec fn are_for(tests: [Test], wishes: [Layout]) -> Bool {
+pub spec fn are_for(tests: [Test], wishes: [Spacing]) -> Bool {
   tests.size == wishes.size
     and every number in 0..tests.size { tests[number].wished == wishes[number] }
 }
@@ -531,7 +531,7 @@ inline fn Anchor.add_children(
   edit phases: Phases,
   edit passed: Slices,
   edit children: [Children; group_size],
-  wished: ProofOnly<Layout>,
+  wished: ProofOnly<Spacing>,
 ) -> Bool {
   proved require @is_for(wished), phases.has_kind[Int(wished.kind)]
   claim phases.keeps(old phases)

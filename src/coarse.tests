@@ -2,7 +2,7 @@ import sim
 import ./helpers { any_seed, just_met_wish, plain_anchors }
 
 // Returns each survivor's first seed, with its anchors.
-fn sifted(wished: [Layout], first: u32, among: Children) -> Map<u32, List<Regions>> {
+fn sifted(wished: [Spacing], first: u32, among: Children) -> Map<u32, List<Regions>> {
   var group = Box.of(Group()), survivors = Box.of(Survivors {})
   group.value.sift(wished.map(each => Test(each)), first, among, edit survivors.value)
   Survivors { size, firsts, anchors } = survivors.value
@@ -13,7 +13,7 @@ fn sifted(wished: [Layout], first: u32, among: Children) -> Map<u32, List<Region
 
 test "the children that survive are those whose boxes allow every wish" (_run: u64) {
   seed = any_seed()
-  wished = List.filled_by(1 + Sim.below(2), _ => Layout(just_met_wish(seed)))
+  wished = List.filled_by(1 + Sim.below(2), _ => Spacing(just_met_wish(seed)))
   (its_lane, its_child) = (Sim.below(64), Sim.below(64))
   first = u32.wrap(seed - its_lane - (its_child << coarse_bit))
   survivors = sifted(wished, first, u64.max_value())

@@ -9,21 +9,21 @@ import cpu/simd512
 import ./bit_sets { listed }
 import ./candidates { Block, Candidates, Count, Entry, Item, room, row_at }
 import ./grounds { Grounds }
-import ./layout { Layout, Places }
 import ./meaning { Origin, has_site, is_there, meets, meets_at, tile_of }
 import ./rows { Lane, Lanes, Row, first_lanes, lanes, lanes_where, look_up, row_of }
 import ./sites { Placers, Regions, are_near, unpacked }
+import ./spacing { Places, Spacing }
 import ./terrain { Tile }
 import ./wish { Clause, Wish }
 import ./world { Kind, region_count }
 
 pub type Probe {
   pub readonly wished: ProofOnly<Wish>,
-  pub readonly layout: Layout,
+  pub readonly spacing: Spacing,
   grounds: Grounds,
   rules: List<Rule>,
 }
-  claim @layout.is_for(@wished) and @grounds.are_for(@wished.subject)
+  claim @spacing.is_for(@wished) and @grounds.are_for(@wished.subject)
   claim every rule in @rules { @wished.clauses.has(rule.clause) }
   claim every clause in @wished.clauses {
     (any rule in @rules { rule.clause == clause })
@@ -52,13 +52,13 @@ pub fn Probe.of(wished: Wish) -> Probe? {
   claim if result is some(probe) { probe.wished == wished }
   claim result is not none or every origin: Origin { not meets(wished, origin) }
 
-  layout = Layout(wished)
-  if layout.anchors == 0 { return none }
+  spacing = Spacing(wished)
+  if spacing.anchors == 0 { return none }
 
   // The anchors already have enough sites nearby, so the terrain decides. A wish for more of them
   // is likelier to fail, and a close clause has fewer to look at.
   rules = rules_of(wished.clauses).sorted_by(rule => rule.within / rule.enough)
-  Probe { wished: proof_only(wished), layout, grounds: try Grounds.of(wished.subject), rules }
+  Probe { wished: proof_only(wished), spacing, grounds: try Grounds.of(wished.subject), rules }
 }
 
 // Leaves out a clause whose thing can't stand anywhere.
@@ -82,17 +82,17 @@ fn rules_of(clauses: [Clause]) -> List<Rule> {
   rules
 }
 
-// Each candidate has every anchor that the layout allows.
-pub spec fn are_anchored(found: Candidates, wished: Layout, end: Int) -> Bool {
+// Each candidate has every anchor that the spacing allows.
+pub spec fn are_anchored(found: Candidates, wished: Spacing, end: Int) -> Bool {
   every i in 0..min(end, room) {
     wished.is_covered(found.anchors[i], found.entry(i).origin.bits)
   }
 }
 
-pub spec fn has_anchor(wished: Layout, bits: u32) -> Bool { not wished.is_covered(0, bits) }
+pub spec fn has_anchor(wished: Spacing, bits: u32) -> Bool { not wished.is_covered(0, bits) }
 
 // Gives each candidate the anchors that its sites allow, and drops those that have none.
-pub simd fn find_anchors(wished: Layout, edit found: Candidates) {
+pub simd fn find_anchors(wished: Spacing, edit found: Candidates) {
   claim are_anchored(found, wished, found.size)
   claim every entry: Entry {
     if found.has(entry) { (old found).has(entry) }
@@ -170,7 +170,7 @@ pub fn Probe.move_matching(self, edit waiting: Candidates, edit met: Candidates)
       invariant @have_passed(met, settled, done)
 
       spec (was_waiting, was_met) = (waiting, met)
-      rule.apply(@layout.kind, edit met, settled, edit waiting)
+      rule.apply(@spacing.kind, edit met, settled, edit waiting)
       proof rule_keeps_going(self, done, old waiting, was_waiting, was_met, waiting, met, settled)
     }
 
@@ -189,7 +189,7 @@ simd fn Probe.move_standing(self, edit waiting: Candidates, edit standing: Candi
   claim every i in 0..(old standing).size { standing.item(i) == (old standing).item(i) }
 
   simd512.enable()
-  (kind, grounds, size) = (@layout.kind, @grounds, waiting.size)
+  (kind, grounds, size) = (@spacing.kind, @grounds, waiting.size)
   (placers, with_sites) = (sites.placers[Int(kind)], sites.regions_with(kind))
 
   // Each step of finding a tile waits for the last, so that's done a row ahead.

@@ -1,5 +1,5 @@
 import ./filling
-import ./helpers { any_seed, just_missed, just_met_wish, plain_search }
+import ./helpers { any_seed, just_met_wish, just_missed, plain_search }
 import ./terrain { Seed }
 import ./wording
 
@@ -12,7 +12,7 @@ fn matching(wished: Wish, from: Int, before: Int) -> List<Seed> {
   while next < before {
     top_bits = next & ~0xffff
     next = filling.with_run(edit waiting.value, next, before, grounds.any_footing)
-    find_anchors(probe.layout, edit waiting.value)
+    find_anchors(probe.spacing, edit waiting.value)
     probe.move_matching(edit waiting.value, edit met.value)
     for tag in met.value.tags[..met.value.size] { seeds.push(top_bits + tag) }
   }

@@ -1,5 +1,6 @@
 // The sieve's second stage, which extends prefixes from 26 bits to 32. That settles every site's
-// tile. The seeds that share such a prefix are a family, and differ only in terrain.
+// tile, so such a prefix is a layout. The seeds that share one are a family, and differ only in
+// terrain. Any two of them are twins (src/twins.stet).
 //
 // It takes the anchors that the first stage left, and finds the neighbors whose boxes are near, for
 // 32 prefixes at once. Each of those pairs is then tested in all of its 64 children at once.
@@ -9,10 +10,10 @@ import masks
 import cpu/simd512
 import ./bit_sets { listed, members }
 import ./coarse { Survivors, most_wishes }
-import ./layout { Layout, Need, all_allow }
 import ./meaning
 import ./rows { Lanes, Row, append_chosen, first_lanes, lanes, lanes_where, row_of }
 import ./sites { Placer, Region, Regions, joined, unpacked }
+import ./spacing { Need, Spacing, all_allow }
 import ./wheel { Children, fine_bit, fine_child, notches }
 import ./wish
 import ./world { Kind, SiteId, region_count }
@@ -23,16 +24,16 @@ pub const furthest = 113
 // More than this many of a wish's clauses would cost more to test here than they'd reject.
 const most_needs = 4
 
-// Returns the part of a wish's layout that a sieve can test.
-pub fn testable_part(wished: Layout) -> Layout {
+// Returns the part of a wish's spacing that a sieve can test.
+pub fn testable_part(wished: Spacing) -> Spacing {
   claim can_test(result) and result.kind == wished.kind and result.anchors == wished.anchors
   claim every need in result.needs { wished.needs.has(need) }
 
   needs = wished.needs.filter(need => need.within <= furthest).first_items(most_needs).list()
-  Layout { ..wished, needs }
+  Spacing { ..wished, needs }
 }
 
-pub spec fn can_test(wished: Layout) -> Bool {
+pub spec fn can_test(wished: Spacing) -> Bool {
   every need in wished.needs { need.within <= furthest }
 }
 
@@ -48,7 +49,7 @@ pub data Families {
 }
 
 // The family has these bits, and all of the anchors that the wishes allow with them.
-pub spec fn Families.is_of(self, i: Int, wishes: [Layout], bits: u32) -> Bool {
+pub spec fn Families.is_of(self, i: Int, wishes: [Spacing], bits: u32) -> Bool {
   0 <= i < most_families + lanes
     and joined(@lows[i], @middles[i]) == bits
     and every number in 0..min(wishes.size, most_wishes) {
@@ -56,7 +57,7 @@ pub spec fn Families.is_of(self, i: Int, wishes: [Layout], bits: u32) -> Bool {
     }
 }
 
-pub spec fn Families.has(self, wishes: [Layout], bits: u32) -> Bool {
+pub spec fn Families.has(self, wishes: [Spacing], bits: u32) -> Bool {
   any i in 0..@size { @is_of(i, wishes, bits) }
 }
 
@@ -100,7 +101,7 @@ data Pairs {
   gaps: PairColumn = [0; region_count * brood_size + lanes],
 }
 
-pub fn Brood.new(wishes: [Layout]) -> Brood {
+pub fn Brood.new(wishes: [Spacing]) -> Brood {
   claim result.size == 0
 
   anchors = wishes.map(
@@ -113,7 +114,7 @@ pub fn Brood.new(wishes: [Layout]) -> Brood {
 }
 
 // The prefix has a child with these bits, with all of the anchors that the wishes allow.
-pub spec fn Brood.leads_to(self, prefix: Int, wishes: [Layout], bits: u32) -> Bool {
+pub spec fn Brood.leads_to(self, prefix: Int, wishes: [Spacing], bits: u32) -> Bool {
   0 <= prefix < brood_size and any child in 0..notches {
     bits == fine_child(joined(@lows[prefix], @middles[prefix]), child)
       and has_bit(@children[prefix], child)
@@ -123,12 +124,12 @@ pub spec fn Brood.leads_to(self, prefix: Int, wishes: [Layout], bits: u32) -> Bo
   }
 }
 
-pub spec fn Brood.has(self, first: Int, wishes: [Layout], bits: u32) -> Bool {
+pub spec fn Brood.has(self, first: Int, wishes: [Spacing], bits: u32) -> Bool {
   any prefix in first..@size { @leads_to(prefix, wishes, bits) }
 }
 
 // Takes the last of the survivors, and finds their children that have an anchor for every wish.
-pub simd fn Brood.sift(edit self, wishes: [Layout], edit survivors: Survivors, among: Children) {
+pub simd fn Brood.sift(edit self, wishes: [Spacing], edit survivors: Survivors, among: Children) {
   require wishes.size <= most_wishes, wishes.size == @anchors.size
   require wishes.all(wished => wished.needs.all(need => need.within <= furthest))
   claim survivors.firsts == (old survivors).firsts and survivors.anchors == (old survivors).anchors
@@ -184,7 +185,7 @@ pub simd fn Brood.sift(edit self, wishes: [Layout], edit survivors: Survivors, a
 
 // Tries each prefix's anchors, and records the children in which they have enough neighbors.
 inline fn try_anchors(
-  wished: Layout,
+  wished: Spacing,
   lows: Column,
   middles: Column,
   size: Size,
@@ -534,7 +535,7 @@ inline fn add_region(edit by_child: [Regions; notches], bit: Regions, children: 
 // stopped.
 pub simd fn Brood.add_families(
   self,
-  wishes: [Layout],
+  wishes: [Spacing],
   first: Size,
   edit families: Families,
 ) -> Size {
@@ -557,7 +558,7 @@ pub simd fn Brood.add_families(
   prefix
 }
 
-inline fn Brood.add_children(self, wishes: [Layout], prefix: Size, edit families: Families) {
+inline fn Brood.add_children(self, wishes: [Spacing], prefix: Size, edit families: Families) {
   require prefix < brood_size
   proved require wishes.size <= most_wishes,
     wishes.size == @anchors.size,

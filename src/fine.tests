@@ -2,14 +2,14 @@ import sim
 import ./helpers { any_seed, just_met_wish, plain_anchors }
 import ./wording
 
-fn close_layout(seed: Int) -> Layout {
+fn close_spacing(seed: Int) -> Spacing {
   var wished = just_met_wish(seed)
   wished.clauses.retain(clause => clause.within <= furthest)
-  Layout(wished)
+  Spacing(wished)
 }
 
 // Returns each family's bits, with its anchors.
-fn families_of(wished: [Layout], firsts: [u32]) -> List<(u32, List<Regions>)> {
+fn families_of(wished: [Spacing], firsts: [u32]) -> List<(u32, List<Regions>)> {
   var survivors = Box.of(Survivors { size: firsts.size })
   for i, first in firsts {
     survivors.value.firsts[i] = first
@@ -32,7 +32,7 @@ fn families_of(wished: [Layout], firsts: [u32]) -> List<(u32, List<Regions>)> {
   found
 }
 
-fn plain_families(wished: [Layout], firsts: [u32]) -> List<(u32, List<Regions>)> {
+fn plain_families(wished: [Spacing], firsts: [u32]) -> List<(u32, List<Regions>)> {
   firsts
     .flat_map(first => List.filled_by(notches, child => first +% (u32(child) << fine_bit)))
     .map(bits => (bits, wished.map(each => plain_anchors(each, bits, 32))))
@@ -41,7 +41,7 @@ fn plain_families(wished: [Layout], firsts: [u32]) -> List<(u32, List<Regions>)>
 
 test "the families are the children whose sites allow every wish" (_run: u64) {
   seed = any_seed()
-  wished = List.filled_by(1 + Sim.below(2), _ => close_layout(seed))
+  wished = List.filled_by(1 + Sim.below(2), _ => close_spacing(seed))
   firsts = [u32.wrap(any_seed()), u32.wrap(seed - (Sim.below(64) << fine_bit))]
   found = families_of(wished, firsts)
   expect found == plain_families(wished, firsts)
@@ -49,7 +49,7 @@ test "the families are the children whose sites allow every wish" (_run: u64) {
 }
 
 test "the furthest distance fits in a byte, for more families than there's room for" {
-  wished = [Layout(wording.parse("the start with {each(1, 11)} springs within {furthest}"))]
+  wished = [Spacing(wording.parse("the start with {each(1, 11)} springs within {furthest}"))]
   firsts = List.filled_by(40, i => u32(i * 1_234_567))
   expect families_of(wished, firsts) == plain_families(wished, firsts)
 }

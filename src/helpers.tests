@@ -1,10 +1,10 @@
 // The slow and obvious search that the real one is compared with, and wishes to compare them on.
 import sim
 import ./bit_sets { members }
-import ./layout { Layout }
 import ./plan { Plan }
 import ./sequence { Depth }
 import ./sites { Reach, Regions, Site }
+import ./spacing { Spacing }
 import ./terrain { Seed, Terrain, Tile, world_side }
 import ./walk { Barriers }
 import ./wish { Amount, Clause, Steps, Thing, Wish, steps_between }
@@ -118,7 +118,7 @@ fn thing_like(landmark: Landmark) -> Thing {
 pub fn any_seed() -> Seed { (Sim.below(1 << 24) << 24) | Sim.below(1 << 24) }
 
 // Returns the anchors whose boxes have enough others near, going by a prefix's lowest bits.
-pub fn plain_anchors(wished: Layout, prefix: u32, depth: Depth) -> Regions {
+pub fn plain_anchors(wished: Spacing, prefix: u32, depth: Depth) -> Regions {
   var anchors: Regions = 0
   for region in members(wished.anchors) {
     anchor = sites.at(wished.kind, region)

@@ -13,9 +13,9 @@ import ./exact { Probe }
 import ./filling { most_rows }
 import ./fine { Families }
 import ./grounds { Footing, Grounds, any_footing }
-import ./layout { Layout }
 import ./meaning { Origin, meets, meets_all, meets_at }
 import ./sites
+import ./spacing { Spacing }
 import ./terrain
 import ./wish { Clause, Steps, Thing, Wish }
 import ./wording
@@ -24,7 +24,8 @@ import ./world { SiteId, region_count, start_region }
 pub type Plan {
   pub readonly wishes: List<Wish>,
   pub readonly checks: List<Check>,
-  pub readonly sieved: List<Layout> = [],  // What a sieve tests first. It lists each one's anchors.
+  // What a sieve tests first. It lists each one's anchors.
+  pub readonly sieved: List<Spacing> = [],
 }
   claim every wished in @wishes { wished.is_straight() }
 
@@ -177,7 +178,7 @@ fn parts_against(clause: Clause) -> List<Part> {
 
   var parts = List<Part>()
   (name, neighbors) =
-    (wording.write_clause(clause, :start), layout.neighbors_of(:start, start_region, clause))
+    (wording.write_clause(clause, :start), spacing.neighbors_of(:start, start_region, clause))
   for region in members(neighbors) {
     invariant every k in 0..64 {
       if has_bit(_rest.left, k) { k < region_count and has_bit(neighbors, k) }
@@ -212,7 +213,7 @@ pub fn Plan.trust_sieve(self, wish_numbers: [Int]) -> Plan {
   require wish_numbers.size <= most_wishes
   claim result.wishes == @wishes
 
-  var sieved = List<Layout>()
+  var sieved = List<Spacing>()
   for done, number in wish_numbers {
     invariant sieved.size == done and every i in 0..done {
       1 <= wish_numbers[i] <= @wishes.size
@@ -220,7 +221,7 @@ pub fn Plan.trust_sieve(self, wish_numbers: [Int]) -> Plan {
         and sieved[i].is_for(@wishes[wish_numbers[i] - 1])
     }
 
-    sieved.push(fine.testable_part(Layout(@wishes[number - 1])))
+    sieved.push(fine.testable_part(Spacing(@wishes[number - 1])))
   }
 
   var checks = copy @checks
@@ -320,7 +321,7 @@ fn Bench.apply(edit self, check: Check) {
       if check.sieved_as is some(number) {
         filling.copy_anchors(edit @found.value, @families.value.anchors[number])
       } else {
-        exact.find_anchors(probe.layout, edit @found.value)
+        exact.find_anchors(probe.spacing, edit @found.value)
       }
 
       prove every i in 0..@found.value.size {

@@ -5,9 +5,9 @@ import ./crew { Crew }
 import ./exact
 import ./filling { stretch_size }
 import ./grounds { any_footing }
-import ./layout { Layout }
 import ./meaning { are_the_matches, are_verdicts, is_match }
 import ./plan { Bench, Plan }
+import ./spacing { Spacing }
 import ./terrain { Position, Seed }
 import ./window { lap_size }
 import ./wish { Wish }
@@ -252,8 +252,8 @@ pub fn measure(edit checks: Plan, near: Seed, sample_size: candidates.Count) {
   })
 }
 
-// Returns the share of a sample of seeds in which the layout has an anchor.
-pub fn share_allowed(wished: Layout, edit bench: Bench) -> F64 {
+// Returns the share of a sample of seeds in which the spacing has an anchor.
+pub fn share_allowed(wished: Spacing, edit bench: Bench) -> F64 {
   sample_size = 2048
   _ = filling.with_run(edit bench.found.value, 0, sample_size, any_footing)
   exact.find_anchors(wished, edit bench.found.value)

@@ -52,7 +52,7 @@ test "no more seeds are counted as checked than were swept" {
   expect 0 < sifter.checked <= 64
 }
 
-test "a wish that no layout meets disposes of every seed at once" {
+test "a wish that no world meets disposes of every seed at once" {
   var sifter = Sifter([wording.parse("a village on sea")])
   expect sifter.sift_all(0, seed_count).is_empty() and sifter.checked == 0
 }

@@ -7,10 +7,10 @@ import ./candidates { Candidates, Entry }
 import ./coarse { Group, Survivors, Test, group_count, group_size }
 import ./filling { Laps, most_rows }
 import ./fine { Brood, Families, brood_size }
-import ./layout { Layout, all_allow }
 import ./marks { Marks }
 import ./meaning { is_match, origin_of }
 import ./plan { Bench, Plan }
+import ./spacing { Spacing, all_allow }
 import ./terrain { Seed }
 import ./wheel { coarse_bit, fine_bit }
 import ./window { Hit, Window, lap_size }

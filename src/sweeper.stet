@@ -6,16 +6,16 @@ import ./filling
 import ./fine { Families }
 import ./forecast { Pace }
 import ./grounds { any_footing }
-import ./layout { Layout }
 import ./plan { Bench, Plan }
 import ./scan
+import ./spacing { Spacing }
 import ./sweep { Groups, Haul, Sieve, Tools, group_of, is_match_in }
 import ./terrain { Seed }
 import ./window { Harvest, Hit, Window, lap_size }
 import ./wish { Wish }
 
-// A wish is left out of the sieve if its layout lets more than this share of the seeds through.
-const loosest_layout = 0.85
+// A wish is left out of the sieve if its spacing lets more than this share of the seeds through.
+const loosest_spacing = 0.85
 
 // The sample has up to this many groups, or stops growing at this many families.
 const sample_groups = 64
@@ -76,10 +76,10 @@ data Choice { wish_number: Int, share: F64 }
 fn tightest_wishes(wishes: [Wish]) -> List<Int> {
   var choices = List<Choice>(), bench = Bench {}
   for index, wished in wishes {
-    layout = fine.testable_part(Layout(wished))
-    if layout.needs.is_empty() { continue }
-    share = scan.share_allowed(layout, edit bench)
-    if share <= loosest_layout { choices.push(Choice { wish_number: index + 1, share }) }
+    spacing = fine.testable_part(Spacing(wished))
+    if spacing.needs.is_empty() { continue }
+    share = scan.share_allowed(spacing, edit bench)
+    if share <= loosest_spacing { choices.push(Choice { wish_number: index + 1, share }) }
   }
 
   choices.sort_by(choice => choice.share)

@@ -18,11 +18,11 @@ fn checked_in(wishes: [Wish], from: Int, size: Int) -> Int {
 test "the seeds that count as checked are those of the window that low bits allow" {
   wishes = [wording.parse("a ruin with a spring within 3")]
   (from, size) = (any_seed() / 2, each(1 << 20, (3 << 20) - 9, (1 << 26) + 1))
-  layout = Layout(wishes[0])
+  spacing = Spacing(wishes[0])
   var allowed = 0
   for end in 1 << 20..size + 64 by 1 << 20 {
     for offset in end - 64..min(end, size) {
-      allowed += Int(plain_anchors(layout, u32.wrap(from + offset), 32) != 0)
+      allowed += Int(plain_anchors(spacing, u32.wrap(from + offset), 32) != 0)
     }
   }
 

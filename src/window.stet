@@ -1,7 +1,8 @@
 // A range of seeds that's searched family by family, and the matches that were found in it.
 //
-// Each 2^32 seeds of it are a lap, in which every family has one member. So a seed is
-// `from + offset + lap * 2^32`, and its offset names its family.
+// A family is all of the seeds with one layout. Each 2^32 seeds of a window are a lap, in which
+// every family has one member. So a seed is `from + offset + lap * 2^32`, and its offset names its
+// family.
 part proofs/window
 
 import masks

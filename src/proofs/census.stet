@@ -17,17 +17,17 @@ spec fn are_from(questions: [Question], subject: Kind, clauses: [Clause], count:
     }
 }
 
-proof fn questions_decide(wished: Wish, questions: [Question], layout: Layout) {
+proof fn questions_decide(wished: Wish, questions: [Question], spacing: Spacing) {
   require are_from(questions, wished.subject.kind, wished.clauses, wished.clauses.size)
-  require layout.is_for(wished)
-  require layout.anchors == 0 or every clause in wished.clauses {
+  require spacing.is_for(wished)
+  require spacing.anchors == 0 or every clause in wished.clauses {
     clause.amount is :no or Grounds.of(clause.thing) is not none
   }
 
   claim every origin: Origin {
     every anchor in 0..region_count {
       meaning.meets_at(wished, anchor, origin)
-        == (has_bit(layout.anchors, anchor)
+        == (has_bit(spacing.anchors, anchor)
           and meaning.is_there(wished.subject, anchor, origin)
           and all_hold(questions, questions.size, anchor, origin))
     }
@@ -70,7 +70,7 @@ spec fn Question.has_marked(
   if meaning.is_there(@clause.thing, region, origin) {
     theirs.has(region, lane, tile_of(@need.kind, region, origin.bits))
   } else {
-    theirs.xs[region][lane] == layout.far_off
+    theirs.xs[region][lane] == spacing.far_off
   }
 }
 

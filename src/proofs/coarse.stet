@@ -98,14 +98,14 @@ spec fn Need.count_near(self, anchor: SiteId, bits: u32, end: Int) -> Int {
   @neighbors[..end].count(neighbor => are_near(anchor, neighbor, @within, bits))
 }
 
-spec fn Need.is_for(self, need: layout.Need, subject: Kind, region: Region) -> Bool {
+spec fn Need.is_for(self, need: spacing.Need, subject: Kind, region: Region) -> Bool {
   @wanted == need.wanted and @has_tables(sites.id(subject, region)) and every bits: u32 {
     @count_near(sites.id(subject, region), bits, @neighbors.size)
       >= need.sites_near(subject, region, bits)
   }
 }
 
-spec fn Anchor.is_for(self, wished: Layout) -> Bool {
+spec fn Anchor.is_for(self, wished: Spacing) -> Bool {
   @site == sites.id(wished.kind, @region)
     and @needs.size == wished.needs.size
     and every i in 0..@needs.size { @needs[i].is_for(wished.needs[i], wished.kind, @region) }
@@ -114,7 +114,7 @@ spec fn Anchor.is_for(self, wished: Layout) -> Bool {
 proof fn neighbor_is_counted(
   before: Need,
   after: Need,
-  need: layout.Need,
+  need: spacing.Need,
   subject: Kind,
   region: Region,
   other: Region,
@@ -225,7 +225,7 @@ spec fn is_recorded(
   passed: Slices,
   has_children: Bool,
   children: [Children; group_size],
-  wished: Layout,
+  wished: Spacing,
   region: Region,
   first: u32,
 ) -> Bool {
@@ -238,7 +238,7 @@ spec fn is_recorded(
   }
 }
 
-spec fn has_passed(passed: Passed, regions: Regions, wished: Layout, first: u32) -> Bool {
+spec fn has_passed(passed: Passed, regions: Regions, wished: Spacing, first: u32) -> Bool {
   every bits: u32 {
     every region in 0..region_count {
       if lane_of(first, bits) < group_size and wished.allows(region, bits) {
@@ -249,7 +249,7 @@ spec fn has_passed(passed: Passed, regions: Regions, wished: Layout, first: u32)
   }
 }
 
-spec fn has_allowed(children: [Children; group_size], wished: Layout, first: u32) -> Bool {
+spec fn has_allowed(children: [Children; group_size], wished: Spacing, first: u32) -> Bool {
   every bits: u32 {
     every region in 0..region_count {
       if lane_of(first, bits) < group_size and wished.allows(region, bits) {
@@ -261,7 +261,7 @@ spec fn has_allowed(children: [Children; group_size], wished: Layout, first: u32
 
 spec fn has_wanted(
   children: [Children; group_size],
-  wishes: [Layout],
+  wishes: [Spacing],
   first: u32,
   among: Children,
 ) -> Bool {
@@ -279,7 +279,7 @@ spec fn Listed.has(self, count: Int, lane: Int, child: Int) -> Bool {
 }
 
 // The anchors have all that the wish allows in any seed of this child.
-spec fn covers_child(anchors: Regions, wished: Layout, first: u32, lane: Int, child: Int) -> Bool {
+spec fn covers_child(anchors: Regions, wished: Spacing, first: u32, lane: Int, child: Int) -> Bool {
   opaque
 
   every bits: u32 {
@@ -292,7 +292,7 @@ spec fn covers_child(anchors: Regions, wished: Layout, first: u32, lane: Int, ch
 spec fn Survivors.is_child(
   self,
   i: Int,
-  wishes: [Layout],
+  wishes: [Spacing],
   first: u32,
   lane: u8,
   child: u8,
@@ -310,7 +310,7 @@ proof fn listed_survive(
   listed_children: Listed,
   count: Int,
   passing: [Children; group_size],
-  wishes: [Layout],
+  wishes: [Spacing],
   first: u32,
   among: Children,
 ) {

@@ -47,7 +47,7 @@ spec fn Tries.has(self, end: Int, prefix: Int, lows: Column, middles: Column) ->
 }
 
 // Each try still has every child in which the anchor is allowed.
-spec fn Tries.keep_allowed(self, wished: Layout, region: Int) -> Bool {
+spec fn Tries.keep_allowed(self, wished: Spacing, region: Int) -> Bool {
   @size <= brood_size and every i in 0..@size {
     every child in 0..notches {
       if wished.allows(region, @child(i, child)) { has_bit(@passing[i], @notch(i, child)) }
@@ -402,7 +402,7 @@ spec fn Tries.are_recorded(
 spec fn has_recorded(
   by_child: [[Regions; notches]],
   children: [Children; brood_size],
-  wished: Layout,
+  wished: Spacing,
   region: Int,
   lows: Column,
   middles: Column,
@@ -425,7 +425,7 @@ proof fn tries_are_recorded(
   had_children: [Children; brood_size],
   by_child: [[Regions; notches]],
   children: [Children; brood_size],
-  wished: Layout,
+  wished: Spacing,
   region: Region,
   lows: Column,
   middles: Column,
@@ -452,7 +452,7 @@ spec fn has_anchors(
   by_child: [[Regions; notches]],
   prefix: Int,
   child: Int,
-  wished: Layout,
+  wished: Spacing,
   bits: u32,
 ) -> Bool {
   prefix < 0
@@ -465,7 +465,7 @@ spec fn is_wanted(
   survivors: Survivors,
   prefix: Int,
   child: Int,
-  wishes: [Layout],
+  wishes: [Spacing],
   among: Children,
 ) -> Bool {
   at = survivors.size + prefix
@@ -485,7 +485,7 @@ spec fn has_sifted(
   anchors: [List<[Regions; notches]>],
   survivors: Survivors,
   size: Int,
-  wishes: [Layout],
+  wishes: [Spacing],
   count: Int,
   among: Children,
 ) -> Bool {
@@ -519,7 +519,7 @@ proof fn one_more_is_sifted(
   had_anchors: [List<[Regions; notches]>],
   brood: Brood,
   survivors: Survivors,
-  wishes: [Layout],
+  wishes: [Spacing],
   number: Int,
   among: Children,
   tried: Column,
@@ -579,7 +579,7 @@ proof fn survivors_go_on(
   before: Survivors,
   survivors: Survivors,
   brood: Brood,
-  wishes: [Layout],
+  wishes: [Spacing],
   among: Children,
 ) {
   require survivors.firsts == before.firsts,
@@ -655,7 +655,7 @@ proof fn child_has_a_place(chosen: Children, child: Int) {
 // The column has the anchors of each of the prefix's children, from `at` on.
 spec fn Brood.has_column(
   self,
-  wished: Layout,
+  wished: Spacing,
   number: Int,
   prefix: Int,
   column: FamilyColumn,
@@ -678,7 +678,7 @@ spec fn Brood.has_column(
 
 spec fn Brood.are_added(
   self,
-  wishes: [Layout],
+  wishes: [Spacing],
   prefix: Int,
   before: Families,
   after: Families,
@@ -708,7 +708,7 @@ spec fn Brood.are_added(
 
 proof fn children_are_families(
   brood: Brood,
-  wishes: [Layout],
+  wishes: [Spacing],
   prefix: Int,
   before: Families,
   after: Families,

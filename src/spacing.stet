@@ -1,6 +1,6 @@
-// What a wish asks of where sites are, leaving terrain aside. It supposes that every site has its
-// landmark, so it allows every anchor at which the wish is met.
-part proofs/layout
+// A wish's spacing is what it asks of where sites are, leaving terrain aside. It supposes that
+// every site has its landmark, so it allows every anchor at which the wish is met.
+part proofs/spacing
 
 import masks
 import ./bit_sets { listed, members }
@@ -13,14 +13,14 @@ import ./wish { Clause, Count, Steps, Wish }
 import ./world { Kind, region_count }
 
 // `anchors` are the regions whose site of this kind could be the wish's anchor.
-pub data Layout { kind: Kind, anchors: Regions, needs: List<Need> }
+pub data Spacing { kind: Kind, anchors: Regions, needs: List<Need> }
 
 // A clause that asks for some landmarks. `neighbors` has the regions that are close enough to
 // count, for an anchor in each region.
 pub data Need { kind: Kind, wanted: Count, within: Steps, neighbors: [Regions; region_count] }
 
 // With these 32 bits, the anchor has enough sites near it.
-pub spec fn Layout.allows(self, anchor: Int, bits: u32) -> Bool {
+pub spec fn Spacing.allows(self, anchor: Int, bits: u32) -> Bool {
   has_site(@kind, anchor)
     and has_bit(@anchors, anchor)
     and every need in @needs { need.sites_near(@kind, anchor, bits) >= need.wanted }
@@ -38,7 +38,7 @@ pub spec fn Need.is_near(self, subject: Kind, anchor: Int, other: Int, bits: u32
 }
 
 // It allows every anchor at which the wish is met, in any world.
-pub spec fn Layout.is_for(self, wished: Wish) -> Bool {
+pub spec fn Spacing.is_for(self, wished: Wish) -> Bool {
   @kind == wished.subject.kind and every origin: Origin {
     every anchor in 0..region_count {
       if meaning.meets_at(wished, anchor, origin) { @allows(anchor, origin.bits) }
@@ -46,7 +46,7 @@ pub spec fn Layout.is_for(self, wished: Wish) -> Bool {
   }
 }
 
-pub fn Layout.new(wished: Wish) -> Layout {
+pub fn Spacing.new(wished: Wish) -> Spacing {
   claim result.is_for(wished)
   claim every anchor in 0..region_count {
     if has_bit(result.anchors, anchor) { has_site(result.kind, anchor) }
@@ -56,27 +56,32 @@ pub fn Layout.new(wished: Wish) -> Layout {
     clause.amount is :no or Grounds.of(clause.thing) is not none
   }
 
-  var layout = Layout { kind: wished.subject.kind, anchors: regions_for(wished.subject), needs: [] }
+  var spacing = Spacing {
+    kind: wished.subject.kind,
+    anchors: regions_for(wished.subject),
+    needs: [],
+  }
+
   for done, clause in wished.clauses {
-    invariant keeps_anchors(layout.anchors, wished)
-    invariant every need in layout.needs { need.follows_from(wished) }
-    invariant layout.anchors == 0 or every i in 0..done {
+    invariant keeps_anchors(spacing.anchors, wished)
+    invariant every need in spacing.needs { need.follows_from(wished) }
+    invariant spacing.anchors == 0 or every i in 0..done {
       wished.clauses[i].amount is :no or Grounds.of(wished.clauses[i].thing) is not none
     }
 
     if clause.amount is :no { continue }
-    need = Need(layout.kind, clause)
+    need = Need(spacing.kind, clause)
     proof need_follows(need, clause, wished)
-    layout.anchors &= need.roomy_anchors()
+    spacing.anchors &= need.roomy_anchors()
     proof roomy_anchors_are_kept(need, wished)
-    layout.needs.push(need)
+    spacing.needs.push(need)
   }
 
   // The need with the least room for each landmark is the likeliest to fail.
-  layout.needs.sort_by(
+  spacing.needs.sort_by(
     need => (need.within + 1) * (need.within + 1) * 256 / (need.wanted * need.wanted)
   )
-  layout
+  spacing
 }
 
 // Returns the regions that have enough neighbors.
@@ -226,15 +231,15 @@ pub inline fn Places.keep(edit self, region: Region, kept: Lanes) {
   @xs[region] = row_of(lane => if (kept >> lane) & 1 != 0 { @xs[region][lane] } else { far_off })
 }
 
-// The set has every anchor that the layout allows with these bits.
-pub spec fn Layout.is_covered(self, anchors: Regions, bits: u32) -> Bool {
+// The set has every anchor that the spacing allows with these bits.
+pub spec fn Spacing.is_covered(self, anchors: Regions, bits: u32) -> Bool {
   every anchor in 0..region_count {
     if @allows(anchor, bits) { has_bit(anchors, anchor) }
   }
 }
 
 // Each wish has an anchor with these bits. Early rejection mustn't discard such a seed.
-pub spec fn all_allow(wishes: [Layout], bits: u32) -> Bool {
+pub spec fn all_allow(wishes: [Spacing], bits: u32) -> Bool {
   every wished in wishes {
     any anchor in 0..region_count { wished.allows(anchor, bits) }
   }
@@ -242,7 +247,7 @@ pub spec fn all_allow(wishes: [Layout], bits: u32) -> Bool {
 
 // Returns the anchors that have enough neighbors, for a seed in each lane. `ours` and `theirs` are
 // scratch space.
-pub inline fn Layout.anchors_for(
+pub inline fn Spacing.anchors_for(
   self,
   seed_lows: Row,
   seed_middles: Row,
@@ -283,7 +288,7 @@ pub inline fn Layout.anchors_for(
   anchors
 }
 
-pub spec fn Layout.are_covered(self, anchors: Row, seed_lows: Row, seed_middles: Row) -> Bool {
+pub spec fn Spacing.are_covered(self, anchors: Row, seed_lows: Row, seed_middles: Row) -> Bool {
   every lane in 0..lanes {
     @is_covered(anchors[lane], joined(seed_lows[lane], seed_middles[lane]))
   }

@@ -1,4 +1,4 @@
-part of layout
+part of spacing
 
 // The set has every anchor at which the wish is met, in any world.
 spec fn keeps_anchors(anchors: Regions, wished: Wish) -> Bool {
