@@ -5,7 +5,9 @@
 import cpu/simd512
 import ./grounds { Footing, Grounds }
 import ./meaning { Origin }
-import ./rows { Lane, Lanes, Row, append_chosen, first_lanes, lanes, lanes_where, nth_lane, row_of }
+import ./rows {
+  Lane, Lanes, Row, append_chosen, first_lanes, lanes, lanes_where, nth_lane, row_at, row_of,
+}
 import ./sites { Placer, joined }
 import ./terrain { Key, Seed }
 import ./wish { Steps }
@@ -53,13 +55,6 @@ pub spec fn Candidates.has(self, entry: Entry) -> Bool { @has_before(entry, @siz
 
 pub spec fn Candidates.has_before(self, entry: Entry, end: Int) -> Bool {
   any i in 0..min(end, room) { @entry(i) == entry }
-}
-
-pub inline fn row_at(column: Column, at: Int) -> Row {
-  require 0 <= at <= room - lanes
-  claim every lane in 0..lanes { result[lane] == column[at + lane] }
-
-  row_of(lane => column[at + lane])
 }
 
 pub inline fn Candidates.block_at(self, at: Int) -> Block {

@@ -7,10 +7,10 @@ part proofs/exact
 
 import cpu/simd512
 import ./bit_sets { listed }
-import ./candidates { Block, Candidates, Count, Entry, Item, room, row_at }
+import ./candidates { Block, Candidates, Count, Entry, Item, room }
 import ./grounds { Grounds }
 import ./meaning { Origin, has_site, is_there, meets, meets_at, tile_of }
-import ./rows { Lane, Lanes, Row, first_lanes, lanes, lanes_where, look_up, row_of }
+import ./rows { Lane, Lanes, Row, first_lanes, lanes, lanes_where, look_up, row_at, row_of }
 import ./sites { Placers, Regions, are_near, unpacked }
 import ./spacing { Places, Spacing }
 import ./terrain { Tile }

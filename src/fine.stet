@@ -11,7 +11,7 @@ import cpu/simd512
 import ./bit_sets { listed, members }
 import ./coarse { Survivors, most_wishes }
 import ./meaning
-import ./rows { Lanes, Row, append_chosen, first_lanes, lanes, lanes_where, row_of }
+import ./rows { Lanes, Row, append_chosen, first_lanes, lanes, lanes_where, row_at, row_of }
 import ./sites { Placer, Region, Regions, joined, unpacked }
 import ./spacing { Need, Spacing, all_allow }
 import ./wheel { Children, fine_bit, fine_child, notches }
@@ -224,14 +224,6 @@ inline fn try_anchors(
 }
 
 const lane_numbers = row_of(lane => u16(lane))
-
-inline fn row_at(column: [u16], at: Int) -> Row {
-  require 0 <= at <= column.size - lanes
-  claim every lane in 0..lanes { result[lane] == column[at + lane] }
-
-  part = column[at..at + lanes]
-  row_of(lane => part[lane])
-}
 
 inline fn numbers_from(first: Int) -> Row {
   require 0 <= first <= brood_size

@@ -15,6 +15,14 @@ pub inline fn row_of(value: fn(Lane) -> u16) -> Row {
   row
 }
 
+pub inline fn row_at(column: [u16], at: Int) -> Row {
+  require 0 <= at <= column.size - lanes
+  claim every lane in 0..lanes { result[lane] == column[at + lane] }
+
+  part = column[at..at + lanes]
+  row_of(lane => part[lane])
+}
+
 pub inline fn lanes_where(is_set: fn(Lane) -> Bool) -> Lanes { masks.bitmask_x32(is_set) }
 
 // Returns the first `count` lanes, or all of them if there aren't that many.
