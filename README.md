@@ -84,7 +84,7 @@ Any other wish that no world can meet is still searched, and finds nothing. That
 3. Prefixes are extended from 20 bits to 26, and the survivors to 32. Each step tests all 64 of a prefix's children at once (src/wheel.stet, src/coarse.stet, src/fine.stet).
 4. The seeds that share a surviving 32-bit prefix are a *family*. A *sweep* checks each family throughout a *window* of seeds as soon as it's found, so survivors are never stored. The window's matches are then sorted and printed (src/sweep.stet, src/window.stet).
 5. If low bits reject too little, or only a few matches are wanted, a *scan* checks every seed instead. Timings decide which (src/scan.stet, src/forecast.stet, src/sifter.stet).
-6. The checks run on every core, on 32 seeds at a time, and the seeds that pass one are packed together for the next. They're timed on a sample, and the one that spends least on each rejection goes first (src/candidates.stet, src/exact.stet, src/census.stet, src/plan.stet). A wish's clauses are handed to them with the strictest first (src/strictness.stet).
+6. The checks run on every core, on 32 seeds at a time, and the seeds that pass one are packed together for the next. They're timed on a sample, and the one that spends least on each rejection goes first (src/candidates.stet, src/exact.stet, src/census.stet, src/plan.stet). A wish's clauses are handed to them with the strictest first (src/clause_order.stet).
 7. Walks come last. The steps above take a wanted clause on foot as if it went straight, and leave out a `no` clause on foot. The seeds that pass are then walked in order, on every core, in batches of about 50 ms (src/walker.stet). Now and then every walk is timed on a few of those seeds, to find the quickest order for each wish's clauses, and for the wishes (src/audition.stet). A walk is found by a flood with a bit for each tile, which works out terrain only where it arrives (src/flood.stet).
 8. With `--distinct`, a search remembers each layout that it meets, and drops the repeats (src/layout_set.stet). A resumed search doesn't search the earlier seeds all over again. When it first meets a layout, the match's *twins*, the seeds from before the stop with that layout, go through the checks, nearest first, until one matches or none is left (src/weeder.stet).
 

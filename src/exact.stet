@@ -8,6 +8,7 @@ part proofs/exact
 import cpu/simd512
 import ./bit_sets { listed }
 import ./candidates { Block, Candidates, Count, Entry, Item, room }
+import ./clause_order
 import ./grounds { Grounds }
 import ./meaning { Origin, has_site, is_there, meets, meets_at, tile_of }
 import ./rows { Lane, Lanes, Row, first_lanes, lanes, lanes_where, look_up, row_at, row_of }
@@ -55,9 +56,8 @@ pub fn Probe.of(wished: Wish) -> Probe? {
   spacing = Spacing(wished)
   if spacing.anchors == 0 { return none }
 
-  // The anchors already have enough sites nearby, so the terrain decides. A wish for more of them
-  // is likelier to fail, and a close clause has fewer to look at.
-  rules = rules_of(wished.clauses).sorted_by(rule => rule.within / rule.enough)
+  rules = rules_of(wished.clauses)
+    .sorted_by(rule => clause_order.reach_for_each(rule.within, rule.enough))
   Probe { wished: proof_only(wished), spacing, grounds: try Grounds.of(wished.subject), rules }
 }
 

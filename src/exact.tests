@@ -46,3 +46,9 @@ test "a wish that the ground or the regions rule out has no anchors" {
     each("a village on sea", "a ruin with 9 ruins within 64", "the start with the start within 9")
   expect Probe.of(wording.parse(text)) is none
 }
+
+test "a probe begins with the clause that reaches least far for each landmark" {
+  wished =
+    wording.parse("a ruin with a spring within 30 and no tower within 25 and 2 lairs within 40")
+  expect Probe.of(wished)?.rules.map(rule => Int(rule.within)) == [40, 25, 30]
+}

@@ -17,6 +17,10 @@ pub spec fn is_match(wishes: [Wish], seed: Seed) -> Bool {
   every wished in wishes { wish.is_met(wished, world.generate(seed)) }
 }
 
+pub spec fn have_same_matches(ours: [Wish], theirs: [Wish]) -> Bool {
+  every seed: Seed { is_match(ours, seed) == is_match(theirs, seed) }
+}
+
 // The seeds are just the matches from `from` up to `before`.
 pub spec fn are_the_matches(seeds: [Seed], wishes: [Wish], from: Int, before: Int) -> Bool {
   every seed: Seed {

@@ -1,8 +1,9 @@
 // A search through a range of seeds, in small steps. It can be stopped after any of them.
 import ./batch { Batch }
 import ./choices { Choices }
+import ./clause_order
 import ./forecast { Demand }
-import ./meaning { are_the_wanted, is_match, is_wanted }
+import ./meaning { are_the_wanted, have_same_matches, is_match, is_wanted }
 import ./progress { Progress }
 import ./terrain { Position, Seed }
 import ./twins { TwinChecker }
@@ -13,7 +14,7 @@ import ./wish { Wish, is_met }
 import ./world
 
 pub type Search {
-  pub readonly wishes: List<Wish>,
+  pub readonly wishes: List<Wish>,  // As they were written. Its checks have the clauses reordered.
   pub readonly from: Position,
   pub readonly before: Position,
   // If there's one, only the first match of each layout from there on is wanted.
@@ -35,12 +36,13 @@ pub type Search {
     @progress.position(),
     @progress.sifted_to,
   )
-  claim @walker.wishes == @wishes
+  claim have_same_matches(@walker.wishes, @wishes)
   claim match @weeding {
     :unneeded => if @since is some(first) { first <= @from and @before - first <= lap_size }
-    :unbroken(weeder) =>
-      weeder.wishes == @wishes and @since == weeder.from and weeder.sifted_to == @progress.sifted_to
-    :resumed(checker) => checker.wishes == @wishes
+    :unbroken(weeder) => weeder.wishes == @walker.wishes
+      and @since == weeder.from
+      and weeder.sifted_to == @progress.sifted_to
+    :resumed(checker) => checker.wishes == @walker.wishes
       and @since == checker.since
       and checker.since < @from
       and checker.sifted_to() == @progress.sifted_to
@@ -76,14 +78,15 @@ pub fn Search.new(
   claim result.wishes == wishes and result.from == from and result.before == before
   claim result.since == since and result.position() == from and result.returned.is_empty()
 
+  ordered = clause_order.strictest_first(wishes)
   Search {
     wishes,
     from,
     before,
     since,
     progress: Progress(from),
-    walker: Walker(wishes, from, chosen),
-    weeding: Weeding(wishes, since, from, before),
+    walker: Walker(ordered, from, chosen),
+    weeding: Weeding(ordered, since, from, before),
   }
 }
 

@@ -4,6 +4,7 @@ part proofs/spacing
 
 import masks
 import ./bit_sets { listed, members }
+import ./clause_order
 import ./grounds { Grounds }
 import ./meaning { Origin, has_site, tile_of }
 import ./rows { Lane, Lanes, Row, lanes, lanes_where, row_of }
@@ -77,10 +78,7 @@ pub fn Spacing.new(wished: Wish) -> Spacing {
     spacing.needs.push(need)
   }
 
-  // The need with the least room for each landmark is the likeliest to fail.
-  spacing.needs.sort_by(
-    need => (need.within + 1) * (need.within + 1) * 256 / (need.wanted * need.wanted)
-  )
+  spacing.needs.sort_by(need => clause_order.room_for_each(need.within, need.wanted))
   spacing
 }
 

@@ -1,13 +1,15 @@
 import clock { FakeClock }
 import sim
+import ./clause_order { strictest_first }
 import ./helpers { any_seed, just_met_wish, plain_distinct, plain_search, wish_on_foot }
 import ./terrain { seed_count }
 import ./weeder { skip_to }
 import ./wording
 
 fn weeded(wishes: [Wish], since: Position, from: Position, before: Position) -> List<Seed> {
-  var walker = Walker(wishes, from)
-  var checker = TwinChecker(wishes, since, from)
+  ordered = strictest_first(wishes)
+  var walker = Walker(ordered, from)
+  var checker = TwinChecker(ordered, since, from)
   var seeds = List<Seed>()
   while checker.sifted_to() < before {
     seeds.append(checker.sift(edit walker, before, Demand {}).seeds)

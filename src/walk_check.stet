@@ -1,6 +1,7 @@
 // The test of one wish that has a clause on foot. It generates each seed's world, and tries the
 // walks from every anchor that the rest of the wish allows.
 import ./audition { Audition, try_for }
+import ./clause_order
 import ./crew { Crew }
 import ./pieces { Filter, Piece, keep_on_all_cores }
 import ./plan { Trial }
@@ -33,7 +34,7 @@ pub fn WalkCheck.new(wished: Wish, wish_number: Int) -> WalkCheck {
   claim result.wished == wished
 
   walks = wished.clauses.filter(clause => clause.on_foot is not none)
-  WalkCheck { wished, wish_number, walks: walks.sorted_by(clause => clause.within) }
+  WalkCheck { wished, wish_number, walks: walks.sorted_by(clause_order.walk_cost) }
 }
 
 pub fn WalkCheck.passes(self, seed: Seed) -> Bool {

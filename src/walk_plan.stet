@@ -3,6 +3,7 @@
 import cores
 import ./audition { Audition, try_for }
 import ./batch { longest_batch }
+import ./clause_order
 import ./crew { Crew }
 import ./terrain { Seed }
 import ./walk_check { WalkCheck, meets }
@@ -46,9 +47,7 @@ pub fn WalkPlan.new(wishes: [Wish]) -> WalkPlan {
     if not wished.is_straight() { checks.push(WalkCheck(wished, index + 1)) }
   }
 
-  // Until they've been timed, short walks go first, among wishes as within each.
-  checks.sort_by(check => check.walks.sum(clause => clause.within))
-
+  checks.sort_by(check => check.walks.sum(clause_order.walk_cost))
   WalkPlan {
     wishes: proof_only(wishes),
     order_at: first_wait * checks.sum(check => check.walks.size),

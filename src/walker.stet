@@ -10,7 +10,6 @@ import ./meaning { are_the_matches, are_verdicts, is_match }
 import ./plan { Bench }
 import ./progress { Progress }
 import ./sifter { Sifter }
-import ./strictness
 import ./terrain { Position, Seed }
 import ./walk_check { meets }
 import ./walk_plan { WalkPlan, meets_on_foot }
@@ -38,19 +37,18 @@ pub type Walker {
 pub fn Walker.new(wishes: [Wish], from: Position, chosen: Choices = Choices {}) -> Walker {
   claim result.wishes == wishes
 
-  ordered = strictness.strictest_first(wishes)
-  straight = ordered.map(wished => wished.straightened())
+  straight = wishes.map(wished => wished.straightened())
   prove every seed: Seed {
-    is_match(wishes, seed) == (is_match(straight, seed) and meets_on_foot(ordered, seed))
+    is_match(wishes, seed) == (is_match(straight, seed) and meets_on_foot(wishes, seed))
   } by {
-    prove is_match(wishes, seed) == every wished in ordered { meets(wished, seed) }
+    prove is_match(wishes, seed) == every wished in wishes { meets(wished, seed) }
   }
 
   Walker {
     wishes: proof_only(wishes),
     sifter: Sifter(straight, chosen),
     hopefuls: Progress(from),
-    walks: WalkPlan(ordered),
+    walks: WalkPlan(wishes),
   }
 }
 

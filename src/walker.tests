@@ -1,11 +1,12 @@
 import clock { FakeClock }
 import sim
+import ./clause_order { strictest_first }
 import ./helpers { any_seed, just_met_wish, plain_search, wish_on_foot }
 import ./terrain { seed_count }
 import ./wording
 
 fn walked(wishes: [Wish], from: Position, before: Position) -> List<Seed> {
-  var walker = Walker(wishes, from), seeds = List<Seed>(), position = from
+  var walker = Walker(strictest_first(wishes), from), seeds = List<Seed>(), position = from
   while position < before {
     batch = walker.sift(position, before)
     seeds.append(batch.seeds)
@@ -85,7 +86,7 @@ test "its verdicts on scattered seeds are the plain search's" (size: u8) {
     else => any_seed()
   })
 
-  walker = Walker(wishes, 0)
+  walker = Walker(strictest_first(wishes), 0)
   var bench = Bench {}
   if walker.sifter.is_possible() {
     expect walker.verdicts(seeds, edit bench)
