@@ -131,7 +131,7 @@ They're about the search itself. What comes before and after it is only tested: 
 - **A signal isn't overlooked.** A search only ends normally if no signal had come by the time that it printed its position.
 - **The test that `show` uses judges wishes rightly.** It says that a world meets a wish just when "Worlds and wishes" does. A match's listing comes from the same test, on the normally generated world.
 
-The claims to read are in src/search.stet, src/search_command.stet and src/main.stet. A wish's meaning is at the end of src/wish.stet, a walk's is in src/walk.stet, and that of a layout's first match is in src/meaning.stet. The longer lemmas are in src/proofs/.
+The claims to read are in src/search.stet, src/search_command.stet and src/main.stet. A wish's meaning is at the end of src/wish.stet, a walk's is in src/walk.stet, and that of a layout's first match is in src/answer.stet. The longer lemmas are in src/proofs/.
 
 The proofs take the compiler and the claims of Stet's libraries as given.
 

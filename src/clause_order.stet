@@ -14,7 +14,7 @@
 // A wish about the start is instead split into parts, with a check or more for each clause. Those
 // are ordered by timing along with all of the other straight checks (`Plan.measure`). Listings,
 // refusals and resume commands use none of this, and keep the order that the user wrote.
-import ./meaning { have_same_matches }
+import ./answer { have_same_matches }
 import ./survey
 import ./wish { Clause, Count, Steps, Thing, Wish, is_met }
 import ./world { World }

@@ -1,11 +1,12 @@
 // Searches a range by checking every seed in it, or checks a list of seeds.
 import sorted/numbers
+import ./answer { are_the_matches, are_verdicts, is_match }
 import ./candidates { Candidates, Entry }
 import ./crew { Crew }
 import ./exact
 import ./filling { stretch_size }
 import ./grounds { any_footing }
-import ./meaning { are_the_matches, are_verdicts, is_match }
+import ./meaning
 import ./plan { Bench, Plan }
 import ./spacing { Spacing }
 import ./terrain { Position, Seed }

@@ -1,9 +1,9 @@
 // A search through a range of seeds, in small steps. It can be stopped after any of them.
+import ./answer { are_the_wanted, have_same_matches, is_match, is_wanted }
 import ./batch { Batch }
 import ./choices { Choices }
 import ./clause_order
 import ./forecast { Demand }
-import ./meaning { are_the_wanted, have_same_matches, is_match, is_wanted }
 import ./progress { Progress }
 import ./terrain { Position, Seed }
 import ./twins { TwinChecker }
@@ -158,7 +158,7 @@ proof fn matches_are_split(
 // Without a `since`, a search skips no match.
 pub proof fn plain_search_skips_nothing(search: Search) {
   require search.since is none
-  claim meaning.are_the_matches(search.returned, search.wishes, search.from, search.position())
+  claim answer.are_the_matches(search.returned, search.wishes, search.from, search.position())
 }
 
 // Players never get two worlds with one layout,

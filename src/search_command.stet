@@ -3,9 +3,9 @@ import cli
 import io
 import sockets { SignalQueue, Signals }
 import unix { Stderr }
+import ./answer
 import ./forecast { Demand }
 import ./map
-import ./meaning
 import ./printer { Printer }
 import ./report
 import ./search { Search }
@@ -48,7 +48,7 @@ pub fn run(wishes: [Wish], options: Options) {
   received = sockets.receive_signals([:int, :term, :hup], signals => {
     // Only matches are printed, and they're the ones that the last step returned.
     claim before Printer.print(_, seeds, _) {
-      every seed in seeds { meaning.is_match(wishes, seed) }
+      every seed in seeds { answer.is_match(wishes, seed) }
     }
 
     claim before Printer.print(_, seeds, _) { last Search.step returned seeds }

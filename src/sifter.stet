@@ -1,12 +1,13 @@
 // Finds the matching seeds in a range, a batch at a time. It begins by checking every seed, and
 // turns to a sieve when that will pay. Which it uses changes only the speed, and never the seeds.
 import cores
+import ./answer { are_the_matches, are_verdicts }
 import ./batch { Batch, BatchSize }
 import ./candidates
 import ./choices { Choices, Method }
 import ./crew { Crew }
 import ./forecast { Demand, Forecast, smallest_window }
-import ./meaning { Origin, are_the_matches, are_verdicts }
+import ./meaning { Origin }
 import ./plan { Bench, Check, Plan }
 import ./scan { Scanner }
 import ./sweeper { Sweep, Sweeper, Tally }
@@ -108,7 +109,7 @@ pub fn Sifter.sift(
   claim are_the_matches(result.seeds, @wishes, from, result.end)
 
   if not @is_possible() {
-    prove every seed: Seed { not meaning.is_match(@wishes, seed) } by {
+    prove every seed: Seed { not answer.is_match(@wishes, seed) } by {
       meaning.matches_by_sites(@wishes, seed)
     }
 

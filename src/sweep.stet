@@ -3,12 +3,13 @@
 part proofs/sweep
 
 import cpu/simd512
+import ./answer { is_match }
 import ./candidates { Candidates, Entry }
 import ./coarse { Group, Survivors, Test, group_count, group_size }
 import ./filling { Laps, most_rows }
 import ./fine { Brood, Families, brood_size }
 import ./marks { Marks }
-import ./meaning { is_match, origin_of }
+import ./meaning { origin_of }
 import ./plan { Bench, Plan }
 import ./spacing { Spacing, all_allow }
 import ./terrain { Seed }

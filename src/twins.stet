@@ -5,11 +5,11 @@
 // of the earlier runs, all that's known is where their range began. So the twins of each match that
 // the weeder keeps are checked again, a lap back at a time, until one matches or none is left.
 import cores
+import ./answer { are_the_wanted, is_match, is_wanted, share_layout }
 import ./batch { Batch, BatchSize }
 import ./candidates
 import ./crew { Crew }
 import ./forecast { Demand }
-import ./meaning { are_the_wanted, is_match, is_wanted, share_layout }
 import ./pieces { Filter, Piece, are_kept, keep_on_all_cores }
 import ./plan { Bench }
 import ./terrain { Position, Seed, seed_count }

@@ -3,10 +3,10 @@
 // A seed's walks can take a million times as long as its other checks, and too few seeds may get
 // that far for a sample to show it. So they're no part of a scan or a sweep. The sifter's seeds
 // wait here, and are walked in order, in batches that are sized by how long the last one took.
+import ./answer { are_the_matches, are_verdicts, is_match }
 import ./batch { Batch, BatchSize }
 import ./choices { Choices }
 import ./forecast { Demand }
-import ./meaning { are_the_matches, are_verdicts, is_match }
 import ./plan { Bench }
 import ./progress { Progress }
 import ./sifter { Sifter }

@@ -2,10 +2,10 @@
 // remembering them all. That's all that an unbroken `--distinct` search needs. A resumed one also
 // has to allow for its earlier runs (src/twins.stet).
 import cpu/simd512
+import ./answer { are_the_wanted, is_match, share_layout }
 import ./batch { Batch }
 import ./forecast { Demand }
 import ./layout_set { LayoutSet }
-import ./meaning { are_the_wanted, is_match, share_layout }
 import ./terrain { Position, Seed }
 import ./walker { Walker }
 import ./wish { Wish }
