@@ -319,6 +319,11 @@ proof fn offsets_add_up(draw: u32, known: u32) {
 
 // If two sites are near each other in a seed's world, no prefix of that seed says that they can't
 // be.
+//
+// The sieve's proof doesn't go by these boxes. It rests on `coarse_wheel_holds_site` and
+// `fine_wheel_places_site`, in src/wheel.stet. The program only needs depth 0, at which a box is a
+// whole region, for `spacing.neighbors_of`. The other depths vouch for the tests' `plain_anchors`,
+// which the sieve is compared with.
 pub proof fn near_sites_are_allowed(a: Site, b: Site, within: Steps, seed_bits: u32, depth: Depth) {
   require wish.steps_between(
     world.site_tile(a.corner, a.jump.from(seed_bits)),
