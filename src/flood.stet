@@ -109,17 +109,12 @@ simd fn Flood.spread(edit self, first: Coordinate, end: Int) -> Bool {
 
   simd512.enable()
   var above = empty_line, level = widened(@reached[first]), gains = empty_line
-  proof empty_line_is_empty()
   for y in first..end {
-    invariant @is_spread(old self, first, y)
     invariant every x in 0..world_side {
       is_in(above, x) == (y > 0 and is_beside((old @reached)[y - 1], x))
     }
 
     invariant every x in 0..world_side { is_in(level, x) == is_beside((old @reached)[y], x) }
-    invariant if is_empty(gains) {
-      every done in 0..world_side { @reached[done] == (old @reached)[done] }
-    }
 
     below = widened(@reached[y + 1])
     near = line_of(word => above[word] | level[word] | below[word])
@@ -127,7 +122,6 @@ simd fn Flood.spread(edit self, first: Coordinate, end: Int) -> Bool {
       is_in(near, x) == (is_in(above, x) or is_in(level, x) or is_in(below, x))
     }
 
-    prove every x in 0..world_side { is_in(near, x) == (old self).touches(x, y) }
     next = @chart.open_among(y, near)
     gains = with_changes(gains, @reached[y], next)
     @reached[y] = next

@@ -195,8 +195,6 @@ pub proof fn resuming_gives_one_run(stopped: Search, resumed: Search, unbroken: 
 
   // The two lists have the same seeds, and both are in rising order.
   spec both = stopped.returned + resumed.returned
-  prove are_rising(both)
-  prove every seed: Seed { both.has(seed) == unbroken.returned.has(seed) }
   same_members_sorted(both, unbroken.returned, (a, b) => a < b)
 }
 

@@ -39,7 +39,6 @@ pub fn WalkPlan.new(wishes: [Wish]) -> WalkPlan {
 
   var checks = List<WalkCheck>()
   for index, wished in wishes {
-    invariant every check in checks { wishes.has(check.wished) and not check.wished.is_straight() }
     invariant every done in wishes[..index] {
       done.is_straight() or any check in checks { check.wished == done }
     }

@@ -11,7 +11,6 @@ import ./plan { Bench }
 import ./progress { Progress }
 import ./sifter { Sifter }
 import ./terrain { Position, Seed }
-import ./walk_check { meets }
 import ./walk_plan { WalkPlan, meets_on_foot }
 import ./wish { Wish }
 
@@ -40,8 +39,6 @@ pub fn Walker.new(wishes: [Wish], from: Position, chosen: Choices = Choices {}) 
   straight = wishes.map(wished => wished.straightened())
   prove every seed: Seed {
     is_match(wishes, seed) == (is_match(straight, seed) and meets_on_foot(wishes, seed))
-  } by {
-    prove is_match(wishes, seed) == every wished in wishes { meets(wished, seed) }
   }
 
   Walker {
@@ -99,10 +96,6 @@ pub fn Walker.verdicts(self, seeds: [Seed], edit bench: Bench) -> List<Bool> {
 
   var passed = @sifter.verdicts(seeds, edit bench)
   for i, seed in seeds {
-    invariant passed.size == seeds.size and every k in 0..seeds.size {
-      passed[k] == is_match(if k < i { @wishes } else { @sifter.wishes }, seeds[k])
-    }
-
     if passed[i] { passed[i] = @walks.passes(seed) }
   }
 

@@ -356,30 +356,6 @@ spec fn has_member_keys(
     }
 }
 
-// Where a member is in the grid, and whether it's in the window.
-proof fn member_in_grid(
-  laps: Laps,
-  next: Int,
-  whole_laps: Int,
-  lap_count: Int,
-  first_row: Int,
-  row: Int,
-  lane: Lane,
-) {
-  require laps.are_cut(next, whole_laps, lap_count),
-    0 <= first_row,
-    0 <= row,
-    first_row + row < most_rows
-
-  spec (grid, lap) = (laps.grid(next, first_row), first_row + row)
-  spec is_in = next + lane < laps.families.size
-    and (lap < whole_laps
-      or lap < lap_count and laps.offset(next + lane) < laps.searched.size() % lap_size)
-  claim grid.tag(row, lane) == (next + lane) * most_rows + lap
-  claim (laps.member(grid.tag(row, lane)) is not none) == is_in
-  claim if laps.member(grid.tag(row, lane)) is some(seed) { seed == grid.seed(row, lane) }
-}
-
 proof fn members_are_poured(
   halfway: Candidates,
   found: Candidates,
@@ -438,7 +414,6 @@ proof fn members_are_poured(
         and has_bit(present, lane)
         and may_start(start, whole.seed(lap, lane))
     } else {
-      member_in_grid(laps, next, whole_laps, lap_count, whole_laps, lap - whole_laps, lane)
       prove last.tag(lap - whole_laps, lane) == tag
         and has_bit(in_last_lap, lane)
         and may_start(start, last.seed(lap - whole_laps, lane))
