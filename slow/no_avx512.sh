@@ -2,15 +2,18 @@
 # Runs all of testing/paths.stet, and every script that tries the program itself, on builds without
 # AVX-512.
 set -eu
+. "$(dirname "$0")/../test/helpers.sh"
 
-top=$(cd "$(dirname "$0")/.." && pwd)
 built=$(mktemp -d)
 trap 'rm -r "$built"' EXIT
-cd "$top"
-stet build testing/paths.stet --no-avx512 -o "$built/paths"
-"$built/paths"
+cd "$built"
 
-stet build src/main.stet --no-avx512 -o "$built/seedsift"
-for script in test/run.sh test/large.sh slow/organizer.sh; do
-  (cd "$(mktemp -d "$built/XXXXXX")" && PROGRAM="$built/seedsift" "$top/$script")
+build testing/paths.stet paths --no-avx512
+./paths
+
+build src/main.stet seedsift --no-avx512
+export PROGRAM="$built/seedsift" OPTIMIZED_PROGRAM="$built/seedsift"
+for script in test/run.sh test/large.sh test/on_foot.sh test/distinct.sh slow/organizer.sh \
+  slow/time_limit.sh; do
+  (cd "$(mktemp -d "$built/XXXXXX")" && "$top/$script")
 done

@@ -6,10 +6,11 @@ top=$(cd "$(dirname "$0")/.." && pwd)
 # build SOURCE NAME [FLAG] makes an optimized build in this folder.
 build() { (here=$(pwd) && cd "$top" && stet build "$1" ${3:-} -o "$here/$2"); }
 
-# The build that `stet test --scripts` makes is too slow for some scripts.
+# The build that `stet test --scripts` makes is too slow for some scripts, so they make their own,
+# unless they're given one in $OPTIMIZED_PROGRAM.
 use_optimized_program() {
-  build src/main.stet seedsift
-  PROGRAM=./seedsift
+  PROGRAM=${OPTIMIZED_PROGRAM:-./seedsift}
+  [ -n "${OPTIMIZED_PROGRAM:-}" ] || build src/main.stet seedsift
 }
 
 seedsift() { "$PROGRAM" "$@" 2> err; }
