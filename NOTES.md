@@ -28,7 +28,7 @@
 - A match lists the first landmark that meets each wish, with everything that its clauses counted. Its map is the closest of three scales that holds them all. Where two share a character, a wished-for one is shown.
 - A resume command, a refusal and `not met` give a clause's avoided grounds once each, in the legend's order and without sea. If none is left, they leave out `avoiding`.
 - A long search prints its matches a window of seeds at a time, so they come in bursts, usually within 2 s of each other.
-- The seeds between `--since` and `--from` aren't among the seeds searched.
+- With `--distinct`, a skipped match is among the seeds searched, but doesn't count as a match. The seeds between `--since` and `--from` aren't among the seeds searched.
 - `--explain` says `low bits: 32` if the search used the sieve, with the counts for its last window, and 0 if it didn't. A wish about the start is listed as its separate parts.
 - `--explain` lists each wish's walks last, on one line and in the order that they're now tried, if any seed got as far as them. Their cost and rejections are for all of those seeds, but not for the samples that chose the order. The lines above take a clause on foot as if it went straight. No line counts the twins that a resumed `--distinct` search checks.
 - If output is lost, no position is printed, since seeds before it may not have arrived. A position that can't be written is lost output too, unless a signal is ending the search. A closed pipe ends the program quietly, with 141.
