@@ -1,7 +1,7 @@
 // The order in which each check tries a wish's clauses. It changes the speed, and never the seeds.
 //
 // A search first puts every wish's clauses in `strictest_first` order. Some checks keep that. The
-// others sort again by a measure of their own, which wins, so that strictness only breaks its ties.
+// others sort again by a measure of their own, which wins, so strictness only breaks its ties.
 //
 //   Check                          Order            Why
 //   a census                       strictest first  Its clauses all cost about the same.
